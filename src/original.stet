@@ -1,0 +1,52 @@
+// The maintainer's file, and what a comparison would show of it.
+import ./columns { Ruler }
+
+pub data Original {
+  ruler: Ruler,
+  lines: List<List<u8>>,  // exact, with their line endings
+  shown: List<List<u8>>,  // what's visible of each line
+  index: Index,           // of `shown`
+}
+
+pub fn Original.new(contents: [u8], ruler: Ruler) -> Original {
+  lines = contents.split_inclusive('\n').map(line => copy line)
+  shown = lines.map(line => ruler.visible(without_ending(line)))
+  Original { ruler, lines, shown, index: Index.new(shown) }
+}
+
+// Returns CR LF, LF, or nothing for a last line that has no newline.
+pub fn ending(line: [u8]) -> [u8] { line[without_ending(line).size..] }
+
+pub fn without_ending(line: [u8]) -> [u8] {
+  line.strip_suffix("\r\n") else line.strip_suffix("\n") else line
+}
+
+// Answers quickly whether some text is a line, or the start of one.
+pub type Index { sorted: List<List<u8>> }
+
+pub fn Index.new(lines: [List<u8>]) -> Index { Index { sorted: lines.sorted() } }
+
+pub fn Index.has(self, text: [u8]) -> Bool { @first_from(text) is some(line) and line == text }
+
+pub fn Index.has_start(self, text: [u8]) -> Bool {
+  @first_from(text) is some(line) and line.starts_with(text)
+}
+
+fn Index.first_from(self, text: [u8]) -> read List<u8>? {
+  @sorted.get(@sorted.partition_point(line => line.less(text)))
+}
+
+test "a file's lines are kept exactly, and shown without tabs or endings" {
+  original = Original.new("\ta \r\n\nb", Ruler { tab_size: 4 })
+  expect original.lines.map(line => line.utf8_lossy()) == ["\ta \r\n", "\n", "b"]
+  expect original.shown.map(line => line.utf8_lossy()) == ["    a", "", "b"]
+  expect original.lines.map(line => ending(line).utf8_lossy()) == ["\r\n", "\n", ""]
+}
+
+test "an index agrees with a search of every line" (lines: List<List<u8>>, text: List<u8>) {
+  index = Index.new(lines)
+  for sought in lines.map(line => copy line.first_items(1)) + lines + [text] {
+    expect index.has(sought) == lines.has(sought)
+    expect index.has_start(sought) == lines.any(line => line.starts_with(sought))
+  }
+}
