@@ -1,0 +1,168 @@
+// Finds how a paste is laid out. Code can have the gutter's symbols anywhere, so several layouts
+// are tried, and the one that explains the most text, as lines of the original file, is chosen.
+import ./columns { Counting, Ruler, TabSize, blanks, indent_size, is_blank }
+import ./original { Original }
+import ./rows { Gutter, Row }
+
+const common_tab_sizes: List<TabSize> = [8, 4, 2]  // The earliest wins a tie.
+const gutters_to_try = 6
+const votes_for_known_left = 8
+
+pub data Layout {
+  ruler: Ruler,
+  gutter: Gutter,
+  is_right_column_sure: Bool,  // If it isn't, nor is the indentation of any new line.
+}
+
+pub fn Layout.cut(self, paste: [[u8]]) -> List<Row> {
+  List.filled_by(paste.size, at => rows.cut(paste[at], at + 1, @ruler, @gutter))
+}
+
+// Returns none if no line of the paste has a mark in what could be a gutter.
+pub fn find(paste: [[u8]], contents: [u8], tab_size: TabSize?) -> Layout? {
+  var best: Layout? = none, best_score = 0
+  for ruler in rulers_to_try(paste, contents, tab_size) {
+    file = Original.new(contents, ruler)
+    for mark_column in likely_mark_columns(paste, file) {
+      layout = with_marks_at(mark_column, paste, ruler)
+      score = layout.cut(paste).sum(row => explained_size(row, file))
+      if score > best_score {
+        best = layout
+        best_score = score
+      }
+    }
+  }
+
+  best
+}
+
+fn rulers_to_try(paste: [[u8]], contents: [u8], tab_size: TabSize?) -> List<Ruler> {
+  has_tabs = contents.has('\t') or paste.any(line => line.has('\t'))
+  sizes: List<TabSize> = match tab_size {
+    some(size) => [size]
+    none => if has_tabs { common_tab_sizes } else { [common_tab_sizes[0]] }
+  }
+
+  is_ascii = paste.all(line => line.is_ascii())
+  countings = Counting.all.filter(counting => counting == :by_width or not is_ascii)
+  sizes.flat_map(size => countings.map(counting => Ruler { tab_size: size, counting }))
+}
+
+// A symbol that stands free votes for its column if what's before it starts a line of the file. It
+// votes weakly if it only follows a gap, so that a change is found even if its old line isn't.
+fn likely_mark_columns(paste: [[u8]], file: Original) -> List<Int> {
+  var votes = Map<Int, Int>()
+  for line in paste {
+    shown = file.ruler.visible(line)
+    if repeats_itself(shown) { continue }
+    for (at, column) in free_marks(shown, file.ruler) {
+      left = shown[..at].trim_end_chars(blanks)
+      if left.is_empty() or file.index.has_start(left) {
+        votes.get_or_insert(column, 0) += votes_for_known_left
+      } else if at - left.size > 1 {
+        votes.increment(column)
+      }
+    }
+  }
+
+  copy by_votes(votes).first_items(gutters_to_try)
+}
+
+// Whether the line is some text, a gap and that text again. All of its symbols are then code.
+fn repeats_itself(shown: [u8]) -> Bool {
+  text = shown.trim_start_chars(blanks)
+  half = text[..text.size / 2].trim_end_chars(blanks)
+  gap = text[half.size..text.size - half.size]
+  gap.size >= 3 and is_blank(gap) and text.ends_with(half)
+}
+
+// Returns the offset and the column of each gutter symbol that has no text touching it.
+pub fn free_marks(shown: [u8], ruler: Ruler) -> List<(Size, Int)> {
+  var found = List<(Size, Int)>(), measured = 0, column = 0
+  for at in 1..shown.size {
+    is_free = shown[at - 1] == ' ' and is_blank(shown[at + 1..].first_items(1))
+    if is_free and shown[at] != ' ' and rows.mark_of(shown[at]) is not none {
+      column += ruler.width(shown[measured..at])
+      measured = at
+      found.push((at, column))
+    }
+  }
+
+  found
+}
+
+// Works out where the right side starts. An unchanged row shows that exactly, as the distance
+// between its two copies of a line.
+fn with_marks_at(mark_column: Int, paste: [[u8]], ruler: Ruler) -> Layout {
+  nearest = mark_column + 2
+  narrow = Layout {
+    ruler,
+    gutter: Gutter { mark_column, right_column: nearest },
+    is_right_column_sure: false,
+  }
+
+  cut = narrow.cut(paste).filter(row => not is_blank(row.right))
+  var votes = Map<Int, Int>()
+  for row in cut {
+    if row.mark == :unmarked and are_alike(row.left.trim(), right_text(row, narrow).trim()) {
+      distance = text_column(row, narrow) - indent_size(row.left)
+      if distance >= nearest { votes.increment(distance) }
+    }
+  }
+
+  (right_column, is_right_column_sure) = match by_votes(votes).first() {
+    some(column) => (column, true)
+    none => {
+      marked = cut.filter(row => row.mark != :unmarked)
+      right_column_from_marked(marked, narrow, marked.any(row => paste[row.number - 1].has('\t')))
+    }
+  }
+
+  Layout { ruler, gutter: Gutter { mark_column, right_column }, is_right_column_sure }
+}
+
+// With no unchanged row to go by, the right side starts where `diff` would start it: two or three
+// columns after the mark, or at a tab stop. Returns the column, and whether it's the only one left.
+fn right_column_from_marked(marked: [Row], narrow: Layout, is_padded_by_tabs: Bool) -> (Int, Bool) {
+  nearest = narrow.gutter.right_column
+  tab_stop = narrow.ruler.next_tab_stop(nearest - 1)
+  usual = Set.of([nearest, nearest + 1, tab_stop]).keys().sorted()
+  possible = usual.filter(column => marked.all(row => column <= text_column(row, narrow)))
+  if is_padded_by_tabs and possible.has(tab_stop) { return (tab_stop, true) }
+  keeping_indent = possible.filter(column => marked.any(row => {
+    not row.left.is_empty() and column + indent_size(row.left) == text_column(row, narrow)
+  }))
+
+  if keeping_indent is [column] { return (column, true) }
+  (possible[possible.size - 1], possible.size == 1)
+}
+
+fn right_text(row: Row, layout: Layout) -> List<u8> {
+  layout.ruler.from_column(row.shown, layout.gutter.right_column)
+}
+
+// The column of the paste where the right cell's text starts.
+fn text_column(row: Row, layout: Layout) -> Int {
+  layout.gutter.right_column + indent_size(right_text(row, layout))
+}
+
+// Whether two cells could show the same line, in columns that differ in width.
+pub fn are_alike(left: [u8], right: [u8]) -> Bool {
+  not left.is_empty()
+    and not right.is_empty()
+    and (left.starts_with(right) or right.starts_with(left))
+}
+
+// How many of a row's bytes, apart from spaces, are accounted for if it's read this way.
+fn explained_size(row: Row, file: Original) -> Int {
+  mark = row.mark else return 0
+  left_size = row.left.count(byte => byte != ' ')
+  known_size = if file.index.has_start(row.left) { left_size } else { 0 }
+  if mark != :unmarked { return known_size + 1 }
+  if are_alike(row.left, file.ruler.visible(row.right)) { known_size + left_size } else { 0 }
+}
+
+// Returns the columns with the most votes first, and of those that tie, the one furthest right.
+fn by_votes(votes: Map<Int, Int>) -> List<Int> {
+  votes.entry_list().sorted_by(entry => (-entry.value, -entry.key)).map(entry => entry.key)
+}
