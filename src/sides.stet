@@ -1,0 +1,61 @@
+// What a paste shows about its two sides: where they end, and what became of their blanks.
+import ./columns { blanks }
+import ./layout { Layout, are_alike }
+import ./original { Original }
+import ./rows { Row }
+
+pub data Sides {
+  left_width: Int,
+  right_width: Int,
+  keeps_tabs: Bool,             // If not, spaces in a new line may stand for tabs.
+  keeps_trailing_blanks: Bool,  // If not, a line that was cut in a gap looks whole.
+  is_padded: Bool,              // Blanks were added after the right side's text.
+}
+
+pub fn measure(cut: [Row], paste: [[u8]], layout: Layout, file: Original) -> Sides {
+  ruler = file.ruler
+  twins = cut.filter(row => row.mark == :unmarked and are_alike(row.left, ruler.visible(row.right)))
+  compared = twins + cut.filter(row => row.mark is some(mark) and mark != :unmarked)
+  padded_count = twins.count(row => ends_in_blank(row.right) and file.index.has(row.left))
+  is_padded = 2 * padded_count > twins.size
+  Sides {
+    left_width: left_width(compared, layout, file),
+    right_width: right_width(compared, twins, layout, file),
+    keeps_tabs: compared.any(row => paste[row.number - 1].has('\t')),
+    keeps_trailing_blanks: not is_padded and compared.any(row => ends_in_blank(row.right)),
+    is_padded,
+  }
+}
+
+// The gutter is taken to be central, unless two lines of the file were cut at the same place.
+fn left_width(compared: [Row], layout: Layout, file: Original) -> Int {
+  widest = compared.map(row => file.ruler.width(row.left)).max() else 0
+  cut_count = compared.count(row => file.ruler.width(row.left) == widest and is_cut(row.left, file))
+  if cut_count >= 2 { widest } else { max(widest, layout.gutter.side_width()) }
+}
+
+// Too great a width would pass a clipped line as whole. So one cut line is enough to lower it, and
+// text outside ASCII, whose width depends on who counted it, can't raise it.
+fn right_width(compared: [Row], twins: [Row], layout: Layout, file: Original) -> Int {
+  ruler = file.ruler
+  ascii = compared.filter(row => row.right.is_ascii())
+  widest = ascii.map(row => ruler.width(ruler.visible(row.right))).max() else 0
+  shows_edge = twins.any(row => {
+    right = ruler.visible(row.right)
+    right.size < row.left.size or (is_cut(right, file) and ruler.width(right) >= widest - 1)
+  })
+
+  if not shows_edge { return max(widest, layout.gutter.side_width()) }
+  max(widest, twins.map(row => ruler.width(ruler.visible(row.right))).max() else 0)
+}
+
+fn is_cut(cell: [u8], file: Original) -> Bool {
+  file.index.has_start(cell) and not file.index.has(cell)
+}
+
+pub fn ends_in_blank(text: [u8]) -> Bool { text.last() is some(byte) and blanks.has(byte) }
+
+// Returns a row's right cell without any padding.
+pub fn Sides.new_text(self, row: Row) -> List<u8> {
+  copy if @is_padded { row.right.trim_end_chars(blanks) } else { row.right }
+}

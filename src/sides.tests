@@ -1,0 +1,34 @@
+import ./layout
+
+fn measured(contents: Str, paste: Str) -> Sides {
+  lines = paste.bytes.lines()
+  found = layout.find(lines, contents, none) else panic("the paste has a gutter")
+  measure(found.cut(lines), lines, found, Original.new(contents, found.ruler))
+}
+
+fn widths(contents: Str, paste: Str) -> (Int, Int) {
+  sides = measured(contents, paste)
+  (sides.left_width, sides.right_width)
+}
+
+test "the gutter is taken to be central" {
+  expect widths("a\nb\n", "a            a\nb          | c") == (10, 10)
+  expect widths("a\nb\n", "a              a\nb           |  c") == (10, 10)
+}
+
+test "lines that were cut show where a side really ends" {
+  expect widths("abcdefgh\nijklmnop\n", "abcdef       abcdef\nijklmn     | c") == (6, 6)
+  expect widths("abcdefgh\nb\n", "abcdefgh     abcde\nb          | c") == (10, 5)
+}
+
+test "a long new line widens the right side, unless its width is in doubt" {
+  expect widths("a\nb\n", "a       a\nb     | abcdefghi") == (5, 9)
+  expect widths("a\nb\n", "a       a\nb     | éééééabcd") == (5, 5)
+}
+
+test "padding isn't taken for blanks that the lines end in" {
+  padded = measured("a\nb\n", "a       a    \nb     | c    ")
+  expect padded.is_padded and not padded.keeps_trailing_blanks
+  exact = measured("a\nb\n", "a\ta\nb     |\tc ")
+  expect exact.keeps_tabs and exact.keeps_trailing_blanks and not exact.is_padded
+}
