@@ -4,6 +4,8 @@ import ./layout { Layout, are_alike }
 import ./original { Original }
 import ./rows { Row }
 
+const max_gutter_offset = 4  // How far off center a gutter is believed to be.
+
 pub data Sides {
   left_width: Int,
   right_width: Int,
@@ -31,7 +33,8 @@ pub fn measure(cut: [Row], paste: [[u8]], layout: Layout, file: Original) -> Sid
 fn left_width(compared: [Row], layout: Layout, file: Original) -> Int {
   widest = compared.map(row => file.ruler.width(row.left)).max() else 0
   cut_count = compared.count(row => file.ruler.width(row.left) == widest and is_cut(row.left, file))
-  if cut_count >= 2 { widest } else { max(widest, layout.gutter.side_width()) }
+  if cut_count >= 2 and could_be_edge(widest, layout) { return widest }
+  max(widest, layout.gutter.side_width())
 }
 
 // Too great a width would pass a clipped line as whole. So one cut line is enough to lower it, and
@@ -42,11 +45,18 @@ fn right_width(compared: [Row], twins: [Row], layout: Layout, file: Original) ->
   widest = ascii.map(row => ruler.width(ruler.visible(row.right))).max() else 0
   shows_edge = twins.any(row => {
     right = ruler.visible(row.right)
-    right.size < row.left.size or (is_cut(right, file) and ruler.width(right) >= widest - 1)
+    width = ruler.width(right)
+    right.size < row.left.size
+      or (is_cut(right, file) and width >= widest - 1 and could_be_edge(width, layout))
   })
 
   if not shows_edge { return max(widest, layout.gutter.side_width()) }
   max(widest, twins.map(row => ruler.width(ruler.visible(row.right))).max() else 0)
+}
+
+// A line that was cut in a gap, as before a distant comment, ends well short of the edge.
+fn could_be_edge(width: Int, layout: Layout) -> Bool {
+  width >= layout.gutter.side_width() - max_gutter_offset
 }
 
 fn is_cut(cell: [u8], file: Original) -> Bool {

@@ -32,3 +32,8 @@ test "padding isn't taken for blanks that the lines end in" {
   exact = measured("a\nb\n", "a\ta\nb     |\tc ")
   expect exact.keeps_tabs and exact.keeps_trailing_blanks and not exact.is_padded
 }
+
+test "lines that were cut in a gap don't show where a side ends" {
+  contents = "a           # one\nb           # two\n"
+  expect widths(contents, "a            a\nb          | c") == (10, 10)
+}
