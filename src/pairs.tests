@@ -1,0 +1,53 @@
+import ./layout
+import ./sides
+
+// Returns a character for each item: its mark, = if it's unchanged, p for prose and ? for damage.
+fn kinds(contents: Str, paste: Str) -> Text {
+  lines = paste.bytes.lines()
+  found = layout.find(lines, contents, none) else panic("the paste has a gutter")
+  file = Original.new(contents, found.ruler)
+  cut = found.cut(lines)
+  items = read_items(cut, found, sides.measure(cut, lines, found, file), file)
+  items
+    .map(item => match item {
+      :pair(pair) => if pair.is_unchanged() { "=" } else { "{Char(pair.mark.symbol)}" }
+      :prose => "p"
+      :damaged(_) => "?"
+    })
+    .join("")
+}
+
+test "prose and fences surround the pairs" {
+  paste = """
+    Hello, here's my fix for the bug:
+    ```
+    one           one
+    two         | 2
+    three       <
+    four        (
+                > five and more
+    ```
+    Bye
+    """
+  expect kinds("one\ntwo\nthree\nfour\n", paste) == "pp=|<=>pp"
+}
+
+test "a row that lost its mark, or whose mark slipped, is damaged" {
+  paste = """
+    one           one
+    two         | 2
+    three         3
+    four          four and more
+    five              | 5
+    """
+  expect kinds("one\ntwo\nthree\nfour\nfive\n", paste) == "=|???"
+}
+
+test "a line that could be the end of the new line above it is damaged" {
+  contents = "one\ntwo\nthree\n"
+  wide = "three         three\none         | long enough\n"
+  expect kinds(contents, wide + "two         | f(a,\nb)\nthree         three") == "=||?="
+  expect kinds(contents, wide + "two         |\nf(a)") == "=||?"
+  expect kinds(contents, wide + "two         | f(first,\nsecond)") == "=||?"
+  expect kinds(contents, wide + "two         | 2\nThanks") == "=||p"
+}
