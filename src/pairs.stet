@@ -1,5 +1,6 @@
 // Reads rows as pairs of an old line and a new one, and tells them from the text around them.
 import ./columns { Ruler, blanks, indent_size, is_blank }
+import ./doubts { Doubt }
 import ./layout { Layout, are_alike, free_marks }
 import ./old_text { OldText }
 import ./original { Original }
@@ -9,13 +10,6 @@ import ./sides { Sides }
 const stray_mark_distance = 4    // How far a miscounted character may have pushed a mark.
 const min_stray_mark_column = 8  // A symbol further left is a bullet or a quotation mark.
 const separator_symbols = ascii_set("`~.-=*_ ")
-
-// Why what a line of the paste shows can't be relied on.
-pub table Flaw | message: Str {
-  unreadable   | "isn't a row of the comparison, but may belong to one"
-}
-
-pub data Doubt { line: Int, flaw: Flaw }
 
 pub data Pair {
   first_line: Int,  // in the paste

@@ -1,6 +1,7 @@
 // Groups pairs into passages, which are unbroken runs of rows, and finds the changes in each.
+import ./doubts { Doubt }
 import ./old_text { OldText }
-import ./pairs { Doubt, Item, Pair }
+import ./pairs { Item, Pair }
 
 // A run of marked pairs with no unchanged one between them. It's recovered whole or not at all.
 pub data Change {

@@ -1,0 +1,32 @@
+const plain_edge = Edge { width: 13, tabs_follow_text: false }
+
+fn is_in_doubt(text: Str) -> Bool { plain_edge.may_have_cut(text, Ruler {}) }
+
+test "a line that ends at the edge, or a small gap before it, may go on" {
+  expect is_in_doubt(each("1234567890123", "123456789012", "12345678901", "\tabc", "日本語日本語"))
+  expect not is_in_doubt(each("1234567890", "\tab", ""))
+}
+
+test "blanks that run to the edge may lead to more text" {
+  expect is_in_doubt(each("x = 1;       ", "x = 1;\t", "\t"))
+  expect not is_in_doubt("x = 1; ")
+}
+
+test "a tab after the last stop leaves no trace" {
+  tabbed = Edge { ..plain_edge, tabs_follow_text: true }
+  expect tabbed.may_have_cut("\tx;", Ruler {})
+  expect not tabbed.may_have_cut("x;", Ruler {})
+  expect is_in_doubt("a\tb")
+}
+
+expect is_in_doubt("f(a…")
+
+test "a line may hide a distant comment if its neighbor does" {
+  expect plain_edge.may_hide_gap("y = 2;", "x = 1;          // why", Ruler {})
+  expect not plain_edge.may_hide_gap("y = 2;", each("x = 1;", "x = 1;  // and why not"), Ruler {})
+}
+
+test "a blank line may be indented past the edge" {
+  expect plain_edge.may_hide_gap("", "        if a:", Ruler {})
+  expect not plain_edge.may_hide_gap("", "if a:", Ruler {})
+}

@@ -1,0 +1,12 @@
+// Why what a line of the paste shows can't be relied on.
+
+// A maintainer who knows that the new text is right as it stands can overrule some of these.
+pub table Flaw   | can_be_trusted: Bool | message: Str {
+  clipped        | true                 | "may have been clipped"
+  invisible      | true                 | "is marked as changed, but no difference shows"
+  unclear_indent | true                 | "has indentation that no unchanged row helps to measure"
+  misplaced_end  | false                | "ends the file with no newline, but the file goes on"
+  unreadable     | false                | "isn't a row of the comparison, but may belong to one"
+}
+
+pub data Doubt { line: Int, flaw: Flaw }
