@@ -1,0 +1,45 @@
+// Reads a paste, with the original file's help, as passages of changes.
+import ./clipping { Edge }
+import ./columns { TabSize }
+import ./doubts { Doubt }
+import ./layout { Layout }
+import ./original { Original }
+import ./pairs { Item }
+import ./passages { Passage }
+import ./sides { Sides }
+
+pub data Comparison {
+  file: Original,
+  sides: Sides,
+  edge: Edge,
+  passages: List<Passage>,
+  damaged_lines: List<Int>,
+}
+
+// Returns none if the paste has no gutter with a change marked in it.
+pub fn read_paste(paste: [u8], contents: [u8], tab_size: TabSize?) -> Comparison? {
+  lines = paste.lines()
+  found = try layout.find(lines, contents, tab_size)
+  file = Original.new(contents, found.ruler)
+  cut = found.cut(lines)
+  measured = sides.measure(cut, lines, found, file)
+  edge = Edge.new(measured, file)
+  var items = pairs.read_items(cut, found, measured, file)
+  doubt_new_lines(edit items, found, edge)
+  damaged_lines = items.filter_map(item => if item is :damaged(line) { line } else { none })
+  Comparison { file, sides: measured, edge, passages: passages.split(items), damaged_lines }
+}
+
+fn doubt_new_lines(edit items: List<Item>, found: Layout, edge: Edge) {
+  for edit item in items {
+    if edit item is :pair(pair) and pair.has_new() {
+      if edge.may_have_cut(pair.after, found.ruler) {
+        pair.doubts.push(Doubt { line: pair.first_line, flaw: :clipped })
+      }
+
+      if not found.is_right_column_sure and not pair.after.is_empty() {
+        pair.doubts.push(Doubt { line: pair.first_line, flaw: :unclear_indent })
+      }
+    }
+  }
+}

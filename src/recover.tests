@@ -1,0 +1,66 @@
+import ./comparison
+import ./patch
+
+// Returns the file as the patch leaves it, and a word for each reason to hold a change back.
+fn outcome(contents: Str, paste: Str, trusted: [Int] = []) -> (Text, Text) {
+  found = comparison.read_paste(paste, contents, none) else panic("the paste has a gutter")
+  verdicts = judge_all(found, trusted)
+  var reasons = List<Text>()
+  for verdict in verdicts {
+    if verdict.placement is not :at(_) { reasons.push("{verdict.placement}") }
+    if verdict.clashes_with is some(line) { reasons.push("clash@{line}") }
+    for doubt in verdict.doubts { reasons.push_unique("{doubt.flaw.name}@{doubt.line}") }
+  }
+
+  (patch.edited(found.file.lines, edits(verdicts)).utf8_lossy(), reasons.join(" "))
+}
+
+test "clipped old lines are restored from the file" {
+  paste = """
+    an unchanged li   an unchanged li
+    a changed line  | shorter
+    a removed line  <
+    end               end
+                    > added
+    """
+  expect outcome("an unchanged line\na changed line too\na removed line as well\nend\n", paste)
+    == ("an unchanged line\nshorter\nend\nadded\n", "")
+}
+
+test "a clipped new line isn't completed, even from the line beside it" {
+  contents = "total = price * count\nsame\nb\n"
+  paste = """
+    total = price * | total = cost  *
+    same              same
+    b               | c
+    """
+  expect outcome(contents, paste) == ("total = price * count\nsame\nc\n", "clipped@1")
+  expect outcome(contents, paste, trusted: [1]) == ("total = cost  *\nsame\nc\n", "")
+}
+
+test "a new line may hide a distant comment, unless the paste kept its trailing blanks" {
+  contents = "a = 1               # one\nb = 2\n"
+  expect outcome(contents, "a = 1             a = 1\nb = 2           | b = 3").1 == "clipped@2"
+  expect outcome(contents, "a = 1             a = 1          \nb = 2           | b = 3").1 == ""
+}
+
+expect outcome("a\nb\n", "a         a\nb       | b") == ("a\nb\n", "invisible@2")
+expect outcome("  a\n", "  a               |         b") == ("  a\n", "unclear_indent@1")
+
+test "new lines take the file's line endings" {
+  expect outcome("a\r\nb\r\n", "a         a\nb       | c\n        > d").0 == "a\r\nc\r\nd\r\n"
+}
+
+test "the newline at the end of the file" {
+  expect outcome("a\nb", "a         a\nb       | c") == ("a\nc", "")
+  expect outcome("a\nb", "a         a\nb       \\ b") == ("a\nb\n", "")
+  expect outcome("a\nb\n", "a         a\nb       / b") == ("a\nb", "")
+  expect outcome("a\nb", "b         b\n        > c") == ("a\nb\nc\n", "")
+  expect outcome("a\nb\nc\n", "a         a\nb       / b") == ("a\nb\nc\n", "misplaced_end@2")
+}
+
+test "two passages that change one line are held back, unless they agree" {
+  first = "a         a\nb       | c\n...\n"
+  expect outcome("a\nb\n", first + first) == ("a\nc\n", "")
+  expect outcome("a\nb\n", first + "b       | d") == ("a\nb\n", "clash@4 clash@2")
+}
