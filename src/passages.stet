@@ -9,6 +9,8 @@ pub data Change {
   offset: Size,  // how many of the passage's old lines come before it
 } where not pairs.is_empty()
 
+pub fn Change.first_line(self) -> Int { @pairs[0].first_line }
+pub fn Change.last_line(self) -> Int { @pairs[@pairs.size - 1].last_line }
 pub fn Change.old_lines(self) -> List<OldText> { old_lines_of(@pairs) }
 
 pub data Passage { old_lines: List<OldText>, changes: List<Change> }

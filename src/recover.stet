@@ -58,8 +58,8 @@ fn note_clashes(edit verdicts: List<Verdict>) {
     for (other, other_at) in placed[position + 1..] {
       if other.start > draft.end { break }
       if other == draft { continue }
-      verdicts[at].clashes_with = verdicts[other_at].change.pairs[0].first_line
-      verdicts[other_at].clashes_with = verdicts[at].change.pairs[0].first_line
+      verdicts[at].clashes_with = verdicts[other_at].change.first_line()
+      verdicts[other_at].clashes_with = verdicts[at].change.first_line()
     }
   }
 }

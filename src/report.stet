@@ -1,0 +1,74 @@
+// Lists what didn't go into the patch, for the maintainer to follow up.
+import ./comparison { Comparison }
+import ./recover { Verdict }
+
+pub data Report { text: Text, is_complete: Bool }
+
+pub fn write(name: Str, comparison: Comparison, verdicts: [Verdict]) -> Report {
+  held = verdicts.filter(verdict => verdict.recovered() is none)
+  var entries = held.map(verdict => (verdict.change.first_line(), describe(name, verdict)))
+  unread = unread_runs(comparison.damaged_lines, held)
+  for (first, last) in unread {
+    entries.push((first, "not read: {paste_lines(first, last)}\n  {unread_reason}\n"))
+  }
+
+  entries.sort_by(((line, _)) => line)
+  var text = entries.map(((_, entry)) => entry).join("")
+  if held.any(verdict => verdict.doubts.any(doubt => doubt.flaw.can_be_trusted)) {
+    text.add("If you know that a new line is right as it stands, pass --trust with its number.\n")
+  }
+
+  changes = verdicts.size.with_noun("change", "changes")
+  text.add("recovered {verdicts.size - held.size} of {changes}")
+  Report { text, is_complete: entries.is_empty() }
+}
+
+const unread_reason = "this may show a change, but doesn't line up as a row of the comparison"
+
+fn describe(name: Str, verdict: Verdict) -> Text {
+  change = verdict.change
+  var text = "held back: {paste_lines(change.first_line(), change.last_line())}"
+  match verdict.placement {
+    :at(start) => text.add(", for {name}:{start + 1}\n")
+    :several(starts) => {
+      text.add("\n  its passage fits {starts.size} places: ")
+      text.add(starts.map(start => "{name}:{start + 1}").join(", ") + "\n")
+    }
+    :nowhere => text.add("\n  its left side wasn't found in {name}\n")
+    :unanchored => text.add("\n  no old line shows where its new lines go\n")
+  }
+
+  if verdict.clashes_with is some(line) {
+    text.add("  the change at paste line {line} touches the same lines\n")
+  }
+
+  for doubt in Set.of(verdict.doubts) { text.add("  line {doubt.line} {doubt.flaw.message}\n") }
+  for pair in change.pairs {
+    if pair.has_old() { text.add("    -{pair.before.shown.utf8_lossy()}\n") }
+  }
+
+  for pair in change.pairs {
+    if pair.has_new() { text.add("    +{pair.after.utf8_lossy()}\n") }
+  }
+
+  text
+}
+
+// Returns the first and last of each run of damaged lines, unless a held change accounts for it.
+fn unread_runs(damaged_lines: [Int], held: [Verdict]) -> List<(Int, Int)> {
+  named = Set.of(held.flat_map(verdict => verdict.doubts.map(doubt => doubt.line)))
+  var runs = List<(Int, Int)>()
+  for line in damaged_lines {
+    if edit runs.last() is some(run) and run.1 == line - 1 {
+      run.1 = line
+    } else {
+      runs.push((line, line))
+    }
+  }
+
+  runs.filter(((first, last)) => first != last or not named.has(first))
+}
+
+fn paste_lines(first: Int, last: Int) -> Text {
+  if first == last { "paste line {first}" } else { "paste lines {first}-{last}" }
+}
