@@ -3,7 +3,7 @@ import unicode
 
 pub const blanks = ascii_set(" \t")
 
-pub type TabSize = Int where it >= 1
+pub type TabSize = Int where 1 <= it <= 64  // Wider than any editor offers, and cheap to expand.
 
 // How the tool that lined up the columns counted a character outside ASCII.
 pub type Counting =
@@ -43,7 +43,14 @@ pub fn Ruler.seek(self, text: [u8], column: Int) -> Position {
   position
 }
 
-pub fn Ruler.width(self, text: [u8]) -> Int { @seek(text, Int.max_value()).column }
+// Returns the column where the text ends, if it starts in `column`.
+pub fn Ruler.column_after(self, text: [u8], column: Int) -> Int {
+  var position = Position { column }
+  while position.at < text.size { position = @step(text, position) }
+  position.column
+}
+
+pub fn Ruler.width(self, text: [u8]) -> Int { @column_after(text, 0) }
 
 // Returns the text as a screen shows it, with spaces for its tabs.
 pub fn Ruler.expand(self, text: [u8]) -> List<u8> {

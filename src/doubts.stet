@@ -1,6 +1,7 @@
-// Why what a line of the paste shows can't be relied on.
+// What the maintainer is told about a line of the paste.
 
-// A maintainer who knows that the new text is right as it stands can overrule some of these.
+// Why what a line shows can't be relied on. A maintainer who knows that the new text is right as it
+// stands can overrule some of these.
 pub table Flaw   | can_be_trusted: Bool | message: Str {
   clipped        | true                 | "may have been clipped"
   invisible      | true                 | "is marked as changed, but no difference shows"
@@ -10,3 +11,10 @@ pub table Flaw   | can_be_trusted: Bool | message: Str {
 }
 
 pub data Doubt { line: Int, flaw: Flaw }
+
+// What was inferred for a change that's in the patch, so that the maintainer can check it.
+pub table Inference | message: Str {
+  tabs              | "tabs were put back as the file has them"
+}
+
+pub data Note { line: Int, inference: Inference }

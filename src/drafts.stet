@@ -1,13 +1,14 @@
 // Writes out a change at its place in the file, and notes the doubts that only the place reveals.
 import ./comparison { Comparison }
-import ./doubts { Doubt }
+import ./doubts { Doubt, Note }
 import ./original { ending, without_ending }
 import ./passages { Change }
 import ./patch { Edit }
+import ./tabs
 
 const neighbor_count = 3  // on each side of a change
 
-pub data Draft { replacement: Edit, doubts: List<Doubt> }
+pub data Draft { replacement: Edit, doubts: List<Doubt>, notes: List<Note> }
 
 pub fn write(change: Change, start: Size, comparison: Comparison) -> Draft {
   file = comparison.file
@@ -16,7 +17,7 @@ pub fn write(change: Change, start: Size, comparison: Comparison) -> Draft {
   neighbors = file.shown[..start].last_items(neighbor_count).list()
     + file.shown[start..].first_items(end - start + neighbor_count)
   last_new = change.pairs.find_last_where(pair => pair.has_new())
-  var text = List<u8>(), doubts = List<Doubt>(), next_old = start
+  var text = List<u8>(), doubts = List<Doubt>(), notes = List<Note>(), next_old = start
 
   // Lines can't be added after a last line until it has a newline.
   if start > 0 and ending(file.lines[start - 1]).is_empty() { text.extend(newline) }
@@ -24,7 +25,13 @@ pub fn write(change: Change, start: Size, comparison: Comparison) -> Draft {
     beside = if pair.has_old() { some(file.lines[next_old][..]) } else { none }
     if pair.has_old() { next_old += 1 }
     if not pair.has_new() { continue }
-    line = pair.after
+    line = if comparison.sides.keeps_tabs {
+      pair.after
+    } else {
+      tabs.restore(pair.after, file.lines, next_old - 1, file.ruler)
+    }
+
+    if line != pair.after { notes.push(Note { line: pair.first_line, inference: :tabs }) }
     if not comparison.sides.keeps_trailing_blanks
         and neighbors.any(neighbor => comparison.edge.may_hide_gap(line, neighbor, file.ruler)) {
       doubts.push(Doubt { line: pair.first_line, flaw: :clipped })
@@ -45,7 +52,7 @@ pub fn write(change: Change, start: Size, comparison: Comparison) -> Draft {
     if not (ends_file and lacks_newline) { text.extend(newline) }
   }
 
-  Draft { replacement: Edit { start, end, text }, doubts }
+  Draft { replacement: Edit { start, end, text }, doubts, notes }
 }
 
 // A paste doesn't keep line endings, so new lines take the file's.

@@ -4,6 +4,7 @@
 import cli
 import io
 import system
+import ./columns { TabSize }
 import ./comparison
 import ./patch
 import ./recover
@@ -29,7 +30,6 @@ Options is cli.Cli {
   trust as "--trust LINE"
 }
 
-type TabSize = Int where 1 <= it <= 64
 type LineNumber = Int where it >= 1
 
 const some_held_back: u8 = 1

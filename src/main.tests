@@ -1,5 +1,5 @@
 // These tests run the real main on a simulated machine.
-import server/scenarios { CommandResult, run_command, start_command }
+import server/scenarios { CommandResult, run_command, start_command, write_file }
 
 const tally = """
   def total(items):
@@ -85,6 +85,22 @@ test "each change that's held back is listed, and the rest are in the patch" wit
       == ["+++ b/t.py", "+def size(items):"]
     expect run_command("t.py --trust 4", input: paste).stdout
       .contains("+        count += item.weight(\n")
+  })
+}
+
+test "tabs are put back, and the maintainer is told" with scenarios {
+  paste = """
+    all:                    all:
+            make lib                make lib
+                          >         make app
+    """
+  with_tool(() => {
+    write_file("Makefile", "all:\n\tmake lib\n")
+    expect run_command("Makefile", input: paste) == CommandResult {
+      stdout: "--- a/Makefile\n+++ b/Makefile\n@@ -1,2 +1,3 @@\n all:\n \tmake lib\n+\tmake app\n",
+      stderr: "note: tabs were put back as the file has them, for paste line 3\n"
+        + "recovered 1 of 1 change\n",
+    }
   })
 }
 

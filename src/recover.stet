@@ -1,6 +1,6 @@
 // Sorts a comparison's changes into those that go into the patch and those that are held back.
 import ./comparison { Comparison }
-import ./doubts { Doubt }
+import ./doubts { Doubt, Note }
 import ./drafts
 import ./locate { Placement }
 import ./passages { Change }
@@ -10,6 +10,7 @@ pub data Verdict {
   change: Change,
   placement: Placement,
   doubts: List<Doubt>,
+  notes: List<Note>,
   draft: Edit?,               // what the change would be, if it has a place
   clashes_with: Int? = none,  // the paste's line for another change to the same lines
 }
@@ -34,15 +35,16 @@ pub fn judge_all(comparison: Comparison, trusted: [Int]) -> List<Verdict> {
 }
 
 fn judge(change: Change, placement: Placement, comparison: Comparison, trusted: [Int]) -> Verdict {
-  var doubts = change.pairs.flat_map(pair => pair.doubts), draft: Edit? = none
+  var doubts = change.pairs.flat_map(pair => pair.doubts), notes = List<Note>(), draft: Edit? = none
   if placement is :at(start) {
     written = drafts.write(change, start, comparison)
     doubts.extend(written.doubts)
+    notes.extend(written.notes)
     draft = written.replacement
   }
 
   doubts.retain(doubt => not (doubt.flaw.can_be_trusted and trusted.has(doubt.line)))
-  Verdict { change, placement, doubts, draft }
+  Verdict { change, placement, doubts, notes, draft }
 }
 
 // Two passages may change the same lines, or touching ones, and nothing says which is meant. But a

@@ -1,5 +1,6 @@
 // Lists what didn't go into the patch, for the maintainer to follow up.
 import ./comparison { Comparison }
+import ./doubts { Inference }
 import ./recover { Verdict }
 
 pub data Report { text: Text, is_complete: Bool }
@@ -16,6 +17,14 @@ pub fn write(name: Str, comparison: Comparison, verdicts: [Verdict]) -> Report {
   var text = entries.map(((_, entry)) => entry).join("")
   if held.any(verdict => verdict.doubts.any(doubt => doubt.flaw.can_be_trusted)) {
     text.add("If you know that a new line is right as it stands, pass --trust with its number.\n")
+  }
+
+  notes = verdicts.filter(verdict => verdict.recovered() is not none).flat_map(each => each.notes)
+  for inference in Inference.all {
+    lines = notes.filter(note => note.inference == inference).map(note => "{note.line}")
+    if lines.is_empty() { continue }
+    noun = if lines.size == 1 { "line" } else { "lines" }
+    text.add("note: {inference.message}, for paste {noun} {lines.join(", ")}\n")
   }
 
   changes = verdicts.size.with_noun("change", "changes")

@@ -25,7 +25,11 @@ expect_recovered() {
   done
 }
 
-for options in "" "-W 80" "-W 200" "--left-column" "--tabsize=4"; do
+for options in "" "-W 80" "-W 200" "--left-column" "--tabsize=4" "-t" "-t --tabsize=4"; do
   diff -y $options old.c new.c > paste || true
   expect_recovered
 done
+
+# A copy from a terminal has no tabs, and no blanks at the ends of its lines.
+diff -y old.c new.c | expand | sed 's/ *$//' > paste
+expect_recovered
