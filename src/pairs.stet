@@ -1,6 +1,7 @@
 // Reads rows as pairs of an old line and a new one, and tells them from the text around them.
-import ./columns { Ruler, blanks, indent_size, is_blank }
+import ./columns { Ruler, blanks, is_blank }
 import ./doubts { Doubt }
+import ./joints { would_overflow }
 import ./layout { Layout, are_alike, free_marks }
 import ./old_text { OldText }
 import ./original { Original }
@@ -75,14 +76,6 @@ fn show_same_line(left: [u8], right: [u8], sides: Sides, ruler: Ruler) -> Bool {
   are_alike(left, right)
     and (OldText.new(left, ruler, sides.left_width).fits(right)
       or OldText.new(right, ruler, sides.right_width).fits(left))
-}
-
-// Whether the first word of `next` had no room at the end of `line`, so that a wrap could be all
-// that parts them.
-pub fn would_overflow(line: [u8], next: [u8], width: Int, ruler: Ruler) -> Bool {
-  indent = indent_size(next)
-  word = next[..indent + next[indent..].find_in_or_end(blanks)]
-  ruler.width(line) + 1 + ruler.width(word) > width
 }
 
 // A code fence, a rule or an ellipsis between two excerpts.
