@@ -81,6 +81,8 @@ pub fn Ruler.from_column(self, text: [u8], column: Int) -> List<u8> {
 
 pub fn spaces(count: Int) -> List<u8> { List.filled(count, u8(' ')) }
 
+pub fn without_spaces(text: [u8]) -> List<u8> { text.filter(byte => byte != ' ') }
+
 pub fn is_blank(text: [u8]) -> Bool { indent_size(text) == text.size }
 
 // The number of blank bytes that the text starts with.

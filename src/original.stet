@@ -14,6 +14,10 @@ pub fn Original.new(contents: [u8], ruler: Ruler) -> Original {
   Original { ruler, lines, shown, index: Index.new(shown) }
 }
 
+pub fn Original.words(self) -> Set<List<u8>> {
+  Set.of(@shown.flat_map(line => line.words().map(word => copy word)))
+}
+
 // Returns CR LF, LF, or nothing for a last line that has no newline.
 pub fn ending(line: [u8]) -> [u8] { line[without_ending(line).size..] }
 
@@ -31,6 +35,9 @@ pub fn Index.has(self, text: [u8]) -> Bool { @first_from(text) is some(line) and
 pub fn Index.has_start(self, text: [u8]) -> Bool {
   @first_from(text) is some(line) and line.starts_with(text)
 }
+
+// Whether the text starts a line, and no line ends where it does.
+pub fn Index.has_only_start(self, text: [u8]) -> Bool { @has_start(text) and not @has(text) }
 
 fn Index.first_from(self, text: [u8]) -> read List<u8>? {
   @sorted.get(@sorted.partition_point(line => line.less(text)))

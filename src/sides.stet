@@ -32,7 +32,9 @@ pub fn measure(cut: [Row], paste: [[u8]], layout: Layout, file: Original) -> Sid
 // The gutter is taken to be central, unless two lines of the file were cut at the same place.
 fn left_width(compared: [Row], layout: Layout, file: Original) -> Int {
   widest = compared.map(row => file.ruler.width(row.left)).max() else 0
-  cut_count = compared.count(row => file.ruler.width(row.left) == widest and is_cut(row.left, file))
+  cut_count = compared.count(
+    row => file.ruler.width(row.left) == widest and file.index.has_only_start(row.left)
+  )
   if cut_count >= 2 and could_be_edge(widest, layout) { return widest }
   max(widest, layout.gutter.side_width())
 }
@@ -47,7 +49,7 @@ fn right_width(compared: [Row], twins: [Row], layout: Layout, file: Original) ->
     right = ruler.visible(row.right)
     width = ruler.width(right)
     right.size < row.left.size
-      or (is_cut(right, file) and width >= widest - 1 and could_be_edge(width, layout))
+      or (file.index.has_only_start(right) and width >= widest - 1 and could_be_edge(width, layout))
   })
 
   if not shows_edge { return max(widest, layout.gutter.side_width()) }
@@ -57,10 +59,6 @@ fn right_width(compared: [Row], twins: [Row], layout: Layout, file: Original) ->
 // A line that was cut in a gap, as before a distant comment, ends well short of the edge.
 fn could_be_edge(width: Int, layout: Layout) -> Bool {
   width >= layout.gutter.side_width() - max_gutter_offset
-}
-
-fn is_cut(cell: [u8], file: Original) -> Bool {
-  file.index.has_start(cell) and not file.index.has(cell)
 }
 
 pub fn ends_in_blank(text: [u8]) -> Bool { text.last() is some(byte) and blanks.has(byte) }
