@@ -33,7 +33,7 @@ pub fn read_paste(paste: [u8], contents: [u8], tab_size: TabSize?) -> Comparison
 fn doubt_new_lines(edit items: List<Item>, found: Layout, edge: Edge) {
   for edit item in items {
     if edit item is :pair(pair) and pair.has_new() {
-      if edge.may_have_cut(pair.after, found.ruler) {
+      if pair.open_end is some(piece) and edge.may_have_cut(piece, found.ruler) {
         pair.doubts.push(Doubt { line: pair.first_line, flaw: :clipped })
       }
 

@@ -5,6 +5,7 @@
 pub table Flaw   | can_be_trusted: Bool | message: Str {
   clipped        | true                 | "may have been clipped"
   invisible      | true                 | "is marked as changed, but no difference shows"
+  unclear_wrap   | true                 | "wraps, and how its pieces join is unclear"
   unclear_indent | true                 | "has indentation that no unchanged row helps to measure"
   misplaced_end  | false                | "ends the file with no newline, but the file goes on"
   unreadable     | false                | "isn't a row of the comparison, but may belong to one"
@@ -15,6 +16,7 @@ pub data Doubt { line: Int, flaw: Flaw }
 // What was inferred for a change that's in the patch, so that the maintainer can check it.
 pub table Inference | message: Str {
   tabs              | "tabs were put back as the file has them"
+  rejoined          | "a new line was rejoined where it wrapped"
 }
 
 pub data Note { line: Int, inference: Inference }

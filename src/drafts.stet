@@ -25,14 +25,19 @@ pub fn write(change: Change, start: Size, comparison: Comparison) -> Draft {
     beside = if pair.has_old() { some(file.lines[next_old][..]) } else { none }
     if pair.has_old() { next_old += 1 }
     if not pair.has_new() { continue }
-    line = if comparison.sides.keeps_tabs {
+    line = if comparison.sides.keeps_tabs and not pair.is_rejoined {
       pair.after
     } else {
       tabs.restore(pair.after, file.lines, next_old - 1, file.ruler)
     }
 
     if line != pair.after { notes.push(Note { line: pair.first_line, inference: :tabs }) }
-    if not comparison.sides.keeps_trailing_blanks
+    if pair.is_rejoined {
+      notes.push(Note { line: pair.first_line, inference: :rejoined })
+    }
+
+    if pair.open_end is not none
+        and not comparison.sides.keeps_trailing_blanks
         and neighbors.any(neighbor => comparison.edge.may_hide_gap(line, neighbor, file.ruler)) {
       doubts.push(Doubt { line: pair.first_line, flaw: :clipped })
     }

@@ -1,9 +1,10 @@
 // What the left side shows of a line, and where in the file a run of such lines fits.
-import ./columns { Ruler, blanks, indent_size }
+import ./columns { Ruler, blanks, indent_size, without_spaces }
 
 pub data OldText {
   shown: List<u8>,
-  room: Int,  // the columns between its end and the side's edge
+  room: Int,               // the columns between its end and the side's edge
+  wrapped: List<u8> = [],  // what later rows show of it, without spaces, which wrapping can lose
 }
 
 pub fn OldText.new(cell: [u8], ruler: Ruler, side_width: Int) -> OldText {
@@ -18,6 +19,11 @@ pub fn OldText.new(cell: [u8], ruler: Ruler, side_width: Int) -> OldText {
   OldText { shown: cell, room }
 }
 
+pub fn OldText.of_pieces(pieces: [List<u8>], ruler: Ruler, side_width: Int) -> OldText {
+  if pieces is [cell] { return OldText.new(cell, ruler, side_width) }
+  OldText { shown: pieces[0], room: 0, wrapped: without_spaces(pieces[1..].flatten()) }
+}
+
 // Removes the sign that some tools put where they clip a line.
 pub fn without_ellipsis(cell: [u8]) -> [u8] {
   (cell.strip_suffix("…") else cell.strip_suffix("...") else cell).trim_end_chars(blanks)
@@ -26,6 +32,7 @@ pub fn without_ellipsis(cell: [u8]) -> [u8] {
 // Whether a visible line of the file would be shown this way, whole or clipped.
 pub fn OldText.fits(self, line: [u8]) -> Bool {
   hidden = line.strip_prefix(@shown) else return false
+  if not @wrapped.is_empty() { return without_spaces(hidden) == @wrapped }
   gap = indent_size(hidden)
   next = hidden.get(gap) else return true
   gap + (if next < 0x80 { 1 } else { 2 }) > @room  // A wide character needs two columns.

@@ -1,5 +1,5 @@
 // Reads rows as pairs of an old line and a new one, and tells them from the text around them.
-import ./columns { Ruler, blanks, is_blank }
+import ./columns { Ruler, blanks, is_blank, without_spaces }
 import ./doubts { Doubt }
 import ./joints { would_overflow }
 import ./layout { Layout, are_alike, free_marks }
@@ -7,6 +7,7 @@ import ./old_text { OldText }
 import ./original { Original }
 import ./rows { Mark, Row }
 import ./sides { Sides }
+import ./wraps { Wrapping }
 
 const stray_mark_distance = 4    // How far a miscounted character may have pushed a mark.
 const min_stray_mark_column = 8  // A symbol further left is a bullet or a quotation mark.
@@ -18,6 +19,9 @@ pub data Pair {
   mark: Mark,
   before: OldText,
   after: List<u8>,  // the new line, as it was pasted
+  is_rejoined: Bool = false,
+  // the new line's last piece, unless the paste shows that it ends there
+  open_end: List<u8>? = none,
   doubts: List<Doubt> = [],
 }
 
@@ -29,53 +33,84 @@ pub type Item = pair(Pair) | prose | damaged(line: Int)
 
 pub fn read_items(cut: [Row], layout: Layout, sides: Sides, file: Original) -> List<Item> {
   ruler = file.ruler
-  found = cut.map(row => pair_of(row, sides, ruler))
-  widest = found.filter_map(pair => ruler.width(cut[(try pair).first_line - 1].shown)).max() else 0
+  wrapping = wraps.gather(cut, sides, file)
+  groups = wrapping.groups
+  found = List.filled_by(groups.size, at => pair_of(wrapping, at, sides, ruler))
+  var widest = 0
+  for at, group in groups {
+    if found[at] is not none { widest = max(widest, ruler.width(group.rows[0].shown)) }
+  }
+
   var items = List<Item>()
-  for at, row in cut {
+  for at, group in groups {
     if found[at] is some(pair) {
       items.push(:pair(pair))
       continue
     }
 
     // Mail may have broken the row above, and left the end of its new line here.
-    is_between_rows = found.get(at + 1) is some(some(_)) and not is_blank(cut[at + 1].shown)
+    row = group.rows[0]
+    is_between_rows =
+      found.get(at + 1) is some(some(_)) and not is_blank(groups[at + 1].rows[0].shown)
     could_be_tail = match items.last() {
       some(:pair(above)) if above.has_new() => is_between_rows
         or is_blank(above.after)
-        or would_overflow(cut[at - 1].shown, row.shown, widest, ruler)
+        or would_overflow(groups[at - 1].last_row().shown, row.shown, widest, ruler)
       some(:damaged(_)) => true
       else => false
     }
 
-    is_damaged = (could_be_tail and not is_separator(row.shown)) or is_like_row(row, layout, file)
-    items.push(if is_damaged { :damaged(row.number) } else { :prose })
+    is_damaged = (could_be_tail and not is_separator(row.shown))
+      or group.rows.any(each => is_like_row(each, layout, file))
+    for each in group.rows {
+      items.push(if is_damaged { :damaged(each.number) } else { :prose })
+    }
   }
 
   items
 }
 
-fn pair_of(row: Row, sides: Sides, ruler: Ruler) -> Pair? {
-  mark = try row.mark
-  if mark == :unmarked and not show_same_line(row.left, ruler.visible(row.right), sides, ruler) {
-    return none
+fn pair_of(wrapping: Wrapping, at: Int, sides: Sides, ruler: Ruler) -> Pair? {
+  group = wrapping.groups[at]
+  line = group.rows[0].number
+  mark = try group.rows[0].mark
+  left = group.left_pieces()
+  right = group.right_pieces(ruler)
+  if mark == :unmarked and not show_same_line(left, right, sides, ruler) { return none }
+  var pair = Pair {
+    first_line: line,
+    last_line: group.last_row().number,
+    mark,
+    before: OldText.of_pieces(left, ruler, sides.left_width),
+    after: sides.new_text(group.rows[0]),
   }
 
-  Pair {
-    first_line: row.number,
-    last_line: row.number,
-    mark,
-    before: OldText.new(row.left, ruler, sides.left_width),
-    after: sides.new_text(row),
+  if not pair.has_new() { return pair }
+  if right.size > 1 {
+    rejoined = wrapping.right.join(right, wrapping.words)
+    pair.after = rejoined.text
+    pair.is_rejoined = true
+    if not rejoined.is_sure { pair.doubts.push(Doubt { line, flaw: :unclear_wrap }) }
   }
+
+  match wrapping.ending_of(at) {
+    :shown => {}
+    :not_shown => pair.open_end = sides.new_text(group.rows[right.size - 1])
+    :unclear => pair.doubts.push(Doubt { line, flaw: :unclear_wrap })
+  }
+
+  pair
 }
 
-// Whether two cells are equal, but for what the narrower side clipped.
-fn show_same_line(left: [u8], right: [u8], sides: Sides, ruler: Ruler) -> Bool {
+// Whether two sides' pieces are one line, but for how each side wrapped or clipped it.
+fn show_same_line(left: [List<u8>], right: [List<u8>], sides: Sides, ruler: Ruler) -> Bool {
   if left == right { return true }
-  are_alike(left, right)
-    and (OldText.new(left, ruler, sides.left_width).fits(right)
-      or OldText.new(right, ruler, sides.right_width).fits(left))
+  if not are_alike(left[0], right[0]) { return false }
+  whole_left = left.flatten()
+  whole_right = right.flatten()
+  without_spaces(whole_left) == without_spaces(whole_right)
+    or (left is [cell] and OldText.new(cell, ruler, sides.left_width).fits(whole_right))
+    or (right is [cell] and OldText.new(cell, ruler, sides.right_width).fits(whole_left))
 }
 
 // A code fence, a rule or an ellipsis between two excerpts.

@@ -64,3 +64,52 @@ test "two passages that change one line are held back, unless they agree" {
   expect outcome("a\nb\n", first + first) == ("a\nc\n", "")
   expect outcome("a\nb\n", first + "b       | d") == ("a\nb\n", "clash@4 clash@2")
 }
+
+test "lines that wrapped at the edge are rejoined on either side" {
+  contents = "same = f(a, bc)\nold = g(a, bc)\nbrief\nend\n"
+  paste = """
+    same = f(a, b   same = f(a, b
+    c)              c)
+    old = g(a, bc | exactly_fills
+    )
+    brief         | new = h(a, bc
+                    , de, f, ghi,
+                     j)
+    end             end
+    """
+  expect outcome(contents, paste)
+    == ("same = f(a, bc)\nexactly_fills\nnew = h(a, bc, de, f, ghi, j)\nend\n", "")
+}
+
+test "lines that wrapped at spaces are rejoined with one" {
+  paste = """
+    one two three   one two three
+    four            four
+    five six      | five or six or
+    seventy         seven
+    end             end
+    """
+  expect outcome("one two three four\nfive six seventy\nend\n", paste)
+    == ("one two three four\nfive or six or seven\nend\n", "")
+}
+
+test "a new line is rejoined when it's the only one that wraps" {
+  expect outcome("a\nb\n", "a               a\nb             | x = call(firs\n                t)")
+    == ("a\nx = call(first)\n", "")
+}
+
+test "a marked row after a full one is held back, unless the paste shows what it means" {
+  paste = """
+    same = f(a, b   same = f(a, b
+    c)              c)
+                  > exactly_fills
+                  > more
+    end             end
+    """
+  expect outcome("same = f(a, bc)\nend\n", paste) == ("same = f(a, bc)\nend\n", "unclear_wrap@3")
+}
+
+test "a wrapped line may go on past the end of the paste" {
+  paste = "same = f(a, b   same = f(a, b\nc)              c)\n              > exactly_fills"
+  expect outcome("same = f(a, bc)\n", paste).1 == "clipped@3"
+}

@@ -53,7 +53,10 @@ fn describe(name: Str, verdict: Verdict) -> Text {
 
   for doubt in Set.of(verdict.doubts) { text.add("  line {doubt.line} {doubt.flaw.message}\n") }
   for pair in change.pairs {
-    if pair.has_old() { text.add("    -{pair.before.shown.utf8_lossy()}\n") }
+    if pair.has_old() {
+      more = if pair.before.wrapped.is_empty() { "" } else { "…" }
+      text.add("    -{pair.before.shown.utf8_lossy()}{more}\n")
+    }
   }
 
   for pair in change.pairs {

@@ -8,6 +8,8 @@ import ./sides { Sides }
 // A row, and the rows that continue it.
 pub data Group { rows: [Row] } where not rows.is_empty()
 
+pub fn Group.last_row(self) -> read Row { @rows[@rows.size - 1] }
+
 pub data Wrapping {
   groups: List<Group>,
   right: Wrapper,
