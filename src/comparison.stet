@@ -3,6 +3,7 @@ import ./clipping { Edge }
 import ./columns { TabSize }
 import ./doubts { Doubt }
 import ./layout { Layout }
+import ./margins
 import ./original { Original }
 import ./pairs { Item }
 import ./passages { Passage }
@@ -18,9 +19,9 @@ pub data Comparison {
 
 // Returns none if the paste has no gutter with a change marked in it.
 pub fn read_paste(paste: [u8], contents: [u8], tab_size: TabSize?) -> Comparison? {
-  lines = paste.lines()
-  found = try layout.find(lines, contents, tab_size)
+  found = try layout.find(paste.lines(), contents, tab_size)
   file = Original.new(contents, found.ruler)
+  lines = margins.clean(paste.lines(), file)
   cut = found.cut(lines)
   measured = sides.measure(cut, lines, found, file)
   edge = Edge.new(measured, file)

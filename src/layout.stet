@@ -1,6 +1,7 @@
 // Finds how a paste is laid out. Code can have the gutter's symbols anywhere, so several layouts
 // are tried, and the one that explains the most text, as lines of the original file, is chosen.
 import ./columns { Counting, Ruler, TabSize, blanks, indent_size, is_blank }
+import ./margins
 import ./original { Original }
 import ./rows { Gutter, Row }
 
@@ -14,7 +15,7 @@ pub data Layout {
   is_right_column_sure: Bool,  // If it isn't, nor is the indentation of any new line.
 }
 
-pub fn Layout.cut(self, paste: [[u8]]) -> List<Row> {
+pub fn Layout.cut(self, paste: [List<u8>]) -> List<Row> {
   List.filled_by(paste.size, at => rows.cut(paste[at], at + 1, @ruler, @gutter))
 }
 
@@ -23,9 +24,10 @@ pub fn find(paste: [[u8]], contents: [u8], tab_size: TabSize?) -> Layout? {
   var best: Layout? = none, best_score = 0
   for ruler in rulers_to_try(paste, contents, tab_size) {
     file = Original.new(contents, ruler)
-    for mark_column in likely_mark_columns(paste, file) {
-      layout = with_marks_at(mark_column, paste, ruler)
-      score = layout.cut(paste).sum(row => explained_size(row, file))
+    lines = margins.clean(paste, file)
+    for mark_column in likely_mark_columns(lines, file) {
+      layout = with_marks_at(mark_column, lines, ruler)
+      score = layout.cut(lines).sum(row => explained_size(row, file))
       if score > best_score {
         best = layout
         best_score = score
@@ -50,7 +52,7 @@ fn rulers_to_try(paste: [[u8]], contents: [u8], tab_size: TabSize?) -> List<Rule
 
 // A symbol that stands free votes for its column if what's before it starts a line of the file. It
 // votes weakly if it only follows a gap, so that a change is found even if its old line isn't.
-fn likely_mark_columns(paste: [[u8]], file: Original) -> List<Int> {
+fn likely_mark_columns(paste: [List<u8>], file: Original) -> List<Int> {
   var votes = Map<Int, Int>()
   for line in paste {
     shown = file.ruler.visible(line)
@@ -93,7 +95,7 @@ pub fn free_marks(shown: [u8], ruler: Ruler) -> List<(Size, Int)> {
 
 // Works out where the right side starts. An unchanged row shows that exactly, as the distance
 // between its two copies of a line.
-fn with_marks_at(mark_column: Int, paste: [[u8]], ruler: Ruler) -> Layout {
+fn with_marks_at(mark_column: Int, paste: [List<u8>], ruler: Ruler) -> Layout {
   nearest = mark_column + 2
   narrow = Layout {
     ruler,

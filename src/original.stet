@@ -39,6 +39,15 @@ pub fn Index.has_start(self, text: [u8]) -> Bool {
 // Whether the text starts a line, and no line ends where it does.
 pub fn Index.has_only_start(self, text: [u8]) -> Bool { @has_start(text) and not @has(text) }
 
+// Returns the longest start of the text that also starts a line.
+pub fn Index.known_start(self, text: [u8]) -> [u8] {
+  from text
+
+  after = @sorted.partition_point(line => line.less(text))
+  closest = @sorted[max(after - 1, 0)..].first_items(2)
+  text[..closest.map(line => line.common_prefix(text).size).max() else 0]
+}
+
 fn Index.first_from(self, text: [u8]) -> read List<u8>? {
   @sorted.get(@sorted.partition_point(line => line.less(text)))
 }
@@ -55,5 +64,7 @@ test "an index agrees with a search of every line" (lines: List<List<u8>>, text:
   for sought in lines.map(line => copy line.first_items(1)) + lines + [text] {
     expect index.has(sought) == lines.has(sought)
     expect index.has_start(sought) == lines.any(line => line.starts_with(sought))
+    expect index.known_start(sought).size
+      == (lines.map(line => line.common_prefix(sought).size).max() else 0)
   }
 }

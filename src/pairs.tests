@@ -3,8 +3,8 @@ import ./sides
 
 // Returns a character for each item: its mark, = if it's unchanged, p for prose and ? for damage.
 fn kinds(contents: Str, paste: Str) -> Text {
-  lines = paste.bytes.lines()
-  found = layout.find(lines, contents, none) else panic("the paste has a gutter")
+  lines = paste.bytes.lines().map(line => copy line)
+  found = layout.find(paste.bytes.lines(), contents, none) else panic("the paste has a gutter")
   file = Original.new(contents, found.ruler)
   cut = found.cut(lines)
   items = read_items(cut, found, sides.measure(cut, lines, found, file), file)

@@ -44,7 +44,7 @@ fn left_and_mark(shown: [u8], ruler: Ruler, gutter: Gutter) -> ([u8], Mark)? {
   start = ruler.seek(shown, gutter.mark_column)
   left = shown[..start.at]
   if start.column == gutter.mark_column and not left.ends_with(" ") { return none }
-  if start.column > gutter.mark_column { return none }
+  if start.column > gutter.mark_column or shown.has('\r') { return none }
   middle = shown[start.at..ruler.seek(shown, gutter.right_column).at]
   mark = match middle.trim_end_chars(blanks) {
     [] => Mark.unmarked

@@ -14,7 +14,7 @@ pub data Sides {
   is_padded: Bool,              // Blanks were added after the right side's text.
 }
 
-pub fn measure(cut: [Row], paste: [[u8]], layout: Layout, file: Original) -> Sides {
+pub fn measure(cut: [Row], paste: [List<u8>], layout: Layout, file: Original) -> Sides {
   ruler = file.ruler
   twins = cut.filter(row => row.mark == :unmarked and are_alike(row.left, ruler.visible(row.right)))
   compared = twins + cut.filter(row => row.mark is some(mark) and mark != :unmarked)

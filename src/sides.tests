@@ -1,8 +1,8 @@
 import ./layout
 
 fn measured(contents: Str, paste: Str) -> Sides {
-  lines = paste.bytes.lines()
-  found = layout.find(lines, contents, none) else panic("the paste has a gutter")
+  lines = paste.bytes.lines().map(line => copy line)
+  found = layout.find(paste.bytes.lines(), contents, none) else panic("the paste has a gutter")
   measure(found.cut(lines), lines, found, Original.new(contents, found.ruler))
 }
 

@@ -3,8 +3,8 @@ import ./sides
 
 // Returns how many rows each group has.
 fn group_sizes(contents: Str, paste: Str) -> List<Int> {
-  lines = paste.bytes.lines()
-  found = layout.find(lines, contents, none) else panic("the paste has a gutter")
+  lines = paste.bytes.lines().map(line => copy line)
+  found = layout.find(paste.bytes.lines(), contents, none) else panic("the paste has a gutter")
   file = Original.new(contents, found.ruler)
   cut = found.cut(lines)
   gather(cut, sides.measure(cut, lines, found, file), file).groups.map(group => group.rows.size)

@@ -33,3 +33,10 @@ done
 # A copy from a terminal has no tabs, and no blanks at the ends of its lines.
 diff -y old.c new.c | expand | sed 's/ *$//' > paste
 expect_recovered
+
+diff -y old.c new.c | { echo 'Ann wrote:'; sed 's/^/> /'; printf '\nThanks\n'; } | sed 's/$/\r/' > paste
+expect_recovered
+
+sed -i 's/$/\r/' old.c new.c
+diff -y old.c new.c > paste || true
+expect_recovered

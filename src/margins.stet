@@ -1,0 +1,49 @@
+// Undoes what mail, chat and line endings add to the lines of a paste.
+import ./columns { Ruler, blanks, indent_size, is_blank, spaces }
+import ./original { Original }
+
+const margin_symbols = ascii_set("> \t")
+const max_margin_size = 8
+
+// Returns the paste's lines as the comparing tool meant them to be seen.
+pub fn clean(paste: [[u8]], file: Original) -> List<List<u8>> {
+  margin = find_margin(paste, file)
+  paste.map(line => without_returns(without_margin(line, margin), file.ruler))
+}
+
+// The margin is the quoting or indentation after which the lines start most like the file's.
+fn find_margin(paste: [[u8]], file: Original) -> List<u8> {
+  var scores = Map<List<u8>, Int>()
+  scores.put([], 0)
+  for line in paste {
+    for size in 0..=min(line.skip(0, margin_symbols), max_margin_size) {
+      rest = file.ruler.expand(line[size..])
+      scores.get_or_insert(line[..size], 0) += file.index.known_start(rest).trim().size
+    }
+  }
+
+  best = scores.entry_list().max_by(entry => (entry.value, -entry.key.size))
+  (best else panic("the empty margin has a score")).key
+}
+
+fn without_margin(line: [u8], margin: [u8]) -> [u8] {
+  from line
+
+  if line == margin.trim_end_chars(blanks) { [] } else { line.strip_prefix(margin) else line }
+}
+
+// `diff` prints the CR of a CR LF line inside the row, and then pads from the start of the row
+// again.
+fn without_returns(line: [u8], ruler: Ruler) -> List<u8> {
+  row = if line.cut_last('\r') is (before, some(padding)) and is_blank(padding) {
+    before
+  } else {
+    line
+  }
+
+  (left, some(rest)) = row.cut('\r') else return copy row
+  padding_size = indent_size(rest)
+  gap = ruler.width(rest[..padding_size]) - ruler.width(left)
+  if gap <= 0 { return copy row }
+  left.list() + spaces(gap) + rest[padding_size..]
+}
