@@ -2,6 +2,7 @@
 // are tried, and the one that explains the most text, as lines of the original file, is chosen.
 import ./columns { Counting, Ruler, TabSize, blanks, indent_size, is_blank }
 import ./margins
+import ./old_text { without_ellipsis }
 import ./original { Original }
 import ./rows { Gutter, Row }
 
@@ -59,7 +60,7 @@ fn likely_mark_columns(paste: [List<u8>], file: Original) -> List<Int> {
     if repeats_itself(shown) { continue }
     for (at, column) in free_marks(shown, file.ruler) {
       left = shown[..at].trim_end_chars(blanks)
-      if left.is_empty() or file.index.has_start(left) {
+      if left.is_empty() or file.index.has_start(without_ellipsis(left)) {
         votes.get_or_insert(column, 0) += votes_for_known_left
       } else if at - left.size > 1 {
         votes.increment(column)
@@ -159,7 +160,7 @@ pub fn are_alike(left: [u8], right: [u8]) -> Bool {
 fn explained_size(row: Row, file: Original) -> Int {
   mark = row.mark else return 0
   left_size = row.left.count(byte => byte != ' ')
-  known_size = if file.index.has_start(row.left) { left_size } else { 0 }
+  known_size = if file.index.has_start(without_ellipsis(row.left)) { left_size } else { 0 }
   if mark != :unmarked { return known_size + 1 }
   if are_alike(row.left, file.ruler.visible(row.right)) { known_size + left_size } else { 0 }
 }

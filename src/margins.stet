@@ -22,8 +22,7 @@ fn find_margin(paste: [[u8]], file: Original) -> List<u8> {
     }
   }
 
-  best = scores.entry_list().max_by(entry => (entry.value, -entry.key.size))
-  (best else panic("the empty margin has a score")).key
+  scores.entry_list().sorted_by(entry => (-entry.value, entry.key.size))[0].key
 }
 
 fn without_margin(line: [u8], margin: [u8]) -> [u8] {

@@ -113,3 +113,11 @@ test "a wrapped line may go on past the end of the paste" {
   paste = "same = f(a, b   same = f(a, b\nc)              c)\n              > exactly_fills"
   expect outcome("same = f(a, bc)\n", paste).1 == "clipped@3"
 }
+
+test "a tool may end the lines that it clips with an ellipsis" {
+  contents = "an unchanged line\na changed line too\n"
+  expect outcome(contents, "a changed li… | short") == ("an unchanged line\nshort\n", "")
+  expect outcome(contents, "a changed ... | short") == ("an unchanged line\nshort\n", "")
+  expect outcome(contents, "an unchanged…   an unchanged…\na changed li… | a new…")
+    == (contents, "clipped@2")
+}

@@ -169,11 +169,12 @@ pub fn Wrapping.ending_of(self, at: Int) -> Ending {
   next = (@groups.get(at + 1) else return :not_shown).rows[0]
   if next.mark is none { return :not_shown }
   pieces = @groups[at].right_pieces(@right.ruler)
+  last = pieces[pieces.size - 1]
   could_continue = next.mark is some(:changed | :added)
     and next.left.is_empty()
     and not is_blank(next.right)
-    and would_overflow(pieces[pieces.size - 1], next.right, @right.width, @right.ruler)
-  if not @never_clips {
+    and would_overflow(last, next.right, @right.width, @right.ruler)
+  if not @never_clips or last.ends_with("…") {
     :not_shown
   } else if could_continue and not @marks_once {
     :unclear
