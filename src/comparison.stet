@@ -1,4 +1,5 @@
 // Reads a paste, with the original file's help, as passages of changes.
+import ./bare
 import ./clipping { Edge }
 import ./columns { TabSize }
 import ./doubts { Doubt }
@@ -28,7 +29,8 @@ pub fn read_paste(paste: [u8], contents: [u8], tab_size: TabSize?) -> Comparison
   var items = pairs.read_items(cut, found, measured, file)
   doubt_new_lines(edit items, found, edge)
   damaged_lines = items.filter_map(item => if item is :damaged(line) { line } else { none })
-  Comparison { file, sides: measured, edge, passages: passages.split(items), damaged_lines }
+  split = passages.split(items).flat_map(passage => bare.split_at_gaps(passage, file.shown))
+  Comparison { file, sides: measured, edge, passages: split, damaged_lines }
 }
 
 fn doubt_new_lines(edit items: List<Item>, found: Layout, edge: Edge) {

@@ -7,6 +7,7 @@ pub table Flaw   | can_be_trusted: Bool | message: Str {
   invisible      | true                 | "is marked as changed, but no difference shows"
   unclear_wrap   | true                 | "wraps, and how its pieces join is unclear"
   unclear_indent | true                 | "has indentation that no unchanged row helps to measure"
+  may_be_apart   | true                 | "may belong further off, since no unchanged row is beside it"
   misplaced_end  | false                | "ends the file with no newline, but the file goes on"
   unreadable     | false                | "isn't a row of the comparison, but may belong to one"
 }
@@ -17,6 +18,7 @@ pub data Doubt { line: Int, flaw: Flaw }
 pub table Inference | message: Str {
   tabs              | "tabs were put back as the file has them"
   rejoined          | "a new line was rejoined where it wrapped"
+  by_context        | "a passage doesn't fit as a whole, so its change was placed by the lines around it"
 }
 
 pub data Note { line: Int, inference: Inference }

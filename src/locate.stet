@@ -1,13 +1,24 @@
 // Decides where in the file each change of a passage goes.
-import ./old_text { places }
-import ./passages { Passage }
+import ./old_text { OldText, fits_at, places }
+import ./passages { Change, Passage }
+
+// The lines on each side of a change that have to fit if its whole passage doesn't, most first.
+const context_sizes = [48, 12, 3]
 
 // Lines count from 0, and name where the change's old lines start.
 pub type Placement =
   | at(Size)
+  | by_context(Size)  // The whole passage doesn't fit, but the lines around the change do.
   | several(List<Size>)
   | nowhere
   | unanchored  // It adds lines, and no old line shows where.
+
+pub fn Placement.start(self) -> Size? {
+  match self {
+    :at(start) | :by_context(start) => start
+    :several(_) | :nowhere | :unanchored => none
+  }
+}
 
 // Returns a placement for each change.
 pub fn place_changes(passage: Passage, lines: [List<u8>]) -> List<Placement> {
@@ -16,6 +27,10 @@ pub fn place_changes(passage: Passage, lines: [List<u8>]) -> List<Placement> {
   }
 
   starts = places(passage.old_lines, lines)
+  if starts.is_empty() {
+    return passage.changes.map(change => place_alone(change, passage, lines))
+  }
+
   passage.changes.map(change => placement(starts, change.offset))
 }
 
@@ -26,4 +41,71 @@ fn placement(starts: [Size], offset: Size) -> Placement {
     [start] => :at(start + offset)
     else => :several(starts.map(start => start + offset))
   }
+}
+
+// The file may have moved on since the comparison was made, or the passage may be two excerpts with
+// only a blank line between them.
+fn place_alone(change: Change, passage: Passage, lines: [List<u8>]) -> Placement {
+  run = passage.old_lines
+  end = change.offset + change.old_lines().size
+  for (above, below) in contexts(run[..change.offset], run[end..]) {
+    if above + below == 0 { continue }
+    found = placement(places(run[change.offset - above..end + below], lines), above)
+    if found is :at(start) {
+      rivals = rivals_above(run[..change.offset], start, lines)
+        + rivals_below(run[end..], start + end - change.offset, lines)
+          .map(rival => max(rival - (end - change.offset), 0))
+      if rivals.is_empty() { return :by_context(start) }
+      return :several(Set.of(rivals + [start]).keys().sorted())
+    }
+
+    if found is :several(_) { return found }
+  }
+
+  :nowhere
+}
+
+// Returns how many lines to take from above and below a change, for each try.
+fn contexts(above: [OldText], below: [OldText]) -> List<(Int, Int)> {
+  var sizes = context_sizes.map(size => (min(size, above.size), min(size, below.size)))
+  least = context_sizes[context_sizes.size - 1]
+  sizes.push(
+    (
+      size_before_blank(above.last_items(least).reversed()),
+      size_before_blank(below.first_items(least)),
+    )
+  )
+  sizes.dedup()
+  sizes
+}
+
+fn size_before_blank(run: [OldText]) -> Size {
+  run.find_where(line => line.shown.is_empty()) else run.size
+}
+
+// If the change's true place was edited, a twin of it may be all that still fits. What gives that
+// away is context that stops fitting at the twin, and goes on fitting somewhere else. These two
+// return where the change would start, or end, at each such place.
+fn rivals_above(above: [OldText], start: Size, lines: [List<u8>]) -> List<Size> {
+  for size in 1..=min(above.size, context_sizes[0]) {
+    run = above.last_items(size)
+    if not fits_at(run, lines, start - size) {
+      return telling_places(run, lines).map(place => place + size)
+    }
+  }
+
+  []
+}
+
+fn rivals_below(below: [OldText], end: Size, lines: [List<u8>]) -> List<Size> {
+  for size in 1..=min(below.size, context_sizes[0]) {
+    if not fits_at(below[..size], lines, end) { return telling_places(below[..size], lines) }
+  }
+
+  []
+}
+
+// A single line, with or without blank ones, is too often found by chance.
+fn telling_places(run: [OldText], lines: [List<u8>]) -> List<Size> {
+  if run.count(line => not line.shown.is_empty()) < 2 { [] } else { places(run, lines) }
 }

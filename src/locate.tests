@@ -37,3 +37,18 @@ test "added lines need an old line beside them, unless the file is empty" {
   expect placed("a", "> >") == [:unanchored]
   expect placed("", "> >") == [:at(0)]
 }
+
+test "a change whose passage is out of date is placed by the lines around it" {
+  expect placed("XbcdefghijK", "a b c d e| f g h i j| k") == [:by_context(4), :nowhere]
+  expect placed("abcxyzdef", "a b| c _ d e| f") == [:by_context(1), :by_context(7)]
+}
+
+test "a change isn't placed by its old lines alone, or by context that fits twice" {
+  expect placed("xby", "a b| c") == [:nowhere]
+  expect placed("abcdefg-abcdefg", "z a b c d| e f g") == [:several([3, 11])]
+}
+
+test "a change isn't moved to a twin of the place that it was meant for" {
+  expect placed("xabcdefg-yabcDefg", "y a b c d| e f g") == [:several([4, 13])]
+  expect placed("abcdefgx-abcDefgy", "a b c d| e f g y") == [:several([3, 12])]
+}

@@ -45,7 +45,7 @@ fn without_blank_ends(run: [Pair]) -> [Pair] {
 
 fn is_blank_row(pair: Pair) -> Bool { pair.mark == :unmarked and pair.before.shown.is_empty() }
 
-fn passage_of(run: [Pair]) -> Passage {
+pub fn passage_of(run: [Pair]) -> Passage {
   var passage = Passage { old_lines: [], changes: [] }
   for group in run.chunks_by(pair => pair.is_unchanged()) {
     if not group[0].is_unchanged() {

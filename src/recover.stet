@@ -36,7 +36,11 @@ pub fn judge_all(comparison: Comparison, trusted: [Int]) -> List<Verdict> {
 
 fn judge(change: Change, placement: Placement, comparison: Comparison, trusted: [Int]) -> Verdict {
   var doubts = change.pairs.flat_map(pair => pair.doubts), notes = List<Note>(), draft: Edit? = none
-  if placement is :at(start) {
+  if placement is :by_context(_) {
+    notes.push(Note { line: change.first_line(), inference: :by_context })
+  }
+
+  if placement.start() is some(start) {
     written = drafts.write(change, start, comparison)
     doubts.extend(written.doubts)
     notes.extend(written.notes)

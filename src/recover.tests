@@ -121,3 +121,15 @@ test "a tool may end the lines that it clips with an ellipsis" {
   expect outcome(contents, "an unchanged…   an unchanged…\na changed li… | a new…")
     == (contents, "clipped@2")
 }
+
+test "rows with no unchanged ones between them may be far apart" {
+  contents = "a\nb\nc\nd\nend\ne\nend\n"
+  expect outcome(contents, "a       | A\nc       <\nd       | D") == ("A\nb\nD\nend\ne\nend\n", "")
+  expect outcome(contents, "a       | A\n        > new\nb       <").0.starts_with("A\nnew\nc\n")
+
+  // The new line could be anywhere between a and d, and either end could be the one that goes.
+  expect outcome(contents, "a       | A\n        > new\nd       | D")
+    == ("a\nb\nc\nD\nend\ne\nend\n", "may_be_apart@2")
+  expect outcome(contents, "d       <\nend     <") == (contents, "may_be_apart@2")
+  expect outcome(contents, "d       <\nend     <", trusted: [2]) == ("a\nb\nc\ne\nend\n", "")
+}

@@ -38,7 +38,7 @@ fn describe(name: Str, verdict: Verdict) -> Text {
   change = verdict.change
   var text = "held back: {paste_lines(change.first_line(), change.last_line())}"
   match verdict.placement {
-    :at(start) => text.add(", for {name}:{start + 1}\n")
+    :at(start) | :by_context(start) => text.add(", for {name}:{start + 1}\n")
     :several(starts) => {
       text.add("\n  its passage fits {starts.size} places: ")
       text.add(starts.map(start => "{name}:{start + 1}").join(", ") + "\n")
