@@ -3,6 +3,7 @@ import ./bare
 import ./clipping { Edge }
 import ./columns { TabSize }
 import ./doubts { Doubt }
+import ./folds
 import ./layout { Layout }
 import ./margins
 import ./original { Original }
@@ -23,8 +24,8 @@ pub fn read_paste(paste: [u8], contents: [u8], tab_size: TabSize?) -> Comparison
   found = try layout.find(paste.lines(), contents, tab_size)
   file = Original.new(contents, found.ruler)
   lines = margins.clean(paste.lines(), file)
-  cut = found.cut(lines)
-  measured = sides.measure(cut, lines, found, file)
+  cut = folds.unfold(found.cut(lines), found, file)
+  measured = sides.measure(cut, found, file)
   edge = Edge.new(measured, file)
   var items = pairs.read_items(cut, found, measured, file)
   doubt_new_lines(edit items, found, edge)

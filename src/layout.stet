@@ -115,10 +115,7 @@ fn with_marks_at(mark_column: Int, paste: [List<u8>], ruler: Ruler) -> Layout {
 
   (right_column, is_right_column_sure) = match by_votes(votes).first() {
     some(column) => (column, true)
-    none => {
-      marked = cut.filter(row => row.mark != :unmarked)
-      right_column_from_marked(marked, narrow, marked.any(row => paste[row.number - 1].has('\t')))
-    }
+    none => right_column_from_marked(cut.filter(row => row.mark != :unmarked), narrow)
   }
 
   Layout { ruler, gutter: Gutter { mark_column, right_column }, is_right_column_sure }
@@ -126,12 +123,12 @@ fn with_marks_at(mark_column: Int, paste: [List<u8>], ruler: Ruler) -> Layout {
 
 // With no unchanged row to go by, the right side starts where `diff` would start it: two or three
 // columns after the mark, or at a tab stop. Returns the column, and whether it's the only one left.
-fn right_column_from_marked(marked: [Row], narrow: Layout, is_padded_by_tabs: Bool) -> (Int, Bool) {
+fn right_column_from_marked(marked: [Row], narrow: Layout) -> (Int, Bool) {
   nearest = narrow.gutter.right_column
   tab_stop = narrow.ruler.next_tab_stop(nearest - 1)
   usual = Set.of([nearest, nearest + 1, tab_stop]).keys().sorted()
   possible = usual.filter(column => marked.all(row => column <= text_column(row, narrow)))
-  if is_padded_by_tabs and possible.has(tab_stop) { return (tab_stop, true) }
+  if marked.any(row => row.has_tabs) and possible.has(tab_stop) { return (tab_stop, true) }
   keeping_indent = possible.filter(column => marked.any(row => {
     not row.left.is_empty() and column + indent_size(row.left) == text_column(row, narrow)
   }))

@@ -5,13 +5,12 @@ import ./joints { would_overflow }
 import ./layout { Layout, are_alike, free_marks }
 import ./old_text { OldText }
 import ./original { Original }
-import ./rows { Mark, Row }
+import ./rows { Mark, Row, is_separator }
 import ./sides { Sides }
 import ./wraps { Wrapping }
 
 const stray_mark_distance = 4    // How far a miscounted character may have pushed a mark.
 const min_stray_mark_column = 8  // A symbol further left is a bullet or a quotation mark.
-const separator_symbols = ascii_set("`~.-=*_ ")
 
 pub data Pair {
   first_line: Int,  // in the paste
@@ -27,7 +26,7 @@ pub data Pair {
 
 pub fn Pair.is_unchanged(self) -> Bool { @mark is :unmarked | :left_only }
 pub fn Pair.has_old(self) -> Bool { @mark != :added }
-pub fn Pair.has_new(self) -> Bool { not @is_unchanged() and @mark != :removed }
+pub fn Pair.has_new(self) -> Bool { @mark.has_new() }
 
 pub type Item = pair(Pair) | prose | damaged(line: Int)
 
@@ -79,13 +78,18 @@ fn pair_of(wrapping: Wrapping, at: Int, sides: Sides, ruler: Ruler) -> Pair? {
   if mark == :unmarked and not show_same_line(left, right, sides, ruler) { return none }
   var pair = Pair {
     first_line: line,
-    last_line: group.last_row().number,
+    last_line: group.last_row().last_number(),
     mark,
     before: OldText.of_pieces(left, ruler, sides.left_width),
     after: sides.new_text(group.rows[0]),
   }
 
   if not pair.has_new() { return pair }
+  if group.rows[0].fold is some(fold) {
+    pair.is_rejoined = true
+    if not fold.is_sure { pair.doubts.push(Doubt { line, flaw: :unclear_wrap }) }
+  }
+
   if right.size > 1 {
     rejoined = wrapping.right.join(right, wrapping.words)
     pair.after = rejoined.text
@@ -111,12 +115,6 @@ fn show_same_line(left: [List<u8>], right: [List<u8>], sides: Sides, ruler: Rule
   without_spaces(whole_left) == without_spaces(whole_right)
     or (left is [cell] and OldText.new(cell, ruler, sides.left_width).fits(whole_right))
     or (right is [cell] and OldText.new(cell, ruler, sides.right_width).fits(whole_left))
-}
-
-// A code fence, a rule or an ellipsis between two excerpts.
-fn is_separator(shown: [u8]) -> Bool {
-  text = shown.trim()
-  text == "…".bytes or (text.size >= 3 and text.all(byte => separator_symbols.has(byte)))
 }
 
 // Whether a line that isn't a pair may still show a change: its two sides differ and it has no

@@ -7,7 +7,7 @@ fn kinds(contents: Str, paste: Str) -> Text {
   found = layout.find(paste.bytes.lines(), contents, none) else panic("the paste has a gutter")
   file = Original.new(contents, found.ruler)
   cut = found.cut(lines)
-  items = read_items(cut, found, sides.measure(cut, lines, found, file), file)
+  items = read_items(cut, found, sides.measure(cut, found, file), file)
   items
     .map(item => match item {
       :pair(pair) => if pair.is_unchanged() { "=" } else { "{Char(pair.mark.symbol)}" }

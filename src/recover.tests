@@ -133,3 +133,34 @@ test "rows with no unchanged ones between them may be far apart" {
   expect outcome(contents, "d       <\nend     <") == (contents, "may_be_apart@2")
   expect outcome(contents, "d       <\nend     <", trusted: [2]) == ("a\nb\nc\ne\nend\n", "")
 }
+
+test "rows that a terminal broke at its edge are rejoined" {
+  paste = """
+    same = f(a, bc)        same = f(a, b
+    c)
+    old                  | new = g(a, bc
+    d)
+    end                    end
+    """
+  expect outcome("same = f(a, bc)\nold\nend\n", paste)
+    == ("same = f(a, bc)\nnew = g(a, bcd)\nend\n", "")
+}
+
+test "rows that mail broke at a space are rejoined, unless that lost their indentation" {
+  paste = """
+    same = f(a, bcde)        same = f(a,
+    bcde)
+    old                    | new = g(abcd,
+    de)
+    end                      end
+    last                   |
+    a_very_long_word
+    """
+  expect outcome("same = f(a, bcde)\nold\nend\nlast\n", paste)
+    == ("same = f(a, bcde)\nnew = g(abcd, de)\nend\nlast\n", "unclear_wrap@6")
+}
+
+test "a broken row is held back if no unchanged row shows how it was broken" {
+  paste = "old                  | new = g(a,\nb)\nend                    end\n"
+  expect outcome("old\nend\n", paste) == ("old\nend\n", "unreadable@2")
+}

@@ -1,6 +1,8 @@
 // Cuts the lines of a paste into a left cell, a mark and a right cell.
 import ./columns { Ruler, blanks, is_blank }
 
+const separator_symbols = ascii_set("`~.-=*_ ")
+
 // What a row has in the gutter. The symbols are those of `diff -y`.
 pub table Mark  | symbol: u8 {
   unmarked      | ' '
@@ -11,6 +13,8 @@ pub table Mark  | symbol: u8 {
   loses_newline | '/'   // changed, and the new line ends the file without a newline
   gains_newline | '\\'  // changed, and the old line ends the file without a newline
 }
+
+pub fn Mark.has_new(self) -> Bool { self is :changed | :added | :loses_newline | :gains_newline }
 
 pub fn mark_of(symbol: u8) -> Mark? { Mark.all.first_where(mark => mark.symbol == symbol) }
 
@@ -27,16 +31,25 @@ pub data Row {
   mark: Mark?,      // none if the line isn't a row of two columns, and then both cells are empty
   left: List<u8>,   // only what's visible, since the file has the exact text
   right: List<u8>,  // as it was pasted, with any tabs and trailing blanks
+  has_tabs: Bool,
+  fold: Fold? = none,  // set if the end of the right cell was taken from the paste's next line
+}
+
+pub data Fold { is_sure: Bool }
+
+pub fn Row.last_number(self) -> Int {
+  if @fold is none { @number } else { @number + 1 }
 }
 
 pub fn cut(line: [u8], number: Int, ruler: Ruler, gutter: Gutter) -> Row {
   shown = ruler.expand(line)
+  has_tabs = line.has('\t')
   right = ruler.from_column(line, gutter.right_column)
   if left_and_mark(shown, ruler, gutter) is some((left, mark)) and suits(mark, left, right) {
-    return Row { number, shown, mark, left: copy left, right }
+    return Row { number, shown, mark, left: copy left, right, has_tabs }
   }
 
-  Row { number, shown, mark: none, left: [], right: [] }
+  Row { number, shown, mark: none, left: [], right: [], has_tabs }
 }
 
 // Returns none unless the gutter is empty, or holds just a mark that stands free of the left cell.
@@ -62,4 +75,10 @@ fn suits(mark: Mark, left: [u8], right: [u8]) -> Bool {
     :removed | :left_only => is_blank(right)
     :unmarked | :changed | :loses_newline | :gains_newline => true
   }
+}
+
+// A code fence, a rule or an ellipsis between two excerpts.
+pub fn is_separator(shown: [u8]) -> Bool {
+  text = shown.trim()
+  text == "…".bytes or (text.size >= 3 and text.all(byte => separator_symbols.has(byte)))
 }

@@ -14,7 +14,7 @@ pub data Sides {
   is_padded: Bool,              // Blanks were added after the right side's text.
 }
 
-pub fn measure(cut: [Row], paste: [List<u8>], layout: Layout, file: Original) -> Sides {
+pub fn measure(cut: [Row], layout: Layout, file: Original) -> Sides {
   ruler = file.ruler
   twins = cut.filter(row => row.mark == :unmarked and are_alike(row.left, ruler.visible(row.right)))
   compared = twins + cut.filter(row => row.mark is some(mark) and mark != :unmarked)
@@ -23,7 +23,7 @@ pub fn measure(cut: [Row], paste: [List<u8>], layout: Layout, file: Original) ->
   Sides {
     left_width: left_width(compared, layout, file),
     right_width: right_width(compared, twins, layout, file),
-    keeps_tabs: compared.any(row => paste[row.number - 1].has('\t')),
+    keeps_tabs: compared.any(row => row.has_tabs),
     keeps_trailing_blanks: not is_padded and compared.any(row => ends_in_blank(row.right)),
     is_padded,
   }

@@ -3,7 +3,7 @@ import ./layout
 fn measured(contents: Str, paste: Str) -> Sides {
   lines = paste.bytes.lines().map(line => copy line)
   found = layout.find(paste.bytes.lines(), contents, none) else panic("the paste has a gutter")
-  measure(found.cut(lines), lines, found, Original.new(contents, found.ruler))
+  measure(found.cut(lines), found, Original.new(contents, found.ruler))
 }
 
 fn widths(contents: Str, paste: Str) -> (Int, Int) {

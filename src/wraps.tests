@@ -7,7 +7,7 @@ fn group_sizes(contents: Str, paste: Str) -> List<Int> {
   found = layout.find(paste.bytes.lines(), contents, none) else panic("the paste has a gutter")
   file = Original.new(contents, found.ruler)
   cut = found.cut(lines)
-  gather(cut, sides.measure(cut, lines, found, file), file).groups.map(group => group.rows.size)
+  gather(cut, sides.measure(cut, found, file), file).groups.map(group => group.rows.size)
 }
 
 test "rows are gathered for a line that wraps on either side, or on both" {
