@@ -28,7 +28,7 @@ pub fn find(paste: [[u8]], contents: [u8], tab_size: TabSize?) -> Layout? {
     lines = margins.clean(paste, file)
     for mark_column in likely_mark_columns(lines, file) {
       layout = with_marks_at(mark_column, lines, ruler)
-      score = layout.cut(lines).sum(row => explained_size(row, file))
+      score = layout.cut(lines).sum(row => explained_size(row, file, layout.gutter))
       if score > best_score {
         best = layout
         best_score = score
@@ -153,11 +153,15 @@ pub fn are_alike(left: [u8], right: [u8]) -> Bool {
     and (left.starts_with(right) or right.starts_with(left))
 }
 
-// How many of a row's bytes, apart from spaces, are accounted for if it's read this way.
-fn explained_size(row: Row, file: Original) -> Int {
+// Scores a row by how many of its bytes, apart from spaces, are accounted for if it's read this
+// way. A left cell counts once for starting a line of the file, and again if it stops where it
+// should.
+fn explained_size(row: Row, file: Original, gutter: Gutter) -> Int {
   mark = row.mark else return 0
   left_size = row.left.count(byte => byte != ' ')
-  known_size = if file.index.has_start(without_ellipsis(row.left)) { left_size } else { 0 }
+  var known_size = 0
+  if file.index.has_start(without_ellipsis(row.left)) { known_size += left_size }
+  if file.could_show(row.left, gutter.side_width()) { known_size += left_size }
   if mark != :unmarked { return known_size + 1 }
   if are_alike(row.left, file.ruler.visible(row.right)) { known_size + left_size } else { 0 }
 }

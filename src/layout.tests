@@ -47,3 +47,9 @@ test "with no unchanged row, the right side starts where a line keeps its indent
   expect found("  a\n", "  a       |         b\n")?.is_right_column_sure == false
   expect columns_of("  a\n", "  a\t  |\t    b\n") == (10, 16)
 }
+
+test "the tab size is the one that puts a clipped line's hidden text past the edge" {
+  // With a smaller size, the 1 would have shown. And the second row would start a line.
+  paste = "name              name\n    x               x\nold             | new\n"
+  expect found("name\t\t1\n\tx = 2\nold\n", paste)?.ruler.tab_size == 8
+}

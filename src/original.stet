@@ -1,5 +1,5 @@
 // The maintainer's file, and what a comparison would show of it.
-import ./columns { Ruler }
+import ./columns { Ruler, spaces }
 
 pub data Original {
   ruler: Ruler,
@@ -12,6 +12,12 @@ pub fn Original.new(contents: [u8], ruler: Ruler) -> Original {
   lines = contents.split_inclusive('\n').map(line => copy line)
   shown = lines.map(line => ruler.visible(without_ending(line)))
   Original { ruler, lines, shown, index: Index.new(shown) }
+}
+
+// Whether a side of this width would show some line, whole or clipped, as just this cell.
+pub fn Original.could_show(self, cell: [u8], side_width: Int) -> Bool {
+  room = max(side_width - @ruler.width(cell), 0)
+  @index.has(cell) or @index.has_start(cell.list() + spaces(room))
 }
 
 pub fn Original.words(self) -> Set<List<u8>> {

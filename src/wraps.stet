@@ -67,7 +67,10 @@ fn left_spans(cut: [Row], sides: Sides, file: Original) -> List<Int> {
 
   // A clipped line may end in just what the next line is, such as a bracket. So it takes a piece
   // that's no line of its own to show that the paste wraps.
-  wraps = any at in 0..cut.size { spans[at] > 1 and not file.index.has(cut[at + 1].left) }
+  wraps = any at in 0..cut.size {
+    spans[at] > 1 and not file.could_show(cut[at + 1].left, sides.left_width)
+  }
+
   if wraps { spans } else { List.filled(cut.size, 1) }
 }
 

@@ -44,3 +44,12 @@ test "a clipped line isn't joined to a line that looks like its hidden end" {
     """
   expect group_sizes("f(g(h(a, b)))\n))\nold\n", paste) == [1, 1, 1]
 }
+
+test "the right border of a boxed comment isn't taken from the next row" {
+  paste = """
+    * text        * text
+    *             *
+    old         | new
+    """
+  expect group_sizes("* text        *\n*             *\nold\n", paste) == [1, 1, 1]
+}
