@@ -1,11 +1,12 @@
 // Decides whether a new line may have been clipped. Most tools leave no sign of that, so a line is
 // only taken to be whole if text that went on would have shown.
-import ./columns { Ruler, blanks, indent_size, is_blank, spaces }
+import ./columns { Ruler, blanks, indent_size, is_blank }
 import ./original { Original }
 import ./sides { Sides, ends_in_blank }
 
 // A cut in a gap of two spaces, or after one space before a wide character, leaves this much room.
 const edge_margin = 2
+const wide_gap = "   "
 
 pub data Edge {
   width: Int,
@@ -29,11 +30,23 @@ pub fn Edge.may_have_cut(self, text: [u8], ruler: Ruler) -> Bool {
     or text.trim_end_chars(blanks).ends_with("…")
 }
 
-// Once a paste has lost its trailing blanks, a line that was cut in a wide gap looks whole. That's
-// likely if `neighbor`, a visible line of the file near it, has such a gap across the edge, or if
-// the line looks blank and one more level of indentation would reach the edge.
+// Once a paste has lost its trailing blanks, a line that was cut in a wide gap looks whole. So it's
+// compared with `neighbor`, a visible line of the file near it.
 pub fn Edge.may_hide_gap(self, text: [u8], neighbor: [u8], ruler: Ruler) -> Bool {
   cut_at = ruler.seek(neighbor, @width).at
-  (cut_at < neighbor.size and neighbor[..cut_at].ends_with(spaces(edge_margin + 1)))
-    or (is_blank(text) and indent_size(neighbor) + ruler.tab_size >= @width)
+  if cut_at < neighbor.size and neighbor[..cut_at].ends_with(wide_gap) { return true }
+
+  // One more level of indentation would take a line past the edge.
+  if is_blank(text) { return indent_size(neighbor) + ruler.tab_size >= @width }
+
+  // The neighbor has a further column, as for a comment, which a small edit would push past the
+  // edge.
+  shown = ruler.visible(text)
+  ruler.width(neighbor) + ruler.tab_size >= @width
+    and indent_size(neighbor) == indent_size(shown)
+    and wide_gap_count(neighbor) > wide_gap_count(shown)
+}
+
+fn wide_gap_count(shown: [u8]) -> Int {
+  shown.trim().chunks_by(byte => byte == ' ').count(run => run.starts_with(wide_gap))
 }

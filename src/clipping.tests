@@ -26,6 +26,11 @@ test "a line may hide a distant comment if its neighbor does" {
   expect not plain_edge.may_hide_gap("y = 2;", each("x = 1;", "x = 1;  // and why not"), Ruler {})
 }
 
+test "a line may have pushed a column that its neighbor shows past the edge" {
+  expect plain_edge.may_hide_gap("long_type", "int     name;", Ruler {})
+  expect not plain_edge.may_hide_gap(each("u8      id", "  inner"), "int     name;", Ruler {})
+}
+
 test "a blank line may be indented past the edge" {
   expect plain_edge.may_hide_gap("", "        if a:", Ruler {})
   expect not plain_edge.may_hide_gap("", "if a:", Ruler {})

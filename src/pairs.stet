@@ -35,9 +35,12 @@ pub fn read_items(cut: [Row], layout: Layout, sides: Sides, file: Original) -> L
   wrapping = wraps.gather(cut, sides, file)
   groups = wrapping.groups
   found = List.filled_by(groups.size, at => pair_of(wrapping, at, sides, ruler))
-  var widest = 0
+  is_folded = cut.any(row => row.fold is not none)
+  var widest = 0, last_row_at = 0
   for at, group in groups {
-    if found[at] is not none { widest = max(widest, ruler.width(group.rows[0].shown)) }
+    if found[at] is none or is_blank(group.rows[0].shown) { continue }
+    widest = max(widest, ruler.width(group.rows[0].shown))
+    last_row_at = at
   }
 
   var items = List<Item>()
@@ -47,12 +50,12 @@ pub fn read_items(cut: [Row], layout: Layout, sides: Sides, file: Original) -> L
       continue
     }
 
-    // Mail may have broken the row above, and left the end of its new line here.
+    // Mail may have broken the row above, and left the end of its new line here. Only the words
+    // that close a paste are let off, if they'd have fitted on that row.
     row = group.rows[0]
-    is_between_rows =
-      found.get(at + 1) is some(some(_)) and not is_blank(groups[at + 1].rows[0].shown)
     could_be_tail = match items.last() {
-      some(:pair(above)) if above.has_new() => is_between_rows
+      some(:pair(above)) if above.has_new() => at < last_row_at
+        or is_folded
         or is_blank(above.after)
         or would_overflow(groups[at - 1].last_row().shown, row.shown, widest, ruler)
       some(:damaged(_)) => true

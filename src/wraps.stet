@@ -170,18 +170,10 @@ pub type Ending =
 
 pub fn Wrapping.ending_of(self, at: Int) -> Ending {
   next = (@groups.get(at + 1) else return :not_shown).rows[0]
-  if next.mark is none { return :not_shown }
   pieces = @groups[at].right_pieces(@right.ruler)
   last = pieces[pieces.size - 1]
-  could_continue = next.mark is some(:changed | :added)
-    and next.left.is_empty()
-    and not is_blank(next.right)
-    and would_overflow(last, next.right, @right.width, @right.ruler)
-  if not @never_clips or last.ends_with("…") {
-    :not_shown
-  } else if could_continue and not @marks_once {
-    :unclear
-  } else {
-    :shown
-  }
+  if not @never_clips or next.mark is none or last.ends_with("…") { return :not_shown }
+  is_right_only = next.mark is some(:changed | :added) and next.left.is_empty()
+  if @marks_once or not is_right_only or is_blank(next.right) { return :shown }
+  if would_overflow(last, next.right, @right.width, @right.ruler) { :unclear } else { :not_shown }
 }
