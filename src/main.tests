@@ -70,7 +70,7 @@ test "each change that's held back is listed, and the rest are in the patch" wit
         -        count += item.weight_
         +        count += item.weight(
     held back: paste line 8
-      its left side wasn't found in t.py
+      its left side doesn't fit anywhere in t.py
         -    pass
     not read: paste line 12
       this may show a change, but doesn't line up as a row of the comparison

@@ -43,7 +43,7 @@ fn describe(name: Str, verdict: Verdict) -> Text {
       text.add("\n  its passage fits {starts.size} places: ")
       text.add(starts.map(start => "{name}:{start + 1}").join(", ") + "\n")
     }
-    :nowhere => text.add("\n  its left side wasn't found in {name}\n")
+    :nowhere => text.add("\n  its left side doesn't fit anywhere in {name}\n")
     :unanchored => text.add("\n  no old line shows where its new lines go\n")
   }
 

@@ -1,5 +1,5 @@
 // Gathers the rows that show one line, where a side wrapped its lines instead of clipping them.
-import ./columns { Ruler, is_blank, without_spaces }
+import ./columns { Ruler, is_blank, spaces, without_spaces }
 import ./joints { Wrapper, would_overflow }
 import ./original { Index, Original }
 import ./rows { Mark, Row }
@@ -63,7 +63,7 @@ fn Group.is_cut_off(self, sides: Sides, file: Original) -> Bool {
 fn left_spans(cut: [Row], sides: Sides, file: Original) -> List<Int> {
   long = file.shown.filter(line => file.ruler.width(line) > sides.left_width)
   index = Index.new(long.map(line => without_spaces(line)))
-  spans = List.filled_by(cut.size, at => left_span(cut[at..], index, file))
+  spans = List.filled_by(cut.size, at => left_span(cut[at..], index, sides, file))
 
   // A clipped line may end in just what the next line is, such as a bracket. So it takes a piece
   // that's no line of its own to show that the paste wraps.
@@ -74,9 +74,9 @@ fn left_spans(cut: [Row], sides: Sides, file: Original) -> List<Int> {
   if wraps { spans } else { List.filled(cut.size, 1) }
 }
 
-fn left_span(cut: [Row], long_lines: Index, file: Original) -> Int {
+fn left_span(cut: [Row], long_lines: Index, sides: Sides, file: Original) -> Int {
   first = cut[0]
-  if first.left.is_empty() or not file.index.has_start(first.left) { return 1 }
+  if not starts_line(cut, sides, file) { return 1 }
   var spelled = without_spaces(first.left), span = 1
   for at in 1..cut.size {
     row = cut[at]
@@ -88,6 +88,16 @@ fn left_span(cut: [Row], long_lines: Index, file: Original) -> Int {
   }
 
   span
+}
+
+// An empty left cell starts a wrapped line only if that line's indentation fills the whole row.
+fn starts_line(cut: [Row], sides: Sides, file: Original) -> Bool {
+  [first, next, ..] = cut else return false
+  if not first.left.is_empty() { return file.index.has_start(first.left) }
+  first.mark is some(mark)
+    and mark != :added
+    and not file.index.has_start(next.left)
+    and file.index.has_start(spaces(sides.left_width) + next.left)
 }
 
 // Some tools mark only a line's first row, and others mark each by the sides that it has text on.
@@ -110,7 +120,8 @@ fn right_end(
   file: Original,
 ) -> Int {
   first = cut[start]
-  if first.mark is none | some(:removed | :left_only) or is_blank(first.shown) { return left_end }
+  if first.mark is none | some(:removed | :left_only) { return left_end }
+  if cut[start..left_end].all(row => is_blank(row.shown)) { return left_end }
   var end = left_end
   for at in left_end..cut.size {
     row = cut[at]

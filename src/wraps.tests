@@ -53,3 +53,8 @@ test "the right border of a boxed comment isn't taken from the next row" {
     """
   expect group_sizes("* text        *\n*             *\nold\n", paste) == [1, 1, 1]
 }
+
+test "indentation may fill a line's first row" {
+  paste = "top           top\n            |\n  deep          deeper\n\nend           end\n"
+  expect group_sizes("top\n             deep\n\nend\n", paste) == [1, 2, 1, 1]
+}
