@@ -164,3 +164,19 @@ test "a broken row is held back if no unchanged row shows how it was broken" {
   paste = "old                  | new = g(a,\nb)\nend                    end\n"
   expect outcome("old\nend\n", paste) == ("old\nend\n", "unreadable@2")
 }
+
+test "a space on the edge isn't lost when no piece on the right is full" {
+  paste = """
+    same = f(ab,    same = f(ab,
+    c)              c)
+    old = g(a, bc | new = h(a) |
+    )               i
+    end             end
+    """
+  expect outcome("same = f(ab, c)\nold = g(a, bc)\nend\n", paste)
+    == ("same = f(ab, c)\nnew = h(a) | i\nend\n", "")
+}
+
+test "trailing blanks are kept from a paste that has its tabs" {
+  expect outcome("a \nb\n", "a \t\ta \nb\t      |\tc ") == ("a \nc \n", "")
+}

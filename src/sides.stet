@@ -9,6 +9,7 @@ const max_gutter_offset = 4  // How far off center a gutter is believed to be.
 pub data Sides {
   left_width: Int,
   right_width: Int,
+  is_right_narrower: Bool,      // An unchanged row shows less on the right than on the left.
   keeps_tabs: Bool,             // If not, spaces in a new line may stand for tabs.
   keeps_trailing_blanks: Bool,  // If not, a line that was cut in a gap looks whole.
   is_padded: Bool,              // Blanks were added after the right side's text.
@@ -19,11 +20,14 @@ pub fn measure(cut: [Row], layout: Layout, file: Original) -> Sides {
   twins = cut.filter(row => row.mark == :unmarked and are_alike(row.left, ruler.visible(row.right)))
   compared = twins + cut.filter(row => row.mark is some(mark) and mark != :unmarked)
   padded_count = twins.count(row => ends_in_blank(row.right) and file.index.has(row.left))
-  is_padded = 2 * padded_count > twins.size
+  keeps_tabs = compared.any(row => row.has_tabs)
+  is_padded = not keeps_tabs and 2 * padded_count > twins.size
+  is_right_narrower = twins.any(row => ruler.visible(row.right).size < row.left.size)
   Sides {
     left_width: left_width(compared, layout, file),
-    right_width: right_width(compared, twins, layout, file),
-    keeps_tabs: compared.any(row => row.has_tabs),
+    right_width: right_width(compared, twins, is_right_narrower, layout, file),
+    is_right_narrower,
+    keeps_tabs,
     keeps_trailing_blanks: not is_padded and compared.any(row => ends_in_blank(row.right)),
     is_padded,
   }
@@ -41,15 +45,20 @@ fn left_width(compared: [Row], layout: Layout, file: Original) -> Int {
 
 // Too great a width would pass a clipped line as whole. So one cut line is enough to lower it, and
 // text outside ASCII, whose width depends on who counted it, can't raise it.
-fn right_width(compared: [Row], twins: [Row], layout: Layout, file: Original) -> Int {
+fn right_width(
+  compared: [Row],
+  twins: [Row],
+  is_narrower: Bool,
+  layout: Layout,
+  file: Original,
+) -> Int {
   ruler = file.ruler
   ascii = compared.filter(row => row.right.is_ascii())
   widest = ascii.map(row => ruler.width(ruler.visible(row.right))).max() else 0
-  shows_edge = twins.any(row => {
+  shows_edge = is_narrower or twins.any(row => {
     right = ruler.visible(row.right)
     width = ruler.width(right)
-    right.size < row.left.size
-      or (file.index.has_only_start(right) and width >= widest - 1 and could_be_edge(width, layout))
+    file.index.has_only_start(right) and width >= widest - 1 and could_be_edge(width, layout)
   })
 
   if not shows_edge { return max(widest, layout.gutter.side_width()) }

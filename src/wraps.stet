@@ -148,7 +148,15 @@ fn right_end(
 fn right_wrapper(wrapped: [Group], sides: Sides, file: Original) -> Wrapper {
   samples = wrapped.map(group => group.left_pieces()).filter(pieces => pieces.size > 1)
   breaking = joints.learn(samples, sides.left_width, file.ruler, text => file.index.has(text))
-  wrapper = Wrapper { breaking, width: sides.right_width, ruler: file.ruler }
+
+  // `right_width` errs on the narrow side, which would lose a space that fell on the edge.
+  width = if sides.is_right_narrower {
+    sides.right_width
+  } else {
+    max(sides.left_width, sides.right_width)
+  }
+
+  wrapper = Wrapper { breaking, width, ruler: file.ruler }
   breaks_early = wrapped.any(group => {
     pieces = group.right_pieces(file.ruler)
     any at in 1..pieces.size { wrapper.breaks_early(pieces[at - 1], pieces[at]) }
