@@ -33,18 +33,19 @@ pub fn measure(cut: [Row], layout: Layout, file: Original) -> Sides {
   }
 }
 
-// The gutter is taken to be central, unless two lines of the file were cut at the same place.
+// The gutter is taken to be central, unless two lines of the file were cut short at the same place.
 fn left_width(compared: [Row], layout: Layout, file: Original) -> Int {
   widest = compared.map(row => file.ruler.width(row.left)).max() else 0
-  cut_count = compared.count(
-    row => file.ruler.width(row.left) == widest and file.index.has_only_start(row.left)
-  )
-  if cut_count >= 2 and could_be_edge(widest, layout) { return widest }
-  max(widest, layout.gutter.side_width())
+  central = layout.gutter.side_width()
+  cut_count = compared.count(row => {
+    file.ruler.width(row.left) == widest and is_cut_short(row.left, central, file)
+  })
+
+  if cut_count >= 2 { widest } else { max(widest, central) }
 }
 
 // Too great a width would pass a clipped line as whole. So one cut line is enough to lower it, and
-// text outside ASCII, whose width depends on who counted it, can't raise it.
+// a new line outside ASCII, whose width depends on who counted it, can't raise it.
 fn right_width(
   compared: [Row],
   twins: [Row],
@@ -53,21 +54,19 @@ fn right_width(
   file: Original,
 ) -> Int {
   ruler = file.ruler
-  ascii = compared.filter(row => row.right.is_ascii())
-  widest = ascii.map(row => ruler.width(ruler.visible(row.right))).max() else 0
-  shows_edge = is_narrower or twins.any(row => {
-    right = ruler.visible(row.right)
-    width = ruler.width(right)
-    file.index.has_only_start(right) and width >= widest - 1 and could_be_edge(width, layout)
-  })
-
-  if not shows_edge { return max(widest, layout.gutter.side_width()) }
-  max(widest, twins.map(row => ruler.width(ruler.visible(row.right))).max() else 0)
+  measurable = twins.list() + compared.filter(row => row.right.is_ascii())
+  widest = measurable.map(row => ruler.width(ruler.visible(row.right))).max() else 0
+  central = layout.gutter.side_width()
+  shows_edge =
+    is_narrower or twins.any(row => is_cut_short(ruler.visible(row.right), central, file))
+  if shows_edge { widest } else { max(widest, central) }
 }
 
-// A line that was cut in a gap, as before a distant comment, ends well short of the edge.
-fn could_be_edge(width: Int, layout: Layout) -> Bool {
-  width >= layout.gutter.side_width() - max_gutter_offset
+// Whether a cell stops in the middle of a line of the file, a little before a side this wide would.
+fn is_cut_short(cell: [u8], side_width: Int, file: Original) -> Bool {
+  file.ruler.width(cell) >= side_width - max_gutter_offset
+    and file.index.has_start(cell)
+    and not file.could_show(cell, side_width)
 }
 
 pub fn ends_in_blank(text: [u8]) -> Bool { text.last() is some(byte) and blanks.has(byte) }

@@ -37,3 +37,7 @@ test "lines that were cut in a gap don't show where a side ends" {
   contents = "a           # one\nb           # two\n"
   expect widths(contents, "a            a\nb          | c") == (10, 10)
 }
+
+test "a line that was cut just after a space doesn't narrow its side" {
+  expect widths("abcdefghi jk\nb\n", "abcdefghi    abcdefghi\nb          | c") == (10, 10)
+}
