@@ -35,6 +35,16 @@ pub fn read_paste(paste: [u8], contents: [u8], tab_size: TabSize?) -> Comparison
 }
 
 fn doubt_new_lines(edit items: List<Item>, found: Layout, edge: Edge) {
+  // A new line that reaches the edge is in doubt, unless the paste shows that it ends there.
+  claim every item in items {
+    if item is :pair(pair)
+        and pair.has_new()
+        and pair.open_end is some(piece)
+        and found.ruler.width(piece) >= edge.width {
+      pair.doubts.has(Doubt { line: pair.first_line, flaw: :clipped })
+    }
+  }
+
   for edit item in items {
     if edit item is :pair(pair) and pair.has_new() {
       if pair.open_end is some(piece) and edge.may_have_cut(piece, found.ruler) {

@@ -22,6 +22,37 @@ pub fn Placement.start(self) -> Size? {
 
 // Returns a placement for each change.
 pub fn place_changes(passage: Passage, lines: [List<u8>]) -> List<Placement> {
+  claim result.size == passage.changes.size
+
+  // If the passage fits in two places, no change of it gets a place, and each lists every fit.
+  claim every at in 0..result.size {
+    every one: Size, other: Size {
+      if one != other
+          and fits_at(passage.old_lines, lines, one)
+          and fits_at(passage.old_lines, lines, other) {
+        result[at].start() is none
+          and (passage.old_lines.is_empty()
+            or (result[at] is :several(listed) and listed.has(one + passage.changes[at].offset)))
+      }
+    }
+  }
+
+  // If it fits in just one, each change goes there.
+  claim if not passage.old_lines.is_empty() and places(passage.old_lines, lines) is [fit] {
+    every at in 0..result.size {
+      result[at] is :at(start) and start == fit + passage.changes[at].offset
+    }
+  }
+
+  // If it fits anywhere, a change is only ever placed there.
+  claim every at in 0..result.size {
+    every fit: Size {
+      if fits_at(passage.old_lines, lines, fit) and result[at].start() is some(start) {
+        start == fit + passage.changes[at].offset
+      }
+    }
+  }
+
   if passage.old_lines.is_empty() and not lines.is_empty() {
     return passage.changes.map(_ => Placement.unanchored)
   }

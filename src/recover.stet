@@ -35,6 +35,14 @@ pub fn judge_all(comparison: Comparison, trusted: [Int]) -> List<Verdict> {
 }
 
 fn judge(change: Change, placement: Placement, comparison: Comparison, trusted: [Int]) -> Verdict {
+  // A change is recovered only if it has one place, and the maintainer overruled each doubt about
+  // it.
+  claim if result.recovered() is not none {
+    placement.start() is not none and every pair in change.pairs {
+      every doubt in pair.doubts { doubt.flaw.can_be_trusted and trusted.has(doubt.line) }
+    }
+  }
+
   var doubts = change.pairs.flat_map(pair => pair.doubts), notes = List<Note>(), draft: Edit? = none
   if placement is :by_context(_) {
     notes.push(Note { line: change.first_line(), inference: :by_context })
@@ -72,6 +80,14 @@ fn note_clashes(edit verdicts: List<Verdict>) {
 
 // Returns the recovered changes, in the file's order and each only once.
 pub fn edits(verdicts: [Verdict]) -> List<Edit> {
+  claim every each in result {
+    any verdict in verdicts { verdict.recovered() == each }
+  }
+
+  claim every verdict in verdicts {
+    if verdict.recovered() is some(each) { result.has(each) }
+  }
+
   var recovered = verdicts.filter_map(verdict => verdict.recovered())
   recovered.sort_by(draft => draft.start)
   recovered.dedup()
