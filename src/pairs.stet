@@ -34,7 +34,7 @@ pub fn read_items(cut: [Row], layout: Layout, sides: Sides, file: Original) -> L
   ruler = file.ruler
   wrapping = wraps.gather(cut, sides, file)
   groups = wrapping.groups
-  found = List.filled_by(groups.size, at => pair_of(wrapping, at, sides, ruler))
+  found = List.filled_by(groups.size, at => pair_of(wrapping, at, sides, file))
   is_folded = cut.any(row => row.fold is not none)
   var widest = 0, last_row_at = 0
   for at, group in groups {
@@ -72,13 +72,18 @@ pub fn read_items(cut: [Row], layout: Layout, sides: Sides, file: Original) -> L
   items
 }
 
-fn pair_of(wrapping: Wrapping, at: Int, sides: Sides, ruler: Ruler) -> Pair? {
+fn pair_of(wrapping: Wrapping, at: Int, sides: Sides, file: Original) -> Pair? {
+  ruler = file.ruler
   group = wrapping.groups[at]
   line = group.rows[0].number
   mark = try group.rows[0].mark
   left = group.left_pieces()
   right = group.right_pieces(ruler)
   if mark == :unmarked and not show_same_line(left, right, sides, ruler) { return none }
+
+  // A rule or an ellipsis may be repeated on each side.
+  is_ornament = is_separator(left[0]) and not file.could_show(left[0], sides.left_width)
+  if mark == :unmarked and left.size == 1 and is_ornament { return none }
   var pair = Pair {
     first_line: line,
     last_line: group.last_row().last_number(),
@@ -120,10 +125,10 @@ fn show_same_line(left: [List<u8>], right: [List<u8>], sides: Sides, ruler: Rule
     or (right is [cell] and OldText.new(cell, ruler, sides.right_width).fits(whole_left))
 }
 
-// Whether a line that isn't a pair may still show a change: its two sides differ and it has no
-// mark, or it has a mark outside the gutter.
+// Whether a line that isn't a pair may still show a change: it has a line of the file beside a
+// different one and no mark, or it has a mark outside the gutter.
 fn is_like_row(row: Row, layout: Layout, file: Original) -> Bool {
-  if not is_blank(row.right) { return true }
+  if not is_blank(row.right) and file.index.has_start(row.left) { return true }
   if file.index.has_start(file.ruler.visible(row.shown)) { return false }  // It quotes the file.
   free_marks(row.shown, file.ruler).any(((at, column)) => {
     left = row.shown[..at].trim_end_chars(blanks)

@@ -32,6 +32,17 @@ test "prose and fences surround the pairs" {
   expect kinds("one\ntwo\nthree\nfour\n", paste) == "pp=|<=>pp"
 }
 
+test "headings, rules and ellipses above each side are prose" {
+  paste = """
+    Before        After
+    -----         -----
+    one         | 1
+    ...           ...
+    ===           ===
+    """
+  expect kinds("one\ntwo\n===\n", paste) == "pp|p="
+}
+
 test "a row that lost its mark, or whose mark slipped, is damaged" {
   paste = """
     one           one

@@ -79,6 +79,6 @@ fn suits(mark: Mark, left: [u8], right: [u8]) -> Bool {
 
 // A code fence, a rule or an ellipsis between two excerpts.
 pub fn is_separator(shown: [u8]) -> Bool {
-  text = shown.trim()
-  text == "…".bytes or (text.size >= 3 and text.all(byte => separator_symbols.has(byte)))
+  plain = shown.trim().replace("…", "...")
+  plain.size >= 3 and plain.all(byte => separator_symbols.has(byte))
 }
