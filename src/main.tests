@@ -104,6 +104,13 @@ test "tabs are put back, and the maintainer is told" with scenarios {
   })
 }
 
+test "a paste can't send codes to the terminal through the list" with scenarios {
+  with_tool(() => {
+    listed = run_command("t.py", input: "    count = 0                 |     \u{1b}[8m").stderr
+    expect listed.contains(`\x1b[8m`) and not listed.contains("\u{1b}")
+  })
+}
+
 test "input that can't be used" with scenarios {
   with_tool(() => {
     expect run_command(each("x paste", "t.py x"))
