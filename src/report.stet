@@ -28,7 +28,7 @@ pub fn write(name: Str, comparison: Comparison, verdicts: [Verdict]) -> Report {
   }
 
   changes = verdicts.size.with_noun("change", "changes")
-  text.add("recovered {verdicts.size - held.size} of {changes}")
+  text.add("recovered {(verdicts.size - held.size).with_commas()} of {changes}")
 
   // The paste is a stranger's, and a color code in it could hide the rest of the list.
   Report { text: text.replace("\u{1b}", `\x1b`), is_complete: entries.is_empty() }
