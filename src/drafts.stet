@@ -1,7 +1,8 @@
 // Writes out a change at its place in the file, and notes the doubts that only the place reveals.
 import ./comparison { Comparison }
-import ./doubts { Doubt, Note }
+import ./doubts { Doubt, Flaw, Note }
 import ./original { ending, without_ending }
+import ./pairs { Pair }
 import ./passages { Change }
 import ./patch { Edit }
 import ./tabs
@@ -22,13 +23,15 @@ pub fn write(change: Change, start: Size, comparison: Comparison) -> Draft {
   // Lines can't be added after a last line until it has a newline.
   if start > 0 and ending(file.lines[start - 1]).is_empty() { text.extend(newline) }
   for at, pair in change.pairs {
-    beside = if pair.has_old() { some(file.lines[next_old][..]) } else { none }
     if pair.has_old() { next_old += 1 }
     if not pair.has_new() { continue }
-    line = if comparison.sides.keeps_tabs and not pair.is_rejoined {
-      pair.after
-    } else {
-      tabs.restore(pair.after, file.lines, next_old - 1, file.ruler)
+    line = new_line(pair, next_old - 1, comparison)
+    replaced = if pair.mark == :changed { some(file.lines[next_old - 1][..]) } else { none }
+    ends_file = at == last_new and end == file.lines.size
+    flaws = flaws_of(pair, line, replaced, neighbors, comparison)
+    doubts.append(flaws.map(flaw => Doubt { line: pair.first_line, flaw }))
+    if pair.mark == :loses_newline and not ends_file {
+      doubts.push(Doubt { line: pair.first_line, flaw: :misplaced_end })
     }
 
     if line != pair.after { notes.push(Note { line: pair.first_line, inference: :tabs }) }
@@ -36,28 +39,47 @@ pub fn write(change: Change, start: Size, comparison: Comparison) -> Draft {
       notes.push(Note { line: pair.first_line, inference: :rejoined })
     }
 
-    if pair.open_end is not none
-        and not comparison.sides.keeps_trailing_blanks
-        and neighbors.any(neighbor => comparison.edge.may_hide_gap(line, neighbor, file.ruler)) {
-      doubts.push(Doubt { line: pair.first_line, flaw: :clipped })
-    }
-
-    if pair.mark == :changed and beside is some(replaced) and without_ending(replaced) == line {
-      doubts.push(Doubt { line: pair.first_line, flaw: :invisible })
-    }
-
-    ends_file = at == last_new and end == file.lines.size
-    if pair.mark == :loses_newline and not ends_file {
-      doubts.push(Doubt { line: pair.first_line, flaw: :misplaced_end })
-    }
-
-    lacks_newline = pair.mark == :loses_newline
-      or (pair.mark == :changed and beside is some(replaced) and ending(replaced).is_empty())
+    lacks_newline =
+      pair.mark == :loses_newline or (replaced is some(exact) and ending(exact).is_empty())
     text.extend(line)
     if not (ends_file and lacks_newline) { text.extend(newline) }
   }
 
   Draft { replacement: Edit { start, end, text }, doubts, notes }
+}
+
+// `near` is the file's line that the new one replaces or follows.
+fn new_line(pair: Pair, near: Int, comparison: Comparison) -> List<u8> {
+  if comparison.sides.keeps_tabs and not pair.is_rejoined { return pair.after }
+  tabs.restore(pair.after, comparison.file.lines, near, comparison.file.ruler)
+}
+
+fn flaws_of(
+  pair: Pair,
+  line: [u8],
+  replaced: [u8]?,
+  neighbors: [List<u8>],
+  comparison: Comparison,
+) -> List<Flaw> {
+  ruler = comparison.file.ruler
+  var flaws = List<Flaw>()
+  if pair.open_end is not none
+      and not comparison.sides.keeps_trailing_blanks
+      and neighbors.any(neighbor => comparison.edge.may_hide_gap(line, neighbor, ruler)) {
+    flaws.push(:clipped)
+  }
+
+  if replaced is some(exact) {
+    old_line = without_ending(exact)
+
+    // If both sides show the same start of a longer line, the change is somewhere in the rest.
+    is_past_edge = pair.before.wrapped.is_empty()
+      and ruler.visible(line) == pair.before.shown
+      and ruler.visible(old_line) != pair.before.shown
+    if is_past_edge or line == old_line { flaws.push(:invisible) }
+  }
+
+  flaws
 }
 
 // A paste doesn't keep line endings, so new lines take the file's.

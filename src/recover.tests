@@ -180,3 +180,9 @@ test "a space on the edge isn't lost when no piece on the right is full" {
 test "trailing blanks are kept from a paste that has its tabs" {
   expect outcome("a \nb\n", "a \t\ta \nb\t      |\tc ") == ("a \nc \n", "")
 }
+
+test "a change to the clipped end of a line isn't taken for its removal" {
+  contents = "a = 1               # one\nb = 2               # two\n"
+  paste = "a = 1             a = 1 \nb = 2           | b = 2"
+  expect outcome(contents, paste) == (contents, "invisible@2")
+}
