@@ -5,7 +5,7 @@ import ./columns { Ruler, is_blank, without_spaces }
 import ./joints { Wrapper, would_overflow }
 import ./layout { Layout }
 import ./original { Original }
-import ./rows { Fold, Row, is_separator }
+import ./rows { Fold, Row, is_break }
 
 pub fn unfold(take cut: List<Row>, layout: Layout, file: Original) -> List<Row> {
   ruler = file.ruler
@@ -55,7 +55,7 @@ fn has_tail(cut: [Row], width: Int, ruler: Ruler) -> Bool {
     and mark.has_new()
     and not is_row(cut[1..], ruler)
     and not is_blank(tail.shown)
-    and not is_separator(tail.shown)
+    and not is_break(tail.shown)
     and would_overflow(row.shown, tail.shown, width, ruler)
 }
 

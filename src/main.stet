@@ -18,7 +18,7 @@ data Options {
   original: cli.File,       // the file that the left side shows
   paste: cli.FileOrDash?,   // the comparison, which is otherwise read from standard input
   name: Text?,              // the file's name in the patch, if it isn't ORIGINAL
-  tab_size: TabSize?,       // the columns between tab stops, if they aren't 8, 4 or 2
+  tab_size: TabSize?,       // the columns between tab stops, if not the best fit of 8, 4 and 2
   trust: List<LineNumber>,  // take the new text on this line of the paste as it stands
 }
 

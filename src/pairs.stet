@@ -5,12 +5,13 @@ import ./joints { would_overflow }
 import ./layout { Layout, are_alike, free_marks }
 import ./old_text { OldText }
 import ./original { Original }
-import ./rows { Mark, Row, is_separator }
+import ./rows { Mark, Row, is_break }
 import ./sides { Sides }
 import ./wraps { Wrapping }
 
 const stray_mark_distance = 4    // How far a miscounted character may have pushed a mark.
 const min_stray_mark_column = 8  // A symbol further left is a bullet or a quotation mark.
+const rule_symbols = ascii_set("-=*_~ ")
 
 pub data Pair {
   first_line: Int,  // in the paste
@@ -62,7 +63,7 @@ pub fn read_items(cut: [Row], layout: Layout, sides: Sides, file: Original) -> L
       else => false
     }
 
-    is_damaged = (could_be_tail and not is_separator(row.shown))
+    is_damaged = (could_be_tail and not is_break(row.shown))
       or group.rows.any(each => is_like_row(each, layout, file))
     for each in group.rows {
       items.push(if is_damaged { :damaged(each.number) } else { :prose })
@@ -82,7 +83,8 @@ fn pair_of(wrapping: Wrapping, at: Int, sides: Sides, file: Original) -> Pair? {
   if mark == :unmarked and not show_same_line(left, right, sides, ruler) { return none }
 
   // A rule or an ellipsis may be repeated on each side.
-  is_ornament = is_separator(left[0]) and not file.could_show(left[0], sides.left_width)
+  is_ornament =
+    (is_break(left[0]) or is_rule(left[0])) and not file.could_show(left[0], sides.left_width)
   if mark == :unmarked and left.size == 1 and is_ornament { return none }
   var pair = Pair {
     first_line: line,
@@ -113,6 +115,8 @@ fn pair_of(wrapping: Wrapping, at: Int, sides: Sides, file: Original) -> Pair? {
 
   pair
 }
+
+fn is_rule(cell: [u8]) -> Bool { cell.size >= 3 and cell.all(byte => rule_symbols.has(byte)) }
 
 // Whether two sides' pieces are one line, but for how each side wrapped or clipped it.
 fn show_same_line(left: [List<u8>], right: [List<u8>], sides: Sides, ruler: Ruler) -> Bool {

@@ -61,5 +61,6 @@ test "a line that could be the end of the new line above it is damaged" {
   expect kinds(contents, wide + "two         | f(a,\nb)\n\nthree         three") == "=||?=="
   expect kinds(contents, wide + "two         |\nf(a)") == "=||?"
   expect kinds(contents, wide + "two         | f(first,\nsecond)") == "=||?"
+  expect kinds(contents, wide + "two         | # ---------\n-----") == "=||?"
   expect kinds(contents, wide + "two         | 2\nThanks") == "=||p"
 }

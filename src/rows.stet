@@ -1,8 +1,6 @@
 // Cuts the lines of a paste into a left cell, a mark and a right cell.
 import ./columns { Ruler, blanks, is_blank }
 
-const separator_symbols = ascii_set("`~.-=*_ ")
-
 // What a row has in the gutter. The symbols are those of `diff -y`.
 pub table Mark  | symbol: u8 {
   unmarked      | ' '
@@ -77,8 +75,8 @@ fn suits(mark: Mark, left: [u8], right: [u8]) -> Bool {
   }
 }
 
-// A code fence, a rule or an ellipsis between two excerpts.
-pub fn is_separator(shown: [u8]) -> Bool {
-  plain = shown.trim().replace("…", "...")
-  plain.size >= 3 and plain.all(byte => separator_symbols.has(byte))
+// A code fence, or an ellipsis between two excerpts. Neither is taken for the end of a broken row.
+pub fn is_break(shown: [u8]) -> Bool {
+  text = shown.trim().replace("…", "...")
+  text.starts_with("```") or (text.starts_with("...") and text.all(byte => byte is '.' | ' '))
 }
