@@ -5,6 +5,8 @@
   `sdiff`, in one straight gutter, with no line numbers in the columns.
 - **When is a new line clipped?** `diff -y` leaves no sign where it cuts a line. So a new line that
   *may* have been cut is held back, though some of those are whole.
+- **Are the two sides equally wide?** I take them to be, unless the paste shows otherwise. In a paste
+  that was typed by hand with a wider right side, the longest new line needs `--trust`.
 - **How much is held back with a bad line?** The whole change, which is a run of marked rows with no
   unchanged row between them. The paste's other changes still go into the patch.
 
@@ -15,3 +17,24 @@
 4. No change vanishes: each one in the comparison is either in the patch or in the list.
 5. The patch alters nothing but the lines that the comparison marks.
 6. My file and the paste are only read, never written.
+
+## Other rules
+- A passage is a run of rows with no prose in it. Blank rows at its ends don't count.
+- If a passage fits nowhere, each change is placed by its nearest 48, 12 or 3 old lines on each side,
+  or those of the 3 before a blank line. It's held back if that context points to a second place.
+- In a passage with no unchanged rows, as from `--suppress-common-lines`, rows may be far apart. A
+  row is held back unless the file's order leaves it just one place.
+- A row that's marked as changed, but shows no difference, is held back.
+- A line that looks like a misaligned or unmarked change is listed, and holds back a change that it
+  touches. So does text directly below a new line, if it could be that line's end. A code fence and
+  an ellipsis never do.
+- A row that was broken in two is rejoined only if an unchanged row was broken too.
+- A break at a space is rejoined with one space. If the paste doesn't show how it breaks, a full row
+  is joined directly to the next, unless the break seems to lie between two words, and then it's held.
+- Two changes to the same or touching lines are both held back, unless they're identical.
+- New lines take the file's line ending. A file's last line keeps or lacks its newline as before,
+  unless `/` or `\` marks it. Lines that are added at the end always get one.
+- `--trust` can't place an ambiguous change, or make a damaged row readable.
+- The patch names the file as `a/NAME` and `b/NAME`, without a leading `/` or `./`. It's empty if
+  nothing was recovered.
+- `--tab-size` is at most 64, and a quotation margin at most 8 bytes.
