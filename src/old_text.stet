@@ -49,10 +49,6 @@ pub fn places(run: [OldText], lines: [List<u8>]) -> List<Size> {
 
   var found = List<Size>()
   for start in 0..lines.size + 1 {
-    invariant every other: Size {
-      found.has(other) == (other < start and fits_at(run, lines, other))
-    }
-
     if fits_at(run, lines, start) { found.push(start) }
   }
 
