@@ -24,7 +24,7 @@ pub fn read_paste(paste: [u8], contents: [u8], tab_size: TabSize?) -> Comparison
   found = try layout.find(paste.lines(), contents, tab_size)
   file = Original.new(contents, found.ruler)
   lines = margins.clean(paste.lines(), file)
-  cut = folds.unfold(found.cut(lines), found, file)
+  cut = folds.unfold(lines, found, file)
   measured = sides.measure(cut, found, file)
   edge = Edge.new(measured, file)
   var items = pairs.read_items(cut, found, measured, file)

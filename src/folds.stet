@@ -1,14 +1,17 @@
 // Rejoins rows that were broken as a whole, by mail or by a narrow terminal, so that the end of the
 // right side is on a line of its own. Such a tail looks like prose, so none is joined unless an
 // unchanged row shows that the paste was broken, and how.
-import ./columns { Ruler, is_blank, without_spaces }
+import ./columns { Ruler, blanks, indent_size, is_blank, spaces, without_spaces }
 import ./joints { Wrapper, would_overflow }
 import ./layout { Layout }
 import ./original { Original }
 import ./rows { Fold, Row, is_break }
+import ./sides { ends_in_blank }
 
-pub fn unfold(take cut: List<Row>, layout: Layout, file: Original) -> List<Row> {
+// Cuts the paste into rows, with each broken one made whole.
+pub fn unfold(paste: [List<u8>], layout: Layout, file: Original) -> List<Row> {
   ruler = file.ruler
+  cut = layout.cut(paste)
   proven = List.filled_by(cut.size, at => at).filter(at => is_completed_by_tail(cut[at..], ruler))
   if proven.is_empty() { return cut }
   width = cut.filter(row => row.mark is not none).map(row => ruler.width(row.shown)).max() else 0
@@ -24,10 +27,11 @@ pub fn unfold(take cut: List<Row>, layout: Layout, file: Original) -> List<Row> 
   while at < cut.size {
     row = cut[at]
     if is_completed_by_tail(cut[at..], ruler) {
-      whole.push(Row { ..row, right: row.left, fold: Fold { is_sure: true } })
+      right = row.left + trailing_blanks(paste[at + 1])
+      whole.push(Row { ..row, right, fold: Fold { is_sure: true } })
       at += 2
     } else if has_tail(cut[at..], width, ruler) {
-      whole.push(with_tail(cut[at..], wrapper, words, layout))
+      whole.push(with_tail(cut[at..], paste[at + 1], wrapper, words, layout))
       at += 2
     } else {
       whole.push(row)
@@ -65,22 +69,49 @@ fn is_row(cut: [Row], ruler: Ruler) -> Bool {
     or is_completed_by_tail(cut, ruler)
 }
 
-fn with_tail(cut: [Row], wrapper: Wrapper, words: Set<List<u8>>, layout: Layout) -> Row {
+// `tail` is the paste's next line. Its tabs and trailing blanks are kept, since they may be the
+// only sign that the new line was clipped.
+fn with_tail(
+  cut: [Row],
+  tail: [u8],
+  wrapper: Wrapper,
+  words: Set<List<u8>>,
+  layout: Layout,
+) -> Row {
   (row, ruler) = (cut[0], layout.ruler)
-  rejoined = wrapper.join(pieces_of(row, cut[1], ruler), words)
+  lost_size = lost_spaces(row, cut[1], wrapper, words)
+  row_end = ruler.width(row.shown)
+  tail_column = row_end + (lost_size else 0)
+  indent = indent_size(tail)
+  gap = ruler.from_column(
+    spaces(tail_column) + tail[..indent],
+    max(row_end, layout.gutter.right_column),
+  )
+
   lost_indent = is_blank(row.right) and wrapper.breaking != :at_edge
   below = cut[2..]
   blank_count = below.find_where(next => not is_blank(next.shown)) else below.size
   could_be_prose = not is_row(below[blank_count..], ruler)
 
-  // A tail's tabs were measured from the start of its own line.
-  lost_tabs = cut[1].has_tabs and wrapper.width % ruler.tab_size != 0
+  // A tail's tabs may have been measured from the start of its own line.
+  lost_tabs = cut[1].has_tabs and tail_column % ruler.tab_size != 0
   Row {
     ..row,
-    right: ruler.from_column(rejoined.text, layout.gutter.right_column),
-    fold: Fold { is_sure: rejoined.is_sure and not (lost_indent or could_be_prose or lost_tabs) },
+    right: row.right + gap + tail[indent..],
+    fold: Fold {
+      is_sure: lost_size is not none and not (lost_indent or could_be_prose or lost_tabs),
+    },
   }
 }
+
+// Returns how many spaces were dropped where the row was broken, or none if that's unclear.
+fn lost_spaces(row: Row, tail: Row, wrapper: Wrapper, words: Set<List<u8>>) -> Int? {
+  if ends_in_blank(row.shown) { return 0 }
+  gap = try wrapper.gap_between(row.shown, tail.shown, words)
+  max(gap - indent_size(tail.shown), 0)
+}
+
+fn trailing_blanks(text: [u8]) -> [u8] { text[text.trim_end_chars(blanks).size..] }
 
 fn pieces_of(row: Row, tail: Row, ruler: Ruler) -> List<List<u8>> {
   [ruler.visible(row.shown), ruler.visible(tail.shown)]

@@ -31,7 +31,7 @@ pub fn Wrapper.join(self, pieces: [List<u8>], words: Set<List<u8>>) -> Rejoined 
 }
 
 // Returns how many spaces stood between the text of two pieces, or none if that's unclear.
-fn Wrapper.gap_between(self, piece: [u8], next: [u8], words: Set<List<u8>>) -> Int? {
+pub fn Wrapper.gap_between(self, piece: [u8], next: [u8], words: Set<List<u8>>) -> Int? {
   room = @width - @ruler.width(piece)
   if room < 0 { return none }
 

@@ -186,3 +186,35 @@ test "a change to the clipped end of a line isn't taken for its removal" {
   paste = "a = 1             a = 1 \nb = 2           | b = 2"
   expect outcome(contents, paste) == (contents, "invisible@2")
 }
+
+test "a broken row keeps the blanks that show it was clipped" {
+  contents = "int first_of_the_values = 1;\nint b;\nint c;\n"
+  paste = """
+    int first_of_the_values = 1;      int first_of_the
+    _values = 1;
+    int b;                            int b;
+                                   >  #define DIRECTIO
+    N_RX{" ".repeat(10)}
+    int c;                            int c;
+    """
+  expect outcome(contents, paste) == (contents, "clipped@4")
+}
+
+test "a broken row keeps the tabs that suggest another was cut off" {
+  contents = "int first_of_the_values;\nint c;\n"
+  paste = "int first_of_the_values;\tint first_of_the\n_values;\n"
+    + "\t\t\t      >\t#define\tDIRECTIO\nN_OF_LINE\nint c;\t\t\t\tint c;\n"
+  expect outcome(contents, paste) == (contents, "clipped@3")
+}
+
+test "a row that was broken after a gap keeps all of it" {
+  paste = """
+    same = f(a, bcdefg)        same = f(a,{" "}
+    bcdefg)
+    old                      | #define A{"   "}
+    0x100
+    end                        end
+    """
+  expect outcome("same = f(a, bcdefg)\nold\nend\n", paste)
+    == ("same = f(a, bcdefg)\n#define A   0x100\nend\n", "")
+}
