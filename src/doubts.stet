@@ -6,6 +6,7 @@ pub table Flaw   | can_be_trusted: Bool | message: Str {
   clipped        | true                 | "may have been clipped"
   invisible      | true                 | "is marked as changed, but no difference shows"
   unclear_wrap   | true                 | "wraps, and how its pieces join is unclear"
+  may_go_on      | true                 | "may go on in the line below it"
   unclear_indent | true                 | "has indentation that no unchanged row helps to measure"
   may_be_apart   | true                 | "may belong further off, since no unchanged row is beside it"
   misplaced_end  | false                | "ends the file with no newline, but the file goes on"

@@ -33,6 +33,9 @@ pub fn unfold(paste: [List<u8>], layout: Layout, file: Original) -> List<Row> {
     } else if has_tail(cut[at..], width, ruler) {
       whole.push(with_tail(cut[at..], paste[at + 1], wrapper, words, layout))
       at += 2
+    } else if cut.get(at + 1) is some(next) and is_blank_tail(row, next, width, layout) {
+      whole.push(Row { ..row, right: row.right + paste[at + 1], fold: Fold { is_sure: true } })
+      at += 2
     } else {
       whole.push(row)
       at += 1
@@ -61,6 +64,17 @@ fn has_tail(cut: [Row], width: Int, ruler: Ruler) -> Bool {
     and not is_blank(tail.shown)
     and not is_break(tail.shown)
     and would_overflow(row.shown, tail.shown, width, ruler)
+}
+
+// Whether the row is full, and the line below has only blanks, which had no room on it. A tool that
+// pads a blank row takes it as far as the gutter.
+pub fn is_blank_tail(row: Row, tail: Row, width: Int, layout: Layout) -> Bool {
+  row_end = layout.ruler.width(row.shown)
+  next_column = if tail.has_tabs { layout.ruler.next_tab_stop(row_end) } else { row_end + 1 }
+  row.mark is not none
+    and next_column > width
+    and is_blank(tail.shown)
+    and 0 < tail.shown.size < layout.gutter.mark_column
 }
 
 fn is_row(cut: [Row], ruler: Ruler) -> Bool {

@@ -1,6 +1,7 @@
 // Reads rows as pairs of an old line and a new one, and tells them from the text around them.
 import ./columns { Ruler, blanks, is_blank, without_spaces }
 import ./doubts { Doubt }
+import ./folds
 import ./joints { would_overflow }
 import ./layout { Layout, are_alike, free_marks }
 import ./old_text { OldText }
@@ -46,7 +47,14 @@ pub fn read_items(cut: [Row], layout: Layout, sides: Sides, file: Original) -> L
 
   var items = List<Item>()
   for at, group in groups {
-    if found[at] is some(pair) {
+    if found[at] is some(each) {
+      var pair = each
+      if pair.has_new()
+          and groups.get(at + 1) is some(next)
+          and folds.is_blank_tail(group.last_row(), next.rows[0], widest, layout) {
+        pair.doubts.push(Doubt { line: pair.first_line, flaw: :may_go_on })
+      }
+
       items.push(:pair(pair))
       continue
     }

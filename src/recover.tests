@@ -218,3 +218,16 @@ test "a row that was broken after a gap keeps all of it" {
   expect outcome("same = f(a, bcdefg)\nold\nend\n", paste)
     == ("same = f(a, bcdefg)\n#define A   0x100\nend\n", "")
 }
+
+test "blanks that were broken off a row aren't taken for a blank row" {
+  contents = "int first_of_the_values = 1;\nint b;\nint c;\n"
+  broken = "int first_of_the_values = 1;      int first_of_the\n_values = 1;\n"
+  paste = """
+    int b;                            int b;
+                                   >  #define ABCDEFGH
+    {" ".repeat(14)}
+    int c;                            int c;
+    """
+  expect outcome(contents, broken + paste) == (contents, "clipped@4")
+  expect outcome(contents, paste) == (contents, "by_context(2) may_go_on@2")
+}
