@@ -6,7 +6,7 @@ import ./joints { would_overflow }
 import ./layout { Layout, are_alike, free_marks }
 import ./old_text { OldText }
 import ./original { Original }
-import ./rows { Mark, Row, is_break }
+import ./rows { Mark, Row, is_break, is_fence }
 import ./sides { Sides }
 import ./wraps { Wrapping }
 
@@ -60,7 +60,7 @@ pub fn read_items(cut: [Row], layout: Layout, sides: Sides, file: Original) -> L
     }
 
     // Mail may have broken the row above, and left the end of its new line here. Only the words
-    // that close a paste are let off, if they'd have fitted on that row.
+    // that close a paste count as prose, if they'd have fitted on that row.
     row = group.rows[0]
     could_be_tail = match items.last() {
       some(:pair(above)) if above.has_new() => at < last_row_at
@@ -73,12 +73,27 @@ pub fn read_items(cut: [Row], layout: Layout, sides: Sides, file: Original) -> L
 
     is_damaged = (could_be_tail and not is_break(row.shown))
       or group.rows.any(each => is_like_row(each, layout, file))
+    if not is_damaged
+        and edit items.last() is some(:pair(above))
+        and above.has_new()
+        and could_follow_gap(groups[at - 1].last_row(), row, is_folded, sides, ruler) {
+      above.doubts.push(Doubt { line: above.first_line, flaw: :may_go_on })
+    }
+
     for each in group.rows {
       items.push(if is_damaged { :damaged(each.number) } else { :prose })
     }
   }
 
   items
+}
+
+// Whether what looks like prose had room on the right side of the row above, where it may have
+// stood after a wide gap. An ellipsis is only suspected if the paste is known to be broken.
+fn could_follow_gap(above: Row, row: Row, is_folded: Bool, sides: Sides, ruler: Ruler) -> Bool {
+  text = row.shown.trim()
+  if is_fence(text) or (is_break(text) and not is_folded) { return false }
+  ruler.width(above.right) + ruler.width(text) <= sides.right_width
 }
 
 fn pair_of(wrapping: Wrapping, at: Int, sides: Sides, file: Original) -> Pair? {

@@ -231,3 +231,29 @@ test "blanks that were broken off a row aren't taken for a blank row" {
   expect outcome(contents, broken + paste) == (contents, "clipped@4")
   expect outcome(contents, paste) == (contents, "by_context(2) may_go_on@2")
 }
+
+test "the last row may have been broken at a wide gap" {
+  contents = "int first_of_the_values;\n"
+  paste = """
+    int first_of_the_values;          int first_of_the_values;
+                                   >  #define MAX
+
+    """
+  added = contents + "#define MAX\n"
+  expect outcome(contents, paste + each("0x00", "   0x00")) == (contents, "may_go_on@2")
+  expect outcome(contents, paste + "Thanks", trusted: [2]) == (added, "")
+  expect outcome(contents, paste + each("\nThanks", "Thanks for looking at this", "```", "..."))
+    == (added, "")
+}
+
+test "an ellipsis below a new line may be its end, if rows were broken" {
+  contents = "same = f(a, bc)\nold\nend\n"
+  paste = """
+    same = f(a, bc)        same = f(a, b
+    c)
+    old                  | def new(abc):
+     ...
+    end                    end
+    """
+  expect outcome(contents, paste) == (contents, "may_go_on@3")
+}

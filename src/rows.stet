@@ -75,8 +75,10 @@ fn suits(mark: Mark, left: [u8], right: [u8]) -> Bool {
   }
 }
 
-// A code fence, or an ellipsis between two excerpts. Neither is taken for the end of a broken row.
+// A code fence, or an ellipsis between two excerpts. Neither is joined to a broken row.
 pub fn is_break(shown: [u8]) -> Bool {
   text = shown.trim().replace("…", "...")
-  text.starts_with("```") or (text.starts_with("...") and text.all(byte => byte is '.' | ' '))
+  is_fence(text) or (text.starts_with("...") and text.all(byte => byte is '.' | ' '))
 }
+
+pub fn is_fence(shown: [u8]) -> Bool { shown.trim().starts_with("```") }
