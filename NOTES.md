@@ -5,6 +5,9 @@
   `sdiff`, in one straight gutter, with no line numbers in the columns.
 - **When is a new line clipped?** `diff -y` leaves no sign where it cuts a line. So a new line that
   *may* have been cut is held back, though some of those are whole.
+- **Should a new line that mail broke at a space go into the patch?** If the blanks at the break were
+  dropped, a whole line and a clipped one with a wider gap give the very same paste. Rule 2 wins: it's
+  rejoined and listed, and needs `--trust`.
 - **Are the two sides equally wide?** I take them to be, unless the paste shows otherwise. In a paste
   that was typed by hand with a wider right side, the longest new line needs `--trust`.
 - **How much is held back with a bad line?** The whole change, which is a run of marked rows with no
@@ -26,10 +29,11 @@
   row is held back unless the file's order leaves it just one place.
 - A row that's marked as changed, but shows no difference, is held back.
 - A line that looks like a misaligned or unmarked change is listed, and holds back a change that it
-  touches. So does text directly below a new line, if it could be that line's end. A code fence and
-  an ellipsis never do.
-- A row that was broken in two is rejoined only if an unchanged row was broken too.
-- A break at a space is rejoined with one space. If the paste doesn't show how it breaks, a full row
+  touches. So do text or blanks directly below a new line, if they could be that line's end. A code
+  fence never does, and an ellipsis only if an unchanged row was broken.
+- A row that was broken in two is rejoined only if an unchanged row was broken too. If its first
+  part ends in a blank, as `fold -s` and flowed mail leave it, no blanks are taken to be missing.
+- Any other break at a space is rejoined with one space. If the paste doesn't show how it breaks, a full row
   is joined directly to the next, unless the break seems to lie between two words, and then it's held.
 - Two changes to the same or touching lines are both held back, unless they're identical.
 - New lines take the file's line ending. A file's last line keeps or lacks its newline as before,

@@ -4,6 +4,7 @@
 // stands can overrule some of these.
 pub table Flaw   | can_be_trusted: Bool | message: Str {
   clipped        | true                 | "may have been clipped"
+  lost_gap       | true                 | "may have been clipped, since it was broken at a gap of unknown width"
   invisible      | true                 | "is marked as changed, but no difference shows"
   unclear_wrap   | true                 | "wraps, and how its pieces join is unclear"
   may_go_on      | true                 | "may go on in the line below it"

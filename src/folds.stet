@@ -2,7 +2,7 @@
 // right side is on a line of its own. Such a tail looks like prose, so none is joined unless an
 // unchanged row shows that the paste was broken, and how.
 import ./columns { Ruler, blanks, indent_size, is_blank, spaces, without_spaces }
-import ./joints { Wrapper, would_overflow }
+import ./joints { Rejoined, Wrapper, would_overflow }
 import ./layout { Layout }
 import ./original { Original }
 import ./rows { Fold, Row, is_break }
@@ -23,18 +23,27 @@ pub fn unfold(paste: [List<u8>], layout: Layout, file: Original) -> List<Row> {
 
   wrapper = Wrapper { breaking, width, ruler }
   words = file.words()
+  drops_gaps =
+    breaking == :at_spaces or proven.all(at => could_be_by_mail(cut[at], cut[at + 1], ruler))
   var whole = List<Row>(), at = 0
   while at < cut.size {
     row = cut[at]
+    lost_gap = drops_gaps and not ends_in_blank(row.shown)
     if is_completed_by_tail(cut[at..], ruler) {
       right = row.left + trailing_blanks(paste[at + 1])
-      whole.push(Row { ..row, right, fold: Fold { is_sure: true } })
+      whole.push(Row { ..row, right, fold: Fold { lost_gap } })
       at += 2
     } else if has_tail(cut[at..], width, ruler) {
-      whole.push(with_tail(cut[at..], paste[at + 1], wrapper, words, layout))
+      joined = with_tail(cut[at..], paste[at + 1], wrapper, words, layout)
+      whole.push(Row {
+        ..row,
+        right: joined.text,
+        fold: Fold { is_sure: joined.is_sure, lost_gap },
+      })
+
       at += 2
     } else if cut.get(at + 1) is some(next) and is_blank_tail(row, next, width, layout) {
-      whole.push(Row { ..row, right: row.right + paste[at + 1], fold: Fold { is_sure: true } })
+      whole.push(Row { ..row, right: row.right + paste[at + 1], fold: Fold {} })
       at += 2
     } else {
       whole.push(row)
@@ -53,6 +62,15 @@ fn is_completed_by_tail(cut: [Row], ruler: Ruler) -> Bool {
     and not is_blank(tail.shown)
     and row.left.starts_with(right)
     and without_spaces(right + tail.shown) == without_spaces(row.left)
+}
+
+// Whether an unchanged row was broken as mail would: at a gap, which was dropped, or after a
+// hyphen.
+fn could_be_by_mail(row: Row, tail: Row, ruler: Ruler) -> Bool {
+  right = ruler.visible(row.right)
+  not ends_in_blank(row.shown)
+    and indent_size(tail.shown) == 0
+    and (right.is_empty() or right.ends_with("-") or row.left[right.size..].starts_with(" "))
 }
 
 // Whether the first row has a new line that the next line could be the end of.
@@ -83,15 +101,16 @@ fn is_row(cut: [Row], ruler: Ruler) -> Bool {
     or is_completed_by_tail(cut, ruler)
 }
 
-// `tail` is the paste's next line. Its tabs and trailing blanks are kept, since they may be the
-// only sign that the new line was clipped.
+// Returns the first row's right cell, followed by `tail`, which is the paste's next line. Their
+// tabs and trailing blanks are kept, since those may be the only sign that the new line was
+// clipped.
 fn with_tail(
   cut: [Row],
   tail: [u8],
   wrapper: Wrapper,
   words: Set<List<u8>>,
   layout: Layout,
-) -> Row {
+) -> Rejoined {
   (row, ruler) = (cut[0], layout.ruler)
   lost_size = lost_spaces(row, cut[1], wrapper, words)
   row_end = ruler.width(row.shown)
@@ -109,12 +128,9 @@ fn with_tail(
 
   // A tail's tabs may have been measured from the start of its own line.
   lost_tabs = cut[1].has_tabs and tail_column % ruler.tab_size != 0
-  Row {
-    ..row,
-    right: row.right + gap + tail[indent..],
-    fold: Fold {
-      is_sure: lost_size is not none and not (lost_indent or could_be_prose or lost_tabs),
-    },
+  Rejoined {
+    text: row.right + gap + tail[indent..],
+    is_sure: lost_size is not none and not (lost_indent or could_be_prose or lost_tabs),
   }
 }
 

@@ -120,6 +120,7 @@ fn pair_of(wrapping: Wrapping, at: Int, sides: Sides, file: Original) -> Pair? {
   if not pair.has_new() { return pair }
   if group.rows[0].fold is some(fold) {
     pair.is_rejoined = true
+    if fold.lost_gap { pair.doubts.push(Doubt { line, flaw: :lost_gap }) }
     if not fold.is_sure { pair.doubts.push(Doubt { line, flaw: :unclear_wrap }) }
   }
 

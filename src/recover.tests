@@ -146,7 +146,9 @@ test "rows that a terminal broke at its edge are rejoined" {
     == ("same = f(a, bc)\nnew = g(a, bcd)\nend\n", "")
 }
 
-test "rows that mail broke at a space are rejoined, unless that lost their indentation" {
+// `new = g(abcd,      de) + 1` would have been pasted in just the same way.
+test "rows that mail broke at a space are rejoined, for the maintainer to vouch for" {
+  contents = "same = f(a, bcde)\nold\nend\nlast\n"
   paste = """
     same = f(a, bcde)        same = f(a,
     bcde)
@@ -156,8 +158,9 @@ test "rows that mail broke at a space are rejoined, unless that lost their inden
     last                   |
     a_very_long_word
     """
-  expect outcome("same = f(a, bcde)\nold\nend\nlast\n", paste)
-    == ("same = f(a, bcde)\nnew = g(abcd, de)\nend\nlast\n", "unclear_wrap@6")
+  expect outcome(contents, paste) == (contents, "lost_gap@3 lost_gap@6 unclear_wrap@6")
+  expect outcome(contents, paste, trusted: [3])
+    == ("same = f(a, bcde)\nnew = g(abcd, de)\nend\nlast\n", "lost_gap@6 unclear_wrap@6")
 }
 
 test "a broken row is held back if no unchanged row shows how it was broken" {
@@ -256,4 +259,29 @@ test "an ellipsis below a new line may be its end, if rows were broken" {
     end                    end
     """
   expect outcome(contents, paste) == (contents, "may_go_on@3")
+}
+
+test "a row that mail broke at a wide gap isn't taken to end short of the edge" {
+  contents = "int the_first = one + the_two;\nint b;\nint c;\n"
+  paste = """
+    int the_first = one + the_two;    int the_first = one +
+    the_two;
+    int b;                            int b;
+                                   >  #define MAX
+    (LIMIT_OF_ALL
+    int c;                            int c;
+    """
+  expect outcome(contents, paste) == (contents, "lost_gap@4")
+}
+
+test "a new line that mail moved wholly to the next line keeps its first letter" {
+  contents = "int the_first = one + the_two;\nint c;\n"
+  paste = """
+    int the_first = one + the_two;    int the_first = one +
+    the_two;
+                                   >
+    call_with_a_long_name();
+    int c;                            int c;
+    """
+  expect outcome(contents, paste, trusted: [3]).0.lines()[1] == "call_with_a_long_name();"
 }

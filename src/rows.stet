@@ -33,7 +33,11 @@ pub data Row {
   fold: Fold? = none,  // set if the end of the right cell was taken from the paste's next line
 }
 
-pub data Fold { is_sure: Bool }
+pub data Fold {
+  is_sure: Bool = true,
+  // Nothing shows how wide the gap at the break was, or so where the row ended.
+  lost_gap: Bool = false,
+}
 
 pub fn Row.last_number(self) -> Int {
   if @fold is none { @number } else { @number + 1 }

@@ -23,12 +23,15 @@ pub fn measure(cut: [Row], layout: Layout, file: Original) -> Sides {
   keeps_tabs = compared.any(row => row.has_tabs)
   is_padded = not keeps_tabs and 2 * padded_count > twins.size
   is_right_narrower = twins.any(row => ruler.visible(row.right).size < row.left.size)
+  drops_gaps = compared.any(row => row.fold is some(fold) and fold.lost_gap)
   Sides {
     left_width: left_width(compared, layout, file),
     right_width: right_width(compared, twins, is_right_narrower, layout, file),
     is_right_narrower,
     keeps_tabs,
-    keeps_trailing_blanks: not is_padded and compared.any(row => ends_in_blank(row.right)),
+    keeps_trailing_blanks: not is_padded
+      and not drops_gaps
+      and compared.any(row => ends_in_blank(row.right)),
     is_padded,
   }
 }
