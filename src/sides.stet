@@ -48,7 +48,8 @@ fn left_width(compared: [Row], layout: Layout, file: Original) -> Int {
 }
 
 // Too great a width would pass a clipped line as whole. So one cut line is enough to lower it, and
-// a new line outside ASCII, whose width depends on who counted it, can't raise it.
+// a new line outside ASCII, whose width depends on who counted it, can't raise it. Nor can one
+// that was rejoined, whose gap may have come out too wide.
 fn right_width(
   compared: [Row],
   twins: [Row],
@@ -57,7 +58,7 @@ fn right_width(
   file: Original,
 ) -> Int {
   ruler = file.ruler
-  measurable = twins.list() + compared.filter(row => row.right.is_ascii())
+  measurable = twins.list() + compared.filter(row => row.right.is_ascii() and row.fold is none)
   widest = measurable.map(row => ruler.width(ruler.visible(row.right))).max() else 0
   central = layout.gutter.side_width()
   shows_edge =

@@ -1,4 +1,5 @@
 import ./layout
+import ./rows { Fold }
 
 fn measured(contents: Str, paste: Str) -> Sides {
   lines = paste.bytes.lines().map(line => copy line)
@@ -24,6 +25,14 @@ test "lines that were cut show where a side really ends" {
 test "a long new line widens the right side, unless its width is in doubt" {
   expect widths("a\nb\n", "a       a\nb     | abcdefghi") == (5, 9)
   expect widths("a\nb\n", "a       a\nb     | éééééabcd") == (5, 5)
+}
+
+test "a rejoined new line doesn't widen the right side" {
+  (contents, paste) = ("a\nb\n", "a       a\nb     | abc   ghi".bytes.lines())
+  found = layout.find(paste, contents, none) else panic("the paste has a gutter")
+  var cut = found.cut(paste.map(line => copy line))
+  cut[1].fold = Fold {}
+  expect measure(cut, found, Original.new(contents, found.ruler)).right_width == 5
 }
 
 test "padding isn't taken for blanks that the lines end in" {
