@@ -52,7 +52,8 @@ fn rulers_to_try(paste: [[u8]], contents: [u8], tab_size: TabSize?) -> List<Rule
 }
 
 // A symbol that stands free votes for its column if what's before it starts a line of the file. It
-// votes weakly if it only follows a gap, so that a change is found even if its old line isn't.
+// votes weakly if it only follows a gap, so that a change is found even if its old line isn't. So
+// it does if the file's line has that very symbol there, since it's then most likely code.
 fn likely_mark_columns(paste: [List<u8>], file: Original) -> List<Int> {
   var votes = Map<Int, Int>()
   for line in paste {
@@ -60,7 +61,9 @@ fn likely_mark_columns(paste: [List<u8>], file: Original) -> List<Int> {
     if repeats_itself(shown) { continue }
     for (at, column) in free_marks(shown, file.ruler) {
       left = shown[..at].trim_end_chars(blanks)
-      if left.is_empty() or file.index.has_start(without_ellipsis(left)) {
+      if not left.is_empty() and file.index.has_start(shown[..at + 1]) {
+        votes.increment(column)
+      } else if left.is_empty() or file.index.has_start(without_ellipsis(left)) {
         votes.get_or_insert(column, 0) += votes_for_known_left
       } else if at - left.size > 1 {
         votes.increment(column)

@@ -285,3 +285,15 @@ test "a new line that mail moved wholly to the next line keeps its first letter"
     """
   expect outcome(contents, paste, trusted: [3]).0.lines()[1] == "call_with_a_long_name();"
 }
+
+test "the symbols in broken unchanged rows don't outvote the gutter" {
+  paste = """
+    a | b < c | d > e | f < g | h   a | b < c | d > e
+     | f < g | h
+    old                           | new
+    i | j < k | l > m | n < o | p   i | j < k | l > m
+     | n < o | p
+    """
+  contents = "a | b < c | d > e | f < g | h\nold\ni | j < k | l > m | n < o | p\n"
+  expect outcome(contents, paste) == (contents.replace("old", "new"), "")
+}
