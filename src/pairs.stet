@@ -47,21 +47,21 @@ pub fn read_items(cut: [Row], layout: Layout, sides: Sides, file: Original) -> L
 
   var items = List<Item>()
   for at, group in groups {
-    if found[at] is some(each) {
-      var pair = each
-      if pair.has_new()
-          and groups.get(at + 1) is some(next)
-          and folds.is_blank_tail(group.last_row(), next.rows[0], widest, layout) {
-        pair.doubts.push(Doubt { line: pair.first_line, flaw: :may_go_on })
-      }
+    row = group.rows[0]
+    if items.last() is some(:pair(above))
+        and above.has_new()
+        and folds.is_blank_tail(groups[at - 1].last_row(), row, widest, layout) {
+      items.append(group.rows.map(each => Item.damaged(each.number)))
+      continue
+    }
 
+    if found[at] is some(pair) {
       items.push(:pair(pair))
       continue
     }
 
     // Mail may have broken the row above, and left the end of its new line here. Only the words
     // that close a paste count as prose, if they'd have fitted on that row.
-    row = group.rows[0]
     could_be_tail = match items.last() {
       some(:pair(above)) if above.has_new() => at < last_row_at
         or is_folded

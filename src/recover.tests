@@ -232,7 +232,9 @@ test "blanks that were broken off a row aren't taken for a blank row" {
     int c;                            int c;
     """
   expect outcome(contents, broken + paste) == (contents, "clipped@4")
-  expect outcome(contents, paste) == (contents, "by_context(2) may_go_on@2")
+  expect outcome(contents, paste) == (contents, "unreadable@3")
+  removal = paste.replace("   int c;", "<")
+  expect outcome(contents, removal) == (contents, "clash@4 unreadable@3 clash@2")
 }
 
 test "the last row may have been broken at a wide gap" {
