@@ -52,8 +52,9 @@ fn rulers_to_try(paste: [[u8]], contents: [u8], tab_size: TabSize?) -> List<Rule
 }
 
 // A symbol that stands free votes for its column if what's before it starts a line of the file. It
-// votes weakly if it only follows a gap, so that a change is found even if its old line isn't. So
-// it does if the file's line has that very symbol there, since it's then most likely code.
+// votes weakly if it only follows a gap, so that a change is found even if its old line isn't. One
+// that the file's line has too is most likely code, so it only puts its column at the end of the
+// list.
 fn likely_mark_columns(paste: [List<u8>], file: Original) -> List<Int> {
   var votes = Map<Int, Int>()
   for line in paste {
@@ -62,7 +63,7 @@ fn likely_mark_columns(paste: [List<u8>], file: Original) -> List<Int> {
     for (at, column) in free_marks(shown, file.ruler) {
       left = shown[..at].trim_end_chars(blanks)
       if not left.is_empty() and file.index.has_start(shown[..at + 1]) {
-        votes.increment(column)
+        _ = votes.get_or_insert(column, 0)
       } else if left.is_empty() or file.index.has_start(without_ellipsis(left)) {
         votes.get_or_insert(column, 0) += votes_for_known_left
       } else if at - left.size > 1 {

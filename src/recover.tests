@@ -298,4 +298,8 @@ test "the symbols in broken unchanged rows don't outvote the gutter" {
     """
   contents = "a | b < c | d > e | f < g | h\nold\ni | j < k | l > m | n < o | p\n"
   expect outcome(contents, paste) == (contents.replace("old", "new"), "")
+
+  more_rows = "\n{paste.lines()[3..].join("\n")}".repeat(10)
+  longer = contents + "{contents.lines()[2]}\n".repeat(10)
+  expect outcome(longer, paste + more_rows) == (longer.replace("old", "new"), "")
 }
