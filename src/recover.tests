@@ -303,3 +303,15 @@ test "the symbols in broken unchanged rows don't outvote the gutter" {
   longer = contents + "{contents.lines()[2]}\n".repeat(10)
   expect outcome(longer, paste + more_rows) == (longer.replace("old", "new"), "")
 }
+
+test "the last pieces of a changed line may start alike" {
+  paste = """
+    same = f(a, b <
+    c)
+    old = g(a) +  | new = h(a) -
+    x + y           x
+    end             end
+    """
+  expect outcome("same = f(a, bc)\nold = g(a) + x + y\nend\n", paste)
+    == ("new = h(a) - x\nend\n", "")
+}

@@ -22,7 +22,7 @@ pub fn measure(cut: [Row], layout: Layout, file: Original) -> Sides {
   padded_count = twins.count(row => ends_in_blank(row.right) and file.index.has(row.left))
   keeps_tabs = compared.any(row => row.has_tabs)
   is_padded = not keeps_tabs and 2 * padded_count > twins.size
-  is_right_narrower = twins.any(row => ruler.visible(row.right).size < row.left.size)
+  is_right_narrower = shows_narrower_right(compared, twins, file)
   drops_gaps = compared.any(row => row.fold is some(fold) and fold.lost_gap)
   Sides {
     left_width: left_width(compared, layout, file),
@@ -34,6 +34,16 @@ pub fn measure(cut: [Row], layout: Layout, file: Original) -> Sides {
       and compared.any(row => ends_in_blank(row.right)),
     is_padded,
   }
+}
+
+// A row that continues a changed line can look unchanged by chance, with less on its right. So a
+// row only counts if it starts a line of the file, or its left cell is wider than any on the right.
+fn shows_narrower_right(compared: [Row], twins: [Row], file: Original) -> Bool {
+  ruler = file.ruler
+  shorter = twins.filter(row => ruler.visible(row.right).size < row.left.size)
+  if shorter.is_empty() { return false }
+  widest = compared.map(row => ruler.width(ruler.visible(row.right))).max() else 0
+  shorter.any(row => file.index.has_start(row.left) or ruler.width(row.left) > widest)
 }
 
 // The gutter is taken to be central, unless two lines of the file were cut short at the same place.
