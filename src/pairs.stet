@@ -7,7 +7,7 @@ import ./layout { Layout, are_alike, free_marks }
 import ./old_text { OldText }
 import ./original { Original }
 import ./rows { Mark, Row, is_break, is_fence }
-import ./sides { Sides }
+import ./sides { Sides, ends_in_blank }
 import ./wraps { Wrapping }
 
 const stray_mark_distance = 4    // How far a miscounted character may have pushed a mark.
@@ -129,6 +129,11 @@ fn pair_of(wrapping: Wrapping, at: Int, sides: Sides, file: Original) -> Pair? {
     pair.after = rejoined.text
     pair.is_rejoined = true
     if not rejoined.is_sure { pair.doubts.push(Doubt { line, flaw: :unclear_wrap }) }
+  }
+
+  // Mail may have broken the row after this blank, just where the rest reads as the old line's end.
+  if right.size == 1 and left.size == 2 and ends_in_blank(pair.after) {
+    pair.doubts.push(Doubt { line, flaw: :may_go_on })
   }
 
   match wrapping.ending_of(at) {

@@ -315,3 +315,9 @@ test "the last pieces of a changed line may start alike" {
   expect outcome("same = f(a, bc)\nold = g(a) + x + y\nend\n", paste)
     == ("new = h(a) - x\nend\n", "")
 }
+
+test "the end of a broken new line may be just what the old line lacks" {
+  contents = "old = g(a, b, c)\nend\n"
+  paste = "old = g(a, b, | new = g(a, \nc)\nend             end\n"
+  expect outcome(contents, paste) == (contents, "may_go_on@1")
+}
