@@ -60,6 +60,7 @@ fn is_completed_by_tail(cut: [Row], ruler: Ruler) -> Bool {
   right = ruler.visible(row.right)
   row.mark == :unmarked
     and not is_blank(tail.shown)
+    and not reaches_gutter(tail)
     and row.left.starts_with(right)
     and without_spaces(right + tail.shown) == without_spaces(row.left)
 }
@@ -97,8 +98,12 @@ pub fn is_blank_tail(row: Row, tail: Row, width: Int, layout: Layout) -> Bool {
 
 fn is_row(cut: [Row], ruler: Ruler) -> Bool {
   [row, ..] = cut else return false
-  (row.mark is some(mark) and (mark != :unmarked or not is_blank(row.right)))
-    or is_completed_by_tail(cut, ruler)
+  reaches_gutter(row) or is_completed_by_tail(cut, ruler)
+}
+
+// Whether the line has a mark or a right cell. A tail is too short for either.
+fn reaches_gutter(row: Row) -> Bool {
+  row.mark is some(mark) and (mark != :unmarked or not is_blank(row.right))
 }
 
 // Returns the first row's right cell, followed by `tail`, which is the paste's next line. Their

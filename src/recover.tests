@@ -321,3 +321,16 @@ test "the end of a broken new line may be just what the old line lacks" {
   paste = "old = g(a, b, | new = g(a, \nc)\nend             end\n"
   expect outcome(contents, paste) == (contents, "may_go_on@1")
 }
+
+test "a marked row is never taken for the end of the line above it" {
+  paste = """
+    same = f(a, bc)        same = f(a, b
+    c)
+                         > <a href="abc"
+    >
+                         >
+    end                    end
+    """
+  expect outcome("same = f(a, bc)\nend\n", paste)
+    == ("same = f(a, bc)\n<a href=\"abc\">\n\nend\n", "")
+}
