@@ -162,6 +162,9 @@ pub fn are_alike(left: [u8], right: [u8]) -> Bool {
 // should.
 fn explained_size(row: Row, file: Original, gutter: Gutter) -> Int {
   mark = row.mark else return 0
+
+  // It may be a line of the file by itself, such as the tail of a broken row.
+  if mark != :unmarked and file.index.has_start(row.shown.trim_end_chars(blanks)) { return 1 }
   left_size = row.left.count(byte => byte != ' ')
   var known_size = 0
   if file.index.has_start(without_ellipsis(row.left)) { known_size += left_size }

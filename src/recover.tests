@@ -334,3 +334,12 @@ test "a marked row is never taken for the end of the line above it" {
   expect outcome("same = f(a, bc)\nend\n", paste)
     == ("same = f(a, bc)\n<a href=\"abc\">\n\nend\n", "")
 }
+
+test "the gutter is found when mail moved whole right sides to the next line" {
+  paste = """
+    first(a, b) (
+    first(a, b) (
+    old            | x
+    """
+  expect outcome("first(a, b) (\nold\n", paste) == ("first(a, b) (\nx\n", "")
+}
