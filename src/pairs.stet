@@ -36,8 +36,8 @@ pub fn read_items(cut: [Row], layout: Layout, sides: Sides, file: Original) -> L
   ruler = file.ruler
   wrapping = wraps.gather(cut, sides, file)
   groups = wrapping.groups
-  found = List.filled_by(groups.size, at => pair_of(wrapping, at, sides, file))
   is_folded = cut.any(row => row.fold is not none)
+  found = List.filled_by(groups.size, at => pair_of(wrapping, at, is_folded, sides, file))
   var widest = 0, last_row_at = 0
   for at, group in groups {
     if found[at] is none or is_blank(group.rows[0].shown) { continue }
@@ -96,7 +96,7 @@ fn could_follow_gap(above: Row, row: Row, is_folded: Bool, sides: Sides, ruler: 
   ruler.width(above.right) + ruler.width(text) <= sides.right_width
 }
 
-fn pair_of(wrapping: Wrapping, at: Int, sides: Sides, file: Original) -> Pair? {
+fn pair_of(wrapping: Wrapping, at: Int, is_folded: Bool, sides: Sides, file: Original) -> Pair? {
   ruler = file.ruler
   group = wrapping.groups[at]
   line = group.rows[0].number
@@ -131,8 +131,8 @@ fn pair_of(wrapping: Wrapping, at: Int, sides: Sides, file: Original) -> Pair? {
     if not rejoined.is_sure { pair.doubts.push(Doubt { line, flaw: :unclear_wrap }) }
   }
 
-  // Mail may have broken the row after this blank, just where the rest reads as the old line's end.
-  if right.size == 1 and left.size == 2 and ends_in_blank(pair.after) {
+  // The row may have been broken just where the rest reads as the old line's end.
+  if right.size == 1 and left.size == 2 and (is_folded or ends_in_blank(pair.after)) {
     pair.doubts.push(Doubt { line, flaw: :may_go_on })
   }
 

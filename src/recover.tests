@@ -320,6 +320,9 @@ test "the end of a broken new line may be just what the old line lacks" {
   contents = "old = g(a, b, c)\nend\n"
   paste = "old = g(a, b, | new = g(a, \nc)\nend             end\n"
   expect outcome(contents, paste) == (contents, "may_go_on@1")
+
+  broken = "same = f(a)     same = f(\na)\nold = g(a, b, | g(a,\nc)\nend             end\n"
+  expect outcome("same = f(a)\n{contents}", broken).1 == "may_go_on@3"
 }
 
 test "a marked row is never taken for the end of the line above it" {
