@@ -28,7 +28,10 @@ pub fn find(paste: [[u8]], contents: [u8], tab_size: TabSize?) -> Layout? {
     lines = margins.clean(paste, file)
     for mark_column in likely_mark_columns(lines, file) {
       layout = with_marks_at(mark_column, lines, ruler)
-      score = layout.cut(lines).sum(row => explained_size(row, file, layout.gutter))
+      var score = layout.cut(lines).sum(row => explained_size(row, file, layout.gutter))
+
+      // Marks that are nearer to the row's start than to its right side are most likely code.
+      if layout.gutter.side_width() < 1 { score = score.ceil_div(2) }
       if score > best_score {
         best = layout
         best_score = score

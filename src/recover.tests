@@ -346,3 +346,10 @@ test "the gutter is found when mail moved whole right sides to the next line" {
     """
   expect outcome("first(a, b) (\nold\n", paste) == ("first(a, b) (\nx\n", "")
 }
+
+test "many tails with a symbol in one column don't make a gutter" {
+  broken = "same = f(a, bc)        same = f(a, b\nc)\n"
+  added = "                     > #define total\ns  \\\n".repeat(20)
+  expect outcome("same = f(a, bc)\nend\n", broken + added + "end                    end\n")
+    == ("same = f(a, bc)\n" + "#define totals  \\\n".repeat(20) + "end\n", "")
+}
