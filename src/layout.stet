@@ -173,7 +173,9 @@ fn explained_size(row: Row, file: Original, gutter: Gutter) -> Int {
   if file.index.has_start(without_ellipsis(row.left)) { known_size += left_size }
   if file.could_show(row.left, gutter.side_width()) { known_size += left_size }
   if mark != :unmarked { return known_size + 1 }
-  if are_alike(row.left, file.ruler.visible(row.right)) { known_size + left_size } else { 0 }
+  right = file.ruler.visible(row.right)
+  if not are_alike(row.left, right) { return 0 }
+  known_size + min(left_size, right.count(byte => byte != ' '))
 }
 
 // Returns the columns with the most votes first, and of those that tie, the one furthest right.

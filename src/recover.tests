@@ -353,3 +353,13 @@ test "many tails with a symbol in one column don't make a gutter" {
   expect outcome("same = f(a, bc)\nend\n", broken + added + "end                    end\n")
     == ("same = f(a, bc)\n" + "#define totals  \\\n".repeat(20) + "end\n", "")
 }
+
+test "tails that repeat a letter aren't taken for unchanged rows" {
+  contents = "same = f(a, bcdefghijklmn)\nx = abcdefghijkl | m\nend\n"
+  paste = "same = f(a, bcdefghijklmn)         same = f(a, \nbcdefghijklmn)\n"
+    + "x = abcdefghijkl | m             <\n"
+    + "                                 > int \nlong_name_of_its   l;\n".repeat(20)
+    + "end                                end\n"
+  expect outcome(contents, paste)
+    == (contents.replace("x = abcdefghijkl | m\n", "int long_name_of_its   l;\n".repeat(20)), "")
+}
