@@ -84,13 +84,9 @@ fn recovered(contents: Str, paste: [u8]) -> (Text, Int)? {
   (patch.edited(found.file.lines, recover.edits(verdicts)).utf8_lossy(), listed)
 }
 
-test "a change is recovered exactly, unless a new line of it nears the edge" (
-  steps: List<Step>,
-  width: Width,
-  style: Style,
-  is_quoted: Bool,
-) {
-  rows = rows_of(steps, width)
+// What `recovered` should return, if a change is held back just when a new line of it nears the
+// edge.
+fn expected_of(rows: [Row], style: Style, width: Width) -> (Text, Int) {
   var expected = List<Text>(), held_count = 0
   for run in rows.chunks_by(row => row.mark == " ") {
     is_held =
@@ -99,9 +95,19 @@ test "a change is recovered exactly, unless a new line of it nears the edge" (
     expected.append(run.filter_map(row => if is_held { row.before } else { row.after }))
   }
 
+  (file_of(expected), held_count)
+}
+
+test "a change is recovered exactly, unless a new line of it nears the edge" (
+  steps: List<Step>,
+  width: Width,
+  style: Style,
+  is_quoted: Bool,
+) {
+  rows = rows_of(steps, width)
   contents = file_of(rows.filter_map(row => row.before))
   found = recovered(contents, laid_out(rows, style, width, if is_quoted { "> " } else { "" }))
-  expect found == (file_of(expected), held_count)
+  expect found == expected_of(rows, style, width)
 }
 
 test "a file that has the passage twice is left alone" (
@@ -129,4 +135,126 @@ test "a damaged paste neither crashes nor hangs the program" (
 
   contents = file_of(rows.filter_map(row => row.before))
   _ = tasks.isolated(limits: tasks.Limits { cpu: :total(10s) }, () => recovered(contents, paste))
+}
+
+// What broke the rows in two, after they were clipped.
+table Breaker | is_at_space: Bool | keeps_blanks: Bool {
+  fold        | false             | true
+  terminal    | false             | false
+  flowed_mail | true              | true
+  mail        | true              | false
+}
+
+type GapSize = Int where 1 <= it <= 12
+
+fn with_wide_gaps(rows: [Row], size: GapSize) -> List<Row> {
+  rows.map(row => Row {
+    ..row,
+    after: row.after.map(text => if row.mark == " " {
+      text
+    } else {
+      text.replace(" ", " ".repeat(size))
+    }),
+  })
+}
+
+// An unchanged row that's broken at any column. With one long word, it shows how.
+fn long_row(width: Width) -> Row { unchanged("long. {"w".repeat(width)}") }
+
+fn clipped_and_broken(rows: [Row], width: Width, breaker: Breaker, column: Int) -> Text {
+  var lines = List<Text>()
+  for row in rows {
+    (left, right) = (piece(shown(row.before), 0, width), piece(shown(row.after), 0, width))
+    line = "{left.pad_end(width)} {row.mark} {if breaker.keeps_blanks { right } else { right.trim_end() }}"
+    if line.size <= column {
+      lines.push(line)
+      continue
+    }
+
+    at = if breaker.is_at_space and line[..column].find_last(' ') is some(space) {
+      space + 1
+    } else {
+      column
+    }
+
+    lines.push(if breaker.keeps_blanks { line[..at] } else { line[..at].trim_end() })
+    lines.push(if breaker == :mail { line[at..].trim_start() } else { line[at..] })
+  }
+
+  file_of(lines)
+}
+
+test "breaking the rows changes nothing, if their blanks are kept" (
+  steps: List<Step>,
+  width: Width,
+  gap: GapSize,
+  lost_columns: u8,
+) {
+  rows = [long_row(width)] + with_wide_gaps(rows_of(steps, width), gap)
+
+  // Each line's first word stays on its row.
+  column = 2 * width + 2 - Int(lost_columns) % (width - 14)
+  paste = clipped_and_broken(rows, width, each(Breaker.fold, :flowed_mail), column)
+  expect recovered(file_of(rows.filter_map(row => row.before)), paste)
+    == expected_of(rows, :clips, width)
+}
+
+// Such a line leaves no sign that it went on, once its trailing blanks are lost (see README.md).
+fn is_cut_in_gap(row: Row, width: Width) -> Bool {
+  piece(shown(row.after), 0, width).ends_with("   ")
+}
+
+// If what was broken off is just what the left side lacks, the paste is that of a wrapped old line.
+fn looks_wrapped(row: Row, width: Width, breaker: Breaker, column: Int) -> Bool {
+  paste = clipped_and_broken([row], width, breaker, column)
+  [first, tail] = paste.lines() else return false
+  row.mark == "|"
+    and not first.ends_with(" ")
+    and not tail.is_blank()
+    and "{first[..width]}{tail}".replace(" ", "") == shown(row.before).replace(" ", "")
+}
+
+fn words_of(line: Str) -> Text { line.words().list().join(" ") }
+
+test "however the rows are broken, a change is recovered whole or is listed" (
+  steps: List<Step>,
+  width: Width,
+  gap: GapSize,
+  lost_columns: u8,
+  has_long_row: Bool,
+  has_last_row: Bool,
+) {
+  breaker = each(Breaker.all)
+  var rows = with_wide_gaps(rows_of(steps, width), gap)
+  if has_long_row { rows.insert(0, long_row(width)) }
+  if not has_last_row { _ = rows.pop() }
+  if not breaker.keeps_blanks { rows.retain(row => not is_cut_in_gap(row, width)) }
+  column = 2 * width + 2 - Int(lost_columns) % width
+  if not has_long_row {
+    rows.retain(row => not looks_wrapped(row, width, breaker, column))
+  }
+
+  paste = clipped_and_broken(rows, width, breaker, column)
+  contents = file_of(rows.filter_map(row => row.before))
+  compared = comparison.read_paste(paste, contents, none) else panic("the paste has a gutter")
+  verdicts = recover.judge_all(compared, [])
+  patched = patch.edited(compared.file.lines, recover.edits(verdicts)).utf8_lossy()
+
+  found = patched.lines().map(line => words_of(line))
+  var expected = List<Text>(), is_complete = true
+  for run in rows.chunks_by(row => row.mark == " ") {
+    before = run.filter_map(row => row.before).map(line => words_of(line))
+    after = run.filter_map(row => row.after).map(line => words_of(line))
+    is_made = if after.is_empty() { not found.has(before[0]) } else { found.has(after[0]) }
+    expected.append(if is_made { after } else { before })
+    if not is_made { is_complete = false }
+  }
+
+  expect found == expected
+  summary = report.write("file", compared, verdicts)
+  expect if is_complete {
+    not summary.text.contains("held back: ")
+  } else {
+    not summary.is_complete
+  }
 }
