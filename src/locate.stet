@@ -120,8 +120,8 @@ fn size_before_blank(run: [OldText]) -> Size {
 fn rivals_above(above: [OldText], start: Size, lines: [List<u8>]) -> List<Size> {
   for size in 1..=min(above.size, context_sizes[0]) {
     run = above.last_items(size)
-    if not fits_at(run, lines, start - size) {
-      return telling_places(run, lines).map(place => place + size)
+    if is_telling(run) and not fits_at(run, lines, start - size) {
+      return places(run, lines).map(place => place + size)
     }
   }
 
@@ -130,13 +130,12 @@ fn rivals_above(above: [OldText], start: Size, lines: [List<u8>]) -> List<Size> 
 
 fn rivals_below(below: [OldText], end: Size, lines: [List<u8>]) -> List<Size> {
   for size in 1..=min(below.size, context_sizes[0]) {
-    if not fits_at(below[..size], lines, end) { return telling_places(below[..size], lines) }
+    run = below[..size]
+    if is_telling(run) and not fits_at(run, lines, end) { return places(run, lines) }
   }
 
   []
 }
 
 // A single line, with or without blank ones, is too often found by chance.
-fn telling_places(run: [OldText], lines: [List<u8>]) -> List<Size> {
-  if run.count(line => not line.shown.is_empty()) < 2 { [] } else { places(run, lines) }
-}
+fn is_telling(run: [OldText]) -> Bool { run.count(line => not line.shown.is_empty()) >= 2 }

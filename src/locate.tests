@@ -52,3 +52,8 @@ test "a change isn't moved to a twin of the place that it was meant for" {
   expect placed("xabcdefg-yabcDefg", "y a b c d| e f g") == [:several([4, 13])]
   expect placed("abcdefgx-abcDefgy", "a b c d| e f g y") == [:several([3, 12])]
 }
+
+test "a twin is given away by context that lies beyond a blank line" {
+  expect placed("abc-aXbc_de", "a b c > _ d e") == [:several([3, 8])]
+  expect placed("de_abXc-abc", "d e _ > a b c") == [:several([3, 8])]
+}
