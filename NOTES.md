@@ -25,6 +25,8 @@
 - A passage is a run of rows with no prose in it. Blank rows at its ends don't count.
 - If a passage fits nowhere, each change is placed by its nearest 48, 12 or 3 old lines on each side,
   or those of the 3 before a blank line. It's held back if that context points to a second place.
+  Since a blank row may part two excerpts, it's also held back if the old lines between the nearest
+  blank ones fit a second place, or if there are none.
 - In a passage with no unchanged rows, as from `--suppress-common-lines`, rows may be far apart. A
   row is held back unless the file's order leaves it just one place.
 - A row that's marked as changed, but shows no difference, is held back.

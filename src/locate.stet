@@ -78,16 +78,27 @@ fn placement(starts: [Size], offset: Size) -> Placement {
 // only a blank line between them.
 fn place_alone(change: Change, passage: Passage, lines: [List<u8>]) -> Placement {
   run = passage.old_lines
-  end = change.offset + change.old_lines().size
+  old_count = change.old_lines().size
+  end = change.offset + old_count
+
+  // If blank lines part excerpts, these may be all of the change's own lines. Whatever else fits,
+  // it could then belong at any of their places.
+  own_above = size_before_blank(run[..change.offset].last_items(context_sizes[0]).reversed())
+  own_below = size_before_blank(run[end..].first_items(context_sizes[0]))
+  excerpt = run[change.offset - own_above..end + own_below]
+  if excerpt.is_empty() { return :nowhere }
   for (above, below) in contexts(run[..change.offset], run[end..]) {
     if above + below == 0 { continue }
     found = placement(places(run[change.offset - above..end + below], lines), above)
     if found is :at(start) {
-      rivals = rivals_above(run[..change.offset], start, lines)
-        + rivals_below(run[end..], start + end - change.offset, lines)
-          .map(rival => max(rival - (end - change.offset), 0))
-      if rivals.is_empty() { return :by_context(start) }
-      return :several(Set.of(rivals + [start]).keys().sorted())
+      var starts = Set.of(places(excerpt, lines).map(place => Size(place + own_above)))
+      starts.extend(rivals_above(run[..change.offset], start, lines))
+      for rival in rivals_below(run[end..], start + old_count, lines) {
+        starts.add(max(rival - old_count, 0))
+      }
+
+      starts.add(start)
+      return if starts.size == 1 { :by_context(start) } else { :several(starts.keys().sorted()) }
     }
 
     if found is :several(_) { return found }
@@ -120,7 +131,7 @@ fn size_before_blank(run: [OldText]) -> Size {
 fn rivals_above(above: [OldText], start: Size, lines: [List<u8>]) -> List<Size> {
   for size in 1..=min(above.size, context_sizes[0]) {
     run = above.last_items(size)
-    if is_telling(run) and not fits_at(run, lines, start - size) {
+    if is_telling(run, above) and not fits_at(run, lines, start - size) {
       return places(run, lines).map(place => place + size)
     }
   }
@@ -131,11 +142,14 @@ fn rivals_above(above: [OldText], start: Size, lines: [List<u8>]) -> List<Size> 
 fn rivals_below(below: [OldText], end: Size, lines: [List<u8>]) -> List<Size> {
   for size in 1..=min(below.size, context_sizes[0]) {
     run = below[..size]
-    if is_telling(run) and not fits_at(run, lines, end) { return places(run, lines) }
+    if is_telling(run, below) and not fits_at(run, lines, end) { return places(run, lines) }
   }
 
   []
 }
 
-// A single line, with or without blank ones, is too often found by chance.
-fn is_telling(run: [OldText]) -> Bool { run.count(line => not line.shown.is_empty()) >= 2 }
+// A single line, with or without blank ones, is too often found by chance. So it's only looked for
+// if it's all of the context.
+fn is_telling(run: [OldText], context: [OldText]) -> Bool {
+  run.size == context.size or run.count(line => not line.shown.is_empty()) >= 2
+}

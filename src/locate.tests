@@ -56,4 +56,11 @@ test "a change isn't moved to a twin of the place that it was meant for" {
 test "a twin is given away by context that lies beyond a blank line" {
   expect placed("abc-aXbc_de", "a b c > _ d e") == [:several([3, 8])]
   expect placed("de_abXc-abc", "d e _ > a b c") == [:several([3, 8])]
+  expect placed("e_aX-ab", "e _ > a b") == [:several([2, 5])]
+}
+
+test "what may be another excerpt doesn't choose among a change's places" {
+  expect placed("x__ab-ab", "x| _ _ _ a > b") == [:nowhere, :several([4, 7])]
+  expect placed("a_xba_b", "> a _ b a|") == [:several([0, 4]), :several([4, 7])]
+  expect placed("a__bcx", "a _ > _ b c d") == [:nowhere]
 }
