@@ -54,9 +54,14 @@ pub fn Ruler.width(self, text: [u8]) -> Int { @column_after(text, 0) }
 
 // Returns the text as a screen shows it, with spaces for its tabs.
 pub fn Ruler.expand(self, text: [u8]) -> List<u8> {
+  claim without_blanks(result) == without_blanks(text)
+
   if not text.has('\t') { return copy text }
   var shown = List<u8>(), position = Position {}
   while position.at < text.size {
+    invariant position.at <= text.size
+    invariant without_blanks(shown) == without_blanks(text[..position.at])
+
     next = @step(text, position)
     if text[position.at] == '\t' {
       shown.append(spaces(next.column - position.column))
@@ -71,15 +76,26 @@ pub fn Ruler.expand(self, text: [u8]) -> List<u8> {
 }
 
 // Returns all that a reader can see of the text: its tabs are expanded, and no blanks trail it.
-pub fn Ruler.visible(self, text: [u8]) -> List<u8> { @expand(text.trim_end_chars(blanks)) }
+pub fn Ruler.visible(self, text: [u8]) -> List<u8> {
+  claim without_blanks(result) == without_blanks(text)
+
+  @expand(text.trim_end_chars(blanks))
+}
 
 // Returns the text from `column` on, with its tabs. The rest of a tab that began earlier is spaces.
 pub fn Ruler.from_column(self, text: [u8], column: Int) -> List<u8> {
+  claim without_blanks(text).ends_with(without_blanks(result))
+
   start = @seek(text, column)
+  prove without_blanks(text) == without_blanks(text[..start.at]) + without_blanks(text[start.at..])
   if start.column < column { [] } else { spaces(start.column - column) + text[start.at..] }
 }
 
-pub fn spaces(count: Int) -> List<u8> { List.filled(count, u8(' ')) }
+pub fn spaces(count: Int) -> List<u8> {
+  claim without_blanks(result).size == 0
+
+  List.filled(count, u8(' '))
+}
 
 pub fn without_spaces(text: [u8]) -> List<u8> { text.filter(byte => byte != ' ') }
 
@@ -87,3 +103,6 @@ pub fn is_blank(text: [u8]) -> Bool { indent_size(text) == text.size }
 
 // The number of blank bytes that the text starts with.
 pub fn indent_size(text: [u8]) -> Int { text.skip(0, blanks) }
+
+// All of a text but its spacing, which is the only part of a new line that's ever inferred.
+pub spec fn without_blanks(text: [u8]) -> [u8] { text.filter(byte => byte != ' ' and byte != '\t') }

@@ -1,7 +1,7 @@
 // Rejoins rows that were broken as a whole, by mail or by a narrow terminal, so that the end of the
 // right side is on a line of its own. Such a tail looks like prose, so none is joined unless an
 // unchanged row shows that the paste was broken, and how.
-import ./columns { Ruler, blanks, indent_size, is_blank, spaces, without_spaces }
+import ./columns { Ruler, blanks, indent_size, is_blank, spaces, without_blanks, without_spaces }
 import ./joints { Rejoined, Wrapper, would_overflow }
 import ./layout { Layout }
 import ./original { Original }
@@ -10,6 +10,12 @@ import ./sides { ends_in_blank }
 
 // Cuts the paste into rows, with each broken one made whole.
 pub fn unfold(paste: [List<u8>], layout: Layout, file: Original) -> List<Row> {
+  // A marked row has the right cell of its own line of the paste, and all of the next if it's
+  // broken.
+  claim every row in result {
+    if row.mark != :unmarked { is_as_pasted(row, layout.cut(paste), paste) }
+  }
+
   ruler = file.ruler
   cut = layout.cut(paste)
   proven = List.filled_by(cut.size, at => at).filter(at => is_completed_by_tail(cut[at..], ruler))
@@ -27,6 +33,10 @@ pub fn unfold(paste: [List<u8>], layout: Layout, file: Original) -> List<Row> {
     breaking == :at_spaces or proven.all(at => could_be_by_mail(cut[at], cut[at + 1], ruler))
   var whole = List<Row>(), at = 0
   while at < cut.size {
+    invariant every each in whole {
+      if each.mark != :unmarked { is_as_pasted(each, cut, paste) }
+    }
+
     row = cut[at]
     lost_gap = drops_gaps and not ends_in_blank(row.shown)
     if is_completed_by_tail(cut[at..], ruler) {
@@ -52,6 +62,13 @@ pub fn unfold(paste: [List<u8>], layout: Layout, file: Original) -> List<Row> {
   }
 
   whole
+}
+
+spec fn is_as_pasted(row: Row, cut: [Row], paste: [List<u8>]) -> Bool {
+  first = cut.get(row.number - 1) else return false
+  if row.fold is none { return row.right == first.right }
+  tail = paste.get(row.number) else return false
+  without_blanks(row.right) == without_blanks(first.right) + without_blanks(tail)
 }
 
 // Whether the first row is unchanged, and the next line is just what its right side lacks.
@@ -116,6 +133,8 @@ fn with_tail(
   words: Set<List<u8>>,
   layout: Layout,
 ) -> Rejoined {
+  claim without_blanks(result.text) == without_blanks(cut[0].right) + without_blanks(tail)
+
   (row, ruler) = (cut[0], layout.ruler)
   lost_size = lost_spaces(row, cut[1], wrapper, words)
   row_end = ruler.width(row.shown)

@@ -1,6 +1,6 @@
 // Joins the pieces of a line that was wrapped. The pieces have no tabs and no trailing blanks, so
 // what was between two of them has to be worked out from how the tool wraps.
-import ./columns { Ruler, blanks, indent_size, spaces }
+import ./columns { Ruler, blanks, indent_size, spaces, without_blanks }
 
 const wrap_signs: List<Text> = ["↵", "↩", "⏎", "↪", "\\"]
 
@@ -15,8 +15,12 @@ pub data Rejoined { text: List<u8>, is_sure: Bool }
 
 // `words` are those of the original file.
 pub fn Wrapper.join(self, pieces: [List<u8>], words: Set<List<u8>>) -> Rejoined {
+  claim without_blanks(result.text) == pieces.flat_map(piece => without_blanks(piece))
+
   var text = List<u8>(), is_sure = true
   for at, piece in pieces {
+    invariant without_blanks(text) == pieces[..at].flat_map(each => without_blanks(each))
+
     if at == 0 {
       text.extend(piece)
       continue
@@ -24,6 +28,7 @@ pub fn Wrapper.join(self, pieces: [List<u8>], words: Set<List<u8>>) -> Rejoined 
 
     gap = @gap_between(pieces[at - 1], piece, words)
     if gap is none { is_sure = false }
+    prove without_blanks(piece.trim_start_chars(blanks)) == without_blanks(piece)
     text.append(spaces(gap else 0) + piece.trim_start_chars(blanks))
   }
 

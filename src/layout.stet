@@ -1,6 +1,6 @@
 // Finds how a paste is laid out. Code can have the gutter's symbols anywhere, so several layouts
 // are tried, and the one that explains the most text, as lines of the original file, is chosen.
-import ./columns { Counting, Ruler, TabSize, blanks, indent_size, is_blank }
+import ./columns { Counting, Ruler, TabSize, blanks, indent_size, is_blank, without_blanks }
 import ./margins
 import ./old_text { without_ellipsis }
 import ./original { Original }
@@ -17,6 +17,13 @@ pub data Layout {
 }
 
 pub fn Layout.cut(self, paste: [List<u8>]) -> List<Row> {
+  claim result.size == paste.size
+  claim every at, row in result {
+    row.number == at + 1
+      and row.fold is none
+      and without_blanks(paste[at]).ends_with(without_blanks(row.right))
+  }
+
   List.filled_by(paste.size, at => rows.cut(paste[at], at + 1, @ruler, @gutter))
 }
 

@@ -1,5 +1,5 @@
 // Reads rows as pairs of an old line and a new one, and tells them from the text around them.
-import ./columns { Ruler, blanks, is_blank, without_spaces }
+import ./columns { Ruler, blanks, is_blank, without_blanks, without_spaces }
 import ./doubts { Doubt }
 import ./folds
 import ./joints { would_overflow }
@@ -97,6 +97,12 @@ fn could_follow_gap(above: Row, row: Row, is_folded: Bool, sides: Sides, ruler: 
 }
 
 fn pair_of(wrapping: Wrapping, at: Int, is_folded: Bool, sides: Sides, file: Original) -> Pair? {
+  // A new line is the right cells of its rows, in order, and nothing more.
+  claim if result is some(pair) and pair.has_new() {
+    without_blanks(pair.after)
+      == wrapping.groups[at].rows.flat_map(row => without_blanks(row.right))
+  }
+
   ruler = file.ruler
   group = wrapping.groups[at]
   line = group.rows[0].number

@@ -1,5 +1,5 @@
 // Cuts the lines of a paste into a left cell, a mark and a right cell.
-import ./columns { Ruler, blanks, is_blank }
+import ./columns { Ruler, blanks, is_blank, without_blanks }
 
 // What a row has in the gutter. The symbols are those of `diff -y`.
 pub table Mark  | symbol: u8 {
@@ -44,6 +44,8 @@ pub fn Row.last_number(self) -> Int {
 }
 
 pub fn cut(line: [u8], number: Int, ruler: Ruler, gutter: Gutter) -> Row {
+  claim without_blanks(line).ends_with(without_blanks(result.right))
+
   shown = ruler.expand(line)
   has_tabs = line.has('\t')
   right = ruler.from_column(line, gutter.right_column)

@@ -1,5 +1,5 @@
 // What a paste shows about its two sides: where they end, and what became of their blanks.
-import ./columns { blanks }
+import ./columns { blanks, without_blanks }
 import ./layout { Layout, are_alike }
 import ./original { Original }
 import ./rows { Row }
@@ -87,5 +87,7 @@ pub fn ends_in_blank(text: [u8]) -> Bool { text.last() is some(byte) and blanks.
 
 // Returns a row's right cell without any padding.
 pub fn Sides.new_text(self, row: Row) -> List<u8> {
+  claim without_blanks(result) == without_blanks(row.right)
+
   copy if @is_padded { row.right.trim_end_chars(blanks) } else { row.right }
 }

@@ -1,5 +1,5 @@
 // Puts tabs back into a new line that was pasted with spaces, the way that the file has them.
-import ./columns { Ruler, blanks, indent_size, spaces }
+import ./columns { Ruler, blanks, indent_size, spaces, without_blanks }
 import ./original { without_ending }
 
 const indent_search_lines = 500  // on each side of the change
@@ -13,8 +13,14 @@ pub fn restore(text: [u8], lines: [List<u8>], near: Int, ruler: Ruler) -> List<u
   // Only the choice between tabs and spaces is inferred. The line still looks as it was pasted.
   tested claim ruler.expand(result) == ruler.expand(text)
 
+  // Nothing but blanks is ever copied from the file.
+  claim without_blanks(result) == without_blanks(text)
+
   var restored = List<u8>(), copied = 0
   for gap in gaps(text, ruler) {
+    invariant 0 <= copied <= text.size
+    invariant without_blanks(restored) == without_blanks(text[..copied])
+
     restored.extend(text[copied..gap.at])
     restored.append(
       if gap.at == 0 {
@@ -32,6 +38,8 @@ pub fn restore(text: [u8], lines: [List<u8>], near: Int, ruler: Ruler) -> List<u
 // Copies the nearest indentation of the same width, or else follows the nearest line that's deep
 // enough to show whether the file uses tabs.
 fn indent_like(gap: Gap, lines: [List<u8>], near: Int, ruler: Ruler) -> List<u8> {
+  claim if without_blanks(gap.text).size == 0 { without_blanks(result).size == 0 }
+
   var uses_tabs: Bool? = none
   for step in 0..2 * indent_search_lines {
     line = lines.get(outward(near, step)) else continue
@@ -48,6 +56,8 @@ fn indent_like(gap: Gap, lines: [List<u8>], near: Int, ruler: Ruler) -> List<u8>
 // Copies a neighbor's gap in the same columns. Failing that, a gap that ends at a tab stop becomes
 // tabs if a neighbor lines up its text that way.
 fn gap_like(gap: Gap, lines: [List<u8>], near: Int, ruler: Ruler) -> List<u8> {
+  claim if without_blanks(gap.text).size == 0 { without_blanks(result).size == 0 }
+
   for step in 0..2 * gap_search_lines {
     line = lines.get(outward(near, step)) else continue
     inner = gaps(without_ending(line), ruler).filter(model => model.at > 0)
@@ -69,6 +79,8 @@ fn outward(middle: Int, step: Int) -> Int {
 }
 
 fn tabs_for(gap: Gap, ruler: Ruler) -> List<u8> {
+  claim without_blanks(result).size == 0
+
   var text = List<u8>(), column = gap.start
   while ruler.next_tab_stop(column) <= gap.end {
     text.push('\t')
@@ -79,12 +91,18 @@ fn tabs_for(gap: Gap, ruler: Ruler) -> List<u8> {
 }
 
 fn gaps(line: [u8], ruler: Ruler) -> List<Gap> {
+  claim every gap in result {
+    appears_at(line, gap.text, gap.at) and without_blanks(gap.text).size == 0
+  }
+
   var found = List<Gap>(), at = 0, column = 0
-  for run in line.trim_end_chars(blanks).chunks_by(byte => blanks.has(byte)) {
-    end = ruler.column_after(run, column)
-    if blanks.has(run[0]) { found.push(Gap { at, text: run, start: column, end }) }
-    at += run.size
-    column = end
+  while line[at..].find_in(blanks) is some(word_size) {
+    gap_at = at + word_size
+    start = ruler.column_after(line[at..gap_at], column)
+    at = line.skip(gap_at, blanks)
+    if at == line.size { break }
+    column = ruler.column_after(line[gap_at..at], start)
+    found.push(Gap { at: gap_at, text: line[gap_at..at], start, end: column })
   }
 
   found

@@ -1,5 +1,5 @@
 // Gathers the rows that show one line, where a side wrapped its lines instead of clipping them.
-import ./columns { Ruler, is_blank, spaces, without_spaces }
+import ./columns { Ruler, is_blank, spaces, without_blanks, without_spaces }
 import ./joints { Wrapper, would_overflow }
 import ./original { Index, Original }
 import ./rows { Mark, Row }
@@ -173,10 +173,24 @@ fn right_wrapper(wrapped: [Group], sides: Sides, file: Original) -> Wrapper {
 pub fn Group.left_pieces(self) -> List<List<u8>> { without_blank_end(@rows.map(row => row.left)) }
 
 pub fn Group.right_pieces(self, ruler: Ruler) -> List<List<u8>> {
-  without_blank_end(@rows.map(row => ruler.visible(row.right)))
+  claim result.flat_map(piece => without_blanks(piece))
+    == @rows.flat_map(row => without_blanks(row.right))
+  claim result.size >= 1 and without_blanks(result[0]) == without_blanks(@rows[0].right)
+
+  pieces = @rows.map(row => ruler.visible(row.right))
+  proof flat_map_same(
+    pieces,
+    piece => without_blanks(piece),
+    @rows,
+    row => without_blanks(row.right),
+  )
+  without_blank_end(pieces)
 }
 
 fn without_blank_end(take pieces: List<List<u8>>) -> List<List<u8>> {
+  claim result.flat_map(piece => without_blanks(piece))
+    == (old pieces).flat_map(piece => without_blanks(piece))
+
   pieces.truncate((pieces.find_last_where(piece => not piece.is_empty()) else 0) + 1)
   pieces
 }
