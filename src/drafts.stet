@@ -12,6 +12,9 @@ const neighbor_count = 3  // on each side of a change
 pub data Draft { replacement: Edit, doubts: List<Doubt>, notes: List<Note> }
 
 pub fn write(change: Change, start: Size, comparison: Comparison) -> Draft {
+  claim result.replacement.start == start
+    and result.replacement.end == start + change.removed().size
+
   file = comparison.file
   end = start + change.old_lines().size
   newline = newline_near(file.lines, start)

@@ -1,6 +1,6 @@
 // Decides where in the file each change of a passage goes.
 import ./old_text { OldText, fits_at, places }
-import ./passages { Change, Passage }
+import ./passages { Change, Passage, is_within }
 
 // The lines on each side of a change that have to fit if its whole passage doesn't, most first.
 const context_sizes = [48, 12, 3]
@@ -20,9 +20,19 @@ pub fn Placement.start(self) -> Size? {
   }
 }
 
+pub spec fn finds_its_lines(change: Change, lines: [List<u8>], start: Size) -> Bool {
+  start + change.removed().size <= lines.size
+    and every at, cell in change.removed() { cell.fits(lines[start + at]) }
+}
+
 // Returns a placement for each change.
 pub fn place_changes(passage: Passage, lines: [List<u8>]) -> List<Placement> {
   claim result.size == passage.changes.size
+
+  // Wherever a change is placed, the lines that it removes are there.
+  claim every at in 0..result.size {
+    if result[at].start() is some(start) { finds_its_lines(passage.changes[at], lines, start) }
+  }
 
   // If the passage fits in two places, no change of it gets a place, and each lists every fit.
   claim every at in 0..result.size {
@@ -77,6 +87,9 @@ fn placement(starts: [Size], offset: Size) -> Placement {
 // The file may have moved on since the comparison was made, or the passage may be two excerpts with
 // only a blank line between them.
 fn place_alone(change: Change, passage: Passage, lines: [List<u8>]) -> Placement {
+  proved require is_within(change, passage.old_lines)
+  claim if result.start() is some(start) { finds_its_lines(change, lines, start) }
+
   run = passage.old_lines
   old_count = change.old_lines().size
   end = change.offset + old_count
