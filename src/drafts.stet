@@ -1,4 +1,5 @@
 // Writes out a change at its place in the file, and notes the doubts that only the place reveals.
+import ./columns { without_blanks }
 import ./comparison { Comparison }
 import ./doubts { Doubt, Flaw, Note }
 import ./original { ending, without_ending }
@@ -11,9 +12,31 @@ const neighbor_count = 3  // on each side of a change
 
 pub data Draft { replacement: Edit, doubts: List<Doubt>, notes: List<Note> }
 
+// Blanks apart, the edit's text is the change's new lines, each with a newline, and nothing else.
+pub spec fn has_just_new_lines(made: Edit, change: Change, lines: [List<u8>]) -> Bool {
+  is_written_with("\n", made, change, lines) or is_written_with("\r\n", made, change, lines)
+}
+
+// The line above gets a newline if it lacks one, and only the file's last line may be left without.
+spec fn is_written_with(newline: [u8], made: Edit, change: Change, lines: [List<u8>]) -> Bool {
+  is_unended = lines.get(made.start - 1) is some(above) and not above.ends_with("\n")
+  expected = (if is_unended { newline } else { [] }) + new_lines_of(change.pairs, newline)
+  written = without_blanks(made.text)
+  written == expected or (made.end == lines.size and written + newline == expected)
+}
+
+spec fn new_lines_of(run: [Pair], newline: [u8]) -> [u8] {
+  run.flat_map(pair => if pair.mark == :removed {
+    []
+  } else {
+    without_blanks(pair.after) + newline
+  })
+}
+
 pub fn write(change: Change, start: Size, comparison: Comparison) -> Draft {
   claim result.replacement.start == start
     and result.replacement.end == start + change.removed().size
+  claim has_just_new_lines(result.replacement, change, comparison.file.lines)
 
   file = comparison.file
   end = start + change.old_lines().size
@@ -25,7 +48,14 @@ pub fn write(change: Change, start: Size, comparison: Comparison) -> Draft {
 
   // Lines can't be added after a last line until it has a newline.
   if start > 0 and ending(file.lines[start - 1]).is_empty() { text.extend(newline) }
+  spec opening = without_blanks(text)
   for at, pair in change.pairs {
+    invariant without_blanks(text) == opening + new_lines_of(change.pairs[..at], newline)
+      or (last_new is some(last)
+        and last < at
+        and end == file.lines.size
+        and without_blanks(text) + newline == opening + new_lines_of(change.pairs[..at], newline))
+
     if pair.has_old() { next_old += 1 }
     if not pair.has_new() { continue }
     line = new_line(pair, next_old - 1, comparison)
@@ -53,6 +83,8 @@ pub fn write(change: Change, start: Size, comparison: Comparison) -> Draft {
 
 // `near` is the file's line that the new one replaces or follows.
 fn new_line(pair: Pair, near: Int, comparison: Comparison) -> List<u8> {
+  claim without_blanks(result) == without_blanks(pair.after)
+
   if comparison.sides.keeps_tabs and not pair.is_rejoined { return pair.after }
   tabs.restore(pair.after, comparison.file.lines, near, comparison.file.ruler)
 }
@@ -87,6 +119,8 @@ fn flaws_of(
 
 // A paste doesn't keep line endings, so new lines take the file's.
 fn newline_near(lines: [List<u8>], start: Size) -> List<u8> {
+  claim result == "\n".bytes or result == "\r\n".bytes
+
   nearest = lines.first_items(start + 1).last_where(line => not ending(line).is_empty())
   if nearest is some(line) { ending(line) } else { "\n".bytes }
 }
