@@ -3,7 +3,8 @@ import ./comparison { Comparison }
 import ./doubts { Doubt, Note }
 import ./drafts
 import ./locate { Placement }
-import ./passages { Change }
+import ./original { Original }
+import ./passages { Change, Passage }
 import ./patch { Edit }
 
 pub data Verdict {
@@ -23,25 +24,97 @@ pub fn Verdict.recovered(self) -> Edit? {
 // Returns a verdict for each change, in the paste's order. `trusted` are lines of the paste whose
 // new text the maintainer vouches for.
 pub fn judge_all(comparison: Comparison, trusted: [Int]) -> List<Verdict> {
+  claim result.map(verdict => verdict.change)
+    == comparison.passages.flat_map(passage => passage.changes)
+  claim every verdict in result { is_placed_by_search(verdict, comparison) }
+  claim every verdict in result { is_judged_fairly(verdict, comparison, trusted) }
+  claim every verdict in result {
+    if verdict.recovered() is some(made) { is_faithful(made, verdict, comparison.file) }
+  }
+
+  // Whatever is trusted, a change is held back if another touches its lines, and has no clash if
+  // not.
+  claim every verdict in result {
+    (verdict.clashes_with is not none) == any other in result { clash(verdict.draft, other.draft) }
+  }
+
   var verdicts = List<Verdict>()
-  for passage in comparison.passages {
-    for at, placement in locate.place_changes(passage, comparison.file.shown) {
-      verdicts.push(judge(passage.changes[at], placement, comparison, trusted))
-    }
+  for done, passage in comparison.passages {
+    invariant verdicts.map(verdict => verdict.change)
+      == comparison.passages[..done].flat_map(each => each.changes)
+
+    verdicts.append(judge_passage(passage, comparison, trusted))
   }
 
   note_clashes(edit verdicts)
   verdicts
 }
 
-fn judge(change: Change, placement: Placement, comparison: Comparison, trusted: [Int]) -> Verdict {
-  // A change is recovered only if it has one place, and the maintainer overruled each doubt about
-  // it.
-  claim if result.recovered() is not none {
-    placement.start() is not none and every pair in change.pairs {
-      every doubt in pair.doubts { doubt.flaw.can_be_trusted and trusted.has(doubt.line) }
-    }
+spec fn is_placed_by_search(verdict: Verdict, comparison: Comparison) -> Bool {
+  any passage in comparison.passages { is_placed_in(passage, verdict, comparison.file) }
+}
+
+spec fn is_placed_in(passage: Passage, verdict: Verdict, file: Original) -> Bool {
+  locate.place_changes(passage, file.shown) returns _ and any at, change in passage.changes {
+    verdict.change == change
+      and locate.place_changes(passage, file.shown).get(at) == verdict.placement
   }
+}
+
+// A change is recovered just if it has a place and no clash, and the maintainer overruled each
+// doubt, whether it came from reading the rows or from the place.
+spec fn is_judged_fairly(verdict: Verdict, comparison: Comparison, trusted: [Int]) -> Bool {
+  start = verdict.placement.start() else return verdict.recovered() is none
+  drafts.write(verdict.change, start, comparison) returns _
+    and (verdict.recovered() is not none)
+      == (verdict.clashes_with is none
+        and are_overruled(drafts.write(verdict.change, start, comparison).doubts, trusted)
+        and every pair in verdict.change.pairs { are_overruled(pair.doubts, trusted) })
+}
+
+spec fn are_overruled(doubts: [Doubt], trusted: [Int]) -> Bool {
+  every doubt in doubts {
+    trusted.has(doubt.line) and doubt.flaw is not (:unreadable | :misplaced_end)
+  }
+}
+
+// The edit starts at the change's place, removes the lines that its left side marks, and adds those
+// of its right side.
+spec fn is_faithful(made: Edit, verdict: Verdict, file: Original) -> Bool {
+  verdict.placement.start() == made.start
+    and made.end == made.start + verdict.change.removed().size
+    and locate.finds_its_lines(verdict.change, file.shown, made.start)
+    and drafts.has_just_new_lines(made, verdict.change, file.lines)
+}
+
+spec fn clash(one: Edit?, other: Edit?) -> Bool {
+  one is some(a) and other is some(b) and a != b and a.start <= b.end and b.start <= a.end
+}
+
+fn judge_passage(passage: Passage, comparison: Comparison, trusted: [Int]) -> List<Verdict> {
+  claim result.map(verdict => verdict.change) == passage.changes
+  claim every verdict in result {
+    is_placed_in(passage, verdict, comparison.file)
+      and is_judged_fairly(verdict, comparison, trusted)
+      and verdict.clashes_with is none
+      and if verdict.draft is some(made) { is_faithful(made, verdict, comparison.file) }
+  }
+
+  placements = locate.place_changes(passage, comparison.file.shown)
+  List.filled_by(
+    placements.size,
+    at => judge(passage.changes[at], placements[at], comparison, trusted),
+  )
+}
+
+fn judge(change: Change, placement: Placement, comparison: Comparison, trusted: [Int]) -> Verdict {
+  proved require if placement.start() is some(start) {
+    locate.finds_its_lines(change, comparison.file.shown, start)
+  }
+
+  claim result.change == change and result.placement == placement and result.clashes_with is none
+  claim is_judged_fairly(result, comparison, trusted)
+  claim if result.draft is some(made) { is_faithful(made, result, comparison.file) }
 
   var doubts = change.pairs.flat_map(pair => pair.doubts), notes = List<Note>(), draft: Edit? = none
   if placement is :by_context(_) {
@@ -62,20 +135,85 @@ fn judge(change: Change, placement: Placement, comparison: Comparison, trusted: 
 // Two passages may change the same lines, or touching ones, and nothing says which is meant. But a
 // change that was merely pasted twice agrees with itself.
 fn note_clashes(edit verdicts: List<Verdict>) {
-  var placed = List<(Edit, Size)>()
-  for at, verdict in verdicts {
-    if verdict.draft is some(draft) { placed.push((draft, at)) }
+  proved require every verdict in verdicts { verdict.clashes_with is none }
+  claim differ_only_in_clashes(verdicts, old verdicts)
+  claim every at in 0..verdicts.size {
+    (verdicts[at].clashes_with is not none) == has_clash(old verdicts, at)
   }
 
-  placed.sort_by(((draft, _)) => draft.start)
+  spec given = verdicts
+  placed = drafts_in_order(verdicts)
   for position, (draft, at) in placed {
-    for (other, other_at) in placed[position + 1..] {
+    invariant differ_only_in_clashes(verdicts, given)
+    invariant every each in 0..given.size {
+      if verdicts[each].clashes_with is not none { has_clash(given, each) }
+    }
+
+    invariant every first in 0..position {
+      every second in first + 1..placed.size { is_noted(verdicts, placed[first], placed[second]) }
+    }
+
+    for later in position + 1..placed.size {
+      invariant differ_only_in_clashes(verdicts, given)
+      invariant every each in 0..given.size {
+        if verdicts[each].clashes_with is not none { has_clash(given, each) }
+      }
+
+      invariant every first in 0..position {
+        every second in first + 1..placed.size { is_noted(verdicts, placed[first], placed[second]) }
+      }
+
+      invariant every second in position + 1..later {
+        is_noted(verdicts, placed[position], placed[second])
+      }
+
+      (other, other_at) = placed[later]
       if other.start > draft.end { break }
       if other == draft { continue }
       verdicts[at].clashes_with = verdicts[other_at].change.first_line()
       verdicts[other_at].clashes_with = verdicts[at].change.first_line()
     }
   }
+}
+
+spec fn differ_only_in_clashes(verdicts: [Verdict], given: [Verdict]) -> Bool {
+  verdicts.size == given.size and every at, verdict in verdicts {
+    verdict == Verdict { ..given[at], clashes_with: verdict.clashes_with }
+  }
+}
+
+spec fn has_clash(verdicts: [Verdict], at: Int) -> Bool {
+  verdicts.get(at) is some(verdict) and any other in verdicts { clash(verdict.draft, other.draft) }
+}
+
+spec fn is_noted(verdicts: [Verdict], one: (Edit, Size), other: (Edit, Size)) -> Bool {
+  not clash(one.0, other.0)
+    or (one.1 < verdicts.size
+      and other.1 < verdicts.size
+      and verdicts[one.1].clashes_with is not none
+      and verdicts[other.1].clashes_with is not none)
+}
+
+// Returns each draft with the position of its verdict.
+fn drafts_in_order(verdicts: [Verdict]) -> List<(Edit, Size)> {
+  claim every each in result { each.1 < verdicts.size and verdicts[each.1].draft == each.0 }
+  claim every at, verdict in verdicts {
+    if verdict.draft is not none {
+      any each in result { each.1 == at }
+    }
+  }
+
+  claim every first in 0..result.size {
+    every second in first..result.size { result[first].0.start <= result[second].0.start }
+  }
+
+  var placed = List<(Edit, Size)>()
+  for at, verdict in verdicts {
+    if verdict.draft is some(draft) { placed.push((draft, at)) }
+  }
+
+  placed.sort_by(((draft, _)) => draft.start)
+  placed
 }
 
 // Returns the recovered changes, in the file's order and each only once.
