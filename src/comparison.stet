@@ -21,6 +21,8 @@ pub data Comparison {
 
 // Returns none if the paste has no gutter with a change marked in it.
 pub fn read_paste(paste: [u8], contents: [u8], tab_size: TabSize?) -> Comparison? {
+  claim if result is some(compared) { compared.file.lines.flat_map(line => line) == contents }
+
   found = try layout.find(paste.lines(), contents, tab_size)
   file = Original.new(contents, found.ruler)
   lines = margins.clean(paste.lines(), file)

@@ -37,6 +37,35 @@ const bad_input: u8 = 2
 const output_lost: u8 = 3
 
 fn main() -> u8 {
+  // The exit code is 0 only if nothing was held back or left unread, and 1 only if something was.
+  claim if result <= 1 {
+    any recover.judge_all(compared, _) returned judged {
+      (result == 0)
+        == (compared.damaged_lines.is_empty()
+          and every verdict in judged { verdict.recovered() is not none })
+    }
+  }
+
+  // Either way, it prints the patch and the list for all of the verdicts.
+  claim if result <= 1 {
+    any report.write(file_name, compared, judged) returned list {
+      io.print_error(list.text) called
+        and io.printed()
+          == patch.with_header(file_name, patch.hunks(compared.file.lines, recover.edits(judged)))
+    }
+  }
+
+  claim before report.write(_, compared, listed) {
+    any recover.judge_all(given, _) returned judged {
+      identical(given, compared) and identical(judged, listed)
+    }
+  }
+
+  // The lines that are patched are those of the file that was read.
+  claim before recover.judge_all(compared, _) {
+    any io.read(_, _) returned bytes { compared.file.lines.flat_map(line => line) == bytes }
+  }
+
   options = cli.read<Options>("sidepatch") catch e { return cli.report(e) }
   contents = io.read(options.original.path()) catch e { return report_error(bad_input, "{e}") }
   paste = read_paste(options.paste) catch e { return report_error(bad_input, "{e}") }

@@ -9,7 +9,12 @@ pub data Original {
 }
 
 pub fn Original.new(contents: [u8], ruler: Ruler) -> Original {
+  claim result.lines.flat_map(line => line) == contents
+  claim result.shown.size == result.lines.size
+  claim every at, line in result.lines { result.shown[at] == ruler.visible(without_ending(line)) }
+
   lines = contents.split_inclusive('\n').map(line => copy line)
+  prove lines == contents.split_inclusive('\n')
   shown = lines.map(line => ruler.visible(without_ending(line)))
   Original { ruler, lines, shown, index: Index.new(shown) }
 }

@@ -6,15 +6,34 @@ import ./recover { Verdict }
 pub data Report { text: Text, is_complete: Bool }
 
 pub fn write(name: Str, comparison: Comparison, verdicts: [Verdict]) -> Report {
+  claim result.is_complete
+    == (comparison.damaged_lines.is_empty()
+      and every verdict in verdicts { verdict.recovered() is not none })
+  claim result.text.starts_with(entries_for(name, comparison.damaged_lines, verdicts).join(""))
+
+  entries = entries_for(name, comparison.damaged_lines, verdicts)
+  Report { text: entries.join("") + closing_lines(verdicts), is_complete: entries.is_empty() }
+}
+
+fn entries_for(name: Str, damaged_lines: [Int], verdicts: [Verdict]) -> List<Text> {
+  claim every verdict in verdicts {
+    if verdict.recovered() is none { result.has(describe(name, verdict)) }
+  }
+
   held = verdicts.filter(verdict => verdict.recovered() is none)
   var entries = held.map(verdict => (verdict.change.first_line(), describe(name, verdict)))
-  unread = unread_runs(comparison.damaged_lines, held)
+  unread = unread_runs(damaged_lines, held)
   for (first, last) in unread {
     entries.push((first, "not read: {paste_lines(first, last)}\n  {unread_reason}\n"))
   }
 
   entries.sort_by(((line, _)) => line)
-  var text = entries.map(((_, entry)) => entry).join("")
+  entries.map(((_, entry)) => entry)
+}
+
+fn closing_lines(verdicts: [Verdict]) -> Text {
+  held = verdicts.filter(verdict => verdict.recovered() is none)
+  var text = ""
   if held.any(verdict => verdict.doubts.any(doubt => doubt.flaw.can_be_trusted)) {
     text.add("If you know that a new line is right as it stands, pass --trust with its number.\n")
   }
@@ -28,10 +47,7 @@ pub fn write(name: Str, comparison: Comparison, verdicts: [Verdict]) -> Report {
   }
 
   changes = verdicts.size.with_noun("change", "changes")
-  text.add("recovered {(verdicts.size - held.size).with_commas()} of {changes}")
-
-  // The paste is a stranger's, and a color code in it could hide the rest of the list.
-  Report { text: text.replace("\u{1b}", `\x1b`), is_complete: entries.is_empty() }
+  text + "recovered {(verdicts.size - held.size).with_commas()} of {changes}"
 }
 
 const unread_reason = "this may show a change, but doesn't line up as a row of the comparison"
@@ -65,11 +81,14 @@ fn describe(name: Str, verdict: Verdict) -> Text {
     if pair.has_new() { text.add("    +{pair.after.utf8_lossy()}\n") }
   }
 
-  text
+  // The paste is a stranger's, and a color code in it could hide the rest of the list.
+  text.replace("\u{1b}", `\x1b`)
 }
 
 // Returns the first and last of each run of damaged lines, unless a held change accounts for it.
 fn unread_runs(damaged_lines: [Int], held: [Verdict]) -> List<(Int, Int)> {
+  claim if held.is_empty() { result.is_empty() == damaged_lines.is_empty() }
+
   named = Set.of(held.flat_map(verdict => verdict.doubts.map(doubt => doubt.line)))
   var runs = List<(Int, Int)>()
   for line in damaged_lines {
