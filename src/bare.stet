@@ -3,11 +3,37 @@
 import ./doubts { Doubt }
 import ./old_text { OldText }
 import ./pairs { Pair }
-import ./passages { Passage }
+import ./passages { Passage, is_kept, is_same_pair }
+
+pub fn split_each(whole: [Passage], lines: [List<u8>]) -> List<Passage> {
+  claim every pair: Pair {
+    if is_kept(pair, whole) { is_kept(pair, result) }
+  }
+
+  var split = List<Passage>()
+  for at, passage in whole {
+    invariant every pair: Pair {
+      if is_kept(pair, whole[..at]) { is_kept(pair, split) }
+    }
+
+    parts = split_at_gaps(passage, lines)
+    prove every pair: Pair {
+      if is_kept(pair, [passage]) { is_kept(pair, parts) }
+    }
+
+    split.append(parts)
+  }
+
+  split
+}
 
 // Splits such a passage where the file shows a gap, and casts doubt on each row that may or may not
 // be next to its neighbor. Any other passage is returned as it is.
-pub fn split_at_gaps(take passage: Passage, lines: [List<u8>]) -> List<Passage> {
+fn split_at_gaps(take passage: Passage, lines: [List<u8>]) -> List<Passage> {
+  claim every change in (old passage).changes {
+    every pair in change.pairs { is_kept(pair, result) }
+  }
+
   is_bare = passage.changes is [only] and only.old_lines().size == passage.old_lines.size
   if not is_bare or passage.old_lines.is_empty() { return [passage] }
   known = known_places(passage.old_lines, lines) else return [passage]
@@ -15,7 +41,13 @@ pub fn split_at_gaps(take passage: Passage, lines: [List<u8>]) -> List<Passage> 
   // The file's ends stand in for the old lines before the first and after the last.
   bounds: List<Int?> = [some(-1)] + known + [some(lines.size)]
   var runs: List<List<Pair>> = [[]], old_count = 0
-  for each in passage.changes[0].pairs {
+  for done, each in passage.changes[0].pairs {
+    invariant every earlier in passage.changes[0].pairs[..done] {
+      any run in runs {
+        any later in run { is_same_pair(later, earlier) }
+      }
+    }
+
     var pair = each
     (above, below) = (bounds[old_count], bounds[old_count + 1])
     are_adjacent = above is some(line) and below == line + 1

@@ -8,7 +8,7 @@ import ./layout { Layout }
 import ./margins
 import ./original { Original }
 import ./pairs { Item }
-import ./passages { Passage }
+import ./passages { Passage, is_kept, is_marked }
 import ./sides { Sides }
 
 pub data Comparison {
@@ -32,11 +32,22 @@ pub fn read_paste(paste: [u8], contents: [u8], tab_size: TabSize?) -> Comparison
   var items = pairs.read_items(cut, found, measured, file)
   doubt_new_lines(edit items, found, edge)
   damaged_lines = items.filter_map(item => if item is :damaged(line) { line } else { none })
-  split = passages.split(items).flat_map(passage => bare.split_at_gaps(passage, file.shown))
+  split = passages_of(items, file)
   Comparison { file, sides: measured, edge, passages: split, damaged_lines }
 }
 
+fn passages_of(take items: List<Item>, file: Original) -> List<Passage> {
+  // No marked pair is lost on its way into a change, and nor is any doubt about it.
+  claim every item in old items {
+    if item is :pair(pair) and is_marked(pair) { is_kept(pair, result) }
+  }
+
+  bare.split_each(passages.split(items), file.shown)
+}
+
 fn doubt_new_lines(edit items: List<Item>, found: Layout, edge: Edge) {
+  claim passages.keeps_pairs(items, old items)
+
   // A new line that reaches the edge is in doubt, unless the paste shows that it ends there.
   claim every item in items {
     if item is :pair(pair)

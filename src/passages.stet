@@ -36,19 +36,62 @@ pub spec fn is_within(change: Change, run: [OldText]) -> Bool {
     and every at, line in change.removed() { run[change.offset + at] == line }
 }
 
+// Whether the pair is in one of the passages' changes, with at least the doubts that it has now.
+pub spec fn is_kept(pair: Pair, found: [Passage]) -> Bool {
+  any passage in found {
+    any change in passage.changes {
+      any later in change.pairs { is_same_pair(later, pair) }
+    }
+  }
+}
+
+pub spec fn is_same_pair(later: Pair, pair: Pair) -> Bool {
+  later == Pair { ..pair, doubts: later.doubts }
+    and every doubt in pair.doubts { later.doubts.has(doubt) }
+}
+
 // Returns the passages that have a change.
 pub fn split(take items: List<Item>) -> List<Passage> {
-  runs = with_damage_noted(items).split_where(item => item is not :pair(_)).map(run => {
-    run.filter_map(item => if item is :pair(pair) { pair } else { none })
-  })
+  claim every item in old items {
+    if item is :pair(pair) and is_marked(pair) { is_kept(pair, result) }
+  }
 
+  runs = runs_of_pairs(with_damage_noted(items))
   runs.map(run => passage_of(without_blank_ends(run))).filter(each => not each.changes.is_empty())
+}
+
+fn runs_of_pairs(items: [Item]) -> List<List<Pair>> {
+  claim every item in items {
+    if item is :pair(pair) {
+      any run in result { run.has(pair) }
+    }
+  }
+
+  var runs: List<List<Pair>> = [[]]
+  for at, item in items {
+    invariant runs.size > 0
+    invariant every earlier in items[..at] {
+      if earlier is :pair(pair) {
+        any run in runs { run.has(pair) }
+      }
+    }
+
+    if item is :pair(pair) { runs[runs.size - 1].push(pair) } else { runs.push([]) }
+  }
+
+  runs
 }
 
 // A damaged line may be a part of the change next to it.
 fn with_damage_noted(take items: List<Item>) -> List<Item> {
+  claim keeps_pairs(result, old items)
+
   for at in 0..items.size {
+    invariant keeps_pairs(items, old items)
+
     for neighbor in [at - 1, at + 1] {
+      invariant keeps_pairs(items, old items)
+
       some(:damaged(line)) = copy items.get(neighbor) else continue
       if edit items[at] is :pair(pair) { pair.doubts.push(Doubt { line, flaw: :unreadable }) }
     }
@@ -57,8 +100,18 @@ fn with_damage_noted(take items: List<Item>) -> List<Item> {
   items
 }
 
+pub spec fn keeps_pairs(later: [Item], items: [Item]) -> Bool {
+  later.size == items.size and every at, item in items {
+    if item is :pair(pair) { later[at] is :pair(kept) and is_same_pair(kept, pair) }
+  }
+}
+
 // The blank lines around a comparison look just like unchanged blank rows.
 fn without_blank_ends(run: [Pair]) -> [Pair] {
+  claim every pair in run {
+    if is_marked(pair) { result.has(pair) }
+  }
+
   first = run.find_where(pair => not is_blank_row(pair)) else return []
   last = run.find_last_where(pair => not is_blank_row(pair)) else return []
   run[first..last + 1]
@@ -68,6 +121,11 @@ fn is_blank_row(pair: Pair) -> Bool { pair.mark == :unmarked and pair.before.sho
 
 pub fn passage_of(run: [Pair]) -> Passage {
   claim result.changes.flat_map(change => change.pairs) == run.filter(pair => is_marked(pair))
+  claim every pair in run {
+    if is_marked(pair) {
+      any change in result.changes { change.pairs.has(pair) }
+    }
+  }
 
   var old_lines = List<OldText>(), changes = List<Change>()
   groups = run.chunks_by(pair => pair.is_unchanged())
