@@ -7,7 +7,7 @@ import ./folds
 import ./layout { Layout }
 import ./margins
 import ./original { Original }
-import ./pairs { Item }
+import ./pairs { Item, Pair }
 import ./passages { Passage, is_kept, is_marked }
 import ./sides { Sides }
 
@@ -28,21 +28,46 @@ pub fn read_paste(paste: [u8], contents: [u8], tab_size: TabSize?) -> Comparison
   lines = margins.clean(paste.lines(), file)
   cut = folds.unfold(lines, found, file)
   measured = sides.measure(cut, found, file)
+  Comparison.new(pairs.read_items(cut, found, measured, file), found, measured, file)
+}
+
+fn Comparison.new(
+  take items: List<Item>,
+  found: Layout,
+  measured: Sides,
+  take file: Original,
+) -> Comparison {
+  claim result.file.lines == (old file).lines
+
+  // No marked or damaged row that was read is lost, and nor is any doubt about it.
+  claim every item in old items { is_passed_on(item, result.passages, result.damaged_lines) }
+
+  // That includes the doubt about a new line that reaches the edge.
+  claim every item in old items {
+    if item is :pair(pair)
+        and pair.has_new()
+        and pair.open_end is some(piece)
+        and found.ruler.width(piece) >= measured.right_width {
+      is_kept(
+        Pair { ..pair, doubts: [Doubt { line: pair.first_line, flaw: :clipped }] },
+        result.passages,
+      )
+    }
+  }
+
   edge = Edge.new(measured, file)
-  var items = pairs.read_items(cut, found, measured, file)
-  doubt_new_lines(edit items, found, edge)
   damaged_lines = items.filter_map(item => if item is :damaged(line) { line } else { none })
-  split = passages_of(items, file)
+  doubt_new_lines(edit items, found, edge)
+  split = bare.split_each(passages.split(items), file.shown)
   Comparison { file, sides: measured, edge, passages: split, damaged_lines }
 }
 
-fn passages_of(take items: List<Item>, file: Original) -> List<Passage> {
-  // No marked pair is lost on its way into a change, and nor is any doubt about it.
-  claim every item in old items {
-    if item is :pair(pair) and is_marked(pair) { is_kept(pair, result) }
+spec fn is_passed_on(item: Item, split: [Passage], damaged_lines: [Int]) -> Bool {
+  match item {
+    :pair(pair) => not is_marked(pair) or is_kept(pair, split)
+    :damaged(line) => damaged_lines.has(line)
+    :prose => true
   }
-
-  bare.split_each(passages.split(items), file.shown)
 }
 
 fn doubt_new_lines(edit items: List<Item>, found: Layout, edge: Edge) {
