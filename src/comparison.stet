@@ -28,7 +28,8 @@ pub fn read_paste(paste: [u8], contents: [u8], tab_size: TabSize?) -> Comparison
   lines = margins.clean(paste.lines(), file)
   cut = folds.unfold(lines, found, file)
   measured = sides.measure(cut, found, file)
-  Comparison.new(pairs.read_items(cut, found, measured, file), found, measured, file)
+  compared = Comparison.new(pairs.read_items(cut, found, measured, file), found, measured, file)
+  if compared.passages.is_empty() and compared.damaged_lines.is_empty() { none } else { compared }
 }
 
 fn Comparison.new(

@@ -104,6 +104,31 @@ test "tabs are put back, and the maintainer is told" with scenarios {
   })
 }
 
+test "a row that wasn't read makes the patch partial, though nothing is held back" with scenarios {
+  with_tool(() => {
+    ran = run_command(
+      "t.py",
+      input: "{one_change}\n\ndef weight(items):              def mass(items):",
+    )
+    expect ran.exit_code == 1 and ran.stderr.starts_with("not read: paste line 4\n")
+    expect ran.stderr.ends_with("recovered 1 of 1 change\n")
+  })
+}
+
+test "an unusual tab size can be given" with scenarios {
+  paste = """
+    all:                    all:
+       cd src                  cd src
+          make lib        |       make app
+    """
+  with_tool(() => {
+    write_file("Makefile", "all:\n\tcd src\n\t\tmake lib\n")
+    expect run_command("Makefile", input: paste).exit_code == 1
+    expect run_command("Makefile --tab-size 3", input: paste).stdout
+      .ends_with("-\t\tmake lib\n+\t\tmake app\n")
+  })
+}
+
 test "a paste can't send codes to the terminal through the list" with scenarios {
   with_tool(() => {
     listed = run_command("t.py", input: "    count = 0                 |     \u{1b}[8m").stderr
@@ -112,10 +137,11 @@ test "a paste can't send codes to the terminal through the list" with scenarios 
 }
 
 test "input that can't be used" with scenarios {
+  no_change = "def total(items):             ("
   with_tool(() => {
     expect run_command(each("x paste", "t.py x"))
       == CommandResult { exit_code: 2, stderr: "sidepatch: \"x\": no such file or folder\n" }
-    expect run_command("t.py", input: each("", "Hello\n", tally)) == CommandResult {
+    expect run_command("t.py", input: each("", "Hello\n", tally, no_change)) == CommandResult {
       exit_code: 2,
       stderr: "sidepatch: the paste has no two columns with a change marked between them\n",
     }
