@@ -13,5 +13,6 @@ diff -y old.c new.c | expand > paste
 
 "$PROGRAM" old.c paste > recovered.patch 2> listed
 grep -qx 'recovered 1,000 of 1,000 changes' listed
+fold -w 100 paste | "$PROGRAM" old.c 2> listed | cmp - recovered.patch
 patch --quiet --fuzz=0 -p1 < recovered.patch
 cmp old.c new.c

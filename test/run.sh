@@ -37,6 +37,25 @@ expect_recovered
 diff -y old.c new.c | { echo 'Ann wrote:'; sed 's/^/> /'; printf '\nThanks\n'; } | sed 's/$/\r/' > paste
 expect_recovered
 
+for options in "-w 80" "-s -w 100"; do
+  diff -y -t old.c new.c | fold $options > paste
+  expect_recovered
+done
+
 sed -i 's/$/\r/' old.c new.c
 diff -y old.c new.c > paste || true
 expect_recovered
+
+# Only its blanks show that this new line was clipped. It's held back wherever the rows are broken.
+printf 'int first_of_the_values = 1;\nint b;\nint c;\n' > old.c
+sed '3i#define DIRECTION_RX                     0x00' old.c > new.c
+for column in $(seq 33 64); do
+  for options in "" "-s"; do
+    status=0
+    diff -y -t -W 64 old.c new.c | fold $options -w "$column" > paste
+    "$PROGRAM" old.c paste > recovered.patch 2> listed || status=$?
+    [ "$status" = 1 ]
+    [ ! -s recovered.patch ]
+    grep -q '^held back: ' listed
+  done
+done
