@@ -40,6 +40,7 @@
 - Two changes to the same or touching lines are both held back, unless they're identical.
 - New lines take the file's line ending. A file's last line keeps or lacks its newline as before,
   unless `/` or `\` marks it. Lines that are added at the end always get one.
+- A paste in which no change is found is refused, even if it has a gutter.
 - `--trust` can't place an ambiguous change, or make a damaged row readable.
 - The patch names the file as `a/NAME` and `b/NAME`, without a leading `/` or `./`. It's empty if
   nothing was recovered.
