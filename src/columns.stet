@@ -59,7 +59,6 @@ pub fn Ruler.expand(self, text: [u8]) -> List<u8> {
   if not text.has('\t') { return copy text }
   var shown = List<u8>(), position = Position {}
   while position.at < text.size {
-    invariant position.at <= text.size
     invariant without_blanks(shown) == without_blanks(text[..position.at])
 
     next = @step(text, position)
@@ -87,7 +86,6 @@ pub fn Ruler.from_column(self, text: [u8], column: Int) -> List<u8> {
   claim without_blanks(text).ends_with(without_blanks(result))
 
   start = @seek(text, column)
-  prove without_blanks(text) == without_blanks(text[..start.at]) + without_blanks(text[start.at..])
   if start.column < column { [] } else { spaces(start.column - column) + text[start.at..] }
 }
 

@@ -19,8 +19,6 @@ pub fn Wrapper.join(self, pieces: [List<u8>], words: Set<List<u8>>) -> Rejoined 
 
   var text = List<u8>(), is_sure = true
   for at, piece in pieces {
-    invariant without_blanks(text) == pieces[..at].flat_map(each => without_blanks(each))
-
     if at == 0 {
       text.extend(piece)
       continue

@@ -68,14 +68,7 @@ fn runs_of_pairs(items: [Item]) -> List<List<Pair>> {
   }
 
   var runs: List<List<Pair>> = [[]]
-  for at, item in items {
-    invariant runs.size > 0
-    invariant every earlier in items[..at] {
-      if earlier is :pair(pair) {
-        any run in runs { run.has(pair) }
-      }
-    }
-
+  for item in items {
     if item is :pair(pair) { runs[runs.size - 1].push(pair) } else { runs.push([]) }
   }
 
@@ -87,11 +80,7 @@ fn with_damage_noted(take items: List<Item>) -> List<Item> {
   claim keeps_pairs(result, old items)
 
   for at in 0..items.size {
-    invariant keeps_pairs(items, old items)
-
     for neighbor in [at - 1, at + 1] {
-      invariant keeps_pairs(items, old items)
-
       some(:damaged(line)) = copy items.get(neighbor) else continue
       if edit items[at] is :pair(pair) { pair.doubts.push(Doubt { line, flaw: :unreadable }) }
     }

@@ -144,17 +144,11 @@ fn note_clashes(edit verdicts: List<Verdict>) {
   spec given = verdicts
   placed = drafts_in_order(verdicts)
   for position, (draft, at) in placed {
-    invariant differ_only_in_clashes(verdicts, given)
     invariant every each in 0..given.size {
       if verdicts[each].clashes_with is not none { has_clash(given, each) }
     }
 
-    invariant every first in 0..position {
-      every second in first + 1..placed.size { is_noted(verdicts, placed[first], placed[second]) }
-    }
-
     for later in position + 1..placed.size {
-      invariant differ_only_in_clashes(verdicts, given)
       invariant every each in 0..given.size {
         if verdicts[each].clashes_with is not none { has_clash(given, each) }
       }

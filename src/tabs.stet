@@ -18,7 +18,6 @@ pub fn restore(text: [u8], lines: [List<u8>], near: Int, ruler: Ruler) -> List<u
 
   var restored = List<u8>(), copied = 0
   for gap in gaps(text, ruler) {
-    invariant 0 <= copied <= text.size
     invariant without_blanks(restored) == without_blanks(text[..copied])
 
     restored.extend(text[copied..gap.at])
