@@ -363,3 +363,21 @@ test "tails that repeat a letter aren't taken for unchanged rows" {
   expect outcome(contents, paste)
     == (contents.replace("x = abcdefghijkl | m\n", "int long_name_of_its   l;\n".repeat(20)), "")
 }
+
+test "a new line that was completed by hand doesn't vouch for the others" {
+  contents = "an unchanged line\na\nsame\nb\n"
+  paste = """
+    an unchanged li   an unchanged li
+    a               | first(one, two, three)
+    same              same
+    b               | second(one, two
+    """
+  expect outcome(contents, paste) == (contents, "clipped@2 clipped@4")
+  expect outcome(contents, paste.lines()[1..].join("\n")) == (contents, "clipped@1 clipped@3")
+}
+
+test "clipped old lines show how wide the right side is too" {
+  contents = "the_old_call(one, two)\nanother_call(one, two)\n"
+  paste = "the_old_call(one    | the_new_call(one\nanother_call(one    <\n"
+  expect outcome(contents, paste) == (contents, "clipped@1")
+}
