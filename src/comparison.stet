@@ -43,12 +43,13 @@ fn Comparison.new(
   // No marked or damaged row that was read is lost, and nor is any doubt about it.
   claim every item in old items { is_passed_on(item, result.passages, result.damaged_lines) }
 
-  // That includes the doubt about a new line that reaches the edge.
+  // That includes the doubt about a new line that reaches the edge. However long other new lines
+  // are, one that's just as wide as the left side, or as the gutter allows, is at an edge too.
   claim every item in old items {
     if item is :pair(pair)
         and pair.has_new()
         and pair.open_end is some(piece)
-        and found.ruler.width(piece) >= measured.right_width {
+        and is_at_edge(found.ruler.width(piece), found, measured) {
       is_kept(
         Pair { ..pair, doubts: [Doubt { line: pair.first_line, flaw: :clipped }] },
         result.passages,
@@ -61,6 +62,10 @@ fn Comparison.new(
   doubt_new_lines(edit items, found, edge)
   split = bare.split_each(passages.split(items), file.shown)
   Comparison { file, sides: measured, edge, passages: split, damaged_lines }
+}
+
+spec fn is_at_edge(end: Int, found: Layout, measured: Sides) -> Bool {
+  end >= measured.right_width or end == measured.left_width or end == found.gutter.side_width()
 }
 
 spec fn is_passed_on(item: Item, split: [Passage], damaged_lines: [Int]) -> Bool {
