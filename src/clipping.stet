@@ -2,6 +2,7 @@
 // only taken to be whole if text that went on would have shown.
 import ./columns { Ruler, blanks, indent_size, is_blank }
 import ./original { Original }
+import ./rows { Gutter }
 import ./sides { Sides, ends_in_blank }
 
 // A cut in a gap of two spaces, or after one space before a wide character, leaves this much room.
@@ -10,39 +11,59 @@ const wide_gap = "   "
 
 pub data Edge {
   width: Int,
+  // Where else the side may end, if the lines that go further were completed by hand.
+  other_widths: List<Int> = [],
   tabs_follow_text: Bool,  // so a tab that didn't fit may have been dropped with the rest
 }
 
-pub fn Edge.new(sides: Sides, file: Original) -> Edge {
-  Edge { width: sides.right_width, tabs_follow_text: file.lines.any(line => has_inner_tab(line)) }
+pub spec fn Edge.is_reached_at(self, end: Int) -> Bool { end >= @width or @other_widths.has(end) }
+
+pub fn Edge.new(sides: Sides, gutter: Gutter, file: Original) -> Edge {
+  claim result.width == sides.right_width
+  claim result.is_reached_at(sides.left_width) and result.is_reached_at(gutter.side_width())
+
+  Edge {
+    width: sides.right_width,
+    other_widths: [sides.left_width, gutter.side_width(), sides.seen_edge else sides.right_width],
+    tabs_follow_text: file.lines.any(line => has_inner_tab(line)),
+  }
+}
+
+// Returns the widths that may have cut a line which ends in this column. `diff` sometimes allows
+// one column more than its gutter suggests.
+fn Edge.widths_for(self, end: Int) -> List<Int> {
+  @other_widths.filter(width => end <= width + 1) + [@width]
 }
 
 fn has_inner_tab(line: [u8]) -> Bool { line.trim().has('\t') }
 
 // `text` is a right cell, with any blanks that it was pasted with.
 pub fn Edge.may_have_cut(self, text: [u8], ruler: Ruler) -> Bool {
-  claim if ruler.width(text) >= @width { result }
+  claim if @is_reached_at(ruler.width(text)) { result }
 
   end = ruler.width(text)
   could_be_tab = @tabs_follow_text or has_inner_tab(text) or ends_in_blank(text)
-  end >= @width - edge_margin
-    or (could_be_tab and ruler.next_tab_stop(end) >= @width)
-    or text.trim_end_chars(blanks).ends_with("…")
+  reach = max(end + edge_margin, if could_be_tab { ruler.next_tab_stop(end) } else { 0 })
+  @widths_for(end).any(width => reach >= width) or text.trim_end_chars(blanks).ends_with("…")
 }
 
 // Once a paste has lost its trailing blanks, a line that was cut in a wide gap looks whole. So it's
 // compared with `neighbor`, a visible line of the file near it.
 pub fn Edge.may_hide_gap(self, text: [u8], neighbor: [u8], ruler: Ruler) -> Bool {
-  cut_at = ruler.seek(neighbor, @width).at
+  @widths_for(ruler.width(text)).any(width => may_hide_gap_at(width, text, neighbor, ruler))
+}
+
+fn may_hide_gap_at(width: Int, text: [u8], neighbor: [u8], ruler: Ruler) -> Bool {
+  cut_at = ruler.seek(neighbor, width).at
   if cut_at < neighbor.size and neighbor[..cut_at].ends_with(wide_gap) { return true }
 
   // One more level of indentation would take a line past the edge.
-  if is_blank(text) { return indent_size(neighbor) + ruler.tab_size >= @width }
+  if is_blank(text) { return indent_size(neighbor) + ruler.tab_size >= width }
 
   // The neighbor has a further column, as for a comment, which a small edit would push past the
   // edge.
   shown = ruler.visible(text)
-  ruler.width(neighbor) + ruler.tab_size >= @width
+  ruler.width(neighbor) + ruler.tab_size >= width
     and indent_size(neighbor) == indent_size(shown)
     and wide_gap_count(neighbor) > wide_gap_count(shown)
 }

@@ -35,3 +35,10 @@ test "a blank line may be indented past the edge" {
   expect plain_edge.may_hide_gap("", "        if a:", Ruler {})
   expect not plain_edge.may_hide_gap("", "if a:", Ruler {})
 }
+
+test "a line may have been cut at a nearer edge, unless it goes past that" {
+  edge = Edge { ..plain_edge, width: 20, other_widths: [8] }
+  expect edge.may_have_cut("x".repeat(each(6, 8, 9, 18, 21)), Ruler {})
+  expect not edge.may_have_cut("x".repeat(each(5, 10, 17)), Ruler {})
+  expect edge.may_hide_gap("y;", "x;        // why", Ruler {})
+}

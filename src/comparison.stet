@@ -57,7 +57,11 @@ fn Comparison.new(
     }
   }
 
-  edge = Edge.new(measured, file)
+  edge = Edge.new(measured, found.gutter, file)
+  prove every end: Int {
+    if is_at_edge(end, found, measured) { edge.is_reached_at(end) }
+  }
+
   damaged_lines = items.filter_map(item => if item is :damaged(line) { line } else { none })
   doubt_new_lines(edit items, found, edge)
   split = bare.split_each(passages.split(items), file.shown)
@@ -79,12 +83,12 @@ spec fn is_passed_on(item: Item, split: [Passage], damaged_lines: [Int]) -> Bool
 fn doubt_new_lines(edit items: List<Item>, found: Layout, edge: Edge) {
   claim passages.keeps_pairs(items, old items)
 
-  // A new line that reaches the edge is in doubt, unless the paste shows that it ends there.
+  // A new line that reaches an edge is in doubt, unless the paste shows that it ends there.
   claim every item in items {
     if item is :pair(pair)
         and pair.has_new()
         and pair.open_end is some(piece)
-        and found.ruler.width(piece) >= edge.width {
+        and edge.is_reached_at(found.ruler.width(piece)) {
       pair.doubts.has(Doubt { line: pair.first_line, flaw: :clipped })
     }
   }

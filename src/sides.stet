@@ -9,6 +9,7 @@ const max_gutter_offset = 4  // How far off center a gutter is believed to be.
 pub data Sides {
   left_width: Int,
   right_width: Int,
+  seen_edge: Int?,              // Unchanged rows were cut at this width on the right.
   is_right_narrower: Bool,      // An unchanged row shows less on the right than on the left.
   keeps_tabs: Bool,             // If not, spaces in a new line may stand for tabs.
   keeps_trailing_blanks: Bool,  // If not, a line that was cut in a gap looks whole.
@@ -24,9 +25,11 @@ pub fn measure(cut: [Row], layout: Layout, file: Original) -> Sides {
   is_padded = not keeps_tabs and 2 * padded_count > twins.size
   is_right_narrower = shows_narrower_right(compared, twins, file)
   drops_gaps = compared.any(row => row.fold is some(fold) and fold.lost_gap)
+  edge = seen_edge(twins, is_right_narrower, layout, file)
   Sides {
     left_width: left_width(compared, layout, file),
-    right_width: right_width(compared, twins, is_right_narrower, layout, file),
+    right_width: right_width(compared, twins, edge, layout, file),
+    seen_edge: edge,
     is_right_narrower,
     keeps_tabs,
     keeps_trailing_blanks: not is_padded
@@ -57,23 +60,20 @@ fn left_width(compared: [Row], layout: Layout, file: Original) -> Int {
   if cut_count >= 2 { widest } else { max(widest, central) }
 }
 
+fn seen_edge(twins: [Row], is_narrower: Bool, layout: Layout, file: Original) -> Int? {
+  cells = twins.map(row => file.ruler.visible(row.right))
+  is_seen = is_narrower or cells.any(cell => is_cut_short(cell, layout.gutter.side_width(), file))
+  if is_seen { cells.map(cell => file.ruler.width(cell)).max() } else { none }
+}
+
 // Too great a width would pass a clipped line as whole. So one cut line is enough to lower it, and
 // a new line outside ASCII, whose width depends on who counted it, can't raise it. Nor can one
 // that was rejoined, whose gap may have come out too wide.
-fn right_width(
-  compared: [Row],
-  twins: [Row],
-  is_narrower: Bool,
-  layout: Layout,
-  file: Original,
-) -> Int {
+fn right_width(compared: [Row], twins: [Row], edge: Int?, layout: Layout, file: Original) -> Int {
   ruler = file.ruler
   measurable = twins.list() + compared.filter(row => row.right.is_ascii() and row.fold is none)
   widest = measurable.map(row => ruler.width(ruler.visible(row.right))).max() else 0
-  central = layout.gutter.side_width()
-  shows_edge =
-    is_narrower or twins.any(row => is_cut_short(ruler.visible(row.right), central, file))
-  if shows_edge { widest } else { max(widest, central) }
+  max(widest, edge else layout.gutter.side_width())
 }
 
 // Whether a cell stops in the middle of a line of the file, a little before a side this wide would.
