@@ -381,3 +381,10 @@ test "clipped old lines show how wide the right side is too" {
   paste = "the_old_call(one    | the_new_call(one\nanother_call(one    <\n"
   expect outcome(contents, paste) == (contents, "clipped@1")
 }
+
+// This is what `diff -y -W 48` prints for "\tcall(one);\t/* why */".
+test "diff leaves no trace of a tab after the last stop, whatever the file is like" {
+  contents = "f:\n\told();\n"
+  paste = "f:\t\t\tf:\n\told();\t      |\t\tcall(one);\n"
+  expect outcome(contents, paste) == (contents, "clipped@2")
+}
