@@ -1,0 +1,47 @@
+// Cuts generated new lines at a side's edge, as real tools do. Whatever is lost there, the patch
+// must have the contributor's whole line or none of it.
+import ./comparison
+import ./patch
+import ./recover
+
+const contents = "start\nold\nend\n"
+
+type Lead = Int where 1 <= it <= 40
+type Stops = Int where 3 <= it <= 5
+
+fn patched(paste: [u8]) -> Text {
+  found = comparison.read_paste(paste, contents, none) else panic("the paste has a gutter")
+  patch.edited(found.file.lines, recover.edits(recover.judge_all(found, []))).utf8_lossy()
+}
+
+table Piece | text: Str {
+  word      | "total"
+  letter    | "x"
+  space     | " "
+  tab       | "\t"
+}
+
+// Returns what `diff -y` shows of a line, and the column where that ends. It prints a tab only if
+// that stops short of the edge.
+fn cut_by_diff(line: Str, width: Int) -> (Text, Int) {
+  var shown = "", end = 0
+  for char in line.chars {
+    next = if char == '\t' { (end / 8 + 1) * 8 } else { end + 1 }
+    if next > width or (char == '\t' and next == width) { break }
+    shown.push_char(char)
+    end = next
+  }
+
+  (shown, end)
+}
+
+test "no line that diff cut gets into the patch" (lead: Lead, pieces: List<Piece>, stops: Stops) {
+  line = "n".repeat(lead) + pieces.first_items(4).map(piece => piece.text).join("")
+  (shown, end) = cut_by_diff(line, 8 * stops - 3)
+  pad = "\t".repeat(stops - 1)
+  found = patched("start{pad}\tstart\nold{pad}      |\t{shown}\nend{pad}\tend\n")
+
+  // From the last tab stop on, a whole line looks just like one that went on with a tab.
+  is_clear = shown == line and end < 8 * (stops - 1)
+  expect found == if is_clear { contents.replace("old", line) } else { contents }
+}
