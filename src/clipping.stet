@@ -13,7 +13,7 @@ pub data Edge {
   width: Int,
   // Where else the side may end, if the lines that go further were completed by hand.
   other_widths: List<Int> = [],
-  tabs_follow_text: Bool,  // so a tab that didn't fit may have been dropped with the rest
+  may_drop_tabs: Bool,  // A tab that didn't fit may have been dropped, with all that followed it.
 }
 
 pub spec fn Edge.is_reached_at(self, end: Int) -> Bool { end >= @width or @other_widths.has(end) }
@@ -25,7 +25,7 @@ pub fn Edge.new(sides: Sides, gutter: Gutter, file: Original) -> Edge {
   Edge {
     width: sides.right_width,
     other_widths: [sides.left_width, gutter.side_width(), sides.seen_edge else sides.right_width],
-    tabs_follow_text: file.lines.any(line => has_inner_tab(line)),
+    may_drop_tabs: sides.keeps_tabs or file.lines.any(line => has_inner_tab(line)),
   }
 }
 
@@ -42,7 +42,7 @@ pub fn Edge.may_have_cut(self, text: [u8], ruler: Ruler) -> Bool {
   claim if @is_reached_at(ruler.width(text)) { result }
 
   end = ruler.width(text)
-  could_be_tab = @tabs_follow_text or has_inner_tab(text) or ends_in_blank(text)
+  could_be_tab = @may_drop_tabs or has_inner_tab(text) or ends_in_blank(text)
   reach = max(end + edge_margin, if could_be_tab { ruler.next_tab_stop(end) } else { 0 })
   @widths_for(end).any(width => reach >= width) or text.trim_end_chars(blanks).ends_with("…")
 }

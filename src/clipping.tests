@@ -1,4 +1,4 @@
-const plain_edge = Edge { width: 13, tabs_follow_text: false }
+const plain_edge = Edge { width: 13, may_drop_tabs: false }
 
 fn is_in_doubt(text: Str) -> Bool { plain_edge.may_have_cut(text, Ruler {}) }
 
@@ -13,7 +13,7 @@ test "blanks that run to the edge may lead to more text" {
 }
 
 test "a tab after the last stop leaves no trace" {
-  tabbed = Edge { ..plain_edge, tabs_follow_text: true }
+  tabbed = Edge { ..plain_edge, may_drop_tabs: true }
   expect tabbed.may_have_cut("\tx;", Ruler {})
   expect not tabbed.may_have_cut("x;", Ruler {})
   expect is_in_doubt("a\tb")
