@@ -388,3 +388,10 @@ test "diff leaves no trace of a tab after the last stop, whatever the file is li
   paste = "f:\t\t\tf:\n\told();\t      |\t\tcall(one);\n"
   expect outcome(contents, paste) == (contents, "clipped@2")
 }
+
+// The script that made this paste counted bytes, as awk's printf often does.
+test "a new line outside ASCII may have been clipped by its size in bytes" {
+  contents = "same\nold\n"
+  paste = "same                    same\nold                   | say(\"Привет, м\n"
+  expect outcome(contents, paste) == (contents, "clipped@2")
+}
