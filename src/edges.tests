@@ -45,3 +45,37 @@ test "no line that diff cut gets into the patch" (lead: Lead, pieces: List<Piece
   is_clear = shown == line and end < 8 * (stops - 1)
   expect found == if is_clear { contents.replace("old", line) } else { contents }
 }
+
+table Letter | text: Str | columns: Int {
+  plain      | "x"       | 1
+  accented   | "é"       | 1
+  wide       | "日"      | 2
+  combining  | "\u{301}" | 0
+}
+
+// What a tool takes a side's width to count.
+type Unit = columns | characters | bytes
+
+fn size_in(unit: Unit, letters: [Letter]) -> Int {
+  match unit {
+    :columns => letters.sum(letter => letter.columns)
+    :characters => letters.size
+    :bytes => letters.sum(letter => letter.text.size)
+  }
+}
+
+fn text_of(letters: [Letter]) -> Text { letters.map(letter => letter.text).join("") }
+
+test "no line that was cut gets into the patch, however its width was counted" (
+  word: List<Letter>,
+  repeats: Lead,
+) {
+  (unit, width) = (each(Unit.all), 21)
+  var letters: List<Letter> = [:plain]
+  for _ in 0..repeats { letters.extend(word.first_items(3)) }
+  var shown = copy letters
+  while size_in(unit, shown) > width { _ = shown.pop() }
+  found = patched("{"start".pad_end(width)}   start\n{"old".pad_end(width)} | {text_of(shown)}\n")
+  whole = contents.replace("old", text_of(letters))
+  expect found == whole or (found == contents and size_in(:bytes, letters) >= width - 2)
+}
