@@ -1,6 +1,6 @@
 // Decides whether a new line may have been clipped. Most tools leave no sign of that, so a line is
 // only taken to be whole if text that went on would have shown.
-import ./columns { Ruler, blanks, indent_size, is_blank }
+import ./columns { Counting, Ruler, blanks, indent_size, is_blank }
 import ./original { Original }
 import ./rows { Gutter }
 import ./sides { Sides, ends_in_blank }
@@ -32,7 +32,7 @@ pub fn Edge.new(sides: Sides, gutter: Gutter, file: Original) -> Edge {
 // Returns the widths that may have cut a line which ends in this column. `diff` sometimes allows
 // one column more than its gutter suggests.
 fn Edge.widths_for(self, end: Int) -> List<Int> {
-  @other_widths.filter(width => end <= width + 1) + [@width]
+  (@other_widths + [@width]).filter(width => end <= width + 1)
 }
 
 fn has_inner_tab(line: [u8]) -> Bool { line.trim().has('\t') }
@@ -41,10 +41,21 @@ fn has_inner_tab(line: [u8]) -> Bool { line.trim().has('\t') }
 pub fn Edge.may_have_cut(self, text: [u8], ruler: Ruler) -> Bool {
   claim if @is_reached_at(ruler.width(text)) { result }
 
+  // Only the old lines show how the tool counts, and they may all be ASCII.
+  ruler.width(text) >= @width
+    or @is_just_after(text, ruler)
+    or (not text.is_ascii()
+      and Counting.all.any(counting => @is_just_after(text, Ruler { ..ruler, counting })))
+    or text.trim_end_chars(blanks).ends_with("…")
+}
+
+fn Edge.is_just_after(self, text: [u8], ruler: Ruler) -> Bool {
+  claim if @other_widths.has(ruler.width(text)) { result }
+
   end = ruler.width(text)
   could_be_tab = @may_drop_tabs or has_inner_tab(text) or ends_in_blank(text)
   reach = max(end + edge_margin, if could_be_tab { ruler.next_tab_stop(end) } else { 0 })
-  @widths_for(end).any(width => reach >= width) or text.trim_end_chars(blanks).ends_with("…")
+  @widths_for(end).any(width => reach >= width)
 }
 
 // Once a paste has lost its trailing blanks, a line that was cut in a wide gap looks whole. So it's

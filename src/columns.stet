@@ -10,6 +10,7 @@ pub type Counting =
   | by_width    // as a terminal does, and `diff` in a UTF-8 locale
   | as_nothing  // as `diff` does in the C locale
   | as_one      // as most scripts do
+  | by_bytes    // as C's printf does, and `expand` and `fold`
 
 pub data Ruler { tab_size: TabSize = 8, counting: Counting = :by_width }
 
@@ -26,11 +27,14 @@ fn Ruler.step(self, text: [u8], from: Position) -> Position {
   }
 
   if byte is ' '..='~' { return Position { at: from.at + 1, column: from.column + 1 } }
-  (char, size) = text.decode_char(from.at) else return Position { ..from, at: from.at + 1 }
+  (char, size) = text.decode_char(from.at)
+    else return Position { at: from.at + 1, column: from.column + Int(@counting == :by_bytes) }
+
   width = match @counting {
     :by_width => unicode.char_width(char)
     :as_nothing => 0
     :as_one => 1
+    :by_bytes => size
   }
 
   Position { at: from.at + size, column: from.column + width }

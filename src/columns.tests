@@ -8,6 +8,7 @@ test "each way of counting characters outside ASCII" {
   expect Ruler {}.width("é日x") == 4
   expect Ruler { counting: :as_nothing }.width("é日x") == 1
   expect Ruler { counting: :as_one }.width("é日x") == 3
+  expect Ruler { counting: :by_bytes }.width(concat(["é日x", [0xe9]])) == 7
   expect Ruler {}.width(['a', 0xe9, 'b']) == 2  // `diff` gives no room to a byte that isn't UTF-8.
 }
 
