@@ -395,3 +395,12 @@ test "a new line outside ASCII may have been clipped by its size in bytes" {
   paste = "same                    same\nold                   | say(\"Привет, м\n"
   expect outcome(contents, paste) == (contents, "clipped@2")
 }
+
+// This is what `diff -y -W 48 | expand` prints.
+test "a changed row that was lined up by bytes keeps its indentation" {
+  paste = """
+    def f():                def f():
+        s = "é"          |     s = 1
+    """
+  expect outcome("def f():\n    s = \"é\"\n", paste) == ("def f():\n    s = 1\n", "")
+}
