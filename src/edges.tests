@@ -1,5 +1,5 @@
-// Cuts generated new lines at a side's edge, as real tools do. Whatever is lost there, the patch
-// must have the contributor's whole line or none of it.
+// Measures and cuts generated lines as real tools do. Whatever is lost at an edge, the patch must
+// have the contributor's whole line or none of it.
 import ./comparison
 import ./patch
 import ./recover
@@ -9,8 +9,8 @@ const contents = "start\nold\nend\n"
 type Lead = Int where 1 <= it <= 40
 type Stops = Int where 3 <= it <= 5
 
-fn patched(paste: [u8]) -> Text {
-  found = comparison.read_paste(paste, contents, none) else panic("the paste has a gutter")
+fn patched(paste: [u8], file: Str = contents) -> Text {
+  found = comparison.read_paste(paste, file, none) else panic("the paste has a gutter")
   patch.edited(found.file.lines, recover.edits(recover.judge_all(found, []))).utf8_lossy()
 }
 
@@ -78,4 +78,17 @@ test "no line that was cut gets into the patch, however its width was counted" (
   found = patched("{"start".pad_end(width)}   start\n{"old".pad_end(width)} | {text_of(shown)}\n")
   whole = contents.replace("old", text_of(letters))
   expect found == whole or (found == contents and size_in(:bytes, letters) >= width - 2)
+}
+
+test "a new line keeps its indentation, however the old one's width was counted" (
+  word: List<Letter>,
+  depth: u8,
+) {
+  (unit, width) = (each(Unit.all), 30)
+  indent = " ".repeat(Int(depth) % 9)
+  letters: List<Letter> = [Letter.plain] + word.first_items(4)
+  before = indent + text_of(letters)
+  padding = " ".repeat(width - indent.size - size_in(unit, letters))
+  paste = "{"start".pad_end(width)}   start\n{before}{padding} | {indent}new\n"
+  expect patched(paste, "start\n{before}\n") == "start\n{indent}new\n"
 }
