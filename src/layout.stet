@@ -169,7 +169,7 @@ pub fn are_alike(left: [u8], right: [u8]) -> Bool {
 
 // Scores a row by how many of its bytes, apart from spaces, are accounted for if it's read this
 // way. A left cell counts once for starting a line of the file, and again if it stops where it
-// should.
+// should. A changed line that keeps its indentation settles a tie between two ways of counting.
 fn explained_size(row: Row, file: Original, gutter: Gutter) -> Int {
   mark = row.mark else return 0
 
@@ -179,8 +179,9 @@ fn explained_size(row: Row, file: Original, gutter: Gutter) -> Int {
   var known_size = 0
   if file.index.has_start(without_ellipsis(row.left)) { known_size += left_size }
   if file.could_show(row.left, gutter.side_width()) { known_size += left_size }
-  if mark != :unmarked { return known_size + 1 }
   right = file.ruler.visible(row.right)
+  keeps_indent = mark == :changed and left_size > 0 and indent_size(right) == indent_size(row.left)
+  if mark != :unmarked { return known_size + 1 + Int(keeps_indent) }
   if not are_alike(row.left, right) { return 0 }
   known_size + min(left_size, right.count(byte => byte != ' '))
 }
