@@ -404,3 +404,31 @@ test "a changed row that was lined up by bytes keeps its indentation" {
     """
   expect outcome("def f():\n    s = \"é\"\n", paste) == ("def f():\n    s = 1\n", "")
 }
+
+// `fold` counts bytes, so it breaks this row short of the others.
+test "no space is put into a word where a row outside ASCII was broken" {
+  contents = "same = f(a, bc)\nold\nend\n"
+  paste = """
+    same = f(a, bc)        same = f(a, b
+    c)
+    old                  | s = "é" + na
+    me
+    end                    end
+    """
+  expect outcome(contents, paste) == (contents, "unclear_wrap@3")
+  expect outcome(contents, paste, trusted: [3]).0.lines()[1] == "s = \"é\" + name"
+}
+
+test "a row outside ASCII that fold broke at a space doesn't show that all were" {
+  contents = "same = f(a, bc)\ns = \"é\" + ab c\nold\nend\n"
+  paste = """
+    same = f(a, bc)        same = f(a, b
+    c)
+    s = "é" + ab c         s = "é" + ab
+     c
+    old                  | new = g(a, bc
+    d)
+    end                    end
+    """
+  expect outcome(contents, paste) == (contents.replace("old", "new = g(a, bcd)"), "")
+}
