@@ -1,3 +1,5 @@
+import ./columns { Counting }
+
 fn pieces_of(text: Str) -> List<List<u8>> { text.bytes.split('/').map(piece => copy piece) }
 
 // Joins pieces that were wrapped to 10 columns, and are parted by slashes.
@@ -35,4 +37,33 @@ test "the way of breaking is learned from lines of the file" {
   // Either way breaks at a space that's on the edge, and inside a word that's longer than a row.
   sample = pieces_of(each("call(one,/two)", "call(first/_name)"))
   expect learn([sample], 10, Ruler {}, text => lines.has(text)) == :unknown
+}
+
+// No space stands between two wide characters, since one at a break is taken to be absent.
+table Word | text: Str {
+  short    | "ab"
+  long     | "a_longer_name"
+  accented | "été"
+  wide     | "日本,"
+}
+
+// Breaks the line wherever the room runs out, and drops the blanks that a piece ends in.
+fn broken_at_edge(line: Str, tool: Ruler, width: Int) -> List<List<u8>> {
+  var pieces: List<Text> = [""]
+  for char in line.chars {
+    if tool.width("{pieces[pieces.size - 1]}{char}") > width { pieces.push("") }
+    pieces[pieces.size - 1].push_char(char)
+  }
+
+  pieces.map(piece => copy piece.trim_end().bytes)
+}
+
+test "a line is rejoined exactly or is in doubt, however its pieces were measured" (
+  words: List<Word>,
+) {
+  line = words.map(word => word.text).join(" ")
+  tool = Ruler { counting: each(Counting.by_width, :by_bytes) }
+  wrapper = Wrapper { breaking: each(Breaking.at_edge, :unknown), width: 10, ruler: Ruler {} }
+  rejoined = wrapper.join(broken_at_edge(line, tool, 10), Set())
+  expect rejoined.text == line.bytes or not rejoined.is_sure
 }
