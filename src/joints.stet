@@ -38,9 +38,14 @@ pub fn Wrapper.gap_between(self, piece: [u8], next: [u8], words: Set<List<u8>>) 
   room = @width - @ruler.width(piece)
   if room < 0 { return none }
 
-  // A wide character that had only one column left went to the next row, and left that one empty.
-  is_pushed =
-    room == 1 and next.decode_char(0) is some((_, size)) and @ruler.width(next[..size]) == 2
+  // In wide text, a character that had only one column left went to the next row.
+  leads_wide = @is_wide(next.utf8_lossy().char_list().first())
+  is_pushed = room == 1 and leads_wide and @is_wide(piece.utf8_lossy().char_list().last())
+
+  // Elsewhere, that column may have held a space. And a tool that counts bytes fills a row with
+  // fewer columns, so the room after text outside ASCII may be no gap at all.
+  is_room_unclear = room > 0 and not is_pushed and (leads_wide or not piece.is_ascii())
+  if is_room_unclear and @breaking != :at_spaces { return none }
   gap_at_edge = if is_pushed { 0 } else { room + indent_size(next) }
   if @breaking == :at_edge { return gap_at_edge }
   if not would_overflow(piece, next, @width, @ruler) { return none }
@@ -61,9 +66,14 @@ pub fn Wrapper.gap_between(self, piece: [u8], next: [u8], words: Set<List<u8>>) 
   if gap_at_edge == 0 and not is_between_words { 0 } else { none }
 }
 
+fn Wrapper.is_wide(self, char: Char?) -> Bool {
+  char is some(found) and @ruler.width("{found}") == 2
+}
+
 // Whether the break is so far from the edge that it was surely made before a word.
 pub fn Wrapper.breaks_early(self, piece: [u8], next: [u8]) -> Bool {
   @ruler.width(piece) + 2 <= @width
+    and not fills_by_bytes(piece, @width)
     and indent_size(next) == 0
     and would_overflow(piece, next, @width, @ruler)
 }
@@ -78,6 +88,7 @@ pub fn learn(
 ) -> Breaking {
   var breaking = Breaking.unknown
   for pieces in samples {
+    if pieces.any(piece => fills_by_bytes(piece, width)) { continue }
     by_edge = is_right(Wrapper { breaking: :at_edge, width, ruler }.join(pieces, Set()).text)
     by_spaces = is_right(Wrapper { breaking: :at_spaces, width, ruler }.join(pieces, Set()).text)
     if by_spaces and not by_edge { return :at_spaces }
@@ -85,6 +96,11 @@ pub fn learn(
   }
 
   breaking
+}
+
+// Such a piece seems to stop short of the edge, though a tool that counts bytes broke it there.
+fn fills_by_bytes(piece: [u8], width: Int) -> Bool {
+  not piece.is_ascii() and width - 1 <= piece.size <= width
 }
 
 // Whether the first word of `next` had no room at the end of `line`, so that a wrap could be all

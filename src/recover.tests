@@ -420,12 +420,12 @@ test "no space is put into a word where a row outside ASCII was broken" {
 }
 
 test "a row outside ASCII that fold broke at a space doesn't show that all were" {
-  contents = "same = f(a, bc)\ns = \"é\" + ab c\nold\nend\n"
+  contents = "same = f(a, bc)\ns = \"é\" + a bc\nold\nend\n"
   paste = """
     same = f(a, bc)        same = f(a, b
     c)
-    s = "é" + ab c         s = "é" + ab
-     c
+    s = "é" + a bc         s = "é" + a
+     bc
     old                  | new = g(a, bc
     d)
     end                    end
