@@ -432,3 +432,29 @@ test "a row outside ASCII that fold broke at a space doesn't show that all were"
     """
   expect outcome(contents, paste) == (contents.replace("old", "new = g(a, bcd)"), "")
 }
+
+// Returns the lines of the paste that weren't read, but may show a change.
+fn unread(contents: Str, paste: Str) -> List<Int> {
+  (comparison.read_paste(paste, contents, none) else panic("the paste has a gutter")).damaged_lines
+}
+
+test "an added row isn't taken for a quotation when chat trims the start of the paste" {
+  rows = "          > second\none         one\ntwo         two\n"
+  expect outcome("one\ntwo\n", "> first\n{rows}") == ("one\ntwo\n", "unreadable@1")
+  expect unread("\none\ntwo\n", "> first\n\none         one\ntwo       | 2\n") == [1]
+  expect unread("one\ntwo\n", "Ann wrote:\n> Can you\n> send it?\n\n{rows}").is_empty()
+}
+
+test "a row that was broken before its mark isn't taken for prose" {
+  contents = "one\ntwo words\nthree\nfour\n"
+  broken = each("two words\n<", "two words\n| 2", "two\nwords | 2")
+  paste = "one         one\n{broken}\nthree     <\nfour        four\n"
+  expect unread(contents, paste) == [2, 3]
+  expect outcome(contents, paste).0 == contents
+}
+
+test "a row whose mark touches its text, or isn't diff's, isn't taken for prose" {
+  row = each("two       |2", "two       ! 2", "two | 2", "two\u{a0}\u{a0} \u{a0} \u{a0} \u{a0}| 2")
+  paste = "one         one\n{row}\nthree       three\nfour      | 4\n"
+  expect unread("one\ntwo\nthree\nfour\n", paste) == [2]
+}
