@@ -234,7 +234,11 @@ test "however the rows are broken, a change is recovered whole or is listed" (
     rows.retain(row => not looks_wrapped(row, width, breaker, column))
   }
 
-  paste = clipped_and_broken(rows, width, breaker, column)
+  expect_whole_or_listed(rows, clipped_and_broken(rows, width, breaker, column))
+}
+
+// Blanks apart, each change has to be made in full or not at all, and then the list can't be empty.
+fn expect_whole_or_listed(rows: [Row], paste: Str) {
   contents = file_of(rows.filter_map(row => row.before))
   compared = comparison.read_paste(paste, contents, none) else panic("the paste has a gutter")
   verdicts = recover.judge_all(compared, [])
@@ -257,4 +261,37 @@ test "however the rows are broken, a change is recovered whole or is listed" (
   } else {
     not summary.is_complete
   }
+}
+
+// What may take a row's mark out of the gutter.
+type Slip = trimmed | squeezed | shifted | mark_touches | folded | mailed
+
+// `column` is before the mark.
+fn slipped(line: Str, slip: Slip, width: Width, column: Int) -> Text {
+  gap = line.first_bytes(width + 1).bytes.find_last_where(byte => byte != ' ') else -1
+  match slip {
+    :trimmed => line.trim_start()
+    :squeezed => words_of(line)
+    :shifted => " ".repeat(column) + line
+    :mark_touches => line.first_bytes(width + 2) + line[min(width + 3, line.size)..]
+    :folded => "{line.first_bytes(column)}\n{line[min(column, line.size)..]}"
+    :mailed => "{line[..gap + 1]}\n{line[gap + 1..].trim_start()}".trim_start_chars("\n")
+  }
+}
+
+test "a change whose row slipped is recovered whole or is listed" (
+  steps: List<Step>,
+  last: Step,
+  width: Width,
+  slip: Slip,
+  position: u8,
+  column: u8,
+) {
+  rows = rows_of(steps.list() + [last], width) + [unchanged("after")]
+  var lines = laid_out(rows, :clips, width, "").lines().map(line => "{line}")
+
+  // The first row stays, so that the paste has a gutter.
+  at = 1 + Int(position) % (rows.size - 1)
+  lines[at] = slipped(lines[at], slip, width, 1 + Int(column) % width)
+  expect_whole_or_listed(rows, file_of(lines))
 }
