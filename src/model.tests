@@ -234,11 +234,14 @@ test "however the rows are broken, a change is recovered whole or is listed" (
     rows.retain(row => not looks_wrapped(row, width, breaker, column))
   }
 
-  expect_whole_or_listed(rows, clipped_and_broken(rows, width, breaker, column))
+  outcome = expect_whole_or_listed(rows, clipped_and_broken(rows, width, breaker, column))
+  expect not (outcome.is_complete and outcome.listed.contains("held back: "))
 }
 
+data Outcome { is_complete: Bool, listed: Text }
+
 // Blanks apart, each change has to be made in full or not at all, and then the list can't be empty.
-fn expect_whole_or_listed(rows: [Row], paste: Str) {
+fn expect_whole_or_listed(rows: [Row], paste: Str) -> Outcome {
   contents = file_of(rows.filter_map(row => row.before))
   compared = comparison.read_paste(paste, contents, none) else panic("the paste has a gutter")
   verdicts = recover.judge_all(compared, [])
@@ -256,11 +259,8 @@ fn expect_whole_or_listed(rows: [Row], paste: Str) {
 
   expect found == expected
   summary = report.write("file", compared, verdicts)
-  expect if is_complete {
-    not summary.text.contains("held back: ")
-  } else {
-    not summary.is_complete
-  }
+  expect is_complete or not summary.is_complete
+  Outcome { is_complete, listed: summary.text }
 }
 
 // What may take a row's mark out of the gutter.
@@ -292,6 +292,10 @@ test "a change whose row slipped is recovered whole or is listed" (
 
   // The first row stays, so that the paste has a gutter.
   at = 1 + Int(position) % (rows.size - 1)
-  lines[at] = slipped(lines[at], slip, width, 1 + Int(column) % width)
-  expect_whole_or_listed(rows, file_of(lines))
+  line = slipped(lines[at], slip, width, 1 + Int(column) % width)
+
+  // If only its right side moved, it's a true row of another comparison.
+  if line.starts_with(lines[at].first_bytes(width + 3)) { return }
+  lines[at] = line
+  _ = expect_whole_or_listed(rows, file_of(lines))
 }

@@ -1,17 +1,16 @@
 // Reads rows as pairs of an old line and a new one, and tells them from the text around them.
-import ./columns { Ruler, blanks, is_blank, without_blanks, without_spaces }
+import ./columns { Ruler, is_blank, without_blanks, without_spaces }
 import ./doubts { Doubt }
 import ./folds
 import ./joints { would_overflow }
-import ./layout { Layout, are_alike, free_marks }
+import ./layout { Layout, are_alike }
 import ./old_text { OldText }
-import ./original { Original }
+import ./original { Index, Original }
 import ./rows { Mark, Row, is_break, is_fence }
 import ./sides { Sides, ends_in_blank }
+import ./strays
 import ./wraps { Wrapping }
 
-const stray_mark_distance = 4    // How far a miscounted character may have pushed a mark.
-const min_stray_mark_column = 8  // A symbol further left is a bullet or a quotation mark.
 const rule_symbols = ascii_set("-=*_~ ")
 
 pub data Pair {
@@ -37,14 +36,20 @@ pub fn read_items(cut: [Row], layout: Layout, sides: Sides, file: Original) -> L
   wrapping = wraps.gather(cut, sides, file)
   groups = wrapping.groups
   is_folded = cut.any(row => row.fold is not none)
-  found = List.filled_by(groups.size, at => pair_of(wrapping, at, is_folded, sides, file))
-  var widest = 0, last_row_at = 0
+  squeezed = Index.new(file.shown.map(line => without_spaces(line)))
+  found = List.filled_by(groups.size, at => pair_of(wrapping, at, is_folded, sides, file, squeezed))
+  var widest = 0, last_row_at = 0, lines = List<strays.Line>()
   for at, group in groups {
+    for row in group.rows {
+      lines.push(strays.Line { row, is_read: found[at] is not none })
+    }
+
     if found[at] is none or is_blank(group.rows[0].shown) { continue }
     widest = max(widest, ruler.width(group.rows[0].shown))
     last_row_at = at
   }
 
+  stray_lines = strays.find(lines, layout.gutter, file, squeezed)
   var items = List<Item>()
   for at, group in groups {
     row = group.rows[0]
@@ -55,7 +60,8 @@ pub fn read_items(cut: [Row], layout: Layout, sides: Sides, file: Original) -> L
       continue
     }
 
-    if found[at] is some(pair) {
+    is_stray = group.rows.any(each => stray_lines.has(each.number))
+    if not is_stray and found[at] is some(pair) {
       items.push(:pair(pair))
       continue
     }
@@ -71,8 +77,7 @@ pub fn read_items(cut: [Row], layout: Layout, sides: Sides, file: Original) -> L
       else => false
     }
 
-    is_damaged = (could_be_tail and not is_break(row.shown))
-      or group.rows.any(each => is_like_row(each, layout, file))
+    is_damaged = is_stray or (could_be_tail and not is_break(row.shown))
     if not is_damaged
         and edit items.last() is some(:pair(above))
         and above.has_new()
@@ -96,7 +101,14 @@ fn could_follow_gap(above: Row, row: Row, is_folded: Bool, sides: Sides, ruler: 
   ruler.width(above.right) + ruler.width(text) <= sides.right_width
 }
 
-fn pair_of(wrapping: Wrapping, at: Int, is_folded: Bool, sides: Sides, file: Original) -> Pair? {
+fn pair_of(
+  wrapping: Wrapping,
+  at: Int,
+  is_folded: Bool,
+  sides: Sides,
+  file: Original,
+  squeezed: Index,
+) -> Pair? {
   // A new line is the right cells of its rows, in order, and nothing more.
   claim if result is some(pair) and pair.has_new() {
     without_blanks(pair.after)
@@ -109,7 +121,7 @@ fn pair_of(wrapping: Wrapping, at: Int, is_folded: Bool, sides: Sides, file: Ori
   mark = try group.rows[0].mark
   left = group.left_pieces()
   right = group.right_pieces(ruler)
-  if mark == :unmarked and not show_same_line(left, right, sides, ruler) { return none }
+  if mark == :unmarked and not show_same_line(left, right, sides, ruler, squeezed) { return none }
 
   // A rule or an ellipsis may be repeated on each side.
   is_ornament =
@@ -134,7 +146,10 @@ fn pair_of(wrapping: Wrapping, at: Int, is_folded: Bool, sides: Sides, file: Ori
     rejoined = wrapping.right.join(right, wrapping.words)
     pair.after = rejoined.text
     pair.is_rejoined = true
-    if not rejoined.is_sure { pair.doubts.push(Doubt { line, flaw: :unclear_wrap }) }
+
+    // Where other lines are clipped, a piece that starts like an added row may be one that slipped.
+    may_be_row = not wrapping.never_clips and right[1..].any(piece => piece.trim().starts_with(">"))
+    if may_be_row or not rejoined.is_sure { pair.doubts.push(Doubt { line, flaw: :unclear_wrap }) }
   }
 
   // The row may have been broken just where the rest reads as the old line's end.
@@ -154,24 +169,21 @@ fn pair_of(wrapping: Wrapping, at: Int, is_folded: Bool, sides: Sides, file: Ori
 fn is_rule(cell: [u8]) -> Bool { cell.size >= 3 and cell.all(byte => rule_symbols.has(byte)) }
 
 // Whether two sides' pieces are one line, but for how each side wrapped or clipped it.
-fn show_same_line(left: [List<u8>], right: [List<u8>], sides: Sides, ruler: Ruler) -> Bool {
+fn show_same_line(
+  left: [List<u8>],
+  right: [List<u8>],
+  sides: Sides,
+  ruler: Ruler,
+  squeezed: Index,
+) -> Bool {
   if left == right { return true }
   if not are_alike(left[0], right[0]) { return false }
   whole_left = left.flatten()
   whole_right = right.flatten()
-  without_spaces(whole_left) == without_spaces(whole_right)
-    or (left is [cell] and OldText.new(cell, ruler, sides.left_width).fits(whole_right))
-    or (right is [cell] and OldText.new(cell, ruler, sides.right_width).fits(whole_left))
-}
+  if without_spaces(whole_left) == without_spaces(whole_right) { return true }
 
-// Whether a line that isn't a pair may still show a change: it has a line of the file beside a
-// different one and no mark, or it has a mark outside the gutter.
-fn is_like_row(row: Row, layout: Layout, file: Original) -> Bool {
-  if not is_blank(row.right) and file.index.has_start(row.left) { return true }
-  if file.index.has_start(file.ruler.visible(row.shown)) { return false }  // It quotes the file.
-  free_marks(row.shown, file.ruler).any(((at, column)) => {
-    left = row.shown[..at].trim_end_chars(blanks)
-    (column - layout.gutter.mark_column).abs() <= stray_mark_distance
-      or (column >= min_stray_mark_column and (at - left.size > 1 or file.index.has_start(left)))
-  })
+  // What stands below a right cell may be a row that slipped, unless the file's line goes on so.
+  if right.size > 1 and not squeezed.has_start(without_spaces(whole_right)) { return false }
+  (left is [cell] and OldText.new(cell, ruler, sides.left_width).fits(whole_right))
+    or (right is [cell] and OldText.new(cell, ruler, sides.right_width).fits(whole_left))
 }

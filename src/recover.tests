@@ -443,6 +443,7 @@ test "an added row isn't taken for a quotation when chat trims the start of the 
   expect outcome("one\ntwo\n", "> first\n{rows}") == ("one\ntwo\n", "unreadable@1")
   expect unread("\none\ntwo\n", "> first\n\none         one\ntwo       | 2\n") == [1]
   expect unread("one\ntwo\n", "Ann wrote:\n> Can you\n> send it?\n\n{rows}").is_empty()
+  expect unread("one\ntwo\n", "one one\n> first\n\ntwo       | 2\n") == [2]
 }
 
 test "a row that was broken before its mark isn't taken for prose" {
@@ -457,4 +458,17 @@ test "a row whose mark touches its text, or isn't diff's, isn't taken for prose"
   row = each("two       |2", "two       ! 2", "two | 2", "two\u{a0}\u{a0} \u{a0} \u{a0} \u{a0}| 2")
   paste = "one         one\n{row}\nthree       three\nfour      | 4\n"
   expect unread("one\ntwo\nthree\nfour\n", paste) == [2]
+}
+
+test "an added row that slipped to the right isn't taken for the end of an unchanged line" {
+  paste = "one         one\n                    > new\ntwo         two\nthree     | 3\n"
+  expect unread("one\ntwo\nthree\n", paste) == [1, 2]
+  clipped = "a long on   a long on\n            > new\ntwo         two\nthree     | 3\n"
+  expect unread("a long one\ntwo\nthree\n", clipped) == [1, 2]
+  expect unread("a long one\ntwo\nthree\n", clipped.replace("> new", "e")).is_empty()
+}
+
+test "an added row that slipped to the right isn't joined to a clipped new line" {
+  paste = "a long on | new(first\n            > second\ntwo         two\n"
+  expect outcome("a long one\ntwo\n", paste) == ("a long one\ntwo\n", "unclear_wrap@1 clipped@1")
 }
