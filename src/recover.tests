@@ -472,3 +472,24 @@ test "an added row that slipped to the right isn't joined to a clipped new line"
   paste = "a long on | new(first\n            > second\ntwo         two\n"
   expect outcome("a long one\ntwo\n", paste) == ("a long one\ntwo\n", "unclear_wrap@1 clipped@1")
 }
+
+// This is what `diff -y -W 100 | fold -w 32` prints.
+test "the tails of rows that were all broken before the mark don't make a patch" {
+  contents = "one\n\ntwo\n"
+  added = "\t\t\t\t\n\t      >\ta\n\t\t\t\t\n\t      >\tb\n"
+  paste = "one\t\t\t\t\n\t\tone\n{added}\ntwo\t\t\t\t\n\t\ttwo\n"
+  expect outcome(contents, paste).0 == contents
+}
+
+// A chat turned each of diff's tabs into four spaces.
+test "a row that lines up by chance, where most don't, isn't taken as it stands" {
+  contents = "#define NF_IP_POST_ROUTING\t4\n#define NF_IP_NUMHOOKS\t\t5\n"
+    + "enum nf_ip_hook_priorities \{\n\tNF_IP_PRI_FIRST = INT_MIN,\n"
+  paste = """
+    #define NF_IP_POST_ROUTING    4    #define NF_IP_POST_ROUTING    4
+    #define NF_IP_NUMHOOKS        5    #define NF_IP_NUMHOOKS        5
+    enum nf_ip_hook_priorities \{        enum nf_ip_hook_priorities \{
+        NF_IP_PRI_FIRST = INT_MIN,    |        renamed = INT_MIN,
+    """
+  expect outcome(contents, paste).0 == contents
+}
