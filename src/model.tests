@@ -299,3 +299,35 @@ test "a change whose row slipped is recovered whole or is listed" (
   lines[at] = line
   _ = expect_whole_or_listed(rows, file_of(lines))
 }
+
+// Pads each side as diff does, with tabs, and then turns each tab into four spaces.
+fn with_short_tabs(row: Row, width: Width) -> Text {
+  left = piece(shown(row.before), 0, width)
+  right_column = (width + 3).round_up(8)
+  tabs = "    ".repeat(right_column / 8 - left.size / 8 - 1)
+  middle = if row.mark == " " { "    " } else { "      {row.mark}    " }
+  "{left}{tabs}{middle}{piece(shown(row.after), 0, width)}".trim_end()
+}
+
+test "no line is made up or moved when all of the rows slipped" (
+  steps: List<Step>,
+  width: Width,
+  column: u8,
+  blank_position: u8,
+) {
+  var rows = rows_of(steps, width)
+  rows.insert(Int(blank_position) % rows.size, unchanged(""))
+  lines = match each(some(Slip.folded), some(:mailed), none) {
+    some(slip) => laid_out(rows, :clips, width, "").lines().map(line => if line.is_empty() {
+      ""
+    } else {
+      slipped(line, slip, width, 1 + Int(column) % width)
+    })
+    none => rows.map(row => with_short_tabs(row, width))
+  }
+
+  (contents, paste) = (file_of(rows.filter_map(row => row.before)), file_of(lines))
+  (patched, _) = recovered(contents, paste) else return
+  expect patched.lines().all(line => rows.any(row => row.before == line or row.after == line))
+  _ = expect_whole_or_listed(rows, paste)
+}
