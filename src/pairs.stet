@@ -50,6 +50,7 @@ pub fn read_items(cut: [Row], layout: Layout, sides: Sides, file: Original) -> L
   }
 
   stray_lines = strays.find(lines, layout.gutter, file, squeezed)
+  is_crooked = strays.is_crooked(lines, stray_lines, squeezed)
   var items = List<Item>()
   for at, group in groups {
     row = group.rows[0]
@@ -62,7 +63,13 @@ pub fn read_items(cut: [Row], layout: Layout, sides: Sides, file: Original) -> L
 
     is_stray = group.rows.any(each => stray_lines.has(each.number))
     if not is_stray and found[at] is some(pair) {
-      items.push(:pair(pair))
+      doubts: List<Doubt> = if is_crooked {
+        [Doubt { line: row.number, flaw: :crooked }]
+      } else {
+        []
+      }
+
+      items.push(:pair(Pair { ..pair, doubts: pair.doubts + doubts }))
       continue
     }
 

@@ -40,6 +40,18 @@ pub fn find(lines: [Line], gutter: Gutter, file: Original, squeezed: Index) -> S
   found
 }
 
+// Whether so much is out of line that the gutter may be the wrong one, or not straight. Only an
+// unchanged row speaks for it, since that shows where both sides start.
+pub fn is_crooked(lines: [Line], strays: Set<Int>, squeezed: Index) -> Bool {
+  aligned =
+    lines.count(line => line.is_full_row() and line.row.mark is some(:unmarked | :left_only))
+  misaligned = lines.count(line => {
+    strays.has(line.row.number) or (not line.is_read and shows_line_twice(line, squeezed))
+  })
+
+  misaligned >= 2 and 2 * misaligned > aligned
+}
+
 // That's all that's left of a row which lost the blanks before its mark, or was broken there.
 fn leads_with_mark(line: Line) -> Bool {
   line.text().words().first() is some([symbol]) and mark_of(symbol) is not none
