@@ -493,3 +493,12 @@ test "a row that lines up by chance, where most don't, isn't taken as it stands"
     """
   expect outcome(contents, paste).0 == contents
 }
+
+// A chat trimmed the space before the first row, but the tabs still take its right side as far.
+test "an unchanged row that lost its indentation doesn't move the right side" {
+  contents = " */\nenum \{\n\tPER_LINUX =\t\t0x0000,\n"
+  pad = "\t".repeat(6)
+  paste =
+    "*/{pad} */\nenum \{{pad}enum \{\n\tPER_LINUX =\t\t0x0000,\t      |\t\tPER_BSD =\t\t0x0000,\n"
+  expect outcome(contents, paste).0 == contents.replace("LINUX", "BSD")
+}
