@@ -34,7 +34,7 @@ pub fn find(paste: [[u8]], contents: [u8], tab_size: TabSize?) -> Layout? {
     file = Original.new(contents, ruler)
     lines = margins.clean(paste, file)
     for mark_column in likely_mark_columns(lines, file) {
-      layout = with_marks_at(mark_column, lines, ruler)
+      layout = with_marks_at(mark_column, lines, file)
       var score = layout.cut(lines).sum(row => explained_size(row, file, layout.gutter))
 
       // Marks that are nearer to the row's start than to its right side are most likely code.
@@ -109,8 +109,9 @@ pub fn free_marks(shown: [u8], ruler: Ruler) -> List<(Size, Int)> {
 }
 
 // Works out where the right side starts. An unchanged row shows that exactly, as the distance
-// between its two copies of a line.
-fn with_marks_at(mark_column: Int, paste: [List<u8>], ruler: Ruler) -> Layout {
+// between its two copies of a line. One that isn't in the file may have lost its indentation.
+fn with_marks_at(mark_column: Int, paste: [List<u8>], file: Original) -> Layout {
+  ruler = file.ruler
   nearest = mark_column + 2
   narrow = Layout {
     ruler,
@@ -121,7 +122,9 @@ fn with_marks_at(mark_column: Int, paste: [List<u8>], ruler: Ruler) -> Layout {
   cut = narrow.cut(paste).filter(row => not is_blank(row.right))
   var votes = Map<Int, Int>()
   for row in cut {
-    if row.mark == :unmarked and are_alike(row.left.trim(), right_text(row, narrow).trim()) {
+    if row.mark == :unmarked
+        and file.index.has_start(without_ellipsis(row.left))
+        and are_alike(row.left.trim(), right_text(row, narrow).trim()) {
       distance = text_column(row, narrow) - indent_size(row.left)
       if distance >= nearest { votes.increment(distance) }
     }
