@@ -10,7 +10,7 @@ pub table Flaw   | can_be_trusted: Bool | message: Str {
   may_go_on      | true                 | "may go on in the line below it"
   unclear_indent | true                 | "has indentation that no unchanged row helps to measure"
   may_be_apart   | true                 | "may belong further off, since no unchanged row is beside it"
-  crooked        | true                 | "may line up by chance, since so many other lines don't"
+  crooked        | true                 | "may line up by chance, since too little else shows a straight gutter"
   misplaced_end  | false                | "ends the file with no newline, but the file goes on"
   unreadable     | false                | "isn't a row of the comparison, but may belong to one"
 }

@@ -309,6 +309,9 @@ fn with_short_tabs(row: Row, width: Width) -> Text {
   "{left}{tabs}{middle}{piece(shown(row.after), 0, width)}".trim_end()
 }
 
+// If every row is broken sooner, its blanks look just like a margin and a blank row.
+const min_fold_column = 9
+
 test "no line is made up or moved when all of the rows slipped" (
   steps: List<Step>,
   width: Width,
@@ -321,7 +324,7 @@ test "no line is made up or moved when all of the rows slipped" (
     some(slip) => laid_out(rows, :clips, width, "").lines().map(line => if line.is_empty() {
       ""
     } else {
-      slipped(line, slip, width, 1 + Int(column) % width)
+      slipped(line, slip, width, min_fold_column + Int(column) % (width + 1 - min_fold_column))
     })
     none => rows.map(row => with_short_tabs(row, width))
   }

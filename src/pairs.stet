@@ -50,7 +50,8 @@ pub fn read_items(cut: [Row], layout: Layout, sides: Sides, file: Original) -> L
   }
 
   stray_lines = strays.find(lines, layout.gutter, file, squeezed)
-  is_crooked = strays.is_crooked(lines, stray_lines, squeezed)
+  is_crooked =
+    strays.is_crooked(lines, stray_lines, squeezed) or strays.has_only_code_marks(lines, file)
   var items = List<Item>()
   for at, group in groups {
     row = group.rows[0]

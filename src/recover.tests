@@ -502,3 +502,10 @@ test "an unchanged row that lost its indentation doesn't move the right side" {
     "*/{pad} */\nenum \{{pad}enum \{\n\tPER_LINUX =\t\t0x0000,\t      |\t\tPER_BSD =\t\t0x0000,\n"
   expect outcome(contents, paste).0 == contents.replace("LINUX", "BSD")
 }
+
+test "a line isn't removed for a symbol of its own, if nothing else is marked" {
+  contents = "a\nif (size_of_it < b)\n"
+  paste = "a                a\nif (size_of_it <\n"
+  expect outcome(contents, paste) == (contents, "crooked@2")
+  expect outcome(contents, paste, trusted: [2]) == ("a\n", "")
+}

@@ -15,6 +15,8 @@ pub data Line { row: read Row, is_read: Bool }
 
 fn Line.is_full_row(self) -> Bool { @is_read and not is_blank(@row.shown) }
 
+fn Line.is_marked(self) -> Bool { @is_read and @row.mark != :unmarked }
+
 // Mail that's written in HTML has no-break spaces in its gaps.
 fn Line.text(self) -> List<u8> { @row.shown.replace("\u{a0}", " ") }
 
@@ -30,7 +32,8 @@ pub fn find(lines: [Line], gutter: Gutter, file: Original, squeezed: Index) -> S
     is_stray = not line.is_read
       and ((leads_with_mark(line) and not is_quotation)
         or is_like_row(line, gutter, file, squeezed))
-    is_tail = at > 0 and is_one_row(lines[at - 1], line, is_stray, file, squeezed)
+    is_tail = (at > 0 and is_one_row(lines[at - 1], line, is_stray, file, squeezed))
+      or (at > 1 and is_parted_by_blanks(lines[at - 2], lines[at - 1], line, gutter))
     if is_tail { found.add(lines[at - 1].row.number) }
     if is_stray or (is_tail and not line.is_read) { found.add(line.row.number) }
     follows_prose = not (line.is_read or is_stray or is_tail)
@@ -43,13 +46,24 @@ pub fn find(lines: [Line], gutter: Gutter, file: Original, squeezed: Index) -> S
 // Whether so much is out of line that the gutter may be the wrong one, or not straight. Only an
 // unchanged row speaks for it, since that shows where both sides start.
 pub fn is_crooked(lines: [Line], strays: Set<Int>, squeezed: Index) -> Bool {
-  aligned =
-    lines.count(line => line.is_full_row() and line.row.mark is some(:unmarked | :left_only))
-  misaligned = lines.count(line => {
-    strays.has(line.row.number) or (not line.is_read and shows_line_twice(line, squeezed))
-  })
+  var aligned = 0, misaligned = 0, has_plain_slip = false
+  for line in lines {
+    is_twin = not line.is_read and shows_line_twice(line, squeezed)
+    if is_twin or strays.has(line.row.number) { misaligned += 1 }
+    is_unchanged = line.is_read and line.row.mark is some(:unmarked | :left_only)
+    if is_unchanged and not line.row.left.is_empty() { aligned += 1 }
 
-  misaligned >= 2 and 2 * misaligned > aligned
+    // Nothing in such a row can have been measured differently, so its padding was altered.
+    if is_twin and line.row.shown.is_ascii() and not line.row.has_tabs { has_plain_slip = true }
+  }
+
+  misaligned >= 2 and (has_plain_slip or 2 * misaligned > aligned)
+}
+
+// Whether each mark that follows a line of the file may be a symbol of that line's own code.
+pub fn has_only_code_marks(lines: [Line], file: Original) -> Bool {
+  known = lines.filter(line => line.is_marked() and file.index.has_start(line.row.left))
+  not known.is_empty() and known.all(line => file.index.has_start(line.row.shown.trim_end()))
 }
 
 // That's all that's left of a row which lost the blanks before its mark, or was broken there.
@@ -91,17 +105,25 @@ fn has_other_side(text: [u8], file: Original) -> Bool {
   (gap >= 2 or (gap == 1 and is_mark)) and not are_alike(left.trim(), rest.trim())
 }
 
+// A tool that pads a blank row takes it as far as the gutter. So fewer blanks than that, between
+// two marked rows, were broken off one of them.
+fn is_parted_by_blanks(above: Line, middle: Line, below: Line, gutter: Gutter) -> Bool {
+  above.is_marked()
+    and below.is_marked()
+    and is_blank(middle.row.shown)
+    and 0 < middle.row.shown.size < gutter.mark_column
+}
+
 // Whether the two lines could be one row, which was broken before its mark.
 fn is_one_row(head: Line, tail: Line, is_stray: Bool, file: Original, squeezed: Index) -> Bool {
   if head.row.shown.is_empty() { return false }
 
   // A symbol in the tail's code may have landed in the gutter.
-  is_marked = tail.is_read and tail.row.mark != :unmarked
-  is_chance_row = is_marked and not file.index.has_start(tail.row.left)
+  is_chance_row = tail.is_marked() and not file.index.has_start(tail.row.left)
   if is_blank(head.row.shown) { return is_stray or is_chance_row }
   if head.is_read or not squeezed.has_start(without_spaces(head.text())) { return false }
   if tail.is_read {
-    return is_chance_row or (is_marked and tail.row.left.is_empty())
+    return is_chance_row or (tail.is_marked() and tail.row.left.is_empty())
   }
 
   leads_with_mark(tail)
