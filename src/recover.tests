@@ -509,3 +509,10 @@ test "a line isn't removed for a symbol of its own, if nothing else is marked" {
   expect outcome(contents, paste) == (contents, "crooked@2")
   expect outcome(contents, paste, trusted: [2]) == ("a\n", "")
 }
+
+// This is a part of what `diff -y -W 40` prints.
+test "the marks of added rows aren't taken for a quotation's margin" {
+  contents = "go();\na\nb\nc\n"
+  paste = "a\t\t\ta\n\t\t   >\tgo();\nb\t\t\tb\nc\t\t   |\td\n"
+  expect outcome(contents, paste) == ("go();\na\ngo();\nb\nd\n", "")
+}
