@@ -92,3 +92,11 @@ test "a new line keeps its indentation, however the old one's width was counted"
   paste = "{"start".pad_end(width)}   start\n{before}{padding} | {indent}new\n"
   expect patched(paste, "start\n{before}\n") == "start\n{indent}new\n"
 }
+
+test "added lines that repeat the file's are recovered, however near the gutter is" (count: Lead) {
+  (stops, margin) = (each(3..=5), each("", "> ", "\t"))
+  (pad, gap) = ("\t".repeat(stops - 1), each("   ", "      "))
+  rows = ["a{pad}\ta"] + List.filled(count, "{pad}{gap}>\tgo();") + ["b{pad}\tb", "c{pad}{gap}|\td"]
+  paste = rows.map(row => "{margin}{row}\n").join("")
+  expect patched(paste, "go();\na\nb\nc\n") == "go();\na\n{"go();\n".repeat(count)}b\nd\n"
+}
