@@ -25,7 +25,7 @@ pub fn read_paste(paste: [u8], contents: [u8], tab_size: TabSize?) -> Comparison
 
   found = try layout.find(paste.lines(), contents, tab_size)
   file = Original.new(contents, found.ruler)
-  lines = margins.clean(paste.lines(), file)
+  lines = margins.clean(paste.lines(), found.margin, found.ruler)
   cut = folds.unfold(lines, found, file)
   measured = sides.measure(cut, found, file)
   compared = Comparison.new(pairs.read_items(cut, found, measured, file), found, measured, file)

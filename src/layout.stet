@@ -11,6 +11,7 @@ const gutters_to_try = 6
 const votes_for_known_left = 8
 
 pub data Layout {
+  margin: List<u8> = [],
   ruler: Ruler,
   gutter: Gutter,
   is_right_column_sure: Bool,  // If it isn't, nor is the indentation of any new line.
@@ -32,16 +33,18 @@ pub fn find(paste: [[u8]], contents: [u8], tab_size: TabSize?) -> Layout? {
   var best: Layout? = none, best_score = 0
   for ruler in rulers_to_try(paste, contents, tab_size) {
     file = Original.new(contents, ruler)
-    lines = margins.clean(paste, file)
-    for mark_column in likely_mark_columns(lines, file) {
-      layout = with_marks_at(mark_column, lines, file)
-      var score = layout.cut(lines).sum(row => explained_size(row, file, layout.gutter))
+    for margin in margins.to_try(paste, file) {
+      lines = margins.clean(paste, margin, ruler)
+      for mark_column in likely_mark_columns(lines, file) {
+        layout = Layout { ..with_marks_at(mark_column, lines, file), margin }
+        var score = layout.cut(lines).sum(row => explained_size(row, file, layout.gutter))
 
-      // Marks that are nearer to the row's start than to its right side are most likely code.
-      if layout.gutter.side_width() < 1 { score = score.ceil_div(2) }
-      if score > best_score {
-        best = layout
-        best_score = score
+        // Marks that are nearer to the row's start than to its right side are most likely code.
+        if layout.gutter.side_width() < 1 { score = score.ceil_div(2) }
+        if score > best_score {
+          best = layout
+          best_score = score
+        }
       }
     }
   }

@@ -6,13 +6,13 @@ const margin_symbols = ascii_set("> \t")
 const max_margin_size = 8
 
 // Returns the paste's lines as the comparing tool meant them to be seen.
-pub fn clean(paste: [[u8]], file: Original) -> List<List<u8>> {
-  margin = find_margin(paste, file)
-  paste.map(line => without_returns(without_margin(line, margin), file.ruler))
+pub fn clean(paste: [[u8]], margin: [u8], ruler: Ruler) -> List<List<u8>> {
+  paste.map(line => without_returns(without_margin(line, margin), ruler))
 }
 
-// The margin is the quoting or indentation after which the lines start most like the file's.
-fn find_margin(paste: [[u8]], file: Original) -> List<u8> {
+// Returns the quoting or indentation after which the lines start most like the file's. That may be
+// the start of the added rows, mark and all, so the best margin without its last > comes first.
+pub fn to_try(paste: [[u8]], file: Original) -> List<List<u8>> {
   var scores = Map<List<u8>, Int>()
   scores.put([], 0)
   for line in paste {
@@ -22,7 +22,11 @@ fn find_margin(paste: [[u8]], file: Original) -> List<u8> {
     }
   }
 
-  scores.entry_list().sorted_by(entry => (-entry.value, entry.key.size))[0].key
+  ranked = scores.entry_list().sorted_by(entry => (-entry.value, entry.key.size))
+  best = ranked[0].key
+  if not best.has('>') { return [best] }
+  outer = ranked.first_where(entry => best[..best.find_last('>') else 0].starts_with(entry.key))
+  [outer?.key else [], best]
 }
 
 fn without_margin(line: [u8], margin: [u8]) -> [u8] {

@@ -1,5 +1,6 @@
 fn cleaned(contents: Str, paste: Str) -> List<Text> {
-  clean(paste.bytes.lines(), Original.new(contents, Ruler {})).map(line => line.utf8_lossy())
+  margins = to_try(paste.bytes.lines(), Original.new(contents, Ruler {}))
+  clean(paste.bytes.lines(), margins[margins.size - 1], Ruler {}).map(line => line.utf8_lossy())
 }
 
 test "quoting and indentation are removed" {
