@@ -516,3 +516,39 @@ test "the marks of added rows aren't taken for a quotation's margin" {
   paste = "a\t\t\ta\n\t\t   >\tgo();\nb\t\t\tb\nc\t\t   |\td\n"
   expect outcome(contents, paste) == ("go();\na\ngo();\nb\nd\n", "")
 }
+
+// These are comparisons of two files that fold had wrapped, so each piece has a mark of its own.
+const wrapped_row = "same = f(a, b   same = f(a, b\nc)              c)\n"
+
+test "a new line isn't cut in two where its end stands beside the next old line" {
+  contents = "same = f(a, bc)\nold\ngone\nend\n"
+  paste = "{wrapped_row}old           | new = g(a, bc\ngone          | d)\nend             end\n"
+  expect outcome(contents, paste) == (contents, "unclear_wrap@3")
+}
+
+test "a piece that didn't change doesn't show that only first pieces are marked" {
+  contents = "old = f(a, bcd)\nshort\nend\n"
+  paste = """
+    old = f(a, bc | new = f(a, bc
+    d)              d)
+    short         | longer(a, bcd
+                  > e)
+    end             end
+    """
+  expect outcome(contents, paste) == (contents, "unclear_wrap@3")
+}
+
+test "a new line may go on if it ends in a blank, or continue a full unchanged one" {
+  paste = "end             end\n              > f(one, \n              > second)\n"
+  expect outcome("end\n", paste) == ("end\n", "unclear_wrap@2")
+
+  contents = "same = f(a, bc)\nexactly_fills\nend\n"
+  longer = "{wrapped_row}exactly_fills   exactly_fills\n              > _it\nend             end\n"
+  expect outcome(contents, longer) == (contents, "unclear_wrap@4")
+}
+
+test "two new lines aren't joined because they stand beside one old line" {
+  contents = "same = f(a, bc)\nold = g(a, bcd)\nend\n"
+  paste = "{wrapped_row}old = g(a, bc | one()\nd)            | two()\nend             end\n"
+  expect outcome(contents, paste) == (contents, "unclear_wrap@3")
+}
