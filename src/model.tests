@@ -334,3 +334,53 @@ test "no line is made up or moved when all of the rows slipped" (
   expect patched.lines().all(line => rows.any(row => row.before == line or row.after == line))
   _ = expect_whole_or_listed(rows, paste)
 }
+
+// Wraps a line as `fold` does, or `fold -s`.
+fn folded(line: Str, width: Width, is_at_space: Bool) -> List<Text> {
+  var pieces = List<Text>(), rest = line
+  while rest.size > width {
+    at = if is_at_space and rest[..width].find_last(' ') is some(space) { space + 1 } else { width }
+    pieces.push(rest[..at])
+    rest = rest[at..]
+  }
+
+  pieces + [rest]
+}
+
+fn pieces_of(lines: [Text], width: Width, is_at_space: Bool) -> List<Text> {
+  lines.flat_map(line => folded(shown(line), width, is_at_space))
+}
+
+test "a change is recovered whole or is listed if the files were wrapped first" (
+  steps: List<Step>,
+  width: Width,
+  is_at_space: Bool,
+) {
+  var rows = [long_row(width)] + rows_of(steps, width)
+
+  // Nothing tells a new line that ends with a full piece from one that goes on beside an old line.
+  rows.retain(row => {
+    row.mark == " " or folded(shown(row.after), width, is_at_space).last()?.size != width
+  })
+
+  var paste = ""
+  for run in rows.chunks_by(row => row.mark == " ") {
+    lefts = pieces_of(run.filter_map(row => row.before), width, is_at_space)
+    rights = pieces_of(run.filter_map(row => row.after), width, is_at_space)
+    for at in 0..max(lefts.size, rights.size) {
+      mark = if at >= lefts.size {
+        ">"
+      } else if at >= rights.size {
+        "<"
+      } else if run[0].mark == " " {
+        " "
+      } else {
+        "|"
+      }
+
+      paste.add("{(lefts.get(at) else "").pad_end(width)} {mark} {rights.get(at) else ""}\n")
+    }
+  }
+
+  _ = expect_whole_or_listed(rows, paste)
+}
