@@ -165,7 +165,8 @@ fn pair_of(
     pair.doubts.push(Doubt { line, flaw: :may_go_on })
   }
 
-  match wrapping.ending_of(at) {
+  if wrapping.may_be_misgrouped(at, sides) { pair.doubts.push(Doubt { line, flaw: :unclear_wrap }) }
+  match wrapping.ending_of(at, sides) {
     :shown => {}
     :not_shown => pair.open_end = sides.new_text(group.rows[right.size - 1])
     :unclear => pair.doubts.push(Doubt { line, flaw: :unclear_wrap })

@@ -3,7 +3,7 @@ import ./columns { Ruler, is_blank, spaces, without_blanks, without_spaces }
 import ./joints { Wrapper, would_overflow }
 import ./original { Index, Original }
 import ./rows { Mark, Row }
-import ./sides { Sides }
+import ./sides { Sides, ends_in_blank }
 
 // A row, and the rows that continue it.
 pub data Group { rows: [Row] } where not rows.is_empty()
@@ -14,6 +14,7 @@ pub data Wrapping {
   groups: List<Group>,
   right: Wrapper,
   words: Set<List<u8>>,  // of the file
+  wraps: Bool,           // Some line surely does.
   never_clips: Bool,     // Some line wraps, and none of the file's is cut off.
   marks_once: Bool,      // A row that continues a change has no mark, so each mark starts a line.
 }
@@ -30,16 +31,21 @@ pub fn gather(cut: [Row], sides: Sides, file: Original) -> Wrapping {
   }
 
   wrapped = groups.filter(group => group.rows.size > 1)
+  wraps = wrapped.any(group => group.surely_wraps(sides, file.ruler))
   Wrapping {
     right: right_wrapper(wrapped, sides, file),
     words: if wrapped.is_empty() { Set() } else { file.words() },
-    never_clips: wrapped.any(group => group.surely_wraps(sides, file.ruler))
-      and not groups.any(group => group.is_cut_off(sides, file)),
-    marks_once: wrapped.any(group => {
-      group.rows[0].mark is some(:changed | :added) and group.rows[1].mark == :unmarked
-    }),
+    wraps,
+    never_clips: wraps and not groups.any(group => group.is_cut_off(sides, file)),
+    marks_once: wrapped.any(group => group.is_marked_once(file.ruler)),
     groups,
   }
+}
+
+// A tool that marks each piece also leaves one unmarked if it's the same on both sides.
+fn Group.is_marked_once(self, ruler: Ruler) -> Bool {
+  @rows[0].mark is some(:changed | :added)
+    and @rows[1..].any(row => row.mark == :unmarked and row.left != ruler.visible(row.right))
 }
 
 // Text on the right side alone, below a line that had room for it, is no sign of wrapping.
@@ -201,12 +207,54 @@ pub type Ending =
   | not_shown  // The line may have been clipped, or the paste may stop short.
   | unclear    // The next row could be a new line of its own, or more of this one.
 
-pub fn Wrapping.ending_of(self, at: Int) -> Ending {
+pub fn Wrapping.ending_of(self, at: Int, sides: Sides) -> Ending {
   next = (@groups.get(at + 1) else return :not_shown).rows[0]
-  pieces = @groups[at].right_pieces(@right.ruler)
-  last = pieces[pieces.size - 1]
-  if not @never_clips or next.mark is none or last.ends_with("…") { return :not_shown }
+  group = @groups[at]
+  pieces = group.right_pieces(@right.ruler)
+  if pieces.size == group.rows.size and @may_wrap_into(sides.new_text(group.last_row()), next) {
+    return :unclear
+  }
+
+  if not @never_clips or next.mark is none or pieces[pieces.size - 1].ends_with("…") {
+    return :not_shown
+  }
+
   is_right_only = next.mark is some(:changed | :added) and next.left.is_empty()
-  if @marks_once or not is_right_only or is_blank(next.right) { return :shown }
-  if would_overflow(last, next.right, @right.width, @right.ruler) { :unclear } else { :not_shown }
+  if @marks_once or not is_right_only or is_blank(next.right) { :shown } else { :not_shown }
+}
+
+// Where each piece has a mark, the next row's new text may be more of this cell's line, whatever
+// old line stands beside it. `fold -s` leaves a blank at a break, and needs a column for it.
+fn Wrapping.may_wrap_into(self, cell: [u8], next: Row) -> Bool {
+  shows_break = ends_in_blank(cell) and @right.ruler.width(cell) < @right.width
+  next.mark is some(mark)
+    and mark.has_new()
+    and not @marks_once
+    and (@wraps or shows_break)
+    and would_overflow(cell, next.right, @right.width - 1, @right.ruler)
+}
+
+// Whether a group may be only a part of a new line, or have parts of two. If the files were wrapped
+// before they were compared, the marks go by pieces and not by lines.
+pub fn Wrapping.may_be_misgrouped(self, at: Int, sides: Sides) -> Bool {
+  rows = @groups[at].rows
+  continues_unchanged = @groups.get(at - 1) is some(above)
+    and above.rows[0].mark == :unmarked
+    and @is_full(above.last_row(), sides)
+    and @may_wrap_into(sides.new_text(above.last_row()), rows[0])
+  continues_unchanged or any below in 1..rows.size {
+    rows[below].mark != :unmarked
+      and not is_blank(rows[below].right)
+      and not @could_wrap(rows[below - 1], sides)
+  }
+}
+
+fn Wrapping.is_full(self, row: Row, sides: Sides) -> Bool {
+  @right.ruler.width(sides.new_text(row)) >= @right.width
+}
+
+fn Wrapping.could_wrap(self, row: Row, sides: Sides) -> Bool {
+  @is_full(row, sides)
+    or ends_in_blank(sides.new_text(row))
+    or (@right.breaking == :at_spaces and not sides.keeps_trailing_blanks)
 }
