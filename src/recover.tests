@@ -552,3 +552,16 @@ test "two new lines aren't joined because they stand beside one old line" {
   paste = "{wrapped_row}old = g(a, bc | one()\nd)            | two()\nend             end\n"
   expect outcome(contents, paste) == (contents, "unclear_wrap@3")
 }
+
+// `fold` broke each of these rows just where its right side starts.
+fn with_right_sides_moved(added: Str, below: [Text]) -> Text {
+  rows = below.map(line => "{line}\t\t\n{line}\n").join("")
+  tail = if added.is_empty() { "" } else { "\t\n{added}" }
+  "first(a, b);\t\t\nfirst(a, b);\n\t\t      >{tail}\n{rows}"
+}
+
+test "a new line on a line of its own isn't taken for the unchanged one that it repeats" {
+  contents = "first(a, b);\nsecond(a, b);\n"
+  paste = with_right_sides_moved("second(a, b);", ["second(a, b);"])
+  expect not outcome(contents, paste).0.contains("\n\n")
+}
