@@ -565,3 +565,13 @@ test "a new line on a line of its own isn't taken for the unchanged one that it 
   paste = with_right_sides_moved("second(a, b);", ["second(a, b);"])
   expect not outcome(contents, paste).0.contains("\n\n")
 }
+
+test "a moved new line is right or held back, however many lines below it are the same" {
+  added = each("", "second(a, b);", "other(a, b);")
+  var below: List<Text> = List.filled(each(1..=4), "second(a, b);")
+  below.push("end(a, b, c);")
+  rest = below.map(line => "{line}\n").join("")
+  (found, reasons) = outcome("first(a, b);\n{rest}", with_right_sides_moved(added, below))
+  expect found == "first(a, b);\n{added}\n{rest}"
+    or (found == "first(a, b);\n{rest}" and reasons != "")
+}
