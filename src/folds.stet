@@ -96,10 +96,18 @@ fn has_tail(cut: [Row], width: Int, ruler: Ruler) -> Bool {
   [row, tail, ..] = cut else return false
   row.mark is some(mark)
     and mark.has_new()
-    and not is_row(cut[1..], ruler)
+    and (not is_row(cut[1..], ruler) or has_spare_line(cut[1..], ruler))
     and not is_blank(tail.shown)
     and not is_break(tail.shown)
     and would_overflow(row.shown, tail.shown, width, ruler)
+}
+
+// An unchanged row whose whole right side was moved looks like one line, twice. So in an odd number
+// of such lines, the first is something else.
+fn has_spare_line(cut: [Row], ruler: Ruler) -> Bool {
+  var count = 1
+  while count < cut.size and is_completed_by_tail(cut[count - 1..], ruler) { count += 1 }
+  count > 1 and count % 2 == 1
 }
 
 // Whether the row is full, and the line below has only blanks, which had no room on it. A tool that
