@@ -1,10 +1,17 @@
 #!/bin/sh
-# Recovers a single change of 50,000 lines, as when a whole file is reformatted.
+# Recovers a single change of 50,000 lines, of each kind, with and without its blanks.
 set -eu
 
-awk 'BEGIN { for (i = 1; i <= 50000; i++) printf "row%d,%d\n", i, i * 7 }' > old.csv
-sed 's/,/;/' old.csv > new.csv
-diff -y old.csv new.csv > paste || true
-timeout 30 "$PROGRAM" old.csv paste > recovered.patch 2> listed
-patch --quiet --fuzz=0 -o patched old.csv < recovered.patch
-cmp patched new.csv
+awk 'BEGIN { for (i = 0; i <= 50000; i++) printf "row%d,%d\n", i, i * 7 }' > long
+sed '2,$s/,/;/' long > reformatted
+head -n 1 long > short
+
+for files in "long reformatted" "long short" "short long"; do
+  set -- $files
+  for copy in cat expand; do
+    diff -y "$1" "$2" | $copy > paste
+    timeout 30 "$PROGRAM" "$1" paste > recovered.patch 2> listed
+    patch --quiet --fuzz=0 -o patched "$1" < recovered.patch
+    cmp patched "$2"
+  done
+done
