@@ -1,6 +1,6 @@
 // Decides whether a new line may have been clipped. Most tools leave no sign of that, so a line is
 // only taken to be whole if text that went on would have shown.
-import ./columns { Counting, Ruler, blanks, indent_size, is_blank }
+import ./columns { Counting, Ruler, blanks, indent_size }
 import ./original { Original }
 import ./rows { Gutter }
 import ./sides { Sides, ends_in_blank }
@@ -58,25 +58,45 @@ fn Edge.is_just_after(self, text: [u8], ruler: Ruler) -> Bool {
   @widths_for(end).any(width => reach >= width)
 }
 
-// Once a paste has lost its trailing blanks, a line that was cut in a wide gap looks whole. So it's
-// compared with `neighbor`, a visible line of the file near it.
-pub fn Edge.may_hide_gap(self, text: [u8], neighbor: [u8], ruler: Ruler) -> Bool {
-  @widths_for(ruler.width(text)).any(width => may_hide_gap_at(width, text, neighbor, ruler))
+// What a line of the file near a change suggests about a side of this width.
+pub type Neighbor { width: Int, is_cut_in_gap: Bool, is_near_edge: Bool, indent: Int, gaps: Int }
+
+// Most lines suggest the same, so even a long change has few of these. `lines` are visible ones.
+pub fn Edge.neighbors(self, lines: [List<u8>], ruler: Ruler) -> Set<Neighbor> {
+  var found = Set<Neighbor>()
+  for width in Set.of(@other_widths + [@width]) {
+    for line in lines {
+      cut_at = ruler.seek(line, width).at
+      found.add(Neighbor {
+        width,
+        is_cut_in_gap: cut_at < line.size and line[..cut_at].ends_with(wide_gap),
+        is_near_edge: ruler.width(line) + ruler.tab_size >= width,
+        indent: indent_size(line),
+        gaps: wide_gap_count(line),
+      })
+    }
+  }
+
+  found
 }
 
-fn may_hide_gap_at(width: Int, text: [u8], neighbor: [u8], ruler: Ruler) -> Bool {
-  cut_at = ruler.seek(neighbor, width).at
-  if cut_at < neighbor.size and neighbor[..cut_at].ends_with(wide_gap) { return true }
+// Once a paste has lost its trailing blanks, a line that was cut in a wide gap looks whole. So it's
+// compared with its neighbors.
+pub fn Edge.may_hide_gap(self, text: [u8], neighbors: Set<Neighbor>, ruler: Ruler) -> Bool {
+  widths = @widths_for(ruler.width(text))
+  shown = ruler.visible(text)
+  neighbors.any(neighbor => widths.has(neighbor.width) and neighbor.suggests_gap(shown, ruler))
+}
+
+fn Neighbor.suggests_gap(self, shown: [u8], ruler: Ruler) -> Bool {
+  if @is_cut_in_gap { return true }
 
   // One more level of indentation would take a line past the edge.
-  if is_blank(text) { return indent_size(neighbor) + ruler.tab_size >= width }
+  if shown.is_empty() { return @indent + ruler.tab_size >= @width }
 
   // The neighbor has a further column, as for a comment, which a small edit would push past the
   // edge.
-  shown = ruler.visible(text)
-  ruler.width(neighbor) + ruler.tab_size >= width
-    and indent_size(neighbor) == indent_size(shown)
-    and wide_gap_count(neighbor) > wide_gap_count(shown)
+  @is_near_edge and @indent == indent_size(shown) and @gaps > wide_gap_count(shown)
 }
 
 fn wide_gap_count(shown: [u8]) -> Int {

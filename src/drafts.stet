@@ -1,4 +1,5 @@
 // Writes out a change at its place in the file, and notes the doubts that only the place reveals.
+import ./clipping { Neighbor }
 import ./columns { without_blanks }
 import ./comparison { Comparison }
 import ./doubts { Doubt, Flaw, Note }
@@ -41,8 +42,8 @@ pub fn write(change: Change, start: Size, comparison: Comparison) -> Draft {
   file = comparison.file
   end = start + change.old_lines().size
   newline = newline_near(file.lines, start)
-  neighbors = file.shown[..start].last_items(neighbor_count).list()
-    + file.shown[start..].first_items(end - start + neighbor_count)
+  nearby = file.shown[max(start - neighbor_count, 0)..min(end + neighbor_count, file.shown.size)]
+  neighbors = comparison.edge.neighbors(nearby, file.ruler)
   last_new = change.pairs.find_last_where(pair => pair.has_new())
   var text = List<u8>(), doubts = List<Doubt>(), notes = List<Note>(), next_old = start
 
@@ -93,14 +94,14 @@ fn flaws_of(
   pair: Pair,
   line: [u8],
   replaced: [u8]?,
-  neighbors: [List<u8>],
+  neighbors: Set<Neighbor>,
   comparison: Comparison,
 ) -> List<Flaw> {
   ruler = comparison.file.ruler
   var flaws = List<Flaw>()
   if pair.open_end is not none
       and not comparison.sides.keeps_trailing_blanks
-      and neighbors.any(neighbor => comparison.edge.may_hide_gap(line, neighbor, ruler)) {
+      and comparison.edge.may_hide_gap(line, neighbors, ruler) {
     flaws.push(:clipped)
   }
 
