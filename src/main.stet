@@ -66,6 +66,11 @@ fn main() -> u8 {
     any io.read(_, _) returned bytes { compared.file.lines.flat_map(line => line) == bytes }
   }
 
+  // Only the lines that the maintainer named are trusted.
+  claim before recover.judge_all(_, trusted) {
+    any cli.read<Options>(_) returned given { trusted == given.trust }
+  }
+
   options = cli.read<Options>("sidepatch") catch e { return cli.report(e) }
   contents = io.read(options.original.path()) catch e { return report_error(bad_input, "{e}") }
   paste = read_paste(options.paste) catch e { return report_error(bad_input, "{e}") }
