@@ -64,13 +64,9 @@ pub fn read_items(cut: [Row], layout: Layout, sides: Sides, file: Original) -> L
 
     is_stray = group.rows.any(each => stray_lines.has(each.number))
     if not is_stray and found[at] is some(pair) {
-      doubts: List<Doubt> = if is_crooked {
-        [Doubt { line: row.number, flaw: :crooked }]
-      } else {
-        []
-      }
-
-      items.push(:pair(Pair { ..pair, doubts: pair.doubts + doubts }))
+      var kept = pair
+      if is_crooked { kept.doubts.push(Doubt { line: row.number, flaw: :crooked }) }
+      items.push(:pair(kept))
       continue
     }
 
