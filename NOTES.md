@@ -9,7 +9,22 @@
   dropped, a whole line and a clipped one with a wider gap give the very same paste. Rule 2 wins: it's
   rejoined and listed, and needs `--trust`.
 - **Are the two sides equally wide?** I take them to be, unless the paste shows otherwise. In a paste
-  that was typed by hand with a wider right side, the longest new line needs `--trust`.
+  that was typed by hand with a wider right side, the longest new line needs `--trust`, and so does one
+  that's about as wide as the left side.
+- **Should the longest new line always need `--trust`?** A pager or a narrow window can cut the right
+  side short, and if no unchanged row shows that, a clipped line passes as whole, against rule 2.
+  Doubting each paste's longest new line would stop it, but would hold back many whole ones.
+- **Should a paste that has lost its trailing blanks be believed?** A line that was cut in a wide gap,
+  as before a distant comment or `\`, then looks whole. So does the last line of a paste that was cut
+  short. Both break rule 2, and the only sure cure is `--trust` for every such line.
+- **Should a change be placed if the file has moved on?** It is, by the lines around it. If its own
+  place was edited and a twin wasn't, it goes to the twin. The alternative is to refuse any passage
+  that doesn't fit whole, though a short excerpt could still fit a twin.
+- **May blanks be inferred?** They are, where a paste lost its tabs or was wrapped, so a space can come
+  back as a tab. With no unchanged row, a small change of indentation can be taken for none. The
+  alternative is `--trust` for most pastes that were copied from a terminal.
+- **What should the patch call `../x.c` or `/home/me/x.c`?** It has `a/../x.c` or `a/home/me/x.c`, which
+  `patch -p1` can't find, so `--name` is needed. The alternative is the file's bare name.
 - **How much is held back with a bad line?** The whole change, which is a run of marked rows with no
   unchanged row between them. The paste's other changes still go into the patch.
 
@@ -33,10 +48,19 @@
 - A line that looks like a misaligned or unmarked change is listed, and holds back a change that it
   touches. So do text or blanks directly below a new line, if they could be that line's end. A code
   fence never does, and an ellipsis only if an unchanged row was broken.
+- A line that starts with a mark is listed too. A `>` line counts as a quotation only if prose comes
+  before it, and no row stands directly below it.
+- Every change needs `--trust` if the gutter may be chance: if each mark could be a symbol of the
+  file's own line, or if two or more lines are out of line and either they're more than half as many
+  as the unchanged rows, or one is an unchanged row with no tabs and only ASCII.
+- If each piece of a wrapped line has a mark of its own, as when the files were wrapped before they
+  were compared, a new line is held back if the next marked row could be more of it. A change that
+  starts after a line's first piece fits nowhere.
 - A row that was broken in two is rejoined only if an unchanged row was broken too. If its first
   part ends in a blank, as `fold -s` and flowed mail leave it, no blanks are taken to be missing.
 - Any other break at a space is rejoined with one space. If the paste doesn't show how it breaks, a full row
   is joined directly to the next, unless the break seems to lie between two words, and then it's held.
+  So is a row outside ASCII that isn't full, unless the paste is known to break at spaces.
 - Two changes to the same or touching lines are both held back, unless they're identical.
 - New lines take the file's line ending. A file's last line keeps or lacks its newline as before,
   unless `/` or `\` marks it. Lines that are added at the end always get one.
