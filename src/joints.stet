@@ -39,12 +39,14 @@ pub fn Wrapper.gap_between(self, piece: [u8], next: [u8], words: Set<List<u8>>) 
   if room < 0 { return none }
 
   // In wide text, a character that had only one column left went to the next row.
-  leads_wide = @is_wide(next.utf8_lossy().char_list().first())
-  is_pushed = room == 1 and leads_wide and @is_wide(piece.utf8_lossy().char_list().last())
+  is_pushed = room == 1
+    and @is_wide(next.utf8_lossy().char_list().first())
+    and @is_wide(piece.utf8_lossy().char_list().last())
 
   // Elsewhere, that column may have held a space. And a tool that counts bytes fills a row with
-  // fewer columns, so the room after text outside ASCII may be no gap at all.
-  is_room_unclear = room > 0 and not is_pushed and (leads_wide or not piece.is_ascii())
+  // fewer columns, so the room beside text outside ASCII may be no gap at all.
+  is_room_unclear =
+    room > 0 and not is_pushed and not (piece.is_ascii() and next.first_items(1).is_ascii())
   if is_room_unclear and @breaking != :at_spaces { return none }
   gap_at_edge = if is_pushed { 0 } else { room + indent_size(next) }
   if @breaking == :at_edge { return gap_at_edge }

@@ -13,7 +13,7 @@ test "breaks at the edge lose only trailing blanks" {
   expect joined(:at_edge, "call(first/, second,/third)") == "call(first, second, third)"
   expect joined(:at_edge, "x = 1//  # why") == "x = 1                 # why"
   expect joined(:at_edge, "print('日/本')") == "print('日本')"
-  expect joined(:at_edge, each("its name,/日本", "the name/日本")) is none
+  expect joined(:at_edge, each("its name,/日本", "the name/日本", "the name/été")) is none
 }
 
 test "breaks at spaces lose one space, unless they had to cut a word" {

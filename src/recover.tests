@@ -458,6 +458,8 @@ test "a row whose mark touches its text, or isn't diff's, isn't taken for prose"
   row = each("two       |2", "two       ! 2", "two | 2", "two\u{a0}\u{a0} \u{a0} \u{a0} \u{a0}| 2")
   paste = "one         one\n{row}\nthree       three\nfour      | 4\n"
   expect unread("one\ntwo\nthree\nfour\n", paste) == [2]
+  expect unread("one\na full on | two\nfour\n", "one         one\na full on |2\nfour      | 4")
+    == [2]
 }
 
 test "an added row that slipped to the right isn't taken for the end of an unchanged line" {

@@ -84,7 +84,7 @@ fn is_like_row(line: Line, gutter: Gutter, file: Original, squeezed: Index) -> B
   text = line.text()
   if text.ends_with(" <") { return true }
   if squeezed.has_start(without_spaces(text)) { return false }  // It quotes the file.
-  if has_other_side(text, file) { return true }
+  if has_other_side(text, file) or has_mark_in_gutter(text, gutter, file) { return true }
   free_marks(text, file.ruler).any(((at, column)) => {
     left = without_spaces(text[..at])
     has_gap = text[..at].ends_with("  ")
@@ -92,6 +92,14 @@ fn is_like_row(line: Line, gutter: Gutter, file: Original, squeezed: Index) -> B
       or (column >= min_stray_mark_column and (has_gap or squeezed.has_start(left)))
       or (not left.is_empty() and squeezed.has(left))
   })
+}
+
+// Whether the start of a line of the file is followed by a mark in the gutter, whatever touches it.
+fn has_mark_in_gutter(text: [u8], gutter: Gutter, file: Original) -> Bool {
+  at = file.ruler.seek(text, gutter.mark_column).at
+  text.get(at) is some(symbol)
+    and change_symbols.has(symbol)
+    and file.index.has_start(text[..at].trim_end_chars(blanks))
 }
 
 // Whether the text starts as a line of the file does, and has something else after a gap or a mark.
