@@ -577,3 +577,15 @@ test "a moved new line is right or held back, however many lines below it are th
   expect found == "first(a, b);\n{added}\n{rest}"
     or (found == "first(a, b);\n{rest}" and reasons != "")
 }
+
+// A margin of six spaces and a tab size of 2 fit too, and then one tail looks like a row.
+test "a line that lacks the margin doesn't speak for it" {
+  pad = " ".repeat(37)
+  rows = [
+    "        start{" ".repeat(46)}start",
+    "        old{pad}| new",
+    "        gone{pad[1..]}| n1.{" ".repeat(40)}|",
+  ]
+  paste = rows.map(row => "{row[..51]}\n{row[51..]}\n").join("")
+  expect comparison.read_paste(paste, "\tstart\n\told\n\tgone\n", none)?.file.ruler.tab_size == 8
+}
