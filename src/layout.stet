@@ -37,7 +37,8 @@ pub fn find(paste: [[u8]], contents: [u8], tab_size: TabSize?) -> Layout? {
       lines = margins.clean(paste, margin, ruler)
       for mark_column in likely_mark_columns(lines, file) {
         layout = Layout { ..with_marks_at(mark_column, lines, file), margin }
-        var score = layout.cut(lines).sum(row => explained_size(row, file, layout.gutter))
+        inside = layout.cut(lines).filter(row => paste[row.number - 1].starts_with(margin))
+        var score = inside.sum(row => explained_size(row, file, layout.gutter))
 
         // Marks that are nearer to the row's start than to its right side are most likely code.
         if layout.gutter.side_width() < 1 { score = score.ceil_div(2) }
