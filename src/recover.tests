@@ -589,3 +589,14 @@ test "a line that lacks the margin doesn't speak for it" {
   paste = rows.map(row => "{row[..51]}\n{row[51..]}\n").join("")
   expect comparison.read_paste(paste, "\tstart\n\told\n\tgone\n", none)?.file.ruler.tab_size == 8
 }
+
+test "the pieces of a wrapped change aren't taken for a broken unchanged row" {
+  paste = """
+    old = f(first | new = f(first
+    , b) + g(c) +   , b) + g(c)
+    +
+    end             end
+    """
+  expect outcome("old = f(first, b) + g(c) ++\nend\n", paste)
+    == ("new = f(first, b) + g(c)\nend\n", "")
+}
