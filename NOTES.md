@@ -56,8 +56,9 @@
 - If each piece of a wrapped line has a mark of its own, as when the files were wrapped before they
   were compared, a new line is held back if the next marked row could be more of it. A change that
   starts after a line's first piece fits nowhere.
-- A row that was broken in two is rejoined only if an unchanged row was broken too. If its first
-  part ends in a blank, as `fold -s` and flowed mail leave it, no blanks are taken to be missing.
+- A row that was broken in two is rejoined only if an unchanged line of my file was broken too. If
+  its first part ends in a blank, as `fold -s` and flowed mail leave it, no blanks are taken to be
+  missing.
 - Any other break at a space is rejoined with one space. If the paste doesn't show how it breaks, a full row
   is joined directly to the next, unless the break seems to lie between two words, and then it's held.
   So is a row outside ASCII that isn't full, unless the paste is known to break at spaces.

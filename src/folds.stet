@@ -18,7 +18,13 @@ pub fn unfold(paste: [List<u8>], layout: Layout, file: Original) -> List<Row> {
 
   ruler = file.ruler
   cut = layout.cut(paste)
-  proven = List.filled_by(cut.size, at => at).filter(at => is_completed_by_tail(cut[at..], ruler))
+
+  // The last pieces of a wrapped line can look like a broken row, but they start no line of the
+  // file.
+  proven = List.filled_by(cut.size, at => at).filter(at => {
+    is_completed_by_tail(cut[at..], ruler) and file.index.has_start(cut[at].left)
+  })
+
   if proven.is_empty() { return cut }
   width = cut.filter(row => row.mark is not none).map(row => ruler.width(row.shown)).max() else 0
   samples = proven.map(at => pieces_of(cut[at], cut[at + 1], ruler))
