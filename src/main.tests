@@ -157,3 +157,26 @@ test "a patch that couldn't be written isn't reported as recovered" with scenari
     expect process.wait_for_exit(1m) == 3
   })
 }
+
+const save = "void save(void) \{\n    open_log();\n    write_all(buf, len);\n    close_log();\n}\n"
+
+// This is what `diff -y | expand | cut -c1-100` prints if the third line becomes `call`.
+fn save_in_pager(contents: Str, call: Str) -> Text {
+  rows = contents.lines().map(line => if line.contains("write_all") {
+    "{line.pad_end(62)}|     {call}"
+  } else {
+    "{line.pad_end(64)}{line}"
+  })
+
+  rows.map(row => "{row.first_bytes(100)}\n").join("")
+}
+
+test "a new line that a narrow window cut is held back" with scenarios {
+  paste = save_in_pager(save, "write_all(buf, len - header_size - trailer_size);")
+  with_tool(() => {
+    write_file("save.c", save)
+    ran = run_command("save.c", input: paste)
+    expect ran.exit_code == 1 and ran.stdout == ""
+    expect ran.stderr.contains("line 3 may have been clipped")
+  })
+}
