@@ -100,3 +100,39 @@ test "added lines that repeat the file's are recovered, however near the gutter 
   paste = rows.map(row => "{margin}{row}\n").join("")
   expect patched(paste, "go();\na\nb\nc\n") == "go();\na\n{"go();\n".repeat(count)}b\nd\n"
 }
+
+type WindowWidth = Int where 80 <= it <= 140
+data LineShape { indent: Lead, word: Lead, gap: Lead, last_word: Lead? }
+
+fn LineShape.text(self, label: Str) -> Text {
+  rest = @last_word.map(size => " ".repeat(@gap) + "y".repeat(size)) else ""
+  " ".repeat(@indent - 1) + label + "x".repeat(@word) + rest
+}
+
+test "no line that a window cut gets into the patch" (
+  kept: List<LineShape>,
+  changed: List<LineShape>,
+  window: WindowWidth,
+  has_unchanged_rows: Bool,
+) {
+  (side, margin) = (each(61, 78, 98), each("", "> "))
+  var file = "", whole = List<Text>(), rows = List<Text>()
+  for at, shape in changed.first_items(3) {
+    for same in kept.first_items(3).map(other => other.text("k{at}")) + ["end{at}"] {
+      file.add("{same}\n")
+      whole.push(same)
+      shown = same.first_bytes(side)
+      if has_unchanged_rows { rows.push("{shown.pad_end(side)}   {shown}") }
+    }
+
+    (before, after) = ("old{at}", shape.text("n{at}"))
+    file.add("{before}\n")
+    whole.extend([before, after])
+    rows.push("{before.pad_end(side)} | {after.first_bytes(side)}")
+  }
+
+  // A window that's narrower than this shows no marks.
+  if changed.is_empty() or window < side + 2 { return }
+  paste = rows.map(row => "{margin}{row.first_bytes(window)}\n").join("")
+  expect patched(paste, file).lines().all(line => whole.has(line))
+}
