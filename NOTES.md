@@ -11,9 +11,6 @@
 - **Are the two sides equally wide?** I take them to be, unless the paste shows otherwise. In a paste
   that was typed by hand with a wider right side, the longest new line needs `--trust`, and so does one
   that's about as wide as the left side.
-- **Should the longest new line always need `--trust`?** A pager or a narrow window can cut the right
-  side short, and if no unchanged row shows that, a clipped line passes as whole, against rule 2.
-  Doubting each paste's longest new line would stop it, but would hold back many whole ones.
 - **Should a paste that has lost its trailing blanks be believed?** A line that was cut in a wide gap,
   as before a distant comment or `\`, then looks whole. So does the last line of a paste that was cut
   short. Both break rule 2, and the only sure cure is `--trust` for every such line.
@@ -56,9 +53,9 @@
 - If each piece of a wrapped line has a mark of its own, as when the files were wrapped before they
   were compared, a new line is held back if the next marked row could be more of it. A change that
   starts after a line's first piece fits nowhere.
-- A row that was broken in two is rejoined only if an unchanged line of my file was broken too. If
-  its first part ends in a blank, as `fold -s` and flowed mail leave it, no blanks are taken to be
-  missing.
+- A row that was broken in two is rejoined only if an unchanged line of my file was broken too, and
+  can't be two like lines of the file that lost their right sides. If its first part ends in a blank,
+  as `fold -s` and flowed mail leave it, no blanks are taken to be missing.
 - Any other break at a space is rejoined with one space. If the paste doesn't show how it breaks, a full row
   is joined directly to the next, unless the break seems to lie between two words, and then it's held.
   So is a row outside ASCII that isn't full, unless the paste is known to break at spaces.

@@ -134,5 +134,44 @@ test "no line that a window cut gets into the patch" (
   // A window that's narrower than this shows no marks.
   if changed.is_empty() or window < side + 2 { return }
   paste = rows.map(row => "{margin}{row.first_bytes(window)}\n").join("")
-  expect patched(paste, file).lines().all(line => whole.has(line))
+
+  // With no unchanged row, a small change of indentation can be lost (see README.md).
+  expect patched(paste, file).lines().all(line => {
+    whole.has(line) or (not has_unchanged_rows and whole.any(other => other.trim() == line.trim()))
+  })
+}
+
+// Returns rows that change `old`, and that are this wide. The sides have room for 60 columns.
+fn rows_of_widths(changed: Int, unchanged: Int) -> (Text, Text) {
+  same = "s".repeat(unchanged - 63)
+  ("{same}\nold\n", "{same.pad_end(63)}{same}\n{"old".pad_end(61)}| {"n".repeat(changed - 63)}\n")
+}
+
+test "a row of 78 columns or more is held back unless another goes three further" {
+  (changed, further) = (each(77, 78, 100), each(-9, 0, 2, 3))
+  (file, paste) = rows_of_widths(changed, changed + further)
+  prose = "{"Prose is no row, however far it goes. ".repeat(4)}\n{" ".repeat(120)}\n"
+  padded = paste.lines().map(row => "{row.pad_end(110)}\n").join("")
+  quoted = paste.lines().map(row => "> {row}\n").join("")
+  is_held = patched(each(paste, prose + paste, padded, quoted), file) == file
+  expect is_held == (changed >= 78 and further < 3)
+}
+
+test "no window is suspected in a paste with tabs" {
+  pad = "\t".repeat(7)
+  expect patched("start{pad}\tstart\nold{pad}      |\ta_new_call(with, arguments);\n")
+    == contents.replace("old", "a_new_call(with, arguments);")
+}
+
+test "blanks that a window cut in an unchanged row aren't taken for padding" {
+  same = "int a;{" ".repeat(20)}// why"
+  paste = "{same.pad_end(64)}{same[..16]}\n{"old".pad_end(62)}| {"int b;".pad_end(16)}\n"
+  expect patched(paste, "{same}\nold\n") == "{same}\nold\n"
+}
+
+test "two like lines whose right sides a window cut off aren't taken for a broken row" {
+  (zero, call) = ("{" ".repeat(16)}0,", "    old(first, second),")
+  file = "{zero}\n{zero}\n{call}\n"
+  paste = "{zero.pad_end(80)}\n".repeat(2) + "{call.pad_end(62)}|     new(first, s\n"
+  expect patched(paste, file) == file
 }

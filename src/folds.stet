@@ -25,7 +25,7 @@ pub fn unfold(paste: [List<u8>], layout: Layout, file: Original) -> List<Row> {
     is_completed_by_tail(cut[at..], ruler) and file.index.has_start(cut[at].left)
   })
 
-  if proven.is_empty() { return cut }
+  if proven.is_empty() or could_be_repeats(proven.map(at => cut[at]), file) { return cut }
   width = cut.filter(row => row.mark is not none).map(row => ruler.width(row.shown)).max() else 0
   samples = proven.map(at => pieces_of(cut[at], cut[at + 1], ruler))
   lefts = Set.of(proven.map(at => cut[at].left))
@@ -86,6 +86,14 @@ fn is_completed_by_tail(cut: [Row], ruler: Ruler) -> Bool {
     and not reaches_gutter(tail)
     and row.left.starts_with(right)
     and without_spaces(right + tail.shown) == without_spaces(row.left)
+}
+
+// Whether each of these rows and its tail could be two like lines of the file, whose right sides
+// a window cut off.
+fn could_be_repeats(heads: [Row], file: Original) -> Bool {
+  if not heads.all(row => is_blank(row.right)) { return false }
+  repeated = file.repeated_starts()
+  heads.all(row => repeated.has_start(without_spaces(row.left)))
 }
 
 // Whether an unchanged row was broken as mail would: at a gap, which was dropped, or after a

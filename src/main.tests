@@ -180,3 +180,32 @@ test "a new line that a narrow window cut is held back" with scenarios {
     expect ran.stderr.contains("line 3 may have been clipped")
   })
 }
+
+test "the widest row needs --trust, unless another goes further" with scenarios {
+  call = "write_all(buf, len - 1);"
+  longer = save.replace("close_log()", "close_log(flush_all_first)")
+  patch_text = """
+    --- a/save.c
+    +++ b/save.c
+    @@ -1,5 +1,5 @@
+     void save(void) \{
+         open_log();
+    -    write_all(buf, len);
+    +    write_all(buf, len - 1);
+         close_log();
+     }
+
+    """
+  with_tool(() => {
+    write_file("save.c", save)
+    expect run_command("save.c", input: save_in_pager(save, call)).exit_code == 1
+    expect run_command("save.c --trust 3", input: save_in_pager(save, call))
+      == CommandResult { stdout: patch_text, stderr: "recovered 1 of 1 change\n" }
+
+    write_file("save.c", longer)
+    expect run_command("save.c", input: save_in_pager(longer, call)) == CommandResult {
+      stdout: patch_text.replace("close_log()", "close_log(flush_all_first)"),
+      stderr: "recovered 1 of 1 change\n",
+    }
+  })
+}

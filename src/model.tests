@@ -84,13 +84,24 @@ fn recovered(contents: Str, paste: [u8]) -> (Text, Int)? {
   (patch.edited(found.file.lines, recover.edits(verdicts)).utf8_lossy(), listed)
 }
 
+// How many columns the row has, if its sides are clipped.
+fn row_width(row: Row, width: Width) -> Int { laid_out([row], :clips, width, "").size - 1 }
+
 // What `recovered` should return, if a change is held back just when a new line of it nears the
-// edge.
-fn expected_of(rows: [Row], style: Style, width: Width) -> (Text, Int) {
+// edge. If no row is wrapped or broken, that may also be the edge of a window.
+fn expected_of(rows: [Row], style: Style, width: Width, is_broken: Bool = false) -> (Text, Int) {
+  at_window_edge = rows.filter(row => {
+    not is_broken
+      and row.after is not none
+      and row_width(row, width) >= 78
+      and not rows.any(other => row_width(other, width) >= row_width(row, width) + 3)
+  })
+
   var expected = List<Text>(), held_count = 0
   for run in rows.chunks_by(row => row.mark == " ") {
-    is_held =
-      style == :clips and run[0].mark != " " and run.any(row => shown(row.after).size >= width - 2)
+    is_held = style == :clips
+      and run[0].mark != " "
+      and run.any(row => shown(row.after).size >= width - 2 or at_window_edge.has(row))
     if is_held { held_count += 1 }
     expected.append(run.filter_map(row => if is_held { row.before } else { row.after }))
   }
@@ -196,7 +207,7 @@ test "breaking the rows changes nothing, if their blanks are kept" (
   column = 2 * width + 2 - Int(lost_columns) % (width - 14)
   paste = clipped_and_broken(rows, width, each(Breaker.fold, :flowed_mail), column)
   expect recovered(file_of(rows.filter_map(row => row.before)), paste)
-    == expected_of(rows, :clips, width)
+    == expected_of(rows, :clips, width, is_broken: true)
 }
 
 // Such a line leaves no sign that it went on, once its trailing blanks are lost (see README.md).

@@ -1,5 +1,5 @@
 // The maintainer's file, and what a comparison would show of it.
-import ./columns { Ruler, spaces }
+import ./columns { Ruler, spaces, without_spaces }
 
 pub data Original {
   ruler: Ruler,
@@ -27,6 +27,14 @@ pub fn Original.could_show(self, cell: [u8], side_width: Int) -> Bool {
 
 pub fn Original.words(self) -> Set<List<u8>> {
   Set.of(@shown.flat_map(line => line.words().map(word => copy word)))
+}
+
+// Returns what each line starts with that the next one does too, all without their spaces.
+pub fn Original.repeated_starts(self) -> Index {
+  squeezed = @shown.map(line => without_spaces(line))
+  var starts = List<List<u8>>()
+  for at in 1..squeezed.size { starts.push(squeezed[at - 1].common_prefix(squeezed[at])) }
+  Index.new(starts)
 }
 
 // Returns CR LF, LF, or nothing for a last line that has no newline.

@@ -13,12 +13,16 @@ import ./wraps { Wrapping }
 
 const rule_symbols = ascii_set("-=*_~ ")
 
+const min_window_row = 78  // No window is taken to have cut a narrower row.
+const window_margin = 2  // A cut in a small gap leaves a row this much short of the window's edge.
+
 pub data Pair {
   first_line: Int,  // in the paste
   last_line: Int,
   mark: Mark,
   before: OldText,
-  after: List<u8>,  // the new line, as it was pasted
+  after: List<u8>,     // the new line, as it was pasted
+  row_width: Int = 0,  // of its first row, without any margin or padding
   is_rejoined: Bool = false,
   // the new line's last piece, unless the paste shows that it ends there
   open_end: List<u8>? = none,
@@ -94,7 +98,40 @@ pub fn read_items(cut: [Row], layout: Layout, sides: Sides, file: Original) -> L
     }
   }
 
+  if not (sides.keeps_tabs or is_folded or wrapping.wraps) { doubt_widest_rows(edit items) }
   items
+}
+
+// A pager or a narrow window may have cut the rows short of the right side's own edge. It leaves no
+// sign of that, except that no row goes much further than one that it cut.
+fn doubt_widest_rows(edit items: List<Item>) {
+  claim items.size == (old items).size
+  claim every at, item in old items {
+    items[at]
+      == if item is :pair(pair) and may_be_at_window_edge(pair, old items) {
+        :pair(Pair {
+          ..pair,
+          doubts: pair.doubts + [Doubt { line: pair.first_line, flaw: :clipped }],
+        })
+      } else {
+        item
+      }
+  }
+
+  widest = items.map(item => if item is :pair(pair) { pair.row_width } else { 0 }).max() else 0
+  for edit item in items {
+    if edit item is :pair(pair)
+        and pair.has_new()
+        and pair.row_width >= max(min_window_row, widest - window_margin) {
+      pair.doubts.push(Doubt { line: pair.first_line, flaw: :clipped })
+    }
+  }
+}
+
+spec fn may_be_at_window_edge(pair: Pair, items: [Item]) -> Bool {
+  pair.has_new() and pair.row_width >= 78 and every item in items {
+    if item is :pair(other) { other.row_width < pair.row_width + 3 }
+  }
 }
 
 // Whether what looks like prose had room on the right side of the row above, where it may have
@@ -137,6 +174,7 @@ fn pair_of(
     mark,
     before: OldText.of_pieces(left, ruler, sides.left_width),
     after: sides.new_text(group.rows[0]),
+    row_width: sides.row_width(group.rows[0], ruler),
   }
 
   if not pair.has_new() { return pair }

@@ -1,5 +1,5 @@
 // What a paste shows about its two sides: where they end, and what became of their blanks.
-import ./columns { blanks, without_blanks }
+import ./columns { Ruler, blanks, is_blank, without_blanks }
 import ./layout { Layout, are_alike }
 import ./original { Original }
 import ./rows { Row }
@@ -20,7 +20,7 @@ pub fn measure(cut: [Row], layout: Layout, file: Original) -> Sides {
   ruler = file.ruler
   twins = cut.filter(row => row.mark == :unmarked and are_alike(row.left, ruler.visible(row.right)))
   compared = twins + cut.filter(row => row.mark is some(mark) and mark != :unmarked)
-  padded_count = twins.count(row => ends_in_blank(row.right) and file.index.has(row.left))
+  padded_count = twins.count(row => shows_padding(row, file))
   keeps_tabs = compared.any(row => row.has_tabs)
   is_padded = not keeps_tabs and 2 * padded_count > twins.size
   is_right_narrower = shows_narrower_right(compared, twins, file)
@@ -37,6 +37,11 @@ pub fn measure(cut: [Row], layout: Layout, file: Original) -> Sides {
       and compared.any(row => ends_in_blank(row.right)),
     is_padded,
   }
+}
+
+// Whether blanks follow an unchanged row's whole line. If it was cut in a gap, they're its own.
+fn shows_padding(twin: Row, file: Original) -> Bool {
+  ends_in_blank(twin.right) and file.index.has(twin.left) and not twin.left.starts_with(twin.right)
 }
 
 // A row that continues a changed line can look unchanged by chance, with less on its right. So a
@@ -90,4 +95,10 @@ pub fn Sides.new_text(self, row: Row) -> List<u8> {
   claim without_blanks(result) == without_blanks(row.right)
 
   copy if @is_padded { row.right.trim_end_chars(blanks) } else { row.right }
+}
+
+// Returns how far a row goes. Its trailing blanks count, unless they may be padding.
+pub fn Sides.row_width(self, row: Row, ruler: Ruler) -> Int {
+  has_no_right = is_blank(row.right) and not (row.mark is some(mark) and mark.has_new())
+  ruler.width(if @is_padded or has_no_right { row.shown.trim_end_chars(blanks) } else { row.shown })
 }

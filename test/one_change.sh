@@ -2,7 +2,9 @@
 # Recovers a single change of 50,000 lines, of each kind, with and without its blanks.
 set -eu
 
-awk 'BEGIN { for (i = 0; i <= 50000; i++) printf "row%d,%d\n", i, i * 7 }' > long
+# The heading's row goes further than the others, which shows that no window cut them.
+echo 'name of the row,its value' > long
+awk 'BEGIN { for (i = 1; i <= 50000; i++) printf "row%d,%d\n", i, i * 7 }' >> long
 sed '2,$s/,/;/' long > reformatted
 head -n 1 long > short
 
