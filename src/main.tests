@@ -209,3 +209,38 @@ test "the widest row needs --trust, unless another goes further" with scenarios 
     }
   })
 }
+
+test "a space in a new string isn't turned into a tab" with scenarios {
+  paste = """
+    #define A               1                                       #define A               1
+    #define MSG             "hello there"                           #define MSG             "hello there"
+    #define B               2                                       #define B               2
+                                                                  > puts("twenty-three wide x");
+    end                                                             end
+    """
+  with_tool(() => {
+    write_file("defs.h", "#define A\t\t1\n#define MSG\t\t\"hello there\"\n#define B\t\t2\nend\n")
+    expect run_command("defs.h", input: paste) == CommandResult {
+      stdout: "--- a/defs.h\n+++ b/defs.h\n@@ -1,4 +1,5 @@\n"
+        + " #define A\t\t1\n #define MSG\t\t\"hello there\"\n #define B\t\t2\n"
+        + "+puts(\"twenty-three wide x\");\n end\n",
+      stderr: "recovered 1 of 1 change\n",
+    }
+  })
+}
+
+test "a space stands for the tab that the replaced line has in its column" with scenarios {
+  paste = """
+    #define MSG             "hello there"                           #define MSG             "hello there"
+    #define MAX_OPEN_STREAM 8                                     | #define MAX_OPEN_STREAM 16
+    end                                                             end
+    """
+  with_tool(() => {
+    write_file("defs.h", "#define MSG\t\t\"hello there\"\n#define MAX_OPEN_STREAM\t8\nend\n")
+    ran = run_command("defs.h", input: paste)
+    expect ran.exit_code == 0
+    expect ran.stdout
+      == "--- a/defs.h\n+++ b/defs.h\n@@ -1,3 +1,3 @@\n #define MSG\t\t\"hello there\"\n"
+        + "-#define MAX_OPEN_STREAM\t8\n+#define MAX_OPEN_STREAM\t16\n end\n"
+  })
+}
