@@ -17,9 +17,6 @@
 - **Should a change be placed if the file has moved on?** It is, by the lines around it. If its own
   place was edited and a twin wasn't, it goes to the twin. The alternative is to refuse any passage
   that doesn't fit whole, though a short excerpt could still fit a twin.
-- **May blanks be inferred?** They are, where a paste lost its tabs or was wrapped, so a space can come
-  back as a tab. With no unchanged row, a small change of indentation can be taken for none. The
-  alternative is `--trust` for most pastes that were copied from a terminal.
 - **What should the patch call `../x.c` or `/home/me/x.c`?** It has `a/../x.c` or `a/home/me/x.c`, which
   `patch -p1` can't find, so `--name` is needed. The alternative is the file's bare name.
 - **How much is held back with a bad line?** The whole change, which is a run of marked rows with no
@@ -59,6 +56,8 @@
 - Any other break at a space is rejoined with one space. If the paste doesn't show how it breaks, a full row
   is joined directly to the next, unless the break seems to lie between two words, and then it's held.
   So is a row outside ASCII that isn't full, unless the paste is known to break at spaces.
+- A single space becomes a tab only if the replaced line's tab starts in that column and is one column
+  wide. A wider tab that just passes through the column doesn't count.
 - Two changes to the same or touching lines are both held back, unless they're identical.
 - New lines take the file's line ending. A file's last line keeps or lacks its newline as before,
   unless `/` or `\` marks it. Lines that are added at the end always get one.

@@ -87,7 +87,7 @@ fn new_line(pair: Pair, near: Int, comparison: Comparison) -> List<u8> {
   claim without_blanks(result) == without_blanks(pair.after)
 
   if comparison.sides.keeps_tabs and not pair.is_rejoined { return pair.after }
-  tabs.restore(pair.after, comparison.file.lines, near, comparison.file.ruler)
+  tabs.restore(pair.after, comparison.file.lines, near, pair.has_old(), comparison.file.ruler)
 }
 
 fn flaws_of(

@@ -8,8 +8,8 @@ const gap_search_lines = 3
 // A run of blanks that leads to text. `start` and `end` are columns.
 data Gap { at: Size, text: [u8], start: Int, end: Int }
 
-// `near` is the file's line that the new line replaces, or the one that it follows.
-pub fn restore(text: [u8], lines: [List<u8>], near: Int, ruler: Ruler) -> List<u8> {
+// `near` is the file's line that the new line replaces, or else the one that it follows.
+pub fn restore(text: [u8], lines: [List<u8>], near: Int, replaces: Bool, ruler: Ruler) -> List<u8> {
   // Only the choice between tabs and spaces is inferred. The line still looks as it was pasted.
   tested claim ruler.expand(result) == ruler.expand(text)
 
@@ -24,6 +24,8 @@ pub fn restore(text: [u8], lines: [List<u8>], near: Int, ruler: Ruler) -> List<u
     restored.append(
       if gap.at == 0 {
         indent_like(gap, lines, near, ruler)
+      } else if gap.text == " ".bytes {
+        space_like(gap, if replaces { lines.get(near) } else { none }, ruler)
       } else {
         gap_like(gap, lines, near, ruler)
       }
@@ -50,6 +52,19 @@ fn indent_like(gap: Gap, lines: [List<u8>], near: Int, ruler: Ruler) -> List<u8>
   }
 
   if uses_tabs == true { tabs_for(gap, ruler) } else { copy gap.text }
+}
+
+// A single space is most likely just that, and may be in a string. So it takes more than a neighbor
+// to make it a tab: the replaced line must have one in that column, and no wider.
+fn space_like(gap: Gap, replaced: [u8]?, ruler: Ruler) -> List<u8> {
+  claim without_blanks(result).size == 0
+
+  line = replaced else return spaces(1)
+  after = ruler.seek(line, gap.end)
+  is_tab = after.column == gap.end
+    and line[..after.at].strip_suffix("\t") is some(before)
+    and ruler.width(before) == gap.start
+  if is_tab { tabs_for(gap, ruler) } else { spaces(1) }
 }
 
 // Copies a neighbor's gap in the same columns. Failing that, a gap that ends at a tab stop becomes

@@ -2,7 +2,7 @@ import ./columns { TabSize }
 
 fn restored(text: Str, contents: Str, near: Int = 0, tab_size: TabSize = 8) -> Text {
   lines = contents.bytes.split_inclusive('\n').map(line => copy line)
-  restore(text, lines, near, Ruler { tab_size }).utf8_lossy()
+  restore(text, lines, near, true, Ruler { tab_size }).utf8_lossy()
 }
 
 test "indentation follows the nearest line of the same depth" {
@@ -22,6 +22,13 @@ test "gaps inside a line follow its neighbors" {
   expect restored("#define BB      2", "#define A\t1\n") == "#define BB\t2"
   expect restored("a longer name   2", "name\t1\n") == "a longer name\t2"
   expect restored("#define BB      2", "#define A       1\n") == "#define BB      2"
+}
+
+test "a single space only becomes a tab that starts in its column, and is as narrow" {
+  expect restored("seven_7 2", each("1234567\t1\n", "123    \t1\n", "日本語e\u{301}\t1\n"))
+    == "seven_7\t2"
+  expect restored("seven_7 2", each("123456\t1\n", "1234567 1\n1234567\t1\n")) == "seven_7 2"
+  expect restored("six_66 2", "123456\t1\n") == "six_66 2"
 }
 
 table Piece | text: Str {
