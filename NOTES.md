@@ -53,6 +53,9 @@
 - A row that was broken in two is rejoined only if an unchanged line of my file was broken too, and
   can't be two like lines of the file that lost their right sides. If its first part ends in a blank,
   as `fold -s` and flowed mail leave it, no blanks are taken to be missing.
+- A paste counts as broken before the gutter if its broken rows are more than twice as many as its
+  whole rows with old text. So a true one is held back too if it has no old text, and a mark stands
+  directly below a line of blanks. With fewer, each broken row is listed like any misaligned one.
 - Any other break at a space is rejoined with one space. If the paste doesn't show how it breaks, a full row
   is joined directly to the next, unless the break seems to lie between two words, and then it's held.
   So is a row outside ASCII that isn't full, unless the paste is known to break at spaces.

@@ -9,6 +9,8 @@ import ./margins
 import ./original { Original }
 import ./pairs { Item, Pair }
 import ./passages { Passage, is_kept, is_marked }
+import ./rows { Row }
+import ./severed
 import ./sides { Sides }
 
 pub data Comparison {
@@ -19,16 +21,25 @@ pub data Comparison {
   damaged_lines: List<Int>,
 }
 
-// Returns none if the paste has no gutter with a change marked in it.
+// Returns none if the paste has no change marked in a gutter, or in a row that was broken before
+// it.
 pub fn read_paste(paste: [u8], contents: [u8], tab_size: TabSize?) -> Comparison? {
   claim if result is some(compared) { compared.file.lines.flat_map(line => line) == contents }
 
-  found = try layout.find(paste.lines(), contents, tab_size)
+  best = layout.find(paste.lines(), contents, tab_size)
+  found = best else layout.placeholder()
   file = Original.new(contents, found.ruler)
   lines = margins.clean(paste.lines(), found.margin, found.ruler)
-  cut = folds.unfold(lines, found, file)
+  cut: List<Row> = if best is none { [] } else { folds.unfold(lines, found, file) }
   measured = sides.measure(cut, found, file)
-  compared = Comparison.new(pairs.read_items(cut, found, measured, file), found, measured, file)
+  unread = severed.find(paste.lines(), cut, found.gutter, file)
+  items = if unread.is_empty() {
+    pairs.read_items(cut, found, measured, file)
+  } else {
+    unread.map(line => Item.damaged(line))
+  }
+
+  compared = Comparison.new(items, found, measured, file)
   if compared.passages.is_empty() and compared.damaged_lines.is_empty() { none } else { compared }
 }
 

@@ -53,6 +53,12 @@ pub fn find(paste: [[u8]], contents: [u8], tab_size: TabSize?) -> Layout? {
   best
 }
 
+// Stands in for the layout of a paste that has no gutter, and so no rows.
+pub fn placeholder() -> Layout {
+  gutter = Gutter { mark_column: 1, right_column: 3 }
+  Layout { ruler: Ruler {}, gutter, is_right_column_sure: false }
+}
+
 fn rulers_to_try(paste: [[u8]], contents: [u8], tab_size: TabSize?) -> List<Ruler> {
   has_tabs = contents.has('\t') or paste.any(line => line.has('\t'))
   sizes: List<TabSize> = match tab_size {

@@ -22,18 +22,18 @@ table Breaker | keeps_head_blanks: Bool | keeps_tail_blanks: Bool {
   mail        | false                   | false
 }
 
-data Row { before: Text?, mark: Text, after: Text }
+data Compared { before: Text?, mark: Text, after: Text }
 
-fn row_of(step: Step) -> Row {
+fn row_of(step: Step) -> Compared {
   match step {
-    :keep(line) => Row { before: line.text, mark: " ", after: line.text }
-    :change(from, to) => Row { before: from.text, mark: "|", after: "{to.text}x" }
-    :remove(line) => Row { before: line.text, mark: "<", after: "" }
-    :add(line) => Row { before: none, mark: ">", after: line.text }
+    :keep(line) => Compared { before: line.text, mark: " ", after: line.text }
+    :change(from, to) => Compared { before: from.text, mark: "|", after: "{to.text}x" }
+    :remove(line) => Compared { before: line.text, mark: "<", after: "" }
+    :add(line) => Compared { before: none, mark: ">", after: line.text }
   }
 }
 
-fn pieces_of(row: Row, side: Side, width: Int, breaker: Breaker) -> List<Text> {
+fn broken_lines(row: Compared, side: Side, width: Int, breaker: Breaker) -> List<Text> {
   left = (row.before else "").first_bytes(side).pad_end(side)
   line = "{left} {row.mark}  {row.after.first_bytes(side)}".trim_end()
   List.filled_by(max(line.size.ceil_div(width), 1), at => {
@@ -41,6 +41,14 @@ fn pieces_of(row: Row, side: Side, width: Int, breaker: Breaker) -> List<Text> {
     head = if breaker.keeps_head_blanks { piece } else { piece.trim_end() }
     "{if at == 0 or breaker.keeps_tail_blanks { head } else { head.trim_start() }}"
   })
+}
+
+// A new line that lands on a line of its own, above the same old one, makes an unchanged row that
+// was broken just after a true gutter (see README.md).
+fn has_false_twin(rows: [Compared]) -> Bool {
+  any at in 1..rows.size {
+    rows[at - 1].mark == ">" and rows[at - 1].after != "" and rows[at].before == rows[at - 1].after
+  }
 }
 
 test "if every row was broken before the gutter, each change is listed and none is made" (
@@ -57,19 +65,47 @@ test "if every row was broken before the gutter, each change is listed and none 
   var paste = List<Text>(), marked_lines = List<Int>()
   for row in pasted {
     if row.mark != " " { marked_lines.push(paste.size + 1 + (side + 1) / width) }
-    paste.append(pieces_of(row, side, width, breaker))
+    paste.append(broken_lines(row, side, width, breaker))
   }
 
   // With no old text and no blanks before the break, it's a true narrow paste (see README.md).
   has_old_text = pasted.any(row => (row.before else "") != "")
-  if marked_lines.is_empty() or not (has_old_text or (breaker.keeps_head_blanks and margin == "")) {
-    return
-  }
+  if marked_lines.is_empty() or not (has_old_text or breaker.keeps_head_blanks) { return }
 
+  if breaker == :terminal and has_false_twin(pasted) { return }
   contents = rows.filter_map(row => row.before).map(line => "{line}\n").join("")
   found = comparison.read_paste(paste.map(line => "{margin}{line}\n").join(""), contents, none)
     else panic("the paste is refused, and nothing is listed")
   all_trusted = List.filled_by(paste.size, at => at + 1)
   expect recover.edits(recover.judge_all(found, all_trusted)).is_empty()
   expect marked_lines.all(line => found.damaged_lines.has(line))
+}
+
+// Returns how many changes go into the patch.
+fn recovered_count(contents: Str, paste: Str) -> Int {
+  found = comparison.read_paste(paste, contents, none) else panic("the paste has a gutter")
+  recover.edits(recover.judge_all(found, [])).size
+}
+
+test "a true paste isn't taken for a broken one" {
+  expect recovered_count("a\n\nb\n", "            <\n") == 1
+  expect recovered_count("", "            >\n            >\n") == 1
+
+  // Its blank row is padded.
+  expect recovered_count("a\n\nb\n", "a             a\n              \n            > c\n") == 1
+
+  // It was broken just after the gutter.
+  expect recovered_count("one\n\ntwo\n", "one\none\n\n            >\ntwo\ntwo\n") == 1
+}
+
+test "a paste that has no change is still refused" {
+  contents = "if (a) \{\n  if (b) \{\n  }\n}\n"
+  unified = "@@ -1,4 +1,4 @@\n-if (a) \{\n+if (a < c) \{\n   if (b) \{\n   }\n }\n"
+  quoted = unified.lines().map(line => "> {line}\n").join("")
+  expect comparison.read_paste(each(contents, unified, quoted), contents, none) is none
+}
+
+test "a twin that starts past the gutter shows that the rows were broken before it" {
+  paste = "one\n{" ".repeat(30)}one\n\n{" ".repeat(27)}>\ntwo\n{" ".repeat(30)}two\n"
+  expect recovered_count("one\ntwo\n", paste) == 0
 }

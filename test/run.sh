@@ -59,3 +59,17 @@ for column in $(seq 33 64); do
     grep -q '^held back: ' listed
   done
 done
+
+# Nothing is recovered if every row was broken before the gutter, which is in column 100.
+printf 'int a;\n\nint c;\n' > old.c
+printf 'int c;\n\n\n' > new.c
+for column in $(seq 20 99); do
+  for options in "" "-s"; do
+    status=0
+    diff -y -t -W 200 old.c new.c | fold $options -w "$column" > paste
+    "$PROGRAM" old.c paste > recovered.patch 2> listed || status=$?
+    [ "$status" = 1 ]
+    [ ! -s recovered.patch ]
+    grep -q '^not read: ' listed
+  done
+done
