@@ -274,3 +274,20 @@ test "half a removal isn't made if every row was broken before the gutter" with 
     expect ran.stderr.starts_with("not read: paste lines 1-4\n")
   })
 }
+
+test "a path with a .. part is named by its last part" with scenarios {
+  paste = "void save(void) \{\t\t\t\t\t\tvoid save(void) \{\n"
+    + "    open_log();\t\t\t\t\t\t\t    open_log();\n"
+    + "    write_all(buf, len);\t\t\t\t      |\t    write_all(buf, len - 1);\n"
+    + "    close_log();\t\t\t\t\t\t    close_log();\n}\t\t\t\t\t\t\t\t}\n"
+  with_tool(() => {
+    write_file("src/save.c", save)
+    write_file("build/log", "\n")
+    expect run_command("build/../src/save.c", input: paste) == CommandResult {
+      stdout: "--- a/save.c\n+++ b/save.c\n@@ -1,5 +1,5 @@\n void save(void) \{\n     open_log();\n"
+        + "-    write_all(buf, len);\n+    write_all(buf, len - 1);\n     close_log();\n }\n",
+      stderr: "note: the patch has just the file's name, so apply it in the file's folder, or pass"
+        + " --name\nrecovered 1 of 1 change\n",
+    }
+  })
+}
