@@ -17,8 +17,6 @@
 - **Should a change be placed if the file has moved on?** It is, by the lines around it. If its own
   place was edited and a twin wasn't, it goes to the twin. The alternative is to refuse any passage
   that doesn't fit whole, though a short excerpt could still fit a twin.
-- **What should the patch call `../x.c` or `/home/me/x.c`?** It has `a/../x.c` or `a/home/me/x.c`, which
-  `patch -p1` can't find, so `--name` is needed. The alternative is the file's bare name.
 - **How much is held back with a bad line?** The whole change, which is a run of marked rows with no
   unchanged row between them. The paste's other changes still go into the patch.
 
@@ -66,6 +64,6 @@
   unless `/` or `\` marks it. Lines that are added at the end always get one.
 - A paste in which no change is found is refused, even if it has a gutter.
 - `--trust` can't place an ambiguous change, or make a damaged row readable.
-- The patch names the file as `a/NAME` and `b/NAME`, without a leading `/` or `./`. It's empty if
-  nothing was recovered.
+- The patch names the file as `a/NAME` and `b/NAME`, without a leading `./`, or the `/` that a `--name`
+  may start with. It's empty if nothing was recovered.
 - `--tab-size` is at most 64, and a quotation margin at most 8 bytes.

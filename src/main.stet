@@ -48,14 +48,16 @@ fn main() -> u8 {
 
   // Either way, it prints the patch and the list for all of the verdicts.
   claim if result <= 1 {
-    any report.write(file_name, compared, judged) returned list {
+    any report.write(file_name, compared, judged, is_short) returned list {
       io.print_error(list.text) called
-        and io.printed()
-          == patch.with_header(file_name, patch.hunks(compared.file.lines, recover.edits(judged)))
+        and io.printed() == patch.with_header(
+          if is_short { patch.last_part(file_name) } else { file_name },
+          patch.hunks(compared.file.lines, recover.edits(judged)),
+        )
     }
   }
 
-  claim before report.write(_, compared, listed) {
+  claim before report.write(_, compared, listed, _) {
     any recover.judge_all(given, _) returned judged {
       identical(given, compared) and identical(judged, listed)
     }
@@ -82,11 +84,13 @@ fn main() -> u8 {
   verdicts = recover.judge_all(found, options.trust)
   name = options.name else options.original.text()
   hunks = patch.hunks(found.file.lines, recover.edits(verdicts))
-  io.write_stdout(patch.with_header(name, hunks)) catch e {
+  is_shortened = options.name is none and not hunks.is_empty() and patch.may_leave_folder(name)
+  name_in_patch = if is_shortened { patch.last_part(name) } else { name[..] }
+  io.write_stdout(patch.with_header(name_in_patch, hunks)) catch e {
     return report_error(output_lost, "the patch is incomplete: {e.text()}")
   }
 
-  summary = report.write(name, found, verdicts)
+  summary = report.write(name, found, verdicts, is_shortened)
   io.print_error(summary.text)
   if summary.is_complete { 0 } else { some_held_back }
 }

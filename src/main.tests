@@ -291,3 +291,21 @@ test "a path with a .. part is named by its last part" with scenarios {
     }
   })
 }
+
+test "the list keeps the path, and there's no note with --name or an empty patch" with scenarios {
+  clipped = "        count += item.weight_ |         count += item.weight(\n"
+  with_tool(() => {
+    write_file("build/log", "\n")
+    held = run_command("build/../t.py", input: clipped)
+    expect held.exit_code == 1 and held.stdout == "" and not held.stderr.contains("--name")
+    expect held.stderr.starts_with("held back: paste line 1, for build/../t.py:10\n")
+
+    partial = run_command("build/../t.py", input: "{one_change}\n...\n{clipped}")
+    expect partial.exit_code == 1 and partial.stdout.starts_with("--- a/t.py\n+++ b/t.py\n")
+    expect partial.stderr.contains("for build/../t.py:10\n") and partial.stderr.contains("--name")
+
+    named = run_command("build/../t.py paste --name ../u.py")
+    expect named.stdout.starts_with("--- a/../u.py\n")
+    expect named.stderr == "recovered 1 of 1 change\n"
+  })
+}

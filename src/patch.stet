@@ -48,6 +48,11 @@ pub fn with_header(name: Str, body: [u8]) -> List<u8> {
   concat(["--- {before}\n+++ {after}\n", body])
 }
 
+// Whether the path may lead out of the working folder, which a patch's header can't.
+pub fn may_leave_folder(path: Str) -> Bool { path.starts_with("/") or path.split('/').has("..") }
+
+pub fn last_part(path: Str) -> Str { path.cut_last('/').1 else path }
+
 // Writes a name as git does: in quotes if it needs escapes, and ended by a tab if it has a space.
 fn header_name(name: Str) -> Text {
   if not name.bytes.any(byte => byte < ' ' or byte == '"' or byte == '\\') {

@@ -30,3 +30,5 @@ test "a patch has a header, three lines of context and the file's own bytes" {
 expect with_header("x.c", hunks(lines_of("a\n"), [])).is_empty()
 expect header_name("a/my notes") == "a/my notes\t"
 expect header_name("a/\"x\"\né") == `"a/\"x\"\012é"`
+expect may_leave_folder(each("/x.c", "../x.c", "a/../x.c"))
+expect not may_leave_folder(each("x.c", "./a/x.c", "..x", "a../b"))

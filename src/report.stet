@@ -5,14 +5,23 @@ import ./recover { Verdict }
 
 pub data Report { text: Text, is_complete: Bool }
 
-pub fn write(name: Str, comparison: Comparison, verdicts: [Verdict]) -> Report {
+// `is_shortened` says that the patch names the file by just the last part of `name`.
+pub fn write(
+  name: Str,
+  comparison: Comparison,
+  verdicts: [Verdict],
+  is_shortened: Bool = false,
+) -> Report {
   claim result.is_complete
     == (comparison.damaged_lines.is_empty()
       and every verdict in verdicts { verdict.recovered() is not none })
   claim result.text.starts_with(entries_for(name, comparison.damaged_lines, verdicts).join(""))
 
   entries = entries_for(name, comparison.damaged_lines, verdicts)
-  Report { text: entries.join("") + closing_lines(verdicts), is_complete: entries.is_empty() }
+  Report {
+    text: entries.join("") + closing_lines(verdicts, is_shortened),
+    is_complete: entries.is_empty(),
+  }
 }
 
 fn entries_for(name: Str, damaged_lines: [Int], verdicts: [Verdict]) -> List<Text> {
@@ -31,7 +40,7 @@ fn entries_for(name: Str, damaged_lines: [Int], verdicts: [Verdict]) -> List<Tex
   entries.map(((_, entry)) => entry)
 }
 
-fn closing_lines(verdicts: [Verdict]) -> Text {
+fn closing_lines(verdicts: [Verdict], is_shortened: Bool) -> Text {
   held = verdicts.filter(verdict => verdict.recovered() is none)
   var text = ""
   if held.any(verdict => verdict.doubts.any(doubt => doubt.flaw.can_be_trusted)) {
@@ -46,9 +55,13 @@ fn closing_lines(verdicts: [Verdict]) -> Text {
     text.add("note: {inference.message}, for paste {noun} {lines.join(", ")}\n")
   }
 
+  if is_shortened { text.add("note: {shortened_note}\n") }
   changes = verdicts.size.with_noun("change", "changes")
   text + "recovered {(verdicts.size - held.size).with_commas()} of {changes}"
 }
+
+const shortened_note =
+  "the patch has just the file's name, so apply it in the file's folder, or pass --name"
 
 const unread_reason = "this may show a change, but doesn't line up as a row of the comparison"
 
