@@ -1,34 +1,23 @@
 # Notes
 
 ## Open questions about the spec
-- **Which tools' comparisons are meant?** The spec names none. I took the symbols of `diff -y` and
-  `sdiff`, in one straight gutter, with no line numbers in the columns.
-- **When is a new line clipped?** `diff -y` leaves no sign where it cuts a line. So a new line that
-  *may* have been cut is held back, though some of those are whole.
-- **Should a new line that mail broke at a space go into the patch?** If the blanks at the break were
-  dropped, a whole line and a clipped one with a wider gap give the very same paste. Rule 2 wins: it's
-  rejoined and listed, and needs `--trust`.
-- **Are the two sides equally wide?** I take them to be, unless the paste shows otherwise. In a paste
-  that was typed by hand with a wider right side, the longest new line needs `--trust`, and so does one
-  that's about as wide as the left side.
-- **Should a paste that has lost its trailing blanks be believed?** A line that was cut in a wide gap,
-  as before a distant comment or `\`, then looks whole. So does the last line of a paste that was cut
-  short. Both break rule 2, and the only sure cure is `--trust` for every such line.
-- **Should a change be placed if the file has moved on?** It is, by the lines around it. If its own
-  place was edited and a twin wasn't, it goes to the twin. The alternative is to refuse any passage
-  that doesn't fit whole, though a short excerpt could still fit a twin.
-- **How much is held back with a bad line?** The whole change, which is a run of marked rows with no
-  unchanged row between them. The paste's other changes still go into the patch.
+None.
 
 ## Rules that must always hold
 1. Every removed or unchanged line in the patch matches my file exactly, so the patch applies.
-2. A new line that was clipped is never completed by guessing, nor passed off as whole.
+2. A new line that was clipped is never completed by guessing. Within README.md's stated limits, it
+   never passes as whole.
 3. If a passage fits several places in my file, its change is held back, with all of them listed.
-4. No change vanishes: each one in the comparison is either in the patch or in the list.
+4. No change vanishes. Within those limits, each goes into the patch whole and at its own place, or
+   it's listed.
 5. The patch alters nothing but the lines that the comparison marks.
 6. My file and the paste are only read, never written.
 
 ## Other rules
+- A change is a run of marked rows with no unchanged row between them. One bad line holds back all of
+  it, but not the paste's other changes.
+- The two sides are taken to be equally wide, unless the paste shows otherwise. If the right side is
+  wider, its longest new line needs `--trust`, and so does one that's about as wide as the left side.
 - A passage is a run of rows with no prose in it. Blank rows at its ends don't count.
 - If a passage fits nowhere, each change is placed by its nearest 48, 12 or 3 old lines on each side,
   or those of the 3 before a blank line. It's held back if that context points to a second place.
@@ -51,12 +40,13 @@
 - A row that was broken in two is rejoined only if an unchanged line of my file was broken too, and
   can't be two like lines of the file that lost their right sides. If its first part ends in a blank,
   as `fold -s` and flowed mail leave it, no blanks are taken to be missing.
-- A paste counts as broken before the gutter if its broken rows are more than twice as many as its
-  whole rows with old text. So a true one is held back too if it has no old text, and a mark stands
-  directly below a line of blanks. With fewer, each broken row is listed like any misaligned one.
 - Any other break at a space is rejoined with one space. If the paste doesn't show how it breaks, a full row
   is joined directly to the next, unless the break seems to lie between two words, and then it's held.
   So is a row outside ASCII that isn't full, unless the paste is known to break at spaces.
+- A paste counts as broken before the gutter if a mark may have been moved, and its broken rows are
+  more than twice as many as its whole rows with old text. With fewer, each broken row is listed like
+  any misaligned one. A true paste is held back too if it has no old text, and a mark starts a line
+  directly below one of just blanks.
 - A single space becomes a tab only if the replaced line's tab starts in that column and is one column
   wide. A wider tab that just passes through the column doesn't count.
 - Two changes to the same or touching lines are both held back, unless they're identical.
