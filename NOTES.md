@@ -1,17 +1,26 @@
 # Notes
 
 ## Open questions about the spec
-None.
+- A listed place may be one where only the change's context fits, since the file has moved on. Is
+  `place N=` with it an error? For now it's refused with 2, since the old lines don't fit there.
+- If each piece of a wrapped line has a mark, its whole text takes in the next row's. Should that row
+  then be dropped? For now the change stays held back, so that the text isn't added twice.
+- An answer may be just the old line, though its row is marked as changed. Should that be held back?
+  For now it settles the doubt, as `--trust` does, and the line stays as it is.
 
 ## Rules that must always hold
 1. Every removed or unchanged line in the patch matches my file exactly, so the patch applies.
 2. A new line that was clipped is never completed by guessing. Within README.md's stated limits, it
    never passes as whole.
-3. If a passage fits several places in my file, its change is held back, with all of them listed.
+3. If a passage fits several places in my file, its change is held back, with all of them listed. The
+   one exception is that an answer names one of those places.
 4. No change vanishes. Within those limits, each goes into the patch whole and at its own place, or
    it's listed.
 5. The patch alters nothing but the lines that the comparison marks.
-6. My file and the paste are only read, never written.
+6. My file, the paste and the sheets are only read, never written.
+7. An answer never contradicts the paste: its line begins as the paste shows, and its change goes only
+   where its old lines fit.
+8. A sheet that comes back unfilled changes nothing, whatever the paste holds.
 
 ## Other rules
 - A change is a run of marked rows with no unchanged row between them. One bad line holds back all of
@@ -54,6 +63,18 @@ None.
   unless `/` or `\` marks it. Lines that are added at the end always get one.
 - A paste in which no change is found is refused, even if it has a gutter.
 - `--trust` can't place an ambiguous change, or make a damaged row readable.
+- A line is asked for if it may be clipped or go on, shows no difference, or its wrapping or indentation
+  is unclear. No answer settles a gutter that may be chance, a row that may belong further off, a
+  misplaced end of file or a damaged row.
+- A doubt that only a change's place reveals is asked about once it has a place, in a second round.
+- A new line's indentation is unsure if the list says so, if the gutter may be chance, or if the line
+  was broken before its text and the blanks there had to be inferred. If it shows no text at all, an
+  answer must be indented at least as far as its blanks go.
+- A change with one place may be answered with that place. One that fits nowhere takes no place.
+- The same answer may be given twice. Blanks around a place's number don't count, and nor does a
+  byte order mark at the start of a sheet.
+- The list shows a held change's new lines as they were pasted, even if they've been answered.
+- The sheet writes control characters as `\xhh`, as the list does.
 - The patch names the file as `a/NAME` and `b/NAME`, without a leading `./`, or the `/` that a `--name`
   may start with. It's empty if nothing was recovered.
 - `--tab-size` is at most 64, and a quotation margin at most 8 bytes.
