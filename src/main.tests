@@ -67,7 +67,7 @@ test "each change that's held back is listed, and the rest are in the patch" wit
         +    count = 1
     held back: paste line 4, for t.py:10
       line 4 may have been clipped
-        -        count += item.weight_
+        -        count += item.weight_in_grams
         +        count += item.weight(
     held back: paste line 8
       its left side doesn't fit anywhere in t.py
@@ -85,6 +85,19 @@ test "each change that's held back is listed, and the rest are in the patch" wit
       == ["+++ b/t.py", "+def size(items):"]
     expect run_command("t.py --trust 4", input: paste).stdout
       .contains("+        count += item.weight(\n")
+  })
+}
+
+test "a held change with one place shows its old lines as the file has them" with scenarios {
+  paste = """
+    all:                    all:
+            cc -o app mai |         cc -O2 -o app
+            strip app     <
+    """
+  with_tool(() => {
+    write_file("Makefile", "all:\r\n\tcc -o app main.c \r\n\tstrip app")
+    expect run_command("Makefile", input: paste).stderr
+      .contains("\n    -\tcc -o app main.c \n    -\tstrip app\n    +        cc -O2 -o app\n")
   })
 }
 

@@ -1,6 +1,7 @@
 // Lists what didn't go into the patch, for the maintainer to follow up.
 import ./comparison { Comparison }
 import ./doubts { Inference }
+import ./original { Original, without_ending }
 import ./recover { Verdict }
 
 pub data Report { text: Text, is_complete: Bool }
@@ -15,23 +16,24 @@ pub fn write(
   claim result.is_complete
     == (comparison.damaged_lines.is_empty()
       and every verdict in verdicts { verdict.recovered() is not none })
-  claim result.text.starts_with(entries_for(name, comparison.damaged_lines, verdicts).join(""))
+  claim result.text.starts_with(entries_for(name, comparison, verdicts).join(""))
 
-  entries = entries_for(name, comparison.damaged_lines, verdicts)
+  entries = entries_for(name, comparison, verdicts)
   Report {
     text: entries.join("") + closing_lines(verdicts, is_shortened),
     is_complete: entries.is_empty(),
   }
 }
 
-fn entries_for(name: Str, damaged_lines: [Int], verdicts: [Verdict]) -> List<Text> {
+fn entries_for(name: Str, comparison: Comparison, verdicts: [Verdict]) -> List<Text> {
   claim every verdict in verdicts {
-    if verdict.recovered() is none { result.has(describe(name, verdict)) }
+    if verdict.recovered() is none { result.has(describe(name, comparison.file, verdict)) }
   }
 
   held = verdicts.filter(verdict => verdict.recovered() is none)
-  var entries = held.map(verdict => (verdict.change.first_line(), describe(name, verdict)))
-  unread = unread_runs(damaged_lines, held)
+  var entries =
+    held.map(verdict => (verdict.change.first_line(), describe(name, comparison.file, verdict)))
+  unread = unread_runs(comparison.damaged_lines, held)
   for (first, last) in unread {
     entries.push((first, "not read: {paste_lines(first, last)}\n  {unread_reason}\n"))
   }
@@ -65,7 +67,7 @@ const shortened_note =
 
 const unread_reason = "this may show a change, but doesn't line up as a row of the comparison"
 
-fn describe(name: Str, verdict: Verdict) -> Text {
+fn describe(name: Str, file: Original, verdict: Verdict) -> Text {
   change = verdict.change
   var text = "held back: {paste_lines(change.first_line(), change.last_line())}"
   match verdict.placement {
@@ -83,19 +85,24 @@ fn describe(name: Str, verdict: Verdict) -> Text {
   }
 
   for doubt in Set.of(verdict.doubts) { text.add("  line {doubt.line} {doubt.flaw.message}\n") }
-  for pair in change.pairs {
-    if pair.has_old() {
-      more = if pair.before.wrapped.is_empty() { "" } else { "…" }
-      text.add("    -{pair.before.shown.utf8_lossy()}{more}\n")
-    }
-  }
-
+  for line in old_lines_to_show(file, verdict) { text.add("    -{line}\n") }
   for pair in change.pairs {
     if pair.has_new() { text.add("    +{pair.after.utf8_lossy()}\n") }
   }
 
   // The paste is a stranger's, and a color code in it could hide the rest of the list.
   text.replace("\u{1b}", `\x1b`)
+}
+
+// They're whole if the change has one place, and otherwise as the paste shows them.
+fn old_lines_to_show(file: Original, verdict: Verdict) -> List<Text> {
+  if verdict.draft is some(draft) {
+    return file.lines[draft.start..draft.end].map(line => without_ending(line).utf8_lossy())
+  }
+
+  verdict.change.old_lines().map(line => {
+    line.shown.utf8_lossy() + if line.wrapped.is_empty() { "" } else { "…" }
+  })
 }
 
 // Returns the first and last of each run of damaged lines, unless a held change accounts for it.
