@@ -1,18 +1,19 @@
 // What the maintainer is told about a line of the paste.
 
 // Why what a line shows can't be relied on. A maintainer who knows that the new text is right as it
-// stands can overrule some of these.
-pub table Flaw   | can_be_trusted: Bool | message: Str {
-  clipped        | true                 | "may have been clipped"
-  lost_gap       | true                 | "may have been clipped, since it was broken at a gap of unknown width"
-  invisible      | true                 | "is marked as changed, but no difference shows"
-  unclear_wrap   | true                 | "wraps, and how its pieces join is unclear"
-  may_go_on      | true                 | "may go on in the line below it"
-  unclear_indent | true                 | "has indentation that no unchanged row helps to measure"
-  may_be_apart   | true                 | "may belong further off, since no unchanged row is beside it"
-  crooked        | true                 | "may line up by chance, since too little else shows a straight gutter"
-  misplaced_end  | false                | "ends the file with no newline, but the file goes on"
-  unreadable     | false                | "isn't a row of the comparison, but may belong to one"
+// stands can overrule some of these. The contributor is asked about those that concern just the
+// new line's text or blanks.
+pub table Flaw   | can_be_trusted: Bool | is_about_text: Bool | message: Str {
+  clipped        | true                 | true                | "may have been clipped"
+  lost_gap       | true                 | true                | "may have been clipped, since it was broken at a gap of unknown width"
+  invisible      | true                 | true                | "is marked as changed, but no difference shows"
+  unclear_wrap   | true                 | true                | "wraps, and how its pieces join is unclear"
+  may_go_on      | true                 | true                | "may go on in the line below it"
+  unclear_indent | true                 | true                | "has indentation that no unchanged row helps to measure"
+  may_be_apart   | true                 | false               | "may belong further off, since no unchanged row is beside it"
+  crooked        | true                 | false               | "may line up by chance, since too little else shows a straight gutter"
+  misplaced_end  | false                | false               | "ends the file with no newline, but the file goes on"
+  unreadable     | false                | false               | "isn't a row of the comparison, but may belong to one"
 }
 
 pub data Doubt { line: Int, flaw: Flaw }

@@ -9,6 +9,7 @@ import ./comparison
 import ./patch
 import ./recover
 import ./report
+import ./sheet
 
 claim never uses files except [files.read]
 
@@ -20,6 +21,7 @@ data Options {
   name: Text?,              // the file's name in the patch, if it isn't ORIGINAL
   tab_size: TabSize?,       // the columns between tab stops, if not the best fit of 8, 4 and 2
   trust: List<LineNumber>,  // take the new text on this line of the paste as it stands
+  ask: Bool,                // print a sheet of questions for the contributor, in place of the patch
 }
 
 Options is cli.Cli {
@@ -27,7 +29,8 @@ Options is cli.Cli {
   paste as "PASTE",
   name as "--name NAME",
   tab_size as "--tab-size N",
-  trust as "--trust LINE"
+  trust as "--trust LINE",
+  ask as "--ask"
 }
 
 type LineNumber = Int where it >= 1
@@ -46,14 +49,21 @@ fn main() -> u8 {
     }
   }
 
-  // Either way, it prints the patch and the list for all of the verdicts.
+  // Either way, it prints the list for all of the verdicts, and their patch or the list's sheet.
   claim if result <= 1 {
-    any report.write(file_name, compared, judged, is_short) returned list {
-      io.print_error(list.text) called
-        and io.printed() == patch.with_header(
-          if is_short { patch.last_part(file_name) } else { file_name },
-          patch.hunks(compared.file.lines, recover.edits(judged)),
-        )
+    any cli.read<Options>(_) returned given {
+      any report.write(file_name, compared, judged, is_short) returned list {
+        io.print_error(list.text) called
+          and io.printed()
+            == if given.ask {
+              sheet.write(list.entries).bytes
+            } else {
+              patch.with_header(
+                if is_short { patch.last_part(file_name) } else { file_name },
+                patch.hunks(compared.file.lines, recover.edits(judged)),
+              )
+            }
+      }
     }
   }
 
@@ -86,11 +96,17 @@ fn main() -> u8 {
   hunks = patch.hunks(found.file.lines, recover.edits(verdicts))
   is_shortened = options.name is none and not hunks.is_empty() and patch.may_leave_folder(name)
   name_in_patch = if is_shortened { patch.last_part(name) } else { name[..] }
-  io.write_stdout(patch.with_header(name_in_patch, hunks)) catch e {
-    return report_error(output_lost, "the patch is incomplete: {e.text()}")
+  summary = report.write(name, found, verdicts, is_shortened)
+  (noun, output) = if options.ask {
+    ("sheet", sheet.write(summary.entries).into_bytes())
+  } else {
+    ("patch", patch.with_header(name_in_patch, hunks))
   }
 
-  summary = report.write(name, found, verdicts, is_shortened)
+  io.write_stdout(output) catch e {
+    return report_error(output_lost, "the {noun} is incomplete: {e.text()}")
+  }
+
   io.print_error(summary.text)
   if summary.is_complete { 0 } else { some_held_back }
 }

@@ -75,6 +75,7 @@ test "each change that's held back is listed, and the rest are in the patch" wit
     not read: paste line 12
       this may show a change, but doesn't line up as a row of the comparison
     If you know that a new line is right as it stands, pass --trust with its number.
+    To get a sheet of questions for the contributor, pass --ask.
     recovered 1 of 4 changes
 
     """
@@ -320,5 +321,130 @@ test "the list keeps the path, and there's no note with --name or an empty patch
     named = run_command("build/../t.py paste --name ../u.py")
     expect named.stdout.starts_with("--- a/../u.py\n")
     expect named.stderr == "recovered 1 of 1 change\n"
+  })
+}
+
+const mask = """
+  int mask(int a, int b) \{
+  \t// Both operands come straight from the caller, who hasn't checked them.
+  \tif (a < b)
+  \t\treturn a | b;
+  \tlog("no mask");
+  \treturn default_mask(a, b, MASK_READABLE | MASK_WRITABLE | MASK_SHARED);
+  }
+
+  """
+
+const mask_paste = """
+  int mask(int a, int b) \{                                        int mask(int a, int b) \{
+          // Both operands come straight from the caller, who h           // Both operands come straight from the caller, who h
+          if (a < b)                                                      if (a < b)
+                  return a | b;                                 |                 return a | ~b;
+          log("no mask");                                                 log("no mask");
+          return default_mask(a, b, MASK_READABLE | MASK_WRITAB |         return fallback_mask(a, b, MASK_READABLE | MASK_WRITA
+  }                                                               }
+
+  """
+
+const mask_sheet = """
+  # After each "=", put the whole new line, or the line number of the place.
+  # held back: paste line 6, for mask.c:6
+  #   line 6 may have been clipped
+  #     -\treturn default_mask(a, b, MASK_READABLE | MASK_WRITABLE | MASK_SHARED);
+  #     +        return fallback_mask(a, b, MASK_READABLE | MASK_WRITA
+  line 6=
+
+  """
+
+const queue = """
+  void flush(Queue *q) \{
+      lock(q);
+      n = q->size;
+      log_size(n);
+      q->size = 0;
+      unlock(q);
+  }
+
+  void reset(Queue *q) \{
+      lock(q);
+      n = q->size;
+      log_size(n);
+      q->size = 0;
+      unlock(q);
+  }
+
+  """
+
+const queue_paste = """
+      lock(q);\t\t\t\t\t\t\t    lock(q);
+      n = q->size;\t\t\t\t\t      |\t    n = q->count;
+      log_size(n);\t\t\t\t\t\t    log_size(n);
+      q->size = 0;\t\t\t\t\t      |\t    q->count = 0;
+      unlock(q);\t\t\t\t\t\t\t    unlock(q);
+
+  """
+
+const queue_sheet = """
+  # After each "=", put the whole new line, or the line number of the place.
+  # held back: paste line 2
+  #   its passage fits 2 places: queue.c:3, queue.c:11
+  #     -    n = q->size;
+  #     +    n = q->count;
+  place 2=
+  # held back: paste line 4
+  #   its passage fits 2 places: queue.c:5, queue.c:13
+  #     -    q->size = 0;
+  #     +    q->count = 0;
+  place 4=
+
+  """
+
+test "--ask prints a sheet in place of the patch, with the same list and exit code" with scenarios {
+  with_tool(() => {
+    write_file("mask.c", mask)
+    expect run_command("mask.c --ask", input: mask_paste)
+      == CommandResult { ..run_command("mask.c", input: mask_paste), stdout: mask_sheet }
+
+    write_file("queue.c", queue)
+    expect run_command("queue.c --ask", input: queue_paste)
+      == CommandResult { ..run_command("queue.c", input: queue_paste), stdout: queue_sheet }
+
+    expect run_command("t.py paste --ask") == CommandResult { stderr: "recovered 1 of 1 change\n" }
+  })
+}
+
+fn questions_in(sheet_text: Str) -> Text {
+  sheet_text.lines().filter(line => not line.starts_with("#")).join(" ")
+}
+
+test "a change's place is asked first, and then each new line in doubt, once" with scenarios {
+  paste = """
+                      >     first_line_that_is_long
+                      >
+                      >     x
+    """
+  with_tool(() => {
+    expect questions_in(run_command("t.py --ask", input: paste).stdout)
+      == "place 1= line 1= line 3="
+    expect questions_in(run_command("t.py --ask --trust 1", input: paste).stdout)
+      == "place 1= line 3="
+  })
+}
+
+test "a change that fits nowhere and an unread row are on the sheet, with no question"
+    with scenarios {
+  paste = """
+    def mean(items):                def mean(items):
+        pass                      |     return sum(items) / len(i
+    ...
+    def total(items):               def total(items):
+
+    def weight(items):              def mass(items):
+    """
+  with_tool(() => {
+    ran = run_command("t.py --ask", input: paste)
+    expect ran.exit_code == 1 and ran.stdout.contains("#   line 2 may have been clipped\n")
+    expect ran.stdout.contains("# not read: paste line 6\n")
+    expect questions_in(ran.stdout) == "" and not ran.stderr.contains("--ask")
   })
 }

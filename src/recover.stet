@@ -6,6 +6,7 @@ import ./locate { Placement }
 import ./original { Original }
 import ./passages { Change, Passage }
 import ./patch { Edit }
+import ./sheet { Question }
 
 pub data Verdict {
   change: Change,
@@ -19,6 +20,19 @@ pub data Verdict {
 // Returns none if the change is held back.
 pub fn Verdict.recovered(self) -> Edit? {
   if @doubts.is_empty() and @clashes_with is none { @draft } else { none }
+}
+
+// Returns what the contributor could be asked about the change.
+pub fn Verdict.questions(self) -> List<Question> {
+  var questions = List<Question>()
+  match @placement {
+    :nowhere => return []
+    :several(_) | :unanchored => questions.push(:place(@change.first_line()))
+    :at(_) | :by_context(_) => {}
+  }
+
+  in_doubt = @doubts.filter(doubt => doubt.flaw.is_about_text).map(doubt => doubt.line)
+  questions + Set.of(in_doubt).keys().sorted().map(line => Question.line(line))
 }
 
 // Returns a verdict for each change, in the paste's order. `trusted` are lines of the paste whose

@@ -3,8 +3,9 @@ import ./comparison { Comparison }
 import ./doubts { Inference }
 import ./original { Original, without_ending }
 import ./recover { Verdict }
+import ./sheet { Entry }
 
-pub data Report { text: Text, is_complete: Bool }
+pub data Report { text: Text, entries: List<Entry>, is_complete: Bool }
 
 // `is_shortened` says that the patch names the file by just the last part of `name`.
 pub fn write(
@@ -16,26 +17,30 @@ pub fn write(
   claim result.is_complete
     == (comparison.damaged_lines.is_empty()
       and every verdict in verdicts { verdict.recovered() is not none })
-  claim result.text.starts_with(entries_for(name, comparison, verdicts).join(""))
+  claim result.entries == entries_for(name, comparison, verdicts)
+  claim result.text.starts_with(result.entries.map(entry => entry.text).join(""))
 
   entries = entries_for(name, comparison, verdicts)
   Report {
-    text: entries.join("") + closing_lines(verdicts, is_shortened),
+    text: entries.map(entry => entry.text).join("") + closing_lines(verdicts, is_shortened),
     is_complete: entries.is_empty(),
+    entries,
   }
 }
 
-fn entries_for(name: Str, comparison: Comparison, verdicts: [Verdict]) -> List<Text> {
+fn entries_for(name: Str, comparison: Comparison, verdicts: [Verdict]) -> List<Entry> {
   claim every verdict in verdicts {
-    if verdict.recovered() is none { result.has(describe(name, comparison.file, verdict)) }
+    if verdict.recovered() is none { result.has(entry_for(name, comparison.file, verdict)) }
   }
 
   held = verdicts.filter(verdict => verdict.recovered() is none)
   var entries =
-    held.map(verdict => (verdict.change.first_line(), describe(name, comparison.file, verdict)))
+    held.map(verdict => (verdict.change.first_line(), entry_for(name, comparison.file, verdict)))
   unread = unread_runs(comparison.damaged_lines, held)
   for (first, last) in unread {
-    entries.push((first, "not read: {paste_lines(first, last)}\n  {unread_reason}\n"))
+    entries.push(
+      (first, Entry { text: "not read: {paste_lines(first, last)}\n  {unread_reason}\n" })
+    )
   }
 
   entries.sort_by(((line, _)) => line)
@@ -47,6 +52,10 @@ fn closing_lines(verdicts: [Verdict], is_shortened: Bool) -> Text {
   var text = ""
   if held.any(verdict => verdict.doubts.any(doubt => doubt.flaw.can_be_trusted)) {
     text.add("If you know that a new line is right as it stands, pass --trust with its number.\n")
+  }
+
+  if held.any(verdict => not verdict.questions().is_empty()) {
+    text.add("To get a sheet of questions for the contributor, pass --ask.\n")
   }
 
   notes = verdicts.filter(verdict => verdict.recovered() is not none).flat_map(each => each.notes)
@@ -66,6 +75,10 @@ const shortened_note =
   "the patch has just the file's name, so apply it in the file's folder, or pass --name"
 
 const unread_reason = "this may show a change, but doesn't line up as a row of the comparison"
+
+fn entry_for(name: Str, file: Original, verdict: Verdict) -> Entry {
+  Entry { text: describe(name, file, verdict), questions: verdict.questions() }
+}
 
 fn describe(name: Str, file: Original, verdict: Verdict) -> Text {
   change = verdict.change
