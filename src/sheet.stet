@@ -1,4 +1,5 @@
-// The sheet of questions that goes to the contributor.
+// The sheet of questions that goes to the contributor, and comes back with answers.
+import ./columns { is_blank }
 
 const heading = `# After each "=", put the whole new line, or the line number of the place.`
 
@@ -37,4 +38,36 @@ fn escaped(line: Str) -> Text {
   }
 
   text
+}
+
+// A line of a returned sheet that says something.
+pub data Reply {
+  source: Text,         // as FILE:LINE
+  question: Question?,  // none if the line doesn't start with one
+  text: List<u8>,       // all that follows the "="
+}
+
+pub fn read(name: Str, contents: [u8]) -> List<Reply> {
+  // An editor may have added a byte order mark, or left the last CR LF without its LF.
+  unmarked = contents.strip_prefix("\u{feff}") else contents
+  var replies = List<Reply>()
+  for at, line in (unmarked.strip_suffix("\r") else unmarked).lines() {
+    if is_blank(line) or line.starts_with("#") { continue }
+    (question, text) = split_answer(line)
+    if question is not none and is_blank(text) { continue }
+    replies.push(Reply { source: "{name}:{at + 1}", question, text })
+  }
+
+  replies
+}
+
+fn split_answer(line: [u8]) -> (Question?, [u8]) {
+  (head, some(text)) = line.cut('=') else return (none, [])
+  (question_of(head), text)
+}
+
+fn question_of(head: [u8]) -> Question? {
+  if head.strip_prefix("place ") is some(digits) { return :place(try digits.parse_digits(10)) }
+  digits = try head.strip_prefix("line ")
+  :line(try digits.parse_digits(10))
 }
