@@ -18,11 +18,13 @@ pub table Flaw   | can_be_trusted: Bool | is_about_text: Bool | message: Str {
 
 pub data Doubt { line: Int, flaw: Flaw }
 
-// What was inferred for a change that's in the patch, so that the maintainer can check it.
+// What was inferred or answered for a change that's in the patch, so that the maintainer can check
+// it.
 pub table Inference | message: Str {
   tabs              | "tabs were put back as the file has them"
   rejoined          | "a new line was rejoined where it wrapped"
   by_context        | "a passage doesn't fit as a whole, so its change was placed by the lines around it"
+  answered          | "the contributor's answers went into the patch"
 }
 
 pub data Note { line: Int, inference: Inference }

@@ -1,4 +1,5 @@
 // Writes out a change at its place in the file, and notes the doubts that only the place reveals.
+import ./answers { Answers }
 import ./clipping { Neighbor }
 import ./columns { without_blanks }
 import ./comparison { Comparison }
@@ -13,31 +14,44 @@ const neighbor_count = 3  // on each side of a change
 
 pub data Draft { replacement: Edit, doubts: List<Doubt>, notes: List<Note> }
 
-// Blanks apart, the edit's text is the change's new lines, each with a newline, and nothing else.
-pub spec fn has_just_new_lines(made: Edit, change: Change, lines: [List<u8>]) -> Bool {
-  is_written_with("\n", made, change, lines) or is_written_with("\r\n", made, change, lines)
+// Blanks apart, the edit's text is the change's new lines, as they were answered or else pasted,
+// each with a newline, and nothing else.
+pub spec fn has_just_new_lines(
+  made: Edit,
+  change: Change,
+  lines: [List<u8>],
+  answers: Answers,
+) -> Bool {
+  is_written_with("\n", made, change, lines, answers)
+    or is_written_with("\r\n", made, change, lines, answers)
 }
 
 // The line above gets a newline if it lacks one, and only the file's last line may be left without.
-spec fn is_written_with(newline: [u8], made: Edit, change: Change, lines: [List<u8>]) -> Bool {
+spec fn is_written_with(
+  newline: [u8],
+  made: Edit,
+  change: Change,
+  lines: [List<u8>],
+  answers: Answers,
+) -> Bool {
   is_unended = lines.get(made.start - 1) is some(above) and not above.ends_with("\n")
-  expected = (if is_unended { newline } else { [] }) + new_lines_of(change.pairs, newline)
+  expected = (if is_unended { newline } else { [] }) + new_lines_of(change.pairs, newline, answers)
   written = without_blanks(made.text)
   written == expected or (made.end == lines.size and written + newline == expected)
 }
 
-spec fn new_lines_of(run: [Pair], newline: [u8]) -> [u8] {
+spec fn new_lines_of(run: [Pair], newline: [u8], answers: Answers) -> [u8] {
   run.flat_map(pair => if pair.mark == :removed {
     []
   } else {
-    without_blanks(pair.after) + newline
+    without_blanks(answers.lines.get(pair.first_line) else pair.after) + newline
   })
 }
 
-pub fn write(change: Change, start: Size, comparison: Comparison) -> Draft {
+pub fn write(change: Change, start: Size, comparison: Comparison, answers: Answers) -> Draft {
   claim result.replacement.start == start
     and result.replacement.end == start + change.removed().size
-  claim has_just_new_lines(result.replacement, change, comparison.file.lines)
+  claim has_just_new_lines(result.replacement, change, comparison.file.lines, answers)
 
   file = comparison.file
   end = start + change.old_lines().size
@@ -51,15 +65,17 @@ pub fn write(change: Change, start: Size, comparison: Comparison) -> Draft {
   if start > 0 and ending(file.lines[start - 1]).is_empty() { text.extend(newline) }
   spec opening = without_blanks(text)
   for at, pair in change.pairs {
-    invariant without_blanks(text) == opening + new_lines_of(change.pairs[..at], newline)
+    invariant without_blanks(text) == opening + new_lines_of(change.pairs[..at], newline, answers)
       or (last_new is some(last)
         and last < at
         and end == file.lines.size
-        and without_blanks(text) + newline == opening + new_lines_of(change.pairs[..at], newline))
+        and without_blanks(text) + newline
+          == opening + new_lines_of(change.pairs[..at], newline, answers))
 
     if pair.has_old() { next_old += 1 }
     if not pair.has_new() { continue }
-    line = new_line(pair, next_old - 1, comparison)
+    answer = answers.lines.get(pair.first_line)
+    line = answer else new_line(pair, next_old - 1, comparison)
     replaced = if pair.mark == :changed { some(file.lines[next_old - 1][..]) } else { none }
     ends_file = at == last_new and end == file.lines.size
     flaws = flaws_of(pair, line, replaced, neighbors, comparison)
@@ -68,9 +84,13 @@ pub fn write(change: Change, start: Size, comparison: Comparison) -> Draft {
       doubts.push(Doubt { line: pair.first_line, flaw: :misplaced_end })
     }
 
-    if line != pair.after { notes.push(Note { line: pair.first_line, inference: :tabs }) }
-    if pair.is_rejoined {
-      notes.push(Note { line: pair.first_line, inference: :rejoined })
+    if answer is not none {
+      notes.push(Note { line: pair.first_line, inference: :answered })
+    } else {
+      if line != pair.after { notes.push(Note { line: pair.first_line, inference: :tabs }) }
+      if pair.is_rejoined {
+        notes.push(Note { line: pair.first_line, inference: :rejoined })
+      }
     }
 
     lacks_newline =

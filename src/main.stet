@@ -4,12 +4,13 @@
 import cli
 import io
 import system
+import ./answers
 import ./columns { TabSize }
 import ./comparison
 import ./patch
 import ./recover
 import ./report
-import ./sheet
+import ./sheet { Reply }
 
 claim never uses files except [files.read]
 
@@ -22,6 +23,7 @@ data Options {
   tab_size: TabSize?,       // the columns between tab stops, if not the best fit of 8, 4 and 2
   trust: List<LineNumber>,  // take the new text on this line of the paste as it stands
   ask: Bool,                // print a sheet of questions for the contributor, in place of the patch
+  answers: List<cli.File>,  // take the answers on this filled sheet
 }
 
 Options is cli.Cli {
@@ -30,7 +32,8 @@ Options is cli.Cli {
   name as "--name NAME",
   tab_size as "--tab-size N",
   trust as "--trust LINE",
-  ask as "--ask"
+  ask as "--ask",
+  answers as "--answers FILE"
 }
 
 type LineNumber = Int where it >= 1
@@ -42,7 +45,7 @@ const output_lost: u8 = 3
 fn main() -> u8 {
   // The exit code is 0 only if nothing was held back or left unread, and 1 only if something was.
   claim if result <= 1 {
-    any recover.judge_all(compared, _) returned judged {
+    any recover.judge_all(compared, _, _) returned judged {
       (result == 0)
         == (compared.damaged_lines.is_empty()
           and every verdict in judged { verdict.recovered() is not none })
@@ -68,30 +71,36 @@ fn main() -> u8 {
   }
 
   claim before report.write(_, compared, listed, _) {
-    any recover.judge_all(given, _) returned judged {
+    any recover.judge_all(given, _, _) returned judged {
       identical(given, compared) and identical(judged, listed)
     }
   }
 
   // The lines that are patched are those of the file that was read.
-  claim before recover.judge_all(compared, _) {
+  claim before recover.judge_all(compared, _, _) {
     any io.read(_, _) returned bytes { compared.file.lines.flat_map(line => line) == bytes }
   }
 
   // Only the lines that the maintainer named are trusted.
-  claim before recover.judge_all(_, trusted) {
+  claim before recover.judge_all(_, trusted, _) {
     any cli.read<Options>(_) returned given { trusted == given.trust }
   }
 
   options = cli.read<Options>("sidepatch") catch e { return cli.report(e) }
   contents = io.read(options.original.path()) catch e { return report_error(bad_input, "{e}") }
   paste = read_paste(options.paste) catch e { return report_error(bad_input, "{e}") }
+  replies = read_sheets(options.answers) catch e { return report_error(bad_input, "{e}") }
   found = comparison.read_paste(paste, contents, options.tab_size) else return report_error(
     bad_input,
     "the paste has no two columns with a change marked between them",
   )
 
-  verdicts = recover.judge_all(found, options.trust)
+  answered = answers.accept(replies, found) catch e {
+    io.print_error(e.messages.map(message => "sidepatch: {message}").join("\n"))
+    return bad_input
+  }
+
+  verdicts = recover.judge_all(found, options.trust, answered)
   name = options.name else options.original.text()
   hunks = patch.hunks(found.file.lines, recover.edits(verdicts))
   is_shortened = options.name is none and not hunks.is_empty() and patch.may_leave_folder(name)
@@ -112,6 +121,15 @@ fn main() -> u8 {
 }
 
 fn read_paste(paste: cli.FileOrDash?) -> List<u8> { io.reader_or_stdin(paste?.path()).read_all() }
+
+fn read_sheets(sheets: [cli.File]) -> List<Reply> {
+  var replies = List<Reply>()
+  for file in sheets {
+    replies.append(sheet.read(file.text(), io.reader(file.path()).read_all()))
+  }
+
+  replies
+}
 
 // Prints the message on standard error, with any control characters escaped, and returns the code.
 fn report_error(exit_code: u8, message: Str) -> u8 {

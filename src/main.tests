@@ -448,3 +448,64 @@ test "a change that fits nowhere and an unread row are on the sheet, with no que
     expect questions_in(ran.stdout) == "" and not ran.stderr.contains("--ask")
   })
 }
+
+const mask_line = "\treturn fallback_mask(a, b, MASK_READABLE | MASK_WRITABLE | MASK_SHARED);"
+
+fn answer_mask(filled: Str) -> CommandResult {
+  write_file("mask.c", mask)
+  write_file("reply.txt", filled)
+  run_command("mask.c --answers reply.txt", input: mask_paste)
+}
+
+test "an answered line goes into the patch, with a note" with scenarios {
+  patch_text = """
+    --- a/mask.c
+    +++ b/mask.c
+    @@ -1,7 +1,7 @@
+     int mask(int a, int b) \{
+     \t// Both operands come straight from the caller, who hasn't checked them.
+     \tif (a < b)
+    -\t\treturn a | b;
+    +\t\treturn a | ~b;
+     \tlog("no mask");
+    -\treturn default_mask(a, b, MASK_READABLE | MASK_WRITABLE | MASK_SHARED);
+    +{mask_line}
+     }
+
+    """
+  with_tool(() => {
+    expect answer_mask(mask_sheet.replace("6=", "6={mask_line}").replace("\n", "\r\n"))
+      == CommandResult {
+        stdout: patch_text,
+        stderr: "note: tabs were put back as the file has them, for paste line 4\n"
+          + "note: the contributor's answers went into the patch, for paste line 6\n"
+          + "recovered 2 of 2 changes\n",
+      }
+  })
+}
+
+test "a sheet that comes back unfilled changes nothing" with scenarios {
+  with_tool(() => {
+    ran = answer_mask(mask_sheet)
+    expect ran == run_command("mask.c", input: mask_paste)
+    expect ran.exit_code == 1 and ran.stderr.contains("--ask")
+    expect ran.stdout.lines().filter(line => line.starts_with("+"))
+      == ["+++ b/mask.c", "+\t\treturn a | ~b;"]
+  })
+}
+
+test "a sheet that's unreadable, broken or contradicts the paste is refused" with scenarios {
+  with_tool(() => {
+    expect answer_mask(mask_sheet.replace("6=", "6={mask_line.replace("a, b", "b, a")}"))
+      == CommandResult {
+        exit_code: 2,
+        stderr: "sidepatch: reply.txt:6: this doesn't begin with what paste line 6 shows\n",
+      }
+
+    broken = answer_mask("line 6={mask_line.replace(" MASK_SHARED", "\nMASK_SHARED")}\n")
+    expect broken.exit_code == 2 and broken.stdout == ""
+    expect broken.stderr.starts_with("sidepatch: reply.txt:2: this isn't an answer")
+    expect run_command("t.py paste --answers x" + each("", " --ask"))
+      == CommandResult { exit_code: 2, stderr: "sidepatch: \"x\": no such file or folder\n" }
+  })
+}

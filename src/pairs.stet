@@ -1,6 +1,6 @@
 // Reads rows as pairs of an old line and a new one, and tells them from the text around them.
 import ./columns { Ruler, is_blank, without_blanks, without_spaces }
-import ./doubts { Doubt }
+import ./doubts { Doubt, Flaw }
 import ./folds
 import ./joints { would_overflow }
 import ./layout { Layout, are_alike }
@@ -32,6 +32,7 @@ pub data Pair {
 pub fn Pair.is_unchanged(self) -> Bool { @mark is :unmarked | :left_only }
 pub fn Pair.has_old(self) -> Bool { @mark != :added }
 pub fn Pair.has_new(self) -> Bool { @mark.has_new() }
+pub fn Pair.has_doubt(self, flaw: Flaw) -> Bool { @doubts.any(doubt => doubt.flaw == flaw) }
 
 pub type Item = pair(Pair) | prose | damaged(line: Int)
 

@@ -1,4 +1,5 @@
 // Sorts a comparison's changes into those that go into the patch and those that are held back.
+import ./answers { Answers }
 import ./comparison { Comparison }
 import ./doubts { Doubt, Note }
 import ./drafts
@@ -37,13 +38,17 @@ pub fn Verdict.questions(self) -> List<Question> {
 
 // Returns a verdict for each change, in the paste's order. `trusted` are lines of the paste whose
 // new text the maintainer vouches for.
-pub fn judge_all(comparison: Comparison, trusted: [Int]) -> List<Verdict> {
+pub fn judge_all(
+  comparison: Comparison,
+  trusted: [Int],
+  answers: Answers = Answers {},
+) -> List<Verdict> {
   claim result.map(verdict => verdict.change)
     == comparison.passages.flat_map(passage => passage.changes)
   claim every verdict in result { is_placed_by_search(verdict, comparison) }
-  claim every verdict in result { is_judged_fairly(verdict, comparison, trusted) }
+  claim every verdict in result { is_judged_fairly(verdict, comparison, trusted, answers) }
   claim every verdict in result {
-    if verdict.recovered() is some(made) { is_faithful(made, verdict, comparison.file) }
+    if verdict.recovered() is some(made) { is_faithful(made, verdict, comparison.file, answers) }
   }
 
   // Whatever is trusted, a change is held back if another touches its lines, and has no clash if
@@ -57,7 +62,7 @@ pub fn judge_all(comparison: Comparison, trusted: [Int]) -> List<Verdict> {
     invariant verdicts.map(verdict => verdict.change)
       == comparison.passages[..done].flat_map(each => each.changes)
 
-    verdicts.append(judge_passage(passage, comparison, trusted))
+    verdicts.append(judge_passage(passage, comparison, trusted, answers))
   }
 
   note_clashes(edit verdicts)
@@ -75,60 +80,82 @@ spec fn is_placed_in(passage: Passage, verdict: Verdict, file: Original) -> Bool
   }
 }
 
-// A change is recovered just if it has a place and no clash, and the maintainer overruled each
-// doubt, whether it came from reading the rows or from the place.
-spec fn is_judged_fairly(verdict: Verdict, comparison: Comparison, trusted: [Int]) -> Bool {
+// A change is recovered just if it has a place and no clash, and each doubt was overruled by
+// the maintainer or settled by an answer, whether it came from reading the rows or from the place.
+spec fn is_judged_fairly(
+  verdict: Verdict,
+  comparison: Comparison,
+  trusted: [Int],
+  answers: Answers,
+) -> Bool {
   start = verdict.placement.start() else return verdict.recovered() is none
-  drafts.write(verdict.change, start, comparison) returns _
+  drafts.write(verdict.change, start, comparison, answers) returns _
     and (verdict.recovered() is not none)
       == (verdict.clashes_with is none
-        and are_overruled(drafts.write(verdict.change, start, comparison).doubts, trusted)
-        and every pair in verdict.change.pairs { are_overruled(pair.doubts, trusted) })
+        and are_overruled(
+          drafts.write(verdict.change, start, comparison, answers).doubts,
+          trusted,
+          answers,
+        )
+        and every pair in verdict.change.pairs { are_overruled(pair.doubts, trusted, answers) })
 }
 
-spec fn are_overruled(doubts: [Doubt], trusted: [Int]) -> Bool {
+spec fn are_overruled(doubts: [Doubt], trusted: [Int], answers: Answers) -> Bool {
   every doubt in doubts {
-    trusted.has(doubt.line) and doubt.flaw is not (:unreadable | :misplaced_end)
+    doubt.flaw is not (:unreadable | :misplaced_end)
+      and (trusted.has(doubt.line)
+        or (answers.lines.has(doubt.line) and doubt.flaw is not (:may_be_apart | :crooked)))
   }
 }
 
 // The edit starts at the change's place, removes the lines that its left side marks, and adds those
 // of its right side.
-spec fn is_faithful(made: Edit, verdict: Verdict, file: Original) -> Bool {
+spec fn is_faithful(made: Edit, verdict: Verdict, file: Original, answers: Answers) -> Bool {
   verdict.placement.start() == made.start
     and made.end == made.start + verdict.change.removed().size
     and locate.finds_its_lines(verdict.change, file.shown, made.start)
-    and drafts.has_just_new_lines(made, verdict.change, file.lines)
+    and drafts.has_just_new_lines(made, verdict.change, file.lines, answers)
 }
 
 spec fn clash(one: Edit?, other: Edit?) -> Bool {
   one is some(a) and other is some(b) and a != b and a.start <= b.end and b.start <= a.end
 }
 
-fn judge_passage(passage: Passage, comparison: Comparison, trusted: [Int]) -> List<Verdict> {
+fn judge_passage(
+  passage: Passage,
+  comparison: Comparison,
+  trusted: [Int],
+  answers: Answers,
+) -> List<Verdict> {
   claim result.map(verdict => verdict.change) == passage.changes
   claim every verdict in result {
     is_placed_in(passage, verdict, comparison.file)
-      and is_judged_fairly(verdict, comparison, trusted)
+      and is_judged_fairly(verdict, comparison, trusted, answers)
       and verdict.clashes_with is none
-      and if verdict.draft is some(made) { is_faithful(made, verdict, comparison.file) }
+      and if verdict.draft is some(made) { is_faithful(made, verdict, comparison.file, answers) }
   }
 
   placements = locate.place_changes(passage, comparison.file.shown)
   List.filled_by(
     placements.size,
-    at => judge(passage.changes[at], placements[at], comparison, trusted),
+    at => judge(passage.changes[at], placements[at], comparison, trusted, answers),
   )
 }
 
-fn judge(change: Change, placement: Placement, comparison: Comparison, trusted: [Int]) -> Verdict {
+fn judge(
+  change: Change,
+  placement: Placement,
+  comparison: Comparison,
+  trusted: [Int],
+  answers: Answers,
+) -> Verdict {
   proved require if placement.start() is some(start) {
     locate.finds_its_lines(change, comparison.file.shown, start)
   }
 
   claim result.change == change and result.placement == placement and result.clashes_with is none
-  claim is_judged_fairly(result, comparison, trusted)
-  claim if result.draft is some(made) { is_faithful(made, result, comparison.file) }
+  claim is_judged_fairly(result, comparison, trusted, answers)
+  claim if result.draft is some(made) { is_faithful(made, result, comparison.file, answers) }
 
   var doubts = change.pairs.flat_map(pair => pair.doubts), notes = List<Note>(), draft: Edit? = none
   if placement is :by_context(_) {
@@ -136,12 +163,13 @@ fn judge(change: Change, placement: Placement, comparison: Comparison, trusted: 
   }
 
   if placement.start() is some(start) {
-    written = drafts.write(change, start, comparison)
+    written = drafts.write(change, start, comparison, answers)
     doubts.extend(written.doubts)
     notes.extend(written.notes)
     draft = written.replacement
   }
 
+  doubts.retain(doubt => not (doubt.flaw.is_about_text and answers.lines.has(doubt.line)))
   doubts.retain(doubt => not (doubt.flaw.can_be_trusted and trusted.has(doubt.line)))
   Verdict { change, placement, doubts, notes, draft }
 }

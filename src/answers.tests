@@ -1,0 +1,101 @@
+import ./comparison
+import ./patch
+import ./recover
+import ./sheet
+
+// Returns the file as the patch leaves it, and a word for each reason to hold a change back.
+fn outcome(contents: Str, paste: Str, filled: Str, trusted: [Int] = []) -> (Text, Text) {
+  found = comparison.read_paste(paste, contents, none) else panic("the paste has a gutter")
+  verdicts = recover.judge_all(found, trusted, accept(sheet.read("f", filled), found))
+  var reasons = List<Text>()
+  for verdict in verdicts {
+    if verdict.placement.start() is none { reasons.push("{verdict.placement}") }
+    if verdict.clashes_with is some(line) { reasons.push("clash@{line}") }
+    for doubt in verdict.doubts { reasons.push_unique("{doubt.flaw.name}@{doubt.line}") }
+  }
+
+  (patch.edited(found.file.lines, recover.edits(verdicts)).utf8_lossy(), reasons.join(" "))
+}
+
+fn refusals(contents: Str, paste: Str, filled: Str) -> Text {
+  _ = outcome(contents, paste, filled) catch e { return e.messages.join("\n") }
+  ""
+}
+
+const calls = "start\n\told();\ngone\nsame\nb\n"
+
+const calls_paste = """
+  start                   start
+          old();        |         call(one, two
+  gone                  <
+  same                    same
+  b                     | c = 1
+  """
+
+test "an answer goes in byte for byte, in doubt or not, and wins over --trust" {
+  line = each("\tcall(one, two, three);", "  \tcall( one,two)\t ", "        call(one, two")
+  expect outcome(calls, calls_paste, "line 2={line}\nline 5=c\t= 10", trusted: each([], [2]))
+    == ("start\n{line}\nsame\nc\t= 10\n", "")
+}
+
+test "an answer gets the line ending that its line would have had" {
+  paste = "a         a\nb       | c"
+  expect outcome("a\r\nb\r\n", paste, "line 2=cd\n").0 == "a\r\ncd\r\n"
+  expect outcome("a\nb\n", paste, "line 2=cd\r\n").0 == "a\ncd\n"
+  expect outcome("a\nb", paste, "line 2=cd\n").0 == "a\ncd"
+  expect outcome("a\nb\n", paste.replace("|", "/"), "line 2=cd\n").0 == "a\ncd"
+}
+
+test "an answer must begin as the paste shows, less a final ellipsis" {
+  expect refusals(calls, calls_paste, "line 2=\t" + each("call(one, tw", "call(two, one)", "x"))
+    == "f:1: this doesn't begin with what paste line 2 shows"
+  paste = calls_paste.replace("one, two", each("one, tw…", "one, ...", "one, …  "))
+  expect outcome(calls, paste, "line 2=\tcall(one, two);").0.contains("\n\tcall(one, two);\n")
+}
+
+test "an answer must be indented as the paste shows, unless that's unsure" {
+  expect refusals(calls, calls_paste, "line 2=call(one, two);\nline 5=\tc = 1")
+    == "f:1: this is indented by 0 columns, but paste line 2 by 8\n"
+      + "f:2: this is indented by 8 columns, but paste line 5 by 0"
+  expect outcome("  a\n", "  a               |         b", "line 1= b") == (" b\n", "")
+}
+
+test "a line that was cut before its text may be indented further" {
+  paste = "a            a\nb          | " + each("          ", "         …")
+  expect outcome("a\nb\n", paste, "line 2=\t\tc") == ("a\n\t\tc\n", "")
+  expect refusals("a\nb\n", paste, "line 2=  c").starts_with("f:1: this is indented by 2")
+  expect refusals("a\nb\n", "a            a\nb          |   ...", "line 2=    ...") != ""
+}
+
+test "an answer settles each doubt about its line's text" {
+  expect outcome("a\nb\n", "a         a\nb       | b", "line 2=b ") == ("a\nb \n", "")
+  distant = "a = 1               # one\nb = 2\n"
+  expect outcome(distant, "a = 1             a = 1\nb = 2           | b = 3", "line 2=b = 3").1
+    == ""
+  paste = "old = g(a, b, | new = g(a, \nc)\nend             end\n"
+  expect outcome("old = g(a, b, c)\nend\n", paste, "line 1=new = g(a, c)")
+    == ("new = g(a, c)\nend\n", "")
+}
+
+test "an answer settles no other doubt, and no clash" {
+  expect outcome("a\nb\nc\n", "a         a\nb       / b", "line 2=b").1 == "misplaced_end@2"
+  broken = "old                  | new = g(a,\nb)\nend                    end\n"
+  expect outcome("old\nend\n", broken, "line 1=new = g(a, b)").1 == "unreadable@2"
+  apart = "a       | A\n        > new\nd       | D"
+  expect outcome("a\nb\nc\nd\n", apart, "line 2=new").1 == "may_be_apart@2"
+  expect outcome("a\nb\nc\nd\n", apart, "line 2=newer", trusted: [2]) == ("A\nnewer\nb\nc\nD\n", "")
+  twice = "a         a\nb       | c\n...\n".repeat(2)
+  expect outcome("a\nb\n", twice, "line 2=cd") == ("a\nb\n", "clash@5 clash@2")
+  expect outcome("a\nb\n", twice, "line 2=cd\nline 5=cd") == ("a\ncd\n", "")
+}
+
+test "each reply that's refused is named, with the reason" {
+  filled = "line 1=start\nline 3=gone\nline 99=x\nline 5=c = 1\nline 5=c = 1\nline 5=c = 10\n0;"
+  expect refusals(calls, calls_paste, filled) == """
+    f:1: no new line starts on paste line 1
+    f:2: no new line starts on paste line 3
+    f:3: no new line starts on paste line 99
+    f:6: this differs from the answer at f:4
+    f:7: this isn't an answer or a comment, so mail may have broken a line in two
+    """
+}
