@@ -1,12 +1,17 @@
 // Checks what the contributor answered against the paste.
 import ./columns { Ruler, blanks, indent_size, is_blank }
 import ./comparison { Comparison }
-import ./old_text { without_ellipsis }
+import ./locate
+import ./old_text { fits_at, without_ellipsis }
 import ./pairs { Pair }
+import ./passages { Passage }
 import ./sheet { Question, Reply }
 
 // The keys are lines of the paste.
-pub data Answers { lines: Map<Int, List<u8>> = Map() }
+pub data Answers {
+  lines: Map<Int, List<u8>> = Map(),
+  starts: Map<Int, Int> = Map(),  // where a change's old lines start in the file, from 0
+}
 
 // Each message starts with a reply's FILE:LINE, and they're in the replies' order.
 pub data Refused { messages: List<Text> }
@@ -23,7 +28,10 @@ pub fn accept(replies: [Reply], comparison: Comparison) -> Answers {
     question = reply.question else continue
     if firsts.has(question) { continue }
     firsts[question] = reply
-    if question is :line(number) { answers.lines[number] = reply.text }
+    match question {
+      :line(number) => answers.lines[number] = reply.text
+      :place(number) => if reply.line_number() is some(line) { answers.starts[number] = line - 1 }
+    }
   }
 
   known = questions_of(comparison)
@@ -53,7 +61,15 @@ fn reason_to_refuse(
   }
 
   first = firsts.get(question) else panic("each question that was answered has a first reply")
-  if reply.text != first.text { return "this differs from the answer at {first.source}" }
+  is_place = question is :place(_)
+  if is_place and reply.line_number() is none { return "this isn't a line number" }
+  is_same = if is_place {
+    reply.line_number() == first.line_number()
+  } else {
+    reply.text == first.text
+  }
+
+  if not is_same { return "this differs from the answer at {first.source}" }
   faults.get(question)
 }
 
@@ -62,6 +78,7 @@ fn questions_of(comparison: Comparison) -> Set<Question> {
   var questions = Set<Question>()
   for passage in comparison.passages {
     for change in passage.changes {
+      questions.add(:place(change.first_line()))
       for pair in change.pairs {
         if pair.has_new() { questions.add(:line(pair.first_line)) }
       }
@@ -74,6 +91,7 @@ fn questions_of(comparison: Comparison) -> Set<Question> {
 fn faults_of(answers: Answers, comparison: Comparison) -> List<Fault> {
   var faults = List<Fault>()
   for passage in comparison.passages {
+    faults.append(faults_in_places(passage, comparison.file.shown, answers.starts))
     for change in passage.changes {
       for pair in change.pairs {
         text = answers.lines.get(pair.first_line) else continue
@@ -86,6 +104,43 @@ fn faults_of(answers: Answers, comparison: Comparison) -> List<Fault> {
 
   faults
 }
+
+fn faults_in_places(passage: Passage, lines: [List<u8>], starts: Map<Int, Int>) -> List<Fault> {
+  if not passage.changes.any(change => starts.has(change.first_line())) { return [] }
+  placements = locate.place_changes(passage, lines)
+  var faults = List<Fault>(), placed = List<Placed>()
+  for at, change in passage.changes {
+    number = change.first_line()
+    start = starts.get(number) else continue
+    if not placements[at].has(start, lines.size) {
+      faults.push(misplaced(number, "this isn't one of the places for paste line {number}"))
+    } else if not fits_at(change.old_lines(), lines, start) {
+      // If the file has moved on, a place may be listed just for the change's context.
+      faults.push(
+        misplaced(number, "the old lines of the change at paste line {number} don't fit there")
+      )
+    } else {
+      placed.push(Placed { number, passage_start: start - change.offset })
+    }
+  }
+
+  // If the passage fits anywhere as a whole, it does at each place of each change.
+  first = placed.first() else return faults
+  other = placed.first_where(each => each.passage_start != first.passage_start) else return faults
+  if not fits_at(passage.old_lines, lines, first.passage_start) { return faults }
+  faults + placed.map(each => {
+    rival = if each.passage_start == first.passage_start { other.number } else { first.number }
+    misplaced(
+      each.number,
+      "this splits a passage, since paste line {rival} is put in another of its places",
+    )
+  })
+}
+
+// A change's first line in the paste, and where its answer would have its passage start.
+data Placed { number: Int, passage_start: Int }
+
+fn misplaced(number: Int, take reason: Text) -> Fault { Fault { question: :place(number), reason } }
 
 fn fault_in_text(text: [u8], pair: Pair, ruler: Ruler) -> Text? {
   stem = without_ellipsis(pair.after.trim_end_chars(blanks))

@@ -99,3 +99,80 @@ test "each reply that's refused is named, with the reason" {
     f:7: this isn't an answer or a comment, so mail may have broken a line in two
     """
 }
+
+const queue = "a\nb\nc\nd\n-\na\nb\nc\nd\n"
+
+const queue_paste = "a         a\nb       | B\nc         c\nd       <\n"
+
+test "a place takes the passage's other changes with it, if the passage fits there" {
+  expect outcome(queue, queue_paste, each("place 2=7", "place 4= 9 ", "place 2=7\nplace 4=9"))
+    == ("a\nb\nc\nd\n-\na\nB\nc\n", "")
+  expect outcome(queue, queue_paste, "place 2=2\nplace 2= 2").0 == "a\nB\nc\n-\na\nb\nc\nd\n"
+}
+
+test "places that split a passage are refused" {
+  expect refusals(queue, queue_paste, "place 2=2\nplace 4=9") == """
+    f:1: this splits a passage, since paste line 4 is put in another of its places
+    f:2: this splits a passage, since paste line 2 is put in another of its places
+    """
+}
+
+test "a place must be one of its change's" {
+  expect refusals(queue, queue_paste, "place 2=" + each("0", "1", "3", "99"))
+    == "f:1: this isn't one of the places for paste line 2"
+  expect refusals(queue, queue_paste, "place 2=" + each("f:7", "-2", "7 2", "9".repeat(30)))
+    == "f:1: this isn't a line number"
+  expect refusals(queue, queue_paste, "place 1=1\nplace 2=2\nplace 2=7")
+    == "f:1: no change starts on paste line 1\nf:3: this differs from the answer at f:2"
+
+  // The old line is at line 5 too, but its context isn't.
+  paste = "a         a\nb       | B\n"
+  expect outcome("a\nb\n-\n-\nb\n", paste, "place 2=2").0 == "a\nB\n-\n-\nb\n"
+  expect refusals("a\nb\n-\n-\nb\n", paste, "place 2=5") != ""
+  expect refusals("x\nb\n", paste, "place 2=2") != ""
+}
+
+// Each character is a line.
+fn lines_of(letters: Str) -> Text { letters.chars.map(letter => "{letter}\n").join("") }
+
+// Each capital is a line that was changed from its small letter.
+fn paste_of(letters: Str) -> Text {
+  letters.chars
+    .map(letter => {
+      mark = if letter is 'A'..='Z' { "|" } else { " " }
+      "{letter.lower_ascii()}       {mark} {letter}\n"
+    })
+    .join("")
+}
+
+test "a place moves no other change, if the passage is out of date" {
+  (contents, paste) = (lines_of("abcdefghi-abcdefghi"), paste_of("zabcDeFghi"))
+  expect outcome(contents, paste, "place 5=4").0 == lines_of("abcDefghi-abcdefghi")
+  expect outcome(contents, paste, "place 5=4\nplace 7=16") == (lines_of("abcDefghi-abcdeFghi"), "")
+}
+
+test "a listed place is refused if only the change's context fits there" {
+  (contents, paste) = (lines_of("xabcdefg-yabcqefg"), paste_of("yabcDefg"))
+  expect outcome(contents, paste, "") == (contents, "several([4, 13])")
+  expect outcome(contents, paste, "place 5=5").0 == lines_of("xabcDefg-yabcqefg")
+  expect refusals(contents, paste, "place 5=14")
+    == "f:1: the old lines of the change at paste line 5 don't fit there"
+}
+
+test "new lines that no old line places go before any line, or after the last" {
+  paste = "\t\t      >\tnew\n"
+  expect outcome("a\nb", paste, "place 1=1") == ("new\na\nb", "")
+  expect outcome("a\nb", paste, "place 1=2") == ("a\nnew\nb", "")
+  expect outcome("a\nb", paste, "place 1=3") == ("a\nb\nnew\n", "")
+  expect outcome("", paste, "place 1=1") == ("new\n", "")
+  expect refusals("a\nb", paste, "place 1=" + each("0", "4"))
+    == "f:1: this isn't one of the places for paste line 1"
+}
+
+test "a placed change is still held back by a doubt, or by a different change" {
+  expect outcome(queue, queue_paste.replace("B", "b"), "place 2=7")
+    == ("a\nb\nc\nd\n-\na\nb\nc\n", "invisible@2")
+  paste = "a         a\nb       | B\n...\n-         -\na       | A\n"
+  expect outcome(queue, paste, "place 2=7") == (queue, "clash@5 clash@2")
+  expect outcome(queue, paste, "place 2=2") == ("a\nB\nc\nd\n-\nA\nb\nc\nd\n", "")
+}

@@ -9,14 +9,25 @@ const context_sizes = [48, 12, 3]
 pub type Placement =
   | at(Size)
   | by_context(Size)  // The whole passage doesn't fit, but the lines around the change do.
+  | answered(start: Size, line: Int)  // by the answer for the change at that line of the paste
   | several(List<Size>)
   | nowhere
   | unanchored  // It adds lines, and no old line shows where.
 
 pub fn Placement.start(self) -> Size? {
   match self {
-    :at(start) | :by_context(start) => start
+    :at(start) | :by_context(start) | :answered(start, _) => start
     :several(_) | :nowhere | :unanchored => none
+  }
+}
+
+// Whether this is one of the change's places, in a file of that many lines.
+pub fn Placement.has(self, start: Int, line_count: Int) -> Bool {
+  match self {
+    :at(only) | :by_context(only) | :answered(only, _) => start == only
+    :several(starts) => starts.any(each => each == start)
+    :nowhere => false
+    :unanchored => 0 <= start <= line_count
   }
 }
 
@@ -73,6 +84,29 @@ pub fn place_changes(passage: Passage, lines: [List<u8>]) -> List<Placement> {
   }
 
   passage.changes.map(change => placement(starts, change.offset))
+}
+
+// Returns a placement for each change. `starts` has the answered ones, by their first line in the
+// paste. If the whole passage fits where one was put, the others go with it.
+pub fn place_as_answered(
+  passage: Passage,
+  lines: [List<u8>],
+  starts: Map<Int, Int>,
+) -> List<Placement> {
+  found = place_changes(passage, lines)
+  lead = passage.changes.first_where(change => starts.has(change.first_line())) else return found
+  fit = (starts.get(lead.first_line()) else panic("it was answered")) - lead.offset
+  fits_whole = fits_at(passage.old_lines, lines, fit)
+  List.filled_by(found.size, at => {
+    change = passage.changes[at]
+    if starts.get(change.first_line()) is some(start) {
+      Placement.answered(start, change.first_line())
+    } else if fits_whole and found[at] is :several(_) {
+      :answered(fit + change.offset, lead.first_line())
+    } else {
+      found[at]
+    }
+  })
 }
 
 // Places a change that's `offset` lines into a run which fits at each of `starts`.

@@ -509,3 +509,53 @@ test "a sheet that's unreadable, broken or contradicts the paste is refused" wit
       == CommandResult { exit_code: 2, stderr: "sidepatch: \"x\": no such file or folder\n" }
   })
 }
+
+test "one answered place puts the whole passage there" with scenarios {
+  patch_text = """
+    --- a/queue.c
+    +++ b/queue.c
+    @@ -8,8 +8,8 @@
+    {" "}
+     void reset(Queue *q) \{
+         lock(q);
+    -    n = q->size;
+    +    n = q->count;
+         log_size(n);
+    -    q->size = 0;
+    +    q->count = 0;
+         unlock(q);
+     }
+
+    """
+  with_tool(() => {
+    write_file("queue.c", queue)
+    write_file("reply.txt", queue_sheet.replace("place 4=", "place 4=13"))
+    expect run_command("queue.c --answers reply.txt", input: queue_paste) == CommandResult {
+      stdout: patch_text,
+      stderr: "note: the contributor's answers went into the patch, for paste line 4\n"
+        + "recovered 2 of 2 changes\n",
+    }
+  })
+}
+
+test "a second round asks only what's still open" with scenarios {
+  line = "from collections import Counter, OrderedDict, defaultdict, deque, namedtuple"
+  paste = "\t\t\t\t\t\t\t      >\t{line[..61]}\n"
+  with_tool(() => {
+    write_file("tool.py", "import os\nimport sys\n\nprint(os.getcwd())\n")
+    write_file("first.txt", "place 1=3\nline 1=\n")
+    write_file("second.txt", "\nline 1={line}\n")
+    asked = run_command("tool.py --answers first.txt --ask", input: paste)
+    expect asked.exit_code == 1 and questions_in(asked.stdout) == "line 1="
+    expect asked.stdout.contains("# held back: paste line 1, for tool.py:3\n")
+    expect not asked.stderr.contains("note:")
+
+    expect run_command("tool.py --answers first.txt --answers second.txt", input: paste)
+      == CommandResult {
+        stdout: "--- a/tool.py\n+++ b/tool.py\n@@ -1,4 +1,5 @@\n"
+          + " import os\n import sys\n+{line}\n \n print(os.getcwd())\n",
+        stderr: "note: the contributor's answers went into the patch, for paste line 1\n"
+          + "recovered 1 of 1 change\n",
+      }
+  })
+}

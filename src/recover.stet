@@ -29,7 +29,7 @@ pub fn Verdict.questions(self) -> List<Question> {
   match @placement {
     :nowhere => return []
     :several(_) | :unanchored => questions.push(:place(@change.first_line()))
-    :at(_) | :by_context(_) => {}
+    :at(_) | :by_context(_) | :answered(_, _) => {}
   }
 
   in_doubt = @doubts.filter(doubt => doubt.flaw.is_about_text).map(doubt => doubt.line)
@@ -45,7 +45,7 @@ pub fn judge_all(
 ) -> List<Verdict> {
   claim result.map(verdict => verdict.change)
     == comparison.passages.flat_map(passage => passage.changes)
-  claim every verdict in result { is_placed_by_search(verdict, comparison) }
+  claim every verdict in result { is_placed_by_search(verdict, comparison, answers) }
   claim every verdict in result { is_judged_fairly(verdict, comparison, trusted, answers) }
   claim every verdict in result {
     if verdict.recovered() is some(made) { is_faithful(made, verdict, comparison.file, answers) }
@@ -69,15 +69,17 @@ pub fn judge_all(
   verdicts
 }
 
-spec fn is_placed_by_search(verdict: Verdict, comparison: Comparison) -> Bool {
-  any passage in comparison.passages { is_placed_in(passage, verdict, comparison.file) }
+spec fn is_placed_by_search(verdict: Verdict, comparison: Comparison, answers: Answers) -> Bool {
+  any passage in comparison.passages { is_placed_in(passage, verdict, comparison.file, answers) }
 }
 
-spec fn is_placed_in(passage: Passage, verdict: Verdict, file: Original) -> Bool {
-  locate.place_changes(passage, file.shown) returns _ and any at, change in passage.changes {
-    verdict.change == change
-      and locate.place_changes(passage, file.shown).get(at) == verdict.placement
-  }
+spec fn is_placed_in(passage: Passage, verdict: Verdict, file: Original, answers: Answers) -> Bool {
+  locate.place_as_answered(passage, file.shown, answers.starts) returns _
+    and any at, change in passage.changes {
+      verdict.change == change
+        and locate.place_as_answered(passage, file.shown, answers.starts).get(at)
+          == verdict.placement
+    }
 }
 
 // A change is recovered just if it has a place and no clash, and each doubt was overruled by
@@ -129,13 +131,13 @@ fn judge_passage(
 ) -> List<Verdict> {
   claim result.map(verdict => verdict.change) == passage.changes
   claim every verdict in result {
-    is_placed_in(passage, verdict, comparison.file)
+    is_placed_in(passage, verdict, comparison.file, answers)
       and is_judged_fairly(verdict, comparison, trusted, answers)
       and verdict.clashes_with is none
       and if verdict.draft is some(made) { is_faithful(made, verdict, comparison.file, answers) }
   }
 
-  placements = locate.place_changes(passage, comparison.file.shown)
+  placements = locate.place_as_answered(passage, comparison.file.shown, answers.starts)
   List.filled_by(
     placements.size,
     at => judge(passage.changes[at], placements[at], comparison, trusted, answers),
@@ -161,6 +163,8 @@ fn judge(
   if placement is :by_context(_) {
     notes.push(Note { line: change.first_line(), inference: :by_context })
   }
+
+  if placement is :answered(_, line) { notes.push(Note { line, inference: :answered }) }
 
   if placement.start() is some(start) {
     written = drafts.write(change, start, comparison, answers)

@@ -60,7 +60,8 @@ fn closing_lines(verdicts: [Verdict], is_shortened: Bool) -> Text {
 
   notes = verdicts.filter(verdict => verdict.recovered() is not none).flat_map(each => each.notes)
   for inference in Inference.all {
-    lines = notes.filter(note => note.inference == inference).map(note => "{note.line}")
+    named = Set.of(notes.filter(note => note.inference == inference).map(note => note.line))
+    lines = named.keys().sorted().map(line => "{line}")
     if lines.is_empty() { continue }
     noun = if lines.size == 1 { "line" } else { "lines" }
     text.add("note: {inference.message}, for paste {noun} {lines.join(", ")}\n")
@@ -84,7 +85,7 @@ fn describe(name: Str, file: Original, verdict: Verdict) -> Text {
   change = verdict.change
   var text = "held back: {paste_lines(change.first_line(), change.last_line())}"
   match verdict.placement {
-    :at(start) | :by_context(start) => text.add(", for {name}:{start + 1}\n")
+    :at(start) | :by_context(start) | :answered(start, _) => text.add(", for {name}:{start + 1}\n")
     :several(starts) => {
       text.add("\n  its passage fits {starts.size} places: ")
       text.add(starts.map(start => "{name}:{start + 1}").join(", ") + "\n")

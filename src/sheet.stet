@@ -1,5 +1,5 @@
 // The sheet of questions that goes to the contributor, and comes back with answers.
-import ./columns { is_blank }
+import ./columns { blanks, is_blank }
 
 const heading = `# After each "=", put the whole new line, or the line number of the place.`
 
@@ -46,6 +46,9 @@ pub data Reply {
   question: Question?,  // none if the line doesn't start with one
   text: List<u8>,       // all that follows the "="
 }
+
+// Returns none unless the text is a number, as the answer to a place has to be.
+pub fn Reply.line_number(self) -> Int? { @text.trim_chars(blanks).parse_digits(10) }
 
 pub fn read(name: Str, contents: [u8]) -> List<Reply> {
   // An editor may have added a byte order mark, or left the last CR LF without its LF.
