@@ -149,12 +149,16 @@ fn fault_in_text(text: [u8], pair: Pair, ruler: Ruler) -> Text? {
   }
 
   (given, shown) = (indent_width(text, ruler), indent_width(pair.after, ruler))
-  if given == shown or pair.has_doubt(:unclear_indent) { return none }
+  if given == shown or is_indent_unsure(pair) { return none }
 
   // A line that was cut before its text shows only a part of its indentation.
   is_cut_early = is_blank(pair.after) or (stem.is_empty() and pair.has_doubt(:clipped))
   if is_cut_early and given > shown { return none }
   "this is indented by {given.with_noun("column", "columns")}, but paste line {pair.first_line} by {shown}"
+}
+
+fn is_indent_unsure(pair: Pair) -> Bool {
+  pair.lost_indent or pair.has_doubt(:unclear_indent) or pair.has_doubt(:crooked)
 }
 
 fn squeezed(text: [u8]) -> List<u8> { text.filter(byte => byte != ' ' and byte != '\t') }

@@ -176,3 +176,34 @@ test "a placed change is still held back by a doubt, or by a different change" {
   expect outcome(queue, paste, "place 2=7") == (queue, "clash@5 clash@2")
   expect outcome(queue, paste, "place 2=2") == ("a\nB\nc\nd\n-\nA\nb\nc\nd\n", "")
 }
+
+test "an answer may have any indentation if the row was broken before its text" {
+  contents = "int the_first = one + the_two;\nint c;\n"
+  paste = """
+    int the_first = one + the_two;    int the_first = one +
+    the_two;
+                                   >
+    call_with_a_long_name();
+    int c;                            int c;
+    """
+  line = "\tcall_with_a_long_name();"
+  expect outcome(contents, paste, "line 3={line}").0.lines()[1] == line
+  expect refusals(contents, paste.replace(">\n", ">  x =\n"), "line 3=\tx = {line}") != ""
+}
+
+test "so may one whose indentation filled a row, unless lines are known to wrap at the edge" {
+  at_spaces = "one two three   one two three\nfour            four\n"
+  at_edge = "one two three   one two three\nfold            fold\n"
+  rows = "              >\n                a_long_name()\nend             end\n"
+  line = "\t\ta_long_name()"
+  expect outcome("one two three four\nend\n", at_spaces + rows, "line 3={line}").0.lines()[1]
+    == line
+  expect refusals("one two threefold\nend\n", at_edge + rows, "line 3={line}")
+    == "f:1: this is indented by 16 columns, but paste line 3 by 13"
+}
+
+test "so may one beside a gutter that may be chance, which still needs --trust" {
+  (contents, paste) = ("a\nif (size_of_it | b)\n", "a                a\nif (size_of_it | b\n")
+  expect outcome(contents, paste, "line 2=  b") == (contents, "crooked@2")
+  expect outcome(contents, paste, "line 2=  b", trusted: [2]) == ("a\n  b\n", "")
+}

@@ -54,7 +54,7 @@ pub fn unfold(paste: [List<u8>], layout: Layout, file: Original) -> List<Row> {
       whole.push(Row {
         ..row,
         right: joined.text,
-        fold: Fold { is_sure: joined.is_sure, lost_gap },
+        fold: Fold { is_sure: joined.is_sure, lost_gap, is_in_indent: is_blank(row.right) },
       })
 
       at += 2

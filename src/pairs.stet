@@ -24,6 +24,7 @@ pub data Pair {
   after: List<u8>,     // the new line, as it was pasted
   row_width: Int = 0,  // of its first row, without any margin or padding
   is_rejoined: Bool = false,
+  lost_indent: Bool = false,  // It was broken before its text, and the blanks there were inferred.
   // the new line's last piece, unless the paste shows that it ends there
   open_end: List<u8>? = none,
   doubts: List<Doubt> = [],
@@ -181,6 +182,7 @@ fn pair_of(
   if not pair.has_new() { return pair }
   if group.rows[0].fold is some(fold) {
     pair.is_rejoined = true
+    pair.lost_indent = fold.is_in_indent and (fold.lost_gap or not fold.is_sure)
     if fold.lost_gap { pair.doubts.push(Doubt { line, flaw: :lost_gap }) }
     if not fold.is_sure { pair.doubts.push(Doubt { line, flaw: :unclear_wrap }) }
   }
@@ -189,6 +191,9 @@ fn pair_of(
     rejoined = wrapping.right.join(right, wrapping.words)
     pair.after = rejoined.text
     pair.is_rejoined = true
+    if right[0].is_empty() and not (rejoined.is_sure and wrapping.right.breaking == :at_edge) {
+      pair.lost_indent = true
+    }
 
     // Where other lines are clipped, a piece that starts like an added row may be one that slipped.
     may_be_row = not wrapping.never_clips and right[1..].any(piece => piece.trim().starts_with(">"))

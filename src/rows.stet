@@ -37,6 +37,7 @@ pub data Fold {
   is_sure: Bool = true,
   // Nothing shows how wide the gap at the break was, or so where the row ended.
   lost_gap: Bool = false,
+  is_in_indent: Bool = false,  // The break came before the right cell's text.
 }
 
 pub fn Row.last_number(self) -> Int {
