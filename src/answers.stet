@@ -161,6 +161,14 @@ fn is_indent_unsure(pair: Pair) -> Bool {
   pair.lost_indent or pair.has_doubt(:unclear_indent) or pair.has_doubt(:crooked)
 }
 
+// Whether the answer shows that a row which was read as the next new line is a piece of this one.
+// `later` are the change's other pairs.
+pub fn takes_in_next(text: [u8], pair: Pair, later: [Pair]) -> Bool {
+  pair.has_doubt(:unclear_wrap)
+    and later.first_where(each => each.has_new() and not is_blank(each.after)) is some(next)
+    and squeezed(text).starts_with(squeezed(pair.after) + squeezed(next.after))
+}
+
 fn squeezed(text: [u8]) -> List<u8> { text.filter(byte => byte != ' ' and byte != '\t') }
 
 fn indent_width(text: [u8], ruler: Ruler) -> Int { ruler.width(text[..indent_size(text)]) }

@@ -207,3 +207,24 @@ test "so may one beside a gutter that may be chance, which still needs --trust" 
   expect outcome(contents, paste, "line 2=  b") == (contents, "crooked@2")
   expect outcome(contents, paste, "line 2=  b", trusted: [2]) == ("a\n  b\n", "")
 }
+
+// The files were wrapped before they were compared, so each piece has a mark of its own.
+test "a piece of an answered line isn't added again as a line of its own" {
+  contents = "same = f(a, bc)\nend\n"
+  paste = """
+    same = f(a, b   same = f(a, b
+    c)              c)
+                  > exactly_fills
+                  > more
+    end             end
+    """
+  expect outcome(contents, paste, "line 3=exactly_fills")
+    == ("same = f(a, bc)\nexactly_fills\nmore\nend\n", "")
+  expect outcome(contents, paste, "line 3=exactly_fills more", trusted: each([], [3, 4]))
+    == (contents, "takes_in_next@3")
+}
+
+test "a clipped line may go on just as the next line does" {
+  paste = "a           a\n          > f(g(x, y)\n          > )\n"
+  expect outcome("a\n", paste, "line 2=f(g(x, y))") == ("a\nf(g(x, y))\n)\n", "")
+}

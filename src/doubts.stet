@@ -13,6 +13,7 @@ pub table Flaw   | can_be_trusted: Bool | is_about_text: Bool | message: Str {
   may_be_apart   | true                 | false               | "may belong further off, since no unchanged row is beside it"
   crooked        | true                 | false               | "may line up by chance, since too little else shows a straight gutter"
   misplaced_end  | false                | false               | "ends the file with no newline, but the file goes on"
+  takes_in_next  | false                | false               | "was answered with text that the next new line has too, so it could be added twice"
   unreadable     | false                | false               | "isn't a row of the comparison, but may belong to one"
 }
 

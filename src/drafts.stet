@@ -1,5 +1,5 @@
 // Writes out a change at its place in the file, and notes the doubts that only the place reveals.
-import ./answers { Answers }
+import ./answers { Answers, takes_in_next }
 import ./clipping { Neighbor }
 import ./columns { without_blanks }
 import ./comparison { Comparison }
@@ -86,6 +86,9 @@ pub fn write(change: Change, start: Size, comparison: Comparison, answers: Answe
 
     if answer is not none {
       notes.push(Note { line: pair.first_line, inference: :answered })
+      if takes_in_next(line, pair, change.pairs[at + 1..]) {
+        doubts.push(Doubt { line: pair.first_line, flaw: :takes_in_next })
+      }
     } else {
       if line != pair.after { notes.push(Note { line: pair.first_line, inference: :tabs }) }
       if pair.is_rejoined {

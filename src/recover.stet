@@ -104,7 +104,7 @@ spec fn is_judged_fairly(
 
 spec fn are_overruled(doubts: [Doubt], trusted: [Int], answers: Answers) -> Bool {
   every doubt in doubts {
-    doubt.flaw is not (:unreadable | :misplaced_end)
+    doubt.flaw is not (:unreadable | :misplaced_end | :takes_in_next)
       and (trusted.has(doubt.line)
         or (answers.lines.has(doubt.line) and doubt.flaw is not (:may_be_apart | :crooked)))
   }
