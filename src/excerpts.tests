@@ -1,10 +1,12 @@
 // Pastes parts of generated comparisons, whose files have few distinct lines. Passages then often
 // fit in several places, or in the wrong one. The paste and the answers are made without the
 // program.
+import ./answers
 import ./comparison
 import ./patch
 import ./recover { Verdict }
 import ./report
+import ./sheet
 
 // The last two look the same once they're clipped.
 table Line | text: Str {
@@ -75,10 +77,10 @@ fn text_of(lines: [Text]) -> Text { lines.map(line => "{line}\n").join("") }
 
 data Outcome { verdicts: List<Verdict>, patched: Text, listed: Text }
 
-fn run_on(file: [Text], paste: [Row?], separator: Str) -> Outcome {
+fn run_on(file: [Text], paste: [Row?], separator: Str, filled: Str = "") -> Outcome {
   text = text_of(paste.map(line => line.map(row => laid_out(row)) else separator))
   found = comparison.read_paste(text, text_of(file), none) else panic("the paste has a gutter")
-  verdicts = recover.judge_all(found, [])
+  verdicts = recover.judge_all(found, [], answers.accept(sheet.read("sheet", filled), found))
   Outcome {
     patched: patch.edited(found.file.lines, recover.edits(verdicts)).utf8_lossy(),
     listed: report.write("f", found, verdicts).text,
@@ -218,5 +220,40 @@ test "in a file that has moved on, a change goes to its own place unless another
     (lines, offset) = (old_lines(passage), place - passage[0].place)
     expect made.start == own
       or support(lines, offset, file, made.start) > support(lines, offset, file, own)
+  }
+}
+
+test "a place is taken just if the excerpt fits there, and then all of it goes there" (
+  steps: Steps,
+  position: u8,
+  context: Context,
+  choice: u8,
+) {
+  rows = rows_of(steps, position)
+  file = old_lines(rows) + old_lines(rows)
+  excerpt = without_blank_ends(excerpts_of(rows, context)[0])
+  if excerpt.all(row => row.is_marked()) { return }
+  firsts = List.filled_by(excerpt.size, at => at).filter(at => {
+    excerpt[at].is_marked() and (at == 0 or not excerpt[at - 1].is_marked())
+  })
+
+  first = firsts[Int(choice) % firsts.size]
+  fits = fits_of(old_lines(excerpt), file)
+  for fit in fits + [fits[0] - 1, fits[0] + 1, Int(choice) % (file.size + 2)] {
+    filled = "place {first + 1}={fit + excerpt[first].place - excerpt[0].place + 1}"
+    if not fits.has(fit) {
+      expect run_on(file, parted([excerpt]), "...", filled) fails answers.Refused { .. }
+      continue
+    }
+
+    // An unchanged line stays as the file has it, which may differ past the edge.
+    made = excerpt.filter_map(row => if row.is_marked() {
+      row.after
+    } else {
+      file[fit + row.place - excerpt[0].place]
+    })
+
+    expect run_on(file, parted([excerpt]), "...", filled).patched
+      == text_of(file[..fit]) + text_of(made) + text_of(file[fit + old_lines(excerpt).size..])
   }
 }

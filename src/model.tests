@@ -1,10 +1,12 @@
 // Lays out generated changes in two columns, as a simple tool would, and expects the program to
 // find its way back. Nothing here calls the program's own code to make the paste or the answer.
 import tasks
+import ./answers
 import ./comparison
 import ./patch
 import ./recover
 import ./report
+import ./sheet
 
 table Word | text: Str {
   name     | "total"
@@ -394,4 +396,84 @@ test "a change is recovered whole or is listed if the files were wrapped first" 
   }
 
   _ = expect_whole_or_listed(rows, paste)
+}
+
+// Returns the file as the patch leaves it, and the sheet of what's still open.
+fn answered(contents: Str, paste: [u8], filled: Str) -> (Text, Text)? {
+  found = try comparison.read_paste(paste, contents, none)
+  verdicts = recover.judge_all(found, [], answers.accept(sheet.read("sheet", filled), found))
+  (
+    patch.edited(found.file.lines, recover.edits(verdicts)).utf8_lossy(),
+    sheet.write(report.write("file", found, verdicts).entries),
+  )
+}
+
+// Fills in a sheet truthfully. `pasted` has each row's lines of the paste, and the rows start after
+// `skipped` lines of the file.
+fn filled_in(asked: Str, rows: [Row], pasted: [Text], skipped: Int = 0) -> Text {
+  var filled: Text = asked, number = 1, line = skipped + 1
+  for at, row in rows {
+    filled = filled.replace("\nplace {number}=\n", "\nplace {number}={line}\n")
+    filled = filled.replace("\nline {number}=\n", "\nline {number}={row.after else ""}\n")
+    number += pasted[at].lines().size
+    if row.before is not none { line += 1 }
+  }
+
+  filled
+}
+
+test "a sheet that's filled in truthfully recovers every change, in the copy that was meant" (
+  steps: List<Step>,
+  width: Width,
+  style: Style,
+  is_quoted: Bool,
+) {
+  rows = rows_of(steps, width)
+  pasted = rows.map(row => laid_out([row], style, width, if is_quoted { "> " } else { "" }))
+  before = file_of(rows.filter_map(row => row.before))
+  (above, below) = each(("", ""), (before[..], ""), ("", before[..]))
+  (contents, paste) = ("{above}{before}{below}", pasted.join(""))
+  (_, asked) = answered(contents, paste, "") else panic("the paste has a gutter")
+
+  // Many wrapped lines with a symbol in one column can keep every row from being read. There's then
+  // nothing to ask, and the tests above judge the reading.
+  is_unread = asked.contains("# not read: ") and not asked.contains("# held back: ")
+  after = file_of(rows.filter_map(row => row.after))
+  expect answered(contents, paste, filled_in(asked, rows, pasted, above.lines().size))
+    == if is_unread { (contents, asked) } else { ("{above}{after}{below}", "") }
+}
+
+test "however the rows are broken, true answers are taken, and nothing is asked twice" (
+  steps: List<Step>,
+  width: Width,
+  gap: GapSize,
+  lost_columns: u8,
+) {
+  breaker = each(Breaker.all)
+  rows = [long_row(width)] + with_wide_gaps(rows_of(steps, width), gap)
+  column = 2 * width + 2 - Int(lost_columns) % width
+  pasted = rows.map(row => clipped_and_broken([row], width, breaker, column))
+  (contents, paste) = (file_of(rows.filter_map(row => row.before)), pasted.join(""))
+  (_, asked) = answered(contents, paste, "") else panic("the paste has a gutter")
+  (patched, rest) =
+    answered(contents, paste, filled_in(asked, rows, pasted)) else panic("the paste has a gutter")
+  expect rest.lines().all(line => line.starts_with("#"))
+  if rest.is_empty() {
+    for line in filled_in(asked, rows, pasted).lines().filter(each => each.starts_with("line ")) {
+      expect patched.lines().any(each => each == line.cut('=').1)
+    }
+  }
+}
+
+test "a sheet that comes back unfilled changes nothing, however the paste was damaged" (
+  steps: List<Step>,
+  style: Style,
+  damage: List<(u16, u8)>,
+) {
+  rows = rows_of(steps, 24)
+  var paste = laid_out(rows, style, 24, "").into_bytes()
+  for (position, byte) in damage.first_items(12) { paste[Int(position) % paste.size] = byte }
+  contents = file_of(rows.filter_map(row => row.before))
+  first = answered(contents, paste, "") else return
+  expect answered(contents, paste, first.1) == first
 }
