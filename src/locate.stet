@@ -86,6 +86,28 @@ pub fn place_changes(passage: Passage, lines: [List<u8>]) -> List<Placement> {
   passage.changes.map(change => placement(starts, change.offset))
 }
 
+// Each answer is one of its change's places, where its old lines fit, and no two of them split a
+// passage that fits as a whole.
+pub spec fn are_allowed(starts: Map<Int, Int>, passage: Passage, lines: [List<u8>]) -> Bool {
+  every at, change in passage.changes {
+    if starts.get(change.first_line()) is some(start) {
+      0 <= start <= lines.size
+        and finds_its_lines(change, lines, start)
+        and place_changes(passage, lines) returns _
+        and place_changes(passage, lines)[at].has(start, lines.size)
+        and if fits_at(passage.old_lines, lines, start - change.offset) {
+          are_all_at(start - change.offset, starts, passage)
+        }
+    }
+  }
+}
+
+spec fn are_all_at(fit: Int, starts: Map<Int, Int>, passage: Passage) -> Bool {
+  every change in passage.changes {
+    if starts.get(change.first_line()) is some(start) { start == fit + change.offset }
+  }
+}
+
 // Returns a placement for each change. `starts` has the answered ones, by their first line in the
 // paste. If the whole passage fits where one was put, the others go with it.
 pub fn place_as_answered(
@@ -93,6 +115,38 @@ pub fn place_as_answered(
   lines: [List<u8>],
   starts: Map<Int, Int>,
 ) -> List<Placement> {
+  proved require are_allowed(starts, passage, lines)
+  claim result.size == passage.changes.size
+  claim every at in 0..result.size {
+    if result[at].start() is some(start) { finds_its_lines(passage.changes[at], lines, start) }
+  }
+
+  // An answered change goes where it was put.
+  claim every at, change in passage.changes {
+    if starts.get(change.first_line()) is some(start) { result[at].start() == start }
+  }
+
+  // If the whole passage fits there, so do the others.
+  claim every lead in passage.changes {
+    if starts.get(lead.first_line()) is some(start)
+        and not passage.old_lines.is_empty()
+        and fits_at(passage.old_lines, lines, start - lead.offset) {
+      every at, change in passage.changes {
+        result[at].start() == start - lead.offset + change.offset
+      }
+    }
+  }
+
+  // That's the only way for an unanswered change to differ from what the search found.
+  claim every at, change in passage.changes {
+    starts.has(change.first_line())
+      or result[at] == place_changes(passage, lines)[at]
+      or any lead in passage.changes {
+        starts.get(lead.first_line()) is some(start)
+          and fits_at(passage.old_lines, lines, start - lead.offset)
+      }
+  }
+
   found = place_changes(passage, lines)
   lead = passage.changes.first_where(change => starts.has(change.first_line())) else return found
   fit = (starts.get(lead.first_line()) else panic("it was answered")) - lead.offset

@@ -86,6 +86,13 @@ fn main() -> u8 {
     any cli.read<Options>(_) returned given { trusted == given.trust }
   }
 
+  // Only answers that were accepted are used, and input that's refused prints nothing.
+  claim before recover.judge_all(_, _, used) {
+    any answers.accept(_, _) returned accepted { identical(used, accepted) }
+  }
+
+  claim if result == bad_input { io.write_stdout never called }
+
   options = cli.read<Options>("sidepatch") catch e { return cli.report(e) }
   contents = io.read(options.original.path()) catch e { return report_error(bad_input, "{e}") }
   paste = read_paste(options.paste) catch e { return report_error(bad_input, "{e}") }

@@ -1,5 +1,5 @@
 // Sorts a comparison's changes into those that go into the patch and those that are held back.
-import ./answers { Answers }
+import ./answers { Answers, agree_with }
 import ./comparison { Comparison }
 import ./doubts { Doubt, Note }
 import ./drafts
@@ -25,6 +25,19 @@ pub fn Verdict.recovered(self) -> Edit? {
 
 // Returns what the contributor could be asked about the change.
 pub fn Verdict.questions(self) -> List<Question> {
+  // A change that fits nowhere has none. Any other is asked for its place if it has none, and for
+  // each line that an answer would free of a doubt.
+  claim every number: Int {
+    result.has(:place(number))
+      == (number == @change.first_line() and @placement is :several(_) | :unanchored)
+  }
+
+  claim every number: Int {
+    result.has(:line(number))
+      == (@placement is not :nowhere
+        and any doubt in @doubts { doubt.line == number and is_settled_by_text(doubt) })
+  }
+
   var questions = List<Question>()
   match @placement {
     :nowhere => return []
@@ -43,6 +56,7 @@ pub fn judge_all(
   trusted: [Int],
   answers: Answers = Answers {},
 ) -> List<Verdict> {
+  proved require agree_with(answers, comparison)
   claim result.map(verdict => verdict.change)
     == comparison.passages.flat_map(passage => passage.changes)
   claim every verdict in result { is_placed_by_search(verdict, comparison, answers) }
@@ -74,7 +88,8 @@ spec fn is_placed_by_search(verdict: Verdict, comparison: Comparison, answers: A
 }
 
 spec fn is_placed_in(passage: Passage, verdict: Verdict, file: Original, answers: Answers) -> Bool {
-  locate.place_as_answered(passage, file.shown, answers.starts) returns _
+  locate.are_allowed(answers.starts, passage, file.shown)
+    and locate.place_as_answered(passage, file.shown, answers.starts) returns _
     and any at, change in passage.changes {
       verdict.change == change
         and locate.place_as_answered(passage, file.shown, answers.starts).get(at)
@@ -104,10 +119,13 @@ spec fn is_judged_fairly(
 
 spec fn are_overruled(doubts: [Doubt], trusted: [Int], answers: Answers) -> Bool {
   every doubt in doubts {
-    doubt.flaw is not (:unreadable | :misplaced_end | :takes_in_next)
-      and (trusted.has(doubt.line)
-        or (answers.lines.has(doubt.line) and doubt.flaw is not (:may_be_apart | :crooked)))
+    (trusted.has(doubt.line) and doubt.flaw is not (:unreadable | :misplaced_end | :takes_in_next))
+      or (answers.lines.has(doubt.line) and is_settled_by_text(doubt))
   }
+}
+
+spec fn is_settled_by_text(doubt: Doubt) -> Bool {
+  doubt.flaw is :clipped | :lost_gap | :invisible | :unclear_wrap | :may_go_on | :unclear_indent
 }
 
 // The edit starts at the change's place, removes the lines that its left side marks, and adds those
@@ -129,6 +147,7 @@ fn judge_passage(
   trusted: [Int],
   answers: Answers,
 ) -> List<Verdict> {
+  proved require locate.are_allowed(answers.starts, passage, comparison.file.shown)
   claim result.map(verdict => verdict.change) == passage.changes
   claim every verdict in result {
     is_placed_in(passage, verdict, comparison.file, answers)
@@ -173,9 +192,13 @@ fn judge(
     draft = written.replacement
   }
 
-  doubts.retain(doubt => not (doubt.flaw.is_about_text and answers.lines.has(doubt.line)))
-  doubts.retain(doubt => not (doubt.flaw.can_be_trusted and trusted.has(doubt.line)))
+  doubts.retain(doubt => not is_overruled(doubt, trusted, answers))
   Verdict { change, placement, doubts, notes, draft }
+}
+
+fn is_overruled(doubt: Doubt, trusted: [Int], answers: Answers) -> Bool {
+  (doubt.flaw.is_about_text and answers.lines.has(doubt.line))
+    or (doubt.flaw.can_be_trusted and trusted.has(doubt.line))
 }
 
 // Two passages may change the same lines, or touching ones, and nothing says which is meant. But a
