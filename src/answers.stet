@@ -298,9 +298,15 @@ fn is_indent_unsure(pair: Pair) -> Bool {
 // Whether the answer shows that a row which was read as the next new line is a piece of this one.
 // `later` are the change's other pairs.
 pub fn takes_in_next(text: [u8], pair: Pair, later: [Pair]) -> Bool {
-  pair.has_doubt(:unclear_wrap)
-    and later.first_where(each => each.has_new() and not is_blank(each.after)) is some(next)
-    and squeezed(text).starts_with(squeezed(pair.after) + squeezed(next.after))
+  is_unclear = pair.has_doubt(:unclear_wrap)
+  if not (is_unclear or pair.has_doubt(:clipped)) { return false }
+  next = later.first_where(each => each.has_new() and not is_blank(each.after)) else return false
+  joined = squeezed(pair.after) + squeezed(next.after)
+  if is_unclear { return squeezed(text).starts_with(joined) }
+
+  // If nothing shows that the paste wraps, a full piece looks clipped. But a line that really was
+  // may end in just what the next line is, if that's only brackets or the like.
+  squeezed(text) == joined and next.after.any(byte => byte.is_letter() or byte.is_digit())
 }
 
 fn squeezed(text: [u8]) -> List<u8> { text.filter(byte => byte != ' ' and byte != '\t') }

@@ -224,7 +224,12 @@ test "a piece of an answered line isn't added again as a line of its own" {
     == (contents, "takes_in_next@3")
 }
 
-test "a clipped line may go on just as the next line does" {
+test "nor is it if the first piece looks clipped, unless the rest is just symbols" {
+  expect outcome(
+    "a\n",
+    "a           a\n          > f(g(x, y)\n          > , z)\n",
+    "line 2=f(g(x, y), z)",
+  ) == ("a\n", "takes_in_next@2")
   paste = "a           a\n          > f(g(x, y)\n          > )\n"
   expect outcome("a\n", paste, "line 2=f(g(x, y))") == ("a\nf(g(x, y))\n)\n", "")
 }
