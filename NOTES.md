@@ -1,12 +1,9 @@
 # Notes
 
 ## Open questions about the spec
-- A listed place may be one where only the change's context fits, since the file has moved on. Is
-  `place N=` with it an error? For now it's refused with 2, since the old lines don't fit there.
-- If each piece of a wrapped line has a mark, its whole text takes in the next row's. Should that row
-  then be dropped? For now the change stays held back, so that the text isn't added twice.
-- An answer may be just the old line, though its row is marked as changed. Should that be held back?
-  For now it settles the doubt, as `--trust` does, and the line stays as it is.
+- `--output` replaces FILE without asking, but FILE may be one of the run's own inputs, as in
+  `--answers sheet.txt --ask --output sheet.txt`. Should that sheet be replaced? For now rule 6 wins,
+  and the run is refused with 2. The new sheet asks only what's still open, so the answers would be lost.
 
 ## Rules that must always hold
 1. Every removed or unchanged line in the patch matches my file exactly, so the patch applies.
@@ -21,6 +18,7 @@
 7. An answer never contradicts the paste: its line begins as the paste shows, and its change goes only
    where its old lines fit.
 8. A sheet that comes back unfilled changes nothing, whatever the paste holds.
+9. The FILE of `--output` ends up with all of the new output, or stays as it was. It never has a part.
 
 ## Other rules
 - A change is a run of marked rows with no unchanged row between them. One bad line holds back all of
@@ -71,10 +69,21 @@
   was broken before its text and the blanks there had to be inferred. If it shows no text at all, an
   answer must be indented at least as far as its blanks go.
 - A change with one place may be answered with that place. One that fits nowhere takes no place.
+- A listed place where only the change's context fits, since the file has moved on, is refused with 2.
+- If each piece of a wrapped line has a mark, an answer that takes in the next piece holds its change
+  back, so that the text isn't added twice.
+- An answer that equals the old line settles its doubt, as `--trust` does, and the line stays as it is.
 - The same answer may be given twice. Blanks around a place's number don't count, and nor does a
   byte order mark at the start of a sheet.
 - The list shows a held change's new lines as they were pasted, even if they've been answered.
 - The sheet writes control characters as `\xhh`, as the list does.
 - The patch names the file as `a/NAME` and `b/NAME`, without a leading `./`, or the `/` that a `--name`
   may start with. It's empty if nothing was recovered.
+- `--output FILE` saves just the bytes that would have been printed, even a partial patch or none, and
+  creates or replaces FILE without asking. The list and the exit code are the same. `-` is standard output.
+- A run that's refused with 2 doesn't create or change FILE.
+- FILE counts as an input if it's the same file under any name or link, or if the paste is redirected
+  from it. A sheet that this run doesn't read is replaced like any other file.
+- If FILE can't be written, the message names it and gives the reason, in place of the list, and the exit
+  code is 3. No folder is created.
 - `--tab-size` is at most 64, and a quotation margin at most 8 bytes.
