@@ -1,6 +1,6 @@
 // sidepatch ORIGINAL [PASTE]
 //
-// Prints the patch on standard output, and what was held back on standard error.
+// Prints the patch on standard output or saves it, and lists what was held back on standard error.
 import cli
 import io
 import system
@@ -12,7 +12,7 @@ import ./recover
 import ./report
 import ./sheet { Reply }
 
-claim never uses files except [files.read]
+claim never uses files except [files.read, save_output]
 
 // Recovers a patch from a pasted side-by-side comparison, and lists the changes that it can't
 // recover. Exits with 0 if the patch has every change, and with 1 if some were held back.
@@ -24,6 +24,7 @@ data Options {
   trust: List<LineNumber>,  // take the new text on this line of the paste as it stands
   ask: Bool,                // print a sheet of questions for the contributor, in place of the patch
   answers: List<cli.File>,  // take the answers on this filled sheet
+  output: cli.FileOrDash?,  // save the patch or the sheet in this file, in place of printing it
 }
 
 Options is cli.Cli {
@@ -33,7 +34,8 @@ Options is cli.Cli {
   tab_size as "--tab-size N",
   trust as "--trust LINE",
   ask as "--ask",
-  answers as "--answers FILE"
+  answers as "--answers FILE",
+  output as "--output FILE"
 }
 
 type LineNumber = Int where it >= 1
@@ -94,6 +96,7 @@ fn main() -> u8 {
   claim if result == bad_input { io.write_stdout never called }
 
   options = cli.read<Options>("sidepatch") catch e { return cli.report(e) }
+  stdin_file = Stdin.stat_file()  // This has to be asked before the paste is read.
   contents = io.read(options.original.path()) catch e { return report_error(bad_input, "{e}") }
   paste = read_paste(options.paste) catch e { return report_error(bad_input, "{e}") }
   replies = read_sheets(options.answers) catch e { return report_error(bad_input, "{e}") }
@@ -119,8 +122,20 @@ fn main() -> u8 {
     ("patch", patch.with_header(name_in_patch, hunks))
   }
 
-  io.write_stdout(output) catch e {
-    return report_error(output_lost, "the {noun} is incomplete: {e.text()}")
+  if options.output?.file() is some(file) {
+    {
+      if is_input(file, options, stdin_file) {
+        return report_error(bad_input, "--output would replace an input: {file.text()}")
+      }
+
+      save_output(file, output)
+    } catch e {
+      return report_error(output_lost, "can't save the {noun}: {e.text()}")
+    }
+  } else {
+    io.write_stdout(output) catch e {
+      return report_error(output_lost, "the {noun} is incomplete: {e.text()}")
+    }
   }
 
   io.print_error(summary.text)
@@ -137,6 +152,24 @@ fn read_sheets(sheets: [cli.File]) -> List<Reply> {
 
   replies
 }
+
+// Returns true if this is the original, the paste or a sheet, under any name. A device such as
+// /dev/null keeps nothing that could be lost, so it doesn't count.
+fn is_input(file: cli.File, options: Options, stdin_file: Stdin.stat_file) -> Bool {
+  stat = io.stat(file.path()) else return false
+  if stat.kind is not :file { return false }
+  is_paste = match options.paste?.path() {
+    some(paste) => io.is_same_file(file.path(), paste)
+    none => stdin_file is :ok(redirected) and stat.is_same_file(redirected)
+  }
+
+  is_paste
+    or io.is_same_file(file.path(), options.original.path())
+    or options.answers.any(filled => io.is_same_file(file.path(), filled.path()))
+}
+
+// The file gets all of the output or stays as it was, even after a crash.
+fn save_output(file: cli.File, output: [u8]) { io.save_or_print(file.path(), add => add(output)) }
 
 // Prints the message on standard error, with any control characters escaped, and returns the code.
 fn report_error(exit_code: u8, message: Str) -> u8 {
