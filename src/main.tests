@@ -1,5 +1,8 @@
 // These tests run the real main on a simulated machine.
-import server/scenarios { CommandResult, read_file, run_command, start_command, write_file }
+import server/scenarios {
+  CommandResult, check_all_or_nothing, check_concurrent, main_host, read_file, run_command,
+  start_command, write_file,
+}
 
 const tally = """
   def total(items):
@@ -714,6 +717,29 @@ test "--output can't replace the original, the paste or a sheet" with scenarios 
 
     expect are_round_files_unchanged() and read_file("blank.txt") == "line 5=\n"
   })
+}
+
+test "a full disk leaves the earlier patch" with scenarios {
+  with_round_files(() => {
+    main_host().edit_disk(disk => { disk.free_bytes = each(0, 40) })
+    ran = run_command("mask.c paste.txt --output " + each("fix.patch", "new.patch"))
+    expect ran.exit_code == 3 and ran.stdout == "" and ran.stderr.contains(".patch\": ")
+    expect are_round_files_unchanged() and read_file("new.patch") is none
+  })
+}
+
+test "a kill, a power cut or a failing disk never leaves part of the output" with scenarios {
+  rest = each("--output fix.patch", "--output new.patch", "--ask --output sheet.txt")
+  with_round_files(() => check_all_or_nothing("mask.c whole.txt {rest}"))
+}
+
+test "two runs that save to one file leave the whole output of one" with scenarios {
+  with_round_files(
+    () => check_concurrent(
+      "mask.c whole.txt --output fix.patch",
+      "mask.c paste.txt --answers reply.txt --output fix.patch",
+    )
+  )
 }
 
 test "the help shows --output" with scenarios {

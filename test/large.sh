@@ -14,5 +14,14 @@ diff -y old.c new.c | expand > paste
 "$PROGRAM" old.c paste > recovered.patch 2> listed
 grep -qx 'recovered 1,000 of 1,000 changes' listed
 fold -w 100 paste | "$PROGRAM" old.c 2> listed | cmp - recovered.patch
+"$PROGRAM" old.c paste --output saved.patch 2> listed
+cmp saved.patch recovered.patch
+
+# A write that fails partway leaves the earlier file whole.
+status=0
+(ulimit -f 8; "$PROGRAM" old.c paste --name other.c --output saved.patch 2> listed) || status=$?
+[ "$status" = 3 ]
+cmp saved.patch recovered.patch
+
 patch --quiet --fuzz=0 -p1 < recovered.patch
 cmp old.c new.c
