@@ -77,6 +77,12 @@ test "an answer settles each doubt about its line's text" {
     == ("new = g(a, c)\nend\n", "")
 }
 
+test "an answer that equals the old line settles its doubt, and the line stays" {
+  paste = "a         a\nb       | b\nc       | C"
+  expect outcome("a\nb\nc\n", paste, "") == ("a\nb\nc\n", "invisible@2")
+  expect outcome("a\nb\nc\n", paste, "line 2=b") == ("a\nb\nC\n", "")
+}
+
 test "an answer settles no other doubt, and no clash" {
   expect outcome("a\nb\nc\n", "a         a\nb       / b", "line 2=b").1 == "misplaced_end@2"
   broken = "old                  | new = g(a,\nb)\nend                    end\n"
