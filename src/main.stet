@@ -44,6 +44,15 @@ const some_held_back: u8 = 1
 const bad_input: u8 = 2
 const output_lost: u8 = 3
 
+// The output was saved in the file that --output names, or else it's all that was printed.
+spec fn is_delivered(given: Options, output: [u8]) -> Bool {
+  match given.output?.file() {
+    some(named) => io.write_stdout never called
+      and any save_output(file, saved) returned _ { identical(file, named) and saved == output }
+    none => io.printed() == output
+  }
+}
+
 fn main() -> u8 {
   // The exit code is 0 only if nothing was held back or left unread, and 1 only if something was.
   claim if result <= 1 {
@@ -54,20 +63,22 @@ fn main() -> u8 {
     }
   }
 
-  // Either way, it prints the list for all of the verdicts, and their patch or the list's sheet.
+  // Either way, it prints the list for all of the verdicts, and delivers their patch or its sheet.
   claim if result <= 1 {
     any cli.read<Options>(_) returned given {
       any report.write(file_name, compared, judged, is_short) returned list {
         io.print_error(list.text) called
-          and io.printed()
-            == if given.ask {
+          and is_delivered(
+            given,
+            if given.ask {
               sheet.write(list.entries).bytes
             } else {
               patch.with_header(
                 if is_short { patch.last_part(file_name) } else { file_name },
                 patch.hunks(compared.file.lines, recover.edits(judged)),
               )
-            }
+            },
+          )
       }
     }
   }
@@ -88,12 +99,26 @@ fn main() -> u8 {
     any cli.read<Options>(_) returned given { trusted == given.trust }
   }
 
-  // Only answers that were accepted are used, and input that's refused prints nothing.
+  // Only answers that were accepted are used, and input that's refused prints and saves nothing.
   claim before recover.judge_all(_, _, used) {
     any answers.accept(_, _) returned accepted { identical(used, accepted) }
   }
 
-  claim if result == bad_input { io.write_stdout never called }
+  claim if result == bad_input { io.write_stdout never called and save_output never called }
+
+  // Only the file that --output names is written, once, and only if it's found not to be an input.
+  claim save_output.calls.size <= 1
+  claim before save_output(saved, _) {
+    any cli.read<Options>(_) returned given {
+      given.output?.file() is some(named)
+        and identical(named, saved)
+        and any is_input(checked, inputs, _) returned false {
+          identical(checked, saved) and identical(inputs, given)
+        }
+    }
+  }
+
+  claim if save_output failed { result == output_lost }
 
   options = cli.read<Options>("sidepatch") catch e { return cli.report(e) }
   stdin_file = Stdin.stat_file()  // This has to be asked before the paste is read.
