@@ -1,9 +1,7 @@
 # Notes
 
 ## Open questions about the spec
-- `--output` replaces FILE without asking, but FILE may be one of the run's own inputs, as in
-  `--answers sheet.txt --ask --output sheet.txt`. Should that sheet be replaced? For now rule 6 wins,
-  and the run is refused with 2. The new sheet asks only what's still open, so the answers would be lost.
+None.
 
 ## Rules that must always hold
 1. Every removed or unchanged line in the patch matches my file exactly, so the patch applies.
@@ -14,7 +12,8 @@
 4. No change vanishes. Within those limits, each goes into the patch whole and at its own place, or
    it's listed.
 5. The patch alters nothing but the lines that the comparison marks.
-6. My file, the paste and the sheets are only read, never written.
+6. My file, the paste and the sheets are only read, never written, so an `--output` that names one is
+   refused, even a sheet. The limit is a paste that comes through a pipe, whose file can't be known.
 7. An answer never contradicts the paste: its line begins as the paste shows, and its change goes only
    where its old lines fit.
 8. A sheet that comes back unfilled changes nothing, whatever the paste holds.
