@@ -1,0 +1,80 @@
+// Makes pastes as `diff -y` does, for other tests, without any of the program's own code.
+import ./answers
+import ./comparison
+import ./patch
+import ./recover
+import ./report
+import ./sheet
+
+pub data Row { before: Text?, mark: Text, after: Text? }
+
+pub fn kept(line: Str) -> Row { Row { before: line, mark: " ", after: line } }
+pub fn changed(before: Str, after: Str) -> Row { Row { before, mark: "|", after } }
+pub fn removed(line: Str) -> Row { Row { before: line, mark: "<", after: none } }
+pub fn added(line: Str) -> Row { Row { before: none, mark: ">", after: line } }
+
+pub fn text_of(lines: [Text]) -> Text { lines.map(line => "{line}\n").join("") }
+pub fn old_file(rows: [Row]) -> Text { text_of(rows.filter_map(row => row.before)) }
+pub fn new_file(rows: [Row]) -> Text { text_of(rows.filter_map(row => row.after)) }
+
+// The options of `diff -y`. Each character is one column wide.
+pub data Diff { width: Int = 130, tab_size: Int = 8 }
+
+pub fn Diff.paste(self, rows: [Row]) -> Text { text_of(rows.map(row => @line_for(row))) }
+
+fn Diff.line_for(self, row: Row) -> Text {
+  right_column = (@width + @tab_size + 3) / 2 / @tab_size * @tab_size
+  side = min(right_column - 3, @width - right_column)
+  (left, left_end) = @clipped(row.before else "", side)
+  var line = left, column = left_end
+  if row.mark != " " {
+    mark_column = (side + right_column - 1) / 2
+    line.add(@padding(column, mark_column) + row.mark)
+    column = mark_column + 1
+  }
+
+  right = row.after else ""
+  if right.is_empty() {
+    line
+  } else {
+    line + @padding(column, right_column) + @clipped(right, side).0
+  }
+}
+
+// Returns what a side shows of a line, and the column where that ends.
+fn Diff.clipped(self, line: Str, side: Int) -> (Text, Int) {
+  var shown = "", end = 0
+  for char in line.chars {
+    next = if char == '\t' { (end + 1).round_up(@tab_size) } else { end + 1 }
+    if next > side or (char == '\t' and next == side) { break }
+    shown.push_char(char)
+    end = next
+  }
+
+  (shown, end)
+}
+
+fn Diff.padding(self, from: Int, to: Int) -> Text {
+  tab_count = to / @tab_size - from / @tab_size
+  "\t".repeat(tab_count) + " ".repeat(if tab_count == 0 { to - from } else { to % @tab_size })
+}
+
+test "rows are laid out as diff does" {
+  expect Diff { width: 40 }.paste([kept("a"), added("go();"), changed("\tc", "d".repeat(20))])
+    == "a\t\t\ta\n\t\t   >\tgo();\n\tc\t   |\t{"d".repeat(16)}\n"
+}
+
+pub data Outcome { patched: Text, listed: Text, asked: Text, is_complete: Bool }
+
+// `filled` is a sheet of answers.
+pub fn run(contents: Str, paste: Str, filled: Str = "", trusted: [Int] = []) -> Outcome {
+  found = comparison.read_paste(paste, contents, none) else panic("the paste has a gutter")
+  verdicts = recover.judge_all(found, trusted, answers.accept(sheet.read("sheet", filled), found))
+  summary = report.write("f", found, verdicts)
+  Outcome {
+    patched: patch.edited(found.file.lines, recover.edits(verdicts)).utf8_lossy(),
+    listed: summary.text,
+    asked: sheet.write(summary.entries),
+    is_complete: summary.is_complete,
+  }
+}

@@ -1,0 +1,66 @@
+// Runs a generated paste against its own file, and again once some of its changes have been made.
+import ./pastes { Diff, Row, added, changed, kept, new_file, old_file, run }
+
+// An added line may be like the unchanged ones around it.
+type Line = unique | blank | close
+type Step = keep(Line) | change | add(Line, Line?)
+type Steps = List<Step> where it.size <= 12
+
+fn Line.text(self, label: Str) -> Text {
+  match self {
+    :unique => "{label}();"
+    :blank => ""
+    :close => "}"
+  }
+}
+
+fn rows_of(steps: [Step]) -> List<Row> {
+  var rows = List<Row>()
+  for at, step in steps {
+    match step {
+      :keep(line) => rows.push(kept(line.text("same{at}")))
+      :change => rows.push(changed("old{at}();", "new{at}();"))
+      :add(first, second) => {
+        rows.push(added(first.text("first{at}")))
+        if second is some(line) { rows.push(added(line.text("second{at}"))) }
+      }
+    }
+  }
+
+  rows
+}
+
+// Each bit of `made` says whether a change is in the file.
+fn with_some_changes(rows: [Row], made: u8) -> Text {
+  var contents = ""
+  for at, chunk in rows.chunks_by(row => row.mark == " ") {
+    contents.add(if (made >> (at / 2 % 8)) % 2 == 1 { new_file(chunk) } else { old_file(chunk) })
+  }
+
+  contents
+}
+
+test "however many rounds were applied, no line ends up more often than the new file has it" (
+  above: Steps,
+  below: Steps,
+  made: u8,
+) {
+  rows = rows_of(above.list() + [Step.keep(:unique)] + below)
+  if rows.all(row => row.mark == " ") { return }
+  trusted = List.filled_by(rows.size, at => at + 1)
+  patched =
+    run(with_some_changes(rows, each(made, 255)), Diff {}.paste(rows), trusted: trusted).patched
+  wanted = new_file(rows)
+  for line in wanted.lines() {
+    expect patched.lines().count(each => each == line) <= wanted.lines().count(each => each == line)
+  }
+}
+
+test "a whole comparison of the file as it stands is recovered, whatever lines it repeats" (
+  above: Steps,
+  below: Steps,
+) {
+  rows = rows_of(above.list() + [Step.keep(:unique)] + below)
+  if rows.all(row => row.mark == " ") { return }
+  expect run(old_file(rows), Diff {}.paste(rows)).patched == new_file(rows)
+}
