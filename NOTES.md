@@ -9,8 +9,8 @@ None.
    never passes as whole.
 3. If a passage fits several places in my file, its change is held back, with all of them listed. The
    one exception is that an answer names one of those places.
-4. No change vanishes. Within those limits, each goes into the patch whole and at its own place, or
-   it's listed.
+4. No change vanishes. Within those limits, each goes into the patch whole, once and at its own place,
+   or it's listed.
 5. The patch alters nothing but the lines that the comparison marks.
 6. My file, the paste and the sheets are only read, never written, so an `--output` that names one is
    refused, even a sheet. The limit is a paste that comes through a pipe, whose file can't be known.
@@ -18,13 +18,15 @@ None.
    where its old lines fit.
 8. A sheet that comes back unfilled changes nothing, whatever the paste holds.
 9. The FILE of `--output` ends up with all of the new output, or stays as it was. It never has a part.
+10. A whole, unaltered `diff -y` of my file as it stands loses no change to the rules for doubtful pastes
+    that README.md gives under "Where a paste can be read in two ways", except as they say.
 
 ## Other rules
 - A change is a run of marked rows with no unchanged row between them. One bad line holds back all of
   it, but not the paste's other changes.
 - The two sides are taken to be equally wide, unless the paste shows otherwise. If the right side is
   wider, its longest new line needs `--trust`, and so does one that's about as wide as the left side.
-- A passage is a run of rows with no prose in it. Blank rows at its ends don't count.
+- A passage is a run of rows with no prose in it. Blank rows at its ends don't have to fit.
 - If a passage fits nowhere, each change is placed by its nearest 48, 12 or 3 old lines on each side,
   or those of the 3 before a blank line. It's held back if that context points to a second place.
   Since a blank row may part two excerpts, it's also held back if the old lines between the nearest
@@ -62,7 +64,7 @@ None.
 - `--trust` can't place an ambiguous change, or make a damaged row readable.
 - A line is asked for if it may be clipped or go on, shows no difference, or its wrapping or indentation
   is unclear. No answer settles a gutter that may be chance, a row that may belong further off, a
-  misplaced end of file or a damaged row.
+  misplaced end of file, lines that are already there or a damaged row.
 - A doubt that only a change's place reveals is asked about once it has a place, in a second round.
 - A new line's indentation is unsure if the list says so, if the gutter may be chance, or if the line
   was broken before its text and the blanks there had to be inferred. If it shows no text at all, an

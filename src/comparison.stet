@@ -9,6 +9,7 @@ import ./margins
 import ./original { Original }
 import ./pairs { Item, Pair }
 import ./passages { Passage, is_kept, is_marked }
+import ./repeats { LeftSide }
 import ./rows { Row }
 import ./severed
 import ./sides { Sides }
@@ -17,6 +18,7 @@ pub data Comparison {
   file: Original,
   sides: Sides,
   edge: Edge,
+  left_side: LeftSide,
   passages: List<Passage>,
   damaged_lines: List<Int>,
 }
@@ -74,9 +76,10 @@ fn Comparison.new(
   }
 
   damaged_lines = items.filter_map(item => if item is :damaged(line) { line } else { none })
+  left_side = LeftSide.new(items)
   doubt_new_lines(edit items, found, edge)
   split = bare.split_each(passages.split(items), file.shown)
-  Comparison { file, sides: measured, edge, passages: split, damaged_lines }
+  Comparison { file, sides: measured, edge, left_side, passages: split, damaged_lines }
 }
 
 spec fn is_at_edge(end: Int, found: Layout, measured: Sides) -> Bool {

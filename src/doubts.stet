@@ -14,6 +14,7 @@ pub table Flaw   | can_be_trusted: Bool | is_about_text: Bool | message: Str {
   crooked        | true                 | false               | "may line up by chance, since too little else shows a straight gutter"
   misplaced_end  | false                | false               | "ends the file with no newline, but the file goes on"
   takes_in_next  | false                | false               | "was answered with text that the next new line has too, so it could be added twice"
+  already_there  | false                | false               | "adds lines that are already there"
   unreadable     | false                | false               | "isn't a row of the comparison, but may belong to one"
 }
 

@@ -60,6 +60,7 @@ pub fn write(change: Change, start: Size, comparison: Comparison, answers: Answe
   neighbors = comparison.edge.neighbors(nearby, file.ruler)
   last_new = change.pairs.find_last_where(pair => pair.has_new())
   var text = List<u8>(), doubts = List<Doubt>(), notes = List<Note>(), next_old = start
+  var added = List<List<u8>>()
 
   // Lines can't be added after a last line until it has a newline.
   if start > 0 and ending(file.lines[start - 1]).is_empty() { text.extend(newline) }
@@ -98,8 +99,13 @@ pub fn write(change: Change, start: Size, comparison: Comparison, answers: Answe
 
     lacks_newline =
       pair.mark == :loses_newline or (replaced is some(exact) and ending(exact).is_empty())
+    added.push(file.ruler.visible(line))
     text.extend(line)
     if not (ends_file and lacks_newline) { text.extend(newline) }
+  }
+
+  if comparison.left_side.lacks_copy(added, change, start, file.shown) {
+    doubts.push(Doubt { line: change.first_line(), flaw: :already_there })
   }
 
   Draft { replacement: Edit { start, end, text }, doubts, notes }

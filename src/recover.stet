@@ -119,7 +119,8 @@ spec fn is_judged_fairly(
 
 spec fn are_overruled(doubts: [Doubt], trusted: [Int], answers: Answers) -> Bool {
   every doubt in doubts {
-    (trusted.has(doubt.line) and doubt.flaw is not (:unreadable | :misplaced_end | :takes_in_next))
+    (trusted.has(doubt.line)
+        and doubt.flaw is not (:unreadable | :misplaced_end | :takes_in_next | :already_there))
       or (answers.lines.has(doubt.line) and is_settled_by_text(doubt))
   }
 }

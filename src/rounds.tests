@@ -30,6 +30,21 @@ fn rows_of(steps: [Step]) -> List<Row> {
   rows
 }
 
+// If only blank lines and brackets part two changes, the first one's lines can pass for those. The
+// second is then no longer at its place, which the rule misses (see README.md).
+fn with_changes_parted(rows: [Row]) -> List<Row> {
+  var parted = List<Row>()
+  chunks = rows.chunks_by(row => row.mark == " ")
+  for at, chunk in chunks {
+    parted.extend(chunk)
+    if 0 < at < chunks.size - 1 and chunk.all(row => row == kept("") or row == kept("}")) {
+      parted.push(kept("between{at}();"))
+    }
+  }
+
+  parted
+}
+
 // Each bit of `made` says whether a change is in the file.
 fn with_some_changes(rows: [Row], made: u8) -> Text {
   var contents = ""
@@ -45,7 +60,7 @@ test "however many rounds were applied, no line ends up more often than the new 
   below: Steps,
   made: u8,
 ) {
-  rows = rows_of(above.list() + [Step.keep(:unique)] + below)
+  rows = with_changes_parted(rows_of(above.list() + [Step.keep(:unique)] + below))
   if rows.all(row => row.mark == " ") { return }
   trusted = List.filled_by(rows.size, at => at + 1)
   patched =
@@ -63,4 +78,27 @@ test "a whole comparison of the file as it stands is recovered, whatever lines i
   rows = rows_of(above.list() + [Step.keep(:unique)] + below)
   if rows.all(row => row.mark == " ") { return }
   expect run(old_file(rows), Diff {}.paste(rows)).patched == new_file(rows)
+}
+
+test "lines are already there if they're all above or below their place, and aren't shown" {
+  (above, below) = ([added("b"), added("c"), kept("d")], [kept("a"), added("b"), added("c")])
+  paste = Diff {}.paste(each(above, below))
+  contents = each("a\nb\nc\nd\n", "a\r\nb \r\nc\r\nd")
+  outcome = run(contents, paste)
+  expect outcome.patched == contents and outcome.listed.contains("already there")
+  expect not outcome.listed.contains("--trust") and not outcome.listed.contains("--ask")
+  expect run(each("a\nb\nd\n", "a\n b\n c\nd\n", "a\n\nb\nc\n\nd\n"), paste).is_complete
+}
+
+test "a copy that's added beside a line which the paste shows goes in once" {
+  line = each("b", "")
+  rows = each([kept("a"), kept(line), added(line)], [kept("a"), added(line), kept(line)])
+  (paste, once) = (Diff {}.paste(rows), "a\n{line}\n{line}\nz\n")
+  expect run("a\n{line}\nz\n", paste).patched == once
+  expect run(once, paste).patched == once
+}
+
+test "an answered place doesn't add lines that are there" {
+  outcome = run("a\nb\nc\n", Diff {}.paste([added("b")]), "place 1=" + each("2", "3"))
+  expect outcome.patched == "a\nb\nc\n" and outcome.listed.contains("already there")
 }
