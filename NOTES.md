@@ -31,6 +31,11 @@ None.
   or those of the 3 before a blank line. It's held back if that context points to a second place.
   Since a blank row may part two excerpts, it's also held back if the old lines between the nearest
   blank ones fit a second place, or if there are none.
+- A change that's placed by its context is held back if only blank rows part it from another, and the
+  file has the old lines of both with nothing between them.
+- A blank row below an old line is a part of it, if that line ends in blanks that go past the edge, and
+  the file has too few blank lines between it and the paste's next old text.
+- A gutter symbol by itself is never the right side of a longer unchanged line.
 - In a passage with no unchanged rows, as from `--suppress-common-lines`, rows may be far apart. A
   row is held back unless the file's order leaves it just one place.
 - A row that's marked as changed, but shows no difference, is held back.

@@ -173,8 +173,13 @@ fn text_column(row: Row, layout: Layout) -> Int {
   layout.gutter.right_column + indent_size(right_text(row, layout))
 }
 
-// Whether two cells could show the same line, in columns that differ in width.
+// Whether two cells could show the same line, in columns that differ in width. A lone symbol beside
+// a longer line is a mark that's out of line, even if that line starts with it.
 pub fn are_alike(left: [u8], right: [u8]) -> Bool {
+  if left != right and right.trim() is [symbol] and rows.mark_of(symbol) is not none {
+    return false
+  }
+
   not left.is_empty()
     and not right.is_empty()
     and (left.starts_with(right) or right.starts_with(left))

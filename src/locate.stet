@@ -192,6 +192,7 @@ fn place_alone(change: Change, passage: Passage, lines: [List<u8>]) -> Placement
     if above + below == 0 { continue }
     found = placement(places(run[change.offset - above..end + below], lines), above)
     if found is :at(start) {
+      if is_part_of_more(change, start, passage, lines) { return :nowhere }
       var starts = Set.of(places(excerpt, lines).map(place => Size(place + own_above)))
       starts.extend(rivals_above(run[..change.offset], start, lines))
       for rival in rivals_below(run[end..], start + old_count, lines) {
@@ -206,6 +207,21 @@ fn place_alone(change: Change, passage: Passage, lines: [List<u8>]) -> Placement
   }
 
   :nowhere
+}
+
+// Whether only blank rows part the change from another, and the file has their old lines with
+// nothing between. They're then parts of one, as when the blanks that end a line wrap to a new row.
+fn is_part_of_more(change: Change, start: Size, passage: Passage, lines: [List<u8>]) -> Bool {
+  at = passage.changes.partition_point(other => other.offset < change.offset)
+  [at - 1, at + 1].any(neighbor => {
+    other = passage.changes.get(neighbor) else return false
+    (upper, lower) = if neighbor < at { (other, change) } else { (change, other) }
+    above = upper.old_lines()
+    first = if neighbor < at { start - above.size } else { start }
+    passage.old_lines[upper.offset + above.size..lower.offset].all(line => line.shown.is_empty())
+      and other.old_lines().any(line => not line.shown.is_empty())
+      and fits_at(above + lower.old_lines(), lines, first)
+  })
 }
 
 // Returns how many lines to take from above and below a change, for each try.

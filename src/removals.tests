@@ -50,7 +50,8 @@ type PaddedLines = List<Padded> where it.size <= 6
 test "a wrapped change is made whole, however many blanks its old lines end in" (
   lines: PaddedLines,
 ) {
-  var rows: List<Row> = [kept("the_first_line_is_long_enough_to_wrap"), removed("gone")]
+  // The first row shows that the paste wraps, and that it marks each line once.
+  var rows: List<Row> = [changed("the_first_line_is_long_enough_to_wrap", "short")]
   for at, line in lines {
     text = "old{at}" + "x".repeat(line.length) + " ".repeat(line.blank_count)
     rows.push(match line.fate {
@@ -65,4 +66,12 @@ test "a wrapped change is made whole, however many blanks its old lines end in" 
   rows.push(kept("end"))
   outcome = run(old_file(rows), wrapped(rows))
   expect outcome.patched == new_file(rows) and outcome.is_complete
+}
+
+test "no part of a change is made if a blank row in it can't be explained" {
+  blanks = " ".repeat(width + 1)
+  middle: List<Row> = each([changed("b", "B{blanks}")], [removed("b"), removed(blanks)])
+  rows = [kept("the_first_line_is_long_enough_to_wrap"), removed("a")] + middle + [removed("c")]
+  outcome = run(old_file(rows), wrapped(rows))
+  expect outcome.patched == old_file(rows) and not outcome.is_complete
 }

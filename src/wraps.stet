@@ -4,6 +4,7 @@ import ./joints { Wrapper, would_overflow }
 import ./original { Index, Original }
 import ./rows { Mark, Row }
 import ./sides { Sides, ends_in_blank }
+import ./spills { Spills }
 
 // A row, and the rows that continue it.
 pub data Group { rows: [Row] } where not rows.is_empty()
@@ -23,9 +24,11 @@ pub fn gather(cut: [Row], sides: Sides, file: Original) -> Wrapping {
   spans = left_spans(cut, sides, file)
   repeats_marks =
     List.filled_by(cut.size, at => spans[at] > 1 and cut[at + 1].mark == :changed).has(true)
+  spills = Spills.new(file, sides.left_width)
   var groups = List<Group>(), start = 0
   while start < cut.size {
-    end = right_end(cut, start, start + spans[start], repeats_marks, sides, file)
+    text_end = right_end(cut, start, start + spans[start], repeats_marks, sides, file)
+    end = text_end + spills.count(cut[start..text_end], cut[text_end..], file)
     groups.push(Group { rows: cut[start..end] })
     start = end
   }
