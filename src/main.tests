@@ -864,3 +864,28 @@ test "blanks that wrap to an empty row don't part a removal" with scenarios {
       == CommandResult { stdout: patch_text, stderr: "recovered 1 of 1 change\n" }
   })
 }
+
+test "a line is asked for if its row shifted when the paste was indented and expanded"
+    with scenarios {
+  paste = """
+        def send(msg):                                                      def send(msg):
+            if ready():                                                         if ready():
+                post(msg, 10)                                                       post(msg, 10)
+                                                                  >         log(msg)
+            return done(msg)                                                    return done(msg)
+
+    """
+  with_tool(() => {
+    write_file(
+      "send.py",
+      "def send(msg):\n    if ready():\n        post(msg, 10)\n    return done(msg)\n",
+    )
+    ran = run_command("send.py", input: paste)
+    expect ran.exit_code == 1 and ran.stdout == ""
+    expect questions_in(run_command("send.py --ask", input: paste).stdout) == "line 4="
+
+    write_file("reply.txt", "line 4=        log(msg)\n")
+    answered = run_command("send.py --answers reply.txt", input: paste)
+    expect answered.exit_code == 0 and answered.stdout.contains("\n+        log(msg)\n")
+  })
+}

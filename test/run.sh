@@ -73,3 +73,36 @@ for column in $(seq 20 99); do
     grep -q '^not read: ' listed
   done
 done
+
+# Each of these pastes may be held back, but none may give a new line the wrong indentation.
+expect_right_or_held() {
+  status=0
+  "$PROGRAM" old paste > recovered.patch 2> listed || status=$?
+  if [ "$status" = 0 ]; then
+    patch --quiet --fuzz=0 -o patched old < recovered.patch
+    cmp patched new
+  else
+    [ "$status" = 1 ]
+    [ ! -s recovered.patch ]
+  fi
+}
+
+printf 'if x:\n    a()\n' > old
+printf 'if x:\n    a()\n            b()\n' > new
+diff -y -t -W 200 old new | unexpand -a > paste
+expect_right_or_held
+
+printf 'all:\n\t# Настройки\n\tcc a.c\n' > old
+sed 's/a\.c/b.c/' old > new
+LC_ALL=C.UTF-8 diff -y old new | expand | tail -n 2 > paste
+expect_right_or_held
+
+printf '\t# Настройки\n' > old
+printf '\t# Настройки\n\tx = 2\n' > new
+LC_ALL=C diff -y old new > paste || true
+expect_right_or_held
+
+printf 'def f(x):\n    a()\n    b()\n' > old
+printf 'def f(x):\n    if x:\n        a()\n        b()\n' > new
+diff -y -b old new > paste || true
+expect_right_or_held
