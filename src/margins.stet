@@ -4,6 +4,7 @@ import ./original { Original }
 
 const margin_symbols = ascii_set("> \t")
 const max_margin_size = 8
+const quote_depths_to_try = 3
 
 // Returns the paste's lines as the comparing tool meant them to be seen.
 pub fn clean(paste: [[u8]], margin: [u8], ruler: Ruler) -> List<List<u8>> {
@@ -12,6 +13,7 @@ pub fn clean(paste: [[u8]], margin: [u8], ruler: Ruler) -> List<List<u8>> {
 
 // Returns the quoting or indentation after which the lines start most like the file's. That may be
 // the start of the added rows, mark and all, so the best margin without its last > comes first.
+// If no line starts like the file's, the paste may be quoted all the same.
 pub fn to_try(paste: [[u8]], file: Original) -> List<List<u8>> {
   var scores = Map<List<u8>, Int>()
   scores.put([], 0)
@@ -24,6 +26,11 @@ pub fn to_try(paste: [[u8]], file: Original) -> List<List<u8>> {
 
   ranked = scores.entry_list().sorted_by(entry => (-entry.value, entry.key.size))
   best = ranked[0].key
+  if ranked[0].value == 0 {
+    quotes = ranked.map(entry => entry.key).filter(margin => margin.ends_with("> "))
+    return [best] + quotes.first_items(quote_depths_to_try)
+  }
+
   if not best.has('>') { return [best] }
   outer = ranked.first_where(entry => best[..best.find_last('>') else 0].starts_with(entry.key))
   [outer?.key else [], best]

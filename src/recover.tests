@@ -600,3 +600,8 @@ test "the pieces of a wrapped change aren't taken for a broken unchanged row" {
   expect outcome("old = f(first, b) + g(c) ++\nend\n", paste)
     == ("new = f(first, b) + g(c)\nend\n", "")
 }
+
+test "a quoted paste is read even if it has no old text" {
+  paste = each("> ", ">> ", "> > ") + "\t\t\t\t\t\t\t      >\tnew_call();\n"
+  expect outcome("a();\nb();\n", paste) == ("a();\nb();\n", "unanchored")
+}
