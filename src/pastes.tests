@@ -64,6 +64,38 @@ test "rows are laid out as diff does" {
     == "a\t\t\ta\n\t\t   >\tgo();\n\tc\t   |\t{"d".repeat(16)}\n"
 }
 
+pub fn with_margin(paste: Str, margin: Str) -> Text {
+  text_of(paste.lines().map(line => "{margin}{line}"))
+}
+
+pub fn expanded(text: Str, tab_size: Int) -> Text {
+  var shown = "", column = 0
+  for char in text.chars {
+    size = if char == '\t' { tab_size - column % tab_size } else { 1 }
+    if char == '\t' { shown.add(" ".repeat(size)) } else { shown.push_char(char) }
+    column = if char == '\n' { 0 } else { column + size }
+  }
+
+  shown
+}
+
+// What may happen to a paste on its way.
+pub table Route      | margin: Str | tab_size: Int? {
+  unaltered          | ""          | none
+  indented           | "    "      | none
+  indented_by_tab    | "\t"        | none
+  quoted             | "> "        | none
+  expanded           | ""          | 8
+  expanded_to_4      | ""          | 4
+  indented_and_shown | "    "      | 8
+  quoted_and_shown   | "> "        | 8
+}
+
+pub fn Route.deliver(self, paste: Str) -> Text {
+  sent = with_margin(paste, @margin)
+  if @tab_size is some(size) { expanded(sent, size) } else { sent }
+}
+
 pub data Outcome { patched: Text, listed: Text, asked: Text, is_complete: Bool }
 
 // `filled` is a sheet of answers.
