@@ -26,6 +26,7 @@ None.
   it, but not the paste's other changes.
 - The two sides are taken to be equally wide, unless the paste shows otherwise. If the right side is
   wider, its longest new line needs `--trust`, and so does one that's about as wide as the left side.
+- If no line of the paste starts like one of the file's, it may still be quoted, up to three deep.
 - A passage is a run of rows with no prose in it. Blank rows at its ends don't have to fit.
 - If a passage fits nowhere, each change is placed by its nearest 48, 12 or 3 old lines on each side,
   or those of the 3 before a blank line. It's held back if that context points to a second place.

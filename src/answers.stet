@@ -292,7 +292,7 @@ fn stem_of(pasted: [u8]) -> [u8] {
 }
 
 fn is_indent_unsure(pair: Pair) -> Bool {
-  pair.lost_indent or pair.has_doubt(:unclear_indent) or pair.has_doubt(:crooked)
+  pair.lost_indent or pair.doubts.any(doubt => doubt.flaw is :unclear_indent | :shifted | :crooked)
 }
 
 // Whether the answer shows that a row which was read as the next new line is a piece of this one.

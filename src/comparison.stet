@@ -115,6 +115,8 @@ fn doubt_new_lines(edit items: List<Item>, found: Layout, edge: Edge) {
 
       if not found.is_right_column_sure and not pair.after.is_empty() {
         pair.doubts.push(Doubt { line: pair.first_line, flaw: :unclear_indent })
+      } else if found.may_be_shifted and not pair.after.is_empty() {
+        pair.doubts.push(Doubt { line: pair.first_line, flaw: :shifted })
       }
     }
   }

@@ -10,6 +10,7 @@ pub table Flaw   | can_be_trusted: Bool | is_about_text: Bool | message: Str {
   unclear_wrap   | true                 | true                | "wraps, and how its pieces join is unclear"
   may_go_on      | true                 | true                | "may go on in the line below it"
   unclear_indent | true                 | true                | "has indentation that no unchanged row helps to measure"
+  shifted        | true                 | true                | "may have lost or gained indentation, since the rows may have moved by a tab stop"
   may_be_apart   | true                 | false               | "may belong further off, since no unchanged row is beside it"
   crooked        | true                 | false               | "may line up by chance, since too little else shows a straight gutter"
   misplaced_end  | false                | false               | "ends the file with no newline, but the file goes on"

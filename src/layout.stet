@@ -5,6 +5,7 @@ import ./margins
 import ./old_text { without_ellipsis }
 import ./original { Original }
 import ./rows { Gutter, Row }
+import ./shifts { Twin }
 
 const common_tab_sizes: List<TabSize> = [8, 4, 2]  // The earliest wins a tie.
 const gutters_to_try = 6
@@ -14,7 +15,8 @@ pub data Layout {
   margin: List<u8> = [],
   ruler: Ruler,
   gutter: Gutter,
-  is_right_column_sure: Bool,  // If it isn't, nor is the indentation of any new line.
+  is_right_column_sure: Bool,    // If it isn't, nor is the indentation of any new line.
+  may_be_shifted: Bool = false,  // The same goes if the rows may have moved by a tab stop.
 }
 
 pub fn Layout.cut(self, paste: [List<u8>]) -> List<Row> {
@@ -30,21 +32,27 @@ pub fn Layout.cut(self, paste: [List<u8>]) -> List<Row> {
 
 // Returns none if no line of the paste has a mark in what could be a gutter.
 pub fn find(paste: [[u8]], contents: [u8], tab_size: TabSize?) -> Layout? {
-  var best: Layout? = none, best_score = 0
+  var best: Layout? = none, best_score = 0, best_known = 0
   for ruler in rulers_to_try(paste, contents, tab_size) {
     file = Original.new(contents, ruler)
     for margin in margins.to_try(paste, file) {
       lines = margins.clean(paste, margin, ruler)
+      known = lines.sum(line => file.index.known_start(ruler.expand(line)).trim().size)
       for mark_column in likely_mark_columns(lines, file) {
-        layout = Layout { ..with_marks_at(mark_column, lines, file), margin }
+        layout = with_marks_at(mark_column, lines, margin, file)
         inside = layout.cut(lines).filter(row => paste[row.number - 1].starts_with(margin))
         var score = inside.sum(row => explained_size(row, file, layout.gutter))
 
         // Marks that are nearer to the row's start than to its right side are most likely code.
         if layout.gutter.side_width() < 1 { score = score.ceil_div(2) }
-        if score > best_score {
+
+        // Rows that are out of line don't score, but they may be all that shows the tab size.
+        wins_tie =
+          best is some(held) and held.ruler.tab_size != ruler.tab_size and known > best_known
+        if score > best_score or (score == best_score and wins_tie) {
           best = layout
           best_score = score
+          best_known = known
         }
       }
     }
@@ -120,7 +128,7 @@ pub fn free_marks(shown: [u8], ruler: Ruler) -> List<(Size, Int)> {
 
 // Works out where the right side starts. An unchanged row shows that exactly, as the distance
 // between its two copies of a line. One that isn't in the file may have lost its indentation.
-fn with_marks_at(mark_column: Int, paste: [List<u8>], file: Original) -> Layout {
+fn with_marks_at(mark_column: Int, paste: [List<u8>], margin: [u8], file: Original) -> Layout {
   ruler = file.ruler
   nearest = mark_column + 2
   narrow = Layout {
@@ -130,22 +138,27 @@ fn with_marks_at(mark_column: Int, paste: [List<u8>], file: Original) -> Layout 
   }
 
   cut = narrow.cut(paste).filter(row => not is_blank(row.right))
-  var votes = Map<Int, Int>()
+  var votes = Map<Int, Int>(), twins = List<Twin>()
   for row in cut {
     if row.mark == :unmarked
         and file.index.has_start(without_ellipsis(row.left))
         and are_alike(row.left.trim(), right_text(row, narrow).trim()) {
       distance = text_column(row, narrow) - indent_size(row.left)
-      if distance >= nearest { votes.increment(distance) }
+      if distance < nearest { continue }
+      votes.increment(distance)
+      twins.push(Twin { width: ruler.width(row.left), right_column: distance })
     }
   }
 
+  marked = cut.filter(row => row.mark != :unmarked)
   (right_column, is_right_column_sure) = match by_votes(votes).first() {
     some(column) => (column, true)
-    none => right_column_from_marked(cut.filter(row => row.mark != :unmarked), narrow)
+    none => right_column_from_marked(marked, narrow)
   }
 
-  Layout { ruler, gutter: Gutter { mark_column, right_column }, is_right_column_sure }
+  gutter = Gutter { mark_column, right_column }
+  may_be_shifted = shifts.is_suspected(marked, twins, gutter, paste, ruler.width(margin), ruler)
+  Layout { margin, ruler, gutter, is_right_column_sure, may_be_shifted }
 }
 
 // With no unchanged row to go by, the right side starts where `diff` would start it: two or three

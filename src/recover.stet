@@ -127,6 +127,7 @@ spec fn are_overruled(doubts: [Doubt], trusted: [Int], answers: Answers) -> Bool
 
 spec fn is_settled_by_text(doubt: Doubt) -> Bool {
   doubt.flaw is :clipped | :lost_gap | :invisible | :unclear_wrap | :may_go_on | :unclear_indent
+    | :shifted
 }
 
 // The edit starts at the change's place, removes the lines that its left side marks, and adds those

@@ -1,0 +1,65 @@
+// Rows that were padded with tabs don't stay in line if the tabs are then shown in another way. The
+// right side may then seem to start a tab stop late, which takes as much off each new line.
+import ./columns { Ruler, blanks, indent_size }
+import ./rows { Gutter, Row }
+
+// `diff` starts the right side two columns after the mark, and screens have stops every four or
+// more.
+const min_shifted_distance = 6
+const min_tab_size = 4
+pub const usual_tab_size = 8
+
+// An unchanged row's width on the left, and the column where it has the right side start.
+pub data Twin { width: Int, right_column: Int }
+
+// Rows this different in length would have come out of line if their tabs had shrunk.
+pub fn vary_in_length(widths: [Int]) -> Bool {
+  (widths.max() else 0) - (widths.min() else 0) >= usual_tab_size
+}
+
+// Whether the marked rows may have their right side start elsewhere than the gutter says. `paste`
+// has the lines without their margin, which was `margin_width` columns wide.
+pub fn is_suspected(
+  marked: [Row],
+  twins: [Twin],
+  gutter: Gutter,
+  paste: [List<u8>],
+  margin_width: Int,
+  ruler: Ruler,
+) -> Bool {
+  if marked.any(row => row.has_tabs) {
+    return marked.any(row => is_belied_by_tabs(paste[row.number - 1], gutter, ruler))
+  }
+
+  column = gutter.right_column
+  if (column + margin_width) % min(ruler.tab_size, min_tab_size) != 0 { return false }
+  is_far = column - gutter.mark_column >= min_shifted_distance
+  has_small_tabs = ruler.tab_size < usual_tab_size
+  if margin_width == 0 {
+    return is_far and (has_small_tabs or not vouch_for(column, twins))
+  }
+
+  // A margin takes up a part of a line's first tab, which then looks like a smaller one.
+  is_far or has_small_tabs
+}
+
+fn vouch_for(right_column: Int, twins: [Twin]) -> Bool {
+  agreeing = twins.filter(twin => twin.right_column == right_column)
+  twins.all(twin => twin.right_column >= right_column)
+    and vary_in_length(agreeing.map(twin => twin.width))
+}
+
+// A tab after the mark leads to the right side, so that can't start later. If it starts between two
+// stops, a tab in the indentation is one that stands for spaces, as the padding's tabs do.
+fn is_belied_by_tabs(line: [u8], gutter: Gutter, ruler: Ruler) -> Bool {
+  mark_at = ruler.seek(line, gutter.mark_column).at
+  (before, after) = (line[..mark_at], line[mark_at + 1..])
+  if after.starts_with("\t") and gutter.right_column > ruler.next_tab_stop(gutter.mark_column + 1) {
+    return true
+  }
+
+  right = ruler.from_column(line, gutter.right_column)
+  gutter.right_column % ruler.tab_size != 0
+    and right[..indent_size(right)].has('\t')
+    and before[before.trim_end_chars(blanks).size..].has('\t')
+}
