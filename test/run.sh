@@ -106,3 +106,11 @@ printf 'def f(x):\n    a()\n    b()\n' > old
 printf 'def f(x):\n    if x:\n        a()\n        b()\n' > new
 diff -y -b old new > paste || true
 expect_right_or_held
+
+# Nor may a clipped line go in because the tab size was mistaken.
+printf 'width = 10\ndepth = 20\n' > old
+sed '2s/20/config.retry_limit_for(host, port) * backoff_ms_x * 100000/' old > new
+for size in 4 2; do
+  diff -y --tabsize=$size old new > paste || true
+  expect_right_or_held
+done
