@@ -98,6 +98,10 @@ pub fn Route.deliver(self, paste: Str) -> Text {
 
 pub data Outcome { patched: Text, listed: Text, asked: Text, is_complete: Bool }
 
+pub fn is_refused(contents: Str, paste: Str) -> Bool {
+  comparison.read_paste(paste, contents, none) is none
+}
+
 // `filled` is a sheet of answers.
 pub fn run(contents: Str, paste: Str, filled: Str = "", trusted: [Int] = []) -> Outcome {
   found = comparison.read_paste(paste, contents, none) else panic("the paste has a gutter")

@@ -37,3 +37,55 @@ test "a new line goes in with its own indentation, or is listed" (
     == levels_of(new_file(rows), route.tab_size else 8)
   expect is_made or (outcome.patched == old_file(rows) and not outcome.is_complete)
 }
+
+type LongLength = Int where 0 <= it <= 70
+data LongLine { depth: Depth, length: LongLength, has_comment: Bool }
+
+fn LongLine.text(self, label: Str) -> Text {
+  "\t".repeat(@depth) + label + "x".repeat(@length) + if @has_comment { "\t// why" } else { "" }
+}
+
+fn squeezed(text: Str) -> Text { text.replace(" ", "").replace("\t", "") }
+
+// Runs the paste with each place that's asked for answered, as the line after the first.
+fn expect_whole_or_listed(rows: [Row], paste: Str) {
+  asked = run(old_file(rows), paste).asked.lines().filter(line => line.starts_with("place "))
+  outcome = run(old_file(rows), paste, asked.map(question => "{question}2\n").join(""))
+  expect squeezed(outcome.patched) == squeezed(new_file(rows))
+    or (outcome.patched == old_file(rows) and not outcome.is_complete)
+}
+
+test "a new line goes in whole, or is listed" (
+  above: LongLine,
+  replaced: LongLine,
+  line: LongLine,
+) {
+  // A line that's like the old one in its depth shows the tabs that the new one has.
+  before = LongLine { ..replaced, depth: max(replaced.depth, min(line.depth, 1)) }
+  rows = [kept(above.text("above")), changed(before.text("old"), line.text("new"))]
+  route = each(Route.all)
+  paste = route.deliver(Diff {}.paste(rows[each(0, 1)..]))
+
+  // A quotation's margin can leave too little of an old line's first tab to know it by.
+  if route == :quoted_and_shown and pastes.is_refused(old_file(rows), paste) { return }
+  expect_whole_or_listed(rows, paste)
+}
+
+test "so it does from a comparison with smaller tabs" (above: LongLine, line: LongLine) {
+  rows = [kept(above.text("above")), changed("old", line.text("new"))]
+  expect_whole_or_listed(rows, Diff { tab_size: each(4, 2) }.paste(rows[each(0, 1)..]))
+}
+
+test "so it does if no old text shows the paste's margin" (line: LongLine, is_added: Bool) {
+  row = if is_added { added(line.text("new")) } else { changed("", line.text("new")) }
+  paste = Diff { width: each(130, 80, 200) }.paste([row])
+  expect_whole_or_listed([kept("above"), row], each(Route.all).deliver(paste))
+}
+
+test "a whole comparison of an empty file loses only the lines that reach its edge" (
+  length: LongLength,
+) {
+  (width, last_stop) = each((130, 56), (80, 32))
+  rows = [added("n".repeat(length + 1))]
+  expect run("", Diff { width }.paste(rows)).is_complete == (length + 1 < last_stop)
+}
