@@ -1,9 +1,10 @@
 // Decides whether a new line may have been clipped. Most tools leave no sign of that, so a line is
 // only taken to be whole if text that went on would have shown.
-import ./columns { Counting, Ruler, blanks, indent_size }
+import ./columns { Counting, Ruler, blanks, indent_size, usual_tab_size }
 import ./original { Original }
 import ./rows { Gutter }
 import ./sides { Sides, ends_in_blank }
+import ./tabs
 
 // A cut in a gap of two spaces, or after one space before a wide character, leaves this much room.
 const edge_margin = 2
@@ -11,9 +12,11 @@ const wide_gap = "   "
 
 pub data Edge {
   width: Int,
-  // Where else the side may end, if the lines that go further were completed by hand.
+  // Where else the side may end, if the lines that go further were completed by hand, or the
+  // paste has a margin.
   other_widths: List<Int> = [],
   may_drop_tabs: Bool,  // A tab that didn't fit may have been dropped, with all that followed it.
+  may_have_shrunk_tabs: Bool = false,
 }
 
 pub spec fn Edge.is_reached_at(self, end: Int) -> Bool { end >= @width or @other_widths.has(end) }
@@ -24,8 +27,10 @@ pub fn Edge.new(sides: Sides, gutter: Gutter, file: Original) -> Edge {
 
   Edge {
     width: sides.right_width,
-    other_widths: [sides.left_width, gutter.side_width(), sides.seen_edge else sides.right_width],
+    other_widths: [sides.left_width, gutter.side_width(), sides.seen_edge else sides.right_width]
+      + sides.margin_edges,
     may_drop_tabs: sides.keeps_tabs or file.lines.any(line => has_inner_tab(line)),
+    may_have_shrunk_tabs: sides.may_have_shrunk_tabs,
   }
 }
 
@@ -39,6 +44,14 @@ fn has_inner_tab(line: [u8]) -> Bool { line.trim().has('\t') }
 
 // `text` is a right cell, with any blanks that it was pasted with.
 pub fn Edge.may_have_cut(self, text: [u8], ruler: Ruler) -> Bool {
+  claim if @is_reached_at(ruler.width(text)) { result }
+
+  @is_near(text, ruler)
+    or (@may_have_shrunk_tabs
+      and @is_near(tabs.in_every_gap(text, ruler), Ruler { ..ruler, tab_size: usual_tab_size }))
+}
+
+fn Edge.is_near(self, text: [u8], ruler: Ruler) -> Bool {
   claim if @is_reached_at(ruler.width(text)) { result }
 
   // Only the old lines show how the tool counts, and they may all be ASCII.

@@ -5,6 +5,8 @@ pub const blanks = ascii_set(" \t")
 
 pub type TabSize = Int where 1 <= it <= 64  // Wider than any editor offers, and cheap to expand.
 
+pub const usual_tab_size = 8
+
 // How the tool that lined up the columns counted a character outside ASCII.
 pub type Counting =
   | by_width    // as a terminal does, and `diff` in a UTF-8 locale

@@ -1,6 +1,8 @@
 // Finds how a paste is laid out. Code can have the gutter's symbols anywhere, so several layouts
 // are tried, and the one that explains the most text, as lines of the original file, is chosen.
-import ./columns { Counting, Ruler, TabSize, blanks, indent_size, is_blank, without_blanks }
+import ./columns {
+  Counting, Ruler, TabSize, blanks, indent_size, is_blank, usual_tab_size, without_blanks,
+}
 import ./margins
 import ./old_text { without_ellipsis }
 import ./original { Original }
@@ -10,6 +12,10 @@ import ./shifts { Twin }
 const common_tab_sizes: List<TabSize> = [8, 4, 2]  // The earliest wins a tie.
 const gutters_to_try = 6
 const votes_for_known_left = 8
+
+// Where `diff -y` has its marks by default, with tabs of 8 and with smaller ones.
+pub const plain_mark_column = 62
+const small_tabs_mark_column = 64
 
 pub data Layout {
   margin: List<u8> = [],
@@ -47,8 +53,13 @@ pub fn find(paste: [[u8]], contents: [u8], tab_size: TabSize?) -> Layout? {
         if layout.gutter.side_width() < 1 { score = score.ceil_div(2) }
 
         // Rows that are out of line don't score, but they may be all that shows the tab size.
-        wins_tie =
-          best is some(held) and held.ruler.tab_size != ruler.tab_size and known > best_known
+        held = best else layout
+        wins_tie = if inside.any(row => row.has_tabs) {
+          held.ruler != ruler and is_plainer(layout, held)
+        } else {
+          held.ruler.tab_size != ruler.tab_size and known > best_known
+        }
+
         if score > best_score or (score == best_score and wins_tie) {
           best = layout
           best_score = score
@@ -59,6 +70,16 @@ pub fn find(paste: [[u8]], contents: [u8], tab_size: TabSize?) -> Layout? {
   }
 
   best
+}
+
+// Whether the rows would be those of a plain `diff -y`, where the other ruler has them wider. The
+// other tab size stands if `diff` could have used it, which never has a mark at a stop of 8.
+fn is_plainer(layout: Layout, other: Layout) -> Bool {
+  (size, other_size) = (layout.ruler.tab_size, other.ruler.tab_size)
+  plain = if size == usual_tab_size { plain_mark_column } else { small_tabs_mark_column }
+  layout.gutter.mark_column == plain
+    and other.gutter.mark_column > plain
+    and (size == other_size or other.gutter.mark_column % other_size == 0)
 }
 
 // Stands in for the layout of a paste that has no gutter, and so no rows.

@@ -605,3 +605,9 @@ test "a quoted paste is read even if it has no old text" {
   paste = each("> ", ">> ", "> > ") + "\t\t\t\t\t\t\t      >\tnew_call();\n"
   expect outcome("a();\nb();\n", paste) == ("a();\nb();\n", "unanchored")
 }
+
+// This is what `diff -y` prints in the C locale, where the letters take no room.
+test "a single row outside ASCII doesn't make the sides seem wider" {
+  paste = "// Настройки\t\t\t\t\t\t\t      |\t{"n".repeat(61)}\n"
+  expect outcome("// Настройки\n", paste).1 == "clipped@1"
+}

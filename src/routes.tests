@@ -60,14 +60,22 @@ test "a new line goes in whole, or is listed" (
   replaced: LongLine,
   line: LongLine,
 ) {
-  // A line that's like the old one in its depth shows the tabs that the new one has.
-  before = LongLine { ..replaced, depth: max(replaced.depth, min(line.depth, 1)) }
+  // Once a paste is expanded, only the file can show that there were tabs (see README.md).
+  before = LongLine {
+    ..replaced,
+    depth: max(replaced.depth, min(line.depth, 1)),
+    has_comment: replaced.has_comment or line.has_comment,
+  }
+
   rows = [kept(above.text("above")), changed(before.text("old"), line.text("new"))]
   route = each(Route.all)
   paste = route.deliver(Diff {}.paste(rows[each(0, 1)..]))
 
-  // A quotation's margin can leave too little of an old line's first tab to know it by.
-  if route == :quoted_and_shown and pastes.is_refused(old_file(rows), paste) { return }
+  // These routes can leave no marked row in line with the rest, and then there's no patch at all.
+  if route is :indented_and_shown | :quoted_and_shown and pastes.is_refused(old_file(rows), paste) {
+    return
+  }
+
   expect_whole_or_listed(rows, paste)
 }
 

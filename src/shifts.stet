@@ -1,21 +1,15 @@
 // Rows that were padded with tabs don't stay in line if the tabs are then shown in another way. The
 // right side may then seem to start a tab stop late, which takes as much off each new line.
-import ./columns { Ruler, blanks, indent_size }
+import ./columns { Ruler, blanks, indent_size, usual_tab_size, without_spaces }
 import ./rows { Gutter, Row }
 
 // `diff` starts the right side two columns after the mark, and screens have stops every four or
 // more.
 const min_shifted_distance = 6
 const min_tab_size = 4
-pub const usual_tab_size = 8
 
 // An unchanged row's width on the left, and the column where it has the right side start.
 pub data Twin { width: Int, right_column: Int }
-
-// Rows this different in length would have come out of line if their tabs had shrunk.
-pub fn vary_in_length(widths: [Int]) -> Bool {
-  (widths.max() else 0) - (widths.min() else 0) >= usual_tab_size
-}
 
 // Whether the marked rows may have their right side start elsewhere than the gutter says. `paste`
 // has the lines without their margin, which was `margin_width` columns wide.
@@ -46,7 +40,7 @@ pub fn is_suspected(
 fn vouch_for(right_column: Int, twins: [Twin]) -> Bool {
   agreeing = twins.filter(twin => twin.right_column == right_column)
   twins.all(twin => twin.right_column >= right_column)
-    and vary_in_length(agreeing.map(twin => twin.width))
+    and spread(agreeing.map(twin => twin.width)) >= usual_tab_size
 }
 
 // A tab after the mark leads to the right side, so that can't start later. If it starts between two
@@ -63,3 +57,14 @@ fn is_belied_by_tabs(line: [u8], gutter: Gutter, ruler: Ruler) -> Bool {
     and right[..indent_size(right)].has('\t')
     and before[before.trim_end_chars(blanks).size..].has('\t')
 }
+
+// Whether the rows may have been cut with tabs of 8, which were then expanded to fewer columns.
+// Those with much more text than others would have come out of line.
+pub fn may_have_shrunk(compared: [Row], screen_column: Int, ruler: Ruler) -> Bool {
+  ruler.tab_size is 2 | 4
+    and screen_column % ruler.tab_size == 0
+    and not compared.any(row => row.has_tabs)
+    and spread(compared.map(row => without_spaces(row.left).size)) < 2 * usual_tab_size
+}
+
+fn spread(sizes: [Int]) -> Int { (sizes.max() else 0) - (sizes.min() else 0) }

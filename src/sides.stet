@@ -1,19 +1,24 @@
 // What a paste shows about its two sides: where they end, and what became of their blanks.
 import ./columns { Ruler, blanks, is_blank, without_blanks }
-import ./layout { Layout, are_alike }
+import ./layout { Layout, are_alike, plain_mark_column }
 import ./original { Original }
 import ./rows { Row }
+import ./shifts
 
 const max_gutter_offset = 4  // How far off center a gutter is believed to be.
+const max_unseen_margin = 8
+const plain_side_width = 61  // of `diff -y`
 
 pub data Sides {
   left_width: Int,
   right_width: Int,
-  seen_edge: Int?,              // Unchanged rows were cut at this width on the right.
-  is_right_narrower: Bool,      // An unchanged row shows less on the right than on the left.
-  keeps_tabs: Bool,             // If not, spaces in a new line may stand for tabs.
+  seen_edge: Int?,  // Unchanged rows were cut at this width on the right.
+  is_right_narrower: Bool,  // An unchanged row shows less on the right than on the left.
+  keeps_tabs: Bool,  // If not, spaces in a new line may stand for tabs.
   keeps_trailing_blanks: Bool,  // If not, a line that was cut in a gap looks whole.
-  is_padded: Bool,              // Blanks were added after the right side's text.
+  is_padded: Bool,  // Blanks were added after the right side's text.
+  may_have_shrunk_tabs: Bool,  // A line may have been wider when it was cut than it's shown.
+  margin_edges: List<Int>,  // The right side's widths if the paste has a margin that can't be seen.
 }
 
 pub fn measure(cut: [Row], layout: Layout, file: Original) -> Sides {
@@ -36,7 +41,32 @@ pub fn measure(cut: [Row], layout: Layout, file: Original) -> Sides {
       and not drops_gaps
       and compared.any(row => ends_in_blank(row.right)),
     is_padded,
+    may_have_shrunk_tabs: shifts.may_have_shrunk(
+      compared,
+      ruler.width(layout.margin) + layout.gutter.right_column,
+      ruler,
+    ),
+    margin_edges: margin_edges(compared, layout, file),
   }
+}
+
+// Only old text shows where the left side starts. Without any, a margin makes the sides seem wider
+// than they are. The paste of a file with no text may well be whole and unaltered, so only the
+// likeliest edge is suspected then.
+fn margin_edges(compared: [Row], layout: Layout, file: Original) -> List<Int> {
+  gutter = layout.gutter
+  if compared.any(row => not row.left.is_empty()) or gutter.mark_column == plain_mark_column {
+    return []
+  }
+
+  widest = compared.map(row => file.ruler.width(row.right)).max() else 0
+  var edges = List<Int>()
+  if widest <= plain_side_width < gutter.side_width() { edges.push(plain_side_width) }
+  if file.shown.any(line => not line.is_empty()) {
+    edges.push(max(widest, gutter.side_width() - max_unseen_margin))
+  }
+
+  edges
 }
 
 // Whether blanks follow an unchanged row's whole line. If it was cut in a gap, they're its own.

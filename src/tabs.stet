@@ -36,6 +36,18 @@ pub fn restore(text: [u8], lines: [List<u8>], near: Int, replaces: Bool, ruler: 
   restored + text[copied..]
 }
 
+// Returns the text with as many tabs as could have made its gaps, apart from single spaces.
+pub fn in_every_gap(text: [u8], ruler: Ruler) -> List<u8> {
+  var tabbed = List<u8>(), copied = 0
+  for gap in gaps(text, ruler).filter(each => each.text.size > 1) {
+    tabbed.extend(text[copied..gap.at])
+    tabbed.append(tabs_for(gap, ruler))
+    copied = gap.at + gap.text.size
+  }
+
+  tabbed + text[copied..]
+}
+
 // Copies the nearest indentation of the same width, or else follows the nearest line that's deep
 // enough to show whether the file uses tabs.
 fn indent_like(gap: Gap, lines: [List<u8>], near: Int, ruler: Ruler) -> List<u8> {
