@@ -7,7 +7,8 @@ None.
 1. Every removed or unchanged line in the patch matches my file exactly, so the patch applies.
 2. A new line that was clipped is never completed by guessing. Within README.md's stated limits, it
    never passes as whole.
-3. If a passage fits several places in my file, its change is held back, with all of them listed. The
+3. If a passage fits several places in my file, its change is held back, with all of them listed. That
+   takes in places that need another margin or tab size, if nothing else in the paste chooses. The
    one exception is that an answer names one of those places.
 4. No change vanishes. Within those limits, each goes into the patch whole, once and at its own place,
    or it's listed.
@@ -76,6 +77,9 @@ None.
   was broken before its text and the blanks there had to be inferred. If it shows no text at all, an
   answer must be indented at least as far as its blanks go.
 - A change with one place may be answered with that place. One that fits nowhere takes no place.
+- A place that's answered chooses the margin and the tab size, but places no other passage. One that needs
+  another margin or tab size than the other answers is refused with 2.
+- A change that fits nowhere as the paste most likely reads isn't put where only another margin has it.
 - A listed place where only the change's context fits, since the file has moved on, is refused with 2.
 - If each piece of a wrapped line has a mark, an answer that takes in the next piece holds its change
   back, so that the text isn't added twice.

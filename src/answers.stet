@@ -105,6 +105,9 @@ spec fn are_given_by(replies: [Reply], answers: Answers) -> Bool {
     }
 }
 
+// Returns the places that the replies name, which may choose how the paste is read.
+pub fn named_starts(replies: [Reply]) -> Map<Int, Int> { first_answers(replies).0.starts }
+
 // Returns the first answer to each question, and the FILE:LINE that has it.
 fn first_answers(replies: [Reply]) -> (Answers, Map<Question, Text>) {
   claim are_given_by(replies, result.0)

@@ -9,7 +9,9 @@ import ./margins
 import ./original { Original }
 import ./pairs { Item, Pair }
 import ./passages { Passage, is_kept, is_marked }
+import ./readings { Reading }
 import ./repeats { LeftSide }
+import ./rivals
 import ./rows { Row }
 import ./severed
 import ./sides { Sides }
@@ -21,20 +23,83 @@ pub data Comparison {
   left_side: LeftSide,
   passages: List<Passage>,
   damaged_lines: List<Int>,
+  loose_lines: Set<Int> = Set(),  // of rows that may be apart with another margin or tab size
 }
 
 // Returns none if the paste has no change marked in a gutter, or in a row that was broken before
-// it.
-pub fn read_paste(paste: [u8], contents: [u8], tab_size: TabSize?) -> Comparison? {
+// it. If it fits the file with several margins or tab sizes, each change has the places of them
+// all, and it's read with one that has the `answered` places. Those are by a change's line in the
+// paste.
+pub fn read_paste(
+  paste: [u8],
+  contents: [u8],
+  tab_size: TabSize?,
+  answered: Map<Int, Int> = Map(),
+) -> Comparison? {
   claim if result is some(compared) { compared.file.lines.flat_map(line => line) == contents }
 
   best = layout.find(paste.lines(), contents, tab_size)
+  likeliest = try read_as(best, paste.lines(), contents)
+  found = best else return likeliest
+  if readings.are_pinned(likeliest.passages, likeliest.file) { return likeliest }
+  others = rivals.find(paste.lines(), found, likeliest.file, tab_size).filter_map(rival => {
+    read_as(rival.layout, rival.paste.map(line => line[..]), contents)
+  })
+
+  if others.is_empty() { return likeliest }
+  counts_unchanged = likeliest.sides.keeps_tabs or not found.may_have_false_margin()
+  (ways, weighed) = best_fitting([likeliest] + others, counts_unchanged)
+  var chosen = ways[readings.choose(weighed, answered)]
+  chosen.loose_lines =
+    Set.of(ways.flat_map(way => way.passages.flat_map(passage => readings.loose_lines(passage))))
+  for edit passage in chosen.passages {
+    passage.rival_starts = readings.starts_in(weighed, passage)
+  }
+
+  chosen
+}
+
+// Keeps the ways to read the paste that fit as well as the first, and weighs each. But if a paste
+// has its tabs, a margin under which more of its rows line up and fit is the true one.
+fn best_fitting(
+  take ways: List<Comparison>,
+  counts_unchanged: Bool,
+) -> (List<Comparison>, List<Reading>) {
+  claim every way in result.0 { (old ways).has(way) }
+
+  var kept = List<Comparison>(), weighed = List<Reading>(), least = 0
+  for way in take ways {
+    fitting = readings.fit_count(way.passages, way.file.shown, counts_unchanged)
+    is_best = match kept.first() {
+      some(first) => way.sides.keeps_tabs
+        and fitting > least
+        and way.damaged_lines.size < first.damaged_lines.size
+      none => true
+    }
+
+    if is_best {
+      kept.clear()
+      weighed.clear()
+      least = fitting
+    }
+
+    if fitting < least { continue }
+    weighed.push(Reading.new(way.passages, way.file.shown, fitting))
+    kept.push(way)
+  }
+
+  (kept, weighed)
+}
+
+fn read_as(best: Layout?, paste: [[u8]], contents: [u8]) -> Comparison? {
+  claim if result is some(compared) { compared.file.lines.flat_map(line => line) == contents }
+
   found = best else layout.placeholder()
   file = Original.new(contents, found.ruler)
-  lines = margins.clean(paste.lines(), found.margin, found.ruler)
+  lines = margins.clean(paste, found.margin, found.ruler)
   cut: List<Row> = if best is none { [] } else { folds.unfold(lines, found, file) }
   measured = sides.measure(cut, found, file)
-  unread = severed.find(paste.lines(), cut, found.gutter, file)
+  unread = severed.find(paste, cut, found.gutter, file)
   items = if unread.is_empty() {
     pairs.read_items(cut, found, measured, file)
   } else {

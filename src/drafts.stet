@@ -104,6 +104,8 @@ pub fn write(change: Change, start: Size, comparison: Comparison, answers: Answe
     if not (ends_file and lacks_newline) { text.extend(newline) }
   }
 
+  loose = change.pairs.filter(pair => comparison.loose_lines.has(pair.first_line))
+  doubts.append(loose.map(pair => Doubt { line: pair.first_line, flaw: :may_be_apart }))
   if comparison.left_side.lacks_copy(added, change, start, file.shown) {
     doubts.push(Doubt { line: change.first_line(), flaw: :already_there })
   }

@@ -9,7 +9,7 @@ import ./original { Original }
 import ./rows { Gutter, Row }
 import ./shifts { Twin }
 
-const common_tab_sizes: List<TabSize> = [8, 4, 2]  // The earliest wins a tie.
+pub const common_tab_sizes: List<TabSize> = [8, 4, 2]  // The earliest wins a tie.
 const gutters_to_try = 6
 const votes_for_known_left = 8
 
@@ -36,40 +36,66 @@ pub fn Layout.cut(self, paste: [List<u8>]) -> List<Row> {
   List.filled_by(paste.size, at => rows.cut(paste[at], at + 1, @ruler, @gutter))
 }
 
+// Once tabs are expanded to 4 columns, an unchanged row's right side can start a stop before a
+// marked row's. Taking as much off the left for a margin brings it back in line, which then proves
+// nothing.
+pub fn Layout.may_have_false_margin(self) -> Bool {
+  not @margin.is_empty()
+    and (@ruler.width(@margin) + @gutter.right_column) % shifts.min_tab_size == 0
+    and @gutter.mark_column != plain_mark_column
+}
+
 // Returns none if no line of the paste has a mark in what could be a gutter.
 pub fn find(paste: [[u8]], contents: [u8], tab_size: TabSize?) -> Layout? {
-  var best: Layout? = none, best_score = 0, best_known = 0
+  var best: Scored? = none
   for ruler in rulers_to_try(paste, contents, tab_size) {
     file = Original.new(contents, ruler)
-    for margin in margins.to_try(paste, file) {
-      lines = margins.clean(paste, margin, ruler)
-      known = lines.sum(line => file.index.known_start(ruler.expand(line)).trim().size)
-      for mark_column in likely_mark_columns(lines, file) {
-        layout = with_marks_at(mark_column, lines, margin, file)
-        inside = layout.cut(lines).filter(row => paste[row.number - 1].starts_with(margin))
-        var score = inside.sum(row => explained_size(row, file, layout.gutter))
-
-        // Marks that are nearer to the row's start than to its right side are most likely code.
-        if layout.gutter.side_width() < 1 { score = score.ceil_div(2) }
-
-        // Rows that are out of line don't score, but they may be all that shows the tab size.
-        held = best else layout
-        wins_tie = if inside.any(row => row.has_tabs) {
-          held.ruler != ruler and is_plainer(layout, held)
-        } else {
-          held.ruler.tab_size != ruler.tab_size and known > best_known
-        }
-
-        if score > best_score or (score == best_score and wins_tie) {
-          best = layout
-          best_score = score
-          best_known = known
-        }
-      }
-    }
+    for margin in margins.to_try(paste, file) { try_gutters(edit best, paste, margin, file) }
   }
 
-  best
+  best?.layout
+}
+
+// Returns the best layout that has this margin, and the file's ruler.
+pub fn find_with(paste: [[u8]], margin: [u8], file: Original) -> Layout? {
+  var best: Scored? = none
+  try_gutters(edit best, paste, margin, file)
+  best?.layout
+}
+
+// `known_size` is how much of all the lines, rows or not, starts a line of the file.
+data Scored { layout: Layout, score: Int, known_size: Int }
+
+fn try_gutters(edit best: Scored?, paste: [[u8]], margin: [u8], file: Original) {
+  ruler = file.ruler
+  lines = margins.clean(paste, margin, ruler)
+  known_size = lines.sum(line => file.index.known_start(ruler.expand(line)).trim().size)
+  for mark_column in likely_mark_columns(lines, file) {
+    layout = with_marks_at(mark_column, lines, margin, file)
+    inside = layout.cut(lines).filter(row => paste[row.number - 1].starts_with(margin))
+    var score = inside.sum(row => explained_size(row, file, layout.gutter))
+
+    // Marks that are nearer to the row's start than to its right side are most likely code.
+    if layout.gutter.side_width() < 1 { score = score.ceil_div(2) }
+    scored = Scored { layout, score, known_size }
+    is_better = match best {
+      some(held) => scored.beats(held, inside.any(row => row.has_tabs))
+      none => score > 0
+    }
+
+    if is_better { best = scored }
+  }
+}
+
+fn Scored.beats(self, other: Scored, has_tabs: Bool) -> Bool {
+  (ruler, other_ruler) = (@layout.ruler, other.layout.ruler)
+  if @score != other.score { return @score > other.score }
+  if has_tabs {
+    return ruler != other_ruler and is_plainer(@layout, other.layout)
+  }
+
+  // Rows that are out of line don't score, but they may be all that shows the tab size.
+  ruler.tab_size != other_ruler.tab_size and @known_size > other.known_size
 }
 
 // Whether the rows would be those of a plain `diff -y`, where the other ruler has them wider. The

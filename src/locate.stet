@@ -21,6 +21,14 @@ pub fn Placement.start(self) -> Size? {
   }
 }
 
+pub fn Placement.starts(self) -> List<Size> {
+  match self {
+    :at(start) | :by_context(start) | :answered(start, _) => [start]
+    :several(starts) => starts
+    :nowhere | :unanchored => []
+  }
+}
+
 // Whether this is one of the change's places, in a file of that many lines.
 pub fn Placement.has(self, start: Int, line_count: Int) -> Bool {
   match self {
@@ -58,10 +66,23 @@ pub fn place_changes(passage: Passage, lines: [List<u8>]) -> List<Placement> {
     }
   }
 
-  // If it fits in just one, each change goes there.
+  // If it fits in just one, each change goes there, unless another margin or tab size disagrees.
   claim if not passage.old_lines.is_empty() and places(passage.old_lines, lines) is [fit] {
-    every at in 0..result.size {
-      result[at] is :at(start) and start == fit + passage.changes[at].offset
+    every at, change in passage.changes {
+      if are_all(passage.rival_starts_of(change), fit + change.offset) {
+        result[at] is :at(start) and start == fit + change.offset
+      }
+    }
+  }
+
+  // No change is placed against another margin or tab size, and one that's listed has their places.
+  claim if not passage.old_lines.is_empty() {
+    every at, change in passage.changes { heeds(result[at], passage.rival_starts_of(change)) }
+  }
+
+  claim every fit: Size {
+    if not passage.old_lines.is_empty() and fits_at(passage.old_lines, lines, fit) {
+      every each in result { each is :at(_) | :several(_) }
     }
   }
 
@@ -79,11 +100,43 @@ pub fn place_changes(passage: Passage, lines: [List<u8>]) -> List<Placement> {
   }
 
   starts = places(passage.old_lines, lines)
-  if starts.is_empty() {
-    return passage.changes.map(change => place_alone(change, passage, lines))
+  passage.changes.map(change => {
+    found = if starts.is_empty() {
+      place_alone(change, passage, lines)
+    } else {
+      placement(starts, change.offset)
+    }
+
+    with_rivals(found, passage.rival_starts_of(change))
+  })
+}
+
+spec fn are_all(rivals: [Size], start: Int) -> Bool {
+  every rival in rivals { rival == start }
+}
+
+spec fn heeds(placed: Placement, rivals: [Size]) -> Bool {
+  (if placed.start() is some(start) { are_all(rivals, start) })
+    and if placed is :several(listed) {
+      every rival in rivals { listed.has(rival) }
+    }
+}
+
+// A change that fits nowhere isn't put where only a less likely reading has it.
+fn with_rivals(found: Placement, rivals: [Size]) -> Placement {
+  claim heeds(result, rivals)
+  claim result == found or result is :several(_)
+  claim if found.start() is some(start) and are_all(rivals, start) { result == found }
+  claim if found is :several(own) {
+    result is :several(listed) and every start in own { listed.has(start) }
   }
 
-  passage.changes.map(change => placement(starts, change.offset))
+  only = found.start() else rivals.first() else return found
+  if found is not :several(_) and rivals.all(rival => rival == only) { return found }
+  var starts = found.starts() + rivals
+  starts.sort()
+  starts.dedup()
+  :several(starts)
 }
 
 // Each answer is one of its change's places, where its old lines fit, and no two of them split a

@@ -125,7 +125,8 @@ fn main() -> u8 {
   contents = io.read(options.original.path()) catch e { return report_error(bad_input, "{e}") }
   paste = read_paste(options.paste) catch e { return report_error(bad_input, "{e}") }
   replies = read_sheets(options.answers) catch e { return report_error(bad_input, "{e}") }
-  found = comparison.read_paste(paste, contents, options.tab_size) else return report_error(
+  starts = answers.named_starts(replies)
+  found = comparison.read_paste(paste, contents, options.tab_size, starts) else return report_error(
     bad_input,
     "the paste has no two columns with a change marked between them",
   )

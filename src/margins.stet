@@ -18,7 +18,7 @@ pub fn to_try(paste: [[u8]], file: Original) -> List<List<u8>> {
   var scores = Map<List<u8>, Int>()
   scores.put([], 0)
   for line in paste {
-    for size in 0..=min(line.skip(0, margin_symbols), max_margin_size) {
+    for size in 0..=max_size_in(line) {
       rest = file.ruler.expand(line[size..])
       scores.get_or_insert(line[..size], 0) += file.index.known_start(rest).trim().size
     }
@@ -35,6 +35,13 @@ pub fn to_try(paste: [[u8]], file: Original) -> List<List<u8>> {
   outer = ranked.first_where(entry => best[..best.find_last('>') else 0].starts_with(entry.key))
   [outer?.key else [], best]
 }
+
+// Returns each margin that the line could have, the shortest first.
+pub fn starts_of(line: [u8]) -> List<List<u8>> {
+  List.filled_by(max_size_in(line) + 1, size => copy line[..size])
+}
+
+fn max_size_in(line: [u8]) -> Int { min(line.skip(0, margin_symbols), max_margin_size) }
 
 fn without_margin(line: [u8], margin: [u8]) -> [u8] {
   from line

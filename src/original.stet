@@ -55,6 +55,11 @@ pub fn Index.has_start(self, text: [u8]) -> Bool {
   @first_from(text) is some(line) and line.starts_with(text)
 }
 
+pub fn Index.has_start_once(self, text: [u8]) -> Bool {
+  nearest = @sorted[@sorted.partition_point(line => line.less(text))..].first_items(2)
+  nearest.count(line => line.starts_with(text)) == 1
+}
+
 // Whether the text starts a line, and no line ends where it does.
 pub fn Index.has_only_start(self, text: [u8]) -> Bool { @has_start(text) and not @has(text) }
 
@@ -83,6 +88,7 @@ test "an index agrees with a search of every line" (lines: List<List<u8>>, text:
   for sought in lines.map(line => copy line.first_items(1)) + lines + [text] {
     expect index.has(sought) == lines.has(sought)
     expect index.has_start(sought) == lines.any(line => line.starts_with(sought))
+    expect index.has_start_once(sought) == (lines.count(line => line.starts_with(sought)) == 1)
     expect index.known_start(sought).size
       == (lines.map(line => line.common_prefix(sought).size).max() else 0)
   }

@@ -104,8 +104,10 @@ pub fn is_refused(contents: Str, paste: Str) -> Bool {
 
 // `filled` is a sheet of answers.
 pub fn run(contents: Str, paste: Str, filled: Str = "", trusted: [Int] = []) -> Outcome {
-  found = comparison.read_paste(paste, contents, none) else panic("the paste has a gutter")
-  verdicts = recover.judge_all(found, trusted, answers.accept(sheet.read("sheet", filled), found))
+  replies = sheet.read("sheet", filled)
+  found = comparison.read_paste(paste, contents, none, answers.named_starts(replies))
+    else panic("the paste has a gutter")
+  verdicts = recover.judge_all(found, trusted, answers.accept(replies, found))
   summary = report.write("f", found, verdicts)
   Outcome {
     patched: patch.edited(found.file.lines, recover.edits(verdicts)).utf8_lossy(),

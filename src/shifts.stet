@@ -6,7 +6,7 @@ import ./rows { Gutter, Row }
 // `diff` starts the right side two columns after the mark, and screens have stops every four or
 // more.
 const min_shifted_distance = 6
-const min_tab_size = 4
+pub const min_tab_size = 4
 
 // An unchanged row's width on the left, and the column where it has the right side start.
 pub data Twin { width: Int, right_column: Int }

@@ -22,6 +22,7 @@ pub fn Spills.new(file: Original, side_width: Int) -> Spills {
     }
   }
 
+  if sequels.is_empty() { return Spills { side_width, sequels } }
   for at, shown in file.shown {
     edit found = sequels.get(without_spaces(shown)) else continue
     below = file.shown[at + 1..]

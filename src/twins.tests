@@ -1,5 +1,6 @@
 // Changes one of several blocks that differ only in their indentation, and pastes it by each route.
-import ./pastes { Diff, Route, Row, changed, kept, new_file, old_file, removed, run }
+import ./answers
+import ./pastes { Diff, Route, Row, added, changed, kept, new_file, old_file, removed, run }
 
 type Depth = Int where 0 <= it <= 3
 type Depths = List<Depth> where 1 <= it.size <= 4
@@ -67,7 +68,10 @@ test "a change goes to its own block, at once or when its questions are answered
     filled.add("line 1={rows[first].after else ""}\n")
   }
 
-  expect run(contents, paste, filled, trusted).patched == new_file(rows)
+  // An unchanged row that's out of line with the true margin holds back the change beside it.
+  answered = run(contents, paste, filled, trusted)
+  expect answered.patched
+    == if answered.listed.contains("line 2 isn't a row") { contents } else { new_file(rows) }
 }
 
 test "a row that shows the margin chooses for the whole paste" {
@@ -86,4 +90,49 @@ test "a row that shows the margin chooses for the whole paste" {
 test "so does the right side of an unchanged row, in a paste with tabs" {
   rows = [kept("a()"), kept("b()"), kept("    a()"), removed("    b()")]
   expect run(old_file(rows), Diff {}.paste(rows[2..])).patched == new_file(rows)
+}
+
+test "rows that fit in order under either margin are held back, even if one can't part them" {
+  contents = "    a()\n    a()\n        a()\n-\n    b()\n-\n        b()\n"
+  paste = Route.indented.deliver(Diff {}.paste([removed("    a()"), removed("    b()")]))
+  expect run(contents, paste).patched == contents
+}
+
+test "rows that one margin parts and another doesn't are asked about as one change" {
+  contents = "        a()\n    a()\n    b()\n        b()\n"
+  paste = Route.indented.deliver(Diff {}.paste([removed("    a()"), removed("    b()")]))
+  expect run(contents, paste).asked.ends_with("\nplace 1=\n")
+  expect run(contents, paste, "place 1=2").patched == "        a()\n        b()\n"
+  expect run(contents, paste, "place 1=1\nplace 2=4").patched == "    a()\n    b()\n"
+}
+
+test "a place chooses for its own passage, and two that need different margins are refused" {
+  contents = "a()\n    a()\n-\nb()\n    b()\n"
+  paste = "{Diff {}.paste([removed("    a()")])}...\n{Diff {}.paste([removed("    b()")])}"
+  expect run(contents, paste, "place 1=1").patched == "    a()\n-\nb()\n    b()\n"
+  expect run(contents, paste, "place 1=1\nplace 3=4").patched == "    a()\n-\n    b()\n"
+  expect run(contents, paste, "place 1=1\nplace 3=5") fails answers.Refused { .. }
+}
+
+test "a new line is measured with the margin and the tabs that its place shows" {
+  line = "\t\t\t\tself._backupfilename = ("
+  contents = "\t{line}\n-\n{line}\n"
+  paste = Route.indented.deliver(Diff {}.paste([changed(line, "\t{line}")]))
+  outcome = run(contents, paste, "place 1=3")
+  expect outcome.patched == contents and outcome.listed.contains("clipped")
+}
+
+test "a true place doesn't join rows that are apart with the true margin" {
+  (first, between) = each((added("new()"), "-"), (changed("", "new()"), ""))
+  rows = [first, kept("        open()"), kept(between), changed("    open()", "    shut()")]
+  paste = Route.indented.deliver(Diff {}.paste(rows.filter(row => row.mark != " ")))
+  outcome = run(old_file(rows), paste, "place 1=1")
+  expect outcome.patched == old_file(rows) and outcome.listed.contains("may belong further off")
+}
+
+test "tabs that line up under only one margin choose it" {
+  (short, long) = ("    a()", "    bravo(first)")
+  rows = [kept("    {short}"), kept("    {long}"), removed(short), removed(long)]
+  expect run(old_file(rows), Route.indented.deliver(Diff {}.paste(rows[2..]))).patched
+    == new_file(rows)
 }
