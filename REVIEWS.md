@@ -1,4 +1,5 @@
 # Reviews
+Bugs 1 to 10 below have been fixed, as far as the rules in README.md go. Bug 11 and the gaps are still open.
 
 ## 2027-01-09, at e00fef9
 I ran about 70,000 generated pastes of real C, Python and Perl through the built program, applied the
