@@ -1,7 +1,5 @@
 // Pastes generated lines from a screen, among lines of the file that line up their text with tabs.
-import ./comparison
-import ./patch
-import ./recover
+import ./runs { run }
 
 type WordSize = Int where 1 <= it <= 8
 data Cell { size: WordSize, has_tab: Bool }
@@ -39,14 +37,12 @@ test "a single space stays, unless the line that it replaces has a tab there" (
   (start, start_shown) = ("\t{"s".repeat(40)}", "        {"s".repeat(40)}")
   paste = "{start_shown.pad_end(63)}{start_shown}\n{first_shown.pad_end(63)}{first_shown}\n{rows}"
   kept = "{start}\n{first}\n"
-  found =
-    comparison.read_paste(paste, "{kept}{second}\n", none) else panic("the paste has a gutter")
 
   var expected = copy line.bytes
   for column in tab_columns {
     if not is_added and column % 8 == 7 and line.get(column) == ' ' { expected[column] = '\t' }
   }
 
-  expect patch.edited(found.file.lines, recover.edits(recover.judge_all(found, [])))
+  expect run("{kept}{second}\n", paste).patched.bytes
     == concat([kept, if is_added { "{second}\n" } else { "" }, expected, "\n"])
 }

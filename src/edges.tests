@@ -1,18 +1,13 @@
 // Measures and cuts generated lines as real tools do. Whatever is lost at an edge, the patch must
 // have the contributor's whole line or none of it.
-import ./comparison
-import ./patch
-import ./recover
+import ./runs { run }
 
 const contents = "start\nold\nend\n"
 
 type Lead = Int where 1 <= it <= 40
 type Stops = Int where 3 <= it <= 5
 
-fn patched(paste: [u8], file: Str = contents) -> Text {
-  found = comparison.read_paste(paste, file, none) else panic("the paste has a gutter")
-  patch.edited(found.file.lines, recover.edits(recover.judge_all(found, []))).utf8_lossy()
-}
+fn patched(paste: Str, file: Str = contents) -> Text { run(file, paste).patched }
 
 table Piece | text: Str {
   word      | "total"

@@ -2,11 +2,8 @@
 // fit in several places, or in the wrong one. The paste and the answers are made without the
 // program.
 import ./answers
-import ./comparison
-import ./patch
 import ./recover { Verdict }
-import ./report
-import ./sheet
+import ./runs { Outcome, run }
 
 // The last two look the same once they're clipped.
 table Line | text: Str {
@@ -59,8 +56,8 @@ fn excerpts_of(rows: [Row], context: Int) -> List<List<Row>> {
 
   kept
     .split_where(row => row is none)
-    .filter(run => not run.is_empty())
-    .map(run => run.filter_map(row => row))
+    .filter(part => not part.is_empty())
+    .map(part => part.filter_map(row => row))
 }
 
 // Returns the row on each line of the paste, or none for a line between two excerpts.
@@ -75,17 +72,12 @@ fn laid_out(row: Row) -> Text {
 
 fn text_of(lines: [Text]) -> Text { lines.map(line => "{line}\n").join("") }
 
-data Outcome { verdicts: List<Verdict>, patched: Text, listed: Text }
-
 fn run_on(file: [Text], paste: [Row?], separator: Str, filled: Str = "") -> Outcome {
-  text = text_of(paste.map(line => line.map(row => laid_out(row)) else separator))
-  found = comparison.read_paste(text, text_of(file), none) else panic("the paste has a gutter")
-  verdicts = recover.judge_all(found, [], answers.accept(sheet.read("sheet", filled), found))
-  Outcome {
-    patched: patch.edited(found.file.lines, recover.edits(verdicts)).utf8_lossy(),
-    listed: report.write("f", found, verdicts).text,
-    verdicts,
-  }
+  run(
+    text_of(file),
+    text_of(paste.map(line => line.map(row => laid_out(row)) else separator)),
+    filled,
+  )
 }
 
 // Returns the file with just these rows' changes made.
@@ -157,8 +149,8 @@ test "an excerpt is recovered if it fits once, and otherwise lists every fit" (
       continue
     }
 
-    for run in excerpt.chunks_by(row => row.is_marked()).filter(chunk => chunk[0].is_marked()) {
-      places = fits.map(start => "f:{start + run[0].place - excerpt[0].place + 1}")
+    for change in excerpt.chunks_by(row => row.is_marked()).filter(chunk => chunk[0].is_marked()) {
+      places = fits.map(start => "f:{start + change[0].place - excerpt[0].place + 1}")
       lists.push("  its passage fits {fits.size} places: {places.join(", ")}")
     }
   }

@@ -1,12 +1,7 @@
 // Lays out generated changes in two columns, as a simple tool would, and expects the program to
 // find its way back. Nothing here calls the program's own code to make the paste or the answer.
 import tasks
-import ./answers
-import ./comparison
-import ./patch
-import ./recover
-import ./report
-import ./sheet
+import ./runs { run, try_run }
 
 table Word | text: Str {
   name     | "total"
@@ -80,10 +75,7 @@ fn file_of(lines: [Text]) -> Text { lines.map(line => "{line}\n").join("") }
 
 // Returns the file as the patch leaves it, and how many changes were held back.
 fn recovered(contents: Str, paste: [u8]) -> (Text, Int)? {
-  found = try comparison.read_paste(paste, contents, none)
-  verdicts = recover.judge_all(found, [])
-  listed = report.write("file", found, verdicts).text.count("held back: ")
-  (patch.edited(found.file.lines, recover.edits(verdicts)).utf8_lossy(), listed)
+  try_run(contents, paste).map(outcome => (outcome.patched, outcome.listed.count("held back: ")))
 }
 
 // How many columns the row has, if its sides are clipped.
@@ -100,12 +92,12 @@ fn expected_of(rows: [Row], style: Style, width: Width, is_broken: Bool = false)
   })
 
   var expected = List<Text>(), held_count = 0
-  for run in rows.chunks_by(row => row.mark == " ") {
+  for chunk in rows.chunks_by(row => row.mark == " ") {
     is_held = style == :clips
-      and run[0].mark != " "
-      and run.any(row => shown(row.after).size >= width - 2 or at_window_edge.has(row))
+      and chunk[0].mark != " "
+      and chunk.any(row => shown(row.after).size >= width - 2 or at_window_edge.has(row))
     if is_held { held_count += 1 }
-    expected.append(run.filter_map(row => if is_held { row.before } else { row.after }))
+    expected.append(chunk.filter_map(row => if is_held { row.before } else { row.after }))
   }
 
   (file_of(expected), held_count)
@@ -130,7 +122,7 @@ test "a file that has the passage twice is left alone" (
 ) {
   rows = rows_of(steps, width)
   contents = file_of(rows.filter_map(row => row.before)).repeat(2)
-  change_count = rows.chunks_by(row => row.mark == " ").count(run => run[0].mark != " ")
+  change_count = rows.chunks_by(row => row.mark == " ").count(chunk => chunk[0].mark != " ")
   expect recovered(contents, laid_out(rows, style, width, "")) == (contents, change_count)
 }
 
@@ -247,33 +239,28 @@ test "however the rows are broken, a change is recovered whole or is listed" (
     rows.retain(row => not looks_wrapped(row, width, breaker, column))
   }
 
-  outcome = expect_whole_or_listed(rows, clipped_and_broken(rows, width, breaker, column))
-  expect not (outcome.is_complete and outcome.listed.contains("held back: "))
+  (is_complete, listed) =
+    expect_whole_or_listed(rows, clipped_and_broken(rows, width, breaker, column))
+  expect not (is_complete and listed.contains("held back: "))
 }
 
-data Outcome { is_complete: Bool, listed: Text }
-
 // Blanks apart, each change has to be made in full or not at all, and then the list can't be empty.
-fn expect_whole_or_listed(rows: [Row], paste: Str) -> Outcome {
-  contents = file_of(rows.filter_map(row => row.before))
-  compared = comparison.read_paste(paste, contents, none) else panic("the paste has a gutter")
-  verdicts = recover.judge_all(compared, [])
-  patched = patch.edited(compared.file.lines, recover.edits(verdicts)).utf8_lossy()
-
-  found = patched.lines().map(line => words_of(line))
+// Returns whether all of them were made, and the list.
+fn expect_whole_or_listed(rows: [Row], paste: Str) -> (Bool, Text) {
+  outcome = run(file_of(rows.filter_map(row => row.before)), paste)
+  found = outcome.patched.lines().map(line => words_of(line))
   var expected = List<Text>(), is_complete = true
-  for run in rows.chunks_by(row => row.mark == " ") {
-    before = run.filter_map(row => row.before).map(line => words_of(line))
-    after = run.filter_map(row => row.after).map(line => words_of(line))
+  for chunk in rows.chunks_by(row => row.mark == " ") {
+    before = chunk.filter_map(row => row.before).map(line => words_of(line))
+    after = chunk.filter_map(row => row.after).map(line => words_of(line))
     is_made = if after.is_empty() { not found.has(before[0]) } else { found.has(after[0]) }
     expected.append(if is_made { after } else { before })
     if not is_made { is_complete = false }
   }
 
   expect found == expected
-  summary = report.write("file", compared, verdicts)
-  expect is_complete or not summary.is_complete
-  Outcome { is_complete, listed: summary.text }
+  expect is_complete or not outcome.is_complete
+  (is_complete, outcome.listed)
 }
 
 // What may take a row's mark out of the gutter.
@@ -377,15 +364,15 @@ test "a change is recovered whole or is listed if the files were wrapped first" 
   })
 
   var paste = ""
-  for run in rows.chunks_by(row => row.mark == " ") {
-    lefts = pieces_of(run.filter_map(row => row.before), width, is_at_space)
-    rights = pieces_of(run.filter_map(row => row.after), width, is_at_space)
+  for chunk in rows.chunks_by(row => row.mark == " ") {
+    lefts = pieces_of(chunk.filter_map(row => row.before), width, is_at_space)
+    rights = pieces_of(chunk.filter_map(row => row.after), width, is_at_space)
     for at in 0..max(lefts.size, rights.size) {
       mark = if at >= lefts.size {
         ">"
       } else if at >= rights.size {
         "<"
-      } else if run[0].mark == " " {
+      } else if chunk[0].mark == " " {
         " "
       } else {
         "|"
@@ -396,16 +383,6 @@ test "a change is recovered whole or is listed if the files were wrapped first" 
   }
 
   _ = expect_whole_or_listed(rows, paste)
-}
-
-// Returns the file as the patch leaves it, and the sheet of what's still open.
-fn answered(contents: Str, paste: [u8], filled: Str) -> (Text, Text)? {
-  found = try comparison.read_paste(paste, contents, none)
-  verdicts = recover.judge_all(found, [], answers.accept(sheet.read("sheet", filled), found))
-  (
-    patch.edited(found.file.lines, recover.edits(verdicts)).utf8_lossy(),
-    sheet.write(report.write("file", found, verdicts).entries),
-  )
 }
 
 // Fills in a sheet truthfully. `pasted` has each row's lines of the paste, and the rows start after
@@ -433,13 +410,14 @@ test "a sheet that's filled in truthfully recovers every change, in the copy tha
   before = file_of(rows.filter_map(row => row.before))
   (above, below) = each(("", ""), (before[..], ""), ("", before[..]))
   (contents, paste) = ("{above}{before}{below}", pasted.join(""))
-  (_, asked) = answered(contents, paste, "") else panic("the paste has a gutter")
+  asked = run(contents, paste).asked
 
   // Many wrapped lines with a symbol in one column can keep every row from being read. There's then
   // nothing to ask, and the tests above judge the reading.
   is_unread = asked.contains("# not read: ") and not asked.contains("# held back: ")
   after = file_of(rows.filter_map(row => row.after))
-  expect answered(contents, paste, filled_in(asked, rows, pasted, above.lines().size))
+  answered = run(contents, paste, filled_in(asked, rows, pasted, above.lines().size))
+  expect (answered.patched, answered.asked)
     == if is_unread { (contents, asked) } else { ("{above}{after}{below}", "") }
 }
 
@@ -454,13 +432,12 @@ test "however the rows are broken, true answers are taken, and nothing is asked 
   column = 2 * width + 2 - Int(lost_columns) % width
   pasted = rows.map(row => clipped_and_broken([row], width, breaker, column))
   (contents, paste) = (file_of(rows.filter_map(row => row.before)), pasted.join(""))
-  (_, asked) = answered(contents, paste, "") else panic("the paste has a gutter")
-  (patched, rest) =
-    answered(contents, paste, filled_in(asked, rows, pasted)) else panic("the paste has a gutter")
-  expect rest.lines().all(line => line.starts_with("#"))
-  if rest.is_empty() {
+  asked = run(contents, paste).asked
+  answered = run(contents, paste, filled_in(asked, rows, pasted))
+  expect answered.asked.lines().all(line => line.starts_with("#"))
+  if answered.asked.is_empty() {
     for line in filled_in(asked, rows, pasted).lines().filter(each => each.starts_with("line ")) {
-      expect patched.lines().any(each => each == line.cut('=').1)
+      expect answered.patched.lines().any(each => each == line.cut('=').1)
     }
   }
 }
@@ -474,6 +451,7 @@ test "a sheet that comes back unfilled changes nothing, however the paste was da
   var paste = laid_out(rows, style, 24, "").into_bytes()
   for (position, byte) in damage.first_items(12) { paste[Int(position) % paste.size] = byte }
   contents = file_of(rows.filter_map(row => row.before))
-  first = answered(contents, paste, "") else return
-  expect answered(contents, paste, first.1) == first
+  first = try_run(contents, paste) else return
+  expect try_run(contents, paste, first.asked) is some(second)
+    and (second.patched, second.asked) == (first.patched, first.asked)
 }

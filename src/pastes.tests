@@ -1,10 +1,4 @@
 // Makes pastes as `diff -y` does, for other tests, without any of the program's own code.
-import ./answers
-import ./comparison
-import ./patch
-import ./recover
-import ./report
-import ./sheet
 
 pub data Row { before: Text?, mark: Text, after: Text? }
 
@@ -94,25 +88,4 @@ pub table Route      | margin: Str | tab_size: Int? {
 pub fn Route.deliver(self, paste: Str) -> Text {
   sent = with_margin(paste, @margin)
   if @tab_size is some(size) { expanded(sent, size) } else { sent }
-}
-
-pub data Outcome { patched: Text, listed: Text, asked: Text, is_complete: Bool }
-
-pub fn is_refused(contents: Str, paste: Str) -> Bool {
-  comparison.read_paste(paste, contents, none) is none
-}
-
-// `filled` is a sheet of answers.
-pub fn run(contents: Str, paste: Str, filled: Str = "", trusted: [Int] = []) -> Outcome {
-  replies = sheet.read("sheet", filled)
-  found = comparison.read_paste(paste, contents, none, answers.named_starts(replies))
-    else panic("the paste has a gutter")
-  verdicts = recover.judge_all(found, trusted, answers.accept(replies, found))
-  summary = report.write("f", found, verdicts)
-  Outcome {
-    patched: patch.edited(found.file.lines, recover.edits(verdicts)).utf8_lossy(),
-    listed: summary.text,
-    asked: sheet.write(summary.entries),
-    is_complete: summary.is_complete,
-  }
 }

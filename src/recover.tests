@@ -1,19 +1,4 @@
-import ./comparison
-import ./patch
-
-// Returns the file as the patch leaves it, and a word for each reason to hold a change back.
-fn outcome(contents: Str, paste: Str, trusted: [Int] = []) -> (Text, Text) {
-  found = comparison.read_paste(paste, contents, none) else panic("the paste has a gutter")
-  verdicts = judge_all(found, trusted)
-  var reasons = List<Text>()
-  for verdict in verdicts {
-    if verdict.placement is not :at(_) { reasons.push("{verdict.placement}") }
-    if verdict.clashes_with is some(line) { reasons.push("clash@{line}") }
-    for doubt in verdict.doubts { reasons.push_unique("{doubt.flaw.name}@{doubt.line}") }
-  }
-
-  (patch.edited(found.file.lines, edits(verdicts)).utf8_lossy(), reasons.join(" "))
-}
+import ./runs { judged, run }
 
 test "clipped old lines are restored from the file" {
   paste = """
@@ -23,7 +8,7 @@ test "clipped old lines are restored from the file" {
     end               end
                     > added
     """
-  expect outcome("an unchanged line\na changed line too\na removed line as well\nend\n", paste)
+  expect judged("an unchanged line\na changed line too\na removed line as well\nend\n", paste)
     == ("an unchanged line\nshorter\nend\nadded\n", "")
 }
 
@@ -34,35 +19,35 @@ test "a clipped new line isn't completed, even from the line beside it" {
     same              same
     b               | c
     """
-  expect outcome(contents, paste) == ("total = price * count\nsame\nc\n", "clipped@1")
-  expect outcome(contents, paste, trusted: [1]) == ("total = cost  *\nsame\nc\n", "")
+  expect judged(contents, paste) == ("total = price * count\nsame\nc\n", "clipped@1")
+  expect judged(contents, paste, trusted: [1]) == ("total = cost  *\nsame\nc\n", "")
 }
 
 test "a new line may hide a distant comment, unless the paste kept its trailing blanks" {
   contents = "a = 1               # one\nb = 2\n"
-  expect outcome(contents, "a = 1             a = 1\nb = 2           | b = 3").1 == "clipped@2"
-  expect outcome(contents, "a = 1             a = 1          \nb = 2           | b = 3").1 == ""
+  expect judged(contents, "a = 1             a = 1\nb = 2           | b = 3").1 == "clipped@2"
+  expect judged(contents, "a = 1             a = 1          \nb = 2           | b = 3").1 == ""
 }
 
-expect outcome("a\nb\n", "a         a\nb       | b") == ("a\nb\n", "invisible@2")
-expect outcome("  a\n", "  a               |         b") == ("  a\n", "unclear_indent@1")
+expect judged("a\nb\n", "a         a\nb       | b") == ("a\nb\n", "invisible@2")
+expect judged("  a\n", "  a               |         b") == ("  a\n", "unclear_indent@1")
 
 test "new lines take the file's line endings" {
-  expect outcome("a\r\nb\r\n", "a         a\nb       | c\n        > d").0 == "a\r\nc\r\nd\r\n"
+  expect judged("a\r\nb\r\n", "a         a\nb       | c\n        > d").0 == "a\r\nc\r\nd\r\n"
 }
 
 test "the newline at the end of the file" {
-  expect outcome("a\nb", "a         a\nb       | c") == ("a\nc", "")
-  expect outcome("a\nb", "a         a\nb       \\ b") == ("a\nb\n", "")
-  expect outcome("a\nb\n", "a         a\nb       / b") == ("a\nb", "")
-  expect outcome("a\nb", "b         b\n        > c") == ("a\nb\nc\n", "")
-  expect outcome("a\nb\nc\n", "a         a\nb       / b") == ("a\nb\nc\n", "misplaced_end@2")
+  expect judged("a\nb", "a         a\nb       | c") == ("a\nc", "")
+  expect judged("a\nb", "a         a\nb       \\ b") == ("a\nb\n", "")
+  expect judged("a\nb\n", "a         a\nb       / b") == ("a\nb", "")
+  expect judged("a\nb", "b         b\n        > c") == ("a\nb\nc\n", "")
+  expect judged("a\nb\nc\n", "a         a\nb       / b") == ("a\nb\nc\n", "misplaced_end@2")
 }
 
 test "two passages that change one line are held back, unless they agree" {
   first = "a         a\nb       | c\n...\n"
-  expect outcome("a\nb\n", first + first) == ("a\nc\n", "")
-  expect outcome("a\nb\n", first + "b       | d") == ("a\nb\n", "clash@4 clash@2")
+  expect judged("a\nb\n", first + first) == ("a\nc\n", "")
+  expect judged("a\nb\n", first + "b       | d") == ("a\nb\n", "clash@4 clash@2")
 }
 
 test "lines that wrapped at the edge are rejoined on either side" {
@@ -77,7 +62,7 @@ test "lines that wrapped at the edge are rejoined on either side" {
                      j)
     end             end
     """
-  expect outcome(contents, paste)
+  expect judged(contents, paste)
     == ("same = f(a, bc)\nexactly_fills\nnew = h(a, bc, de, f, ghi, j)\nend\n", "")
 }
 
@@ -89,12 +74,12 @@ test "lines that wrapped at spaces are rejoined with one" {
     seventy         seven
     end             end
     """
-  expect outcome("one two three four\nfive six seventy\nend\n", paste)
+  expect judged("one two three four\nfive six seventy\nend\n", paste)
     == ("one two three four\nfive or six or seven\nend\n", "")
 }
 
 test "a new line is rejoined when it's the only one that wraps" {
-  expect outcome("a\nb\n", "a               a\nb             | x = call(firs\n                t)")
+  expect judged("a\nb\n", "a               a\nb             | x = call(firs\n                t)")
     == ("a\nx = call(first)\n", "")
 }
 
@@ -106,32 +91,32 @@ test "a marked row after a full one is held back, unless the paste shows what it
                   > more
     end             end
     """
-  expect outcome("same = f(a, bc)\nend\n", paste) == ("same = f(a, bc)\nend\n", "unclear_wrap@3")
+  expect judged("same = f(a, bc)\nend\n", paste) == ("same = f(a, bc)\nend\n", "unclear_wrap@3")
 }
 
 test "a wrapped line may go on past the end of the paste" {
   paste = "same = f(a, b   same = f(a, b\nc)              c)\n              > exactly_fills"
-  expect outcome("same = f(a, bc)\n", paste).1 == "clipped@3"
+  expect judged("same = f(a, bc)\n", paste).1 == "clipped@3"
 }
 
 test "a tool may end the lines that it clips with an ellipsis" {
   contents = "an unchanged line\na changed line too\n"
-  expect outcome(contents, "a changed li… | short") == ("an unchanged line\nshort\n", "")
-  expect outcome(contents, "a changed ... | short") == ("an unchanged line\nshort\n", "")
-  expect outcome(contents, "an unchanged…   an unchanged…\na changed li… | a new…")
+  expect judged(contents, "a changed li… | short") == ("an unchanged line\nshort\n", "")
+  expect judged(contents, "a changed ... | short") == ("an unchanged line\nshort\n", "")
+  expect judged(contents, "an unchanged…   an unchanged…\na changed li… | a new…")
     == (contents, "clipped@2")
 }
 
 test "rows with no unchanged ones between them may be far apart" {
   contents = "a\nb\nc\nd\nend\ne\nend\n"
-  expect outcome(contents, "a       | A\nc       <\nd       | D") == ("A\nb\nD\nend\ne\nend\n", "")
-  expect outcome(contents, "a       | A\n        > new\nb       <").0.starts_with("A\nnew\nc\n")
+  expect judged(contents, "a       | A\nc       <\nd       | D") == ("A\nb\nD\nend\ne\nend\n", "")
+  expect judged(contents, "a       | A\n        > new\nb       <").0.starts_with("A\nnew\nc\n")
 
   // The new line could be anywhere between a and d, and either end could be the one that goes.
-  expect outcome(contents, "a       | A\n        > new\nd       | D")
+  expect judged(contents, "a       | A\n        > new\nd       | D")
     == ("a\nb\nc\nD\nend\ne\nend\n", "may_be_apart@2")
-  expect outcome(contents, "d       <\nend     <") == (contents, "may_be_apart@2")
-  expect outcome(contents, "d       <\nend     <", trusted: [2]) == ("a\nb\nc\ne\nend\n", "")
+  expect judged(contents, "d       <\nend     <") == (contents, "may_be_apart@2")
+  expect judged(contents, "d       <\nend     <", trusted: [2]) == ("a\nb\nc\ne\nend\n", "")
 }
 
 test "rows that a terminal broke at its edge are rejoined" {
@@ -142,7 +127,7 @@ test "rows that a terminal broke at its edge are rejoined" {
     d)
     end                    end
     """
-  expect outcome("same = f(a, bc)\nold\nend\n", paste)
+  expect judged("same = f(a, bc)\nold\nend\n", paste)
     == ("same = f(a, bc)\nnew = g(a, bcd)\nend\n", "")
 }
 
@@ -158,14 +143,14 @@ test "rows that mail broke at a space are rejoined, for the maintainer to vouch 
     last                   |
     a_very_long_word
     """
-  expect outcome(contents, paste) == (contents, "lost_gap@3 lost_gap@6 unclear_wrap@6")
-  expect outcome(contents, paste, trusted: [3])
+  expect judged(contents, paste) == (contents, "lost_gap@3 lost_gap@6 unclear_wrap@6")
+  expect judged(contents, paste, trusted: [3])
     == ("same = f(a, bcde)\nnew = g(abcd, de)\nend\nlast\n", "lost_gap@6 unclear_wrap@6")
 }
 
 test "a broken row is held back if no unchanged row shows how it was broken" {
   paste = "old                  | new = g(a,\nb)\nend                    end\n"
-  expect outcome("old\nend\n", paste) == ("old\nend\n", "unreadable@2")
+  expect judged("old\nend\n", paste) == ("old\nend\n", "unreadable@2")
 }
 
 test "a space on the edge isn't lost when no piece on the right is full" {
@@ -176,18 +161,18 @@ test "a space on the edge isn't lost when no piece on the right is full" {
     )               i
     end             end
     """
-  expect outcome("same = f(ab, c)\nold = g(a, bc)\nend\n", paste)
+  expect judged("same = f(ab, c)\nold = g(a, bc)\nend\n", paste)
     == ("same = f(ab, c)\nnew = h(a) | i\nend\n", "")
 }
 
 test "trailing blanks are kept from a paste that has its tabs" {
-  expect outcome("a \nb\n", "a \t\ta \nb\t      |\tc ") == ("a \nc \n", "")
+  expect judged("a \nb\n", "a \t\ta \nb\t      |\tc ") == ("a \nc \n", "")
 }
 
 test "a change to the clipped end of a line isn't taken for its removal" {
   contents = "a = 1               # one\nb = 2               # two\n"
   paste = "a = 1             a = 1 \nb = 2           | b = 2"
-  expect outcome(contents, paste) == (contents, "invisible@2")
+  expect judged(contents, paste) == (contents, "invisible@2")
 }
 
 test "a broken row keeps the blanks that show it was clipped" {
@@ -200,14 +185,14 @@ test "a broken row keeps the blanks that show it was clipped" {
     N_RX{" ".repeat(10)}
     int c;                            int c;
     """
-  expect outcome(contents, paste) == (contents, "clipped@4")
+  expect judged(contents, paste) == (contents, "clipped@4")
 }
 
 test "a broken row keeps the tabs that suggest another was cut off" {
   contents = "int first_of_the_values;\nint c;\n"
   paste = "int first_of_the_values;\tint first_of_the\n_values;\n"
     + "\t\t\t      >\t#define\tDIRECTIO\nN_OF_LINE\nint c;\t\t\t\tint c;\n"
-  expect outcome(contents, paste) == (contents, "clipped@3")
+  expect judged(contents, paste) == (contents, "clipped@3")
 }
 
 test "a row that was broken after a gap keeps all of it" {
@@ -218,7 +203,7 @@ test "a row that was broken after a gap keeps all of it" {
     0x100
     end                        end
     """
-  expect outcome("same = f(a, bcdefg)\nold\nend\n", paste)
+  expect judged("same = f(a, bcdefg)\nold\nend\n", paste)
     == ("same = f(a, bcdefg)\n#define A   0x100\nend\n", "")
 }
 
@@ -231,10 +216,10 @@ test "blanks that were broken off a row aren't taken for a blank row" {
     {" ".repeat(14)}
     int c;                            int c;
     """
-  expect outcome(contents, broken + paste) == (contents, "clipped@4")
-  expect outcome(contents, paste) == (contents, "unreadable@3")
+  expect judged(contents, broken + paste) == (contents, "clipped@4")
+  expect judged(contents, paste) == (contents, "unreadable@3")
   removal = paste.replace("   int c;", "<")
-  expect outcome(contents, removal) == (contents, "clash@4 unreadable@3 clash@2")
+  expect judged(contents, removal) == (contents, "clash@4 unreadable@3 clash@2")
 }
 
 test "the last row may have been broken at a wide gap" {
@@ -245,9 +230,9 @@ test "the last row may have been broken at a wide gap" {
 
     """
   added = contents + "#define MAX\n"
-  expect outcome(contents, paste + each("0x00", "   0x00")) == (contents, "may_go_on@2")
-  expect outcome(contents, paste + "Thanks", trusted: [2]) == (added, "")
-  expect outcome(contents, paste + each("\nThanks", "Thanks for looking at this", "```", "..."))
+  expect judged(contents, paste + each("0x00", "   0x00")) == (contents, "may_go_on@2")
+  expect judged(contents, paste + "Thanks", trusted: [2]) == (added, "")
+  expect judged(contents, paste + each("\nThanks", "Thanks for looking at this", "```", "..."))
     == (added, "")
 }
 
@@ -260,7 +245,7 @@ test "an ellipsis below a new line may be its end, if rows were broken" {
      ...
     end                    end
     """
-  expect outcome(contents, paste) == (contents, "may_go_on@3")
+  expect judged(contents, paste) == (contents, "may_go_on@3")
 }
 
 test "a row that mail broke at a wide gap isn't taken to end short of the edge" {
@@ -273,7 +258,7 @@ test "a row that mail broke at a wide gap isn't taken to end short of the edge" 
     (LIMIT_OF_ALL
     int c;                            int c;
     """
-  expect outcome(contents, paste) == (contents, "lost_gap@4")
+  expect judged(contents, paste) == (contents, "lost_gap@4")
 }
 
 test "a new line that mail moved wholly to the next line keeps its first letter" {
@@ -285,7 +270,7 @@ test "a new line that mail moved wholly to the next line keeps its first letter"
     call_with_a_long_name();
     int c;                            int c;
     """
-  expect outcome(contents, paste, trusted: [3]).0.lines()[1] == "call_with_a_long_name();"
+  expect judged(contents, paste, trusted: [3]).0.lines()[1] == "call_with_a_long_name();"
 }
 
 test "the symbols in broken unchanged rows don't outvote the gutter" {
@@ -297,11 +282,11 @@ test "the symbols in broken unchanged rows don't outvote the gutter" {
      | n < o | p
     """
   contents = "a | b < c | d > e | f < g | h\nold\ni | j < k | l > m | n < o | p\n"
-  expect outcome(contents, paste) == (contents.replace("old", "new"), "")
+  expect judged(contents, paste) == (contents.replace("old", "new"), "")
 
   more_rows = "\n{paste.lines()[3..].join("\n")}".repeat(10)
   longer = contents + "{contents.lines()[2]}\n".repeat(10)
-  expect outcome(longer, paste + more_rows) == (longer.replace("old", "new"), "")
+  expect judged(longer, paste + more_rows) == (longer.replace("old", "new"), "")
 }
 
 test "the last pieces of a changed line may start alike" {
@@ -312,17 +297,17 @@ test "the last pieces of a changed line may start alike" {
     x + y           x
     end             end
     """
-  expect outcome("same = f(a, bc)\nold = g(a) + x + y\nend\n", paste)
+  expect judged("same = f(a, bc)\nold = g(a) + x + y\nend\n", paste)
     == ("new = h(a) - x\nend\n", "")
 }
 
 test "the end of a broken new line may be just what the old line lacks" {
   contents = "old = g(a, b, c)\nend\n"
   paste = "old = g(a, b, | new = g(a, \nc)\nend             end\n"
-  expect outcome(contents, paste) == (contents, "may_go_on@1")
+  expect judged(contents, paste) == (contents, "may_go_on@1")
 
   broken = "same = f(a)     same = f(\na)\nold = g(a, b, | g(a,\nc)\nend             end\n"
-  expect outcome("same = f(a)\n{contents}", broken).1 == "may_go_on@3"
+  expect judged("same = f(a)\n{contents}", broken).1 == "may_go_on@3"
 }
 
 test "a marked row is never taken for the end of the line above it" {
@@ -334,7 +319,7 @@ test "a marked row is never taken for the end of the line above it" {
                          >
     end                    end
     """
-  expect outcome("same = f(a, bc)\nend\n", paste)
+  expect judged("same = f(a, bc)\nend\n", paste)
     == ("same = f(a, bc)\n<a href=\"abc\">\n\nend\n", "")
 }
 
@@ -344,13 +329,13 @@ test "the gutter is found when mail moved whole right sides to the next line" {
     first(a, b) (
     old            | x
     """
-  expect outcome("first(a, b) (\nold\n", paste) == ("first(a, b) (\nx\n", "")
+  expect judged("first(a, b) (\nold\n", paste) == ("first(a, b) (\nx\n", "")
 }
 
 test "many tails with a symbol in one column don't make a gutter" {
   broken = "same = f(a, bc)        same = f(a, b\nc)\n"
   added = "                     > #define total\ns  \\\n".repeat(20)
-  expect outcome("same = f(a, bc)\nend\n", broken + added + "end                    end\n")
+  expect judged("same = f(a, bc)\nend\n", broken + added + "end                    end\n")
     == ("same = f(a, bc)\n" + "#define totals  \\\n".repeat(20) + "end\n", "")
 }
 
@@ -360,7 +345,7 @@ test "tails that repeat a letter aren't taken for unchanged rows" {
     + "x = abcdefghijkl | m             <\n"
     + "                                 > int \nlong_name_of_its   l;\n".repeat(20)
     + "end                                end\n"
-  expect outcome(contents, paste)
+  expect judged(contents, paste)
     == (contents.replace("x = abcdefghijkl | m\n", "int long_name_of_its   l;\n".repeat(20)), "")
 }
 
@@ -372,28 +357,28 @@ test "a new line that was completed by hand doesn't vouch for the others" {
     same              same
     b               | second(one, two
     """
-  expect outcome(contents, paste) == (contents, "clipped@2 clipped@4")
-  expect outcome(contents, paste.lines()[1..].join("\n")) == (contents, "clipped@1 clipped@3")
+  expect judged(contents, paste) == (contents, "clipped@2 clipped@4")
+  expect judged(contents, paste.lines()[1..].join("\n")) == (contents, "clipped@1 clipped@3")
 }
 
 test "clipped old lines show how wide the right side is too" {
   contents = "the_old_call(one, two)\nanother_call(one, two)\n"
   paste = "the_old_call(one    | the_new_call(one\nanother_call(one    <\n"
-  expect outcome(contents, paste) == (contents, "clipped@1")
+  expect judged(contents, paste) == (contents, "clipped@1")
 }
 
 // This is what `diff -y -W 48` prints for "\tcall(one);\t/* why */".
 test "diff leaves no trace of a tab after the last stop, whatever the file is like" {
   contents = "f:\n\told();\n"
   paste = "f:\t\t\tf:\n\told();\t      |\t\tcall(one);\n"
-  expect outcome(contents, paste) == (contents, "clipped@2")
+  expect judged(contents, paste) == (contents, "clipped@2")
 }
 
 // The script that made this paste counted bytes, as awk's printf often does.
 test "a new line outside ASCII may have been clipped by its size in bytes" {
   contents = "same\nold\n"
   paste = "same                    same\nold                   | say(\"Привет, м\n"
-  expect outcome(contents, paste) == (contents, "clipped@2")
+  expect judged(contents, paste) == (contents, "clipped@2")
 }
 
 // This is what `diff -y -W 48 | expand` prints.
@@ -402,7 +387,7 @@ test "a changed row that was lined up by bytes keeps its indentation" {
     def f():                def f():
         s = "é"          |     s = 1
     """
-  expect outcome("def f():\n    s = \"é\"\n", paste) == ("def f():\n    s = 1\n", "")
+  expect judged("def f():\n    s = \"é\"\n", paste) == ("def f():\n    s = 1\n", "")
 }
 
 // `fold` counts bytes, so it breaks this row short of the others.
@@ -415,8 +400,8 @@ test "no space is put into a word where a row outside ASCII was broken" {
     me
     end                    end
     """
-  expect outcome(contents, paste) == (contents, "unclear_wrap@3")
-  expect outcome(contents, paste, trusted: [3]).0.lines()[1] == "s = \"é\" + name"
+  expect judged(contents, paste) == (contents, "unclear_wrap@3")
+  expect judged(contents, paste, trusted: [3]).0.lines()[1] == "s = \"é\" + name"
 }
 
 test "a row outside ASCII that fold broke at a space doesn't show that all were" {
@@ -430,17 +415,15 @@ test "a row outside ASCII that fold broke at a space doesn't show that all were"
     d)
     end                    end
     """
-  expect outcome(contents, paste) == (contents.replace("old", "new = g(a, bcd)"), "")
+  expect judged(contents, paste) == (contents.replace("old", "new = g(a, bcd)"), "")
 }
 
 // Returns the lines of the paste that weren't read, but may show a change.
-fn unread(contents: Str, paste: Str) -> List<Int> {
-  (comparison.read_paste(paste, contents, none) else panic("the paste has a gutter")).damaged_lines
-}
+fn unread(contents: Str, paste: Str) -> List<Int> { run(contents, paste).compared.damaged_lines }
 
 test "an added row isn't taken for a quotation when chat trims the start of the paste" {
   rows = "          > second\none         one\ntwo         two\n"
-  expect outcome("one\ntwo\n", "> first\n{rows}") == ("one\ntwo\n", "unreadable@1")
+  expect judged("one\ntwo\n", "> first\n{rows}") == ("one\ntwo\n", "unreadable@1")
   expect unread("\none\ntwo\n", "> first\n\none         one\ntwo       | 2\n") == [1]
   expect unread("one\ntwo\n", "Ann wrote:\n> Can you\n> send it?\n\n{rows}").is_empty()
   expect unread("one\ntwo\n", "one one\n> first\n\ntwo       | 2\n") == [2]
@@ -451,7 +434,7 @@ test "a row that was broken before its mark isn't taken for prose" {
   broken = each("two words\n<", "two words\n| 2", "two\nwords | 2")
   paste = "one         one\n{broken}\nthree     <\nfour        four\n"
   expect unread(contents, paste) == [2, 3]
-  expect outcome(contents, paste).0 == contents
+  expect judged(contents, paste).0 == contents
 }
 
 test "a row whose mark touches its text, or isn't diff's, isn't taken for prose" {
@@ -472,7 +455,7 @@ test "an added row that slipped to the right isn't taken for the end of an uncha
 
 test "an added row that slipped to the right isn't joined to a clipped new line" {
   paste = "a long on | new(first\n            > second\ntwo         two\n"
-  expect outcome("a long one\ntwo\n", paste) == ("a long one\ntwo\n", "unclear_wrap@1 clipped@1")
+  expect judged("a long one\ntwo\n", paste) == ("a long one\ntwo\n", "unclear_wrap@1 clipped@1")
 }
 
 // This is what `diff -y -W 100 | fold -w 32` prints.
@@ -480,7 +463,7 @@ test "the tails of rows that were all broken before the mark don't make a patch"
   contents = "one\n\ntwo\n"
   added = "\t\t\t\t\n\t      >\ta\n\t\t\t\t\n\t      >\tb\n"
   paste = "one\t\t\t\t\n\t\tone\n{added}\ntwo\t\t\t\t\n\t\ttwo\n"
-  expect outcome(contents, paste).0 == contents
+  expect judged(contents, paste).0 == contents
 }
 
 // A chat turned each of diff's tabs into four spaces.
@@ -493,7 +476,7 @@ test "a row that lines up by chance, where most don't, isn't taken as it stands"
     enum nf_ip_hook_priorities \{        enum nf_ip_hook_priorities \{
         NF_IP_PRI_FIRST = INT_MIN,    |        renamed = INT_MIN,
     """
-  expect outcome(contents, paste).0 == contents
+  expect judged(contents, paste).0 == contents
 }
 
 // A chat trimmed the space before the first row, but the tabs still take its right side as far.
@@ -502,21 +485,21 @@ test "an unchanged row that lost its indentation doesn't move the right side" {
   pad = "\t".repeat(6)
   paste =
     "*/{pad} */\nenum \{{pad}enum \{\n\tPER_LINUX =\t\t0x0000,\t      |\t\tPER_BSD =\t\t0x0000,\n"
-  expect outcome(contents, paste).0 == contents.replace("LINUX", "BSD")
+  expect judged(contents, paste).0 == contents.replace("LINUX", "BSD")
 }
 
 test "a line isn't removed for a symbol of its own, if nothing else is marked" {
   contents = "a\nif (size_of_it < b)\n"
   paste = "a                a\nif (size_of_it <\n"
-  expect outcome(contents, paste) == (contents, "crooked@2")
-  expect outcome(contents, paste, trusted: [2]) == ("a\n", "")
+  expect judged(contents, paste) == (contents, "crooked@2")
+  expect judged(contents, paste, trusted: [2]) == ("a\n", "")
 }
 
 // This is a part of what `diff -y -W 40` prints.
 test "the marks of added rows aren't taken for a quotation's margin" {
   contents = "go();\na\nb\nc\n"
   paste = "a\t\t\ta\n\t\t   >\tgo();\nb\t\t\tb\nc\t\t   |\td\n"
-  expect outcome(contents, paste) == ("go();\na\ngo();\nb\nd\n", "")
+  expect judged(contents, paste) == ("go();\na\ngo();\nb\nd\n", "")
 }
 
 // These are comparisons of two files that fold had wrapped, so each piece has a mark of its own.
@@ -525,7 +508,7 @@ const wrapped_row = "same = f(a, b   same = f(a, b\nc)              c)\n"
 test "a new line isn't cut in two where its end stands beside the next old line" {
   contents = "same = f(a, bc)\nold\ngone\nend\n"
   paste = "{wrapped_row}old           | new = g(a, bc\ngone          | d)\nend             end\n"
-  expect outcome(contents, paste) == (contents, "unclear_wrap@3")
+  expect judged(contents, paste) == (contents, "unclear_wrap@3")
 }
 
 test "a piece that didn't change doesn't show that only first pieces are marked" {
@@ -537,22 +520,22 @@ test "a piece that didn't change doesn't show that only first pieces are marked"
                   > e)
     end             end
     """
-  expect outcome(contents, paste) == (contents, "unclear_wrap@3")
+  expect judged(contents, paste) == (contents, "unclear_wrap@3")
 }
 
 test "a new line may go on if it ends in a blank, or continue a full unchanged one" {
   paste = "end             end\n              > f(one, \n              > second)\n"
-  expect outcome("end\n", paste) == ("end\n", "unclear_wrap@2")
+  expect judged("end\n", paste) == ("end\n", "unclear_wrap@2")
 
   contents = "same = f(a, bc)\nexactly_fills\nend\n"
   longer = "{wrapped_row}exactly_fills   exactly_fills\n              > _it\nend             end\n"
-  expect outcome(contents, longer) == (contents, "unclear_wrap@4")
+  expect judged(contents, longer) == (contents, "unclear_wrap@4")
 }
 
 test "two new lines aren't joined because they stand beside one old line" {
   contents = "same = f(a, bc)\nold = g(a, bcd)\nend\n"
   paste = "{wrapped_row}old = g(a, bc | one()\nd)            | two()\nend             end\n"
-  expect outcome(contents, paste) == (contents, "unclear_wrap@3")
+  expect judged(contents, paste) == (contents, "unclear_wrap@3")
 }
 
 // `fold` broke each of these rows just where its right side starts.
@@ -565,7 +548,7 @@ fn with_right_sides_moved(added: Str, below: [Text]) -> Text {
 test "a new line on a line of its own isn't taken for the unchanged one that it repeats" {
   contents = "first(a, b);\nsecond(a, b);\n"
   paste = with_right_sides_moved("second(a, b);", ["second(a, b);"])
-  expect not outcome(contents, paste).0.contains("\n\n")
+  expect not judged(contents, paste).0.contains("\n\n")
 }
 
 test "a moved new line is right or held back, however many lines below it are the same" {
@@ -573,7 +556,7 @@ test "a moved new line is right or held back, however many lines below it are th
   var below: List<Text> = List.filled(each(1..=4), "second(a, b);")
   below.push("end(a, b, c);")
   rest = below.map(line => "{line}\n").join("")
-  (found, reasons) = outcome("first(a, b);\n{rest}", with_right_sides_moved(added, below))
+  (found, reasons) = judged("first(a, b);\n{rest}", with_right_sides_moved(added, below))
   expect found == "first(a, b);\n{added}\n{rest}"
     or (found == "first(a, b);\n{rest}" and reasons != "")
 }
@@ -587,7 +570,7 @@ test "a line that lacks the margin doesn't speak for it" {
     "        gone{pad[1..]}| n1.{" ".repeat(40)}|",
   ]
   paste = rows.map(row => "{row[..51]}\n{row[51..]}\n").join("")
-  expect comparison.read_paste(paste, "\tstart\n\told\n\tgone\n", none)?.file.ruler.tab_size == 8
+  expect run("\tstart\n\told\n\tgone\n", paste).compared.file.ruler.tab_size == 8
 }
 
 test "the pieces of a wrapped change aren't taken for a broken unchanged row" {
@@ -597,17 +580,17 @@ test "the pieces of a wrapped change aren't taken for a broken unchanged row" {
     +
     end             end
     """
-  expect outcome("old = f(first, b) + g(c) ++\nend\n", paste)
+  expect judged("old = f(first, b) + g(c) ++\nend\n", paste)
     == ("new = f(first, b) + g(c)\nend\n", "")
 }
 
 test "a quoted paste is read even if it has no old text" {
   paste = each("> ", ">> ", "> > ") + "\t\t\t\t\t\t\t      >\tnew_call();\n"
-  expect outcome("a();\nb();\n", paste) == ("a();\nb();\n", "unanchored")
+  expect judged("a();\nb();\n", paste) == ("a();\nb();\n", "unanchored")
 }
 
 // This is what `diff -y` prints in the C locale, where the letters take no room.
 test "a single row outside ASCII doesn't make the sides seem wider" {
   paste = "// Настройки\t\t\t\t\t\t\t      |\t{"n".repeat(61)}\n"
-  expect outcome("// Настройки\n", paste).1 == "clipped@1"
+  expect judged("// Настройки\n", paste).1 == "clipped@1"
 }

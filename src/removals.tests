@@ -1,5 +1,6 @@
 // Removes generated lines that start or end in ways which a reading of the paste could mistake.
-import ./pastes { Diff, Row, changed, kept, new_file, old_file, removed, run, text_of }
+import ./pastes { Diff, Row, changed, kept, new_file, old_file, removed, text_of }
+import ./runs { run }
 
 table Start | text: Str {
   tag       | "<"

@@ -1,5 +1,6 @@
 // Runs a generated paste against its own file, and again once some of its changes have been made.
-import ./pastes { Diff, Row, added, changed, kept, new_file, old_file, run }
+import ./pastes { Diff, Row, added, changed, kept, new_file, old_file }
+import ./runs { run }
 
 // An added line may be like the unchanged ones around it.
 type Line = unique | blank | close

@@ -1,5 +1,6 @@
 // Sends generated comparisons by each route. A line may be held back, but never altered.
-import ./pastes { Diff, Route, Row, added, changed, expanded, kept, new_file, old_file, run }
+import ./pastes { Diff, Route, Row, added, changed, expanded, kept, new_file, old_file }
+import ./runs { run, try_run }
 
 type Depth = Int where 0 <= it <= 3
 type Length = Int where 0 <= it <= 30
@@ -72,7 +73,7 @@ test "a new line goes in whole, or is listed" (
   paste = route.deliver(Diff {}.paste(rows[each(0, 1)..]))
 
   // These routes can leave no marked row in line with the rest, and then there's no patch at all.
-  if route is :indented_and_shown | :quoted_and_shown and pastes.is_refused(old_file(rows), paste) {
+  if route is :indented_and_shown | :quoted_and_shown and try_run(old_file(rows), paste) is none {
     return
   }
 

@@ -1,7 +1,7 @@
 // Breaks every row of a generated comparison before its gutter. Its files have few distinct lines,
 // so the pieces often look like rows of their own.
-import ./comparison
 import ./recover
+import ./runs { run, try_run }
 
 table Line | text: Str {
   blank    | ""
@@ -74,17 +74,15 @@ test "if every row was broken before the gutter, each change is listed and none 
 
   if breaker == :terminal and has_false_twin(pasted) { return }
   contents = rows.filter_map(row => row.before).map(line => "{line}\n").join("")
-  found = comparison.read_paste(paste.map(line => "{margin}{line}\n").join(""), contents, none)
-    else panic("the paste is refused, and nothing is listed")
   all_trusted = List.filled_by(paste.size, at => at + 1)
-  expect recover.edits(recover.judge_all(found, all_trusted)).is_empty()
-  expect marked_lines.all(line => found.damaged_lines.has(line))
+  outcome = run(contents, paste.map(line => "{margin}{line}\n").join(""), trusted: all_trusted)
+  expect recover.edits(outcome.verdicts).is_empty()
+  expect marked_lines.all(line => outcome.compared.damaged_lines.has(line))
 }
 
 // Returns how many changes go into the patch.
 fn recovered_count(contents: Str, paste: Str) -> Int {
-  found = comparison.read_paste(paste, contents, none) else panic("the paste has a gutter")
-  recover.edits(recover.judge_all(found, [])).size
+  recover.edits(run(contents, paste).verdicts).size
 }
 
 test "a true paste isn't taken for a broken one" {
@@ -102,7 +100,7 @@ test "a paste that has no change is still refused" {
   contents = "if (a) \{\n  if (b) \{\n  }\n}\n"
   unified = "@@ -1,4 +1,4 @@\n-if (a) \{\n+if (a < c) \{\n   if (b) \{\n   }\n }\n"
   quoted = unified.lines().map(line => "> {line}\n").join("")
-  expect comparison.read_paste(each(contents, unified, quoted), contents, none) is none
+  expect try_run(contents, each(contents, unified, quoted)) is none
 }
 
 test "a twin that starts past the gutter shows that the rows were broken before it" {

@@ -1,6 +1,7 @@
 // Changes one of several blocks that differ only in their indentation, and pastes it by each route.
 import ./answers
-import ./pastes { Diff, Route, Row, added, changed, kept, new_file, old_file, removed, run }
+import ./pastes { Diff, Route, Row, added, changed, kept, new_file, old_file, removed }
+import ./runs { run }
 
 type Depth = Int where 0 <= it <= 3
 type Depths = List<Depth> where 1 <= it.size <= 4
