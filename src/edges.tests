@@ -1,5 +1,6 @@
 // Measures and cuts generated lines as real tools do. Whatever is lost at an edge, the patch must
 // have the contributor's whole line or none of it.
+import ./pastes { Diff }
 import ./runs { run }
 
 const contents = "start\nold\nend\n"
@@ -16,23 +17,9 @@ table Piece | text: Str {
   tab       | "\t"
 }
 
-// Returns what `diff -y` shows of a line, and the column where that ends. It prints a tab only if
-// that stops short of the edge.
-fn cut_by_diff(line: Str, width: Int) -> (Text, Int) {
-  var shown = "", end = 0
-  for char in line.chars {
-    next = if char == '\t' { (end / 8 + 1) * 8 } else { end + 1 }
-    if next > width or (char == '\t' and next == width) { break }
-    shown.push_char(char)
-    end = next
-  }
-
-  (shown, end)
-}
-
 test "no line that diff cut gets into the patch" (lead: Lead, pieces: List<Piece>, stops: Stops) {
   line = "n".repeat(lead) + pieces.first_items(4).map(piece => piece.text).join("")
-  (shown, end) = cut_by_diff(line, 8 * stops - 3)
+  (shown, end) = Diff {}.clipped(line, 8 * stops - 3)
   pad = "\t".repeat(stops - 1)
   found = patched("start{pad}\tstart\nold{pad}      |\t{shown}\nend{pad}\tend\n")
 
@@ -59,7 +46,7 @@ fn size_in(unit: Unit, letters: [Letter]) -> Int {
   }
 }
 
-fn text_of(letters: [Letter]) -> Text { letters.map(letter => letter.text).join("") }
+fn spelled(letters: [Letter]) -> Text { letters.map(letter => letter.text).join("") }
 
 test "no line that was cut gets into the patch, however its width was counted" (
   word: List<Letter>,
@@ -70,8 +57,8 @@ test "no line that was cut gets into the patch, however its width was counted" (
   for _ in 0..repeats { letters.extend(word.first_items(3)) }
   var shown = copy letters
   while size_in(unit, shown) > width { _ = shown.pop() }
-  found = patched("{"start".pad_end(width)}   start\n{"old".pad_end(width)} | {text_of(shown)}\n")
-  whole = contents.replace("old", text_of(letters))
+  found = patched("{"start".pad_end(width)}   start\n{"old".pad_end(width)} | {spelled(shown)}\n")
+  whole = contents.replace("old", spelled(letters))
   expect found == whole or (found == contents and size_in(:bytes, letters) >= width - 2)
 }
 
@@ -82,7 +69,7 @@ test "a new line keeps its indentation, however the old one's width was counted"
   (unit, width) = (each(Unit.all), 30)
   indent = " ".repeat(Int(depth) % 9)
   letters: List<Letter> = [Letter.plain] + word.first_items(4)
-  before = indent + text_of(letters)
+  before = indent + spelled(letters)
   padding = " ".repeat(width - indent.size - size_in(unit, letters))
   paste = "{"start".pad_end(width)}   start\n{before}{padding} | {indent}new\n"
   expect patched(paste, "start\n{before}\n") == "start\n{indent}new\n"

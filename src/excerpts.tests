@@ -2,6 +2,7 @@
 // fit in several places, or in the wrong one. The paste and the answers are made without the
 // program.
 import ./answers
+import ./pastes { Row, added, changed, kept, removed, text_of }
 import ./recover { Verdict }
 import ./runs { Outcome, run }
 
@@ -21,58 +22,56 @@ type Context = Int where 1 <= it <= 5
 
 const width = 16
 
-// `place` is how many of the file's lines come before it.
-data Row { place: Int, before: Text?, mark: Text, after: Text? }
+// `place` is how many of the file's lines come before the row.
+data Placed { place: Int, sides: Row }
 
-fn Row.is_marked(self) -> Bool { @mark != " " }
+fn Placed.is_marked(self) -> Bool { @sides.mark != " " }
 
 // There's always a change, at any position.
-fn rows_of(steps: Steps, position: u8) -> List<Row> {
-  var all_steps: List<Step> = copy steps, rows = List<Row>()
+fn rows_of(steps: Steps, position: u8) -> List<Placed> {
+  var all_steps: List<Step> = copy steps, rows = List<Placed>()
   all_steps.insert(Int(position) % (steps.size + 1), :change(:first))
   for at, step in all_steps {
-    place = rows.count(row => row.before is not none)
+    place = rows.count(row => row.sides.before is not none)
     match step {
       :keep(one, other) => for offset, line in [one, other] {
-        rows.push(Row { place: place + offset, before: line.text, mark: " ", after: line.text })
+        rows.push(Placed { place: place + offset, sides: kept(line.text) })
       }
-      :change(line) => rows.push(Row { place, before: line.text, mark: "|", after: "new{at}" })
-      :remove(line) => rows.push(Row { place, before: line.text, mark: "<", after: none })
-      :add => rows.push(Row { place, before: none, mark: ">", after: "new{at}" })
+      :change(line) => rows.push(Placed { place, sides: changed(line.text, "new{at}") })
+      :remove(line) => rows.push(Placed { place, sides: removed(line.text) })
+      :add => rows.push(Placed { place, sides: added("new{at}") })
     }
   }
 
   rows
 }
 
-fn old_lines(rows: [Row]) -> List<Text> { rows.filter_map(row => row.before) }
+fn old_lines(rows: [Placed]) -> List<Text> { rows.filter_map(row => row.sides.before) }
 
 // Returns the runs of rows that are at most `context` rows from a marked one.
-fn excerpts_of(rows: [Row], context: Int) -> List<List<Row>> {
-  kept = List.filled_by(rows.size, at => {
+fn excerpts_of(rows: [Placed], context: Int) -> List<List<Placed>> {
+  pasted = List.filled_by(rows.size, at => {
     near = rows[max(at - context, 0)..min(at + context + 1, rows.size)]
     if near.any(row => row.is_marked()) { some(rows[at]) } else { none }
   })
 
-  kept
+  pasted
     .split_where(row => row is none)
     .filter(part => not part.is_empty())
     .map(part => part.filter_map(row => row))
 }
 
 // Returns the row on each line of the paste, or none for a line between two excerpts.
-fn parted(excerpts: [List<Row>]) -> List<Row?> {
+fn parted(excerpts: [List<Placed>]) -> List<Placed?> {
   excerpts.flat_map(excerpt => excerpt.map(row => some(row)) + [none])
 }
 
-fn laid_out(row: Row) -> Text {
-  left = (row.before else "").first_bytes(width).pad_end(width)
-  "{left} {row.mark} {(row.after else "").first_bytes(width)}".trim_end()
+fn laid_out(row: Placed) -> Text {
+  left = (row.sides.before else "").first_bytes(width).pad_end(width)
+  "{left} {row.sides.mark} {(row.sides.after else "").first_bytes(width)}".trim_end()
 }
 
-fn text_of(lines: [Text]) -> Text { lines.map(line => "{line}\n").join("") }
-
-fn run_on(file: [Text], paste: [Row?], separator: Str, filled: Str = "") -> Outcome {
+fn run_on(file: [Text], paste: [Placed?], separator: Str, filled: Str = "") -> Outcome {
   run(
     text_of(file),
     text_of(paste.map(line => line.map(row => laid_out(row)) else separator)),
@@ -81,11 +80,11 @@ fn run_on(file: [Text], paste: [Row?], separator: Str, filled: Str = "") -> Outc
 }
 
 // Returns the file with just these rows' changes made.
-fn with_changes(rows: [Row], made: [Row]) -> Text {
-  text_of(rows.filter_map(row => if made.has(row) { row.after } else { row.before }))
+fn with_changes(rows: [Placed], made: [Placed]) -> Text {
+  text_of(rows.filter_map(row => if made.has(row) { row.sides.after } else { row.sides.before }))
 }
 
-fn rows_in(verdicts: [Verdict], paste: [Row?]) -> List<Row> {
+fn rows_in(verdicts: [Verdict], paste: [Placed?]) -> List<Placed> {
   verdicts.flat_map(verdict => verdict.change.pairs.filter_map(pair => paste[pair.first_line - 1]))
 }
 
@@ -102,7 +101,7 @@ fn fits_of(lines: [Text], file: [Text]) -> List<Int> {
   fits
 }
 
-fn without_blank_ends(excerpt: [Row]) -> List<Row> {
+fn without_blank_ends(excerpt: [Placed]) -> List<Placed> {
   telling = List.filled_by(excerpt.size, at => at).filter(at => laid_out(excerpt[at]) != "")
   copy excerpt[telling[0]..telling[telling.size - 1] + 1]
 }
@@ -141,7 +140,7 @@ test "an excerpt is recovered if it fits once, and otherwise lists every fit" (
   if excerpts.is_empty() { return }
   outcome = run_on(file, parted(excerpts), "...")
 
-  var made = List<Row>(), lists = List<Text>()
+  var made = List<Placed>(), lists = List<Text>()
   for excerpt in excerpts {
     fits = fits_of(old_lines(excerpt), file)
     if fits.size == 1 {
@@ -178,7 +177,7 @@ test "a change goes to its own place when only blank lines part the excerpts" (
   (file, paste) = (old_lines(rows), parted(excerpts_of(rows, context)))
 
   // If the paste fits as one passage, it's also a true comparison of that place.
-  blank = Row { place: 0, before: "", mark: " ", after: "" }
+  blank = Placed { place: 0, sides: kept("") }
   whole = old_lines(without_blank_ends(paste.map(row => row else blank)))
   if paste.count(row => row is none) > 1 and not fits_of(whole, file).is_empty() { return }
   outcome = run_on(file, paste, "")
@@ -240,7 +239,7 @@ test "a place is taken just if the excerpt fits there, and then all of it goes t
 
     // An unchanged line stays as the file has it, which may differ past the edge.
     made = excerpt.filter_map(row => if row.is_marked() {
-      row.after
+      row.sides.after
     } else {
       file[fit + row.place - excerpt[0].place]
     })

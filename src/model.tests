@@ -1,6 +1,7 @@
 // Lays out generated changes in two columns, as a simple tool would, and expects the program to
 // find its way back. Nothing here calls the program's own code to make the paste or the answer.
 import tasks
+import ./pastes { Row, added, changed, kept, new_file, old_file, removed, text_of }
 import ./runs { run, try_run }
 
 table Word | text: Str {
@@ -18,36 +19,25 @@ type Step = keep(Line) | change(Line, Line) | remove(Line) | add(Line)
 type Width = Int where 24 <= it <= 48
 type Style = clips | wraps
 
-data Row { before: Text?, mark: Text, after: Text? }
-
 // The label makes each line unique, so that the passage fits in only one place.
-fn text_of(line: Line, label: Str) -> Text {
-  indent = if line.is_indented { "\t" } else { "" }
-  "{indent}{label}" + line.words.map(word => " {word.text}").join("")
+fn Line.text(self, label: Str) -> Text {
+  indent = if @is_indented { "\t" } else { "" }
+  "{indent}{label}" + @words.map(word => " {word.text}").join("")
 }
-
-fn unchanged(text: Str) -> Row { Row { before: text, mark: " ", after: text } }
 
 // The first rows show the file's tabs, and how the tool breaks and marks a line that's too long.
 fn rows_of(steps: [Step], width: Width) -> List<Row> {
-  var rows: List<Row> = [
-    Row { before: "\t{"w".repeat(width - 11)} split", mark: "|", after: "short" },
-    unchanged("\tstart"),
-  ]
+  var rows: List<Row> = [changed("\t{"w".repeat(width - 11)} split", "short"), kept("\tstart")]
   for at, step in steps {
     rows.push(match step {
-      :keep(line) => unchanged(text_of(line, "k{at}."))
-      :change(from, to) => Row {
-        before: text_of(from, "c{at}."),
-        mark: "|",
-        after: text_of(to, "n{at}."),
-      }
-      :remove(line) => Row { before: text_of(line, "r{at}."), mark: "<", after: none }
-      :add(line) => Row { before: none, mark: ">", after: text_of(line, "a{at}.") }
+      :keep(line) => kept(line.text("k{at}."))
+      :change(from, to) => changed(from.text("c{at}."), to.text("n{at}."))
+      :remove(line) => removed(line.text("r{at}."))
+      :add(line) => added(line.text("a{at}."))
     })
   }
 
-  rows + [unchanged("end")]
+  rows + [kept("end")]
 }
 
 fn shown(text: Text?) -> Text { (text else "").replace("\t", "        ") }
@@ -70,8 +60,6 @@ fn laid_out(rows: [Row], style: Style, width: Width, margin: Str) -> Text {
 
   paste
 }
-
-fn file_of(lines: [Text]) -> Text { lines.map(line => "{line}\n").join("") }
 
 // Returns the file as the patch leaves it, and how many changes were held back.
 fn recovered(contents: Str, paste: [u8]) -> (Text, Int)? {
@@ -100,7 +88,7 @@ fn expected_of(rows: [Row], style: Style, width: Width, is_broken: Bool = false)
     expected.append(chunk.filter_map(row => if is_held { row.before } else { row.after }))
   }
 
-  (file_of(expected), held_count)
+  (text_of(expected), held_count)
 }
 
 test "a change is recovered exactly, unless a new line of it nears the edge" (
@@ -110,7 +98,7 @@ test "a change is recovered exactly, unless a new line of it nears the edge" (
   is_quoted: Bool,
 ) {
   rows = rows_of(steps, width)
-  contents = file_of(rows.filter_map(row => row.before))
+  contents = old_file(rows)
   found = recovered(contents, laid_out(rows, style, width, if is_quoted { "> " } else { "" }))
   expect found == expected_of(rows, style, width)
 }
@@ -121,7 +109,7 @@ test "a file that has the passage twice is left alone" (
   style: Style,
 ) {
   rows = rows_of(steps, width)
-  contents = file_of(rows.filter_map(row => row.before)).repeat(2)
+  contents = old_file(rows).repeat(2)
   change_count = rows.chunks_by(row => row.mark == " ").count(chunk => chunk[0].mark != " ")
   expect recovered(contents, laid_out(rows, style, width, "")) == (contents, change_count)
 }
@@ -138,7 +126,7 @@ test "a damaged paste neither crashes nor hangs the program" (
     if byte is some(other) { paste[at] = other } else { _ = paste.remove(at) }
   }
 
-  contents = file_of(rows.filter_map(row => row.before))
+  contents = old_file(rows)
   _ = tasks.isolated(limits: tasks.Limits { cpu: :total(10s) }, () => recovered(contents, paste))
 }
 
@@ -164,7 +152,7 @@ fn with_wide_gaps(rows: [Row], size: GapSize) -> List<Row> {
 }
 
 // An unchanged row that's broken at any column. With one long word, it shows how.
-fn long_row(width: Width) -> Row { unchanged("long. {"w".repeat(width)}") }
+fn long_row(width: Width) -> Row { kept("long. {"w".repeat(width)}") }
 
 fn clipped_and_broken(rows: [Row], width: Width, breaker: Breaker, column: Int) -> Text {
   var lines = List<Text>()
@@ -186,7 +174,7 @@ fn clipped_and_broken(rows: [Row], width: Width, breaker: Breaker, column: Int) 
     lines.push(if breaker == :mail { line[at..].trim_start() } else { line[at..] })
   }
 
-  file_of(lines)
+  text_of(lines)
 }
 
 test "breaking the rows changes nothing, if their blanks are kept" (
@@ -200,8 +188,7 @@ test "breaking the rows changes nothing, if their blanks are kept" (
   // Each line's first word stays on its row.
   column = 2 * width + 2 - Int(lost_columns) % (width - 14)
   paste = clipped_and_broken(rows, width, each(Breaker.fold, :flowed_mail), column)
-  expect recovered(file_of(rows.filter_map(row => row.before)), paste)
-    == expected_of(rows, :clips, width, is_broken: true)
+  expect recovered(old_file(rows), paste) == expected_of(rows, :clips, width, is_broken: true)
 }
 
 // Such a line leaves no sign that it went on, once its trailing blanks are lost (see README.md).
@@ -247,7 +234,7 @@ test "however the rows are broken, a change is recovered whole or is listed" (
 // Blanks apart, each change has to be made in full or not at all, and then the list can't be empty.
 // Returns whether all of them were made, and the list.
 fn expect_whole_or_listed(rows: [Row], paste: Str) -> (Bool, Text) {
-  outcome = run(file_of(rows.filter_map(row => row.before)), paste)
+  outcome = run(old_file(rows), paste)
   found = outcome.patched.lines().map(line => words_of(line))
   var expected = List<Text>(), is_complete = true
   for chunk in rows.chunks_by(row => row.mark == " ") {
@@ -287,7 +274,7 @@ test "a change whose row slipped is recovered whole or is listed" (
   position: u8,
   column: u8,
 ) {
-  rows = rows_of(steps.list() + [last], width) + [unchanged("after")]
+  rows = rows_of(steps.list() + [last], width) + [kept("after")]
   var lines = laid_out(rows, :clips, width, "").lines().map(line => "{line}")
 
   // The first row stays, so that the paste has a gutter.
@@ -297,7 +284,7 @@ test "a change whose row slipped is recovered whole or is listed" (
   // If only its right side moved, it's a true row of another comparison.
   if line.starts_with(lines[at].first_bytes(width + 3)) { return }
   lines[at] = line
-  _ = expect_whole_or_listed(rows, file_of(lines))
+  _ = expect_whole_or_listed(rows, text_of(lines))
 }
 
 // Pads each side as diff does, with tabs, and then turns each tab into four spaces.
@@ -319,7 +306,7 @@ test "no line is made up or moved when all of the rows slipped" (
   blank_position: u8,
 ) {
   var rows = rows_of(steps, width)
-  rows.insert(Int(blank_position) % rows.size, unchanged(""))
+  rows.insert(Int(blank_position) % rows.size, kept(""))
   lines = match each(some(Slip.folded), some(:mailed), none) {
     some(slip) => laid_out(rows, :clips, width, "").lines().map(line => if line.is_empty() {
       ""
@@ -329,7 +316,7 @@ test "no line is made up or moved when all of the rows slipped" (
     none => rows.map(row => with_short_tabs(row, width))
   }
 
-  (contents, paste) = (file_of(rows.filter_map(row => row.before)), file_of(lines))
+  (contents, paste) = (old_file(rows), text_of(lines))
   (patched, _) = recovered(contents, paste) else return
   expect patched.lines().all(line => rows.any(row => row.before == line or row.after == line))
   _ = expect_whole_or_listed(rows, paste)
@@ -407,7 +394,7 @@ test "a sheet that's filled in truthfully recovers every change, in the copy tha
 ) {
   rows = rows_of(steps, width)
   pasted = rows.map(row => laid_out([row], style, width, if is_quoted { "> " } else { "" }))
-  before = file_of(rows.filter_map(row => row.before))
+  before = old_file(rows)
   (above, below) = each(("", ""), (before[..], ""), ("", before[..]))
   (contents, paste) = ("{above}{before}{below}", pasted.join(""))
   asked = run(contents, paste).asked
@@ -415,7 +402,7 @@ test "a sheet that's filled in truthfully recovers every change, in the copy tha
   // Many wrapped lines with a symbol in one column can keep every row from being read. There's then
   // nothing to ask, and the tests above judge the reading.
   is_unread = asked.contains("# not read: ") and not asked.contains("# held back: ")
-  after = file_of(rows.filter_map(row => row.after))
+  after = new_file(rows)
   answered = run(contents, paste, filled_in(asked, rows, pasted, above.lines().size))
   expect (answered.patched, answered.asked)
     == if is_unread { (contents, asked) } else { ("{above}{after}{below}", "") }
@@ -431,7 +418,7 @@ test "however the rows are broken, true answers are taken, and nothing is asked 
   rows = [long_row(width)] + with_wide_gaps(rows_of(steps, width), gap)
   column = 2 * width + 2 - Int(lost_columns) % width
   pasted = rows.map(row => clipped_and_broken([row], width, breaker, column))
-  (contents, paste) = (file_of(rows.filter_map(row => row.before)), pasted.join(""))
+  (contents, paste) = (old_file(rows), pasted.join(""))
   asked = run(contents, paste).asked
   answered = run(contents, paste, filled_in(asked, rows, pasted))
   expect answered.asked.lines().all(line => line.starts_with("#"))
@@ -450,7 +437,7 @@ test "a sheet that comes back unfilled changes nothing, however the paste was da
   rows = rows_of(steps, 24)
   var paste = laid_out(rows, style, 24, "").into_bytes()
   for (position, byte) in damage.first_items(12) { paste[Int(position) % paste.size] = byte }
-  contents = file_of(rows.filter_map(row => row.before))
+  contents = old_file(rows)
   first = try_run(contents, paste) else return
   expect try_run(contents, paste, first.asked) is some(second)
     and (second.patched, second.asked) == (first.patched, first.asked)

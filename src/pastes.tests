@@ -35,8 +35,9 @@ fn Diff.line_for(self, row: Row) -> Text {
   }
 }
 
-// Returns what a side shows of a line, and the column where that ends.
-fn Diff.clipped(self, line: Str, side: Int) -> (Text, Int) {
+// Returns what a side shows of a line, and the column where that ends. A tab is printed only if it
+// stops short of the edge.
+pub fn Diff.clipped(self, line: Str, side: Int) -> (Text, Int) {
   var shown = "", end = 0
   for char in line.chars {
     next = if char == '\t' { (end + 1).round_up(@tab_size) } else { end + 1 }

@@ -1,5 +1,6 @@
 // Breaks every row of a generated comparison before its gutter. Its files have few distinct lines,
 // so the pieces often look like rows of their own.
+import ./pastes { added, changed, kept, old_file, removed, text_of, with_margin }
 import ./recover
 import ./runs { run, try_run }
 
@@ -22,20 +23,18 @@ table Breaker | keeps_head_blanks: Bool | keeps_tail_blanks: Bool {
   mail        | false                   | false
 }
 
-data Compared { before: Text?, mark: Text, after: Text }
-
-fn row_of(step: Step) -> Compared {
+fn row_of(step: Step) -> pastes.Row {
   match step {
-    :keep(line) => Compared { before: line.text, mark: " ", after: line.text }
-    :change(from, to) => Compared { before: from.text, mark: "|", after: "{to.text}x" }
-    :remove(line) => Compared { before: line.text, mark: "<", after: "" }
-    :add(line) => Compared { before: none, mark: ">", after: line.text }
+    :keep(line) => kept(line.text)
+    :change(from, to) => changed(from.text, "{to.text}x")
+    :remove(line) => removed(line.text)
+    :add(line) => added(line.text)
   }
 }
 
-fn broken_lines(row: Compared, side: Side, width: Int, breaker: Breaker) -> List<Text> {
+fn broken_lines(row: pastes.Row, side: Side, width: Int, breaker: Breaker) -> List<Text> {
   left = (row.before else "").first_bytes(side).pad_end(side)
-  line = "{left} {row.mark}  {row.after.first_bytes(side)}".trim_end()
+  line = "{left} {row.mark}  {(row.after else "").first_bytes(side)}".trim_end()
   List.filled_by(max(line.size.ceil_div(width), 1), at => {
     piece = line[at * width..].first_bytes(width)
     head = if breaker.keeps_head_blanks { piece } else { piece.trim_end() }
@@ -45,7 +44,7 @@ fn broken_lines(row: Compared, side: Side, width: Int, breaker: Breaker) -> List
 
 // A new line that lands on a line of its own, above the same old one, makes an unchanged row that
 // was broken just after a true gutter (see README.md).
-fn has_false_twin(rows: [Compared]) -> Bool {
+fn has_false_twin(rows: [pastes.Row]) -> Bool {
   any at in 1..rows.size {
     rows[at - 1].mark == ">" and rows[at - 1].after != "" and rows[at].before == rows[at - 1].after
   }
@@ -73,9 +72,8 @@ test "if every row was broken before the gutter, each change is listed and none 
   if marked_lines.is_empty() or not (has_old_text or breaker.keeps_head_blanks) { return }
 
   if breaker == :terminal and has_false_twin(pasted) { return }
-  contents = rows.filter_map(row => row.before).map(line => "{line}\n").join("")
   all_trusted = List.filled_by(paste.size, at => at + 1)
-  outcome = run(contents, paste.map(line => "{margin}{line}\n").join(""), trusted: all_trusted)
+  outcome = run(old_file(rows), with_margin(text_of(paste), margin), trusted: all_trusted)
   expect recover.edits(outcome.verdicts).is_empty()
   expect marked_lines.all(line => outcome.compared.damaged_lines.has(line))
 }
