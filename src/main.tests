@@ -1,32 +1,6 @@
 // These tests run the real main on a simulated machine.
-import server/scenarios {
-  CommandResult, check_all_or_nothing, check_concurrent, main_host, read_file, run_command,
-  start_command, write_file,
-}
-
-const tally = """
-  def total(items):
-      count = 0
-      for item in items:
-          count += 1
-      return count
-
-  def weight(items):
-      count = 0
-      for item in items:
-          count += item.weight_in_grams
-      return count
-
-  """
-
-const one_change = """
-  def total(items):               def total(items):
-      count = 0                 |     count = 1
-  """
-
-fn with_tool(scene: fn()) {
-  scenarios.run(main, autostart: false, files: [("t.py", tally), ("paste", one_change)], scene)
-}
+import server/scenarios { CommandResult, run_command, start_command, write_file }
+import ./commands { mask_line, one_change, questions_in, save, tally, with_tool }
 
 test "a patch is printed for a paste in a file or on standard input" with scenarios {
   patch_text = """
@@ -174,8 +148,6 @@ test "a patch that couldn't be written isn't reported as recovered" with scenari
     expect process.wait_for_exit(1m) == 3
   })
 }
-
-const save = "void save(void) \{\n    open_log();\n    write_all(buf, len);\n    close_log();\n}\n"
 
 // This is what `diff -y | expand | cut -c1-100` prints if the third line becomes `call`.
 fn save_in_pager(contents: Str, call: Str) -> Text {
@@ -416,10 +388,6 @@ test "--ask prints a sheet in place of the patch, with the same list and exit co
   })
 }
 
-fn questions_in(sheet_text: Str) -> Text {
-  sheet_text.lines().filter(line => not line.starts_with("#")).join(" ")
-}
-
 test "a change's place is asked first, and then each new line in doubt, once" with scenarios {
   paste = """
                       >     first_line_that_is_long
@@ -451,8 +419,6 @@ test "a change that fits nowhere and an unread row are on the sheet, with no que
     expect questions_in(ran.stdout) == "" and not ran.stderr.contains("--ask")
   })
 }
-
-const mask_line = "\treturn fallback_mask(a, b, MASK_READABLE | MASK_WRITABLE | MASK_SHARED);"
 
 fn answer_mask(filled: Str) -> CommandResult {
   write_file("mask.c", mask)
@@ -560,191 +526,6 @@ test "a second round asks only what's still open" with scenarios {
         stderr: "note: the contributor's answers went into the patch, for paste line 1\n"
           + "recovered 1 of 1 change\n",
       }
-  })
-}
-
-const short_mask = """
-  int mask(int a, int b) \{
-  \tif (a < b)
-  \t\treturn a | b;
-  \tlog("no mask");
-  \treturn 0;
-  }
-
-  """
-
-const whole_paste = """
-  int mask(int a, int b) \{\t\t\t\t\tint mask(int a, int b) \{
-  \tif (a < b)\t\t\t\t\t\t\tif (a < b)
-  \t\treturn a | b;\t\t\t\t      |\t\t\treturn a | ~b;
-  \tlog("no mask");\t\t\t\t\t\t\tlog("no mask");
-  \treturn 0;\t\t\t\t\t\t\treturn 0;
-  }\t\t\t\t\t\t\t\t}
-
-  """
-
-const clipped_paste = whole_paste.replace(
-  "\t\t\treturn 0;",
-  "\t      |\t\treturn fallback_mask(a, b, MASK_READABLE | MASK_WRITA",
-)
-
-const partial_patch = """
-  --- a/mask.c
-  +++ b/mask.c
-  @@ -1,6 +1,6 @@
-   int mask(int a, int b) \{
-   \tif (a < b)
-  -\t\treturn a | b;
-  +\t\treturn a | ~b;
-   \tlog("no mask");
-   \treturn 0;
-   }
-
-  """
-
-const earlier = "left over from an earlier round\n".repeat(40)
-
-const round_files: List<(Text, Text)> = [
-  ("mask.c", short_mask),
-  ("paste.txt", clipped_paste),
-  ("whole.txt", whole_paste),
-  ("reply.txt", "line 5={mask_line}\n"),
-  ("fix.patch", earlier),
-  ("sheet.txt", earlier),
-]
-
-fn with_round_files(scene: fn()) {
-  with_tool(() => {
-    for (name, contents) in round_files { write_file(name, contents) }
-    scene()
-  })
-}
-
-fn are_round_files_unchanged() -> Bool {
-  round_files.all(((name, contents)) => read_file(name) == contents)
-}
-
-test "a partial patch replaces a longer file, and - is standard output" with scenarios {
-  with_round_files(() => {
-    saved = run_command("mask.c paste.txt --output fix.patch")
-    expect saved.exit_code == 1 and saved.stdout == "" and saved.stderr.contains("clipped")
-    expect read_file("fix.patch") == partial_patch
-    expect run_command("mask.c paste.txt --output -")
-      == CommandResult { ..saved, stdout: partial_patch }
-    expect read_file("-") is none
-  })
-}
-
-test "the same names serve round after round" with scenarios {
-  with_round_files(() => {
-    asked = run_command("mask.c paste.txt --ask --output sheet.txt")
-    expect asked.exit_code == 1 and asked.stdout == "" and asked.stderr.contains("clipped")
-    expect read_file("sheet.txt") == run_command("mask.c paste.txt --ask").stdout
-    expect run_command("mask.c paste.txt --answers sheet.txt")
-      == CommandResult { ..asked, stdout: partial_patch }
-
-    refused = run_command(
-      "mask.c --output reply.txt",
-      input: "Thanks, I'll send the comparison tomorrow.\n",
-    )
-    expect refused.exit_code == 2 and refused.stdout == "" and refused.stderr.contains("columns")
-    answered = run_command("mask.c paste.txt --answers reply.txt")
-    expect answered.exit_code == 0 and answered.stderr.contains("answers")
-    expect answered.stdout == partial_patch.replace(" \treturn 0;", "-\treturn 0;\n+{mask_line}")
-
-    expect run_command("mask.c whole.txt --ask --output sheet.txt")
-      == CommandResult { stderr: "recovered 1 of 1 change\n" }
-    expect read_file("sheet.txt") == ""
-  })
-}
-
-test "--output saves just what would be printed, with the same list and exit code" with scenarios {
-  inputs = each("mask.c paste.txt", "mask.c", "mask.c paste.txt --answers reply.txt", "t.py -")
-  (command, file) = (inputs + each("", " --ask"), each("fix.patch", "new.patch"))
-  with_round_files(() => {
-    printed = run_command(command, input: whole_paste)
-    expect run_command("{command} --output {file}", input: whole_paste)
-      == CommandResult { ..printed, stdout: "" }
-    expect read_file(file) == printed.stdout
-  })
-}
-
-test "a run that's refused doesn't create or change the file" with scenarios {
-  command = each(
-    "mask.c paste.txt --tab-size 0",
-    "x paste.txt",
-    "mask.c x",
-    "mask.c sheet.txt",
-    "mask.c paste.txt --answers x",
-    "mask.c paste.txt --answers sheet.txt",
-    "mask.c whole.txt --answers reply.txt --ask",
-  )
-  with_round_files(() => {
-    refused = run_command(command)
-    expect refused.exit_code == 2
-    expect run_command("{command} --output " + each("fix.patch", "new.patch", "nowhere/x"))
-      == refused
-    expect are_round_files_unchanged() and read_file("new.patch") is none
-  })
-}
-
-test "a file that can't be written is named, with the reason" with scenarios {
-  with_round_files(() => {
-    expect run_command("mask.c --output nowhere/fix.patch", input: whole_paste) == CommandResult {
-      exit_code: 3,
-      stderr: "sidepatch: can't save the patch: \"nowhere/fix.patch\": no such file or folder\n",
-    }
-
-    expect run_command("nowhere whole.txt").stderr.contains("no such file or folder")
-    write_file("build/log", "\n")
-    expect run_command("mask.c paste.txt --ask --output build") == CommandResult {
-      exit_code: 3,
-      stderr: "sidepatch: can't save the sheet: \"build\": it's a folder\n",
-    }
-  })
-}
-
-test "--output can't replace the original, the paste or a sheet" with scenarios {
-  file = each("", "./", "build/../") + each("mask.c", "paste.txt", "blank.txt", "reply.txt")
-  command = "mask.c paste.txt --answers blank.txt --answers reply.txt" + each("", " --ask")
-  with_round_files(() => {
-    write_file("build/log", "\n")
-    write_file("blank.txt", "line 5=\n")
-    expect run_command("{command} --output {file}") == CommandResult {
-      exit_code: 2,
-      stderr: "sidepatch: --output would replace an input: {file}\n",
-    }
-
-    expect are_round_files_unchanged() and read_file("blank.txt") == "line 5=\n"
-  })
-}
-
-test "a full disk leaves the earlier patch" with scenarios {
-  with_round_files(() => {
-    main_host().edit_disk(disk => { disk.free_bytes = each(0, 40) })
-    ran = run_command("mask.c paste.txt --output " + each("fix.patch", "new.patch"))
-    expect ran.exit_code == 3 and ran.stdout == "" and ran.stderr.contains(".patch\": ")
-    expect are_round_files_unchanged() and read_file("new.patch") is none
-  })
-}
-
-test "a kill, a power cut or a failing disk never leaves part of the output" with scenarios {
-  rest = each("--output fix.patch", "--output new.patch", "--ask --output sheet.txt")
-  with_round_files(() => check_all_or_nothing("mask.c whole.txt {rest}"))
-}
-
-test "two runs that save to one file leave the whole output of one" with scenarios {
-  with_round_files(
-    () => check_concurrent(
-      "mask.c whole.txt --output fix.patch",
-      "mask.c paste.txt --answers reply.txt --output fix.patch",
-    )
-  )
-}
-
-test "the help shows --output" with scenarios {
-  with_tool(() => {
-    expect run_command("--help").stdout.contains("\n  --output FILE ")
   })
 }
 
