@@ -1,5 +1,7 @@
 // Measures and cuts generated lines as real tools do. Whatever is lost at an edge, the patch must
 // have the contributor's whole line or none of it.
+import server/scenarios { CommandResult, run_command, write_file }
+import ./commands { save, with_tool }
 import ./pastes { Diff }
 import ./runs { run }
 
@@ -156,4 +158,54 @@ test "two like lines whose right sides a window cut off aren't taken for a broke
   file = "{zero}\n{zero}\n{call}\n"
   paste = "{zero.pad_end(80)}\n".repeat(2) + "{call.pad_end(62)}|     new(first, s\n"
   expect patched(paste, file) == file
+}
+
+// This is what `diff -y | expand | cut -c1-100` prints if the third line becomes `call`.
+fn save_in_pager(file: Str, call: Str) -> Text {
+  rows = file.lines().map(line => if line.contains("write_all") {
+    "{line.pad_end(62)}|     {call}"
+  } else {
+    "{line.pad_end(64)}{line}"
+  })
+
+  rows.map(row => "{row.first_bytes(100)}\n").join("")
+}
+
+test "a new line that a narrow window cut is held back" with scenarios {
+  paste = save_in_pager(save, "write_all(buf, len - header_size - trailer_size);")
+  with_tool(() => {
+    write_file("save.c", save)
+    ran = run_command("save.c", input: paste)
+    expect ran.exit_code == 1 and ran.stdout == ""
+    expect ran.stderr.contains("line 3 may have been clipped")
+  })
+}
+
+test "the widest row needs --trust, unless another goes further" with scenarios {
+  call = "write_all(buf, len - 1);"
+  longer = save.replace("close_log()", "close_log(flush_all_first)")
+  patch_text = """
+    --- a/save.c
+    +++ b/save.c
+    @@ -1,5 +1,5 @@
+     void save(void) \{
+         open_log();
+    -    write_all(buf, len);
+    +    write_all(buf, len - 1);
+         close_log();
+     }
+
+    """
+  with_tool(() => {
+    write_file("save.c", save)
+    expect run_command("save.c", input: save_in_pager(save, call)).exit_code == 1
+    expect run_command("save.c --trust 3", input: save_in_pager(save, call))
+      == CommandResult { stdout: patch_text, stderr: "recovered 1 of 1 change\n" }
+
+    write_file("save.c", longer)
+    expect run_command("save.c", input: save_in_pager(longer, call)) == CommandResult {
+      stdout: patch_text.replace("close_log()", "close_log(flush_all_first)"),
+      stderr: "recovered 1 of 1 change\n",
+    }
+  })
 }

@@ -1,4 +1,6 @@
 // Removes generated lines that start or end in ways which a reading of the paste could mistake.
+import server/scenarios { CommandResult, run_command, write_file }
+import ./commands { with_tool }
 import ./pastes { Diff, Row, changed, kept, new_file, old_file, removed, text_of }
 import ./runs { run }
 
@@ -75,4 +77,85 @@ test "no part of a change is made if a blank row in it can't be explained" {
   rows = [kept("the_first_line_is_long_enough_to_wrap"), removed("a")] + middle + [removed("c")]
   outcome = run(old_file(rows), wrapped(rows))
   expect outcome.patched == old_file(rows) and not outcome.is_complete
+}
+
+test "rows that start like their mark are all removed" with scenarios {
+  paste = """
+    <li>Home</li>\t\t\t\t\t\t\t\t\t\t\t\t\t<
+    <li>About us</li>\t\t\t\t\t\t\t\t\t\t\t\t<
+    <li>Terms and conditions</li>\t\t\t\t\t\t\t\t\t<
+
+    """
+  with_tool(() => {
+    write_file(
+      "menu.html",
+      "<ul>\n<li>Home</li>\n<li>About us</li>\n<li>Terms and conditions</li>\n</ul>\n",
+    )
+    expect run_command("menu.html", input: paste) == CommandResult {
+      stdout: "--- a/menu.html\n+++ b/menu.html\n@@ -1,5 +1,2 @@\n <ul>\n-<li>Home</li>\n"
+        + "-<li>About us</li>\n-<li>Terms and conditions</li>\n </ul>\n",
+      stderr: "recovered 1 of 1 change\n",
+    }
+  })
+}
+
+// These are what `diff -y | expand` prints, and `diff -y` in the C locale.
+test "so are they if one is outside ASCII" with scenarios {
+  paste = each(
+    "<li>Русский</li>{" ".repeat(39)}<\n<li>English</li>{" ".repeat(46)}<\n",
+    "<li>Русский</li>\t\t\t\t\t\t      <\n<li>English</li>\t\t\t\t\t      <\n",
+  )
+  with_tool(() => {
+    write_file("menu.html", "<ul>\n<li>Русский</li>\n<li>English</li>\n</ul>\n")
+    ran = run_command("menu.html", input: paste)
+    expect ran.exit_code == 0
+    expect ran.stdout.ends_with(" <ul>\n-<li>Русский</li>\n-<li>English</li>\n </ul>\n")
+  })
+}
+
+test "blanks that wrap to an empty row don't part a removal" with scenarios {
+  contents = """
+    struct page \{
+        int key;
+        int type; /* kind of the page, as given */
+        int size;{" ".repeat(21)}
+        int physical;{" ".repeat(17)}
+        int logical; /* behind the table */
+        int count;
+    };
+
+    """
+  paste = """
+    struct page \{                    struct page \{
+        int key;                         int key;
+        int type; /* kind of the p       int type; /* kind of the p
+    age, as given */                 age, as given */
+        int size;                        int size;
+
+        int physical;              <
+
+        int logical; /* behind the <
+     table */
+        int count;                       int count;
+    };                               };
+
+    """
+  patch_text = """
+    --- a/page.h
+    +++ b/page.h
+    @@ -2,7 +2,5 @@
+         int key;
+         int type; /* kind of the page, as given */
+         int size;{" ".repeat(21)}
+    -    int physical;{" ".repeat(17)}
+    -    int logical; /* behind the table */
+         int count;
+     };
+
+    """
+  with_tool(() => {
+    write_file("page.h", contents)
+    expect run_command("page.h", input: paste)
+      == CommandResult { stdout: patch_text, stderr: "recovered 1 of 1 change\n" }
+  })
 }

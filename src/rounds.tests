@@ -1,4 +1,6 @@
 // Runs a generated paste against its own file, and again once some of its changes have been made.
+import server/scenarios { run_command, write_file }
+import ./commands { with_tool }
 import ./pastes { Diff, Row, added, changed, kept, new_file, old_file }
 import ./runs { run }
 
@@ -102,4 +104,40 @@ test "a copy that's added beside a line which the paste shows goes in once" {
 test "an answered place doesn't add lines that are there" {
   outcome = run("a\nb\nc\n", Diff {}.paste([added("b")]), "place 1=" + each("2", "3"))
   expect outcome.patched == "a\nb\nc\n" and outcome.listed.contains("already there")
+}
+
+test "a line that the first round added isn't added again when the answers come" with scenarios {
+  paste = """
+    a = 1\t\t\t\t\t\t\t\ta = 1
+    b = 2\t\t\t\t\t\t\t      |\tb = config.retry_limit_for(host, port) * backoff_ms_x * 10000
+    c = 3\t\t\t\t\t\t\t\tc = 3
+    \t\t\t\t\t\t\t      >\trun()
+
+    """
+  line = "b = config.retry_limit_for(host, port) * backoff_ms_x * 100000"
+  with_tool(() => {
+    write_file("job.py", "a = 1\nb = 2\nc = 3\nrun()\n")
+    write_file("reply.txt", "line 2={line}\n" + each("", "line 4=run()\nplace 4=4\n"))
+    ran = run_command("job.py --answers reply.txt" + each("", " --trust 4"), input: paste)
+    expect ran.exit_code == 1 and ran.stderr.contains("line 4 adds lines that are already there")
+    expect ran.stdout
+      == "--- a/job.py\n+++ b/job.py\n@@ -1,4 +1,4 @@\n a = 1\n-b = 2\n+{line}\n c = 3\n run()\n"
+  })
+}
+
+test "nor is one that's beside a blank line" with scenarios {
+  paste = """
+    import os\t\t\t\t\t\t\timport os
+    import re\t\t\t\t\t\t\timport re
+    \t\t\t\t\t\t\t      >\timport sys
+
+    def f():\t\t\t\t\t\t\tdef f():
+        return 1\t\t\t\t\t\t      |\t    return 2
+
+    """
+  with_tool(() => {
+    write_file("tool.py", "import os\nimport re\nimport sys\n\ndef f():\n    return 2\n")
+    ran = run_command("tool.py", input: paste)
+    expect ran.exit_code == 1 and ran.stdout == "" and ran.stderr.contains("already")
+  })
 }

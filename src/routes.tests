@@ -1,4 +1,6 @@
 // Sends generated comparisons by each route. A line may be held back, but never altered.
+import server/scenarios { run_command, write_file }
+import ./commands { questions_in, with_tool }
 import ./pastes { Diff, Route, Row, added, changed, expanded, kept, new_file, old_file }
 import ./runs { run, try_run }
 
@@ -97,4 +99,67 @@ test "a whole comparison of an empty file loses only the lines that reach its ed
   (width, last_stop) = each((130, 56), (80, 32))
   rows = [added("n".repeat(length + 1))]
   expect run("", Diff { width }.paste(rows)).is_complete == (length + 1 < last_stop)
+}
+
+test "a line is asked for if its row shifted when the paste was indented and expanded"
+    with scenarios {
+  paste = """
+        def send(msg):                                                      def send(msg):
+            if ready():                                                         if ready():
+                post(msg, 10)                                                       post(msg, 10)
+                                                                  >         log(msg)
+            return done(msg)                                                    return done(msg)
+
+    """
+  with_tool(() => {
+    write_file(
+      "send.py",
+      "def send(msg):\n    if ready():\n        post(msg, 10)\n    return done(msg)\n",
+    )
+    ran = run_command("send.py", input: paste)
+    expect ran.exit_code == 1 and ran.stdout == ""
+    expect questions_in(run_command("send.py --ask", input: paste).stdout) == "line 4="
+
+    write_file("reply.txt", "line 4=        log(msg)\n")
+    answered = run_command("send.py --answers reply.txt", input: paste)
+    expect answered.exit_code == 0 and answered.stdout.contains("\n+        log(msg)\n")
+  })
+}
+
+test "a clipped line is held back in a paste that's indented and has no old text" with scenarios {
+  paste =
+    "\t\t\t\t\t\t\t\t      " + "|\tretry_limit = config.retry_limit_for(host, port) * backoff_ms\n"
+  with_tool(() => {
+    write_file("run.c", "start();\n\nstop();\n")
+    write_file("reply.txt", "place 1=2\n")
+    ran = run_command("run.c" + each("", " --answers reply.txt"), input: paste)
+    expect ran.exit_code == 1 and ran.stdout == "" and ran.stderr.contains("clipped")
+
+    asked = run_command("run.c --answers reply.txt --ask", input: paste.replace("|", ">"))
+    expect asked.exit_code == 1 and questions_in(asked.stdout) == "line 1="
+  })
+}
+
+test "so is one whose tabs were expanded to 4 columns" with scenarios {
+  contents = """
+        char ar_uid[6], ar_gid[6];\t/* User and group IDs, in ASCII decimal.  */
+        char ar_mode[8];\t\t/* File mode, in ASCII octal.  */
+        char ar_size[10];\t\t/* File size, in ASCII decimal.  */
+
+    """
+  paste = """
+        char ar_uid[6], ar_gid[6];  /* User and group IDs, in ASC       char ar_uid[6], ar_gid[6];  /* User and group IDs, in ASC
+        char ar_mode[8];        /* File mode, in ASCII octal. |         char ar_mode[8];        /* File mode, in ASCI
+        char ar_size[10];       /* File size, in ASCII decima       char ar_size[10];       /* File size, in ASCII decima
+
+    """
+  line = "    " + contents.lines()[1]
+  with_tool(() => {
+    write_file("ar.h", contents)
+    ran = run_command("ar.h", input: paste)
+    expect ran.exit_code == 1 and ran.stdout == "" and ran.stderr.contains("clipped")
+
+    write_file("reply.txt", "line 2={line}\n")
+    expect run_command("ar.h --answers reply.txt", input: paste).stdout.contains("\n+{line}\n")
+  })
 }

@@ -1,5 +1,7 @@
 // Breaks every row of a generated comparison before its gutter. Its files have few distinct lines,
 // so the pieces often look like rows of their own.
+import server/scenarios { run_command, write_file }
+import ./commands { with_tool }
 import ./pastes { added, changed, kept, old_file, removed, text_of, with_margin }
 import ./recover
 import ./runs { run, try_run }
@@ -104,4 +106,34 @@ test "a paste that has no change is still refused" {
 test "a twin that starts past the gutter shows that the rows were broken before it" {
   paste = "one\n{" ".repeat(30)}one\n\n{" ".repeat(27)}>\ntwo\n{" ".repeat(30)}two\n"
   expect recovered_count("one\ntwo\n", paste) == 0
+}
+
+// This is what `diff -y -t -W 200 | fold -w 80` prints for an unchanged, removed or added line.
+fn folded_row(left: Str, mark: Str, right: Str) -> Text {
+  row = "{left.pad_end(99)}{mark}  {right}".trim_end()
+  if row.is_empty() { "\n" } else { "{row[..80]}\n{row[80..]}\n" }
+}
+
+fn folded_twin(line: Str) -> Text { folded_row(line, " ", line) }
+
+test "blank lines aren't misplaced if every row was broken before the gutter" with scenarios {
+  contents = "from types import GenericAlias\n\n__all__ = [\"TopologicalSorter\", \"CycleError\"]\n"
+  paste =
+    contents.lines().map(line => folded_twin(line)).join("") + folded_row("", ">", "").repeat(2)
+  with_tool(() => {
+    write_file("graph.py", contents)
+    ran = run_command("graph.py", input: paste)
+    expect ran.exit_code == 1 and ran.stdout == ""
+    expect ran.stderr.starts_with("not read: paste lines 6-9\n")
+  })
+}
+
+test "half a removal isn't made if every row was broken before the gutter" with scenarios {
+  paste = folded_row("int a;", "<", "") + folded_row("", "<", "") + folded_twin("int c;")
+  with_tool(() => {
+    write_file("vars.c", "int a;\n\nint c;\n")
+    ran = run_command("vars.c", input: paste)
+    expect ran.exit_code == 1 and ran.stdout == ""
+    expect ran.stderr.starts_with("not read: paste lines 1-4\n")
+  })
 }

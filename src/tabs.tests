@@ -1,4 +1,6 @@
+import server/scenarios { CommandResult, run_command, write_file }
 import ./columns { TabSize }
+import ./commands { with_tool }
 
 fn restored(text: Str, contents: Str, near: Int = 0, tab_size: TabSize = 8) -> Text {
   lines = contents.bytes.split_inclusive('\n').map(line => copy line)
@@ -49,4 +51,69 @@ test "a line looks the same once its tabs are back" (
   shown = ruler.expand(line.filter(piece => piece != :end).map(piece => piece.text).join(""))
   contents = file.map(piece => piece.text).join("")
   expect ruler.expand(restored(shown.utf8_lossy(), contents, near % 4, tab_size: 4)) == shown
+}
+
+test "tabs are put back, and the maintainer is told" with scenarios {
+  paste = """
+    all:                    all:
+            make lib                make lib
+                          >         make app
+    """
+  with_tool(() => {
+    write_file("Makefile", "all:\n\tmake lib\n")
+    expect run_command("Makefile", input: paste) == CommandResult {
+      stdout: "--- a/Makefile\n+++ b/Makefile\n@@ -1,2 +1,3 @@\n all:\n \tmake lib\n+\tmake app\n",
+      stderr: "note: tabs were put back as the file has them, for paste line 3\n"
+        + "recovered 1 of 1 change\n",
+    }
+  })
+}
+
+test "an unusual tab size can be given" with scenarios {
+  paste = """
+    all:                    all:
+       cd src                  cd src
+          make lib        |       make app
+    """
+  with_tool(() => {
+    write_file("Makefile", "all:\n\tcd src\n\t\tmake lib\n")
+    expect run_command("Makefile", input: paste).exit_code == 1
+    expect run_command("Makefile --tab-size 3", input: paste).stdout
+      .ends_with("-\t\tmake lib\n+\t\tmake app\n")
+  })
+}
+
+test "a space in a new string isn't turned into a tab" with scenarios {
+  paste = """
+    #define A               1                                       #define A               1
+    #define MSG             "hello there"                           #define MSG             "hello there"
+    #define B               2                                       #define B               2
+                                                                  > puts("twenty-three wide x");
+    end                                                             end
+    """
+  with_tool(() => {
+    write_file("defs.h", "#define A\t\t1\n#define MSG\t\t\"hello there\"\n#define B\t\t2\nend\n")
+    expect run_command("defs.h", input: paste) == CommandResult {
+      stdout: "--- a/defs.h\n+++ b/defs.h\n@@ -1,4 +1,5 @@\n"
+        + " #define A\t\t1\n #define MSG\t\t\"hello there\"\n #define B\t\t2\n"
+        + "+puts(\"twenty-three wide x\");\n end\n",
+      stderr: "recovered 1 of 1 change\n",
+    }
+  })
+}
+
+test "a space stands for the tab that the replaced line has in its column" with scenarios {
+  paste = """
+    #define MSG             "hello there"                           #define MSG             "hello there"
+    #define MAX_OPEN_STREAM 8                                     | #define MAX_OPEN_STREAM 16
+    end                                                             end
+    """
+  with_tool(() => {
+    write_file("defs.h", "#define MSG\t\t\"hello there\"\n#define MAX_OPEN_STREAM\t8\nend\n")
+    ran = run_command("defs.h", input: paste)
+    expect ran.exit_code == 0
+    expect ran.stdout
+      == "--- a/defs.h\n+++ b/defs.h\n@@ -1,3 +1,3 @@\n #define MSG\t\t\"hello there\"\n"
+        + "-#define MAX_OPEN_STREAM\t8\n+#define MAX_OPEN_STREAM\t16\n end\n"
+  })
 }

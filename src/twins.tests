@@ -1,5 +1,7 @@
 // Changes one of several blocks that differ only in their indentation, and pastes it by each route.
+import server/scenarios { run_command, write_file }
 import ./answers
+import ./commands { questions_in, with_tool }
 import ./pastes { Diff, Route, Row, added, changed, kept, new_file, old_file, removed }
 import ./runs { run }
 
@@ -136,4 +138,45 @@ test "tabs that line up under only one margin choose it" {
   rows = [kept("    {short}"), kept("    {long}"), removed(short), removed(long)]
   expect run(old_file(rows), Route.indented.deliver(Diff {}.paste(rows[2..]))).patched
     == new_file(rows)
+}
+
+const logs = "def f(x):\n    if x:\n        log(x)\n    log(x)\n    return x\n"
+
+test "a row that fits one line with a margin and another without lists both" with scenarios {
+  paste = "        log(x)\t\t\t\t\t\t      <\n"
+  with_tool(() => {
+    write_file("f.py", logs)
+    ran = run_command("f.py", input: paste)
+    expect ran.exit_code == 1 and ran.stdout == ""
+    expect ran.stderr.contains("its passage fits 2 places: f.py:3, f.py:4\n")
+    expect questions_in(run_command("f.py --ask", input: paste).stdout) == "place 1="
+
+    (place, hunk) = each((3, "\n-        log(x)\n"), (4, "\n-    log(x)\n"))
+    write_file("reply.txt", "place 1={place}\n")
+    answered = run_command("f.py --answers reply.txt", input: paste)
+    expect answered.exit_code == 0 and answered.stdout.contains(hunk)
+  })
+}
+
+test "so does a changed row" with scenarios {
+  paste = "        log(x)\t\t\t\t\t\t      |\t    log(x, 2)\n"
+  with_tool(() => {
+    write_file("f.py", logs)
+    expect run_command("f.py", input: paste).stderr.contains("2 places: f.py:3, f.py:4\n")
+    write_file("reply.txt", "place 1=4\n")
+    expect run_command("f.py --answers reply.txt", input: paste).stdout
+      .contains("\n-    log(x)\n+    log(x, 2)\n")
+  })
+}
+
+// These are what `diff -y` prints after `expand -4`, and after it was quoted and expanded.
+test "so does a row whose tab may look like a margin" with scenarios {
+  paste = each("    int n;{" ".repeat(24)}<\n", ">       int n;{" ".repeat(48)}<\n")
+  with_tool(() => {
+    write_file("s.c", "int n;\nstruct s \{\n\tint n;\n};\n")
+    ran = run_command("s.c", input: paste)
+    expect ran.exit_code == 1 and ran.stderr.contains("2 places: s.c:1, s.c:3\n")
+    write_file("reply.txt", "place 1=3\n")
+    expect run_command("s.c --answers reply.txt", input: paste).stdout.contains("\n-\tint n;\n")
+  })
 }
