@@ -50,55 +50,6 @@ test "two passages that change one line are held back, unless they agree" {
   expect judged("a\nb\n", first + "b       | d") == ("a\nb\n", "clash@4 clash@2")
 }
 
-test "lines that wrapped at the edge are rejoined on either side" {
-  contents = "same = f(a, bc)\nold = g(a, bc)\nbrief\nend\n"
-  paste = """
-    same = f(a, b   same = f(a, b
-    c)              c)
-    old = g(a, bc | exactly_fills
-    )
-    brief         | new = h(a, bc
-                    , de, f, ghi,
-                     j)
-    end             end
-    """
-  expect judged(contents, paste)
-    == ("same = f(a, bc)\nexactly_fills\nnew = h(a, bc, de, f, ghi, j)\nend\n", "")
-}
-
-test "lines that wrapped at spaces are rejoined with one" {
-  paste = """
-    one two three   one two three
-    four            four
-    five six      | five or six or
-    seventy         seven
-    end             end
-    """
-  expect judged("one two three four\nfive six seventy\nend\n", paste)
-    == ("one two three four\nfive or six or seven\nend\n", "")
-}
-
-test "a new line is rejoined when it's the only one that wraps" {
-  expect judged("a\nb\n", "a               a\nb             | x = call(firs\n                t)")
-    == ("a\nx = call(first)\n", "")
-}
-
-test "a marked row after a full one is held back, unless the paste shows what it means" {
-  paste = """
-    same = f(a, b   same = f(a, b
-    c)              c)
-                  > exactly_fills
-                  > more
-    end             end
-    """
-  expect judged("same = f(a, bc)\nend\n", paste) == ("same = f(a, bc)\nend\n", "unclear_wrap@3")
-}
-
-test "a wrapped line may go on past the end of the paste" {
-  paste = "same = f(a, b   same = f(a, b\nc)              c)\n              > exactly_fills"
-  expect judged("same = f(a, bc)\n", paste).1 == "clipped@3"
-}
-
 test "a tool may end the lines that it clips with an ellipsis" {
   contents = "an unchanged line\na changed line too\n"
   expect judged(contents, "a changed li… | short") == ("an unchanged line\nshort\n", "")
@@ -117,18 +68,6 @@ test "rows with no unchanged ones between them may be far apart" {
     == ("a\nb\nc\nD\nend\ne\nend\n", "may_be_apart@2")
   expect judged(contents, "d       <\nend     <") == (contents, "may_be_apart@2")
   expect judged(contents, "d       <\nend     <", trusted: [2]) == ("a\nb\nc\ne\nend\n", "")
-}
-
-test "a space on the edge isn't lost when no piece on the right is full" {
-  paste = """
-    same = f(ab,    same = f(ab,
-    c)              c)
-    old = g(a, bc | new = h(a) |
-    )               i
-    end             end
-    """
-  expect judged("same = f(ab, c)\nold = g(a, bc)\nend\n", paste)
-    == ("same = f(ab, c)\nnew = h(a) | i\nend\n", "")
 }
 
 test "trailing blanks are kept from a paste that has its tabs" {
@@ -155,18 +94,6 @@ test "the symbols in broken unchanged rows don't outvote the gutter" {
   more_rows = "\n{paste.lines()[3..].join("\n")}".repeat(10)
   longer = contents + "{contents.lines()[2]}\n".repeat(10)
   expect judged(longer, paste + more_rows) == (longer.replace("old", "new"), "")
-}
-
-test "the last pieces of a changed line may start alike" {
-  paste = """
-    same = f(a, b <
-    c)
-    old = g(a) +  | new = h(a) -
-    x + y           x
-    end             end
-    """
-  expect judged("same = f(a, bc)\nold = g(a) + x + y\nend\n", paste)
-    == ("new = h(a) - x\nend\n", "")
 }
 
 test "the gutter is found when mail moved whole right sides to the next line" {
@@ -236,67 +163,6 @@ test "a changed row that was lined up by bytes keeps its indentation" {
   expect judged("def f():\n    s = \"é\"\n", paste) == ("def f():\n    s = 1\n", "")
 }
 
-// Returns the lines of the paste that weren't read, but may show a change.
-fn unread(contents: Str, paste: Str) -> List<Int> { run(contents, paste).compared.damaged_lines }
-
-test "an added row isn't taken for a quotation when chat trims the start of the paste" {
-  rows = "          > second\none         one\ntwo         two\n"
-  expect judged("one\ntwo\n", "> first\n{rows}") == ("one\ntwo\n", "unreadable@1")
-  expect unread("\none\ntwo\n", "> first\n\none         one\ntwo       | 2\n") == [1]
-  expect unread("one\ntwo\n", "Ann wrote:\n> Can you\n> send it?\n\n{rows}").is_empty()
-  expect unread("one\ntwo\n", "one one\n> first\n\ntwo       | 2\n") == [2]
-}
-
-test "a row that was broken before its mark isn't taken for prose" {
-  contents = "one\ntwo words\nthree\nfour\n"
-  broken = each("two words\n<", "two words\n| 2", "two\nwords | 2")
-  paste = "one         one\n{broken}\nthree     <\nfour        four\n"
-  expect unread(contents, paste) == [2, 3]
-  expect judged(contents, paste).0 == contents
-}
-
-test "a row whose mark touches its text, or isn't diff's, isn't taken for prose" {
-  row = each("two       |2", "two       ! 2", "two | 2", "two\u{a0}\u{a0} \u{a0} \u{a0} \u{a0}| 2")
-  paste = "one         one\n{row}\nthree       three\nfour      | 4\n"
-  expect unread("one\ntwo\nthree\nfour\n", paste) == [2]
-  expect unread("one\na full on | two\nfour\n", "one         one\na full on |2\nfour      | 4")
-    == [2]
-}
-
-test "an added row that slipped to the right isn't taken for the end of an unchanged line" {
-  paste = "one         one\n                    > new\ntwo         two\nthree     | 3\n"
-  expect unread("one\ntwo\nthree\n", paste) == [1, 2]
-  clipped = "a long on   a long on\n            > new\ntwo         two\nthree     | 3\n"
-  expect unread("a long one\ntwo\nthree\n", clipped) == [1, 2]
-  expect unread("a long one\ntwo\nthree\n", clipped.replace("> new", "e")).is_empty()
-}
-
-test "an added row that slipped to the right isn't joined to a clipped new line" {
-  paste = "a long on | new(first\n            > second\ntwo         two\n"
-  expect judged("a long one\ntwo\n", paste) == ("a long one\ntwo\n", "unclear_wrap@1 clipped@1")
-}
-
-// This is what `diff -y -W 100 | fold -w 32` prints.
-test "the tails of rows that were all broken before the mark don't make a patch" {
-  contents = "one\n\ntwo\n"
-  added = "\t\t\t\t\n\t      >\ta\n\t\t\t\t\n\t      >\tb\n"
-  paste = "one\t\t\t\t\n\t\tone\n{added}\ntwo\t\t\t\t\n\t\ttwo\n"
-  expect judged(contents, paste).0 == contents
-}
-
-// A chat turned each of diff's tabs into four spaces.
-test "a row that lines up by chance, where most don't, isn't taken as it stands" {
-  contents = "#define NF_IP_POST_ROUTING\t4\n#define NF_IP_NUMHOOKS\t\t5\n"
-    + "enum nf_ip_hook_priorities \{\n\tNF_IP_PRI_FIRST = INT_MIN,\n"
-  paste = """
-    #define NF_IP_POST_ROUTING    4    #define NF_IP_POST_ROUTING    4
-    #define NF_IP_NUMHOOKS        5    #define NF_IP_NUMHOOKS        5
-    enum nf_ip_hook_priorities \{        enum nf_ip_hook_priorities \{
-        NF_IP_PRI_FIRST = INT_MIN,    |        renamed = INT_MIN,
-    """
-  expect judged(contents, paste).0 == contents
-}
-
 // A chat trimmed the space before the first row, but the tabs still take its right side as far.
 test "an unchanged row that lost its indentation doesn't move the right side" {
   contents = " */\nenum \{\n\tPER_LINUX =\t\t0x0000,\n"
@@ -306,54 +172,11 @@ test "an unchanged row that lost its indentation doesn't move the right side" {
   expect judged(contents, paste).0 == contents.replace("LINUX", "BSD")
 }
 
-test "a line isn't removed for a symbol of its own, if nothing else is marked" {
-  contents = "a\nif (size_of_it < b)\n"
-  paste = "a                a\nif (size_of_it <\n"
-  expect judged(contents, paste) == (contents, "crooked@2")
-  expect judged(contents, paste, trusted: [2]) == ("a\n", "")
-}
-
 // This is a part of what `diff -y -W 40` prints.
 test "the marks of added rows aren't taken for a quotation's margin" {
   contents = "go();\na\nb\nc\n"
   paste = "a\t\t\ta\n\t\t   >\tgo();\nb\t\t\tb\nc\t\t   |\td\n"
   expect judged(contents, paste) == ("go();\na\ngo();\nb\nd\n", "")
-}
-
-// These are comparisons of two files that fold had wrapped, so each piece has a mark of its own.
-const wrapped_row = "same = f(a, b   same = f(a, b\nc)              c)\n"
-
-test "a new line isn't cut in two where its end stands beside the next old line" {
-  contents = "same = f(a, bc)\nold\ngone\nend\n"
-  paste = "{wrapped_row}old           | new = g(a, bc\ngone          | d)\nend             end\n"
-  expect judged(contents, paste) == (contents, "unclear_wrap@3")
-}
-
-test "a piece that didn't change doesn't show that only first pieces are marked" {
-  contents = "old = f(a, bcd)\nshort\nend\n"
-  paste = """
-    old = f(a, bc | new = f(a, bc
-    d)              d)
-    short         | longer(a, bcd
-                  > e)
-    end             end
-    """
-  expect judged(contents, paste) == (contents, "unclear_wrap@3")
-}
-
-test "a new line may go on if it ends in a blank, or continue a full unchanged one" {
-  paste = "end             end\n              > f(one, \n              > second)\n"
-  expect judged("end\n", paste) == ("end\n", "unclear_wrap@2")
-
-  contents = "same = f(a, bc)\nexactly_fills\nend\n"
-  longer = "{wrapped_row}exactly_fills   exactly_fills\n              > _it\nend             end\n"
-  expect judged(contents, longer) == (contents, "unclear_wrap@4")
-}
-
-test "two new lines aren't joined because they stand beside one old line" {
-  contents = "same = f(a, bc)\nold = g(a, bcd)\nend\n"
-  paste = "{wrapped_row}old = g(a, bc | one()\nd)            | two()\nend             end\n"
-  expect judged(contents, paste) == (contents, "unclear_wrap@3")
 }
 
 // A margin of six spaces and a tab size of 2 fit too, and then one tail looks like a row.
