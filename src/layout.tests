@@ -1,3 +1,5 @@
+import ./runs { judged }
+
 fn found(contents: Str, paste: Str) -> Layout? { find(paste.bytes.lines(), contents, none) }
 
 fn columns_of(contents: Str, paste: Str) -> (Int, Int)? {
@@ -52,4 +54,66 @@ test "the tab size is the one that puts a clipped line's hidden text past the ed
   // With a smaller size, the 1 would have shown. And the second row would start a line.
   paste = "name              name\n    x               x\nold             | new\n"
   expect found("name\t\t1\n\tx = 2\nold\n", paste)?.ruler.tab_size == 8
+}
+
+expect judged("  a\n", "  a               |         b") == ("  a\n", "unclear_indent@1")
+
+// This is what `diff -y -W 48 | expand` prints.
+test "a changed row that was lined up by bytes keeps its indentation" {
+  paste = """
+    def f():                def f():
+        s = "é"          |     s = 1
+    """
+  expect judged("def f():\n    s = \"é\"\n", paste) == ("def f():\n    s = 1\n", "")
+}
+
+// A chat trimmed the space before the first row, but the tabs still take its right side as far.
+test "an unchanged row that lost its indentation doesn't move the right side" {
+  contents = " */\nenum \{\n\tPER_LINUX =\t\t0x0000,\n"
+  pad = "\t".repeat(6)
+  paste =
+    "*/{pad} */\nenum \{{pad}enum \{\n\tPER_LINUX =\t\t0x0000,\t      |\t\tPER_BSD =\t\t0x0000,\n"
+  expect judged(contents, paste).0 == contents.replace("LINUX", "BSD")
+}
+
+test "the symbols in broken unchanged rows don't outvote the gutter" {
+  paste = """
+    a | b < c | d > e | f < g | h   a | b < c | d > e
+     | f < g | h
+    old                           | new
+    i | j < k | l > m | n < o | p   i | j < k | l > m
+     | n < o | p
+    """
+  contents = "a | b < c | d > e | f < g | h\nold\ni | j < k | l > m | n < o | p\n"
+  expect judged(contents, paste) == (contents.replace("old", "new"), "")
+
+  more_rows = "\n{paste.lines()[3..].join("\n")}".repeat(10)
+  longer = contents + "{contents.lines()[2]}\n".repeat(10)
+  expect judged(longer, paste + more_rows) == (longer.replace("old", "new"), "")
+}
+
+test "the gutter is found when mail moved whole right sides to the next line" {
+  paste = """
+    first(a, b) (
+    first(a, b) (
+    old            | x
+    """
+  expect judged("first(a, b) (\nold\n", paste) == ("first(a, b) (\nx\n", "")
+}
+
+test "many tails with a symbol in one column don't make a gutter" {
+  broken = "same = f(a, bc)        same = f(a, b\nc)\n"
+  added = "                     > #define total\ns  \\\n".repeat(20)
+  expect judged("same = f(a, bc)\nend\n", broken + added + "end                    end\n")
+    == ("same = f(a, bc)\n" + "#define totals  \\\n".repeat(20) + "end\n", "")
+}
+
+test "tails that repeat a letter aren't taken for unchanged rows" {
+  contents = "same = f(a, bcdefghijklmn)\nx = abcdefghijkl | m\nend\n"
+  paste = "same = f(a, bcdefghijklmn)         same = f(a, \nbcdefghijklmn)\n"
+    + "x = abcdefghijkl | m             <\n"
+    + "                                 > int \nlong_name_of_its   l;\n".repeat(20)
+    + "end                                end\n"
+  expect judged(contents, paste)
+    == (contents.replace("x = abcdefghijkl | m\n", "int long_name_of_its   l;\n".repeat(20)), "")
 }

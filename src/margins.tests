@@ -1,3 +1,5 @@
+import ./runs { judged, run }
+
 fn cleaned(contents: Str, paste: Str) -> List<Text> {
   margins = to_try(paste.bytes.lines(), Original.new(contents, Ruler {}))
   clean(paste.bytes.lines(), margins[margins.size - 1], Ruler {}).map(line => line.utf8_lossy())
@@ -14,4 +16,28 @@ expect cleaned("> quote\n", "> quote     | > other") == ["> quote     | > other"
 test "the returns that diff prints for a CR LF file become plain padding" {
   expect cleaned("a\r\nb\r\n", "a\r\t\ta\r\t\t\nb\r\t      |\tc\r\t\t\n")
     == ["a               a", "b             |\tc"]
+}
+
+test "a quoted paste is read even if it has no old text" {
+  paste = each("> ", ">> ", "> > ") + "\t\t\t\t\t\t\t      >\tnew_call();\n"
+  expect judged("a();\nb();\n", paste) == ("a();\nb();\n", "unanchored")
+}
+
+// This is a part of what `diff -y -W 40` prints.
+test "the marks of added rows aren't taken for a quotation's margin" {
+  contents = "go();\na\nb\nc\n"
+  paste = "a\t\t\ta\n\t\t   >\tgo();\nb\t\t\tb\nc\t\t   |\td\n"
+  expect judged(contents, paste) == ("go();\na\ngo();\nb\nd\n", "")
+}
+
+// A margin of six spaces and a tab size of 2 fit too, and then one tail looks like a row.
+test "a line that lacks the margin doesn't speak for it" {
+  pad = " ".repeat(37)
+  rows = [
+    "        start{" ".repeat(46)}start",
+    "        old{pad}| new",
+    "        gone{pad[1..]}| n1.{" ".repeat(40)}|",
+  ]
+  paste = rows.map(row => "{row[..51]}\n{row[51..]}\n").join("")
+  expect run("\tstart\n\told\n\tgone\n", paste).compared.file.ruler.tab_size == 8
 }
