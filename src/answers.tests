@@ -179,7 +179,7 @@ test "an answer may have any indentation if the row was broken before its text" 
   expect refusals(contents, paste.replace(">\n", ">  x =\n"), "line 3=\tx = {line}") != ""
 }
 
-test "so may one whose indentation filled a row, unless lines are known to wrap at the edge" {
+test "an answer may have any indentation if that filled a row, unless lines wrap at the edge" {
   at_spaces = "one two three   one two three\nfour            four\n"
   at_edge = "one two three   one two three\nfold            fold\n"
   rows = "              >\n                a_long_name()\nend             end\n"
@@ -189,7 +189,7 @@ test "so may one whose indentation filled a row, unless lines are known to wrap 
     == "sheet:1: this is indented by 16 columns, but paste line 3 by 13"
 }
 
-test "so may one beside a gutter that may be chance, which still needs --trust" {
+test "an answer may have any indentation if the gutter may be chance, but still needs --trust" {
   (contents, paste) = ("a\nif (size_of_it | b)\n", "a                a\nif (size_of_it | b\n")
   expect judged(contents, paste, "line 2=  b") == (contents, "crooked@2")
   expect judged(contents, paste, "line 2=  b", trusted: [2]) == ("a\n  b\n", "")
@@ -211,7 +211,7 @@ test "a piece of an answered line isn't added again as a line of its own" {
     == (contents, "takes_in_next@3")
 }
 
-test "nor is it if the first piece looks clipped, unless the rest is just symbols" {
+test "a piece of an answered line that looked clipped isn't added again, unless it's just symbols" {
   expect judged(
     "a\n",
     "a           a\n          > f(g(x, y)\n          > , z)\n",

@@ -4,7 +4,7 @@ test "new lines take the file's line endings" {
   expect judged("a\r\nb\r\n", "a         a\nb       | c\n        > d").0 == "a\r\nc\r\nd\r\n"
 }
 
-test "the newline at the end of the file" {
+test "the file's last newline changes only where a mark says so, or lines are added below it" {
   expect judged("a\nb", "a         a\nb       | c") == ("a\nc", "")
   expect judged("a\nb", "a         a\nb       \\ b") == ("a\nb\n", "")
   expect judged("a\nb\n", "a         a\nb       / b") == ("a\nb", "")

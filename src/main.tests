@@ -22,7 +22,7 @@ test "a patch is printed for a paste in a file or on standard input" with scenar
   })
 }
 
-test "input that can't be used" with scenarios {
+test "input that can't be used is refused with 2" with scenarios {
   no_change = "def total(items):             ("
   with_tool(() => {
     expect run_command(each("x paste", "t.py x"))

@@ -100,7 +100,7 @@ test "rows that start like their mark are all removed" with scenarios {
 }
 
 // These are what `diff -y | expand` prints, and `diff -y` in the C locale.
-test "so are they if one is outside ASCII" with scenarios {
+test "rows that start like their mark are all removed if one is outside ASCII" with scenarios {
   paste = each(
     "<li>Русский</li>{" ".repeat(39)}<\n<li>English</li>{" ".repeat(46)}<\n",
     "<li>Русский</li>\t\t\t\t\t\t      <\n<li>English</li>\t\t\t\t\t      <\n",

@@ -125,7 +125,7 @@ test "a line that the first round added isn't added again when the answers come"
   })
 }
 
-test "nor is one that's beside a blank line" with scenarios {
+test "a line that's already there beside a blank line isn't added again" with scenarios {
   paste = """
     import os\t\t\t\t\t\t\timport os
     import re\t\t\t\t\t\t\timport re

@@ -82,12 +82,18 @@ test "a new line goes in whole, or is listed" (
   expect_whole_or_listed(rows, paste)
 }
 
-test "so it does from a comparison with smaller tabs" (above: LongLine, line: LongLine) {
+test "a new line from a comparison with smaller tabs goes in whole, or is listed" (
+  above: LongLine,
+  line: LongLine,
+) {
   rows = [kept(above.text("above")), changed("old", line.text("new"))]
   expect_whole_or_listed(rows, Diff { tab_size: each(4, 2) }.paste(rows[each(0, 1)..]))
 }
 
-test "so it does if no old text shows the paste's margin" (line: LongLine, is_added: Bool) {
+test "a new line goes in whole, or is listed, if no old text shows the paste's margin" (
+  line: LongLine,
+  is_added: Bool,
+) {
   row = if is_added { added(line.text("new")) } else { changed("", line.text("new")) }
   paste = Diff { width: each(130, 80, 200) }.paste([row])
   expect_whole_or_listed([kept("above"), row], each(Route.all).deliver(paste))
@@ -140,7 +146,7 @@ test "a clipped line is held back in a paste that's indented and has no old text
   })
 }
 
-test "so is one whose tabs were expanded to 4 columns" with scenarios {
+test "a clipped line is held back if its tabs were expanded to 4 columns" with scenarios {
   contents = """
         char ar_uid[6], ar_gid[6];\t/* User and group IDs, in ASCII decimal.  */
         char ar_mode[8];\t\t/* File mode, in ASCII octal.  */

@@ -90,7 +90,7 @@ test "a row that shows the margin chooses for the whole paste" {
   expect run(old_file(rows), paste).patched == new_file(rows)
 }
 
-test "so does the right side of an unchanged row, in a paste with tabs" {
+test "the right side of an unchanged row chooses the margin of a paste with tabs" {
   rows = [kept("a()"), kept("b()"), kept("    a()"), removed("    b()")]
   expect run(old_file(rows), Diff {}.paste(rows[2..])).patched == new_file(rows)
 }
@@ -158,7 +158,8 @@ test "a row that fits one line with a margin and another without lists both" wit
   })
 }
 
-test "so does a changed row" with scenarios {
+test "a changed row that fits one line with a margin and another without lists both"
+    with scenarios {
   paste = "        log(x)\t\t\t\t\t\t      |\t    log(x, 2)\n"
   with_tool(() => {
     write_file("f.py", logs)
@@ -170,7 +171,7 @@ test "so does a changed row" with scenarios {
 }
 
 // These are what `diff -y` prints after `expand -4`, and after it was quoted and expanded.
-test "so does a row whose tab may look like a margin" with scenarios {
+test "a row whose tab may look like a margin lists both of the lines that it fits" with scenarios {
   paste = each("    int n;{" ".repeat(24)}<\n", ">       int n;{" ".repeat(48)}<\n")
   with_tool(() => {
     write_file("s.c", "int n;\nstruct s \{\n\tint n;\n};\n")

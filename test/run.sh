@@ -1,6 +1,8 @@
 #!/bin/sh
-# Pastes what the real diff prints into the built program, $PROGRAM, and applies the patch with the
-# real patch and git. It runs in an empty folder.
+# Pastes what the real diff prints into the built program, $PROGRAM, in an empty folder. It checks that:
+# - a whole change is recovered, however it was pasted, as a patch that the real patch and git apply
+# - a clipped line is held back, and so is all of a paste whose rows were broken before the gutter
+# - a paste that's easy to misread gives the right patch or none, never a misindented or clipped line
 set -eu
 
 cat > old.c <<'END'
