@@ -1,3 +1,5 @@
+import server/scenarios { run_command, write_file }
+import ./commands { with_tool }
 import ./runs { judged }
 
 test "new lines take the file's line endings" {
@@ -18,4 +20,29 @@ test "a change to the clipped end of a line isn't taken for its removal" {
   contents = "a = 1               # one\nb = 2               # two\n"
   paste = "a = 1             a = 1 \nb = 2           | b = 2"
   expect judged(contents, paste) == (contents, "invisible@2")
+}
+
+test "a paste from --left-column can give the last line its newline" with scenarios {
+  paste = """
+    [server]\t\t\t\t\t\t      (
+    host = example\t\t\t\t\t\t      (
+    port = 80\t\t\t\t\t\t      \\\tport = 8080
+
+    """
+  patch_text = """
+    --- a/app.ini
+    +++ b/app.ini
+    @@ -1,3 +1,3 @@
+     [server]
+     host = example
+    -port = 80
+    \\ No newline at end of file
+    +port = 8080
+
+    """
+  with_tool(() => {
+    write_file("app.ini", "[server]\nhost = example\nport = 80")
+    ran = run_command("app.ini", input: paste)
+    expect ran.exit_code == 0 and ran.stdout == patch_text
+  })
 }

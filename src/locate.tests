@@ -1,4 +1,6 @@
+import server/scenarios { run_command, write_file }
 import ./columns { Ruler }
+import ./commands { with_tool }
 import ./old_text { OldText }
 import ./pairs { Item, Pair }
 import ./passages
@@ -63,4 +65,39 @@ test "what may be another excerpt doesn't choose among a change's places" {
   expect placed("x__ab-ab", "x| _ _ _ a > b") == [:nowhere, :several([4, 7])]
   expect placed("a_xba_b", "> a _ b a|") == [:several([0, 4]), :several([4, 7])]
   expect placed("a__bcx", "a _ > _ b c d") == [:nowhere]
+}
+
+test "a change is placed by its context if the file has gained a line, with a note" with scenarios {
+  steps = "one two three four five six seven eight nine".words().map(name => "step_{name}();\n")
+  paste = """
+    step_one();\t\t\t\t\t\t\tstep_one();
+    step_two();\t\t\t\t\t\t\tstep_two();
+    step_three();\t\t\t\t\t\t\tstep_three();
+    step_four();\t\t\t\t\t\t\tstep_four();
+    step_five();\t\t\t\t\t\t\tstep_five();
+    step_six();\t\t\t\t\t\t\tstep_six();
+    step_seven();\t\t\t\t\t\t      |\tstep_seven(1);
+    step_eight();\t\t\t\t\t\t\tstep_eight();
+    step_nine();\t\t\t\t\t\t\tstep_nine();
+
+    """
+  patch_text = """
+    --- a/steps.c
+    +++ b/steps.c
+    @@ -5,6 +5,6 @@
+     step_four();
+     step_five();
+     step_six();
+    -step_seven();
+    +step_seven(1);
+     step_eight();
+     step_nine();
+
+    """
+  with_tool(() => {
+    write_file("steps.c", steps.join("").replace("step_three", "check();\nstep_three"))
+    ran = run_command("steps.c", input: paste)
+    expect ran.exit_code == 0 and ran.stdout == patch_text
+    expect ran.stderr.contains("around")
+  })
 }

@@ -1,3 +1,5 @@
+import server/scenarios { run_command, write_file }
+import ./commands { with_tool }
 import ./runs { judged, run }
 
 fn cleaned(contents: Str, paste: Str) -> List<Text> {
@@ -40,4 +42,37 @@ test "a line that lacks the margin doesn't speak for it" {
   ]
   paste = rows.map(row => "{row[..51]}\n{row[51..]}\n").join("")
   expect run("\tstart\n\told\n\tgone\n", paste).compared.file.ruler.tab_size == 8
+}
+
+test "a quoted comparison among prose gives a patch, under the name that was given" with scenarios {
+  paste = """
+    This is the change that I meant:
+
+    > def area(w, h):\t\t\t\t\t\t\tdef area(w, h):
+    >     if w < 0 or h < 0:\t\t\t\t\t\t    if w < 0 or h < 0:
+    >         return 0\t\t\t\t\t      |\t        raise ValueError(w, h)
+    >     return w * h\t\t\t\t\t\t    return w * h
+
+    Does it look right to you?
+
+    """
+  patch_text = """
+    --- a/lib/area.py
+    +++ b/lib/area.py
+    @@ -1,4 +1,4 @@
+     def area(w, h):
+         if w < 0 or h < 0:
+    -        return 0
+    +        raise ValueError(w, h)
+         return w * h
+
+    """
+  with_tool(() => {
+    write_file(
+      "area.py",
+      "def area(w, h):\n    if w < 0 or h < 0:\n        return 0\n    return w * h\n",
+    )
+    ran = run_command("area.py --name lib/area.py", input: paste)
+    expect ran.exit_code == 0 and ran.stdout == patch_text
+  })
 }

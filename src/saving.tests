@@ -151,6 +151,17 @@ test "--output can't replace the original, the paste or a sheet" with scenarios 
   })
 }
 
+test "a second round's sheet can't replace the first, which placed a change" with scenarios {
+  paste = "        log(x)\t\t\t\t\t\t      |\t    log(x, 2)\n"
+  with_tool(() => {
+    write_file("f.py", "def f(x):\n    if x:\n        log(x)\n    log(x)\n    return x\n")
+    write_file("reply.txt", "place 1=4\n")
+    ran = run_command("f.py --answers reply.txt --ask --output ./reply.txt", input: paste)
+    expect ran.exit_code == 2 and ran.stdout == "" and ran.stderr.contains("input")
+    expect read_file("reply.txt") == "place 1=4\n"
+  })
+}
+
 test "a file that can't be written is named, with the reason" with scenarios {
   with_round_files(() => {
     expect run_command("mask.c --output nowhere/fix.patch", input: whole_paste) == CommandResult {

@@ -84,6 +84,36 @@ test "an unusual tab size can be given" with scenarios {
   })
 }
 
+test "tabs of the size that was given are put back, with a note" with scenarios {
+  paste = """
+    all:                                                               all:
+       cd src                                                             cd src
+          make lib                                                  |        make app
+       echo the library and the program are built                         echo the library and the program are built
+
+    """
+  patch_text = """
+    --- a/Makefile
+    +++ b/Makefile
+    @@ -1,4 +1,4 @@
+     all:
+     \tcd src
+    -\t\tmake lib
+    +\t\tmake app
+     \techo the library and the program are built
+
+    """
+  with_tool(() => {
+    write_file(
+      "Makefile",
+      "all:\n\tcd src\n\t\tmake lib\n\techo the library and the program are built\n",
+    )
+    ran = run_command("Makefile --tab-size 3", input: paste)
+    expect ran.exit_code == 0 and ran.stdout == patch_text
+    expect ran.stderr.contains("tabs")
+  })
+}
+
 test "a space in a new string isn't turned into a tab" with scenarios {
   paste = """
     #define A               1                                       #define A               1

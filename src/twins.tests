@@ -165,8 +165,11 @@ test "a changed row that fits one line with a margin and another without lists b
     write_file("f.py", logs)
     expect run_command("f.py", input: paste).stderr.contains("2 places: f.py:3, f.py:4\n")
     write_file("reply.txt", "place 1=4\n")
-    expect run_command("f.py --answers reply.txt", input: paste).stdout
-      .contains("\n-    log(x)\n+    log(x, 2)\n")
+    answered = run_command("f.py --answers reply.txt", input: paste)
+    expect answered.exit_code == 0 and answered.stderr.contains("answers")
+    expect answered.stdout
+      == "--- a/f.py\n+++ b/f.py\n@@ -1,5 +1,5 @@\n def f(x):\n     if x:\n"
+        + "         log(x)\n-    log(x)\n+    log(x, 2)\n     return x\n"
   })
 }
 

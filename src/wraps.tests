@@ -1,3 +1,5 @@
+import server/scenarios { run_command, write_file }
+import ./commands { with_tool }
 import ./layout
 import ./runs { judged }
 import ./sides
@@ -167,4 +169,38 @@ test "two new lines aren't joined because they stand beside one old line" {
   contents = "same = f(a, bc)\nold = g(a, bcd)\nend\n"
   paste = "{wrapped_row}old = g(a, bc | one()\nd)            | two()\nend             end\n"
   expect judged(contents, paste) == (contents, "unclear_wrap@3")
+}
+
+test "lines that wrapped on both sides give a patch, with a note" with scenarios {
+  paste = """
+    total = price_of(item) *   total = price_of(item) *
+     count_of(item)             count_of(item)
+    show(total)              | show(total, currency_of(
+                               customer))
+    save(total, ledger_for(t | save(total)
+    oday))
+    done()                     done()
+
+    """
+  patch_text = """
+    --- a/bill.py
+    +++ b/bill.py
+    @@ -1,4 +1,4 @@
+     total = price_of(item) * count_of(item)
+    -show(total)
+    -save(total, ledger_for(today))
+    +show(total, currency_of(customer))
+    +save(total)
+     done()
+
+    """
+  with_tool(() => {
+    write_file(
+      "bill.py",
+      "total = price_of(item) * count_of(item)\nshow(total)\nsave(total, ledger_for(today))\ndone()\n",
+    )
+    ran = run_command("bill.py", input: paste)
+    expect ran.exit_code == 0 and ran.stdout == patch_text
+    expect ran.stderr.contains("rejoined")
+  })
 }
