@@ -250,8 +250,8 @@ fn splits(placed: [Placed], passage: Passage, lines: [List<u8>]) -> List<Fault> 
     placed.first_where(each => fits_at(passage.old_lines, lines, each.passage_start)) else return []
   apart = placed.first_where(each => each.passage_start != whole.passage_start) else return []
   placed.map(each => {
-    rival = if each.passage_start == whole.passage_start { apart.number } else { whole.number }
-    reason = "this splits a passage, since paste line {rival} is put in another of its places"
+    other = if each.passage_start == whole.passage_start { apart.number } else { whole.number }
+    reason = "this splits a passage, since paste line {other} is put in another of its places"
     misplaced(each.number, reason)
   })
 }

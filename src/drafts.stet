@@ -106,7 +106,7 @@ pub fn write(change: Change, start: Size, comparison: Comparison, answers: Answe
 
   loose = change.pairs.filter(pair => comparison.loose_lines.has(pair.first_line))
   doubts.append(loose.map(pair => Doubt { line: pair.first_line, flaw: :may_be_apart }))
-  if comparison.left_side.lacks_copy(added, change, start, file.shown) {
+  if comparison.left_side.finds_unshown_copy(added, change, start, file.shown) {
     doubts.push(Doubt { line: change.first_line(), flaw: :already_there })
   }
 

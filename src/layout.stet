@@ -7,7 +7,7 @@ import ./margins
 import ./old_text { without_ellipsis }
 import ./original { Original }
 import ./rows { Gutter, Row }
-import ./shifts { Twin }
+import ./shifts { UnchangedRow }
 
 pub const common_tab_sizes: List<TabSize> = [8, 4, 2]  // The earliest wins a tie.
 const gutters_to_try = 6
@@ -41,7 +41,7 @@ pub fn Layout.cut(self, paste: [List<u8>]) -> List<Row> {
 // nothing.
 pub fn Layout.may_have_false_margin(self) -> Bool {
   not @margin.is_empty()
-    and (@ruler.width(@margin) + @gutter.right_column) % shifts.min_tab_size == 0
+    and (@ruler.width(@margin) + @gutter.right_column) % shifts.screen_stop_spacing == 0
     and @gutter.mark_column != plain_mark_column
 }
 
@@ -185,7 +185,7 @@ fn with_marks_at(mark_column: Int, paste: [List<u8>], margin: [u8], file: Origin
   }
 
   cut = narrow.cut(paste).filter(row => not is_blank(row.right))
-  var votes = Map<Int, Int>(), twins = List<Twin>()
+  var votes = Map<Int, Int>(), unchanged = List<UnchangedRow>()
   for row in cut {
     if row.mark == :unmarked
         and file.index.has_start(without_ellipsis(row.left))
@@ -193,7 +193,7 @@ fn with_marks_at(mark_column: Int, paste: [List<u8>], margin: [u8], file: Origin
       distance = text_column(row, narrow) - indent_size(row.left)
       if distance < nearest { continue }
       votes.increment(distance)
-      twins.push(Twin { width: ruler.width(row.left), right_column: distance })
+      unchanged.push(UnchangedRow { width: ruler.width(row.left), right_column: distance })
     }
   }
 
@@ -204,7 +204,7 @@ fn with_marks_at(mark_column: Int, paste: [List<u8>], margin: [u8], file: Origin
   }
 
   gutter = Gutter { mark_column, right_column }
-  may_be_shifted = shifts.is_suspected(marked, twins, gutter, paste, ruler.width(margin), ruler)
+  may_be_shifted = shifts.is_suspected(marked, unchanged, gutter, paste, ruler.width(margin), ruler)
   Layout { margin, ruler, gutter, is_right_column_sure, may_be_shifted }
 }
 

@@ -247,9 +247,9 @@ fn place_alone(change: Change, passage: Passage, lines: [List<u8>]) -> Placement
     if found is :at(start) {
       if is_part_of_more(change, start, passage, lines) { return :nowhere }
       var starts = Set.of(places(excerpt, lines).map(place => Size(place + own_above)))
-      starts.extend(rivals_above(run[..change.offset], start, lines))
-      for rival in rivals_below(run[end..], start + old_count, lines) {
-        starts.add(max(rival - old_count, 0))
+      starts.extend(starts_suggested_above(run[..change.offset], start, lines))
+      for other_end in ends_suggested_below(run[end..], start + old_count, lines) {
+        starts.add(max(other_end - old_count, 0))
       }
 
       starts.add(start)
@@ -298,7 +298,7 @@ fn size_before_blank(run: [OldText]) -> Size {
 // If the change's true place was edited, a twin of it may be all that still fits. What gives that
 // away is context that stops fitting at the twin, and goes on fitting somewhere else. These two
 // return where the change would start, or end, at each such place.
-fn rivals_above(above: [OldText], start: Size, lines: [List<u8>]) -> List<Size> {
+fn starts_suggested_above(above: [OldText], start: Size, lines: [List<u8>]) -> List<Size> {
   for size in 1..=min(above.size, context_sizes[0]) {
     run = above.last_items(size)
     if is_telling(run, above) and not fits_at(run, lines, start - size) {
@@ -309,7 +309,7 @@ fn rivals_above(above: [OldText], start: Size, lines: [List<u8>]) -> List<Size> 
   []
 }
 
-fn rivals_below(below: [OldText], end: Size, lines: [List<u8>]) -> List<Size> {
+fn ends_suggested_below(below: [OldText], end: Size, lines: [List<u8>]) -> List<Size> {
   for size in 1..=min(below.size, context_sizes[0]) {
     run = below[..size]
     if is_telling(run, below) and not fits_at(run, lines, end) { return places(run, lines) }

@@ -26,7 +26,7 @@ pub fn LeftSide.new(items: [Item]) -> LeftSide {
 
 // Whether the file has a copy of `added` at the change's place, or touching it, that the paste
 // doesn't show. `added` and `lines` are visible lines, and the change starts at `start`.
-pub fn LeftSide.lacks_copy(
+pub fn LeftSide.finds_unshown_copy(
   self,
   added: [List<u8>],
   change: Change,

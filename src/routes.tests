@@ -13,10 +13,10 @@ fn Line.text(self, label: Str, level: Str) -> Text {
   level.repeat(@depth) + label + "x".repeat(@length)
 }
 
-// Returns each line's indentation in levels, and its text. A tab is one level, and so are the
-// spaces that a screen shows for it.
-fn levels_of(contents: Str, spaces_per_level: Int) -> List<(Int, Text)> {
-  expanded(contents, spaces_per_level)
+// Returns each line's indentation in columns, and its text. So a tab equals the spaces that a
+// screen shows for it.
+fn indents_and_texts(contents: Str, tab_size: Int) -> List<(Int, Text)> {
+  expanded(contents, tab_size)
     .lines()
     .map(line => { (line.size - line.trim_start().size, "{line.trim()}") })
 }
@@ -36,8 +36,8 @@ test "a new line goes in with its own indentation, or is listed" (
   ]
   if below is some(last) { rows.push(kept(last.text("below", level))) }
   outcome = run(old_file(rows), route.deliver(Diff {}.paste(rows)))
-  is_made = levels_of(outcome.patched, route.tab_size else 8)
-    == levels_of(new_file(rows), route.tab_size else 8)
+  is_made = indents_and_texts(outcome.patched, route.tab_size else 8)
+    == indents_and_texts(new_file(rows), route.tab_size else 8)
   expect is_made or (outcome.patched == old_file(rows) and not outcome.is_complete)
 }
 

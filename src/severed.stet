@@ -126,7 +126,7 @@ fn broken_rows(pieces: [Piece], explained: Set<Int>, squeezed: Index) -> List<Br
   found
 }
 
-// Follows a line of the file from piece to piece, until a mark or that line's twin comes next.
+// Follows a line of the file from piece to piece, until a mark or its copy on the right comes next.
 fn broken_row_from(first: Int, pieces: [Piece], squeezed: Index) -> BrokenRow? {
   (head, below) = (pieces[first - 1], pieces[first..].first_items(max_pieces))
   if head.text.is_empty() {
@@ -147,8 +147,8 @@ fn broken_row_from(first: Int, pieces: [Piece], squeezed: Index) -> BrokenRow? {
 
     if known < joined.size {
       // The right side may start just as a clipped line goes on.
-      is_twin = any at in start..=known { are_alike(joined[..at], joined[at..]) }
-      return if is_twin { BrokenRow { first, last, is_change: false } } else { none }
+      is_unchanged = any at in start..=known { are_alike(joined[..at], joined[at..]) }
+      return if is_unchanged { BrokenRow { first, last, is_change: false } } else { none }
     }
   }
 

@@ -46,7 +46,7 @@ fn broken_lines(row: pastes.Row, side: Side, width: Int, breaker: Breaker) -> Li
 
 // A new line that lands on a line of its own, above the same old one, makes an unchanged row that
 // was broken just after a true gutter (see README.md).
-fn has_false_twin(rows: [pastes.Row]) -> Bool {
+fn has_false_unchanged_row(rows: [pastes.Row]) -> Bool {
   any at in 1..rows.size {
     rows[at - 1].mark == ">" and rows[at - 1].after != "" and rows[at].before == rows[at - 1].after
   }
@@ -73,7 +73,7 @@ test "if every row was broken before the gutter, each change is listed and none 
   has_old_text = pasted.any(row => (row.before else "") != "")
   if marked_lines.is_empty() or not (has_old_text or breaker.keeps_head_blanks) { return }
 
-  if breaker == :terminal and has_false_twin(pasted) { return }
+  if breaker == :terminal and has_false_unchanged_row(pasted) { return }
   all_trusted = List.filled_by(paste.size, at => at + 1)
   outcome = run(old_file(rows), with_margin(text_of(paste), margin), trusted: all_trusted)
   expect recover.edits(outcome.verdicts).is_empty()
@@ -103,7 +103,7 @@ test "a paste that has no change is still refused" {
   expect try_run(contents, each(contents, unified, quoted)) is none
 }
 
-test "a twin that starts past the gutter shows that the rows were broken before it" {
+test "an unchanged right side past the gutter shows that the rows were broken before it" {
   paste = "one\n{" ".repeat(30)}one\n\n{" ".repeat(27)}>\ntwo\n{" ".repeat(30)}two\n"
   expect recovered_count("one\ntwo\n", paste) == 0
 }
@@ -114,12 +114,12 @@ fn folded_row(left: Str, mark: Str, right: Str) -> Text {
   if row.is_empty() { "\n" } else { "{row[..80]}\n{row[80..]}\n" }
 }
 
-fn folded_twin(line: Str) -> Text { folded_row(line, " ", line) }
+fn folded_unchanged(line: Str) -> Text { folded_row(line, " ", line) }
 
 test "blank lines aren't misplaced if every row was broken before the gutter" with scenarios {
   contents = "from types import GenericAlias\n\n__all__ = [\"TopologicalSorter\", \"CycleError\"]\n"
-  paste =
-    contents.lines().map(line => folded_twin(line)).join("") + folded_row("", ">", "").repeat(2)
+  paste = contents.lines().map(line => folded_unchanged(line)).join("")
+    + folded_row("", ">", "").repeat(2)
   with_tool(() => {
     write_file("graph.py", contents)
     ran = run_command("graph.py", input: paste)
@@ -129,7 +129,7 @@ test "blank lines aren't misplaced if every row was broken before the gutter" wi
 }
 
 test "half a removal isn't made if every row was broken before the gutter" with scenarios {
-  paste = folded_row("int a;", "<", "") + folded_row("", "<", "") + folded_twin("int c;")
+  paste = folded_row("int a;", "<", "") + folded_row("", "<", "") + folded_unchanged("int c;")
   with_tool(() => {
     write_file("vars.c", "int a;\n\nint c;\n")
     ran = run_command("vars.c", input: paste)

@@ -3,19 +3,20 @@
 import ./columns { Ruler, blanks, indent_size, usual_tab_size, without_spaces }
 import ./rows { Gutter, Row }
 
-// `diff` starts the right side two columns after the mark, and screens have stops every four or
-// more.
-const min_shifted_distance = 6
-pub const min_tab_size = 4
+// Whether a screen's tabs are 4 or 8 wide, its stops are at multiples of this.
+pub const screen_stop_spacing = 4
+
+// `diff` starts the right side two columns after the mark, and a shift adds at least one stop.
+const min_shifted_distance = 2 + screen_stop_spacing
 
 // An unchanged row's width on the left, and the column where it has the right side start.
-pub data Twin { width: Int, right_column: Int }
+pub data UnchangedRow { width: Int, right_column: Int }
 
 // Whether the marked rows may have their right side start elsewhere than the gutter says. `paste`
 // has the lines without their margin, which was `margin_width` columns wide.
 pub fn is_suspected(
   marked: [Row],
-  twins: [Twin],
+  unchanged: [UnchangedRow],
   gutter: Gutter,
   paste: [List<u8>],
   margin_width: Int,
@@ -26,21 +27,21 @@ pub fn is_suspected(
   }
 
   column = gutter.right_column
-  if (column + margin_width) % min(ruler.tab_size, min_tab_size) != 0 { return false }
+  if (column + margin_width) % min(ruler.tab_size, screen_stop_spacing) != 0 { return false }
   is_far = column - gutter.mark_column >= min_shifted_distance
   has_small_tabs = ruler.tab_size < usual_tab_size
   if margin_width == 0 {
-    return is_far and (has_small_tabs or not vouch_for(column, twins))
+    return is_far and (has_small_tabs or not vouch_for(column, unchanged))
   }
 
   // A margin takes up a part of a line's first tab, which then looks like a smaller one.
   is_far or has_small_tabs
 }
 
-fn vouch_for(right_column: Int, twins: [Twin]) -> Bool {
-  agreeing = twins.filter(twin => twin.right_column == right_column)
-  twins.all(twin => twin.right_column >= right_column)
-    and spread(agreeing.map(twin => twin.width)) >= usual_tab_size
+fn vouch_for(right_column: Int, unchanged: [UnchangedRow]) -> Bool {
+  agreeing = unchanged.filter(row => row.right_column == right_column)
+  unchanged.all(row => row.right_column >= right_column)
+    and spread(agreeing.map(row => row.width)) >= usual_tab_size
 }
 
 // A tab after the mark leads to the right side, so that can't start later. If it starts between two

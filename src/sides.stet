@@ -23,17 +23,18 @@ pub data Sides {
 
 pub fn measure(cut: [Row], layout: Layout, file: Original) -> Sides {
   ruler = file.ruler
-  twins = cut.filter(row => row.mark == :unmarked and are_alike(row.left, ruler.visible(row.right)))
-  compared = twins + cut.filter(row => row.mark is some(mark) and mark != :unmarked)
-  padded_count = twins.count(row => shows_padding(row, file))
+  unchanged =
+    cut.filter(row => row.mark == :unmarked and are_alike(row.left, ruler.visible(row.right)))
+  compared = unchanged + cut.filter(row => row.mark is some(mark) and mark != :unmarked)
+  padded_count = unchanged.count(row => shows_padding(row, file))
   keeps_tabs = compared.any(row => row.has_tabs)
-  is_padded = not keeps_tabs and 2 * padded_count > twins.size
-  is_right_narrower = shows_narrower_right(compared, twins, file)
+  is_padded = not keeps_tabs and 2 * padded_count > unchanged.size
+  is_right_narrower = shows_narrower_right(compared, unchanged, file)
   drops_gaps = compared.any(row => row.fold is some(fold) and fold.lost_gap)
-  edge = seen_edge(twins, is_right_narrower, layout, file)
+  edge = seen_edge(unchanged, is_right_narrower, layout, file)
   Sides {
     left_width: left_width(compared, layout, file),
-    right_width: right_width(compared, twins, edge, layout, file),
+    right_width: right_width(compared, unchanged, edge, layout, file),
     seen_edge: edge,
     is_right_narrower,
     keeps_tabs,
@@ -70,15 +71,15 @@ fn margin_edges(compared: [Row], layout: Layout, file: Original) -> List<Int> {
 }
 
 // Whether blanks follow an unchanged row's whole line. If it was cut in a gap, they're its own.
-fn shows_padding(twin: Row, file: Original) -> Bool {
-  ends_in_blank(twin.right) and file.index.has(twin.left) and not twin.left.starts_with(twin.right)
+fn shows_padding(row: Row, file: Original) -> Bool {
+  ends_in_blank(row.right) and file.index.has(row.left) and not row.left.starts_with(row.right)
 }
 
 // A row that continues a changed line can look unchanged by chance, with less on its right. So a
 // row only counts if it starts a line of the file, or its left cell is wider than any on the right.
-fn shows_narrower_right(compared: [Row], twins: [Row], file: Original) -> Bool {
+fn shows_narrower_right(compared: [Row], unchanged: [Row], file: Original) -> Bool {
   ruler = file.ruler
-  shorter = twins.filter(row => ruler.visible(row.right).size < row.left.size)
+  shorter = unchanged.filter(row => ruler.visible(row.right).size < row.left.size)
   if shorter.is_empty() { return false }
   widest = compared.map(row => ruler.width(ruler.visible(row.right))).max() else 0
   shorter.any(row => file.index.has_start(row.left) or ruler.width(row.left) > widest)
@@ -95,8 +96,8 @@ fn left_width(compared: [Row], layout: Layout, file: Original) -> Int {
   if cut_count >= 2 { widest } else { max(widest, central) }
 }
 
-fn seen_edge(twins: [Row], is_narrower: Bool, layout: Layout, file: Original) -> Int? {
-  cells = twins.map(row => file.ruler.visible(row.right))
+fn seen_edge(unchanged: [Row], is_narrower: Bool, layout: Layout, file: Original) -> Int? {
+  cells = unchanged.map(row => file.ruler.visible(row.right))
   is_seen = is_narrower or cells.any(cell => is_cut_short(cell, layout.gutter.side_width(), file))
   if is_seen { cells.map(cell => file.ruler.width(cell)).max() } else { none }
 }
@@ -104,9 +105,15 @@ fn seen_edge(twins: [Row], is_narrower: Bool, layout: Layout, file: Original) ->
 // Too great a width would pass a clipped line as whole. So one cut line is enough to lower it, and
 // a new line outside ASCII, whose width depends on who counted it, can't raise it. Nor can one
 // that was rejoined, whose gap may have come out too wide.
-fn right_width(compared: [Row], twins: [Row], edge: Int?, layout: Layout, file: Original) -> Int {
+fn right_width(
+  compared: [Row],
+  unchanged: [Row],
+  edge: Int?,
+  layout: Layout,
+  file: Original,
+) -> Int {
   ruler = file.ruler
-  measurable = twins.list() + compared.filter(row => row.right.is_ascii() and row.fold is none)
+  measurable = unchanged.list() + compared.filter(row => row.right.is_ascii() and row.fold is none)
   widest = measurable.map(row => ruler.width(ruler.visible(row.right))).max() else 0
   max(widest, edge else layout.gutter.side_width())
 }

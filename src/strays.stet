@@ -48,13 +48,13 @@ pub fn find(lines: [Line], gutter: Gutter, file: Original, squeezed: Index) -> S
 pub fn is_crooked(lines: [Line], strays: Set<Int>, squeezed: Index) -> Bool {
   var aligned = 0, misaligned = 0, has_plain_slip = false
   for line in lines {
-    is_twin = not line.is_read and shows_line_twice(line, squeezed)
-    if is_twin or strays.has(line.row.number) { misaligned += 1 }
+    is_slipped = not line.is_read and shows_line_twice(line, squeezed)
+    if is_slipped or strays.has(line.row.number) { misaligned += 1 }
     is_unchanged = line.is_read and line.row.mark is some(:unmarked | :left_only)
     if is_unchanged and not line.row.left.is_empty() { aligned += 1 }
 
     // Nothing in such a row can have been measured differently, so its padding was altered.
-    if is_twin and line.row.shown.is_ascii() and not line.row.has_tabs { has_plain_slip = true }
+    if is_slipped and line.row.shown.is_ascii() and not line.row.has_tabs { has_plain_slip = true }
   }
 
   misaligned >= 2 and (has_plain_slip or 2 * misaligned > aligned)
