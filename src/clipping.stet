@@ -1,9 +1,9 @@
 // Decides whether a new line may have been clipped. Most tools leave no sign of that, so a line is
 // only taken to be whole if text that went on would have shown.
-import ./columns { Counting, Ruler, blanks, indent_size, usual_tab_size }
+import ./columns { Counting, Ruler, blanks, ends_in_blank, indent_size, usual_tab_size }
 import ./original { Original }
 import ./rows { Gutter }
-import ./sides { Sides, ends_in_blank }
+import ./sides { Sides }
 import ./tabs
 
 // A cut in a gap of two spaces, or after one space before a wide character, leaves this much room.

@@ -105,6 +105,8 @@ pub fn without_spaces(text: [u8]) -> List<u8> { text.filter(byte => byte != ' ')
 
 pub fn is_blank(text: [u8]) -> Bool { indent_size(text) == text.size }
 
+pub fn ends_in_blank(text: [u8]) -> Bool { text.last() is some(byte) and blanks.has(byte) }
+
 // The number of blank bytes that the text starts with.
 pub fn indent_size(text: [u8]) -> Int { text.skip(0, blanks) }
 

@@ -1,12 +1,13 @@
 // Rejoins rows that were broken as a whole, by mail or by a narrow terminal, so that the end of the
 // right side is on a line of its own. Such a tail looks like prose, so none is joined unless an
 // unchanged row shows that the paste was broken, and how.
-import ./columns { Ruler, blanks, indent_size, is_blank, spaces, without_blanks, without_spaces }
+import ./columns {
+  Ruler, blanks, ends_in_blank, indent_size, is_blank, spaces, without_blanks, without_spaces,
+}
 import ./joints { Rejoined, Wrapper, would_overflow }
 import ./layout { Layout }
 import ./original { Original }
 import ./rows { Fold, Row, is_break }
-import ./sides { ends_in_blank }
 
 // Cuts the paste into rows, with each broken one made whole.
 pub fn unfold(paste: [List<u8>], layout: Layout, file: Original) -> List<Row> {

@@ -6,16 +6,13 @@ import ./columns {
 import ./margins
 import ./old_text { without_ellipsis }
 import ./original { Original }
+import ./plain_diff
 import ./rows { Gutter, Row }
 import ./shifts { UnchangedRow }
 
 pub const common_tab_sizes: List<TabSize> = [8, 4, 2]  // The earliest wins a tie.
 const gutters_to_try = 6
 const votes_for_known_left = 8
-
-// Where `diff -y` has its marks by default, with tabs of 8 and with smaller ones.
-pub const plain_mark_column = 62
-const small_tabs_mark_column = 64
 
 pub data Layout {
   margin: List<u8> = [],
@@ -42,7 +39,7 @@ pub fn Layout.cut(self, paste: [List<u8>]) -> List<Row> {
 pub fn Layout.may_have_false_margin(self) -> Bool {
   not @margin.is_empty()
     and (@ruler.width(@margin) + @gutter.right_column) % shifts.screen_stop_spacing == 0
-    and @gutter.mark_column != plain_mark_column
+    and @gutter.mark_column != plain_diff.mark_column
 }
 
 // Returns none if no line of the paste has a mark in what could be a gutter.
@@ -102,7 +99,12 @@ fn Scored.beats(self, other: Scored, has_tabs: Bool) -> Bool {
 // other tab size stands if `diff` could have used it, which never has a mark at a stop of 8.
 fn is_plainer(layout: Layout, other: Layout) -> Bool {
   (size, other_size) = (layout.ruler.tab_size, other.ruler.tab_size)
-  plain = if size == usual_tab_size { plain_mark_column } else { small_tabs_mark_column }
+  plain = if size == usual_tab_size {
+    plain_diff.mark_column
+  } else {
+    plain_diff.small_tabs_mark_column
+  }
+
   layout.gutter.mark_column == plain
     and other.gutter.mark_column > plain
     and (size == other_size or other.gutter.mark_column % other_size == 0)

@@ -1,5 +1,5 @@
 // Reads rows as pairs of an old line and a new one, and tells them from the text around them.
-import ./columns { Ruler, is_blank, without_blanks, without_spaces }
+import ./columns { Ruler, ends_in_blank, is_blank, without_blanks, without_spaces }
 import ./doubts { Doubt, Flaw }
 import ./folds
 import ./joints { would_overflow }
@@ -7,7 +7,7 @@ import ./layout { Layout, are_alike }
 import ./old_text { OldText }
 import ./original { Index, Original }
 import ./rows { Mark, Row, is_break, is_fence }
-import ./sides { Sides, ends_in_blank }
+import ./sides { Sides }
 import ./strays
 import ./wraps { Wrapping }
 

@@ -1,12 +1,11 @@
 // Recognizes a paste whose rows were all broken before the gutter. The pieces that have the marks
 // line up as if they were rows, so whatever gutter was found in it is a false one.
-import ./columns { indent_size, is_blank, spaces, without_spaces }
+import ./columns { ends_in_blank, indent_size, is_blank, spaces, without_spaces }
 import ./layout { are_alike, free_marks }
 import ./margins
 import ./old_text { without_ellipsis }
 import ./original { Index, Original }
 import ./rows { Gutter, Row }
-import ./sides { ends_in_blank }
 
 const max_pieces = 8        // How many lines are searched for a row's mark or right side.
 const broken_per_whole = 2  // With more broken rows than this, whole ones are put down to chance.

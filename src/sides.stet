@@ -1,13 +1,13 @@
 // What a paste shows about its two sides: where they end, and what became of their blanks.
-import ./columns { Ruler, blanks, is_blank, without_blanks }
-import ./layout { Layout, are_alike, plain_mark_column }
+import ./columns { Ruler, blanks, ends_in_blank, is_blank, without_blanks }
+import ./layout { Layout, are_alike }
 import ./original { Original }
+import ./plain_diff
 import ./rows { Row }
 import ./shifts
 
 const max_gutter_offset = 4  // How far off center a gutter is believed to be.
 const max_unseen_margin = 8
-const plain_side_width = 61  // of `diff -y`
 
 pub data Sides {
   left_width: Int,
@@ -56,13 +56,13 @@ pub fn measure(cut: [Row], layout: Layout, file: Original) -> Sides {
 // likeliest edge is suspected then.
 fn margin_edges(compared: [Row], layout: Layout, file: Original) -> List<Int> {
   gutter = layout.gutter
-  if compared.any(row => not row.left.is_empty()) or gutter.mark_column == plain_mark_column {
+  if compared.any(row => not row.left.is_empty()) or gutter.mark_column == plain_diff.mark_column {
     return []
   }
 
   widest = compared.map(row => file.ruler.width(row.right)).max() else 0
   var edges = List<Int>()
-  if widest <= plain_side_width < gutter.side_width() { edges.push(plain_side_width) }
+  if widest <= plain_diff.side_width < gutter.side_width() { edges.push(plain_diff.side_width) }
   if file.shown.any(line => not line.is_empty()) {
     edges.push(max(widest, gutter.side_width() - max_unseen_margin))
   }
@@ -124,8 +124,6 @@ fn is_cut_short(cell: [u8], side_width: Int, file: Original) -> Bool {
     and file.index.has_start(cell)
     and not file.could_show(cell, side_width)
 }
-
-pub fn ends_in_blank(text: [u8]) -> Bool { text.last() is some(byte) and blanks.has(byte) }
 
 // Returns a row's right cell without any padding.
 pub fn Sides.new_text(self, row: Row) -> List<u8> {

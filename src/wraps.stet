@@ -1,9 +1,9 @@
 // Gathers the rows that show one line, where a side wrapped its lines instead of clipping them.
-import ./columns { Ruler, is_blank, spaces, without_blanks, without_spaces }
+import ./columns { Ruler, ends_in_blank, is_blank, spaces, without_blanks, without_spaces }
 import ./joints { Wrapper, would_overflow }
 import ./original { Index, Original }
 import ./rows { Mark, Row }
-import ./sides { Sides, ends_in_blank }
+import ./sides { Sides }
 import ./spills { Spills }
 
 // A row, and the rows that continue it.
