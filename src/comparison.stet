@@ -178,10 +178,8 @@ fn doubt_new_lines(edit items: List<Item>, found: Layout, edge: Edge) {
         pair.doubts.push(Doubt { line: pair.first_line, flaw: :clipped })
       }
 
-      if not found.is_right_column_sure and not pair.after.is_empty() {
-        pair.doubts.push(Doubt { line: pair.first_line, flaw: :unclear_indent })
-      } else if found.may_be_shifted and not pair.after.is_empty() {
-        pair.doubts.push(Doubt { line: pair.first_line, flaw: :shifted })
+      if found.indentation.flaw is some(flaw) and not pair.after.is_empty() {
+        pair.doubts.push(Doubt { line: pair.first_line, flaw })
       }
     }
   }

@@ -3,6 +3,7 @@
 import ./columns {
   Counting, Ruler, TabSize, blanks, indent_size, is_blank, usual_tab_size, without_blanks,
 }
+import ./doubts { Flaw }
 import ./margins
 import ./old_text { without_ellipsis }
 import ./original { Original }
@@ -14,13 +15,14 @@ pub const common_tab_sizes: List<TabSize> = [8, 4, 2]  // The earliest wins a ti
 const gutters_to_try = 6
 const votes_for_known_left = 8
 
-pub data Layout {
-  margin: List<u8> = [],
-  ruler: Ruler,
-  gutter: Gutter,
-  is_right_column_sure: Bool,    // If it isn't, nor is the indentation of any new line.
-  may_be_shifted: Bool = false,  // The same goes if the rows may have moved by a tab stop.
+// Whether it's known where the right side starts, and so how far the new lines are indented.
+pub table Indentation | flaw: Flaw? {
+  known               | none
+  unmeasured          | :unclear_indent  // The rows leave several columns possible.
+  shifted             | :shifted         // They show one, but may have moved by a tab stop.
 }
+
+pub data Layout { margin: List<u8> = [], ruler: Ruler, gutter: Gutter, indentation: Indentation }
 
 pub fn Layout.cut(self, paste: [List<u8>]) -> List<Row> {
   claim result.size == paste.size
@@ -113,7 +115,7 @@ fn is_plainer(layout: Layout, other: Layout) -> Bool {
 // Stands in for the layout of a paste that has no gutter, and so no rows.
 pub fn placeholder() -> Layout {
   gutter = Gutter { mark_column: 1, right_column: 3 }
-  Layout { ruler: Ruler {}, gutter, is_right_column_sure: false }
+  Layout { ruler: Ruler {}, gutter, indentation: :unmeasured }
 }
 
 fn rulers_to_try(paste: [[u8]], contents: [u8], tab_size: TabSize?) -> List<Ruler> {
@@ -183,7 +185,7 @@ fn with_marks_at(mark_column: Int, paste: [List<u8>], margin: [u8], file: Origin
   narrow = Layout {
     ruler,
     gutter: Gutter { mark_column, right_column: nearest },
-    is_right_column_sure: false,
+    indentation: :unmeasured,
   }
 
   cut = narrow.cut(paste).filter(row => not is_blank(row.right))
@@ -200,14 +202,21 @@ fn with_marks_at(mark_column: Int, paste: [List<u8>], margin: [u8], file: Origin
   }
 
   marked = cut.filter(row => row.mark != :unmarked)
-  (right_column, is_right_column_sure) = match by_votes(votes).first() {
+  (right_column, is_measured) = match by_votes(votes).first() {
     some(column) => (column, true)
     none => right_column_from_marked(marked, narrow)
   }
 
   gutter = Gutter { mark_column, right_column }
-  may_be_shifted = shifts.is_suspected(marked, unchanged, gutter, paste, ruler.width(margin), ruler)
-  Layout { margin, ruler, gutter, is_right_column_sure, may_be_shifted }
+  indentation: Indentation = if not is_measured {
+    :unmeasured
+  } else if shifts.is_suspected(marked, unchanged, gutter, paste, ruler.width(margin), ruler) {
+    :shifted
+  } else {
+    :known
+  }
+
+  Layout { margin, ruler, gutter, indentation }
 }
 
 // With no unchanged row to go by, the right side starts where `diff` would start it: two or three

@@ -45,8 +45,8 @@ test "diff gives no room to characters outside ASCII in the C locale" {
 
 test "with no unchanged row, the right side starts where a line keeps its indentation" {
   expect columns_of("  a\n", "  a       |    b\n") == (10, 13)
-  expect found("  a\n", "  a       |    b\n")?.is_right_column_sure == true
-  expect found("  a\n", "  a       |         b\n")?.is_right_column_sure == false
+  expect found("  a\n", "  a       |    b\n")?.indentation == :known
+  expect found("  a\n", "  a       |         b\n")?.indentation == :unmeasured
   expect columns_of("  a\n", "  a\t  |\t    b\n") == (10, 16)
 }
 

@@ -87,7 +87,7 @@ fn is_all_in_tabs(rows: [Row], paste: [[u8]], tab_size: TabSize) -> Bool {
 
 // With the wrong margin, an unchanged row has the right side start elsewhere than a tab would.
 fn is_ruled_out_by_tabs(rival: Layout, found: Layout) -> Bool {
-  starts_at_tab(found) and rival.is_right_column_sure and not starts_at_tab(rival)
+  starts_at_tab(found) and rival.indentation != :unmeasured and not starts_at_tab(rival)
 }
 
 fn starts_at_tab(found: Layout) -> Bool {
