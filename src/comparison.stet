@@ -1,7 +1,7 @@
 // Reads a paste, with the original file's help, as passages of changes.
 import ./bare
 import ./clipping { Edge }
-import ./columns { TabSize }
+import ./columns { Ruler, TabSize }
 import ./doubts { Doubt }
 import ./folds
 import ./layout { Layout }
@@ -38,12 +38,13 @@ pub fn read_paste(
 ) -> Comparison? {
   claim if result is some(compared) { compared.file.lines.flat_map(line => line) == contents }
 
-  best = layout.find(paste.lines(), contents, tab_size)
-  likeliest = try read_as(best, paste.lines(), contents)
+  file = Original.new(contents, Ruler {})
+  best = layout.find(paste.lines(), file, tab_size)
+  likeliest = try read_as(best, paste.lines(), file)
   found = best else return likeliest
   if readings.are_pinned(likeliest.passages, likeliest.file) { return likeliest }
   others = rivals.find(paste.lines(), found, likeliest.file, tab_size).filter_map(rival => {
-    read_as(rival.layout, rival.paste.map(line => line[..]), contents)
+    read_as(rival.layout, rival.paste.map(line => line[..]), file)
   })
 
   if others.is_empty() { return likeliest }
@@ -91,11 +92,11 @@ fn best_fitting(
   (kept, weighed)
 }
 
-fn read_as(best: Layout?, paste: [[u8]], contents: [u8]) -> Comparison? {
-  claim if result is some(compared) { compared.file.lines.flat_map(line => line) == contents }
+fn read_as(best: Layout?, paste: [[u8]], original: Original) -> Comparison? {
+  claim if result is some(compared) { compared.file.lines == original.lines }
 
   found = best else layout.placeholder()
-  file = Original.new(contents, found.ruler)
+  file = original.with_ruler(found.ruler)
   lines = margins.clean(paste, found.margin, found.ruler)
   cut: List<Row> = if best is none { [] } else { folds.unfold(lines, found, file) }
   measured = sides.measure(cut, found, file)

@@ -45,11 +45,11 @@ pub fn Layout.may_have_false_margin(self) -> Bool {
 }
 
 // Returns none if no line of the paste has a mark in what could be a gutter.
-pub fn find(paste: [[u8]], contents: [u8], tab_size: TabSize?) -> Layout? {
+pub fn find(paste: [[u8]], file: Original, tab_size: TabSize?) -> Layout? {
   var best: Scored? = none
-  for ruler in rulers_to_try(paste, contents, tab_size) {
-    file = Original.new(contents, ruler)
-    for margin in margins.to_try(paste, file) { try_gutters(edit best, paste, margin, file) }
+  for ruler in rulers_to_try(paste, file, tab_size) {
+    seen = file.with_ruler(ruler)
+    for margin in margins.to_try(paste, seen) { try_gutters(edit best, paste, margin, seen) }
   }
 
   best?.layout
@@ -118,8 +118,8 @@ pub fn placeholder() -> Layout {
   Layout { ruler: Ruler {}, gutter, indentation: :unmeasured }
 }
 
-fn rulers_to_try(paste: [[u8]], contents: [u8], tab_size: TabSize?) -> List<Ruler> {
-  has_tabs = contents.has('\t') or paste.any(line => line.has('\t'))
+fn rulers_to_try(paste: [[u8]], file: Original, tab_size: TabSize?) -> List<Ruler> {
+  has_tabs = file.has_tabs() or paste.any(line => line.has('\t'))
   sizes: List<TabSize> = match tab_size {
     some(size) => [size]
     none => if has_tabs { common_tab_sizes } else { [common_tab_sizes[0]] }

@@ -1,6 +1,18 @@
 import ./runs { judged }
 
-fn found(contents: Str, paste: Str) -> Layout? { find(paste.bytes.lines(), contents, none) }
+fn found(contents: Str, paste: Str) -> Layout? {
+  find(paste.bytes.lines(), Original.new(contents, Ruler {}), none)
+}
+
+// Returns a paste's rows as they're first cut, with its layout and the file, for other tests.
+pub fn rows_in(contents: Str, paste: Str) -> (List<Row>, Layout, Original) {
+  layout = found(contents, paste) else panic("the paste has a gutter")
+  (
+    layout.cut(paste.bytes.lines().map(line => copy line)),
+    layout,
+    Original.new(contents, layout.ruler),
+  )
+}
 
 fn columns_of(contents: Str, paste: Str) -> (Int, Int)? {
   gutter = (try found(contents, paste)).gutter

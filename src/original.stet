@@ -6,6 +6,8 @@ pub data Original {
   lines: List<List<u8>>,  // exact, with their line endings
   shown: List<List<u8>>,  // what's visible of each line
   index: Index,           // of `shown`
+  // The same without spaces, which a wrap or a slip may change. Every ruler shares it.
+  squeezed: Frozen<Index>,
 }
 
 pub fn Original.new(contents: [u8], ruler: Ruler) -> Original {
@@ -16,8 +18,26 @@ pub fn Original.new(contents: [u8], ruler: Ruler) -> Original {
   lines = contents.split_inclusive('\n').map(line => copy line)
   prove lines == contents.split_inclusive('\n')
   shown = lines.map(line => ruler.visible(without_ending(line)))
-  Original { ruler, lines, shown, index: Index.new(shown) }
+  squeezed = Frozen.of(Index.new(shown.map(line => without_spaces(line))))
+  Original { ruler, lines, shown, index: Index.new(shown), squeezed }
 }
+
+// Returns the same file, as a tool with this ruler would show it.
+pub fn Original.with_ruler(self, ruler: Ruler) -> Original {
+  claim result.lines == @lines
+  claim if ruler == @ruler {
+    result.shown == @shown
+  } else {
+    result.shown.size == @lines.size
+      and every at, line in @lines { result.shown[at] == ruler.visible(without_ending(line)) }
+  }
+
+  if ruler == @ruler { return self }
+  shown = @lines.map(line => ruler.visible(without_ending(line)))
+  Original { ruler, lines: @lines, shown, index: Index.new(shown), squeezed: @squeezed }
+}
+
+pub fn Original.has_tabs(self) -> Bool { @lines.any(line => line.has('\t')) }
 
 // Whether a side of this width would show some line, whole or clipped, as just this cell.
 pub fn Original.could_show(self, cell: [u8], side_width: Int) -> Bool {
@@ -81,6 +101,11 @@ test "a file's lines are kept exactly, and shown without tabs or endings" {
   expect original.lines.map(line => line.utf8_lossy()) == ["\ta \r\n", "\n", "b"]
   expect original.shown.map(line => line.utf8_lossy()) == ["    a", "", "b"]
   expect original.lines.map(line => ending(line).utf8_lossy()) == ["\r\n", "\n", ""]
+}
+
+test "a file with another ruler is as if it had been read with it" (words: List<Text>) {
+  (contents, ruler) = (words.join("\t \n\t"), Ruler { tab_size: each(2, 8) })
+  expect Original.new(contents, Ruler {}).with_ruler(ruler) == Original.new(contents, ruler)
 }
 
 test "an index agrees with a search of every line" (lines: List<List<u8>>, text: List<u8>) {

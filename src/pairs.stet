@@ -5,7 +5,7 @@ import ./folds
 import ./joints { would_overflow }
 import ./layout { Layout, are_alike }
 import ./old_text { OldText }
-import ./original { Index, Original }
+import ./original { Original }
 import ./rows { Mark, Row, is_break, is_fence }
 import ./sides { Sides }
 import ./strays
@@ -42,8 +42,7 @@ pub fn read_items(cut: [Row], layout: Layout, sides: Sides, file: Original) -> L
   wrapping = wraps.gather(cut, sides, file)
   groups = wrapping.groups
   is_folded = cut.any(row => row.fold is not none)
-  squeezed = Index.new(file.shown.map(line => without_spaces(line)))
-  found = List.filled_by(groups.size, at => pair_of(wrapping, at, is_folded, sides, file, squeezed))
+  found = List.filled_by(groups.size, at => pair_of(wrapping, at, is_folded, sides, file))
   var widest = 0, last_row_at = 0, lines = List<strays.Line>()
   for at, group in groups {
     for row in group.rows {
@@ -55,9 +54,9 @@ pub fn read_items(cut: [Row], layout: Layout, sides: Sides, file: Original) -> L
     last_row_at = at
   }
 
-  stray_lines = strays.find(lines, layout.gutter, file, squeezed)
+  stray_lines = strays.find(lines, layout.gutter, file)
   is_crooked =
-    strays.is_crooked(lines, stray_lines, squeezed) or strays.has_only_code_marks(lines, file)
+    strays.is_crooked(lines, stray_lines, file) or strays.has_only_code_marks(lines, file)
   var items = List<Item>()
   for at, group in groups {
     row = group.rows[0]
@@ -144,14 +143,7 @@ fn could_follow_gap(above: Row, row: Row, is_folded: Bool, sides: Sides, ruler: 
   ruler.width(above.right) + ruler.width(text) <= sides.right_width
 }
 
-fn pair_of(
-  wrapping: Wrapping,
-  at: Int,
-  is_folded: Bool,
-  sides: Sides,
-  file: Original,
-  squeezed: Index,
-) -> Pair? {
+fn pair_of(wrapping: Wrapping, at: Int, is_folded: Bool, sides: Sides, file: Original) -> Pair? {
   // A new line is the right cells of its rows, in order, and nothing more.
   claim if result is some(pair) and pair.has_new() {
     without_blanks(pair.after)
@@ -164,7 +156,7 @@ fn pair_of(
   mark = try group.rows[0].mark
   left = group.left_pieces()
   right = group.right_pieces(ruler)
-  if mark == :unmarked and not show_same_line(left, right, sides, ruler, squeezed) { return none }
+  if mark == :unmarked and not show_same_line(left, right, sides, file) { return none }
 
   // A rule or an ellipsis may be repeated on each side.
   is_ornament =
@@ -218,13 +210,7 @@ fn pair_of(
 fn is_rule(cell: [u8]) -> Bool { cell.size >= 3 and cell.all(byte => rule_symbols.has(byte)) }
 
 // Whether two sides' pieces are one line, but for how each side wrapped or clipped it.
-fn show_same_line(
-  left: [List<u8>],
-  right: [List<u8>],
-  sides: Sides,
-  ruler: Ruler,
-  squeezed: Index,
-) -> Bool {
+fn show_same_line(left: [List<u8>], right: [List<u8>], sides: Sides, file: Original) -> Bool {
   if left == right { return true }
   if not are_alike(left[0], right[0]) { return false }
   whole_left = left.flatten()
@@ -232,7 +218,7 @@ fn show_same_line(
   if without_spaces(whole_left) == without_spaces(whole_right) { return true }
 
   // What stands below a right cell may be a row that slipped, unless the file's line goes on so.
-  if right.size > 1 and not squeezed.has_start(without_spaces(whole_right)) { return false }
-  (left is [cell] and OldText.new(cell, ruler, sides.left_width).fits(whole_right))
-    or (right is [cell] and OldText.new(cell, ruler, sides.right_width).fits(whole_left))
+  if right.size > 1 and not file.squeezed.has_start(without_spaces(whole_right)) { return false }
+  (left is [cell] and OldText.new(cell, file.ruler, sides.left_width).fits(whole_right))
+    or (right is [cell] and OldText.new(cell, file.ruler, sides.right_width).fits(whole_left))
 }

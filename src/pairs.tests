@@ -3,10 +3,7 @@ import ./sides
 
 // Returns a character for each item: its mark, = if it's unchanged, p for prose and ? for damage.
 fn kinds(contents: Str, paste: Str) -> Text {
-  lines = paste.bytes.lines().map(line => copy line)
-  found = layout.find(paste.bytes.lines(), contents, none) else panic("the paste has a gutter")
-  file = Original.new(contents, found.ruler)
-  cut = found.cut(lines)
+  (cut, found, file) = layout.rows_in(contents, paste)
   items = read_items(cut, found, sides.measure(cut, found, file), file)
   items
     .map(item => match item {

@@ -2,15 +2,14 @@
 import ./columns { without_spaces }
 import ./locate
 import ./old_text { places }
-import ./original { Index, Original }
+import ./original { Original }
 import ./passages { Passage }
 
 // Whether each passage has a line that the file has just once, however it's indented. No other
 // reading can then put it elsewhere.
 pub fn are_pinned(read: [Passage], file: Original) -> Bool {
-  squeezed = Index.new(file.shown.map(line => without_spaces(line)))
   read.all(passage => passage.old_lines.any(line => {
-    file.index.has_start(line.shown) and squeezed.has_start_once(without_spaces(line.shown))
+    file.index.has_start(line.shown) and file.squeezed.has_start_once(without_spaces(line.shown))
   }))
 }
 

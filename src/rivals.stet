@@ -30,11 +30,11 @@ pub fn find(paste: [[u8]], found: Layout, file: Original, tab_size: TabSize?) ->
     .filter(margin => { cut.all(row => paste[row.number - 1].starts_with(margin)) })
 
   keeps_tabs = cut.any(row => paste[row.number - 1].trim().has('\t'))
-  may_hide_tabs = not keeps_tabs and file.lines.any(line => line.has('\t'))
+  may_hide_tabs = not keeps_tabs and file.has_tabs()
   var rivals = List<Rival>()
   for size in sizes_to_try(found, may_hide_tabs, tab_size) {
     ruler = Ruler { ..found.ruler, tab_size: size }
-    seen = if ruler == found.ruler { file } else { Original.new(file.lines.flatten(), ruler) }
+    seen = if ruler == found.ruler { file } else { file.with_ruler(ruler) }
     for margin in shared {
       if (margin != found.margin or ruler != found.ruler)
           and all_fit(telling, paste, seen, line => margins.clean([line], margin, ruler)[0])

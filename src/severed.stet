@@ -4,7 +4,7 @@ import ./columns { ends_in_blank, indent_size, is_blank, spaces, without_spaces 
 import ./layout { are_alike, free_marks }
 import ./margins
 import ./old_text { without_ellipsis }
-import ./original { Index, Original }
+import ./original { Original }
 import ./rows { Gutter, Row }
 
 const max_pieces = 8        // How many lines are searched for a row's mark or right side.
@@ -15,7 +15,6 @@ const broken_per_whole = 2  // With more broken rows than this, whole ones are p
 pub fn find(paste: [[u8]], cut: [Row], gutter: Gutter, file: Original) -> List<Int> {
   whole = Set.of(cut.filter(row => looks_whole(row, gutter, file)).map(row => row.number))
   if 2 * whole.size > paste.size { return [] }
-  squeezed = Index.new(file.shown.map(line => without_spaces(line)))
   for margin in margins_to_try(paste, file) {
     pieces = pieces_of(paste, margin, file)
     has_stray_mark =
@@ -27,7 +26,7 @@ pub fn find(paste: [[u8]], cut: [Row], gutter: Gutter, file: Original) -> List<I
       explained.extend(rejoined_lines(cut, pieces, gutter, file))
     }
 
-    broken = broken_rows(pieces, explained, squeezed)
+    broken = broken_rows(pieces, explained, file)
     whole_count = whole.size - broken.count(row => whole.has(row.last))
     doubts_gutter = has_stray_mark
       or has_mark_below_blank(pieces)
@@ -111,10 +110,10 @@ fn rejoined_lines(cut: [Row], pieces: [Piece], gutter: Gutter, file: Original) -
 data BrokenRow { first: Int, last: Int, is_change: Bool }
 
 // None of them starts on one of the `explained` lines.
-fn broken_rows(pieces: [Piece], explained: Set<Int>, squeezed: Index) -> List<BrokenRow> {
+fn broken_rows(pieces: [Piece], explained: Set<Int>, file: Original) -> List<BrokenRow> {
   var found = List<BrokenRow>(), line = 1
   while line <= pieces.size {
-    if not explained.has(line) and broken_row_from(line, pieces, squeezed) is some(row) {
+    if not explained.has(line) and broken_row_from(line, pieces, file) is some(row) {
       found.push(row)
       line = row.last
     }
@@ -126,7 +125,7 @@ fn broken_rows(pieces: [Piece], explained: Set<Int>, squeezed: Index) -> List<Br
 }
 
 // Follows a line of the file from piece to piece, until a mark or its copy on the right comes next.
-fn broken_row_from(first: Int, pieces: [Piece], squeezed: Index) -> BrokenRow? {
+fn broken_row_from(first: Int, pieces: [Piece], file: Original) -> BrokenRow? {
   (head, below) = (pieces[first - 1], pieces[first..].first_items(max_pieces))
   if head.text.is_empty() {
     tail = try below.first()
@@ -134,12 +133,12 @@ fn broken_row_from(first: Int, pieces: [Piece], squeezed: Index) -> BrokenRow? {
     return BrokenRow { first, last: first + 1, is_change: tail.is_change_at(0) }
   }
 
-  if head.marks.has(0) or not squeezed.has_start(head.text) { return none }
+  if head.marks.has(0) or not file.squeezed.has_start(head.text) { return none }
   var joined = copy head.text
   for offset, piece in below {
     (start, last) = (joined.size, first + offset + 1)
     joined.extend(piece.text)
-    known = squeezed.known_start(joined).size
+    known = file.squeezed.known_start(joined).size
     if piece.marks.first_where(at => start + at <= known) is some(at) {
       return BrokenRow { first, last, is_change: piece.is_change_at(at) }
     }

@@ -2,9 +2,8 @@ import ./layout
 import ./rows { Fold }
 
 fn measured(contents: Str, paste: Str) -> Sides {
-  lines = paste.bytes.lines().map(line => copy line)
-  found = layout.find(paste.bytes.lines(), contents, none) else panic("the paste has a gutter")
-  measure(found.cut(lines), found, Original.new(contents, found.ruler))
+  (cut, found, file) = layout.rows_in(contents, paste)
+  measure(cut, found, file)
 }
 
 fn widths(contents: Str, paste: Str) -> (Int, Int) {
@@ -28,11 +27,10 @@ test "a long new line widens the right side, unless its width is in doubt" {
 }
 
 test "a rejoined new line doesn't widen the right side" {
-  (contents, paste) = ("a\nb\n", "a       a\nb     | abc   ghi".bytes.lines())
-  found = layout.find(paste, contents, none) else panic("the paste has a gutter")
-  var cut = found.cut(paste.map(line => copy line))
+  (rows, found, file) = layout.rows_in("a\nb\n", "a       a\nb     | abc   ghi")
+  var cut = rows
   cut[1].fold = Fold {}
-  expect measure(cut, found, Original.new(contents, found.ruler)).right_width == 5
+  expect measure(cut, found, file).right_width == 5
 }
 
 test "padding isn't taken for blanks that the lines end in" {

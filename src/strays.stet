@@ -2,7 +2,7 @@
 // line that isn't a row is taken for prose, and nobody is told about it.
 import ./columns { blanks, indent_size, is_blank, without_spaces }
 import ./layout { are_alike, free_marks }
-import ./original { Index, Original }
+import ./original { Original }
 import ./rows { Gutter, Row, is_break, mark_of }
 
 const change_symbols = ascii_set("|<>")
@@ -20,9 +20,9 @@ fn Line.is_marked(self) -> Bool { @is_read and @row.mark != :unmarked }
 // Mail that's written in HTML has no-break spaces in its gaps.
 fn Line.text(self) -> List<u8> { @row.shown.replace("\u{a0}", " ") }
 
-// Returns their numbers in the paste. `squeezed` has the file's lines without their spaces, since a
-// slip that moves a mark often changes those too.
-pub fn find(lines: [Line], gutter: Gutter, file: Original, squeezed: Index) -> Set<Int> {
+// Returns their numbers in the paste. Lines are compared without their spaces, since a slip that
+// moves a mark often changes those too.
+pub fn find(lines: [Line], gutter: Gutter, file: Original) -> Set<Int> {
   var found = Set<Int>(), follows_prose = false
   for at, line in lines {
     if is_blank(line.row.shown) { continue }
@@ -30,14 +30,13 @@ pub fn find(lines: [Line], gutter: Gutter, file: Original, squeezed: Index) -> S
       and line.text().trim().starts_with(">")
       and not (lines.get(at + 1) is some(below) and below.is_full_row())
     is_stray = not line.is_read
-      and ((leads_with_mark(line) and not is_quotation)
-        or is_like_row(line, gutter, file, squeezed))
-    is_tail = (at > 0 and is_one_row(lines[at - 1], line, is_stray, file, squeezed))
+      and ((leads_with_mark(line) and not is_quotation) or is_like_row(line, gutter, file))
+    is_tail = (at > 0 and is_one_row(lines[at - 1], line, is_stray, file))
       or (at > 1 and is_parted_by_blanks(lines[at - 2], lines[at - 1], line, gutter))
     if is_tail { found.add(lines[at - 1].row.number) }
     if is_stray or (is_tail and not line.is_read) { found.add(line.row.number) }
     follows_prose = not (line.is_read or is_stray or is_tail)
-      and not (is_break(line.row.shown) or shows_line_twice(line, squeezed))
+      and not (is_break(line.row.shown) or shows_line_twice(line, file))
   }
 
   found
@@ -45,10 +44,10 @@ pub fn find(lines: [Line], gutter: Gutter, file: Original, squeezed: Index) -> S
 
 // Whether so much is out of line that the gutter may be the wrong one, or not straight. Only an
 // unchanged row speaks for it, since that shows where both sides start.
-pub fn is_crooked(lines: [Line], strays: Set<Int>, squeezed: Index) -> Bool {
+pub fn is_crooked(lines: [Line], strays: Set<Int>, file: Original) -> Bool {
   var aligned = 0, misaligned = 0, has_plain_slip = false
   for line in lines {
-    is_slipped = not line.is_read and shows_line_twice(line, squeezed)
+    is_slipped = not line.is_read and shows_line_twice(line, file)
     if is_slipped or strays.has(line.row.number) { misaligned += 1 }
     is_unchanged = line.is_read and line.row.mark is some(:unmarked | :left_only)
     if is_unchanged and not line.row.left.is_empty() { aligned += 1 }
@@ -72,25 +71,25 @@ fn leads_with_mark(line: Line) -> Bool {
 }
 
 // That's an unchanged row which doesn't line up.
-fn shows_line_twice(line: Line, squeezed: Index) -> Bool {
+fn shows_line_twice(line: Line, file: Original) -> Bool {
   text = without_spaces(line.text())
   half = text[..text.size / 2]
-  text == half.list() + half and squeezed.has_start(half)
+  text == half.list() + half and file.squeezed.has_start(half)
 }
 
 // Whether it has a line of the file beside different text, or a mark outside the gutter.
-fn is_like_row(line: Line, gutter: Gutter, file: Original, squeezed: Index) -> Bool {
+fn is_like_row(line: Line, gutter: Gutter, file: Original) -> Bool {
   if not is_blank(line.row.right) and file.index.has_start(line.row.left) { return true }
   text = line.text()
   if text.ends_with(" <") { return true }
-  if squeezed.has_start(without_spaces(text)) { return false }  // It quotes the file.
+  if file.squeezed.has_start(without_spaces(text)) { return false }  // It quotes the file.
   if has_other_side(text, file) or has_mark_in_gutter(text, gutter, file) { return true }
   free_marks(text, file.ruler).any(((at, column)) => {
     left = without_spaces(text[..at])
     has_gap = text[..at].ends_with("  ")
     (column - gutter.mark_column).abs() <= stray_mark_distance
-      or (column >= min_stray_mark_column and (has_gap or squeezed.has_start(left)))
-      or (not left.is_empty() and squeezed.has(left))
+      or (column >= min_stray_mark_column and (has_gap or file.squeezed.has_start(left)))
+      or (not left.is_empty() and file.squeezed.has(left))
   })
 }
 
@@ -123,18 +122,18 @@ fn is_parted_by_blanks(above: Line, middle: Line, below: Line, gutter: Gutter) -
 }
 
 // Whether the two lines could be one row, which was broken before its mark.
-fn is_one_row(head: Line, tail: Line, is_stray: Bool, file: Original, squeezed: Index) -> Bool {
+fn is_one_row(head: Line, tail: Line, is_stray: Bool, file: Original) -> Bool {
   if head.row.shown.is_empty() { return false }
 
   // A symbol in the tail's code may have landed in the gutter.
   is_chance_row = tail.is_marked() and not file.index.has_start(tail.row.left)
   if is_blank(head.row.shown) { return is_stray or is_chance_row }
-  if head.is_read or not squeezed.has_start(without_spaces(head.text())) { return false }
+  if head.is_read or not file.squeezed.has_start(without_spaces(head.text())) { return false }
   if tail.is_read {
     return is_chance_row or (tail.is_marked() and tail.row.left.is_empty())
   }
 
   leads_with_mark(tail)
     or (not free_marks(tail.text(), file.ruler).is_empty()
-      and not squeezed.has_start(without_spaces(tail.text())))
+      and not file.squeezed.has_start(without_spaces(tail.text())))
 }

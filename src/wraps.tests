@@ -6,10 +6,7 @@ import ./sides
 
 // Returns how many rows each group has.
 fn group_sizes(contents: Str, paste: Str) -> List<Int> {
-  lines = paste.bytes.lines().map(line => copy line)
-  found = layout.find(paste.bytes.lines(), contents, none) else panic("the paste has a gutter")
-  file = Original.new(contents, found.ruler)
-  cut = found.cut(lines)
+  (cut, found, file) = layout.rows_in(contents, paste)
   gather(cut, sides.measure(cut, found, file), file).groups.map(group => group.rows.size)
 }
 
