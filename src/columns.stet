@@ -110,5 +110,8 @@ pub fn ends_in_blank(text: [u8]) -> Bool { text.last() is some(byte) and blanks.
 // The number of blank bytes that the text starts with.
 pub fn indent_size(text: [u8]) -> Int { text.skip(0, blanks) }
 
+// How far the greatest of these widths or sizes is from the least.
+pub fn spread(sizes: [Int]) -> Int { (sizes.max() else 0) - (sizes.min() else 0) }
+
 // All of a text but its spacing, which is the only part of a new line that's ever inferred.
 pub spec fn without_blanks(text: [u8]) -> [u8] { text.filter(byte => byte != ' ' and byte != '\t') }

@@ -15,6 +15,7 @@ import ./rivals
 import ./rows { Row }
 import ./severed
 import ./sides { Sides }
+import ./wraps
 
 pub data Comparison {
   file: Original,
@@ -99,20 +100,25 @@ fn read_as(best: Layout?, paste: [[u8]], original: Original) -> Comparison? {
   file = original.with_ruler(found.ruler)
   lines = margins.clean(paste, found.margin, found.ruler)
   cut: List<Row> = if best is none { [] } else { folds.unfold(lines, found, file) }
-  measured = sides.measure(cut, found, file)
+  compared = sides.compared_rows(cut, found.ruler)
+  measured = sides.measure(compared, found, file)
   unread = severed.find(paste, cut, found.gutter, file)
   items = if unread.is_empty() {
-    pairs.read_items(cut, found, measured, file)
+    wrapping = wraps.gather(cut, measured, file)
+    var read = pairs.read_items(wrapping, found, measured, file)
+    clipping.doubt_at_window(edit read, wrapping, measured)
+    read
   } else {
     unread.map(line => Item.damaged(line))
   }
 
-  compared = Comparison.new(items, found, measured, file)
-  if compared.passages.is_empty() and compared.damaged_lines.is_empty() { none } else { compared }
+  made = Comparison.new(items, compared, found, measured, file)
+  if made.passages.is_empty() and made.damaged_lines.is_empty() { none } else { made }
 }
 
 fn Comparison.new(
   take items: List<Item>,
+  compared: [Row],
   found: Layout,
   measured: Sides,
   take file: Original,
@@ -136,14 +142,15 @@ fn Comparison.new(
     }
   }
 
-  edge = Edge.new(measured, found.gutter, file)
+  edge = Edge.new(compared, measured, found, file)
   prove every end: Int {
     if is_at_edge(end, found, measured) { edge.is_reached_at(end) }
   }
 
   damaged_lines = items.filter_map(item => if item is :damaged(line) { line } else { none })
   left_side = LeftSide.new(items)
-  doubt_new_lines(edit items, found, edge)
+  clipping.doubt_at_edge(edit items, edge, found.ruler)
+  doubt_indentation(edit items, found)
   split = bare.split_each(passages.split(items), file.shown)
   Comparison { file, sides: measured, edge, left_side, passages: split, damaged_lines }
 }
@@ -160,28 +167,13 @@ spec fn is_passed_on(item: Item, split: [Passage], damaged_lines: [Int]) -> Bool
   }
 }
 
-fn doubt_new_lines(edit items: List<Item>, found: Layout, edge: Edge) {
+fn doubt_indentation(edit items: List<Item>, found: Layout) {
   claim passages.keeps_pairs(items, old items)
 
-  // A new line that reaches an edge is in doubt, unless the paste shows that it ends there.
-  claim every item in items {
-    if item is :pair(pair)
-        and pair.has_new()
-        and pair.open_end is some(piece)
-        and edge.is_reached_at(found.ruler.width(piece)) {
-      pair.doubts.has(Doubt { line: pair.first_line, flaw: :clipped })
-    }
-  }
-
+  flaw = found.indentation.flaw else return
   for edit item in items {
-    if edit item is :pair(pair) and pair.has_new() {
-      if pair.open_end is some(piece) and edge.may_have_cut(piece, found.ruler) {
-        pair.doubts.push(Doubt { line: pair.first_line, flaw: :clipped })
-      }
-
-      if found.indentation.flaw is some(flaw) and not pair.after.is_empty() {
-        pair.doubts.push(Doubt { line: pair.first_line, flaw })
-      }
+    if edit item is :pair(pair) and pair.has_new() and not pair.after.is_empty() {
+      pair.doubts.push(Doubt { line: pair.first_line, flaw })
     }
   }
 }

@@ -10,8 +10,6 @@ import ./passages { Change }
 import ./patch { Edit }
 import ./tabs
 
-const neighbor_count = 3  // on each side of a change
-
 pub data Draft { replacement: Edit, doubts: List<Doubt>, notes: List<Note> }
 
 // Blanks apart, the edit's text is the change's new lines, as they were answered or else pasted,
@@ -56,8 +54,7 @@ pub fn write(change: Change, start: Size, comparison: Comparison, answers: Answe
   file = comparison.file
   end = start + change.old_lines().size
   newline = newline_near(file.lines, start)
-  nearby = file.shown[max(start - neighbor_count, 0)..min(end + neighbor_count, file.shown.size)]
-  neighbors = comparison.edge.neighbors(nearby, file.ruler)
+  neighbors = comparison.edge.neighbors_of(start, end, file)
   last_new = change.pairs.find_last_where(pair => pair.has_new())
   var text = List<u8>(), doubts = List<Doubt>(), notes = List<Note>(), next_old = start
   var added = List<List<u8>>()
@@ -130,11 +127,7 @@ fn flaws_of(
 ) -> List<Flaw> {
   ruler = comparison.file.ruler
   var flaws = List<Flaw>()
-  if pair.open_end is not none
-      and not comparison.sides.keeps_trailing_blanks
-      and comparison.edge.may_hide_gap(line, neighbors, ruler) {
-    flaws.push(:clipped)
-  }
+  flaws.extend(clipping.flaws_in_gap(pair, line, comparison.edge, neighbors, ruler))
 
   if replaced is some(exact) {
     old_line = without_ending(exact)

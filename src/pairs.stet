@@ -13,9 +13,6 @@ import ./wraps { Wrapping }
 
 const rule_symbols = ascii_set("-=*_~ ")
 
-const min_window_row = 78  // No window is taken to have cut a narrower row.
-const window_margin = 2  // A cut in a small gap leaves a row this much short of the window's edge.
-
 pub data Pair {
   first_line: Int,  // in the paste
   last_line: Int,
@@ -37,12 +34,11 @@ pub fn Pair.has_doubt(self, flaw: Flaw) -> Bool { @doubts.any(doubt => doubt.fla
 
 pub type Item = pair(Pair) | prose | damaged(line: Int)
 
-pub fn read_items(cut: [Row], layout: Layout, sides: Sides, file: Original) -> List<Item> {
+pub fn read_items(wrapping: Wrapping, layout: Layout, sides: Sides, file: Original) -> List<Item> {
   ruler = file.ruler
-  wrapping = wraps.gather(cut, sides, file)
   groups = wrapping.groups
-  is_folded = cut.any(row => row.fold is not none)
-  found = List.filled_by(groups.size, at => pair_of(wrapping, at, is_folded, sides, file))
+  is_folded = wrapping.is_folded
+  found = List.filled_by(groups.size, at => pair_of(wrapping, at, sides, file))
   var widest = 0, last_row_at = 0, lines = List<strays.Line>()
   for at, group in groups {
     for row in group.rows {
@@ -99,40 +95,7 @@ pub fn read_items(cut: [Row], layout: Layout, sides: Sides, file: Original) -> L
     }
   }
 
-  if not (sides.keeps_tabs or is_folded or wrapping.wraps) { doubt_widest_rows(edit items) }
   items
-}
-
-// A pager or a narrow window may have cut the rows short of the right side's own edge. It leaves no
-// sign of that, except that no row goes much further than one that it cut.
-fn doubt_widest_rows(edit items: List<Item>) {
-  claim items.size == (old items).size
-  claim every at, item in old items {
-    items[at]
-      == if item is :pair(pair) and may_be_at_window_edge(pair, old items) {
-        :pair(Pair {
-          ..pair,
-          doubts: pair.doubts + [Doubt { line: pair.first_line, flaw: :clipped }],
-        })
-      } else {
-        item
-      }
-  }
-
-  widest = items.map(item => if item is :pair(pair) { pair.row_width } else { 0 }).max() else 0
-  for edit item in items {
-    if edit item is :pair(pair)
-        and pair.has_new()
-        and pair.row_width >= max(min_window_row, widest - window_margin) {
-      pair.doubts.push(Doubt { line: pair.first_line, flaw: :clipped })
-    }
-  }
-}
-
-spec fn may_be_at_window_edge(pair: Pair, items: [Item]) -> Bool {
-  pair.has_new() and pair.row_width >= 78 and every item in items {
-    if item is :pair(other) { other.row_width < pair.row_width + 3 }
-  }
 }
 
 // Whether what looks like prose had room on the right side of the row above, where it may have
@@ -143,7 +106,7 @@ fn could_follow_gap(above: Row, row: Row, is_folded: Bool, sides: Sides, ruler: 
   ruler.width(above.right) + ruler.width(text) <= sides.right_width
 }
 
-fn pair_of(wrapping: Wrapping, at: Int, is_folded: Bool, sides: Sides, file: Original) -> Pair? {
+fn pair_of(wrapping: Wrapping, at: Int, sides: Sides, file: Original) -> Pair? {
   // A new line is the right cells of its rows, in order, and nothing more.
   claim if result is some(pair) and pair.has_new() {
     without_blanks(pair.after)
@@ -193,7 +156,7 @@ fn pair_of(wrapping: Wrapping, at: Int, is_folded: Bool, sides: Sides, file: Ori
   }
 
   // The row may have been broken just where the rest reads as the old line's end.
-  if right.size == 1 and left.size == 2 and (is_folded or ends_in_blank(pair.after)) {
+  if right.size == 1 and left.size == 2 and (wrapping.is_folded or ends_in_blank(pair.after)) {
     pair.doubts.push(Doubt { line, flaw: :may_go_on })
   }
 

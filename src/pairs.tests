@@ -4,7 +4,8 @@ import ./sides
 // Returns a character for each item: its mark, = if it's unchanged, p for prose and ? for damage.
 fn kinds(contents: Str, paste: Str) -> Text {
   (cut, found, file) = layout.rows_in(contents, paste)
-  items = read_items(cut, found, sides.measure(cut, found, file), file)
+  measured = sides.measure(sides.compared_rows(cut, file.ruler), found, file)
+  items = read_items(wraps.gather(cut, measured, file), found, measured, file)
   items
     .map(item => match item {
       :pair(pair) => if pair.is_unchanged() { "=" } else { "{Char(pair.mark.symbol)}" }

@@ -1,6 +1,6 @@
 // Rows that were padded with tabs don't stay in line if the tabs are then shown in another way. The
 // right side may then seem to start a tab stop late, which takes as much off each new line.
-import ./columns { Ruler, blanks, indent_size, usual_tab_size, without_spaces }
+import ./columns { Ruler, blanks, indent_size, spread, usual_tab_size }
 import ./rows { Gutter, Row }
 
 // Whether a screen's tabs are 4 or 8 wide, its stops are at multiples of this.
@@ -58,14 +58,3 @@ fn is_belied_by_tabs(line: [u8], gutter: Gutter, ruler: Ruler) -> Bool {
     and right[..indent_size(right)].has('\t')
     and before[before.trim_end_chars(blanks).size..].has('\t')
 }
-
-// Whether the rows may have been cut with tabs of 8, which were then expanded to fewer columns.
-// Those with much more text than others would have come out of line.
-pub fn may_have_shrunk(compared: [Row], screen_column: Int, ruler: Ruler) -> Bool {
-  ruler.tab_size is 2 | 4
-    and screen_column % ruler.tab_size == 0
-    and not compared.any(row => row.has_tabs)
-    and spread(compared.map(row => without_spaces(row.left).size)) < 2 * usual_tab_size
-}
-
-fn spread(sizes: [Int]) -> Int { (sizes.max() else 0) - (sizes.min() else 0) }

@@ -2,30 +2,32 @@
 import ./columns { Ruler, blanks, ends_in_blank, is_blank, without_blanks }
 import ./layout { Layout, are_alike }
 import ./original { Original }
-import ./plain_diff
 import ./rows { Row }
-import ./shifts
 
 const max_gutter_offset = 4  // How far off center a gutter is believed to be.
-const max_unseen_margin = 8
 
 pub data Sides {
   left_width: Int,
   right_width: Int,
-  seen_edge: Int?,  // Unchanged rows were cut at this width on the right.
+  seen_edge: Int?,          // Unchanged rows were cut at this width on the right.
   is_right_narrower: Bool,  // An unchanged row shows less on the right than on the left.
-  keeps_tabs: Bool,  // If not, spaces in a new line may stand for tabs.
-  keeps_trailing_blanks: Bool,  // If not, a line that was cut in a gap looks whole.
+  keeps_tabs: Bool,         // If not, spaces in a new line may stand for tabs.
+  // Some right cell ends in blanks of its own, and no gap was dropped.
+  keeps_trailing_blanks: Bool,
   is_padded: Bool,  // Blanks were added after the right side's text.
-  may_have_shrunk_tabs: Bool,  // A line may have been wider when it was cut than it's shown.
-  margin_edges: List<Int>,  // The right side's widths if the paste has a margin that can't be seen.
 }
 
-pub fn measure(cut: [Row], layout: Layout, file: Original) -> Sides {
-  ruler = file.ruler
-  unchanged =
-    cut.filter(row => row.mark == :unmarked and are_alike(row.left, ruler.visible(row.right)))
-  compared = unchanged + cut.filter(row => row.mark is some(mark) and mark != :unmarked)
+// Returns the rows that surely belong to the comparison: those with a mark, or a line on both
+// sides.
+pub fn compared_rows(cut: [Row], ruler: Ruler) -> List<Row> {
+  cut.filter(row => {
+    row.mark is some(mark) and (mark != :unmarked or are_alike(row.left, ruler.visible(row.right)))
+  })
+}
+
+// `compared` is what `compared_rows` returned.
+pub fn measure(compared: [Row], layout: Layout, file: Original) -> Sides {
+  unchanged = compared.filter(row => row.mark == :unmarked)
   padded_count = unchanged.count(row => shows_padding(row, file))
   keeps_tabs = compared.any(row => row.has_tabs)
   is_padded = not keeps_tabs and 2 * padded_count > unchanged.size
@@ -42,32 +44,7 @@ pub fn measure(cut: [Row], layout: Layout, file: Original) -> Sides {
       and not drops_gaps
       and compared.any(row => ends_in_blank(row.right)),
     is_padded,
-    may_have_shrunk_tabs: shifts.may_have_shrunk(
-      compared,
-      ruler.width(layout.margin) + layout.gutter.right_column,
-      ruler,
-    ),
-    margin_edges: margin_edges(compared, layout, file),
   }
-}
-
-// Only old text shows where the left side starts. Without any, a margin makes the sides seem wider
-// than they are. The paste of a file with no text may well be whole and unaltered, so only the
-// likeliest edge is suspected then.
-fn margin_edges(compared: [Row], layout: Layout, file: Original) -> List<Int> {
-  gutter = layout.gutter
-  if compared.any(row => not row.left.is_empty()) or gutter.mark_column == plain_diff.mark_column {
-    return []
-  }
-
-  widest = compared.map(row => file.ruler.width(row.right)).max() else 0
-  var edges = List<Int>()
-  if widest <= plain_diff.side_width < gutter.side_width() { edges.push(plain_diff.side_width) }
-  if file.shown.any(line => not line.is_empty()) {
-    edges.push(max(widest, gutter.side_width() - max_unseen_margin))
-  }
-
-  edges
 }
 
 // Whether blanks follow an unchanged row's whole line. If it was cut in a gap, they're its own.

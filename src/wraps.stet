@@ -16,6 +16,7 @@ pub data Wrapping {
   right: Wrapper,
   words: Set<List<u8>>,  // of the file
   wraps: Bool,           // Some line surely does.
+  is_folded: Bool,       // Some row was broken in two as a whole, and has been rejoined.
   never_clips: Bool,     // Some line wraps, and none of the file's is cut off.
   marks_once: Bool,      // A row that continues a change has no mark, so each mark starts a line.
 }
@@ -39,6 +40,7 @@ pub fn gather(cut: [Row], sides: Sides, file: Original) -> Wrapping {
     right: right_wrapper(wrapped, sides, file),
     words: if wrapped.is_empty() { Set() } else { file.words() },
     wraps,
+    is_folded: cut.any(row => row.fold is not none),
     never_clips: wraps and not groups.any(group => group.is_cut_off(sides, file)),
     marks_once: wrapped.any(group => group.is_marked_once(file.ruler)),
     groups,

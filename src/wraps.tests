@@ -7,7 +7,8 @@ import ./sides
 // Returns how many rows each group has.
 fn group_sizes(contents: Str, paste: Str) -> List<Int> {
   (cut, found, file) = layout.rows_in(contents, paste)
-  gather(cut, sides.measure(cut, found, file), file).groups.map(group => group.rows.size)
+  measured = sides.measure(sides.compared_rows(cut, file.ruler), found, file)
+  gather(cut, measured, file).groups.map(group => group.rows.size)
 }
 
 test "rows are gathered for a line that wraps on either side, or on both" {
