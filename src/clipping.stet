@@ -8,9 +8,10 @@ import ./columns {
   Counting, Ruler, blanks, ends_in_blank, indent_size, spread, usual_tab_size, without_spaces,
 }
 import ./doubts { Doubt, Flaw }
+import ./items { Item }
 import ./layout { Layout }
 import ./original { Original }
-import ./pairs { Item, Pair }
+import ./pairs { Pair }
 import ./passages { keeps_pairs }
 import ./plain_diff
 import ./rows { Row }

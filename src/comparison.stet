@@ -4,10 +4,11 @@ import ./clipping { Edge }
 import ./columns { Ruler, TabSize }
 import ./doubts { Doubt }
 import ./folds
+import ./items { Item, read_items }
 import ./layout { Layout }
 import ./margins
 import ./original { Original }
-import ./pairs { Item, Pair }
+import ./pairs { Pair }
 import ./passages { Passage, is_kept, is_marked }
 import ./readings { Reading }
 import ./repeats { LeftSide }
@@ -105,7 +106,7 @@ fn read_as(best: Layout?, paste: [[u8]], original: Original) -> Comparison? {
   unread = severed.find(paste, cut, found.gutter, file)
   items = if unread.is_empty() {
     wrapping = wraps.gather(cut, measured, file)
-    var read = pairs.read_items(wrapping, found, measured, file)
+    var read = read_items(wrapping, found, measured, file)
     clipping.doubt_at_window(edit read, wrapping, measured)
     read
   } else {

@@ -1,8 +1,9 @@
 import server/scenarios { run_command, write_file }
 import ./columns { Ruler }
 import ./commands { with_tool }
+import ./items { Item }
 import ./old_text { OldText }
-import ./pairs { Item, Pair }
+import ./pairs { Pair }
 import ./passages
 import ./rows
 

@@ -1,14 +1,11 @@
-// Reads rows as pairs of an old line and a new one, and tells them from the text around them.
-import ./columns { Ruler, ends_in_blank, is_blank, without_blanks, without_spaces }
+// Reads rows as pairs of an old line and a new one.
+import ./columns { ends_in_blank, without_blanks, without_spaces }
 import ./doubts { Doubt, Flaw }
-import ./folds
-import ./joints { would_overflow }
-import ./layout { Layout, are_alike }
+import ./layout { are_alike }
 import ./old_text { OldText }
 import ./original { Original }
-import ./rows { Mark, Row, is_break, is_fence }
+import ./rows { Mark, is_break }
 import ./sides { Sides }
-import ./strays
 import ./wraps { Wrapping }
 
 const rule_symbols = ascii_set("-=*_~ ")
@@ -32,78 +29,9 @@ pub fn Pair.has_old(self) -> Bool { @mark != :added }
 pub fn Pair.has_new(self) -> Bool { @mark.has_new() }
 pub fn Pair.has_doubt(self, flaw: Flaw) -> Bool { @doubts.any(doubt => doubt.flaw == flaw) }
 
-pub type Item = pair(Pair) | prose | damaged(line: Int)
-
-pub fn read_items(wrapping: Wrapping, layout: Layout, sides: Sides, file: Original) -> List<Item> {
-  ruler = file.ruler
-  groups = wrapping.groups
-  is_folded = wrapping.is_folded
-  found = List.filled_by(groups.size, at => pair_of(wrapping, at, sides, file))
-  var widest = 0, last_row_at = 0, lines = List<strays.Line>()
-  for at, group in groups {
-    for row in group.rows {
-      lines.push(strays.Line { row, is_read: found[at] is not none })
-    }
-
-    if found[at] is none or is_blank(group.rows[0].shown) { continue }
-    widest = max(widest, ruler.width(group.rows[0].shown))
-    last_row_at = at
-  }
-
-  stray_lines = strays.find(lines, layout.gutter, file)
-  is_crooked =
-    strays.is_crooked(lines, stray_lines, file) or strays.has_only_code_marks(lines, file)
-  var items = List<Item>()
-  for at, group in groups {
-    row = group.rows[0]
-    if items.last() is some(:pair(above))
-        and above.has_new()
-        and folds.is_blank_tail(groups[at - 1].last_row(), row, widest, layout) {
-      items.append(group.rows.map(each => Item.damaged(each.number)))
-      continue
-    }
-
-    is_stray = group.rows.any(each => stray_lines.has(each.number))
-    if not is_stray and found[at] is some(pair) {
-      var kept = pair
-      if is_crooked { kept.doubts.push(Doubt { line: row.number, flaw: :crooked }) }
-      items.push(:pair(kept))
-      continue
-    }
-
-    // Mail may have broken the row above, and left the end of its new line here. Only the words
-    // that close a paste count as prose, if they'd have fitted on that row.
-    could_be_tail = match items.last() {
-      some(:pair(above)) if above.has_new() => at < last_row_at
-        or is_folded
-        or is_blank(above.after)
-        or would_overflow(groups[at - 1].last_row().shown, row.shown, widest, ruler)
-      some(:damaged(_)) => true
-      else => false
-    }
-
-    is_damaged = is_stray or (could_be_tail and not is_break(row.shown))
-    if not is_damaged
-        and edit items.last() is some(:pair(above))
-        and above.has_new()
-        and could_follow_gap(groups[at - 1].last_row(), row, is_folded, sides, ruler) {
-      above.doubts.push(Doubt { line: above.first_line, flaw: :may_go_on })
-    }
-
-    for each in group.rows {
-      items.push(if is_damaged { :damaged(each.number) } else { :prose })
-    }
-  }
-
-  items
-}
-
-// Whether what looks like prose had room on the right side of the row above, where it may have
-// stood after a wide gap. An ellipsis is only suspected if the paste is known to be broken.
-fn could_follow_gap(above: Row, row: Row, is_folded: Bool, sides: Sides, ruler: Ruler) -> Bool {
-  text = row.shown.trim()
-  if is_fence(text) or (is_break(text) and not is_folded) { return false }
-  ruler.width(above.right) + ruler.width(text) <= sides.right_width
+// Returns the pair that each group of rows shows, or none if it isn't a row of the comparison.
+pub fn read_groups(wrapping: Wrapping, sides: Sides, file: Original) -> List<Pair?> {
+  List.filled_by(wrapping.groups.size, at => pair_of(wrapping, at, sides, file))
 }
 
 fn pair_of(wrapping: Wrapping, at: Int, sides: Sides, file: Original) -> Pair? {

@@ -1,7 +1,8 @@
 // Groups pairs into passages, which are unbroken runs of rows, and finds the changes in each.
 import ./doubts { Doubt }
+import ./items { Item }
 import ./old_text { OldText }
-import ./pairs { Item, Pair }
+import ./pairs { Pair }
 
 // A run of marked pairs with no unchanged one between them. It's recovered whole or not at all.
 pub type Change {

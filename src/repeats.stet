@@ -1,7 +1,7 @@
 // Finds out whether the file already has a change's new lines, as it does once a partial patch has
 // been applied.
+import ./items { Item }
 import ./old_text { OldText }
-import ./pairs { Item }
 import ./passages { Change }
 
 // All that the paste shows of old lines, even in the blank rows that a passage's ends leave out.

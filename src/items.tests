@@ -1,5 +1,6 @@
 import ./layout
 import ./sides
+import ./wraps
 
 // Returns a character for each item: its mark, = if it's unchanged, p for prose and ? for damage.
 fn kinds(contents: Str, paste: Str) -> Text {
