@@ -1,9 +1,9 @@
 // Writes out a change at its place in the file, and notes the doubts that only the place reveals.
 import ./answers { Answers, takes_in_next }
-import ./clipping { Neighbor }
-import ./columns { without_blanks }
+import ./clipping
+import ./columns { Ruler, without_blanks }
 import ./comparison { Comparison }
-import ./doubts { Doubt, Flaw, Note }
+import ./doubts { Doubt, Note }
 import ./original { ending, without_ending }
 import ./pairs { Pair }
 import ./passages { Change }
@@ -51,95 +51,97 @@ pub fn write(change: Change, start: Size, comparison: Comparison, answers: Answe
     and result.replacement.end == start + change.removed().size
   claim has_just_new_lines(result.replacement, change, comparison.file.lines, answers)
 
-  file = comparison.file
+  lines = comparison.file.lines
   end = start + change.old_lines().size
-  newline = newline_near(file.lines, start)
-  neighbors = comparison.edge.neighbors_of(start, end, file)
-  last_new = change.pairs.find_last_where(pair => pair.has_new())
-  var text = List<u8>(), doubts = List<Doubt>(), notes = List<Note>(), next_old = start
-  var added = List<List<u8>>()
+  added = new_lines(change, start, comparison, answers)
+  Draft {
+    replacement: Edit { start, end, text: text_of(added, start, end, lines) },
+    doubts: doubts_about_lines(added, start, end, comparison)
+      + doubts_about_place(added, change, start, comparison),
+    notes: added.flat_map(line => notes_on(line)),
+  }
+}
 
-  // Lines can't be added after a last line until it has a newline.
-  if start > 0 and ending(file.lines[start - 1]).is_empty() { text.extend(newline) }
-  spec opening = without_blanks(text)
+// A line that the change adds.
+data NewLine {
+  text: List<u8>,  // as it goes into the patch, without a line ending
+  is_answered: Bool,
+  pair: read Pair,
+  later: [Pair],    // the rest of the change
+  replaced: [u8]?,  // the file's line, if the row is marked with a |
+}
+
+fn new_lines(
+  change: Change,
+  start: Size,
+  comparison: Comparison,
+  answers: Answers,
+) -> List<NewLine> {
+  claim every newline: List<u8> {
+    lines_with(result, newline) == new_lines_of(change.pairs, newline, answers)
+  }
+
+  var added = List<NewLine>(), next_old = start
   for at, pair in change.pairs {
-    invariant without_blanks(text) == opening + new_lines_of(change.pairs[..at], newline, answers)
-      or (last_new is some(last)
-        and last < at
-        and end == file.lines.size
-        and without_blanks(text) + newline
-          == opening + new_lines_of(change.pairs[..at], newline, answers))
+    invariant every newline: List<u8> {
+      lines_with(added, newline) == new_lines_of(change.pairs[..at], newline, answers)
+    }
 
     if pair.has_old() { next_old += 1 }
     if not pair.has_new() { continue }
     answer = answers.lines.get(pair.first_line)
-    line = answer else new_line(pair, next_old - 1, comparison)
-    replaced = if pair.mark == :changed { some(file.lines[next_old - 1][..]) } else { none }
-    ends_file = at == last_new and end == file.lines.size
-    flaws = flaws_of(pair, line, replaced, neighbors, comparison)
-    doubts.append(flaws.map(flaw => Doubt { line: pair.first_line, flaw }))
-    if pair.mark == :loses_newline and not ends_file {
-      doubts.push(Doubt { line: pair.first_line, flaw: :misplaced_end })
-    }
-
-    if answer is not none {
-      notes.push(Note { line: pair.first_line, inference: :answered })
-      if takes_in_next(line, pair, change.pairs[at + 1..]) {
-        doubts.push(Doubt { line: pair.first_line, flaw: :takes_in_next })
-      }
-    } else {
-      if line != pair.after { notes.push(Note { line: pair.first_line, inference: :tabs }) }
-      if pair.is_rejoined {
-        notes.push(Note { line: pair.first_line, inference: :rejoined })
-      }
-    }
-
-    lacks_newline =
-      pair.mark == :loses_newline or (replaced is some(exact) and ending(exact).is_empty())
-    added.push(file.ruler.visible(line))
-    text.extend(line)
-    if not (ends_file and lacks_newline) { text.extend(newline) }
+    added.push(NewLine {
+      text: answer else restored(pair, next_old - 1, comparison),
+      is_answered: answer is not none,
+      pair,
+      later: change.pairs[at + 1..],
+      replaced: if pair.mark == :changed {
+        some(comparison.file.lines[next_old - 1][..])
+      } else {
+        none
+      },
+    })
   }
 
-  loose = change.pairs.filter(pair => comparison.loose_lines.has(pair.first_line))
-  doubts.append(loose.map(pair => Doubt { line: pair.first_line, flaw: :may_be_apart }))
-  if comparison.left_side.finds_unshown_copy(added, change, start, file.shown) {
-    doubts.push(Doubt { line: change.first_line(), flaw: :already_there })
-  }
+  added
+}
 
-  Draft { replacement: Edit { start, end, text }, doubts, notes }
+spec fn lines_with(added: [NewLine], newline: [u8]) -> [u8] {
+  added.flat_map(line => without_blanks(line.text) + newline)
 }
 
 // `near` is the file's line that the new one replaces or follows.
-fn new_line(pair: Pair, near: Int, comparison: Comparison) -> List<u8> {
+fn restored(pair: Pair, near: Int, comparison: Comparison) -> List<u8> {
   claim without_blanks(result) == without_blanks(pair.after)
 
   if comparison.sides.keeps_tabs and not pair.is_rejoined { return pair.after }
   tabs.restore(pair.after, comparison.file.lines, near, pair.has_old(), comparison.file.ruler)
 }
 
-fn flaws_of(
-  pair: Pair,
-  line: [u8],
-  replaced: [u8]?,
-  neighbors: Set<Neighbor>,
-  comparison: Comparison,
-) -> List<Flaw> {
-  ruler = comparison.file.ruler
-  var flaws = List<Flaw>()
-  flaws.extend(clipping.flaws_in_gap(pair, line, comparison.edge, neighbors, ruler))
+// Returns what replaces the file's `lines` from `start` to `end`.
+fn text_of(added: [NewLine], start: Size, end: Int, lines: [List<u8>]) -> List<u8> {
+  newline = newline_near(lines, start)
+  var text = List<u8>()
 
-  if replaced is some(exact) {
-    old_line = without_ending(exact)
+  // Lines can't be added after a last line until it has a newline.
+  if start > 0 and ending(lines[start - 1]).is_empty() { text.extend(newline) }
+  spec opening = without_blanks(text)
+  for at, line in added {
+    invariant without_blanks(text) == opening + lines_with(added[..at], newline)
+      or (at == added.size
+        and end == lines.size
+        and without_blanks(text) + newline == opening + lines_with(added, newline))
 
-    // If both sides show the same start of a longer line, the change is somewhere in the rest.
-    is_past_edge = pair.before.wrapped.is_empty()
-      and ruler.visible(line) == pair.before.shown
-      and ruler.visible(old_line) != pair.before.shown
-    if is_past_edge or line == old_line { flaws.push(:invisible) }
+    text.extend(line.text)
+    ends_file = at == added.size - 1 and end == lines.size
+    if not (ends_file and line.lacks_newline()) { text.extend(newline) }
   }
 
-  flaws
+  text
+}
+
+fn NewLine.lacks_newline(self) -> Bool {
+  @pair.mark == :loses_newline or (@replaced is some(exact) and ending(exact).is_empty())
 }
 
 // A paste doesn't keep line endings, so new lines take the file's.
@@ -148,4 +150,66 @@ fn newline_near(lines: [List<u8>], start: Size) -> List<u8> {
 
   nearest = lines.first_items(start + 1).last_where(line => not ending(line).is_empty())
   if nearest is some(line) { ending(line) } else { "\n".bytes }
+}
+
+fn doubts_about_lines(
+  added: [NewLine],
+  start: Size,
+  end: Int,
+  comparison: Comparison,
+) -> List<Doubt> {
+  (file, edge) = (comparison.file, comparison.edge)
+  neighbors = edge.neighbors_of(start, end, file)
+  var doubts = List<Doubt>()
+  for at, line in added {
+    pair = line.pair
+    ends_file = at == added.size - 1 and end == file.lines.size
+    var flaws = clipping.flaws_in_gap(pair, line.text, edge, neighbors, file.ruler)
+    if line.shows_no_difference(file.ruler) { flaws.push(:invisible) }
+    if pair.mark == :loses_newline and not ends_file { flaws.push(:misplaced_end) }
+    if line.is_answered and takes_in_next(line.text, pair, line.later) {
+      flaws.push(:takes_in_next)
+    }
+
+    doubts.append(flaws.map(flaw => Doubt { line: pair.first_line, flaw }))
+  }
+
+  doubts
+}
+
+fn NewLine.shows_no_difference(self, ruler: Ruler) -> Bool {
+  old_line = without_ending(@replaced else return false)
+
+  // If both sides show the same start of a longer line, the change is somewhere in the rest.
+  is_past_edge = @pair.before.wrapped.is_empty()
+    and ruler.visible(@text) == @pair.before.shown
+    and ruler.visible(old_line) != @pair.before.shown
+  is_past_edge or @text == old_line
+}
+
+// Another reading may put some of the rows elsewhere, or the file may already have the new lines.
+fn doubts_about_place(
+  added: [NewLine],
+  change: Change,
+  start: Size,
+  comparison: Comparison,
+) -> List<Doubt> {
+  file = comparison.file
+  loose = change.pairs.filter(pair => comparison.loose_lines.has(pair.first_line))
+  var doubts = loose.map(pair => Doubt { line: pair.first_line, flaw: :may_be_apart })
+  visible = added.map(line => file.ruler.visible(line.text))
+  if comparison.left_side.finds_unshown_copy(visible, change, start, file.shown) {
+    doubts.push(Doubt { line: change.first_line(), flaw: :already_there })
+  }
+
+  doubts
+}
+
+fn notes_on(added: NewLine) -> List<Note> {
+  line = added.pair.first_line
+  if added.is_answered { return [Note { line, inference: :answered }] }
+  var notes = List<Note>()
+  if added.text != added.pair.after { notes.push(Note { line, inference: :tabs }) }
+  if added.pair.is_rejoined { notes.push(Note { line, inference: :rejoined }) }
+  notes
 }
