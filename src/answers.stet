@@ -1,7 +1,7 @@
 // Checks what the contributor answered against the paste.
 import ./columns { Ruler, blanks, indent_size, is_blank, without_blanks }
 import ./comparison { Comparison }
-import ./locate
+import ./locate { RivalStarts }
 import ./old_text { fits_at, without_ellipsis }
 import ./pairs { Pair }
 import ./passages { Passage }
@@ -29,7 +29,7 @@ data Fault { question: Question, reason: Text }
 // No answer contradicts the paste.
 pub spec fn agree_with(answers: Answers, comparison: Comparison) -> Bool {
   every passage in comparison.passages {
-    locate.are_allowed(answers.starts, passage, comparison.file.shown)
+    locate.are_allowed(answers.starts, passage, comparison.file.shown, comparison.rival_starts)
       and every change in passage.changes {
         every pair in change.pairs {
           if answers.lines.get(pair.first_line) is some(text) { begins_as_shown(text, pair.after) }
@@ -180,7 +180,9 @@ fn faults_of(answers: Answers, comparison: Comparison) -> List<Fault> {
 
   var faults = List<Fault>()
   for passage in comparison.passages {
-    faults.append(faults_in_places(passage, comparison.file.shown, answers.starts))
+    faults.append(
+      faults_in_places(passage, comparison.file.shown, comparison.rival_starts, answers.starts)
+    )
     for change in passage.changes {
       for pair in change.pairs {
         text = answers.lines.get(pair.first_line) else continue
@@ -194,12 +196,17 @@ fn faults_of(answers: Answers, comparison: Comparison) -> List<Fault> {
   faults
 }
 
-fn faults_in_places(passage: Passage, lines: [List<u8>], starts: Map<Int, Int>) -> List<Fault> {
-  claim if result.is_empty() { locate.are_allowed(starts, passage, lines) }
+fn faults_in_places(
+  passage: Passage,
+  lines: [List<u8>],
+  rivals: RivalStarts,
+  starts: Map<Int, Int>,
+) -> List<Fault> {
+  claim if result.is_empty() { locate.are_allowed(starts, passage, lines, rivals) }
   claim every fault in result { fault.question is :place(number) and starts.has(number) }
 
   if not passage.changes.any(change => starts.has(change.first_line())) { return [] }
-  placements = locate.place_changes(passage, lines)
+  placements = locate.place_changes(passage, lines, rivals)
   var faults = List<Fault>(), placed = List<Placed>()
   for at, change in passage.changes {
     invariant every each in placed { starts.has(each.number) }

@@ -6,6 +6,7 @@ import ./doubts { Doubt }
 import ./folds
 import ./items { Item, read_items }
 import ./layout { Layout }
+import ./locate { RivalStarts }
 import ./margins
 import ./original { Original }
 import ./pairs { Pair }
@@ -25,6 +26,7 @@ pub data Comparison {
   left_side: LeftSide,
   passages: List<Passage>,
   damaged_lines: List<Int>,
+  rival_starts: RivalStarts = RivalStarts {},
   loose_lines: Set<Int> = Set(),  // of rows that may be apart with another margin or tab size
 }
 
@@ -55,10 +57,7 @@ pub fn read_paste(
   var chosen = ways[readings.choose(weighed, answered)]
   chosen.loose_lines =
     Set.of(ways.flat_map(way => way.passages.flat_map(passage => readings.loose_lines(passage))))
-  for edit passage in chosen.passages {
-    passage.rival_starts = readings.starts_in(weighed, passage)
-  }
-
+  chosen.rival_starts = readings.starts_in(weighed, chosen.passages)
   chosen
 }
 

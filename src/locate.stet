@@ -39,13 +39,21 @@ pub fn Placement.has(self, start: Int, line_count: Int) -> Bool {
   }
 }
 
+// Where each change starts with any margin or tab size that fits, by its first line in the paste.
+// It's empty if the paste has just one reading.
+pub data RivalStarts { by_line: Map<Int, List<Size>> = Map() }
+
+fn RivalStarts.for_change(self, change: Change) -> [Size] {
+  @by_line.get(change.first_line()) else []
+}
+
 pub spec fn finds_its_lines(change: Change, lines: [List<u8>], start: Size) -> Bool {
   start + change.removed().size <= lines.size
     and every at, cell in change.removed() { cell.fits(lines[start + at]) }
 }
 
 // Returns a placement for each change.
-pub fn place_changes(passage: Passage, lines: [List<u8>]) -> List<Placement> {
+pub fn place_changes(passage: Passage, lines: [List<u8>], rivals: RivalStarts) -> List<Placement> {
   claim result.size == passage.changes.size
 
   // Wherever a change is placed, the lines that it removes are there.
@@ -69,7 +77,7 @@ pub fn place_changes(passage: Passage, lines: [List<u8>]) -> List<Placement> {
   // If it fits in just one, each change goes there, unless another margin or tab size disagrees.
   claim if not passage.old_lines.is_empty() and places(passage.old_lines, lines) is [fit] {
     every at, change in passage.changes {
-      if are_all(passage.rival_starts_of(change), fit + change.offset) {
+      if are_all(rivals.for_change(change), fit + change.offset) {
         result[at] is :at(start) and start == fit + change.offset
       }
     }
@@ -77,7 +85,7 @@ pub fn place_changes(passage: Passage, lines: [List<u8>]) -> List<Placement> {
 
   // No change is placed against another margin or tab size, and one that's listed has their places.
   claim if not passage.old_lines.is_empty() {
-    every at, change in passage.changes { heeds(result[at], passage.rival_starts_of(change)) }
+    every at, change in passage.changes { heeds(result[at], rivals.for_change(change)) }
   }
 
   claim every fit: Size {
@@ -107,7 +115,7 @@ pub fn place_changes(passage: Passage, lines: [List<u8>]) -> List<Placement> {
       placement(starts, change.offset)
     }
 
-    with_rivals(found, passage.rival_starts_of(change))
+    with_rivals(found, rivals.for_change(change))
   })
 }
 
@@ -122,7 +130,7 @@ spec fn heeds(placed: Placement, rivals: [Size]) -> Bool {
     }
 }
 
-// A change that fits nowhere isn't put where only a less likely reading has it.
+// Lists all of the places if the readings disagree about where a change starts.
 fn with_rivals(found: Placement, rivals: [Size]) -> Placement {
   claim heeds(result, rivals)
   claim result == found or result is :several(_)
@@ -131,8 +139,15 @@ fn with_rivals(found: Placement, rivals: [Size]) -> Placement {
     result is :several(listed) and every start in own { listed.has(start) }
   }
 
-  only = found.start() else rivals.first() else return found
-  if found is not :several(_) and rivals.all(rival => rival == only) { return found }
+  stands = match found {
+    :at(start) | :by_context(start) | :answered(start, _) => rivals.all(rival => rival == start)
+    :several(_) => rivals.is_empty()
+
+    // It isn't put where only a less likely reading has it, and one place is no choice to list.
+    :nowhere | :unanchored => rivals.all(rival => rival == rivals[0])
+  }
+
+  if stands { return found }
   var starts = found.starts() + rivals
   starts.sort()
   starts.dedup()
@@ -141,13 +156,18 @@ fn with_rivals(found: Placement, rivals: [Size]) -> Placement {
 
 // Each answer is one of its change's places, where its old lines fit, and no two of them split a
 // passage that fits as a whole.
-pub spec fn are_allowed(starts: Map<Int, Int>, passage: Passage, lines: [List<u8>]) -> Bool {
+pub spec fn are_allowed(
+  starts: Map<Int, Int>,
+  passage: Passage,
+  lines: [List<u8>],
+  rivals: RivalStarts,
+) -> Bool {
   every at, change in passage.changes {
     if starts.get(change.first_line()) is some(start) {
       0 <= start <= lines.size
         and finds_its_lines(change, lines, start)
-        and place_changes(passage, lines) returns _
-        and place_changes(passage, lines)[at].has(start, lines.size)
+        and place_changes(passage, lines, rivals) returns _
+        and place_changes(passage, lines, rivals)[at].has(start, lines.size)
         and if fits_at(passage.old_lines, lines, start - change.offset) {
           are_all_at(start - change.offset, starts, passage)
         }
@@ -166,9 +186,10 @@ spec fn are_all_at(fit: Int, starts: Map<Int, Int>, passage: Passage) -> Bool {
 pub fn place_as_answered(
   passage: Passage,
   lines: [List<u8>],
+  rivals: RivalStarts,
   starts: Map<Int, Int>,
 ) -> List<Placement> {
-  proved require are_allowed(starts, passage, lines)
+  proved require are_allowed(starts, passage, lines, rivals)
   claim result.size == passage.changes.size
   claim every at in 0..result.size {
     if result[at].start() is some(start) { finds_its_lines(passage.changes[at], lines, start) }
@@ -193,14 +214,14 @@ pub fn place_as_answered(
   // That's the only way for an unanswered change to differ from what the search found.
   claim every at, change in passage.changes {
     starts.has(change.first_line())
-      or result[at] == place_changes(passage, lines)[at]
+      or result[at] == place_changes(passage, lines, rivals)[at]
       or any lead in passage.changes {
         starts.get(lead.first_line()) is some(start)
           and fits_at(passage.old_lines, lines, start - lead.offset)
       }
   }
 
-  found = place_changes(passage, lines)
+  found = place_changes(passage, lines, rivals)
   lead = passage.changes.first_where(change => starts.has(change.first_line())) else return found
   fit = (starts.get(lead.first_line()) else panic("it was answered")) - lead.offset
   fits_whole = fits_at(passage.old_lines, lines, fit)

@@ -18,7 +18,7 @@ fn placed(file: Str, passage: Str) -> List<Placement> {
     after: [],
   }))
 
-  place_changes(passages.split(items)[0], file.bytes.map(letter => line_of(letter)))
+  place_changes(passages.split(items)[0], file.bytes.map(letter => line_of(letter)), RivalStarts {})
 }
 
 fn line_of(letter: u8) -> List<u8> {

@@ -29,18 +29,8 @@ pub fn Change.old_lines(self) -> List<OldText> {
   old_lines_of(@pairs)
 }
 
-pub type Passage {
-  pub readonly old_lines: List<OldText>,
-  pub readonly changes: List<Change>,
-  // Where a change could start with any margin or tab size that fits, by its first line in the
-  // paste.
-  pub rival_starts: Map<Int, List<Size>> = Map(),
-}
+pub type Passage { pub readonly old_lines: List<OldText>, pub readonly changes: List<Change> }
   claim every change in @changes { is_within(change, @old_lines) }
-
-pub fn Passage.rival_starts_of(self, change: Change) -> [Size] {
-  @rival_starts.get(change.first_line()) else []
-}
 
 pub spec fn is_within(change: Change, run: [OldText]) -> Bool {
   change.offset + change.removed().size <= run.size

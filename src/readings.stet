@@ -1,6 +1,6 @@
 // Weighs the ways to read a paste against each other, by where they put its changes.
 import ./columns { without_spaces }
-import ./locate
+import ./locate { RivalStarts }
 import ./old_text { places }
 import ./original { Original }
 import ./passages { Passage }
@@ -56,7 +56,7 @@ pub fn Reading.new(read: [Passage], lines: [List<u8>], fitting: Int) -> Reading 
 
 fn Reading.add_changes(edit self, passage: Passage, lines: [List<u8>]) {
   @change_count += passage.changes.size
-  for at, placement in locate.place_changes(passage, lines) {
+  for at, placement in locate.place_changes(passage, lines, RivalStarts {}) {
     var offset = 0
     for pair in passage.changes[at].pairs {
       @starts[pair.first_line] = placement.starts().map(start => Size(start + offset))
@@ -89,9 +89,9 @@ pub fn choose(readings: [Reading], answered: Map<Int, Int>) -> Size {
   possible.min_by(at => (readings[at].fit_count, readings[at].change_count)) else 0
 }
 
-// Returns where each of the passage's changes starts in any of the readings, by its first line.
-pub fn starts_in(readings: [Reading], passage: Passage) -> Map<Int, List<Size>> {
-  Map.of(passage.changes, change => {
+// Returns where each of the passages' changes starts in any of the readings.
+pub fn starts_in(readings: [Reading], read: [Passage]) -> RivalStarts {
+  by_line = Map.of(read.flat_map(passage => passage.changes), change => {
     var found = Set<Size>(), offset = 0
     for pair in change.pairs {
       for reading in readings {
@@ -104,4 +104,6 @@ pub fn starts_in(readings: [Reading], passage: Passage) -> Map<Int, List<Size>> 
 
     (change.first_line(), found.keys().sorted())
   })
+
+  RivalStarts { by_line }
 }

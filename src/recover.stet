@@ -84,15 +84,21 @@ pub fn judge_all(
 }
 
 spec fn is_placed_by_search(verdict: Verdict, comparison: Comparison, answers: Answers) -> Bool {
-  any passage in comparison.passages { is_placed_in(passage, verdict, comparison.file, answers) }
+  any passage in comparison.passages { is_placed_in(passage, verdict, comparison, answers) }
 }
 
-spec fn is_placed_in(passage: Passage, verdict: Verdict, file: Original, answers: Answers) -> Bool {
-  locate.are_allowed(answers.starts, passage, file.shown)
-    and locate.place_as_answered(passage, file.shown, answers.starts) returns _
+spec fn is_placed_in(
+  passage: Passage,
+  verdict: Verdict,
+  comparison: Comparison,
+  answers: Answers,
+) -> Bool {
+  (lines, rivals) = (comparison.file.shown, comparison.rival_starts)
+  locate.are_allowed(answers.starts, passage, lines, rivals)
+    and locate.place_as_answered(passage, lines, rivals, answers.starts) returns _
     and any at, change in passage.changes {
       verdict.change == change
-        and locate.place_as_answered(passage, file.shown, answers.starts).get(at)
+        and locate.place_as_answered(passage, lines, rivals, answers.starts).get(at)
           == verdict.placement
     }
 }
@@ -149,16 +155,20 @@ fn judge_passage(
   trusted: [Int],
   answers: Answers,
 ) -> List<Verdict> {
-  proved require locate.are_allowed(answers.starts, passage, comparison.file.shown)
+  proved require locate.are_allowed(
+    answers.starts, passage, comparison.file.shown, comparison.rival_starts,
+  )
   claim result.map(verdict => verdict.change) == passage.changes
   claim every verdict in result {
-    is_placed_in(passage, verdict, comparison.file, answers)
+    is_placed_in(passage, verdict, comparison, answers)
       and is_judged_fairly(verdict, comparison, trusted, answers)
       and verdict.clashes_with is none
       and if verdict.draft is some(made) { is_faithful(made, verdict, comparison.file, answers) }
   }
 
-  placements = locate.place_as_answered(passage, comparison.file.shown, answers.starts)
+  placements = locate.place_as_answered(
+    passage, comparison.file.shown, comparison.rival_starts, answers.starts,
+  )
   List.filled_by(
     placements.size,
     at => judge(passage.changes[at], placements[at], comparison, trusted, answers),
