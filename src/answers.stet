@@ -28,8 +28,10 @@ data Fault { question: Question, reason: Text }
 
 // No answer contradicts the paste.
 pub spec fn agree_with(answers: Answers, comparison: Comparison) -> Bool {
-  every passage in comparison.passages {
-    locate.are_allowed(answers.starts, passage, comparison.file.shown, comparison.rival_starts)
+  every passage in comparison.reading.passages {
+    locate.are_allowed(
+      answers.starts, passage, comparison.reading.file.shown, comparison.rivals.starts,
+    )
       and every change in passage.changes {
         every pair in change.pairs {
           if answers.lines.get(pair.first_line) is some(text) { begins_as_shown(text, pair.after) }
@@ -162,7 +164,7 @@ fn reason_to_refuse(
 // Returns all that can be answered, whether it's in doubt or not.
 fn questions_of(comparison: Comparison) -> Set<Question> {
   var questions = Set<Question>()
-  for passage in comparison.passages {
+  for passage in comparison.reading.passages {
     for change in passage.changes {
       questions.add(:place(change.first_line()))
       for pair in change.pairs {
@@ -179,14 +181,16 @@ fn faults_of(answers: Answers, comparison: Comparison) -> List<Fault> {
   claim every fault in result { answers.has(fault.question) }
 
   var faults = List<Fault>()
-  for passage in comparison.passages {
+  for passage in comparison.reading.passages {
     faults.append(
-      faults_in_places(passage, comparison.file.shown, comparison.rival_starts, answers.starts)
+      faults_in_places(
+        passage, comparison.reading.file.shown, comparison.rivals.starts, answers.starts,
+      )
     )
     for change in passage.changes {
       for pair in change.pairs {
         text = answers.lines.get(pair.first_line) else continue
-        if fault_in_text(text, pair, comparison.file.ruler) is some(reason) {
+        if fault_in_text(text, pair, comparison.reading.file.ruler) is some(reason) {
           faults.push(Fault { question: :line(pair.first_line), reason })
         }
       }

@@ -8,6 +8,7 @@ import ./original { ending, without_ending }
 import ./pairs { Pair }
 import ./passages { Change }
 import ./patch { Edit }
+import ./readings { Reading }
 import ./tabs
 
 pub data Draft { replacement: Edit, doubts: List<Doubt>, notes: List<Note> }
@@ -49,14 +50,14 @@ spec fn new_lines_of(run: [Pair], newline: [u8], answers: Answers) -> [u8] {
 pub fn write(change: Change, start: Size, comparison: Comparison, answers: Answers) -> Draft {
   claim result.replacement.start == start
     and result.replacement.end == start + change.removed().size
-  claim has_just_new_lines(result.replacement, change, comparison.file.lines, answers)
+  claim has_just_new_lines(result.replacement, change, comparison.reading.file.lines, answers)
 
-  lines = comparison.file.lines
+  (reading, lines) = (comparison.reading, comparison.reading.file.lines)
   end = start + change.old_lines().size
-  added = new_lines(change, start, comparison, answers)
+  added = new_lines(change, start, reading, answers)
   Draft {
     replacement: Edit { start, end, text: text_of(added, start, end, lines) },
-    doubts: doubts_about_lines(added, start, end, comparison)
+    doubts: doubts_about_lines(added, start, end, reading)
       + doubts_about_place(added, change, start, comparison),
     notes: added.flat_map(line => notes_on(line)),
   }
@@ -71,12 +72,7 @@ data NewLine {
   replaced: [u8]?,  // the file's line, if the row is marked with a |
 }
 
-fn new_lines(
-  change: Change,
-  start: Size,
-  comparison: Comparison,
-  answers: Answers,
-) -> List<NewLine> {
+fn new_lines(change: Change, start: Size, reading: Reading, answers: Answers) -> List<NewLine> {
   claim every newline: List<u8> {
     lines_with(result, newline) == new_lines_of(change.pairs, newline, answers)
   }
@@ -91,12 +87,12 @@ fn new_lines(
     if not pair.has_new() { continue }
     answer = answers.lines.get(pair.first_line)
     added.push(NewLine {
-      text: answer else restored(pair, next_old - 1, comparison),
+      text: answer else restored(pair, next_old - 1, reading),
       is_answered: answer is not none,
       pair,
       later: change.pairs[at + 1..],
       replaced: if pair.mark == :changed {
-        some(comparison.file.lines[next_old - 1][..])
+        some(reading.file.lines[next_old - 1][..])
       } else {
         none
       },
@@ -111,11 +107,11 @@ spec fn lines_with(added: [NewLine], newline: [u8]) -> [u8] {
 }
 
 // `near` is the file's line that the new one replaces or follows.
-fn restored(pair: Pair, near: Int, comparison: Comparison) -> List<u8> {
+fn restored(pair: Pair, near: Int, reading: Reading) -> List<u8> {
   claim without_blanks(result) == without_blanks(pair.after)
 
-  if comparison.sides.keeps_tabs and not pair.is_rejoined { return pair.after }
-  tabs.restore(pair.after, comparison.file.lines, near, pair.has_old(), comparison.file.ruler)
+  if reading.sides.keeps_tabs and not pair.is_rejoined { return pair.after }
+  tabs.restore(pair.after, reading.file.lines, near, pair.has_old(), reading.file.ruler)
 }
 
 // Returns what replaces the file's `lines` from `start` to `end`.
@@ -152,13 +148,8 @@ fn newline_near(lines: [List<u8>], start: Size) -> List<u8> {
   if nearest is some(line) { ending(line) } else { "\n".bytes }
 }
 
-fn doubts_about_lines(
-  added: [NewLine],
-  start: Size,
-  end: Int,
-  comparison: Comparison,
-) -> List<Doubt> {
-  (file, edge) = (comparison.file, comparison.edge)
+fn doubts_about_lines(added: [NewLine], start: Size, end: Int, reading: Reading) -> List<Doubt> {
+  (file, edge) = (reading.file, reading.edge)
   neighbors = edge.neighbors_of(start, end, file)
   var doubts = List<Doubt>()
   for at, line in added {
@@ -194,11 +185,11 @@ fn doubts_about_place(
   start: Size,
   comparison: Comparison,
 ) -> List<Doubt> {
-  file = comparison.file
-  loose = change.pairs.filter(pair => comparison.loose_lines.has(pair.first_line))
+  file = comparison.reading.file
+  loose = change.pairs.filter(pair => comparison.rivals.loose_lines.has(pair.first_line))
   var doubts = loose.map(pair => Doubt { line: pair.first_line, flaw: :may_be_apart })
   visible = added.map(line => file.ruler.visible(line.text))
-  if comparison.left_side.finds_unshown_copy(visible, change, start, file.shown) {
+  if comparison.reading.left_side.finds_unshown_copy(visible, change, start, file.shown) {
     doubts.push(Doubt { line: change.first_line(), flaw: :already_there })
   }
 

@@ -58,7 +58,7 @@ fn main() -> u8 {
   claim if result <= 1 {
     any recover.judge_all(compared, _, _) returned judged {
       (result == 0)
-        == (compared.damaged_lines.is_empty()
+        == (compared.reading.damaged_lines.is_empty()
           and every verdict in judged { verdict.recovered() is not none })
     }
   }
@@ -75,7 +75,7 @@ fn main() -> u8 {
             } else {
               patch.with_header(
                 if is_short { patch.last_part(file_name) } else { file_name },
-                patch.hunks(compared.file.lines, recover.edits(judged)),
+                patch.hunks(compared.reading.file.lines, recover.edits(judged)),
               )
             },
           )
@@ -91,7 +91,7 @@ fn main() -> u8 {
 
   // The lines that are patched are those of the file that was read.
   claim before recover.judge_all(compared, _, _) {
-    any io.read(_, _) returned bytes { compared.file.lines.flat_map(line => line) == bytes }
+    any io.read(_, _) returned bytes { compared.reading.file.lines.flat_map(line => line) == bytes }
   }
 
   // Only the lines that the maintainer named are trusted.
@@ -138,7 +138,7 @@ fn main() -> u8 {
 
   verdicts = recover.judge_all(found, options.trust, answered)
   name = options.name else options.original.text()
-  hunks = patch.hunks(found.file.lines, recover.edits(verdicts))
+  hunks = patch.hunks(found.reading.file.lines, recover.edits(verdicts))
   is_shortened = options.name is none and not hunks.is_empty() and patch.may_leave_folder(name)
   name_in_patch = if is_shortened { patch.last_part(name) } else { name[..] }
   summary = report.write(name, found, verdicts, is_shortened)

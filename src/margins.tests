@@ -41,7 +41,7 @@ test "a line that lacks the margin doesn't speak for it" {
     "        gone{pad[1..]}| n1.{" ".repeat(40)}|",
   ]
   paste = rows.map(row => "{row[..51]}\n{row[51..]}\n").join("")
-  expect run("\tstart\n\told\n\tgone\n", paste).compared.file.ruler.tab_size == 8
+  expect run("\tstart\n\told\n\tgone\n", paste).compared.reading.file.ruler.tab_size == 8
 }
 
 test "a quoted comparison among prose gives a patch, under the name that was given" with scenarios {

@@ -1,109 +1,113 @@
-// Weighs the ways to read a paste against each other, by where they put its changes.
-import ./columns { without_spaces }
-import ./locate { RivalStarts }
-import ./old_text { places }
+// Reads a paste with one layout, and the original file's help, as passages of changes.
+import ./bare
+import ./clipping { Edge }
+import ./doubts { Doubt }
+import ./folds
+import ./items { Item, read_items }
+import ./layout { Layout }
+import ./margins
 import ./original { Original }
-import ./passages { Passage }
+import ./pairs { Pair }
+import ./passages { Passage, is_kept, is_marked }
+import ./repeats { LeftSide }
+import ./rows { Row }
+import ./severed
+import ./sides { Sides }
+import ./wraps
 
-// Whether each passage has a line that the file has just once, however it's indented. No other
-// reading can then put it elsewhere.
-pub fn are_pinned(read: [Passage], file: Original) -> Bool {
-  read.all(passage => passage.old_lines.any(line => {
-    file.index.has_start(line.shown) and file.squeezed.has_start_once(without_spaces(line.shown))
-  }))
+pub data Reading {
+  layout: Layout,
+  file: Original,  // as the layout's ruler shows it
+  sides: Sides,
+  edge: Edge,
+  left_side: LeftSide,
+  passages: List<Passage>,
+  damaged_lines: List<Int>,
 }
 
-// Returns how many rows are in passages that fit.
-pub fn fit_count(read: [Passage], lines: [List<u8>], counts_unchanged: Bool) -> Int {
-  read.filter(passage => not passage.old_lines.is_empty()).sum(passage => {
-    if loose_lines(passage).is_empty() and not fits(passage, lines) { return 0 }
-    unchanged = passage.old_lines.size - passage.changes.sum(change => change.old_lines().size)
-    passage.changes.sum(change => change.pairs.size) + if counts_unchanged { unchanged } else { 0 }
-  })
+// Returns none if no change is marked in the gutter, or in a row that was broken before it. `best`
+// is none for a paste that has no gutter.
+pub fn read_as(best: Layout?, paste: [[u8]], original: Original) -> Reading? {
+  claim if result is some(reading) { reading.file.lines == original.lines }
+
+  found = best else layout.placeholder()
+  file = original.with_ruler(found.ruler)
+  lines = margins.clean(paste, found.margin, found.ruler)
+  cut: List<Row> = if best is none { [] } else { folds.unfold(lines, found, file) }
+  compared = sides.compared_rows(cut, found.ruler)
+  measured = sides.measure(compared, found, file)
+  unread = severed.find(paste, cut, found.gutter, file)
+  items = if unread.is_empty() {
+    wrapping = wraps.gather(cut, measured, file)
+    var read = read_items(wrapping, found, measured, file)
+    clipping.doubt_at_window(edit read, wrapping, measured)
+    read
+  } else {
+    unread.map(line => Item.damaged(line))
+  }
+
+  reading = Reading.new(items, compared, found, measured, file)
+  if reading.passages.is_empty() and reading.damaged_lines.is_empty() { none } else { reading }
 }
 
-fn fits(passage: Passage, lines: [List<u8>]) -> Bool {
-  not places(passage.old_lines, lines).is_empty()
-}
+fn Reading.new(
+  take items: List<Item>,
+  compared: [Row],
+  found: Layout,
+  measured: Sides,
+  take file: Original,
+) -> Reading {
+  claim result.file.lines == (old file).lines
 
-// Returns the paste's lines for rows that fit in order, but may not be next to their neighbors.
-pub fn loose_lines(passage: Passage) -> List<Int> {
-  marked = passage.changes.flat_map(change => change.pairs)
-  marked.filter(pair => pair.has_doubt(:may_be_apart)).map(pair => pair.first_line)
-}
+  // No marked or damaged row that was read is lost, and nor is any doubt about it.
+  claim every item in old items { is_passed_on(item, result.passages, result.damaged_lines) }
 
-pub type Reading {
-  fit_count: Int,
-  change_count: Int = 0,
-  starts: Map<Int, List<Size>> = Map(),  // of each marked row, by its line in the paste
-  unanchored: Set<Int> = Set(),          // the first lines of changes that no old line places
-}
-
-pub fn Reading.new(read: [Passage], lines: [List<u8>], fitting: Int) -> Reading {
-  var reading = Reading { fit_count: fitting }
-  for passage in read {
-    if passage.old_lines.is_empty() {
-      reading.unanchored.extend(passage.changes.map(change => change.first_line()))
-    } else if loose_lines(passage).is_empty() or fits(passage, lines) {
-      reading.add_changes(passage, lines)
-    } else {
-      reading.add_each_row(passage, lines)
+  // That includes the doubt about a new line that reaches the edge. However long other new lines
+  // are, one that's just as wide as the left side, or as the gutter allows, is at an edge too.
+  claim every item in old items {
+    if item is :pair(pair)
+        and pair.has_new()
+        and pair.open_end is some(piece)
+        and is_at_edge(found.ruler.width(piece), found, measured) {
+      is_kept(
+        Pair { ..pair, doubts: [Doubt { line: pair.first_line, flaw: :clipped }] },
+        result.passages,
+      )
     }
   }
 
-  reading
+  edge = Edge.new(compared, measured, found, file)
+  prove every end: Int {
+    if is_at_edge(end, found, measured) { edge.is_reached_at(end) }
+  }
+
+  damaged_lines = items.filter_map(item => if item is :damaged(line) { line } else { none })
+  left_side = LeftSide.new(items)
+  clipping.doubt_at_edge(edit items, edge, found.ruler)
+  doubt_indentation(edit items, found)
+  split = bare.split_each(passages.split(items), file.shown)
+  Reading { layout: found, file, sides: measured, edge, left_side, passages: split, damaged_lines }
 }
 
-fn Reading.add_changes(edit self, passage: Passage, lines: [List<u8>]) {
-  @change_count += passage.changes.size
-  for at, placement in locate.place_changes(passage, lines, RivalStarts {}) {
-    var offset = 0
-    for pair in passage.changes[at].pairs {
-      @starts[pair.first_line] = placement.starts().map(start => Size(start + offset))
-      if pair.has_old() { offset += 1 }
-    }
+spec fn is_at_edge(end: Int, found: Layout, measured: Sides) -> Bool {
+  end >= measured.right_width or end == measured.left_width or end == found.gutter.side_width()
+}
+
+spec fn is_passed_on(item: Item, split: [Passage], damaged_lines: [Int]) -> Bool {
+  match item {
+    :pair(pair) => not is_marked(pair) or is_kept(pair, split)
+    :damaged(line) => damaged_lines.has(line)
+    :prose => true
   }
 }
 
-fn Reading.add_each_row(edit self, passage: Passage, lines: [List<u8>]) {
-  for pair in passage.changes.flat_map(change => change.pairs) {
-    @change_count += 1
-    if pair.has_old() { @starts[pair.first_line] = places([pair.before], lines) }
-  }
-}
+fn doubt_indentation(edit items: List<Item>, found: Layout) {
+  claim passages.keeps_pairs(items, old items)
 
-// Whether it has each of the places.
-fn Reading.allows(self, answered: Map<Int, Int>) -> Bool {
-  answered.all((line, start) => {
-    found = @starts.get(line) else return @unanchored.has(line)
-    found.any(each => each == start)
-  })
-}
-
-// Returns the position of the reading to go by. The first is the likeliest, so one that fits more
-// needs an answer to speak for it. One that parts fewer rows asks only what the others can take
-// too.
-pub fn choose(readings: [Reading], answered: Map<Int, Int>) -> Size {
-  possible =
-    List.filled_by(readings.size, at => Size(at)).filter(at => readings[at].allows(answered))
-  possible.min_by(at => (readings[at].fit_count, readings[at].change_count)) else 0
-}
-
-// Returns where each of the passages' changes starts in any of the readings.
-pub fn starts_in(readings: [Reading], read: [Passage]) -> RivalStarts {
-  by_line = Map.of(read.flat_map(passage => passage.changes), change => {
-    var found = Set<Size>(), offset = 0
-    for pair in change.pairs {
-      for reading in readings {
-        starts = reading.starts.get(pair.first_line) else continue
-        found.extend(starts.filter_map(start => Size.of(start - offset)))
-      }
-
-      if pair.has_old() { offset += 1 }
+  flaw = found.indentation.flaw else return
+  for edit item in items {
+    if edit item is :pair(pair) and pair.has_new() and not pair.after.is_empty() {
+      pair.doubts.push(Doubt { line: pair.first_line, flaw })
     }
-
-    (change.first_line(), found.keys().sorted())
-  })
-
-  RivalStarts { by_line }
+  }
 }

@@ -58,11 +58,13 @@ pub fn judge_all(
 ) -> List<Verdict> {
   proved require agree_with(answers, comparison)
   claim result.map(verdict => verdict.change)
-    == comparison.passages.flat_map(passage => passage.changes)
+    == comparison.reading.passages.flat_map(passage => passage.changes)
   claim every verdict in result { is_placed_by_search(verdict, comparison, answers) }
   claim every verdict in result { is_judged_fairly(verdict, comparison, trusted, answers) }
   claim every verdict in result {
-    if verdict.recovered() is some(made) { is_faithful(made, verdict, comparison.file, answers) }
+    if verdict.recovered() is some(made) {
+      is_faithful(made, verdict, comparison.reading.file, answers)
+    }
   }
 
   // Whatever is trusted, a change is held back if another touches its lines, and has no clash if
@@ -72,9 +74,9 @@ pub fn judge_all(
   }
 
   var verdicts = List<Verdict>()
-  for done, passage in comparison.passages {
+  for done, passage in comparison.reading.passages {
     invariant verdicts.map(verdict => verdict.change)
-      == comparison.passages[..done].flat_map(each => each.changes)
+      == comparison.reading.passages[..done].flat_map(each => each.changes)
 
     verdicts.append(judge_passage(passage, comparison, trusted, answers))
   }
@@ -84,7 +86,7 @@ pub fn judge_all(
 }
 
 spec fn is_placed_by_search(verdict: Verdict, comparison: Comparison, answers: Answers) -> Bool {
-  any passage in comparison.passages { is_placed_in(passage, verdict, comparison, answers) }
+  any passage in comparison.reading.passages { is_placed_in(passage, verdict, comparison, answers) }
 }
 
 spec fn is_placed_in(
@@ -93,7 +95,7 @@ spec fn is_placed_in(
   comparison: Comparison,
   answers: Answers,
 ) -> Bool {
-  (lines, rivals) = (comparison.file.shown, comparison.rival_starts)
+  (lines, rivals) = (comparison.reading.file.shown, comparison.rivals.starts)
   locate.are_allowed(answers.starts, passage, lines, rivals)
     and locate.place_as_answered(passage, lines, rivals, answers.starts) returns _
     and any at, change in passage.changes {
@@ -156,18 +158,20 @@ fn judge_passage(
   answers: Answers,
 ) -> List<Verdict> {
   proved require locate.are_allowed(
-    answers.starts, passage, comparison.file.shown, comparison.rival_starts,
+    answers.starts, passage, comparison.reading.file.shown, comparison.rivals.starts,
   )
   claim result.map(verdict => verdict.change) == passage.changes
   claim every verdict in result {
     is_placed_in(passage, verdict, comparison, answers)
       and is_judged_fairly(verdict, comparison, trusted, answers)
       and verdict.clashes_with is none
-      and if verdict.draft is some(made) { is_faithful(made, verdict, comparison.file, answers) }
+      and if verdict.draft is some(made) {
+        is_faithful(made, verdict, comparison.reading.file, answers)
+      }
   }
 
   placements = locate.place_as_answered(
-    passage, comparison.file.shown, comparison.rival_starts, answers.starts,
+    passage, comparison.reading.file.shown, comparison.rivals.starts, answers.starts,
   )
   List.filled_by(
     placements.size,
@@ -183,12 +187,14 @@ fn judge(
   answers: Answers,
 ) -> Verdict {
   proved require if placement.start() is some(start) {
-    locate.finds_its_lines(change, comparison.file.shown, start)
+    locate.finds_its_lines(change, comparison.reading.file.shown, start)
   }
 
   claim result.change == change and result.placement == placement and result.clashes_with is none
   claim is_judged_fairly(result, comparison, trusted, answers)
-  claim if result.draft is some(made) { is_faithful(made, result, comparison.file, answers) }
+  claim if result.draft is some(made) {
+    is_faithful(made, result, comparison.reading.file, answers)
+  }
 
   var doubts = change.pairs.flat_map(pair => pair.doubts), notes = List<Note>(), draft: Edit? = none
   if placement is :by_context(_) {

@@ -15,7 +15,7 @@ pub fn write(
   is_shortened: Bool = false,
 ) -> Report {
   claim result.is_complete
-    == (comparison.damaged_lines.is_empty()
+    == (comparison.reading.damaged_lines.is_empty()
       and every verdict in verdicts { verdict.recovered() is not none })
   claim result.entries == entries_for(name, comparison, verdicts)
   claim result.text.starts_with(result.entries.map(entry => entry.text).join(""))
@@ -30,13 +30,16 @@ pub fn write(
 
 fn entries_for(name: Str, comparison: Comparison, verdicts: [Verdict]) -> List<Entry> {
   claim every verdict in verdicts {
-    if verdict.recovered() is none { result.has(entry_for(name, comparison.file, verdict)) }
+    if verdict.recovered() is none {
+      result.has(entry_for(name, comparison.reading.file, verdict))
+    }
   }
 
   held = verdicts.filter(verdict => verdict.recovered() is none)
-  var entries =
-    held.map(verdict => (verdict.change.first_line(), entry_for(name, comparison.file, verdict)))
-  unread = unread_runs(comparison.damaged_lines, held)
+  var entries = held.map(
+    verdict => (verdict.change.first_line(), entry_for(name, comparison.reading.file, verdict))
+  )
+  unread = unread_runs(comparison.reading.damaged_lines, held)
   for (first, last) in unread {
     entries.push(
       (first, Entry { text: "not read: {paste_lines(first, last)}\n  {unread_reason}\n" })

@@ -1,21 +1,61 @@
-// Finds the other margins and tab sizes under which a paste's old lines are lines of the file too.
-// Indentation can pass for a margin and a margin for indentation, so they may be different lines.
+// A paste may fit the file with other margins and tab sizes than the likeliest. Indentation can
+// pass for a margin and a margin for indentation, so these rival readings may show different lines.
+// This finds them, weighs them by where they put the changes, and chooses one to go by.
 import ./columns { Ruler, TabSize, indent_size, is_blank, spaces, usual_tab_size, without_spaces }
 import ./layout { Layout }
+import ./locate { RivalStarts }
 import ./margins
-import ./old_text { without_ellipsis }
+import ./old_text { places, without_ellipsis }
 import ./original { Original }
+import ./passages { Change, Passage }
+import ./readings { Reading, read_as }
 import ./rows { Row }
 import ./tabs
 
 // A shorter cell may be the last piece of a wrapped line, which starts another by chance.
 const min_telling_size = 8
 
-// `paste` has the same lines as the real one, but their blanks may have been moved.
-pub data Rival { paste: List<List<u8>>, layout: Layout }
+// What all of the readings that fit say about the chosen one's changes.
+pub data Rivals {
+  starts: RivalStarts = RivalStarts {},
+  loose_lines: Set<Int> = Set(),  // of rows that may be apart in any of them
+}
 
-// `file` is as `found` shows it. `tab_size` is the one that was asked for, if any.
-pub fn find(paste: [[u8]], found: Layout, file: Original, tab_size: TabSize?) -> List<Rival> {
+// Returns a reading that has the `answered` places. `tab_size` is the one that was asked for, if
+// any.
+pub fn choose(
+  take likeliest: Reading,
+  paste: [[u8]],
+  tab_size: TabSize?,
+  answered: Map<Int, Int>,
+) -> (Reading, Rivals) {
+  claim result.0.file.lines == (old likeliest).file.lines
+
+  others = if is_pinned(likeliest) { [] } else { find(paste, likeliest, tab_size) }
+  if others.is_empty() { return (likeliest, Rivals {}) }
+  fitting = best_fitting(likeliest, others)
+
+  // The first is the likeliest, so one that fits more needs an answer to speak for it. One that
+  // parts fewer rows asks only what the others can take too.
+  possible = List.filled_by(fitting.size, at => at).filter(at => fitting[at].allows(answered))
+  best = possible.min_by(at => (fitting[at].fit_count, fitting[at].change_count)) else 0
+  (fitting[best].reading, Rivals.new(fitting[best].reading, fitting))
+}
+
+// Whether each passage has a line that the file has just once, however it's indented. No other
+// reading can then put it elsewhere.
+fn is_pinned(reading: Reading) -> Bool {
+  file = reading.file
+  reading.passages.all(passage => passage.old_lines.any(line => {
+    file.index.has_start(line.shown) and file.squeezed.has_start_once(without_spaces(line.shown))
+  }))
+}
+
+// Returns the other readings under which the paste's old lines are lines of the file too.
+fn find(paste: [[u8]], likeliest: Reading, tab_size: TabSize?) -> List<Reading> {
+  claim every reading in result { reading.file.lines == likeliest.file.lines }
+
+  (found, file) = (likeliest.layout, likeliest.file)
   cut = found.cut(margins.clean(paste, found.margin, found.ruler)).filter(row => {
     row.mark is some(mark)
       and paste[row.number - 1].starts_with(found.margin)
@@ -31,7 +71,7 @@ pub fn find(paste: [[u8]], found: Layout, file: Original, tab_size: TabSize?) ->
 
   keeps_tabs = cut.any(row => paste[row.number - 1].trim().has('\t'))
   may_hide_tabs = not keeps_tabs and file.has_tabs()
-  var rivals = List<Rival>()
+  var rivals = List<Reading>()
   for size in sizes_to_try(found, may_hide_tabs, tab_size) {
     ruler = Ruler { ..found.ruler, tab_size: size }
     seen = if ruler == found.ruler { file } else { file.with_ruler(ruler) }
@@ -40,7 +80,7 @@ pub fn find(paste: [[u8]], found: Layout, file: Original, tab_size: TabSize?) ->
           and all_fit(telling, paste, seen, line => margins.clean([line], margin, ruler)[0])
           and layout.find_with(paste, margin, seen) is some(other)
           and not (keeps_tabs and is_ruled_out_by_tabs(other, found)) {
-        rivals.push(Rival { paste: paste.map(line => copy line), layout: other })
+        if read_as(other, paste, seen) is some(reading) { rivals.push(reading) }
       }
 
       if may_hide_tabs
@@ -49,7 +89,9 @@ pub fn find(paste: [[u8]], found: Layout, file: Original, tab_size: TabSize?) ->
           and all_fit(telling, paste, seen, line => unshifted(line, margin, ruler)) {
         lines = paste.map(line => unshifted(line, margin, ruler))
         other = layout.find_with(lines.map(line => line[..]), [], seen) else continue
-        rivals.push(Rival { paste: lines, layout: other })
+        if read_as(other, lines.map(line => line[..]), seen) is some(reading) {
+          rivals.push(reading)
+        }
       }
     }
   }
@@ -101,4 +143,131 @@ fn unshifted(line: [u8], margin: [u8], ruler: Ruler) -> List<u8> {
   room = spaces(ruler.width(margin))
   tabbed = tabs.in_every_gap(room + rest, ruler)
   ruler.expand(tabbed.strip_prefix(room) else tabbed)
+}
+
+// Keeps the readings that fit as well as the likeliest. But if a paste has its tabs, a margin under
+// which more of its rows line up and fit is the true one, and takes the likeliest's place.
+fn best_fitting(take likeliest: Reading, take others: List<Reading>) -> List<Weighed> {
+  claim every kept in result {
+    kept.reading == old likeliest or (old others).has(kept.reading)
+  }
+
+  // Unchanged rows don't speak for a margin that may be all that brought them into line.
+  counts_unchanged = likeliest.sides.keeps_tabs or not likeliest.layout.may_have_false_margin()
+  first_count = fit_count_of(likeliest, counts_unchanged)
+  var kept: List<Weighed> = [Weighed.new(likeliest, first_count)]
+  for reading in take others {
+    fit_count = fit_count_of(reading, counts_unchanged)
+    if fit_count < kept[0].fit_count { continue }
+    is_truer = reading.sides.keeps_tabs
+      and fit_count > kept[0].fit_count
+      and reading.damaged_lines.size < kept[0].reading.damaged_lines.size
+    if is_truer { kept.clear() }
+    kept.push(Weighed.new(reading, fit_count))
+  }
+
+  kept
+}
+
+// Returns how many rows are in passages that fit.
+fn fit_count_of(reading: Reading, counts_unchanged: Bool) -> Int {
+  reading.passages.filter(passage => not passage.old_lines.is_empty()).sum(passage => {
+    if loose_lines_of(passage).is_empty() and not fits(passage, reading.file.shown) { return 0 }
+    unchanged = passage.old_lines.size - passage.changes.sum(change => change.old_lines().size)
+    passage.changes.sum(change => change.pairs.size) + if counts_unchanged { unchanged } else { 0 }
+  })
+}
+
+fn fits(passage: Passage, lines: [List<u8>]) -> Bool {
+  not places(passage.old_lines, lines).is_empty()
+}
+
+// Returns the paste's lines for rows that fit in order, but may not be next to their neighbors.
+fn loose_lines_of(passage: Passage) -> List<Int> {
+  marked = passage.changes.flat_map(change => change.pairs)
+  marked.filter(pair => pair.has_doubt(:may_be_apart)).map(pair => pair.first_line)
+}
+
+// A reading, and where it puts the changes.
+type Weighed {
+  reading: Reading,
+  fit_count: Int,
+  change_count: Int,
+  starts: Map<Int, List<Size>>,  // of each marked row, by its line in the paste
+  unanchored: Set<Int>,          // the first lines of changes that no old line places
+}
+
+fn Weighed.new(take reading: Reading, fit_count: Int) -> Weighed {
+  claim result.reading == old reading
+
+  lines = reading.file.shown
+  var change_count = 0, starts = Map<Int, List<Size>>(), unanchored = Set<Int>()
+  for passage in reading.passages {
+    if passage.old_lines.is_empty() {
+      unanchored.extend(passage.changes.map(change => change.first_line()))
+    } else if loose_lines_of(passage).is_empty() or fits(passage, lines) {
+      change_count += passage.changes.size
+      add_rows_by_change(edit starts, passage, lines)
+    } else {
+      change_count += passage.changes.sum(change => change.pairs.size)
+      add_each_row(edit starts, passage, lines)
+    }
+  }
+
+  Weighed { reading, fit_count, change_count, starts, unanchored }
+}
+
+fn add_rows_by_change(edit starts: Map<Int, List<Size>>, passage: Passage, lines: [List<u8>]) {
+  for at, placement in locate.place_changes(passage, lines, RivalStarts {}) {
+    var offset = 0
+    for pair in passage.changes[at].pairs {
+      starts[pair.first_line] = placement.starts().map(start => Size(start + offset))
+      if pair.has_old() { offset += 1 }
+    }
+  }
+}
+
+// Rows that don't fit together are each looked for alone.
+fn add_each_row(edit starts: Map<Int, List<Size>>, passage: Passage, lines: [List<u8>]) {
+  for pair in passage.changes.flat_map(change => change.pairs) {
+    if pair.has_old() { starts[pair.first_line] = places([pair.before], lines) }
+  }
+}
+
+// Whether it has each of the places.
+fn Weighed.allows(self, answered: Map<Int, Int>) -> Bool {
+  answered.all((line, start) => {
+    found = @starts.get(line) else return @unanchored.has(line)
+    found.any(each => each == start)
+  })
+}
+
+fn Rivals.new(chosen: Reading, fitting: [Weighed]) -> Rivals {
+  var by_line = Map<Int, List<Size>>(), loose_lines = Set<Int>()
+  for passage in chosen.passages {
+    for change in passage.changes {
+      by_line[change.first_line()] = starts_in_any(fitting, change)
+    }
+  }
+
+  for weighed in fitting {
+    for passage in weighed.reading.passages { loose_lines.extend(loose_lines_of(passage)) }
+  }
+
+  Rivals { starts: RivalStarts { by_line }, loose_lines }
+}
+
+// Returns where the change would start, for each place that any of the readings gives a row of it.
+fn starts_in_any(fitting: [Weighed], change: Change) -> List<Size> {
+  var found = Set<Size>(), offset = 0
+  for pair in change.pairs {
+    for weighed in fitting {
+      starts = weighed.starts.get(pair.first_line) else continue
+      found.extend(starts.filter_map(start => Size.of(start - offset)))
+    }
+
+    if pair.has_old() { offset += 1 }
+  }
+
+  found.keys().sorted()
 }

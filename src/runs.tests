@@ -22,7 +22,7 @@ pub fn try_run(contents: Str, paste: [u8], filled: Str = "", trusted: [Int] = []
   verdicts = recover.judge_all(compared, trusted, answers.accept(replies, compared))
   summary = report.write("f", compared, verdicts)
   Outcome {
-    patched: patch.edited(compared.file.lines, recover.edits(verdicts)).utf8_lossy(),
+    patched: patch.edited(compared.reading.file.lines, recover.edits(verdicts)).utf8_lossy(),
     listed: summary.text,
     asked: sheet.write(summary.entries),
     is_complete: summary.is_complete,

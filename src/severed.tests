@@ -77,7 +77,7 @@ test "if every row was broken before the gutter, each change is listed and none 
   all_trusted = List.filled_by(paste.size, at => at + 1)
   outcome = run(old_file(rows), with_margin(text_of(paste), margin), trusted: all_trusted)
   expect recover.edits(outcome.verdicts).is_empty()
-  expect marked_lines.all(line => outcome.compared.damaged_lines.has(line))
+  expect marked_lines.all(line => outcome.compared.reading.damaged_lines.has(line))
 }
 
 // Returns how many changes go into the patch.

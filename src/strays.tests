@@ -1,7 +1,9 @@
 import ./runs { judged, run }
 
 // Returns the lines of the paste that weren't read, but may show a change.
-fn unread(contents: Str, paste: Str) -> List<Int> { run(contents, paste).compared.damaged_lines }
+fn unread(contents: Str, paste: Str) -> List<Int> {
+  run(contents, paste).compared.reading.damaged_lines
+}
 
 test "an added row isn't taken for a quotation when chat trims the start of the paste" {
   rows = "          > second\none         one\ntwo         two\n"
