@@ -56,47 +56,90 @@ fn find(paste: [[u8]], likeliest: Reading, tab_size: TabSize?) -> List<Reading> 
   claim every reading in result { reading.file.lines == likeliest.file.lines }
 
   (found, file) = (likeliest.layout, likeliest.file)
-  cut = found.cut(margins.clean(paste, found.margin, found.ruler)).filter(row => {
+  clues = clues_in(paste, found, file) else return []
+  var rivals = List<Reading>()
+  for size in sizes_to_try(found, clues.may_hide_tabs, tab_size) {
+    ruler = Ruler { ..found.ruler, tab_size: size }
+    seen = if ruler == found.ruler { file } else { file.with_ruler(ruler) }
+    for margin in clues.margins {
+      if read_with_margin(paste, margin, seen, found, clues) is some(rival) { rivals.push(rival) }
+      if read_unshifted(paste, margin, seen, clues) is some(rival) { rivals.push(rival) }
+    }
+  }
+
+  rivals
+}
+
+// What the likeliest reading's rows show about which others are possible.
+data Clues {
+  rows: List<Row>,  // those that are marked, or show a line of the file on both sides
+  // These have to fit under a rival too, which is much quicker to find out than all that it reads.
+  telling: List<Row>,
+  margins: List<List<u8>>,  // that all of the rows have
+  keeps_tabs: Bool,
+  may_hide_tabs: Bool,  // The file has tabs, which the paste may show as spaces.
+}
+
+// Returns none if no row has old text that the file has too.
+fn clues_in(paste: [[u8]], found: Layout, file: Original) -> Clues? {
+  rows = found.cut(margins.clean(paste, found.margin, found.ruler)).filter(row => {
     row.mark is some(mark)
       and paste[row.number - 1].starts_with(found.margin)
       and (mark != :unmarked or (is_known(row, file) and not is_blank(row.right)))
   })
 
-  // These have to fit under a rival too, which is much quicker to find out than all that it reads.
-  known = cut.filter(row => is_known(row, file))
-  telling = known.filter(row => row.mark != :unmarked or row.left.trim().size >= min_telling_size)
-  first = known.first() else return []
-  shared = margins.starts_of(paste[first.number - 1])
-    .filter(margin => { cut.all(row => paste[row.number - 1].starts_with(margin)) })
+  known = rows.filter(row => is_known(row, file))
+  first = try known.first()
+  keeps_tabs = rows.any(row => paste[row.number - 1].trim().has('\t'))
+  Clues {
+    telling: known.filter(row => row.mark != :unmarked or row.left.trim().size >= min_telling_size),
+    margins: margins.starts_of(paste[first.number - 1])
+      .filter(margin => rows.all(row => paste[row.number - 1].starts_with(margin))),
+    keeps_tabs,
+    may_hide_tabs: not keeps_tabs and file.has_tabs(),
+    rows,
+  }
+}
 
-  keeps_tabs = cut.any(row => paste[row.number - 1].trim().has('\t'))
-  may_hide_tabs = not keeps_tabs and file.has_tabs()
-  var rivals = List<Reading>()
-  for size in sizes_to_try(found, may_hide_tabs, tab_size) {
-    ruler = Ruler { ..found.ruler, tab_size: size }
-    seen = if ruler == found.ruler { file } else { file.with_ruler(ruler) }
-    for margin in shared {
-      if (margin != found.margin or ruler != found.ruler)
-          and all_fit(telling, paste, seen, line => margins.clean([line], margin, ruler)[0])
-          and layout.find_with(paste, margin, seen) is some(other)
-          and not (keeps_tabs and is_ruled_out_by_tabs(other, found)) {
-        if read_as(other, paste, seen) is some(reading) { rivals.push(reading) }
-      }
+// Reads the paste as if this margin was added last, after any tabs were expanded. `file` has the
+// ruler to try, and `found` is the likeliest layout.
+fn read_with_margin(
+  paste: [[u8]],
+  margin: [u8],
+  file: Original,
+  found: Layout,
+  clues: Clues,
+) -> Reading? {
+  claim if result is some(reading) { reading.file.lines == file.lines }
 
-      if may_hide_tabs
-          and 0 < ruler.width(margin) < size
-          and not (margin.all(byte => byte == ' ') and is_all_in_tabs(cut, paste, size))
-          and all_fit(telling, paste, seen, line => unshifted(line, margin, ruler)) {
-        lines = paste.map(line => unshifted(line, margin, ruler))
-        other = layout.find_with(lines.map(line => line[..]), [], seen) else continue
-        if read_as(other, lines.map(line => line[..]), seen) is some(reading) {
-          rivals.push(reading)
-        }
-      }
-    }
+  is_likeliest = margin == found.margin and file.ruler == found.ruler
+  if is_likeliest { return none }
+  if not all_fit(clues.telling, paste, file, line => margins.clean([line], margin, file.ruler)[0]) {
+    return none
   }
 
-  rivals
+  rival = try layout.find_with(paste, margin, file)
+  if clues.keeps_tabs and is_ruled_out_by_tabs(rival, found) { return none }
+  read_as(rival, paste, file)
+}
+
+// Reads the paste as if this margin was added first, and the tabs were then expanded.
+fn read_unshifted(paste: [[u8]], margin: [u8], file: Original, clues: Clues) -> Reading? {
+  claim if result is some(reading) { reading.file.lines == file.lines }
+
+  // The order only matters if there were tabs, and the margin could take up a part of the first.
+  ruler = file.ruler
+  if not (clues.may_hide_tabs and 0 < ruler.width(margin) < ruler.tab_size) { return none }
+
+  // This is the same as no margin, which is tried anyway.
+  if margin.all(byte => byte == ' ') and is_all_in_tabs(clues.rows, paste, ruler.tab_size) {
+    return none
+  }
+
+  if not all_fit(clues.telling, paste, file, line => unshifted(line, margin, ruler)) { return none }
+  moved = paste.map(line => unshifted(line, margin, ruler))
+  lines = moved.map(line => line[..])
+  read_as(try layout.find_with(lines, [], file), lines, file)
 }
 
 // A paste that still has its tabs shows which lines have them. But a margin before a tab can make
