@@ -38,16 +38,20 @@ pub fn read_as(best: Layout?, paste: [[u8]], original: Original) -> Reading? {
   measured = sides.measure(compared, found, file)
   unread = severed.find(paste, cut, found.gutter, file)
   items = if unread.is_empty() {
-    wrapping = wraps.gather(cut, measured, file)
-    var read = read_items(wrapping, found, measured, file)
-    clipping.doubt_at_window(edit read, wrapping, measured)
-    read
+    items_in(cut, found, measured, file)
   } else {
     unread.map(line => Item.damaged(line))
   }
 
   reading = Reading.new(items, compared, found, measured, file)
   if reading.passages.is_empty() and reading.damaged_lines.is_empty() { none } else { reading }
+}
+
+fn items_in(cut: [Row], found: Layout, measured: Sides, file: Original) -> List<Item> {
+  wrapping = wraps.gather(cut, measured, file)
+  var items = read_items(wrapping, found, measured, file)
+  clipping.doubt_at_window(edit items, wrapping, measured)
+  items
 }
 
 fn Reading.new(
@@ -83,8 +87,7 @@ fn Reading.new(
 
   damaged_lines = items.filter_map(item => if item is :damaged(line) { line } else { none })
   left_side = LeftSide.new(items)
-  clipping.doubt_at_edge(edit items, edge, found.ruler)
-  doubt_indentation(edit items, found)
+  doubt_new_lines(edit items, found, edge)
   split = bare.split_each(passages.split(items), file.shown)
   Reading { layout: found, file, sides: measured, edge, left_side, passages: split, damaged_lines }
 }
@@ -99,6 +102,21 @@ spec fn is_passed_on(item: Item, split: [Passage], damaged_lines: [Int]) -> Bool
     :damaged(line) => damaged_lines.has(line)
     :prose => true
   }
+}
+
+fn doubt_new_lines(edit items: List<Item>, found: Layout, edge: Edge) {
+  claim passages.keeps_pairs(items, old items)
+  claim every item in items {
+    if item is :pair(pair)
+        and pair.has_new()
+        and pair.open_end is some(piece)
+        and edge.is_reached_at(found.ruler.width(piece)) {
+      pair.doubts.has(Doubt { line: pair.first_line, flaw: :clipped })
+    }
+  }
+
+  clipping.doubt_at_edge(edit items, edge, found.ruler)
+  doubt_indentation(edit items, found)
 }
 
 fn doubt_indentation(edit items: List<Item>, found: Layout) {
