@@ -15,7 +15,7 @@ import ./pairs { Pair }
 import ./passages { keeps_pairs }
 import ./plain_diff
 import ./rows { Row }
-import ./sides { Sides }
+import ./sides { Sides, is_compared }
 import ./tabs
 import ./wraps { Wrapping }
 
@@ -42,11 +42,11 @@ pub data Edge {
 
 pub spec fn Edge.is_reached_at(self, end: Int) -> Bool { end >= @width or @other_widths.has(end) }
 
-// `compared` are the rows that `sides` was measured by.
-pub fn Edge.new(compared: [Row], sides: Sides, layout: Layout, file: Original) -> Edge {
+pub fn Edge.new(cut: [Row], sides: Sides, layout: Layout, file: Original) -> Edge {
   claim result.width == sides.right_width
   claim result.is_reached_at(sides.left_width) and result.is_reached_at(layout.gutter.side_width())
 
+  compared = cut.filter(row => is_compared(row, file.ruler))
   Edge {
     width: sides.right_width,
     other_widths: [

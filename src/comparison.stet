@@ -1,5 +1,5 @@
 // Reads a paste, in the way that the original file and the answered places make likeliest.
-import ./columns { Ruler, TabSize }
+import ./columns { Ruler, TabSize, usual_tab_size }
 import ./layout
 import ./original { Original }
 import ./readings { Reading }
@@ -19,8 +19,10 @@ pub fn read_paste(
     compared.reading.file.lines.flat_map(line => line) == contents
   }
 
-  (lines, file) = (paste.lines(), Original.new(contents, Ruler {}))
-  likeliest = try readings.read_as(layout.find(lines, file, tab_size), lines, file)
+  lines = paste.lines()
+  file = Original.new(contents, Ruler { tab_size: tab_size else usual_tab_size })
+  best = layout.find(lines, file, tab_size)
+  likeliest = try readings.read_as(best, lines, file)
   (reading, others) = rivals.choose(likeliest, lines, tab_size, answered)
   Comparison { reading, rivals: others }
 }

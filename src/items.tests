@@ -5,7 +5,7 @@ import ./wraps
 // Returns a character for each item: its mark, = if it's unchanged, p for prose and ? for damage.
 fn kinds(contents: Str, paste: Str) -> Text {
   (cut, found, file) = layout.rows_in(contents, paste)
-  measured = sides.measure(sides.compared_rows(cut, file.ruler), found, file)
+  measured = sides.measure(cut, found, file)
   items = read_items(wraps.gather(cut, measured, file), found, measured, file)
   items
     .map(item => match item {

@@ -46,9 +46,9 @@ pub fn Layout.may_have_false_margin(self) -> Bool {
 
 // Returns none if no line of the paste has a mark in what could be a gutter.
 pub fn find(paste: [[u8]], file: Original, tab_size: TabSize?) -> Layout? {
-  var best: Scored? = none
+  var best: Scored? = none, seen = copy file
   for ruler in rulers_to_try(paste, file, tab_size) {
-    seen = file.with_ruler(ruler)
+    seen.set_ruler(ruler)
     for margin in margins.to_try(paste, seen) { try_gutters(edit best, paste, margin, seen) }
   }
 

@@ -22,19 +22,20 @@ pub fn Original.new(contents: [u8], ruler: Ruler) -> Original {
   Original { ruler, lines, shown, index: Index.new(shown), squeezed }
 }
 
-// Returns the same file, as a tool with this ruler would show it.
-pub fn Original.with_ruler(self, ruler: Ruler) -> Original {
-  claim result.lines == @lines
-  claim if ruler == @ruler {
-    result.shown == @shown
+// Shows the same lines as a tool with this ruler would.
+pub fn Original.set_ruler(edit self, ruler: Ruler) {
+  claim @lines == old @lines
+  claim if ruler == old @ruler {
+    @shown == old @shown
   } else {
-    result.shown.size == @lines.size
-      and every at, line in @lines { result.shown[at] == ruler.visible(without_ending(line)) }
+    @shown.size == @lines.size
+      and every at, line in @lines { @shown[at] == ruler.visible(without_ending(line)) }
   }
 
-  if ruler == @ruler { return self }
-  shown = @lines.map(line => ruler.visible(without_ending(line)))
-  Original { ruler, lines: @lines, shown, index: Index.new(shown), squeezed: @squeezed }
+  if ruler == @ruler { return }
+  @ruler = ruler
+  @shown = @lines.map(line => ruler.visible(without_ending(line)))
+  @index = Index.new(@shown)
 }
 
 pub fn Original.has_tabs(self) -> Bool { @lines.any(line => line.has('\t')) }
@@ -105,7 +106,9 @@ test "a file's lines are kept exactly, and shown without tabs or endings" {
 
 test "a file with another ruler is as if it had been read with it" (words: List<Text>) {
   (contents, ruler) = (words.join("\t \n\t"), Ruler { tab_size: each(2, 8) })
-  expect Original.new(contents, Ruler {}).with_ruler(ruler) == Original.new(contents, ruler)
+  var file = Original.new(contents, Ruler {})
+  file.set_ruler(ruler)
+  expect file == Original.new(contents, ruler)
 }
 
 test "an index agrees with a search of every line" (lines: List<List<u8>>, text: List<u8>) {

@@ -27,15 +27,14 @@ pub data Reading {
 
 // Returns none if no change is marked in the gutter, or in a row that was broken before it. `best`
 // is none for a paste that has no gutter.
-pub fn read_as(best: Layout?, paste: [[u8]], original: Original) -> Reading? {
-  claim if result is some(reading) { reading.file.lines == original.lines }
+pub fn read_as(best: Layout?, paste: [[u8]], take file: Original) -> Reading? {
+  claim if result is some(reading) { reading.file.lines == (old file).lines }
 
   found = best else layout.placeholder()
-  file = original.with_ruler(found.ruler)
+  file.set_ruler(found.ruler)
   lines = margins.clean(paste, found.margin, found.ruler)
   cut: List<Row> = if best is none { [] } else { folds.unfold(lines, found, file) }
-  compared = sides.compared_rows(cut, found.ruler)
-  measured = sides.measure(compared, found, file)
+  measured = sides.measure(cut, found, file)
   unread = severed.find(paste, cut, found.gutter, file)
   items = if unread.is_empty() {
     items_in(cut, found, measured, file)
@@ -43,7 +42,7 @@ pub fn read_as(best: Layout?, paste: [[u8]], original: Original) -> Reading? {
     unread.map(line => Item.damaged(line))
   }
 
-  reading = Reading.new(items, compared, found, measured, file)
+  reading = Reading.new(items, cut, found, measured, file)
   if reading.passages.is_empty() and reading.damaged_lines.is_empty() { none } else { reading }
 }
 
@@ -56,7 +55,7 @@ fn items_in(cut: [Row], found: Layout, measured: Sides, file: Original) -> List<
 
 fn Reading.new(
   take items: List<Item>,
-  compared: [Row],
+  cut: [Row],
   found: Layout,
   measured: Sides,
   take file: Original,
@@ -80,7 +79,7 @@ fn Reading.new(
     }
   }
 
-  edge = Edge.new(compared, measured, found, file)
+  edge = Edge.new(cut, measured, found, file)
   prove every end: Int {
     if is_at_edge(end, found, measured) { edge.is_reached_at(end) }
   }

@@ -57,10 +57,9 @@ fn find(paste: [[u8]], likeliest: Reading, tab_size: TabSize?) -> List<Reading> 
 
   (found, file) = (likeliest.layout, likeliest.file)
   clues = clues_in(paste, found, file) else return []
-  var rivals = List<Reading>()
+  var rivals = List<Reading>(), seen = copy file
   for size in sizes_to_try(found, clues.may_hide_tabs, tab_size) {
-    ruler = Ruler { ..found.ruler, tab_size: size }
-    seen = if ruler == found.ruler { file } else { file.with_ruler(ruler) }
+    seen.set_ruler(Ruler { ..found.ruler, tab_size: size })
     for margin in clues.margins {
       if read_with_margin(paste, margin, seen, found, clues) is some(rival) { rivals.push(rival) }
       if read_unshifted(paste, margin, seen, clues) is some(rival) { rivals.push(rival) }

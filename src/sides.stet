@@ -17,16 +17,13 @@ pub data Sides {
   is_padded: Bool,  // Blanks were added after the right side's text.
 }
 
-// Returns the rows that surely belong to the comparison: those with a mark, or a line on both
-// sides.
-pub fn compared_rows(cut: [Row], ruler: Ruler) -> List<Row> {
-  cut.filter(row => {
-    row.mark is some(mark) and (mark != :unmarked or are_alike(row.left, ruler.visible(row.right)))
-  })
+// Whether the row surely belongs to the comparison, since it has a mark or a line on both sides.
+pub fn is_compared(row: Row, ruler: Ruler) -> Bool {
+  row.mark is some(mark) and (mark != :unmarked or are_alike(row.left, ruler.visible(row.right)))
 }
 
-// `compared` is what `compared_rows` returned.
-pub fn measure(compared: [Row], layout: Layout, file: Original) -> Sides {
+pub fn measure(cut: [Row], layout: Layout, file: Original) -> Sides {
+  compared = cut.filter(row => is_compared(row, file.ruler))
   unchanged = compared.filter(row => row.mark == :unmarked)
   padded_count = unchanged.count(row => shows_padding(row, file))
   keeps_tabs = compared.any(row => row.has_tabs)

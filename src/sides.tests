@@ -3,7 +3,7 @@ import ./rows { Fold }
 
 fn measured(contents: Str, paste: Str) -> Sides {
   (cut, found, file) = layout.rows_in(contents, paste)
-  measure(compared_rows(cut, file.ruler), found, file)
+  measure(cut, found, file)
 }
 
 fn widths(contents: Str, paste: Str) -> (Int, Int) {
@@ -30,7 +30,7 @@ test "a rejoined new line doesn't widen the right side" {
   (rows, found, file) = layout.rows_in("a\nb\n", "a       a\nb     | abc   ghi")
   var cut = rows
   cut[1].fold = Fold {}
-  expect measure(compared_rows(cut, file.ruler), found, file).right_width == 5
+  expect measure(cut, found, file).right_width == 5
 }
 
 test "padding isn't taken for blanks that the lines end in" {

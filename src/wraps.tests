@@ -7,7 +7,7 @@ import ./sides
 // Returns how many rows each group has.
 fn group_sizes(contents: Str, paste: Str) -> List<Int> {
   (cut, found, file) = layout.rows_in(contents, paste)
-  measured = sides.measure(sides.compared_rows(cut, file.ruler), found, file)
+  measured = sides.measure(cut, found, file)
   gather(cut, measured, file).groups.map(group => group.rows.size)
 }
 
