@@ -3,7 +3,7 @@
 // - `doubt_at_edge`: it ends at or near a column where the right side may end.
 // - `doubt_at_window`: its row is about the widest, so a window may have cut it.
 // - `flaws_in_gap`: the lines around its place suggest that it went on after a wide gap.
-// A row that mail broke at a gap has a flaw of its own, `lost_gap`, since it has no known end.
+// A row that mail broke at a gap has no known end, so pairs.stet gives it the flaw `lost_gap`.
 import ./columns {
   Counting, Ruler, blanks, ends_in_blank, indent_size, spread, usual_tab_size, without_spaces,
 }
@@ -150,8 +150,8 @@ fn Edge.widths_for(self, end: Int) -> List<Int> {
   (@other_widths + [@width]).filter(width => end <= width + 1)
 }
 
-// Rows that kept their tabs weren't copied from a screen, and a tool that wraps or breaks them cuts
-// none.
+// No window is suspected if the rows kept their tabs, which a screen doesn't, or were wrapped or
+// broken where they'd have been cut.
 pub fn doubt_at_window(edit items: List<Item>, wrapping: Wrapping, sides: Sides) {
   if not (sides.keeps_tabs or wrapping.is_folded or wrapping.wraps) {
     doubt_widest_rows(edit items)
