@@ -1,7 +1,9 @@
 # Notes
 
 ## Open questions about the spec
-None.
+Should a true wrapped paste be kept from counting as broken before the gutter? It counts as one today if
+many added lines wrap, and each one's last piece starts a line of my file, as `e` starts `end`. Its marked
+rows are then listed as not read, so no change is recovered, and none has its places listed as rule 3 asks.
 
 ## Rules that must always hold
 1. Every removed or unchanged line in the patch matches my file exactly, so the patch applies.

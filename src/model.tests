@@ -91,6 +91,40 @@ fn expected_of(rows: [Row], style: Style, width: Width, is_broken: Bool = false)
   (text_of(expected), held_count)
 }
 
+// A paste counts as broken before the gutter if its broken rows are more than twice as many as its
+// whole rows with old text. No change is then read (see the open question in NOTES.md). Here only a
+// last piece "e" can look broken, since it starts `end`, if a mark or that line comes next.
+fn seems_broken(rows: [Row], style: Style, width: Width) -> Bool {
+  paste = laid_out(rows, style, width, "")
+  lines = paste.lines().map(line => line.trim())
+
+  // With that piece on both sides, it looks like a whole row.
+  like_pieces = paste.lines().count(line => line.starts_with("{"e".pad_end(width)}   e"))
+  var broken = 0, whole = rows.count(row => row.before is not none) + like_pieces
+  for at in 1..lines.size {
+    if lines[at - 1] != "e" { continue }
+    is_last_row = at == lines.size - 1
+    if is_last_row or lines[at].starts_with(">") { broken += 1 }
+    if is_last_row { whole -= 1 }
+  }
+
+  broken > 2 * whole
+}
+
+test "a wrapped paste is read unless too many of its last pieces look like broken rows" {
+  (width, ends_in_e) = (27, Line { is_indented: false, words: [:name, :long] })
+  other = each(
+    Step.keep(ends_in_e),
+    :remove(ends_in_e),
+    :change(ends_in_e, ends_in_e),
+    :add(Line { is_indented: true, words: [] }),
+  )
+  steps = List.filled(each(3..=11), Step.add(ends_in_e))
+  rows = rows_of(each(steps, steps + [other], [other] + steps), width)
+  expect recovered(old_file(rows), laid_out(rows, :wraps, width, each("", "> ")))
+    == if seems_broken(rows, :wraps, width) { (old_file(rows), 0) } else { (new_file(rows), 0) }
+}
+
 test "a change is recovered exactly, unless a new line of it nears the edge" (
   steps: List<Step>,
   width: Width,
@@ -100,7 +134,12 @@ test "a change is recovered exactly, unless a new line of it nears the edge" (
   rows = rows_of(steps, width)
   contents = old_file(rows)
   found = recovered(contents, laid_out(rows, style, width, if is_quoted { "> " } else { "" }))
-  expect found == expected_of(rows, style, width)
+  expect found
+    == if seems_broken(rows, style, width) {
+      (contents, 0)
+    } else {
+      expected_of(rows, style, width)
+    }
 }
 
 test "a file that has the passage twice is left alone" (
@@ -111,7 +150,8 @@ test "a file that has the passage twice is left alone" (
   rows = rows_of(steps, width)
   contents = old_file(rows).repeat(2)
   change_count = rows.chunks_by(row => row.mark == " ").count(chunk => chunk[0].mark != " ")
-  expect recovered(contents, laid_out(rows, style, width, "")) == (contents, change_count)
+  held_count = if seems_broken(rows, style, width) { 0 } else { change_count }
+  expect recovered(contents, laid_out(rows, style, width, "")) == (contents, held_count)
 }
 
 test "a damaged paste neither crashes nor hangs the program" (

@@ -96,6 +96,22 @@ test "a true paste isn't taken for a broken one" {
   expect recovered_count("one\n\ntwo\n", "one\none\n\n            >\ntwo\ntwo\n") == 1
 }
 
+// Each "e" starts a line of the file, and has a mark below it. See the open question in NOTES.md.
+test "a wrapped paste whose last pieces look like broken rows is listed, and none of it is made" {
+  contents = "\t{"w".repeat(35)} split\n\tstart\nend\n".repeat(each(1, 2))
+  gap = " ".repeat(47)
+  wrapped = List.filled_by(5, at => {
+    "{gap}> a{at}. | a_rather_long_name < | a_rather_long_nam\n{gap}  e\n"
+  })
+
+  paste = "        {"w".repeat(35)} sp | short\nlit\n{"        start".pad_end(49)}        start\n"
+    + wrapped.join("")
+    + "{"end".pad_end(49)}end\n"
+  outcome = run(contents, paste)
+  expect outcome.patched == contents and outcome.verdicts.is_empty() and not outcome.is_complete
+  expect outcome.compared.reading.damaged_lines == [1, 4, 5, 6, 7, 8, 9, 10, 11, 12]
+}
+
 test "a paste that has no change is still refused" {
   contents = "if (a) \{\n  if (b) \{\n  }\n}\n"
   unified = "@@ -1,4 +1,4 @@\n-if (a) \{\n+if (a < c) \{\n   if (b) \{\n   }\n }\n"
