@@ -210,7 +210,9 @@ fn judge(
     draft = written.replacement
   }
 
+  spec raised = doubts
   doubts.retain(doubt => not is_overruled(doubt, trusted, answers))
+  prove doubts.is_empty() == are_overruled(raised, trusted, answers)
   Verdict { change, placement, doubts, notes, draft }
 }
 
